@@ -1,0 +1,41 @@
+# Notes
+
+## Open questions
+The brief is silent on these. Each has an answer for now, which the owner may want to change.
+
+- **Where is someone who has no previous or next job?** Each technician has a shift, with a base district. They set out from there when it starts, and have to be back when it ends. Nobody is offered outside their shift.
+- **Which wins when a dispatcher's change clashes with accepted help?** The help does. The change is refused and names it, and the dispatcher can release the helper and try again.
+- **Does asking someone hold their gap?** No, only accepting does. Two requests can ask for the same gap, and the one that's accepted first gets it.
+- **Must two ordinary jobs leave time to drive between them?** No. The board warns of it, and the dispatcher decides.
+
+## Rules that always hold
+### The schedule
+1. A helper can arrive from the previous job, stay the whole time, and still reach the next job on schedule.
+2. Accepted help counts as an appointment. Nobody is booked in two places at once, so two requests never claim the same gap.
+3. Nobody accepts a lift that it's already too late to drive to.
+4. No later change to jobs, shifts or drive times leaves a helper booked for a lift that they can't make.
+5. Colleagues are ranked by extra driving, least first, and everyone who fits is listed.
+6. Help is asked for during one of the technician's own jobs, and in that job's district.
+7. Help that has been given stays on the record.
+
+### Who may do what
+8. Only the colleague who was asked can accept, and only for the time and place that they were asked for. Not even a dispatcher can accept for them.
+9. Only the job's technician or a dispatcher can post a request, choose whom to ask, move it or cancel it.
+10. Only a dispatcher can change districts, drive times, shifts, jobs or the time zone.
+11. A customer's name, address and notes are seen only by dispatchers, the job's technician, and a helper who has accepted.
+12. A technician sees their own day, and the requests that they've made or been asked about. They don't see the board. Of a colleague's day they see only whether it fits their request, and the districts and drives on either side.
+13. Nobody joins without an invitation. Dispatchers invite and disable technicians. An admin is a dispatcher who also gives out roles.
+
+## Other rules
+- Extra driving is the drive to the lift, plus the drive onward, less the drive that the helper would have made anyway. It's never below zero. Ties go to whoever is nearest, and then by name.
+- A drive takes as long in either direction, and a drive within one district has its own time. Nobody is sent on a drive whose time hasn't been entered. If only the drive that they'd have made anyway is missing, the whole detour counts as extra.
+- Between jobs, a technician is taken to be where the last one was.
+- Times are on the firm's clock, in the time zone that a dispatcher sets. A job or a shift can't run past midnight, and no allowance is made for the hour when clocks change.
+- Days that have passed can't be changed.
+- One colleague is asked at a time. Someone who has declined can be asked again.
+- A helper can back out, or be released, until the lift is over. The request is then open again.
+- Moving a request withdraws its question. One that has been accepted can't be moved until its helper is released.
+- A job can't be moved away from its requests. Deleting it cancels them.
+- If a stop is taken out of a helper's day, and they then have no way to reach another lift in time, they're released from that one too.
+- Anyone with a shift is on the crew, even a dispatcher. Taking someone off it, or disabling them, reopens the help that they still owed. Their jobs stay on the board to be reassigned.
+- A district can be removed only if no job, request or shift uses it.

@@ -1,0 +1,51 @@
+// The districts that the firm covers.
+import calls { Edit }
+import unicode
+import extra/text_order
+import server/backend { Staff, Tx }
+import ./state { State }
+
+pub type DistrictName = state.DistrictName
+pub data District { key id: Text, name: DistrictName }
+
+pub fn by_name(db: State) -> List<District> {
+  var districts = db.districts.all().map(row => District { id: row.key(), name: row.value() })
+  text_order.sort_by(edit districts, district => district.name)
+  districts
+}
+
+// Refuses the call if another dispatcher has removed the district.
+pub fn name_of(db: State, id: Str) -> DistrictName {
+  db.districts.get(id) else fail calls.invalid("That district has been removed.")
+}
+
+export query list(_: Staff, db: State) -> List<District> { by_name(db) }
+
+export mutation add(_: Staff, edit db: State, edit tx: Tx, name: DistrictName) -> Text {
+  id = tx.new_id()
+  check_name_is_free(db, id, name)
+  db.districts.insert(id, name)
+  id
+}
+
+export mutation rename(
+  _: Staff,
+  edit db: State,
+  id: Text,
+  change: Edit<DistrictName>,
+) -> DistrictName {
+  name = change.over(name_of(db, id))
+  check_name_is_free(db, id, name)
+  db.districts.put(id, name)
+  name
+}
+
+export mutation remove(_: Staff, edit db: State, id: Text) { db.districts.remove(id) }
+
+fn check_name_is_free(db: State, id: Str, name: Str) {
+  for other in by_name(db) {
+    if other.id != id and unicode.name_key(other.name) == unicode.name_key(name) {
+      fail calls.invalid("There's already a district called {other.name}.")
+    }
+  }
+}

@@ -19,8 +19,6 @@ pub fn name_of(db: State, id: Str) -> DistrictName {
   db.districts.get(id) else fail calls.invalid("That district has been removed.")
 }
 
-export query list(_: Staff, db: State) -> List<District> { by_name(db) }
-
 export mutation add(_: Staff, edit db: State, edit tx: Tx, name: DistrictName) -> Text {
   id = tx.new_id()
   check_name_is_free(db, id, name)
@@ -40,7 +38,13 @@ export mutation rename(
   name
 }
 
-export mutation remove(_: Staff, edit db: State, id: Text) { db.districts.remove(id) }
+export mutation remove(_: Staff, edit db: State, id: Text) {
+  for pair in db.drives.all().keys() {
+    if pair.0 == id or pair.1 == id { db.drives.remove(pair) }
+  }
+
+  db.districts.remove(id)
+}
 
 fn check_name_is_free(db: State, id: Str, name: Str) {
   for other in by_name(db) {

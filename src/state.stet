@@ -4,6 +4,7 @@ import server/members
 import server/saved_state
 import server/store
 import ./roles { Role }
+import ./travel { DriveMinutes, Travel }
 
 // A form shows the message that follows each `where`.
 pub type UserName = Text
@@ -15,10 +16,13 @@ pub type DistrictName = Text
 pub type State {
   // By user id. Show these to others, and not email addresses.
   pub names: store.Table<Text, UserName> = store.Table(),
-  pub districts: store.Table<Text, DistrictName> = store.Table(),  // by id
+  pub districts: store.Table<Text, DistrictName> = store.Table(),       // by id
+  pub drives: store.Table<(Text, Text), DriveMinutes> = store.Table(),  // by `travel.pair`
 }
 
 pub State is store.Tables
+
+pub fn State.travel(self) -> Travel { Travel { minutes: @drives.all().to_map() } }
 
 pub const database = saved_state.Database<State>.new()
 
@@ -41,13 +45,14 @@ pub State is saved_state.Stored {
   // This runs after every change, whichever mutation made it. If a rule is broken, nothing is
   // saved. state.tests breaks each one on purpose.
   fn rules(before: State, after: State, edit tx: saved_state.Tx) {
-    State { names, districts } = after
+    State { names, districts, drives } = after
     is_dispatcher = tx.role >= Role.dispatcher.rank()
 
     only_own_name = names.all_changes(before.names, (member_id, _, _) => member_id == tx.user_id)
     tx.guard_rule("only a dispatcher can set someone else's name", only_own_name or is_dispatcher)
 
     is_plan_unchanged = districts.all_changes(before.districts, (_, _, _) => false)
+      and drives.all_changes(before.drives, (_, _, _) => false)
     kept_plan =
       tx.keeps_rule("only a dispatcher changes the plan", is_dispatcher or is_plan_unchanged)
     proved require kept_plan

@@ -27,4 +27,5 @@ test "only a dispatcher changes the plan" {
   rule = "only a dispatcher changes the plan"
   expect broken_rule("dee", db => db.districts.put("mill", "Old Mill")) == ""
   expect broken_rule("ann", db => db.districts.put("mill", "Old Mill")) == rule
+  expect broken_rule("ann", db => db.drives.put(("mill", "mill"), 1)) == rule
 }

@@ -1,23 +1,36 @@
-// Where a dispatcher keeps the list of districts.
+// Where a dispatcher keeps the districts, and the drive times between them.
 import editing { Draft }
 import widgets/dialog
 import ../../src/districts { District }
+import ../../src/drives
+import ./drive_chart { DriveChart }
 import ./layout { Field, Shell }
 
 view DistrictsScreen() at "/districts" in Shell {
-  live districts = await Server.districts.list()
+  live chart = await Server.drives.chart()
 
   <title>"Districts"</title>
   <header>
-    <h1>"Districts"</h1>
+    <hgroup>
+      <h1>"Districts"</h1>
+      <p>
+        "Enter each drive once, and it counts both ways. The diagonal is a drive within one district."
+      </p>
+    </hgroup>
     <NewDistrictForm/>
   </header>
-  if @districts.is_empty() {
+  if @chart.rows.is_empty() {
     <p class="empty">
       "Add the parts of town that you cover, including the one that your shop is in."
     </p>
+  } else {
+    <DriveChart rows={@chart.rows}/>
   }
-  for district in @districts { <DistrictButton district={district}/> }
+  if @chart.missing_count > 0 {
+    <p class="alert warning">
+      "{@chart.missing_count.with_noun("drive still needs", "drives still need")} a time. No helper is sent on a drive that has none."
+    </p>
+  }
 }
 
 view NewDistrictForm() {
@@ -65,6 +78,7 @@ view DistrictEditor(district: District, on.close) {
           on.click={
             if await dialog.confirm(
               "Remove {district.name}?",
+              detail: "Its drive times go with it.",
               accept: "Remove it",
               is_destructive: true,
             ) {

@@ -1,0 +1,19 @@
+// How long it takes to drive from one district to another.
+
+pub type DriveMinutes = Int where 0 <= it <= 1440, "Enter the drive in minutes, from 0 to 1,440."
+
+// A drive takes as long in either direction, so each pair of districts has one key.
+pub fn pair(from: Str, to: Str) -> (Text, Text) {
+  claim result == (from, to) or result == (to, from)
+
+  if from <= to { (from, to) } else { (to, from) }
+}
+
+pub data Travel { minutes: Map<(Text, Text), DriveMinutes> = Map() }
+
+// Returns none if the dispatcher hasn't entered that drive.
+pub fn Travel.between(self, from: Str, to: Str) -> DriveMinutes? { @minutes.get(pair(from, to)) }
+
+pub proof fn is_the_same_both_ways(travel: Travel, from: Text, to: Text) {
+  claim travel.between(from, to) == travel.between(to, from)
+}

@@ -13,3 +13,8 @@
 .sign-in-again > .row { order: -1 }
 .sign-in-again::backdrop { background: var(--background) }
 fieldset[name=code] { display: contents }
+
+.person { display: flex; align-items: center; gap: .75rem; min-width: 0 }
+.person small { display: block }
+.role { text-transform: capitalize }
+.side-by-side { display: grid; grid-auto-flow: column; grid-auto-columns: minmax(0, 1fr); gap: 1rem }

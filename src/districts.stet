@@ -19,6 +19,8 @@ pub fn name_of(db: State, id: Str) -> DistrictName {
   db.districts.get(id) else fail calls.invalid("That district has been removed.")
 }
 
+export query list(_: Staff, db: State) -> List<District> { by_name(db) }
+
 export mutation add(_: Staff, edit db: State, edit tx: Tx, name: DistrictName) -> Text {
   id = tx.new_id()
   check_name_is_free(db, id, name)
@@ -39,6 +41,11 @@ export mutation rename(
 }
 
 export mutation remove(_: Staff, edit db: State, id: Text) {
+  name = db.districts.get(id) else return
+  if db.shifts.all().values().any(shift => shift.base_id == id) {
+    fail calls.invalid("{name} can't be removed, because a shift starts there.")
+  }
+
   for pair in db.drives.all().keys() {
     if pair.0 == id or pair.1 == id { db.drives.remove(pair) }
   }

@@ -3,6 +3,7 @@
 import server/members
 import server/saved_state
 import server/store
+import ../share/clock { Span, Weekday }
 import ./roles { Role }
 import ./travel { DriveMinutes, Travel }
 
@@ -13,14 +14,22 @@ pub type UserName = Text
 pub type DistrictName = Text
   where not it.is_blank() and it.char_count() <= 40, "Enter a name of up to 40 characters."
 
+// A technician sets out from their base district when their hours begin, and is back when they end.
+pub data Shift { base_id: Text, hours: Span, weekdays: List<Weekday> }
+
 pub type State {
   // By user id. Show these to others, and not email addresses.
   pub names: store.Table<Text, UserName> = store.Table(),
   pub districts: store.Table<Text, DistrictName> = store.Table(),       // by id
   pub drives: store.Table<(Text, Text), DriveMinutes> = store.Table(),  // by `travel.pair`
+  pub shifts: store.Table<Text, Shift> = store.Table(),                 // by user id
 }
 
 pub State is store.Tables
+
+pub fn State.district_name(self, id: Str) -> Text {
+  @districts.get(id) else panic("a district isn't removed while it's in use")
+}
 
 pub fn State.travel(self) -> Travel { Travel { minutes: @drives.all().to_map() } }
 
@@ -45,7 +54,7 @@ pub State is saved_state.Stored {
   // This runs after every change, whichever mutation made it. If a rule is broken, nothing is
   // saved. state.tests breaks each one on purpose.
   fn rules(before: State, after: State, edit tx: saved_state.Tx) {
-    State { names, districts, drives } = after
+    State { names, districts, drives, shifts } = after
     is_dispatcher = tx.role >= Role.dispatcher.rank()
 
     only_own_name = names.all_changes(before.names, (member_id, _, _) => member_id == tx.user_id)
@@ -53,6 +62,7 @@ pub State is saved_state.Stored {
 
     is_plan_unchanged = districts.all_changes(before.districts, (_, _, _) => false)
       and drives.all_changes(before.drives, (_, _, _) => false)
+      and shifts.all_changes(before.shifts, (_, _, _) => false)
     kept_plan =
       tx.keeps_rule("only a dispatcher changes the plan", is_dispatcher or is_plan_unchanged)
     proved require kept_plan

@@ -4,6 +4,14 @@
 fn sample_state() -> State {
   var sample = State {}
   sample.districts.insert("mill", "Mill")
+  for id in ["ann", "bo", "cy"] {
+    sample.shifts.insert(id, Shift {
+      base_id: "mill",
+      hours: Span { start: 420, end: 1020 },
+      weekdays: copy Weekday.all,
+    })
+  }
+
   sample
 }
 
@@ -28,4 +36,5 @@ test "only a dispatcher changes the plan" {
   expect broken_rule("dee", db => db.districts.put("mill", "Old Mill")) == ""
   expect broken_rule("ann", db => db.districts.put("mill", "Old Mill")) == rule
   expect broken_rule("ann", db => db.drives.put(("mill", "mill"), 1)) == rule
+  expect broken_rule("ann", db => db.shifts.remove("ann")) == rule
 }

@@ -39,7 +39,7 @@ pub view Shell(children: view()) in Layout {
           <a href="/districts" aria-current={current("districts")}>
             <Icon name={icons.map}/>"Districts"
           </a>
-          <a href="/people" aria-current={current("people")}><Icon name={icons.users}/>"People"</a>
+          <a href="/crew" aria-current={current("crew")}><Icon name={icons.users}/>"Crew"</a>
         }
       </nav>
       <div class="row">

@@ -1,0 +1,16 @@
+test "times read as they would be said" {
+  expect [0, 545, 720, 1439].map(minute => time_text(minute))
+    == ["12:00 AM", "9:05 AM", "12:00 PM", "11:59 PM"]
+  expect Span { start: 480, end: 630 }.text() == "8:00–10:30 AM"
+  expect Span { start: 660, end: 720 }.text() == "11:00 AM–12:00 PM"
+}
+
+test "a run of weekdays is a range" {
+  expect weekdays_text([:wednesday, :monday, :tuesday]) == "Mon–Wed"
+  expect weekdays_text([:monday, :tuesday, :saturday]) == "Mon, Tue, Sat"
+}
+
+test "a date has its weekday" {
+  expect weekday_of(Date { year: 2027, month: 3, day: 1 }) is :monday
+  expect weekday_of(Date { year: 2027, month: 3, day: 7 }) is :sunday
+}

@@ -6,6 +6,7 @@ import ./account_mail
 import ./crew
 import ./districts
 import ./drives
+import ./firm_clock
 import ./people
 import ./reset
 import ./state { database }
@@ -23,6 +24,7 @@ pub fn add(edit router: backend.Router) {
   crew.add_routes(edit router)
   districts.add_routes(edit router)
   drives.add_routes(edit router)
+  firm_clock.add_routes(edit router)
   people.add_routes(edit router)
   reset.add_routes(edit router)
   backend.add_sign_out(edit router, database)

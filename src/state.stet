@@ -1,5 +1,6 @@
 // What the server saves, and the rules that it follows. Rows are held in memory, and each change is
 // synced to a log on disk before the reply is sent.
+import tzdata
 import server/members
 import server/saved_state
 import server/store
@@ -23,9 +24,16 @@ pub type State {
   pub districts: store.Table<Text, DistrictName> = store.Table(),       // by id
   pub drives: store.Table<(Text, Text), DriveMinutes> = store.Table(),  // by `travel.pair`
   pub shifts: store.Table<Text, Shift> = store.Table(),                 // by user id
+  pub zone: Text = "UTC",
 }
 
 pub State is store.Tables
+
+pub fn State.clock(self, now: Moment) -> clock.Reading {
+  zone = tzdata.load(@zone) else panic("a time zone is looked up before it's saved")
+  local = zone.to_local(now)
+  clock.Reading { date: local.date, minute: clock.minute_of(local.time) }
+}
 
 pub fn State.district_name(self, id: Str) -> Text {
   @districts.get(id) else panic("a district isn't removed while it's in use")
@@ -54,7 +62,7 @@ pub State is saved_state.Stored {
   // This runs after every change, whichever mutation made it. If a rule is broken, nothing is
   // saved. state.tests breaks each one on purpose.
   fn rules(before: State, after: State, edit tx: saved_state.Tx) {
-    State { names, districts, drives, shifts } = after
+    State { names, districts, drives, shifts, zone } = after
     is_dispatcher = tx.role >= Role.dispatcher.rank()
 
     only_own_name = names.all_changes(before.names, (member_id, _, _) => member_id == tx.user_id)
@@ -63,6 +71,7 @@ pub State is saved_state.Stored {
     is_plan_unchanged = districts.all_changes(before.districts, (_, _, _) => false)
       and drives.all_changes(before.drives, (_, _, _) => false)
       and shifts.all_changes(before.shifts, (_, _, _) => false)
+      and zone == before.zone
     kept_plan =
       tx.keeps_rule("only a dispatcher changes the plan", is_dispatcher or is_plan_unchanged)
     proved require kept_plan

@@ -37,4 +37,5 @@ test "only a dispatcher changes the plan" {
   expect broken_rule("ann", db => db.districts.put("mill", "Old Mill")) == rule
   expect broken_rule("ann", db => db.drives.put(("mill", "mill"), 1)) == rule
   expect broken_rule("ann", db => db.shifts.remove("ann")) == rule
+  expect broken_rule("ann", db => db.zone = "Asia/Tokyo") == rule
 }

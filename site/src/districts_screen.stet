@@ -3,11 +3,14 @@ import editing { Draft }
 import widgets/dialog
 import ../../src/districts { District }
 import ../../src/drives
+import ../../src/firm_clock
 import ./drive_chart { DriveChart }
 import ./layout { Field, Shell }
+import ./zone_form { ZoneForm }
 
 view DistrictsScreen() at "/districts" in Shell {
   live chart = await Server.drives.chart()
+  live zone = await Server.firm_clock.zone()
 
   <title>"Districts"</title>
   <header>
@@ -31,6 +34,13 @@ view DistrictsScreen() at "/districts" in Shell {
       "{@chart.missing_count.with_noun("drive still needs", "drives still need")} a time. No helper is sent on a drive that has none."
     </p>
   }
+  <section>
+    <hgroup>
+      <h2>"Time zone"</h2>
+      <p>"This decides when today begins, and when it's too late to set out for a lift."</p>
+    </hgroup>
+    <ZoneForm zone={@zone}/>
+  </section>
 }
 
 view NewDistrictForm() {

@@ -1,0 +1,109 @@
+// Whether a lift fits into a colleague's day, and what it costs in driving. Nothing here reads the
+// store or the clock. matching_spec.stet says, in its own terms, what the answers have to be.
+import ../share/clock { Minute, Span }
+import ./matching_spec
+import ./travel { DriveMinutes, Travel }
+
+// An appointment, which is either a job or help that has been accepted.
+pub data Stop { id: Text, span: Span, district_id: Text, is_help: Bool = false }
+
+pub data Duty { base_id: Text, hours: Span }
+
+// `duty` is none on a day off. The stops may be in any order.
+pub data Workday { technician_id: Text, duty: Duty?, stops: List<Stop> }
+
+// `minutes_gone` is how much of the lift's day is already over. Nobody can set out before then.
+pub data Lift { span: Span, district_id: Text, minutes_gone: Int = 0 }
+
+// One end of a gap: where the helper comes from and when they're free, or where they're due next.
+pub data GapEnd { district_id: Text, minute: Minute, is_base: Bool }
+
+// `direct` is the drive that they'd have made anyway, or 0 if that isn't on the chart.
+pub data Detour {
+  from: GapEnd,
+  to: GapEnd,
+  there: DriveMinutes,
+  onward: DriveMinutes,
+  direct: DriveMinutes,
+}
+
+pub fn Detour.extra(self) -> Int { max(0, @there + @onward - @direct) }
+
+pub type Obstacle =
+  | off_duty
+  | busy
+  | unknown_drive
+  | arrives_late(minutes: Int)
+  | late_for_next(minutes: Int)
+
+pub type Fit = fits(Detour) | blocked(Obstacle)
+
+pub fn fit(day: Workday, lift: Lift, travel: Travel) -> Fit {
+  claim if matching_spec.has_no_clash(day.stops) {
+    (result is :fits(_)) == matching_spec.can_help(day, lift, travel)
+  }
+
+  claim if result is :fits(detour) { matching_spec.is_true_to_day(detour, day, lift, travel) }
+
+  // Whatever the drives are, nobody is sent to a lift during an appointment, or one that has begun.
+  claim if result is :fits(_) {
+    lift.span.start >= lift.minutes_gone
+      and every stop in day.stops { matching_spec.are_apart(stop.span, lift.span) }
+  }
+
+  duty = day.duty else return :blocked(:off_duty)
+  if not duty.hours.covers(lift.span) { return :blocked(:off_duty) }
+  if day.stops.any(stop => stop.span.overlaps(lift.span)) { return :blocked(:busy) }
+
+  (from, to) = (gap_start(day.stops, duty, lift.span), gap_end(day.stops, duty, lift.span))
+  there = travel.between(from.district_id, lift.district_id) else return :blocked(:unknown_drive)
+  onward = travel.between(lift.district_id, to.district_id) else return :blocked(:unknown_drive)
+
+  arrival = max(from.minute, lift.minutes_gone) + there
+  if arrival > lift.span.start { return :blocked(:arrives_late(arrival - lift.span.start)) }
+  next_arrival = lift.span.end + onward
+  if next_arrival > to.minute { return :blocked(:late_for_next(next_arrival - to.minute)) }
+
+  direct = travel.between(from.district_id, to.district_id) else 0
+  :fits(Detour { from, to, there, onward, direct })
+}
+
+fn gap_start(stops: [Stop], duty: Duty, span: Span) -> GapEnd {
+  earlier = stops.filter(stop => stop.span.end <= span.start)
+  previous = earlier.max_by(stop => stop.span.end)
+    else return GapEnd { district_id: duty.base_id, minute: duty.hours.start, is_base: true }
+  GapEnd { district_id: previous.district_id, minute: previous.span.end, is_base: false }
+}
+
+fn gap_end(stops: [Stop], duty: Duty, span: Span) -> GapEnd {
+  later = stops.filter(stop => stop.span.start >= span.end)
+  next = later.min_by(stop => stop.span.start)
+    else return GapEnd { district_id: duty.base_id, minute: duty.hours.end, is_base: true }
+  GapEnd { district_id: next.district_id, minute: next.span.start, is_base: false }
+}
+
+pub data Match { technician_id: Text, detour: Detour }
+
+// Lists everyone who fits, with the least extra driving first. Ties go to the nearest, and then
+// keep the order of `days`.
+pub fn rank(days: [Workday], lift: Lift, travel: Travel) -> List<Match> {
+  claim is_permutation(result, days.filter_map(day => match_for(day, lift, travel)))
+  claim every i in 1..result.size {
+    matching_spec.extra_driving(result[i - 1].detour)
+      <= matching_spec.extra_driving(result[i].detour)
+  }
+
+  var matches = days.filter_map(day => match_for(day, lift, travel))
+  matches.sort_by(found => (found.detour.extra(), found.detour.there))
+  matches
+}
+
+fn match_for(day: Workday, lift: Lift, travel: Travel) -> Match? {
+  claim (result is not none) == (fit(day, lift, travel) is :fits(_))
+  claim if result is some(found) {
+    found.technician_id == day.technician_id and fit(day, lift, travel) == :fits(found.detour)
+  }
+
+  :fits(detour) = fit(day, lift, travel) else return none
+  Match { technician_id: day.technician_id, detour }
+}

@@ -1,0 +1,104 @@
+// The brief's rule for a helper, stated apart from the code that matching.stet runs. This is never
+// built. It shares nothing with that code but its types and the chart of drive times.
+import ../share/clock { Span }
+import ./matching { Detour, Duty, GapEnd, Lift, Stop, Workday }
+import ./travel { Travel }
+
+// A helper has to arrive from the previous job, stay the whole time, and reach the next on schedule.
+pub spec fn can_help(day: Workday, lift: Lift, travel: Travel) -> Bool {
+  day.duty is some(duty)
+    and can_stay(day.stops, duty, lift)
+    and can_arrive(day.stops, duty, lift, travel)
+    and can_go_on(day.stops, duty, lift, travel)
+}
+
+spec fn can_stay(stops: [Stop], duty: Duty, lift: Lift) -> Bool {
+  duty.hours.start <= lift.span.start
+    and lift.span.end <= duty.hours.end
+    and every stop in stops { are_apart(stop.span, lift.span) }
+}
+
+spec fn can_arrive(stops: [Stop], duty: Duty, lift: Lift, travel: Travel) -> Bool {
+  if is_first(stops, lift) {
+    arrives(duty.base_id, duty.hours.start, lift, travel)
+  } else {
+    any stop in stops { is_previous(stop, stops, lift) and arrives(stop.district_id, stop.span.end, lift, travel) }
+  }
+}
+
+spec fn can_go_on(stops: [Stop], duty: Duty, lift: Lift, travel: Travel) -> Bool {
+  if is_last(stops, lift) {
+    reaches(duty.base_id, duty.hours.end, lift, travel)
+  } else {
+    any stop in stops { is_next(stop, stops, lift) and reaches(stop.district_id, stop.span.start, lift, travel) }
+  }
+}
+
+spec fn arrives(from: Str, free_at: Int, lift: Lift, travel: Travel) -> Bool {
+  travel.between(from, lift.district_id) is some(drive)
+    and lift.span.start - drive >= free_at
+    and lift.span.start - drive >= lift.minutes_gone
+}
+
+spec fn reaches(to: Str, due_at: Int, lift: Lift, travel: Travel) -> Bool {
+  travel.between(lift.district_id, to) is some(drive) and due_at - drive >= lift.span.end
+}
+
+// ## The detour that's reported
+
+// The detour runs between the lift's real neighbors, and its three drives are the chart's.
+pub spec fn is_true_to_day(detour: Detour, day: Workday, lift: Lift, travel: Travel) -> Bool {
+  day.duty is some(duty)
+    and comes_from(detour.from, day.stops, duty, lift)
+    and goes_to(detour.to, day.stops, duty, lift)
+    and travel.between(detour.from.district_id, lift.district_id) == some(detour.there)
+    and travel.between(lift.district_id, detour.to.district_id) == some(detour.onward)
+    and (travel.between(detour.from.district_id, detour.to.district_id) else 0) == detour.direct
+}
+
+spec fn comes_from(from: GapEnd, stops: [Stop], duty: Duty, lift: Lift) -> Bool {
+  if is_first(stops, lift) {
+    from.district_id == duty.base_id
+  } else {
+    any stop in stops { is_previous(stop, stops, lift) and from.district_id == stop.district_id }
+  }
+}
+
+spec fn goes_to(to: GapEnd, stops: [Stop], duty: Duty, lift: Lift) -> Bool {
+  if is_last(stops, lift) {
+    to.district_id == duty.base_id
+  } else {
+    any stop in stops { is_next(stop, stops, lift) and to.district_id == stop.district_id }
+  }
+}
+
+pub spec fn extra_driving(detour: Detour) -> Int {
+  with_lift = detour.there + detour.onward
+  if with_lift > detour.direct { with_lift - detour.direct } else { 0 }
+}
+
+// ## The order of a day
+
+pub spec fn are_apart(a: Span, b: Span) -> Bool { a.end <= b.start or b.end <= a.start }
+
+pub spec fn has_no_clash(stops: [Stop]) -> Bool {
+  every a in stops { every b in stops { a == b or are_apart(a.span, b.span) } }
+}
+
+spec fn is_first(stops: [Stop], lift: Lift) -> Bool {
+  every stop in stops { stop.span.end > lift.span.start }
+}
+
+spec fn is_last(stops: [Stop], lift: Lift) -> Bool {
+  every stop in stops { stop.span.start < lift.span.end }
+}
+
+spec fn is_previous(stop: Stop, stops: [Stop], lift: Lift) -> Bool {
+  stop.span.end <= lift.span.start
+    and every other in stops { other.span.end <= stop.span.end or other.span.end > lift.span.start }
+}
+
+spec fn is_next(stop: Stop, stops: [Stop], lift: Lift) -> Bool {
+  stop.span.start >= lift.span.end
+    and every other in stops { other.span.start >= stop.span.start or other.span.start < lift.span.end }
+}

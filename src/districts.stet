@@ -46,6 +46,10 @@ export mutation remove(_: Staff, edit db: State, id: Text) {
     fail calls.invalid("{name} can't be removed, because a shift starts there.")
   }
 
+  if db.jobs.count_by(it => it.district, id) > 0 {
+    fail calls.invalid("{name} can't be removed, because it has had jobs booked in it.")
+  }
+
   for pair in db.drives.all().keys() {
     if pair.0 == id or pair.1 == id { db.drives.remove(pair) }
   }

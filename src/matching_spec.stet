@@ -4,7 +4,8 @@ import ../share/clock { Span }
 import ./matching { Detour, Duty, GapEnd, Lift, Stop, Workday }
 import ./travel { Travel }
 
-// A helper has to arrive from the previous job, stay the whole time, and reach the next on schedule.
+// A helper has to arrive from the previous job, stay the whole time, and reach the next on
+// schedule.
 pub spec fn can_help(day: Workday, lift: Lift, travel: Travel) -> Bool {
   day.duty is some(duty)
     and can_stay(day.stops, duty, lift)
@@ -22,7 +23,9 @@ spec fn can_arrive(stops: [Stop], duty: Duty, lift: Lift, travel: Travel) -> Boo
   if is_first(stops, lift) {
     arrives(duty.base_id, duty.hours.start, lift, travel)
   } else {
-    any stop in stops { is_previous(stop, stops, lift) and arrives(stop.district_id, stop.span.end, lift, travel) }
+    any stop in stops {
+      is_previous(stop, stops, lift) and arrives(stop.district_id, stop.span.end, lift, travel)
+    }
   }
 }
 
@@ -30,7 +33,9 @@ spec fn can_go_on(stops: [Stop], duty: Duty, lift: Lift, travel: Travel) -> Bool
   if is_last(stops, lift) {
     reaches(duty.base_id, duty.hours.end, lift, travel)
   } else {
-    any stop in stops { is_next(stop, stops, lift) and reaches(stop.district_id, stop.span.start, lift, travel) }
+    any stop in stops {
+      is_next(stop, stops, lift) and reaches(stop.district_id, stop.span.start, lift, travel)
+    }
   }
 }
 
@@ -60,7 +65,9 @@ spec fn comes_from(from: GapEnd, stops: [Stop], duty: Duty, lift: Lift) -> Bool 
   if is_first(stops, lift) {
     from.district_id == duty.base_id
   } else {
-    any stop in stops { is_previous(stop, stops, lift) and from.district_id == stop.district_id }
+    any stop in stops {
+      is_previous(stop, stops, lift) and from.district_id == stop.district_id
+    }
   }
 }
 
@@ -68,7 +75,9 @@ spec fn goes_to(to: GapEnd, stops: [Stop], duty: Duty, lift: Lift) -> Bool {
   if is_last(stops, lift) {
     to.district_id == duty.base_id
   } else {
-    any stop in stops { is_next(stop, stops, lift) and to.district_id == stop.district_id }
+    any stop in stops {
+      is_next(stop, stops, lift) and to.district_id == stop.district_id
+    }
   }
 }
 
@@ -82,7 +91,9 @@ pub spec fn extra_driving(detour: Detour) -> Int {
 pub spec fn are_apart(a: Span, b: Span) -> Bool { a.end <= b.start or b.end <= a.start }
 
 pub spec fn has_no_clash(stops: [Stop]) -> Bool {
-  every a in stops { every b in stops { a == b or are_apart(a.span, b.span) } }
+  every a in stops {
+    every b in stops { a == b or are_apart(a.span, b.span) }
+  }
 }
 
 spec fn is_first(stops: [Stop], lift: Lift) -> Bool {
@@ -94,11 +105,13 @@ spec fn is_last(stops: [Stop], lift: Lift) -> Bool {
 }
 
 spec fn is_previous(stop: Stop, stops: [Stop], lift: Lift) -> Bool {
-  stop.span.end <= lift.span.start
-    and every other in stops { other.span.end <= stop.span.end or other.span.end > lift.span.start }
+  stop.span.end <= lift.span.start and every other in stops {
+    other.span.end <= stop.span.end or other.span.end > lift.span.start
+  }
 }
 
 spec fn is_next(stop: Stop, stops: [Stop], lift: Lift) -> Bool {
-  stop.span.start >= lift.span.end
-    and every other in stops { other.span.start >= stop.span.start or other.span.start < lift.span.end }
+  stop.span.start >= lift.span.end and every other in stops {
+    other.span.start >= stop.span.start or other.span.start < lift.span.end
+  }
 }

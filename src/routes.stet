@@ -7,6 +7,7 @@ import ./crew
 import ./districts
 import ./drives
 import ./firm_clock
+import ./jobs
 import ./people
 import ./reset
 import ./state { database }
@@ -25,6 +26,7 @@ pub fn add(edit router: backend.Router) {
   districts.add_routes(edit router)
   drives.add_routes(edit router)
   firm_clock.add_routes(edit router)
+  jobs.add_routes(edit router)
   people.add_routes(edit router)
   reset.add_routes(edit router)
   backend.add_sign_out(edit router, database)

@@ -1,11 +1,14 @@
 // What the server saves, and the rules that it follows. Rows are held in memory, and each change is
 // synced to a log on disk before the reply is sent.
+import time { Date }
 import tzdata
 import server/members
+import server/private_rows { Private }
 import server/saved_state
 import server/store
 import ../share/clock { Span, Weekday }
 import ./roles { Role }
+import ./schedule
 import ./travel { DriveMinutes, Travel }
 
 // A form shows the message that follows each `where`.
@@ -15,15 +18,44 @@ pub type UserName = Text
 pub type DistrictName = Text
   where not it.is_blank() and it.char_count() <= 40, "Enter a name of up to 40 characters."
 
+pub type JobTitle = Text
+  where not it.is_blank() and it.char_count() <= 80, "Say what the job is, in up to 80 characters."
+
+pub type Address = Text where it.char_count() <= 200, "Keep this to 200 characters."
+pub type JobNotes = Text where it.char_count() <= 1_000, "Keep the notes to 1,000 characters."
+
 // A technician sets out from their base district when their hours begin, and is back when they end.
 pub data Shift { base_id: Text, hours: Span, weekdays: List<Weekday> }
+
+pub data Job { technician_id: Text, date: Date, span: Span, district_id: Text }
+
+pub data JobIndexes {
+  date: store.Index<Date>,
+  day: store.Index<(Date, Text)>,
+  district: store.Index<Text>,
+}
+
+pub JobIndexes is store.Indexes<Text, Job> {
+  fn add_keys(edit self, _id: Text, job: Job) {
+    @date.add(job.date)
+    @day.add((job.date, job.technician_id))
+    @district.add(job.district_id)
+  }
+}
+
+// What a job is and who it's for. It's kept apart from the Job, so that matching never reads it.
+pub data Worksheet { title: JobTitle, address: Address, notes: JobNotes }
 
 pub type State {
   // By user id. Show these to others, and not email addresses.
   pub names: store.Table<Text, UserName> = store.Table(),
-  pub districts: store.Table<Text, DistrictName> = store.Table(),       // by id
-  pub drives: store.Table<(Text, Text), DriveMinutes> = store.Table(),  // by `travel.pair`
-  pub shifts: store.Table<Text, Shift> = store.Table(),                 // by user id
+  pub districts: store.Table<Text, DistrictName> = store.Table(),                // by id
+  pub drives: store.Table<(Text, Text), DriveMinutes> = store.Table(),           // by `travel.pair`
+  pub shifts: store.Table<Text, Shift> = store.Table(),                          // by user id
+  pub jobs: store.Table<Text, Job, store.InMemory, JobIndexes> = store.Table(),  // by id
+
+  // By job id. Each one's owner is the job's technician.
+  pub worksheets: store.Table<Text, Private<Worksheet>> = store.Table(),
   pub zone: Text = "UTC",
 }
 
@@ -62,7 +94,7 @@ pub State is saved_state.Stored {
   // This runs after every change, whichever mutation made it. If a rule is broken, nothing is
   // saved. state.tests breaks each one on purpose.
   fn rules(before: State, after: State, edit tx: saved_state.Tx) {
-    State { names, districts, drives, shifts, zone } = after
+    State { names, districts, drives, shifts, jobs, worksheets, zone } = after
     is_dispatcher = tx.role >= Role.dispatcher.rank()
 
     only_own_name = names.all_changes(before.names, (member_id, _, _) => member_id == tx.user_id)
@@ -71,9 +103,23 @@ pub State is saved_state.Stored {
     is_plan_unchanged = districts.all_changes(before.districts, (_, _, _) => false)
       and drives.all_changes(before.drives, (_, _, _) => false)
       and shifts.all_changes(before.shifts, (_, _, _) => false)
+      and jobs.all_changes(before.jobs, (_, _, _) => false)
+      and worksheets.all_changes(before.worksheets, (_, _, _) => false)
       and zone == before.zone
     kept_plan =
       tx.keeps_rule("only a dispatcher changes the plan", is_dispatcher or is_plan_unchanged)
     proved require kept_plan
+  }
+
+  // These are true of all the rows, so a new release tests them on the rows that it starts with.
+  fn invariants(before: State, after: State, edit checks: saved_state.Checks) {
+    State { jobs, .. } = after
+
+    are_jobs_clear = jobs.all_changes(before.jobs, (id, _, changed) => {
+      job = changed else return true
+      schedule.clash(after, job.technician_id, job.date, job.span, id) is none
+    })
+
+    checks.guard_rule("nobody is booked in two places at once", are_jobs_clear)
   }
 }

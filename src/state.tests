@@ -12,7 +12,14 @@ fn sample_state() -> State {
     })
   }
 
+  sample.jobs.insert("furnace", job_for("ann", 540, 720))
   sample
+}
+
+const monday = Date { year: 2027, month: 3, day: 1 }
+
+fn job_for(technician_id: Str, start: Int, end: Int) -> Job {
+  Job { technician_id, date: monday, span: Span { start, end }, district_id: "mill" }
 }
 
 // Returns the name of the rule that this edit breaks, or "". Dee is the only dispatcher.
@@ -38,4 +45,13 @@ test "only a dispatcher changes the plan" {
   expect broken_rule("ann", db => db.drives.put(("mill", "mill"), 1)) == rule
   expect broken_rule("ann", db => db.shifts.remove("ann")) == rule
   expect broken_rule("ann", db => db.zone = "Asia/Tokyo") == rule
+  expect broken_rule("ann", db => db.jobs.put("more", job_for("ann", 800, 900))) == rule
+  sheet = Private("ann", Worksheet { title: "Nap", address: "", notes: "" })
+  expect broken_rule("ann", db => db.worksheets.put("furnace", sheet)) == rule
+}
+
+test "nobody is booked in two places at once" {
+  rule = "nobody is booked in two places at once"
+  expect broken_rule("dee", db => db.jobs.put("more", job_for("ann", 720, 800))) == ""
+  expect broken_rule("dee", db => db.jobs.put("more", job_for("ann", 719, 800))) == rule
 }

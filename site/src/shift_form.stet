@@ -41,7 +41,7 @@ fn usual_shift(base: District) -> ShiftForm {
 
 view ShiftEditor(person: Person, districts: List<District>, usual: ShiftForm, on.close) {
   var draft =
-    Draft.of(person.shift).preset((edit new) => if person.shift is none { new.set(usual) })
+    Draft.of(person.shift).preset((edit new) => if person.shift is none { new.set(copy usual) })
 
   <form
     edits={edit @draft}

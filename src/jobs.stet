@@ -1,0 +1,101 @@
+// The appointments that a dispatcher books.
+import calls { Edit, Seen }
+import time { Date, TimeOfDay }
+import server/backend { Staff, Tx }
+import server/private_rows { Private }
+import ../share/clock
+import ./access { Viewer }
+import ./account
+import ./crew
+import ./districts
+import ./schedule
+import ./state { Address, Job, JobNotes, JobTitle, State, Worksheet }
+
+pub data JobForm {
+  title: JobTitle,
+  technician_id: Text,
+  district_id: Text,
+  date: Date,
+  starts: TimeOfDay,
+  ends: TimeOfDay,
+  address: Address = "",
+  notes: JobNotes = "",
+}
+
+pub data SavedJob { key id: Text, form: JobForm }
+
+pub fn saved_job(db: State, viewer: Viewer, id: Str) -> SavedJob {
+  job = db.jobs.get(id) else fail calls.not_found("That job has been deleted.")
+  sheet = access.worksheet(db, viewer, id) else fail calls.not_found()
+  form = JobForm {
+    title: sheet.title,
+    technician_id: job.technician_id,
+    district_id: job.district_id,
+    date: job.date,
+    starts: clock.time_of(job.span.start),
+    ends: clock.time_of(job.span.end),
+    address: sheet.address,
+    notes: sheet.notes,
+  }
+
+  SavedJob { id, form }
+}
+
+export mutation add(_: Staff, edit db: State, edit tx: Tx, form: JobForm) -> Text {
+  id = tx.new_id()
+  save(edit db, tx.now, id, form)
+  id
+}
+
+export mutation change(
+  staff: Staff,
+  edit db: State,
+  edit tx: Tx,
+  id: Text,
+  typed: Edit<JobForm>,
+) -> JobForm {
+  viewer = access.dispatcher(staff)
+  saved = saved_job(db, viewer, id)
+  check_not_past(db, tx.now, saved.form.date)
+  save(edit db, tx.now, id, typed.over(saved.form))
+  saved_job(db, viewer, id).form
+}
+
+export mutation delete(staff: Staff, edit db: State, edit tx: Tx, seen: Seen<SavedJob>) {
+  id = seen.value.id
+  if not db.jobs.has(id) { return }
+  saved = saved_job(db, access.dispatcher(staff), id)
+  seen.check_unchanged(saved)
+  check_not_past(db, tx.now, saved.form.date)
+  db.jobs.remove(id)
+  db.worksheets.remove(id)
+}
+
+fn save(edit db: State, now: Moment, id: Str, form: JobForm) {
+  JobForm { title, technician_id, district_id, date, starts, ends, address, notes } = form
+  job = Job { technician_id, date, span: crew.span_between(starts, ends), district_id }
+  check_not_past(db, now, date)
+  _ = districts.name_of(db, district_id)
+  check_is_on_crew(db, id, technician_id)
+  check_is_free(db, id, job)
+  db.jobs.put(id, job)
+  db.worksheets.put(id, Private(technician_id, Worksheet { title, address, notes }))
+}
+
+fn check_not_past(db: State, now: Moment, date: Date) {
+  if date < db.clock(now).date {
+    fail calls.invalid("That day has passed, so it can't be changed.")
+  }
+}
+
+// Someone who has left the crew keeps the jobs that they have, but gets no more.
+fn check_is_on_crew(db: State, id: Str, technician_id: Str) {
+  if db.shifts.has(technician_id) or db.jobs.get(id)?.technician_id == technician_id { return }
+  fail calls.invalid("That person isn't on the crew. Give them a shift first.")
+}
+
+fn check_is_free(db: State, id: Str, job: Job) {
+  other = schedule.clash(db, job.technician_id, job.date, job.span, id) else return
+  name = account.name_of(db, job.technician_id)
+  fail calls.invalid("{name} already has a job at {other.span.text()}.")
+}

@@ -47,6 +47,8 @@ pub fn weekday_of(date: Date) -> Weekday { Weekday.all[date.weekday() - 1] }
 
 pub fn time_text(minute: Int) -> Text { "{digits(minute)} {half_of_day(minute)}" }
 
+pub fn hour_text(hour: Int) -> Text { "{(hour + 11) % 12 + 1} {half_of_day(hour * 60)}" }
+
 pub fn Span.text(self) -> Text {
   is_in_one_half = half_of_day(@start) == half_of_day(@end)
   "{if is_in_one_half { digits(@start) } else { time_text(@start) }}–{time_text(@end)}"

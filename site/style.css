@@ -3,6 +3,13 @@
 /* The orange of a burner's flame marks what takes two people. Ordinary jobs are a quiet blue. */
 @palette { color: #c2410c; gray: cool }
 
+:root {
+  --job: light-dark(#3f6fa6, #7aa7d9);
+  --job-tint: color-mix(in srgb, var(--job) 17%, var(--card));
+}
+
+.day-picker { display: flex; gap: .25rem }
+.day-picker input { width: auto }
 .logo { width: 2.5rem; height: 2.5rem; color: var(--primary-text) }
 .short-form { max-width: 26rem }
 

@@ -4,6 +4,7 @@ import icons { Icon }
 import router
 import widgets/dialog
 import widgets/toasts
+import widgets/tooltips
 import ../../src/account
 import ./sign_in { SignInAgain }
 
@@ -31,11 +32,22 @@ pub view Shell(children: view()) in Layout {
 
   task live { await Server.follow_changes() }
 
+  // What fits depends on the time too, which passes without anything being saved.
+  task keep_up_with_the_clock {
+    loop {
+      await sleep(30s)
+      Server.refresh()
+    }
+  }
+
   <div class="shell">
     <header>
       <a class="brand" href="/"><Icon name={icons.handshake}/>"A Hand With the Lift"</a>
       <nav>
         if @is_dispatcher {
+          <a href="/board" aria-current={current("board")}>
+            <Icon name={icons.chart_gantt}/>"Board"
+          </a>
           <a href="/districts" aria-current={current("districts")}>
             <Icon name={icons.map}/>"Districts"
           </a>
@@ -51,6 +63,7 @@ pub view Shell(children: view()) in Layout {
   </div>
   <dialog.ConfirmDialog/>
   <toasts.ToastList/>
+  <tooltips.Tooltips/>
 }
 
 fn current(section: Str) -> Literal? {

@@ -1,0 +1,112 @@
+// The board's drawing of a day, which has a lane for each technician.
+import avatar { Avatar }
+import icons { Icon }
+import ../../share/clock { Span }
+import ../../src/board { Board }
+import ../../src/itinerary { Entry, Itinerary }
+
+// The whole hours that are drawn. They're just enough for every shift and appointment.
+data Scale { first_hour: Int, last_hour: Int }
+
+fn scale_for(lanes: [Itinerary]) -> Scale {
+  spans = lanes.filter_map(lane => lane.hours)
+    + lanes.flat_map(lane => lane.entries.map(entry => entry.span))
+  Scale {
+    first_hour: spans.map(span => span.start / 60).min() else 8,
+    last_hour: spans.map(span => span.end.ceil_div(60)).max() else 17,
+  }
+}
+
+// How far along a lane a minute of the day is, in percent.
+fn Scale.place(self, minute: Int) -> F64 {
+  shown = minute.clamp(@first_hour * 60, @last_hour * 60)
+  F64(shown - @first_hour * 60) * 100.0 / F64((@last_hour - @first_hour) * 60)
+}
+
+pub view Timeline(board: Board) {
+  live scale = scale_for(board.lanes)
+
+  <div class="timeline" role="group" aria-label="Timeline" tabindex="0">
+    <div class="lanes" style.--hours="{@scale.last_hour - @scale.first_hour}">
+      <div class="lane ruler" aria-hidden="true">
+        <div class="who"></div>
+        <div class="track">
+          for hour in @scale.first_hour..@scale.last_hour { <span>{clock.hour_text(hour)}</span> }
+        </div>
+      </div>
+      for lane in board.lanes { <Lane board={board} lane={lane} scale={@scale}/> }
+    </div>
+  </div>
+}
+
+view Lane(board: Board, lane: Itinerary, scale: Scale) {
+  <div class="lane" role="group" aria-label={lane.name}>
+    <div class="who person">
+      <Avatar name={lane.name}/>
+      <div>
+        <strong>{lane.name}</strong>
+        if lane.base is some(base) {
+          <small class="muted">
+            if lane.hours is none { "Off duty" } else { "From {base}" }
+          </small>
+        } else {
+          <small class="danger">"Not on the crew"</small>
+        }
+      </div>
+    </div>
+    <div class="track">
+      if lane.hours is some(hours) {
+        <Stretch class="on-duty" scale={scale} start={hours.start} end={hours.end}/>
+      }
+      for entry in lane.entries {
+        if entry.drive is some(drive) {
+          <Stretch
+            class="drive"
+            scale={scale}
+            start={entry.span.start - drive + entry.minutes_short}
+            end={entry.span.start}
+          />
+        }
+        <Stretch class="slot" scale={scale} start={entry.span.start} end={entry.span.end}>
+          <JobBlock entry={entry}/>
+        </Stretch>
+      }
+      gone = board.now.minutes_gone(board.date)
+      if scale.first_hour * 60 < gone < scale.last_hour * 60 {
+        <Stretch class="now" scale={scale} start={gone} end={gone}/>
+      }
+    </div>
+  </div>
+}
+
+// A box that covers that part of a lane.
+view Stretch(scale: Scale, start: Int, end: Int, children: view() = view() {}, ...div) {
+  <div
+    style.left="{scale.place(start)}%"
+    style.width="{scale.place(end) - scale.place(start)}%"
+    ...
+  >
+    children()
+  </div>
+}
+
+view JobBlock(entry: Entry) {
+  live summary = "{entry.title}, {entry.span.text()}, {entry.district}"
+  live warning = if entry.minutes_short > 0 {
+    ". The drive here is {entry.minutes_short} min too long"
+  } else {
+    ""
+  }
+
+  <button
+    class="plain job"
+    class.tight={entry.minutes_short > 0}
+    aria-label="{@summary}{@warning}"
+    data-tip="{@summary}{@warning}"
+  >
+    <strong>
+      if entry.minutes_short > 0 { <Icon name={icons.triangle_alert}/> } {entry.title}
+    </strong>
+    <small>"{entry.district} · {entry.span.text()}"</small>
+  </button>
+}

@@ -1,0 +1,62 @@
+import test_tabs { BrowserTab, css }
+import server/scenarios
+import ./account { signed_in }
+import ./helpers { open_firm, tuesday }
+import ./main { play }
+import ./people
+
+with scenarios
+
+// Where each box that matches begins and ends in its lane, as minutes of the day. The lanes have to
+// run from 7 AM to 5 PM.
+fn drawn(tab: BrowserTab, lane: Str, selector: Str) -> List<(Int, Int)> {
+  track = tab.bounding_box(css("[aria-label={lane}] .track"))
+  tab.bounding_boxes(css("[aria-label={lane}] {selector}")).map(box => {
+    (start, end) = ((box.x - track.x) / track.width, (box.x + box.width - track.x) / track.width)
+    (
+      420 + (start * 600.0).round().to_int_clamped(0, 600),
+      420 + (end * 600.0).round().to_int_clamped(0, 600),
+    )
+  })
+}
+
+test "a new firm's board says what to do first" with test_tabs {
+  play(() => {
+    expect signed_in("admin").open_tab("/board").is_visible("Set up your firm")
+  })
+}
+
+test "the board draws each job and drive in its own lane, at its own time" with test_tabs {
+  play(() => {
+    firm = open_firm()
+    _ = firm.book(firm.ann, firm.ridge, "12:10-14:00", title: "Boiler")
+    _ = firm.book(firm.ann, firm.mill, "08:00-12:00", title: "Furnace")
+    _ = firm.book(firm.bo, firm.harbor, "09:30-10:00")
+    _ = firm.book(firm.bo, firm.mill, "11:00-12:00", date: tuesday)
+    tab = firm.dee.open_tab("/board")
+    expect tab.texts(css(".who strong")) == ["Ann", "Bo", "Cy"]
+    expect tab.texts(css(".job small"))
+      == ["Mill · 8:00 AM–12:00 PM", "Ridge · 12:10–2:00 PM", "Harbor · 9:30–10:00 AM"]
+    expect drawn(tab, "Ann", ".slot") == [(480, 720), (730, 840)]
+    expect drawn(tab, "Ann", ".drive") == [(465, 480), (720, 730)]
+    expect drawn(tab, "Bo", ".drive") == [(565, 570)] and drawn(tab, "Bo", ".now")[0].0 == 540
+    expect tab.name_of(css(".job.tight"))
+      == "Boiler, 12:10–2:00 PM, Ridge. The drive here is 10 min too long"
+
+    tab.click("Next day")
+    expect tab.is_visible("Tomorrow") and drawn(tab, "Bo", ".slot") == [(660, 720)]
+    expect tab.count(css(".now")) == 0
+  })
+}
+
+test "the board says who is off duty, and keeps the jobs of someone who has left" with test_tabs {
+  play(() => {
+    firm = open_firm()
+    _ = firm.book(firm.ann, firm.mill, "08:00-12:00")
+    firm.dee.send(Server.people.set_disabled(firm.ann.id, true))
+    tab = firm.dee.open_tab("/board")
+    expect tab.texts(css(".who small")) == ["Not on the crew", "From Harbor", "From Harbor"]
+    tab.type("Day", "2027-03-06")
+    expect tab.texts(css(".who small")) == ["Off duty", "Off duty"]
+  })
+}

@@ -1,0 +1,77 @@
+// One technician's day as it's shown, with the drive that leads to each appointment.
+import time { Date }
+import ../share/clock { Span }
+import ./access { Viewer }
+import ./account
+import ./matching { Stop }
+import ./schedule
+import ./state { State }
+import ./travel { Travel }
+
+pub data Entry {
+  key id: Text,
+  is_help: Bool,
+  span: Span,
+  district: Text,
+  title: Text,
+  address: Text,
+  notes: Text,
+  drive: Int?,  // From the stop before, or else from their base. It's none if that isn't known.
+  minutes_short: Int,  // How much longer that drive is than the gap before this.
+}
+
+// `hours` is none on a day off, and `base` is none for someone who isn't on the crew.
+pub data Itinerary {
+  key technician_id: Text,
+  name: Text,
+  hours: Span?,
+  base: Text?,
+  entries: List<Entry>,
+}
+
+pub fn of(db: State, viewer: Viewer, technician_id: Str, date: Date, travel: Travel) -> Itinerary {
+  day = schedule.workday(db, technician_id, date)
+  base_id = db.shifts.get(technician_id)?.base_id
+  var entries = List<Entry>()
+  for i, stop in day.stops {
+    previous = day.stops.get(i - 1)
+    from = if previous is some(earlier) { some(earlier.district_id) } else { base_id }
+    drive = if from is some(district_id) {
+      travel.between(district_id, stop.district_id)
+    } else {
+      none
+    }
+
+    minutes_short = if previous is some(earlier) {
+      max(0, earlier.span.end + (drive else 0) - stop.span.start)
+    } else {
+      0
+    }
+
+    entries.push(entry_for(db, viewer, stop, drive, minutes_short))
+  }
+
+  Itinerary {
+    technician_id,
+    name: account.name_of(db, technician_id),
+    hours: day.duty?.hours,
+    base: base_id.map(id => db.district_name(id)),
+    entries,
+  }
+}
+
+fn entry_for(db: State, viewer: Viewer, stop: Stop, drive: Int?, minutes_short: Int) -> Entry {
+  sheet =
+    access.worksheet(db, viewer, stop.id) else panic("a day is shown only to those who may see it")
+  Entry {
+    id: stop.id,
+    is_help: stop.is_help,
+    span: stop.span,
+    district: db.district_name(stop.district_id),
+    title: sheet.title,
+    address: sheet.address,
+    notes: sheet.notes,
+    drive,
+    minutes_short,
+  }
+}

@@ -8,6 +8,7 @@
   --job-tint: color-mix(in srgb, var(--job) 17%, var(--card));
 }
 
+fieldset.bare { display: contents }
 .day-picker { display: flex; gap: .25rem }
 .day-picker input { width: auto }
 .logo { width: 2.5rem; height: 2.5rem; color: var(--primary-text) }

@@ -1,3 +1,4 @@
+import test_tabs { css }
 import server/scenarios { wait }
 import ./helpers { job_form, open_firm, refusal, tuesday }
 import ./main { play }
@@ -62,5 +63,60 @@ test "a day that has passed can't be changed" {
     expect refusal(() => firm.dee.send(Server.jobs.change(id, moved))) == passed
     expect refusal(() => firm.dee.send(Server.jobs.delete(Seen.of(SavedJob { id, form }))))
       == passed
+  })
+}
+
+// ## Through the page
+
+test "a dispatcher books a job, is told of a clash, reassigns it and deletes it" with test_tabs {
+  play(() => {
+    firm = open_firm()
+    _ = firm.book(firm.ann, firm.harbor, "08:00-10:30")
+    tab = firm.dee.open_tab("/board")
+    tab.click("Book a job for Ann")
+    tab.type("What", "Furnace swap")
+    tab.type("District", "Mill")
+    tab.type("Starts", "10:00")
+    tab.type("Ends", "13:00")
+    tab.click("Book it")
+    expect tab.has_text(css("dialog"), "Ann already has a job at 8:00–10:30 AM.")
+    tab.type("Starts", "11:00")
+    tab.click("Book it")
+    expect tab.texts(css("[aria-label=Ann] .job strong")) == ["Tune-up", "Furnace swap"]
+
+    tab.click("Furnace swap, 11:00 AM–1:00 PM, Mill")
+    tab.type("Technician", "Bo")
+    tab.click("Save")
+    expect tab.texts(css("[aria-label=Bo] .job strong")) == ["Furnace swap"]
+
+    tab.click("Furnace swap, 11:00 AM–1:00 PM, Mill")
+    tab.click("Delete")
+    tab.click("Delete it")
+    expect tab.texts(css(".job strong")) == ["Tune-up"] and tab.count(css("dialog")) == 0
+  })
+}
+
+test "a job that's moved to another day closes its dialog for good" with test_tabs {
+  play(() => {
+    firm = open_firm()
+    _ = firm.book(firm.ann, firm.harbor, "10:00-11:00")
+    tab = firm.dee.open_tab("/board")
+    tab.click("Tune-up, 10:00–11:00 AM, Harbor")
+    tab.type("Date", "2027-03-02")
+    tab.click("Save")
+    tab.click("Next day")
+    expect tab.count(css(".job")) == 1 and tab.count(css("dialog")) == 0
+  })
+}
+
+test "a past day's board offers no changes" with test_tabs {
+  play(() => {
+    firm = open_firm()
+    _ = firm.book(firm.ann, firm.harbor, "10:00-11:00")
+    wait(15h)
+    tab = firm.dee.open_tab("/board?day=2027-03-01")
+    expect tab.is_visible("Yesterday") and not tab.is_visible("Book a job")
+    tab.click("Tune-up, 10:00–11:00 AM, Harbor")
+    expect tab.is_disabled("What") and not tab.is_visible("Delete")
   })
 }

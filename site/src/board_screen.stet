@@ -1,16 +1,34 @@
 // The dispatchers' board.
+import icons { Icon }
 import time { Date }
 import ../../src/board
 import ./day_header { DayHeader }
+import ./job_form { JobDialog, NewJobDialog }
 import ./layout { Shell }
 import ./timeline { Timeline }
 
 view BoardScreen(day: Date? = none) at "/board" in Shell {
   live shown = await Server.board.show(day)
+  var booking_for: Text? = none  // A technician's id, or "" if that's still to be chosen.
+  var open_job_id: Text? = none
 
   <title>"Board"</title>
-  <DayHeader path="/board" date={@shown.date} today={@shown.now.date}></DayHeader>
-  if @shown.lanes.is_empty() { <FirstSteps/> } else { <Timeline board={@shown}/> }
+  <DayHeader path="/board" date={@shown.date} today={@shown.now.date}>
+    if not @shown.lanes.is_empty() and @shown.date >= @shown.now.date {
+      <button class="primary" on.click={@booking_for = ""}><Icon name={icons.plus}/>"Book a job"</button>
+    }
+  </DayHeader>
+  if @shown.lanes.is_empty() {
+    <FirstSteps/>
+  } else {
+    <Timeline board={@shown} on.book={@booking_for = value} on.open={@open_job_id = value}/>
+  }
+  if @booking_for is some(id) {
+    <NewJobDialog board={@shown} technician_id={id} on.close={@booking_for = none}/>
+  }
+  if @shown.jobs.first_where(job => job.id == @open_job_id) is some(job) {
+    <JobDialog board={@shown} job={job} on.close={@open_job_id = none}/>
+  }
 }
 
 view FirstSteps() {

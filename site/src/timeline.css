@@ -1,5 +1,5 @@
 .timeline { overflow-x: auto; border: 1px solid var(--border); border-radius: var(--radius); background: var(--card) }
-.lanes { --name-width: 11.5rem; min-width: calc(var(--name-width) + var(--hours) * 5.5rem) }
+.lanes { --name-width: 14rem; min-width: calc(var(--name-width) + var(--hours) * 5.5rem) }
 .lane { display: grid; grid-template-columns: var(--name-width) 1fr; min-height: 4.25rem }
 .lane + .lane { border-top: 1px solid var(--border) }
 

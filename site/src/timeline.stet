@@ -23,7 +23,8 @@ fn Scale.place(self, minute: Int) -> F64 {
   F64(shown - @first_hour * 60) * 100.0 / F64((@last_hour - @first_hour) * 60)
 }
 
-pub view Timeline(board: Board) {
+// `on.book` is sent a technician's id, and `on.open` a job's.
+pub view Timeline(board: Board, on.book: Text, on.open: Text) {
   live scale = scale_for(board.lanes)
 
   <div class="timeline" role="group" aria-label="Timeline" tabindex="0">
@@ -34,12 +35,12 @@ pub view Timeline(board: Board) {
           for hour in @scale.first_hour..@scale.last_hour { <span>{clock.hour_text(hour)}</span> }
         </div>
       </div>
-      for lane in board.lanes { <Lane board={board} lane={lane} scale={@scale}/> }
+      for lane in board.lanes { <Lane board={board} lane={lane} scale={@scale} on.book={on.book(lane.technician_id)} on.open={on.open(value)}/> }
     </div>
   </div>
 }
 
-view Lane(board: Board, lane: Itinerary, scale: Scale) {
+view Lane(board: Board, lane: Itinerary, scale: Scale, on.book, on.open: Text) {
   <div class="lane" role="group" aria-label={lane.name}>
     <div class="who person">
       <Avatar name={lane.name}/>
@@ -53,6 +54,9 @@ view Lane(board: Board, lane: Itinerary, scale: Scale) {
           <small class="danger">"Not on the crew"</small>
         }
       </div>
+      if lane.base is not none and board.date >= board.now.date {
+        <button class="ghost icon small end wide-only" aria-label="Book a job for {lane.name}" on.click={on.book()}><Icon name={icons.plus}/></button>
+      }
     </div>
     <div class="track">
       if lane.hours is some(hours) {
@@ -68,7 +72,7 @@ view Lane(board: Board, lane: Itinerary, scale: Scale) {
           />
         }
         <Stretch class="slot" scale={scale} start={entry.span.start} end={entry.span.end}>
-          <JobBlock entry={entry}/>
+          <JobBlock entry={entry} on.open={on.open(entry.id)}/>
         </Stretch>
       }
       gone = board.now.minutes_gone(board.date)
@@ -90,7 +94,7 @@ view Stretch(scale: Scale, start: Int, end: Int, children: view() = view() {}, .
   </div>
 }
 
-view JobBlock(entry: Entry) {
+view JobBlock(entry: Entry, on.open) {
   live summary = "{entry.title}, {entry.span.text()}, {entry.district}"
   live warning = if entry.minutes_short > 0 {
     ". The drive here is {entry.minutes_short} min too long"
@@ -102,7 +106,7 @@ view JobBlock(entry: Entry) {
     class="plain job"
     class.tight={entry.minutes_short > 0}
     aria-label="{@summary}{@warning}"
-    data-tip="{@summary}{@warning}"
+    data-tip="{@summary}{@warning}" on.click={on.open()}
   >
     <strong>
       if entry.minutes_short > 0 { <Icon name={icons.triangle_alert}/> } {entry.title}

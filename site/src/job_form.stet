@@ -1,0 +1,98 @@
+// The dialogs in which a dispatcher books a job, and changes one.
+import calls
+import editing { Draft }
+import widgets/dialog
+import widgets/toasts
+import ../../src/board { Board }
+import ../../src/jobs { JobForm, SavedJob }
+import ./layout { Field }
+
+pub view NewJobDialog(board: Board, technician_id: Text, on.close) {
+  var draft = Draft<JobForm>.blank().preset((edit new) => {
+    new.technician_id.set(copy technician_id)
+    new.date.set(board.date)
+  })
+
+  <dialog.Dialog aria-label="New job" on.close={on.close()}>
+    <form
+      edits={edit @draft}
+      key={technician_id}
+      on.submit={
+        _ = await Server.jobs.add(form)
+        toasts.show("The job is booked.", kind: :success)
+        on.close()
+      }
+    >
+      <h2>"Book a job"</h2>
+      <JobFields board={board} job={edit @draft}/>
+      <footer>
+        <button type="button" on.click={on.close()}>"Cancel"</button>
+        <button class="primary">"Book it"</button>
+      </footer>
+    </form>
+  </dialog.Dialog>
+}
+
+pub view JobDialog(board: Board, job: SavedJob, on.close) {
+  live decision = calls.deciding_on(job)
+  live is_past = board.date < board.now.date
+  var draft = Draft.of(job.form)
+
+  action delete() {
+    skip if running
+
+    if await dialog.confirm("Delete {job.form.title}?", accept: "Delete it", is_destructive: true) {
+      await Server.jobs.delete(@decision.seen)
+    }
+  }
+
+  <dialog.Dialog aria-label="Job" on.close={on.close()}>
+    <form
+      edits={edit @draft}
+      key={job.id}
+      on.submit={
+        await Server.jobs.change(job.id, form)
+        on.close()
+      }
+    >
+      <h2>if @is_past { "A past job" } else { "Edit a job" }</h2>
+      <fieldset class="bare" disabled={@is_past}><JobFields board={board} job={edit @draft}/></fieldset>
+      <footer>
+        if @is_past {
+          <button type="button" on.click={on.close()}>"Close"</button>
+        } else {
+          <button type="button" class="ghost danger" on.click={delete()}>"Delete"</button>
+          <button type="button" class="end" on.click={on.close()}>"Cancel"</button>
+          <button class="primary">"Save"</button>
+        }
+      </footer>
+    </form>
+  </dialog.Dialog>
+}
+
+view JobFields(board: Board, edit job: Draft<JobForm>) {
+  <Field label="What" placeholder="Furnace swap, lunch, day off…" value={edit @job.title} required autofocus/>
+  <div class="side-by-side">
+    <div><label>
+      "Technician"
+      <select value={edit @job.technician_id} required>
+        <option value="">"Choose…"</option>
+        for lane in board.lanes { <option value={lane.technician_id}>{lane.name}</option> }
+      </select>
+    </label></div>
+    <div><label>
+      "District"
+      <select value={edit @job.district_id} required>
+        <option value="">"Choose…"</option>
+        for district in board.districts { <option value={district.id}>{district.name}</option> }
+      </select>
+    </label></div>
+  </div>
+  <Field label="Date" type="date" value={edit @job.date} required/>
+  <div class="side-by-side">
+    <Field label="Starts" type="time" value={edit @job.starts} required/>
+    <Field label="Ends" type="time" value={edit @job.ends} required/>
+  </div>
+  <Field label="Customer and address" autocomplete="off" value={edit @job.address}/>
+  <div><label>"Notes" <textarea placeholder="Gate code, parking, pets…" value={edit @job.notes}></textarea></label></div>
+}

@@ -1,9 +1,11 @@
 // Who may see and do what. An export that's only for dispatchers says so by taking `Staff`. Every
 // other test of who the user is belongs here.
+import calls
 import server/backend { Staff, User }
 import server/private_rows
+import ./request { Request }
 import ./roles { Role }
-import ./state { State, Worksheet }
+import ./state { Job, State, Worksheet }
 
 // Only this module can make one, so a query can't ask as someone else.
 pub check Viewer { pub readonly id: Text, pub readonly is_dispatcher: Bool }
@@ -16,6 +18,22 @@ pub fn viewer(user: User) -> Viewer {
 
 pub fn dispatcher(staff: Staff) -> Viewer { Viewer { id: staff.id, is_dispatcher: true } }
 
+fn Viewer.acts_for(self, technician_id: Str) -> Bool { @is_dispatcher or @id == technician_id }
+
+// Someone else's job gets the same answer as one that doesn't exist.
+pub fn own_job(db: State, viewer: Viewer, id: Str) -> Job {
+  if db.jobs.get(id) is some(job) and viewer.acts_for(job.technician_id) { return job }
+  fail calls.not_found("That job is no longer on your schedule.")
+}
+
+pub fn own_request(db: State, viewer: Viewer, id: Str) -> Request {
+  if db.requests.get(id) is some(found) and viewer.acts_for(found.need.requester_id) {
+    return found
+  }
+
+  fail calls.not_found("That isn't one of your requests.")
+}
+
 // The customer's details, or none if they aren't for this viewer. main.stet claims that nothing
 // else can look inside a worksheet.
 pub fn worksheet(db: State, viewer: Viewer, job_id: Str) -> Worksheet? {
@@ -24,6 +42,6 @@ pub fn worksheet(db: State, viewer: Viewer, job_id: Str) -> Worksheet? {
   }
 
   stored = try db.worksheets.get(job_id)
-  if not (viewer.is_dispatcher or stored.owner == viewer.id) { return none }
+  if not viewer.acts_for(stored.owner) { return none }
   copy stored.read(private_rows.read_as(stored.owner))
 }

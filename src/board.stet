@@ -9,7 +9,13 @@ import ./itinerary { Itinerary }
 import ./jobs { SavedJob }
 import ./state { State }
 
-pub data Board { date: Date, now: Reading, lanes: List<Itinerary>, jobs: List<SavedJob>, districts: List<District> }
+pub data Board {
+  date: Date,
+  now: Reading,
+  lanes: List<Itinerary>,
+  jobs: List<SavedJob>,
+  districts: List<District>,
+}
 
 // A date of none means today.
 export query show(staff: Staff, db: State, now: Now, day: Date?) -> Board {
@@ -21,7 +27,10 @@ export query show(staff: Staff, db: State, now: Now, day: Date?) -> Board {
     date,
     now: reading,
     lanes,
-    jobs: db.jobs.all_with_key(it => it.date, date).keys().map(id => jobs.saved_job(db, viewer, id)),
+    jobs: db.jobs
+      .all_with_key(it => it.date, date)
+      .keys()
+      .map(id => jobs.saved_job(db, viewer, id)),
     districts: districts.by_name(db),
   }
 }

@@ -46,7 +46,8 @@ export mutation remove(_: Staff, edit db: State, id: Text) {
     fail calls.invalid("{name} can't be removed, because a shift starts there.")
   }
 
-  if db.jobs.count_by(it => it.district, id) > 0 {
+  if db.jobs.count_by(it => it.district, id) > 0
+      or db.requests.count_by(it => it.district, id) > 0 {
     fail calls.invalid("{name} can't be removed, because it has had jobs booked in it.")
   }
 

@@ -3,10 +3,12 @@ import calls { Edit }
 import time { Date, TimeOfDay }
 import server/scenarios { TestClient }
 import ./crew { usual_shift }
-import ./jobs { JobForm }
+import ./jobs { JobForm, SavedJob }
 import ./people { invited }
 import ./districts
 import ./drives
+import ./board
+import ./requests
 
 pub const monday = Date { year: 2027, month: 3, day: 1 }
 pub const tuesday = Date { year: 2027, month: 3, day: 2 }
@@ -77,6 +79,21 @@ pub fn Firm.book(
   date: Date = monday,
 ) -> Text {
   @dee.send(Server.jobs.add(job_form(who, district_id, hours, title: title, date: date)))
+}
+
+pub fn Firm.saved_job(self, id: Str) -> SavedJob {
+  copy (@dee.send(Server.board.show(monday)).jobs.first_where(job => job.id == id)
+    else panic("no such job"))
+}
+
+pub fn Technician.post(
+  self,
+  job_id: Str,
+  starts: Str,
+  minutes: Int,
+  load: Str = "Furnace",
+) -> Text {
+  @client.send(Server.requests.post(job_id, load, at(starts), minutes))
 }
 
 // Returns what the person is told, or "" if the call went through.

@@ -8,6 +8,7 @@ import ./access { Viewer }
 import ./account
 import ./crew
 import ./districts
+import ./request { Event, Version }
 import ./schedule
 import ./state { Address, Job, JobNotes, JobTitle, State, Worksheet }
 
@@ -22,7 +23,8 @@ pub data JobForm {
   notes: JobNotes = "",
 }
 
-pub data SavedJob { key id: Text, form: JobForm }
+// Its requests are here because deleting it cancels them.
+pub data SavedJob { key id: Text, form: JobForm, requests: List<Version> = [] }
 
 pub fn saved_job(db: State, viewer: Viewer, id: Str) -> SavedJob {
   job = db.jobs.get(id) else fail calls.not_found("That job has been deleted.")
@@ -38,7 +40,8 @@ pub fn saved_job(db: State, viewer: Viewer, id: Str) -> SavedJob {
     notes: sheet.notes,
   }
 
-  SavedJob { id, form }
+  requests = db.requests.all_with_key(it => it.job, id).map(row => row.value().version(row.key()))
+  SavedJob { id, form, requests }
 }
 
 export mutation add(_: Staff, edit db: State, edit tx: Tx, form: JobForm) -> Text {
@@ -67,6 +70,13 @@ export mutation delete(staff: Staff, edit db: State, edit tx: Tx, seen: Seen<Sav
   saved = saved_job(db, access.dispatcher(staff), id)
   seen.check_unchanged(saved)
   check_not_past(db, tx.now, saved.form.date)
+  for (request_id, request) in db.requests.all_with_key(it => it.job, id).to_list() {
+    db.requests.put(
+      request_id,
+      request.after(Event { at: tx.now, actor_id: tx.user_id, step: :canceled }, :canceled),
+    )
+  }
+
   db.jobs.remove(id)
   db.worksheets.remove(id)
 }
@@ -77,6 +87,7 @@ fn save(edit db: State, now: Moment, id: Str, form: JobForm) {
   check_not_past(db, now, date)
   _ = districts.name_of(db, district_id)
   check_is_on_crew(db, id, technician_id)
+  check_keeps_requests(db, id, job)
   check_is_free(db, id, job)
   db.jobs.put(id, job)
   db.worksheets.put(id, Private(technician_id, Worksheet { title, address, notes }))
@@ -92,6 +103,16 @@ fn check_not_past(db: State, now: Moment, date: Date) {
 fn check_is_on_crew(db: State, id: Str, technician_id: Str) {
   if db.shifts.has(technician_id) or db.jobs.get(id)?.technician_id == technician_id { return }
   fail calls.invalid("That person isn't on the crew. Give them a shift first.")
+}
+
+fn check_keeps_requests(db: State, id: Str, job: Job) {
+  for request in db.requests.all_with_key(it => it.job, id).values() {
+    if job.holds(request.need) { continue }
+    (name, hours) = (account.name_of(db, request.need.requester_id), request.need.span.text())
+    fail calls.invalid(
+      "{name} has asked for a hand on this job at {hours}. Cancel that request first."
+    )
+  }
 }
 
 fn check_is_free(db: State, id: Str, job: Job) {

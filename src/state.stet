@@ -7,8 +7,9 @@ import server/private_rows { Private }
 import server/saved_state
 import server/store
 import ../share/clock { Span, Weekday }
+import ./request { Need, Request, RequestIndexes }
 import ./roles { Role }
-import ./schedule
+import ./rules
 import ./travel { DriveMinutes, Travel }
 
 // A form shows the message that follows each `where`.
@@ -28,6 +29,11 @@ pub type JobNotes = Text where it.char_count() <= 1_000, "Keep the notes to 1,00
 pub data Shift { base_id: Text, hours: Span, weekdays: List<Weekday> }
 
 pub data Job { technician_id: Text, date: Date, span: Span, district_id: Text }
+
+pub fn Job.holds(self, need: Need) -> Bool {
+  (@technician_id, @date, @district_id) == (need.requester_id, need.date, need.district_id)
+    and @span.covers(need.span)
+}
 
 pub data JobIndexes {
   date: store.Index<Date>,
@@ -56,6 +62,7 @@ pub type State {
 
   // By job id. Each one's owner is the job's technician.
   pub worksheets: store.Table<Text, Private<Worksheet>> = store.Table(),
+  pub requests: store.Table<Text, Request, store.InMemory, RequestIndexes> = store.Table(),
   pub zone: Text = "UTC",
 }
 
@@ -94,32 +101,30 @@ pub State is saved_state.Stored {
   // This runs after every change, whichever mutation made it. If a rule is broken, nothing is
   // saved. state.tests breaks each one on purpose.
   fn rules(before: State, after: State, edit tx: saved_state.Tx) {
-    State { names, districts, drives, shifts, jobs, worksheets, zone } = after
     is_dispatcher = tx.role >= Role.dispatcher.rank()
 
-    only_own_name = names.all_changes(before.names, (member_id, _, _) => member_id == tx.user_id)
+    only_own_name = after.names.all_changes(before.names, (id, _, _) => id == tx.user_id)
     tx.guard_rule("only a dispatcher can set someone else's name", only_own_name or is_dispatcher)
 
-    is_plan_unchanged = districts.all_changes(before.districts, (_, _, _) => false)
-      and drives.all_changes(before.drives, (_, _, _) => false)
-      and shifts.all_changes(before.shifts, (_, _, _) => false)
-      and jobs.all_changes(before.jobs, (_, _, _) => false)
-      and worksheets.all_changes(before.worksheets, (_, _, _) => false)
-      and zone == before.zone
-    kept_plan =
-      tx.keeps_rule("only a dispatcher changes the plan", is_dispatcher or is_plan_unchanged)
+    kept_plan = tx.keeps_rule(
+      "only a dispatcher changes the plan",
+      is_dispatcher or rules.is_plan_unchanged(before, after),
+    )
     proved require kept_plan
+
+    kept_own_requests = tx.keeps_rule(
+      "only its technician or a dispatcher manages a request",
+      is_dispatcher or rules.are_requests_own(before, after, tx.user_id),
+    )
+    proved require kept_own_requests
   }
 
   // These are true of all the rows, so a new release tests them on the rows that it starts with.
   fn invariants(before: State, after: State, edit checks: saved_state.Checks) {
-    State { jobs, .. } = after
-
-    are_jobs_clear = jobs.all_changes(before.jobs, (id, _, changed) => {
-      job = changed else return true
-      schedule.clash(after, job.technician_id, job.date, job.span, id) is none
-    })
-
-    checks.guard_rule("nobody is booked in two places at once", are_jobs_clear)
+    checks.guard_rule(
+      "nobody is booked in two places at once",
+      rules.is_nobody_double_booked(before, after),
+    )
+    checks.guard_rule("a lift is part of its job", rules.are_requests_within_jobs(before, after))
   }
 }

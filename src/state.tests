@@ -13,7 +13,23 @@ fn sample_state() -> State {
   }
 
   sample.jobs.insert("furnace", job_for("ann", 540, 720))
+  sample.requests.insert("lift", anns_request(:open))
   sample
+}
+
+// Ann needs a hand from 10:00 to 10:15, unless it says otherwise.
+fn anns_request(take status: request.Status, start: Int = 600) -> Request {
+  span = Span { start, end: start + 15 }
+  need = Need {
+    job_id: "furnace",
+    requester_id: "ann",
+    date: monday,
+    span,
+    district_id: "mill",
+    load: "Furnace",
+  }
+
+  Request { need, status }
 }
 
 const monday = Date { year: 2027, month: 3, day: 1 }
@@ -54,4 +70,23 @@ test "nobody is booked in two places at once" {
   rule = "nobody is booked in two places at once"
   expect broken_rule("dee", db => db.jobs.put("more", job_for("ann", 720, 800))) == ""
   expect broken_rule("dee", db => db.jobs.put("more", job_for("ann", 719, 800))) == rule
+}
+
+test "only its technician or a dispatcher manages a request" {
+  rule = "only its technician or a dispatcher manages a request"
+  (id, changed) = each(
+    ("lift", anns_request(:canceled)),
+    ("lift", anns_request(:open, start: 610)),
+    ("new", anns_request(:open)),
+  )
+  expect broken_rule(each("ann", "dee"), db => db.requests.put(id, changed)) == ""
+  expect broken_rule("bo", db => db.requests.put(id, changed)) == rule
+}
+
+test "a lift is part of its job" {
+  rule = "a lift is part of its job"
+  expect broken_rule("ann", db => db.requests.put("lift", anns_request(:open, start: 706))) == rule
+  expect broken_rule("dee", db => db.jobs.put("furnace", job_for("ann", 540, 614))) == rule
+  expect broken_rule("dee", db => db.jobs.put("furnace", job_for("bo", 540, 720))) == rule
+  expect broken_rule("dee", db => db.jobs.remove("furnace")) == rule
 }

@@ -15,7 +15,9 @@ view BoardScreen(day: Date? = none) at "/board" in Shell {
   <title>"Board"</title>
   <DayHeader path="/board" date={@shown.date} today={@shown.now.date}>
     if not @shown.lanes.is_empty() and @shown.date >= @shown.now.date {
-      <button class="primary" on.click={@booking_for = ""}><Icon name={icons.plus}/>"Book a job"</button>
+      <button class="primary" on.click={@booking_for = ""}>
+        <Icon name={icons.plus}/>"Book a job"
+      </button>
     }
   </DayHeader>
   if @shown.lanes.is_empty() {

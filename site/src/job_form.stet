@@ -55,8 +55,12 @@ pub view JobDialog(board: Board, job: SavedJob, on.close) {
         on.close()
       }
     >
-      <h2>if @is_past { "A past job" } else { "Edit a job" }</h2>
-      <fieldset class="bare" disabled={@is_past}><JobFields board={board} job={edit @draft}/></fieldset>
+      <h2>
+        if @is_past { "A past job" } else { "Edit a job" }
+      </h2>
+      <fieldset class="bare" disabled={@is_past}>
+        <JobFields board={board} job={edit @draft}/>
+      </fieldset>
       <footer>
         if @is_past {
           <button type="button" on.click={on.close()}>"Close"</button>
@@ -71,22 +75,32 @@ pub view JobDialog(board: Board, job: SavedJob, on.close) {
 }
 
 view JobFields(board: Board, edit job: Draft<JobForm>) {
-  <Field label="What" placeholder="Furnace swap, lunch, day off…" value={edit @job.title} required autofocus/>
+  <Field
+    label="What"
+    placeholder="Furnace swap, lunch, day off…"
+    value={edit @job.title}
+    required
+    autofocus
+  />
   <div class="side-by-side">
-    <div><label>
-      "Technician"
-      <select value={edit @job.technician_id} required>
-        <option value="">"Choose…"</option>
-        for lane in board.lanes { <option value={lane.technician_id}>{lane.name}</option> }
-      </select>
-    </label></div>
-    <div><label>
-      "District"
-      <select value={edit @job.district_id} required>
-        <option value="">"Choose…"</option>
-        for district in board.districts { <option value={district.id}>{district.name}</option> }
-      </select>
-    </label></div>
+    <div>
+      <label>
+        "Technician"
+        <select value={edit @job.technician_id} required>
+          <option value="">"Choose…"</option>
+          for lane in board.lanes { <option value={lane.technician_id}>{lane.name}</option> }
+        </select>
+      </label>
+    </div>
+    <div>
+      <label>
+        "District"
+        <select value={edit @job.district_id} required>
+          <option value="">"Choose…"</option>
+          for district in board.districts { <option value={district.id}>{district.name}</option> }
+        </select>
+      </label>
+    </div>
   </div>
   <Field label="Date" type="date" value={edit @job.date} required/>
   <div class="side-by-side">
@@ -94,5 +108,9 @@ view JobFields(board: Board, edit job: Draft<JobForm>) {
     <Field label="Ends" type="time" value={edit @job.ends} required/>
   </div>
   <Field label="Customer and address" autocomplete="off" value={edit @job.address}/>
-  <div><label>"Notes" <textarea placeholder="Gate code, parking, pets…" value={edit @job.notes}></textarea></label></div>
+  <div>
+    <label>
+      "Notes" <textarea placeholder="Gate code, parking, pets…" value={edit @job.notes}></textarea>
+    </label>
+  </div>
 }

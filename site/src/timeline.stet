@@ -35,7 +35,15 @@ pub view Timeline(board: Board, on.book: Text, on.open: Text) {
           for hour in @scale.first_hour..@scale.last_hour { <span>{clock.hour_text(hour)}</span> }
         </div>
       </div>
-      for lane in board.lanes { <Lane board={board} lane={lane} scale={@scale} on.book={on.book(lane.technician_id)} on.open={on.open(value)}/> }
+      for lane in board.lanes {
+        <Lane
+          board={board}
+          lane={lane}
+          scale={@scale}
+          on.book={on.book(lane.technician_id)}
+          on.open={on.open(value)}
+        />
+      }
     </div>
   </div>
 }
@@ -55,7 +63,13 @@ view Lane(board: Board, lane: Itinerary, scale: Scale, on.book, on.open: Text) {
         }
       </div>
       if lane.base is not none and board.date >= board.now.date {
-        <button class="ghost icon small end wide-only" aria-label="Book a job for {lane.name}" on.click={on.book()}><Icon name={icons.plus}/></button>
+        <button
+          class="ghost icon small end wide-only"
+          aria-label="Book a job for {lane.name}"
+          on.click={on.book()}
+        >
+          <Icon name={icons.plus}/>
+        </button>
       }
     </div>
     <div class="track">
@@ -106,7 +120,8 @@ view JobBlock(entry: Entry, on.open) {
     class="plain job"
     class.tight={entry.minutes_short > 0}
     aria-label="{@summary}{@warning}"
-    data-tip="{@summary}{@warning}" on.click={on.open()}
+    data-tip="{@summary}{@warning}"
+    on.click={on.open()}
   >
     <strong>
       if entry.minutes_short > 0 { <Icon name={icons.triangle_alert}/> } {entry.title}

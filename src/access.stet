@@ -34,14 +34,32 @@ pub fn own_request(db: State, viewer: Viewer, id: Str) -> Request {
   fail calls.not_found("That isn't one of your requests.")
 }
 
+// A request that the viewer is being asked about, or has accepted. A dispatcher can't answer for
+// someone else.
+pub fn request_asked_of(db: State, viewer: Viewer, id: Str) -> Request {
+  if db.requests.get(id) is some(found) and found.helper_id() == viewer.id { return found }
+  fail calls.not_found("You're no longer being asked about that lift.")
+}
+
 // The customer's details, or none if they aren't for this viewer. main.stet claims that nothing
 // else can look inside a worksheet.
 pub fn worksheet(db: State, viewer: Viewer, job_id: Str) -> Worksheet? {
   claim if result is not none {
-    viewer.is_dispatcher or db.worksheets.row(job_id)?.owner == viewer.id
+    viewer.is_dispatcher or db.worksheets.row(job_id)?.owner == viewer.id or any id: Text {
+      db.requests.row(id) is some(request)
+        and request.need.job_id == job_id
+        and request.status == :accepted(viewer.id)
+    }
   }
 
   stored = try db.worksheets.get(job_id)
-  if not viewer.acts_for(stored.owner) { return none }
+  if not (viewer.acts_for(stored.owner) or is_helping(db, viewer, job_id)) { return none }
   copy stored.read(private_rows.read_as(stored.owner))
+}
+
+fn is_helping(db: State, viewer: Viewer, job_id: Str) -> Bool {
+  db.requests
+    .all_with_key(it => it.job, job_id)
+    .values()
+    .any(request => request.status == :accepted(viewer.id))
 }

@@ -61,14 +61,19 @@ pub fn of(db: State, viewer: Viewer, technician_id: Str, date: Date, travel: Tra
 }
 
 fn entry_for(db: State, viewer: Viewer, stop: Stop, drive: Int?, minutes_short: Int) -> Entry {
-  sheet =
-    access.worksheet(db, viewer, stop.id) else panic("a day is shown only to those who may see it")
+  need = if stop.is_help { db.requests.get(stop.id)?.need } else { none }
+  sheet = access.worksheet(db, viewer, need?.job_id else stop.id)
+    else panic("a day is shown only to those who may see it")
   Entry {
     id: stop.id,
     is_help: stop.is_help,
     span: stop.span,
     district: db.district_name(stop.district_id),
-    title: sheet.title,
+    title: if need is some(lift) {
+      "Help {account.name_of(db, lift.requester_id)}: {lift.load}"
+    } else {
+      sheet.title
+    },
     address: sheet.address,
     notes: sheet.notes,
     drive,

@@ -8,7 +8,7 @@ import ./access { Viewer }
 import ./account
 import ./crew
 import ./districts
-import ./request { Event, Version }
+import ./request { Version }
 import ./schedule
 import ./state { Address, Job, JobNotes, JobTitle, State, Worksheet }
 
@@ -71,10 +71,7 @@ export mutation delete(staff: Staff, edit db: State, edit tx: Tx, seen: Seen<Sav
   seen.check_unchanged(saved)
   check_not_past(db, tx.now, saved.form.date)
   for (request_id, request) in db.requests.all_with_key(it => it.job, id).to_list() {
-    db.requests.put(
-      request_id,
-      request.after(Event { at: tx.now, actor_id: tx.user_id, step: :canceled }, :canceled),
-    )
+    db.requests.put(request_id, request.after(:canceled, tx.user_id, tx.now))
   }
 
   db.jobs.remove(id)
@@ -118,5 +115,11 @@ fn check_keeps_requests(db: State, id: Str, job: Job) {
 fn check_is_free(db: State, id: Str, job: Job) {
   other = schedule.clash(db, job.technician_id, job.date, job.span, id) else return
   name = account.name_of(db, job.technician_id)
+  if other.is_help {
+    fail calls.invalid(
+      "{name} is lending a hand at {other.span.text()}. Release them first, or pick another time."
+    )
+  }
+
   fail calls.invalid("{name} already has a job at {other.span.text()}.")
 }

@@ -8,6 +8,8 @@ pub type Load = Text
   where not it.is_blank() and it.char_count() <= 120,
     "Say what needs lifting, in up to 120 characters."
 
+pub type Reason = Text where it.char_count() <= 200, "Keep the reason to 200 characters."
+
 // What a colleague is asked to agree to. The technician, date and district are the job's. They're
 // copied so that a canceled request still makes sense once its job has gone.
 pub data Need {
@@ -26,27 +28,55 @@ pub fn Need.lift(self, now: Reading) -> Lift {
   Lift { span: @span, district_id: @district_id, minutes_gone: now.minutes_gone(@date) }
 }
 
-pub type Status = open | canceled
+// The texts are a colleague's id.
+pub type Status = open | asked(Text) | accepted(Text) | canceled
 
-pub type Step = posted | canceled
+pub type Step =
+  | posted
+  | asked(helper_id: Text)
+  | accepted
+  | declined(Reason)
+  | backed_out(Reason)
+  | canceled
 
 pub data Event { at: Moment, actor_id: Text, step: Step }
 
 pub data Request { need: Need, status: Status = :open, history: List<Event> = [] }
+
+// The colleague who is being asked, or has accepted.
+pub fn Request.helper_id(self) -> Text? {
+  match @status {
+    :asked(id) | :accepted(id) => id
+    :open | :canceled => none
+  }
+}
+
+pub fn Request.is_done(self, now: Reading) -> Bool {
+  @status is :accepted(_) and @need.is_over(now)
+}
 
 // Every change adds to the history, so its length tells whether a screen is out of date.
 pub data Version { id: Text, revision: Int }
 
 pub fn Request.version(self, id: Str) -> Version { Version { id, revision: @history.size } }
 
-pub fn Request.after(self, take event: Event, take status: Status) -> Request {
-  Request { need: @need, status, history: @history + [event] }
+// The request as it is once that step has been taken.
+pub fn Request.after(self, step: Step, actor_id: Str, at: Moment) -> Request {
+  status: Status = match step {
+    :posted | :declined(_) | :backed_out(_) => :open
+    :asked(helper_id) => :asked(helper_id)
+    :accepted => :accepted(actor_id)
+    :canceled => :canceled
+  }
+
+  Request { need: @need, status, history: @history + [Event { at, actor_id, step }] }
 }
 
 pub data RequestIndexes {
   date: store.Index<Date>,
   job: store.Index<Text>,
   district: store.Index<Text>,
+  helper_day: store.Index<(Date, Text)>,
 }
 
 pub RequestIndexes is store.Indexes<Text, Request> {
@@ -54,5 +84,6 @@ pub RequestIndexes is store.Indexes<Text, Request> {
     @date.add(request.need.date)
     @district.add(request.need.district_id)
     if request.status is not :canceled { @job.add(request.need.job_id) }
+    if request.status is :accepted(helper_id) { @helper_day.add((request.need.date, helper_id)) }
   }
 }

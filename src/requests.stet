@@ -4,7 +4,9 @@ import time { Date, TimeOfDay }
 import server/backend { Tx, User }
 import ../share/clock { Reading, Span }
 import ./access
-import ./request { Event, Need, Request, Version }
+import ./account
+import ./request { Need, Request, Version }
+import ./schedule
 import ./state { Job, State }
 
 pub type Load = request.Load
@@ -31,10 +33,7 @@ export mutation post(
   }
 
   id = tx.new_id()
-  db.requests.insert(id, Request {
-    need,
-    history: [Event { at: tx.now, actor_id: tx.user_id, step: :posted }],
-  })
+  db.requests.insert(id, Request { need }.after(:posted, tx.user_id, tx.now))
 
   id
 }
@@ -52,16 +51,33 @@ fn span_in(job: Job, now: Reading, starts: TimeOfDay, minutes: LiftMinutes) -> S
   )
 }
 
+// This takes the place of any question that's still waiting for an answer.
+export mutation ask(user: User, edit db: State, edit tx: Tx, seen: Seen<Version>, helper_id: Text) {
+  (id, now) = (seen.value.id, db.clock(tx.now))
+  saved = access.own_request(db, access.viewer(user), id)
+  check_can_change(saved, now)
+  check_not_accepted(db, saved)
+  seen.check_unchanged(saved.version(id))
+  if saved.need.has_begun(now) {
+    fail calls.invalid("That lift's time has passed. Move it to a later one.")
+  }
+
+  if schedule.fit(db, helper_id, id, saved.need, now) is :blocked(_) {
+    fail calls.invalid(
+      "That no longer fits {account.name_of(db, helper_id)}'s day. Choose someone else."
+    )
+  }
+
+  db.requests.put(id, saved.after(:asked(helper_id), tx.user_id, tx.now))
+}
+
 export mutation cancel(user: User, edit db: State, edit tx: Tx, seen: Seen<Version>) {
   id = seen.value.id
   saved = access.own_request(db, access.viewer(user), id)
   if saved.status is :canceled { return }
   check_can_change(saved, db.clock(tx.now))
   seen.check_unchanged(saved.version(id))
-  db.requests.put(
-    id,
-    saved.after(Event { at: tx.now, actor_id: tx.user_id, step: :canceled }, :canceled),
-  )
+  db.requests.put(id, saved.after(:canceled, tx.user_id, tx.now))
 }
 
 fn check_can_change(saved: Request, now: Reading) {
@@ -69,4 +85,13 @@ fn check_can_change(saved: Request, now: Reading) {
   if saved.need.date < now.date {
     fail calls.invalid("That day has passed, so it can't be changed.")
   }
+
+  if saved.is_done(now) {
+    fail calls.invalid("That help has been given, so it stays on the record.")
+  }
+}
+
+fn check_not_accepted(db: State, saved: Request) {
+  :accepted(helper_id) = saved.status else return
+  fail calls.invalid("{account.name_of(db, helper_id)} has already accepted.")
 }

@@ -1,4 +1,5 @@
 // The tests behind `State.rules` and `State.invariants`. Each says whether a change is allowed.
+import ../share/clock { Reading }
 import ./request { Need, Request }
 import ./schedule
 import ./state { Job, State }
@@ -16,9 +17,37 @@ pub fn is_plan_unchanged(before: State, after: State) -> Bool {
     and zone == before.zone
 }
 
+// Others can answer a request, which leaves it accepted or open, but can't change what it asks.
 pub fn are_requests_own(before: State, after: State, user_id: Str) -> Bool {
-  after.requests.all_changes(before.requests, (_, was, now) => {
-    (was is none or was?.need.requester_id == user_id) and now?.need.requester_id == user_id
+  after.requests.all_changes(before.requests, (_, old_row, new_row) => {
+    request = new_row else return false
+    was = old_row else return request.need.requester_id == user_id
+    (was.need.requester_id == user_id and request.need.requester_id == user_id)
+      or (request.need == was.need
+        and was.helper_id() is not none
+        and request.status is :open | :accepted(_))
+  })
+}
+
+pub fn is_help_willing(before: State, after: State, user_id: Str) -> Bool {
+  after.requests.all_changes(before.requests, (_, old_row, new_row) => {
+    request = new_row else return true
+    :accepted(helper_id) = request.status else return true
+    was = old_row else return false
+    was.need == request.need
+      and (was.status == :accepted(helper_id)
+        or (was.status == :asked(helper_id) and helper_id == user_id))
+  })
+}
+
+// ## What a helper can be relied on for
+
+pub fn does_new_help_fit(before: State, after: State, now: Reading) -> Bool {
+  after.requests.all_changes(before.requests, (id, old_row, new_row) => {
+    request = new_row else return true
+    :accepted(helper_id) = request.status else return true
+    old_row?.status == request.status
+      or schedule.fit(after, helper_id, id, request.need, now) is :fits(_)
   })
 }
 
@@ -29,6 +58,11 @@ pub fn is_nobody_double_booked(before: State, after: State) -> Bool {
     job = changed else return true
     schedule.clash(after, job.technician_id, job.date, job.span, id) is none
   })
+    and after.requests.all_changes(before.requests, (id, _, changed) => {
+      request = changed else return true
+      :accepted(helper_id) = request.status else return true
+      schedule.clash(after, helper_id, request.need.date, request.need.span, id) is none
+    })
 }
 
 // This can be broken from either side, by saving a request or by changing its job.

@@ -1,15 +1,26 @@
 // Reads each technician's day out of the store, in the form that matching.stet takes.
 import time { Date }
-import ../share/clock { Span }
-import ./matching { Duty, Stop, Workday }
+import ../share/clock { Reading, Span }
+import ./matching { Duty, Fit, Stop, Workday }
+import ./request { Need }
 import ./state { State }
 
-// Their appointments on that date, earliest first.
+// Their appointments on that date, earliest first. Help that they've accepted counts as one.
 pub fn stops(db: State, technician_id: Str, date: Date) -> List<Stop> {
   var found = db.jobs.all_with_key(it => it.day, (date, technician_id)).map(row => {
     job = row.value()
     Stop { id: row.key(), span: job.span, district_id: job.district_id }
   })
+
+  for row in db.requests.all_with_key(it => it.helper_day, (date, technician_id)) {
+    need = row.value().need
+    found.push(Stop {
+      id: row.key(),
+      span: need.span,
+      district_id: need.district_id,
+      is_help: true,
+    })
+  }
 
   found.sort_by(stop => stop.span.start)
   found
@@ -28,6 +39,13 @@ pub fn workday(db: State, technician_id: Str, date: Date) -> Workday {
     duty: duty(db, technician_id, date),
     stops: stops(db, technician_id, date),
   }
+}
+
+// How a request fits a colleague's day. If they've accepted it, it isn't in its own way.
+pub fn fit(db: State, helper_id: Str, request_id: Str, need: Need, now: Reading) -> Fit {
+  var day = workday(db, helper_id, need.date)
+  day.stops.retain(stop => stop.id != request_id)
+  matching.fit(day, need.lift(now), db.travel())
 }
 
 // Finds an appointment, other than the one with `own_id`, that takes up any of that time.

@@ -117,6 +117,15 @@ pub State is saved_state.Stored {
       is_dispatcher or rules.are_requests_own(before, after, tx.user_id),
     )
     proved require kept_own_requests
+
+    kept_consent = tx.keeps_rule(
+      "only the colleague who was asked can accept",
+      rules.is_help_willing(before, after, tx.user_id),
+    )
+    proved require kept_consent
+
+    now = after.clock(tx.now)
+    tx.guard_rule("help is accepted only if it fits", rules.does_new_help_fit(before, after, now))
   }
 
   // These are true of all the rows, so a new release tests them on the rows that it starts with.

@@ -13,7 +13,8 @@ fn sample_state() -> State {
   }
 
   sample.jobs.insert("furnace", job_for("ann", 540, 720))
-  sample.requests.insert("lift", anns_request(:open))
+  sample.requests.insert("lift", anns_request(:asked("bo")))
+  sample.drives.insert(("mill", "mill"), 10)
   sample
 }
 
@@ -38,11 +39,16 @@ fn job_for(technician_id: Str, start: Int, end: Int) -> Job {
   Job { technician_id, date: monday, span: Span { start, end }, district_id: "mill" }
 }
 
-// Returns the name of the rule that this edit breaks, or "". Dee is the only dispatcher.
-fn broken_rule(user_id: Str, make_edit: fn(edit State)) -> Text {
-  before = sample_state()
+// Returns the name of the rule that an edit breaks, or "". Dee is the only dispatcher.
+fn broken_rule(
+  user_id: Str,
+  before: State = sample_state(),
+  clock_shows: Str = "08:00",
+  make_edit: fn(edit State),
+) -> Text {
+  now = time.parse("2027-03-01T{clock_shows}:00Z") else panic("that isn't a time")
   role = if user_id == "dee" { Role.dispatcher } else { Role.technician }
-  var after = copy before, tx = saved_state.fake_tx(user_id, Moment.epoch(), role.rank())
+  var after = copy before, tx = saved_state.fake_tx(user_id, now, role.rank())
   make_edit(edit after)
   saved_state.run_rules(before, after, edit tx)
   if tx.broken_rule is some(rule) { "{rule.text()}" } else { "" }
@@ -70,6 +76,12 @@ test "nobody is booked in two places at once" {
   rule = "nobody is booked in two places at once"
   expect broken_rule("dee", db => db.jobs.put("more", job_for("ann", 720, 800))) == ""
   expect broken_rule("dee", db => db.jobs.put("more", job_for("ann", 719, 800))) == rule
+  expect broken_rule(
+    "dee",
+    with_bo_helping(),
+    clock_shows: "11:00",
+    db => db.jobs.put("more", job_for("bo", 614, 800)),
+  ) == rule
 }
 
 test "only its technician or a dispatcher manages a request" {
@@ -89,4 +101,36 @@ test "a lift is part of its job" {
   expect broken_rule("dee", db => db.jobs.put("furnace", job_for("ann", 540, 614))) == rule
   expect broken_rule("dee", db => db.jobs.put("furnace", job_for("bo", 540, 720))) == rule
   expect broken_rule("dee", db => db.jobs.remove("furnace")) == rule
+}
+
+fn with_bo_helping() -> State {
+  var sample = sample_state()
+  sample.requests.put("lift", anns_request(:accepted("bo")))
+  sample
+}
+
+test "only the colleague who was asked can accept" {
+  rule = "only the colleague who was asked can accept"
+  expect broken_rule("bo", db => db.requests.put("lift", anns_request(:accepted("bo")))) == ""
+  expect broken_rule(
+    each("ann", "cy", "dee"),
+    db => db.requests.put("lift", anns_request(:accepted("bo"))),
+  ) == rule
+  expect broken_rule("cy", db => db.requests.put("lift", anns_request(:accepted("cy")))) == rule
+  expect broken_rule(
+    "ann",
+    with_bo_helping(),
+    db => db.requests.put("lift", anns_request(:accepted("bo"), start: 630)),
+  ) == rule
+}
+
+test "help is accepted only if it fits" {
+  rule = "help is accepted only if it fits"
+  accepted = anns_request(:accepted("bo"))
+  expect broken_rule("bo", clock_shows: "09:50", db => db.requests.put("lift", accepted)) == ""
+  expect broken_rule("bo", clock_shows: "09:51", db => db.requests.put("lift", accepted)) == rule
+
+  var before = sample_state()
+  before.jobs.insert("more", each(job_for("bo", 500, 591), job_for("bo", 624, 700)))
+  expect broken_rule("bo", before, db => db.requests.put("lift", accepted)) == rule
 }

@@ -1,0 +1,123 @@
+import server/scenarios { wait }
+import ./helpers { Firm, open_firm, refusal }
+import ./main { play }
+import ./requests
+
+with scenarios
+
+// Ann needs a hand in Mill from 10:30 to 10:45, and has asked Bo. He's in Harbor until 10:00, and
+// due in Ridge at 11:30, so it's 15 + 20 - 30 = 5 extra minutes of driving.
+pub fn bo_is_asked(firm: Firm) -> Text {
+  _ = firm.book(firm.bo, firm.harbor, "08:00-10:00")
+  _ = firm.book(firm.bo, firm.ridge, "11:30-14:00")
+  id = firm.ann.post(
+    firm.book(firm.ann, firm.mill, "08:00-12:00", title: "Furnace swap"),
+    "10:30",
+    15,
+  )
+  firm.ann.client.send(asking(id, 1, firm.bo))
+  id
+}
+
+pub fn asking(id: Str, revision: Int, helper: helpers.Technician) -> calls.ExportCall<()> {
+  Server.requests.ask(Seen.of(Version { id, revision }), helper.id)
+}
+
+pub fn accepting(id: Str, revision: Int = 2, extra_minutes: Int = 5) -> calls.ExportCall<()> {
+  Server.answers.accept(Seen.of(Offer { version: Version { id, revision }, extra_minutes }))
+}
+
+pub fn declining(id: Str, revision: Int) -> calls.ExportCall<()> {
+  Server.answers.decline(Seen.of(Version { id, revision }), "")
+}
+
+test "only the colleague who was asked can answer" {
+  play(() => {
+    firm = open_firm()
+    id = bo_is_asked(firm)
+    for other in [firm.ann.client, firm.cy.client, firm.dee] {
+      expect refusal(() => other.send(accepting(id)))
+        == "You're no longer being asked about that lift."
+      expect other.send(declining(id, 2)) fails e and e.kind is :not_found
+    }
+
+    expect firm.bo.client.send(asking(id, 2, firm.cy)) fails e and e.kind is :not_found
+    firm.bo.client.send(accepting(id))
+    expect refusal(() => firm.ann.client.send(asking(id, 2, firm.cy))) == "Bo has already accepted."
+  })
+}
+
+test "a question ends when it's declined, canceled or put to someone else" {
+  play(() => {
+    firm = open_firm()
+    id = bo_is_asked(firm)
+    match each("declined", "canceled", "replaced") {
+      "declined" => firm.bo.client.send(declining(id, 2))
+      "canceled" =>
+        firm.ann.client.send(Server.requests.cancel(Seen.of(Version { id, revision: 2 })))
+      else => firm.dee.send(asking(id, 2, firm.cy))
+    }
+
+    expect refusal(() => firm.bo.client.send(accepting(id, revision: each(2, 3))))
+      == "You're no longer being asked about that lift."
+  })
+}
+
+test "nobody is asked who doesn't fit" {
+  play(() => {
+    firm = open_firm()
+    id = bo_is_asked(firm)
+    _ = firm.book(firm.cy, firm.ridge, "08:00-10:11")
+    expect refusal(() => firm.ann.client.send(asking(id, 2, firm.cy)))
+      == "That no longer fits Cy's day. Choose someone else."
+    expect refusal(() => firm.ann.client.send(asking(id, 2, firm.ann)))
+      == "That no longer fits Ann's day. Choose someone else."
+  })
+}
+
+test "accepted help is an appointment, so nothing else can claim its gap" {
+  play(() => {
+    firm = open_firm()
+    anns = bo_is_asked(firm)
+    cys_job = firm.book(firm.cy, firm.ridge, "08:00-12:00")
+    (same_time, too_soon, just_right) = (
+      firm.cy.post(cys_job, "10:40", 10),
+      firm.cy.post(cys_job, "11:04", 10),
+      firm.cy.post(cys_job, "11:05", 10),
+    )
+    for id in [same_time, too_soon, just_right] { firm.cy.client.send(asking(id, 1, firm.bo)) }
+
+    firm.bo.client.send(accepting(anns))
+    expect refusal(() => firm.bo.client.send(accepting(same_time)))
+      == "You now have another appointment at that time."
+    expect refusal(() => firm.bo.client.send(accepting(too_soon)))
+      == "You would now get there 1 min late."
+    expect refusal(() => firm.book(firm.bo, firm.mill, "10:40-11:00"))
+      == "Bo is lending a hand at 10:30–10:45 AM. Release them first, or pick another time."
+    firm.bo.client.send(accepting(just_right))
+  })
+}
+
+test "a lift can't be accepted once it's too late to drive there" {
+  play(() => {
+    firm = open_firm()
+    id = bo_is_asked(firm)
+    wait(77m)
+    expect refusal(() => firm.bo.client.send(accepting(id)))
+      == "You would now get there 2 min late."
+    wait(20m)
+    expect refusal(() => firm.bo.client.send(accepting(id))) == "That lift's time has passed."
+    expect refusal(() => firm.ann.client.send(asking(id, 2, firm.cy)))
+      == "That lift's time has passed. Move it to a later one."
+  })
+}
+
+test "a colleague isn't held to a longer detour than the one that they saw" {
+  play(() => {
+    firm = open_firm()
+    id = bo_is_asked(firm)
+    helpers.set_drive(firm.dee, firm.mill, firm.ridge, 20, 40)
+    expect firm.bo.client.send(accepting(id)) fails e and e.code == "changed_elsewhere"
+    firm.bo.client.send(accepting(id, extra_minutes: 25))
+  })
+}

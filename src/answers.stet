@@ -2,6 +2,7 @@
 import calls { Seen }
 import server/backend { Tx, User }
 import ./access
+import ./commitments
 import ./matching { Detour, Obstacle }
 import ./request { Version }
 import ./schedule
@@ -29,6 +30,7 @@ export mutation accept(user: User, edit db: State, edit tx: Tx, seen: Seen<Offer
   db.requests.put(id, saved.after(:accepted, tx.user_id, tx.now))
 }
 
+// A helper who has accepted backs out in the same way.
 export mutation decline(
   user: User,
   edit db: State,
@@ -47,6 +49,7 @@ export mutation decline(
   }
 
   db.requests.put(id, saved.after(step, tx.user_id, tx.now))
+  commitments.release_stranded(edit db, tx)
 }
 
 // Tells a colleague why a lift doesn't fit their own day.

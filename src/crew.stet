@@ -3,6 +3,7 @@ import calls { Edit }
 import time { TimeOfDay }
 import server/backend { Staff, Tx }
 import ../share/clock { Span, Weekday }
+import ./commitments
 import ./districts
 import ./state { Shift, State }
 
@@ -36,12 +37,13 @@ export mutation set_shift(
   }
 
   typed = change.over(db.shifts.get(person_id).map(shift => form_of(shift))) else {
-    take_off(edit db, person_id)
+    take_off(edit db, tx, person_id)
     return none
   }
 
   shift = read_shift(db, typed)
   db.shifts.put(person_id, shift)
+  commitments.check_kept(db, tx.now)
   form_of(shift)
 }
 
@@ -52,4 +54,7 @@ fn read_shift(db: State, typed: ShiftForm) -> Shift {
   Shift { base_id: typed.base_id, hours: span_between(typed.starts, typed.ends), weekdays }
 }
 
-pub fn take_off(edit db: State, person_id: Str) { db.shifts.remove(person_id) }
+pub fn take_off(edit db: State, tx: Tx, person_id: Str) {
+  db.shifts.remove(person_id)
+  commitments.release_all_of(edit db, tx, person_id)
+}

@@ -1,7 +1,8 @@
 // The chart of drive times between districts.
 import calls { Edit }
 import fields
-import server/backend { Staff }
+import server/backend { Now, Staff }
+import ./commitments
 import ./districts { District }
 import ./state { State }
 import ./travel
@@ -31,6 +32,7 @@ export query chart(_: Staff, db: State) -> Chart {
 export mutation set(
   _: Staff,
   edit db: State,
+  now: Now,
   from: Text,
   to: Text,
   change: Edit<DriveMinutes?>,
@@ -39,5 +41,6 @@ export mutation set(
   key = travel.pair(from, to)
   typed = change.over(db.drives.get(key))
   if typed is some(minutes) { db.drives.put(key, minutes) } else { db.drives.remove(key) }
+  commitments.check_kept(db, now)
   typed
 }

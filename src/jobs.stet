@@ -6,9 +6,10 @@ import server/private_rows { Private }
 import ../share/clock
 import ./access { Viewer }
 import ./account
+import ./commitments
 import ./crew
 import ./districts
-import ./request { Version }
+import ./request { Request, Version }
 import ./schedule
 import ./state { Address, Job, JobNotes, JobTitle, State, Worksheet }
 
@@ -71,11 +72,13 @@ export mutation delete(staff: Staff, edit db: State, edit tx: Tx, seen: Seen<Sav
   seen.check_unchanged(saved)
   check_not_past(db, tx.now, saved.form.date)
   for (request_id, request) in db.requests.all_with_key(it => it.job, id).to_list() {
+    check_not_done(db, tx.now, request)
     db.requests.put(request_id, request.after(:canceled, tx.user_id, tx.now))
   }
 
   db.jobs.remove(id)
   db.worksheets.remove(id)
+  commitments.release_stranded(edit db, tx)
 }
 
 fn save(edit db: State, now: Moment, id: Str, form: JobForm) {
@@ -84,10 +87,11 @@ fn save(edit db: State, now: Moment, id: Str, form: JobForm) {
   check_not_past(db, now, date)
   _ = districts.name_of(db, district_id)
   check_is_on_crew(db, id, technician_id)
-  check_keeps_requests(db, id, job)
+  check_keeps_requests(db, now, id, job)
   check_is_free(db, id, job)
   db.jobs.put(id, job)
   db.worksheets.put(id, Private(technician_id, Worksheet { title, address, notes }))
+  commitments.check_kept(db, now)
 }
 
 fn check_not_past(db: State, now: Moment, date: Date) {
@@ -102,9 +106,18 @@ fn check_is_on_crew(db: State, id: Str, technician_id: Str) {
   fail calls.invalid("That person isn't on the crew. Give them a shift first.")
 }
 
-fn check_keeps_requests(db: State, id: Str, job: Job) {
+fn check_not_done(db: State, now: Moment, request: Request) {
+  if request.is_done(db.clock(now)) {
+    fail calls.invalid(
+      "This job had a hand at {request.need.span.text()}, which stays on the record."
+    )
+  }
+}
+
+fn check_keeps_requests(db: State, now: Moment, id: Str, job: Job) {
   for request in db.requests.all_with_key(it => it.job, id).values() {
     if job.holds(request.need) { continue }
+    check_not_done(db, now, request)
     (name, hours) = (account.name_of(db, request.need.requester_id), request.need.span.text())
     fail calls.invalid(
       "{name} has asked for a hand on this job at {hours}. Cancel that request first."

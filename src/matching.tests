@@ -7,7 +7,7 @@ fn chart() -> Travel {
     ("harbor", "harbor", 5), ("mill", "mill", 5), ("ridge", "ridge", 5),
     ("harbor", "mill", 15), ("mill", "ridge", 20), ("harbor", "ridge", 30),
   ] {
-    times.minutes[travel.pair(from, to)] = minutes
+    times.minutes.put(travel.pair(from, to), minutes)
   }
 
   times
@@ -73,7 +73,7 @@ test "someone who is passing ranks above someone who is nearer but has to double
     workday("leaving", [stop("mill", 500, 600), stop("ridge", 700, 800)]),
   ]
   var times = chart()
-  times.minutes[travel.pair("mill", "mill")] = 8
+  times.minutes.put(travel.pair("mill", "mill"), 8)
   expect rank(days, at_mill(615, 630), times)
       .map(found => "{found.technician_id} {found.detour.extra()}")
     == ["bo 5", "doubles back 8", "leaving 8", "idle 25"]

@@ -24,8 +24,8 @@ pub data Need {
 pub fn Need.has_begun(self, now: Reading) -> Bool { @span.start < now.minutes_gone(@date) }
 pub fn Need.is_over(self, now: Reading) -> Bool { @span.end <= now.minutes_gone(@date) }
 
-pub fn Need.lift(self, now: Reading) -> Lift {
-  Lift { span: @span, district_id: @district_id, minutes_gone: now.minutes_gone(@date) }
+pub fn Need.lift(self, now: Reading?) -> Lift {
+  Lift { span: @span, district_id: @district_id, minutes_gone: now?.minutes_gone(@date) else 0 }
 }
 
 // The texts are a colleague's id.
@@ -37,6 +37,8 @@ pub type Step =
   | accepted
   | declined(Reason)
   | backed_out(Reason)
+  | released(helper_id: Text)
+  | stranded(helper_id: Text)  // They were released because they could no longer get there.
   | canceled
 
 pub data Event { at: Moment, actor_id: Text, step: Step }
@@ -63,7 +65,7 @@ pub fn Request.version(self, id: Str) -> Version { Version { id, revision: @hist
 // The request as it is once that step has been taken.
 pub fn Request.after(self, step: Step, actor_id: Str, at: Moment) -> Request {
   status: Status = match step {
-    :posted | :declined(_) | :backed_out(_) => :open
+    :posted | :declined(_) | :backed_out(_) | :released(_) | :stranded(_) => :open
     :asked(helper_id) => :asked(helper_id)
     :accepted => :accepted(actor_id)
     :canceled => :canceled

@@ -5,6 +5,7 @@ import server/backend { Tx, User }
 import ../share/clock { Reading, Span }
 import ./access
 import ./account
+import ./commitments
 import ./request { Need, Request, Version }
 import ./schedule
 import ./state { Job, State }
@@ -71,6 +72,17 @@ export mutation ask(user: User, edit db: State, edit tx: Tx, seen: Seen<Version>
   db.requests.put(id, saved.after(:asked(helper_id), tx.user_id, tx.now))
 }
 
+// Takes back a question, or lets a helper go. The request is then open again.
+export mutation release(user: User, edit db: State, edit tx: Tx, seen: Seen<Version>) {
+  id = seen.value.id
+  saved = access.own_request(db, access.viewer(user), id)
+  check_can_change(saved, db.clock(tx.now))
+  helper_id = saved.helper_id() else return
+  seen.check_unchanged(saved.version(id))
+  db.requests.put(id, saved.after(:released(helper_id), tx.user_id, tx.now))
+  commitments.release_stranded(edit db, tx)
+}
+
 export mutation cancel(user: User, edit db: State, edit tx: Tx, seen: Seen<Version>) {
   id = seen.value.id
   saved = access.own_request(db, access.viewer(user), id)
@@ -78,6 +90,7 @@ export mutation cancel(user: User, edit db: State, edit tx: Tx, seen: Seen<Versi
   check_can_change(saved, db.clock(tx.now))
   seen.check_unchanged(saved.version(id))
   db.requests.put(id, saved.after(:canceled, tx.user_id, tx.now))
+  commitments.release_stranded(edit db, tx)
 }
 
 fn check_can_change(saved: Request, now: Reading) {

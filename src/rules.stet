@@ -1,5 +1,6 @@
 // The tests behind `State.rules` and `State.invariants`. Each says whether a change is allowed.
 import ../share/clock { Reading }
+import ./commitments
 import ./request { Need, Request }
 import ./schedule
 import ./state { Job, State }
@@ -49,6 +50,16 @@ pub fn does_new_help_fit(before: State, after: State, now: Reading) -> Bool {
     old_row?.status == request.status
       or schedule.fit(after, helper_id, id, request.need, now) is :fits(_)
   })
+}
+
+// Setting the clock back can bring up help that was over, and that the chart has changed under.
+// That mustn't stop every other change, so only what this change strands counts.
+pub fn is_nobody_stranded(before: State, after: State, now: Reading) -> Bool {
+  commitments.stranded(after, now).all(broken => commitments.stranded(before, now).has(broken))
+}
+
+pub fn is_given_help_kept(before: State, after: State, now: Reading) -> Bool {
+  after.requests.all_old_rows(before.requests, request => not request.is_done(now))
 }
 
 // ## How the rows agree

@@ -41,8 +41,9 @@ pub fn workday(db: State, technician_id: Str, date: Date) -> Workday {
   }
 }
 
-// How a request fits a colleague's day. If they've accepted it, it isn't in its own way.
-pub fn fit(db: State, helper_id: Str, request_id: Str, need: Need, now: Reading) -> Fit {
+// How a request fits a colleague's day. If they've accepted it, it isn't in its own way. With
+// a `now` of none, it doesn't matter whether the time to set out has passed.
+pub fn fit(db: State, helper_id: Str, request_id: Str, need: Need, now: Reading?) -> Fit {
   var day = workday(db, helper_id, need.date)
   day.stops.retain(stop => stop.id != request_id)
   matching.fit(day, need.lift(now), db.travel())

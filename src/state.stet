@@ -78,7 +78,7 @@ pub fn State.district_name(self, id: Str) -> Text {
   @districts.get(id) else panic("a district isn't removed while it's in use")
 }
 
-pub fn State.travel(self) -> Travel { Travel { minutes: @drives.all().to_map() } }
+pub fn State.travel(self) -> Travel { Travel { minutes: copy @drives } }
 
 pub const database = saved_state.Database<State>.new()
 
@@ -126,6 +126,8 @@ pub State is saved_state.Stored {
 
     now = after.clock(tx.now)
     tx.guard_rule("help is accepted only if it fits", rules.does_new_help_fit(before, after, now))
+    tx.guard_rule("no change strands a helper", rules.is_nobody_stranded(before, after, now))
+    tx.guard_rule("help that was given stays", rules.is_given_help_kept(before, after, now))
   }
 
   // These are true of all the rows, so a new release tests them on the rows that it starts with.

@@ -134,3 +134,28 @@ test "help is accepted only if it fits" {
   before.jobs.insert("more", each(job_for("bo", 500, 591), job_for("bo", 624, 700)))
   expect broken_rule("bo", before, db => db.requests.put("lift", accepted)) == rule
 }
+
+test "no change strands a helper" {
+  (rule, before) = ("no change strands a helper", with_bo_helping())
+  expect broken_rule("dee", before, db => db.jobs.put("more", job_for("bo", 500, 590))) == ""
+  expect broken_rule("dee", before, db => db.jobs.put("more", job_for("bo", 500, 591))) == rule
+  expect broken_rule("dee", before, db => db.drives.remove(("mill", "mill"))) == rule
+  expect broken_rule("dee", before, db => db.shifts.remove("bo")) == rule
+  expect broken_rule("dee", before, clock_shows: "10:15", db => db.shifts.remove("bo")) == ""
+}
+
+test "help that was given stays" {
+  canceled = anns_request(:canceled)
+  expect broken_rule(
+    "ann",
+    with_bo_helping(),
+    clock_shows: "10:14",
+    db => db.requests.put("lift", canceled),
+  ) == ""
+  expect broken_rule(
+    "ann",
+    with_bo_helping(),
+    clock_shows: "10:15",
+    db => db.requests.put("lift", canceled),
+  ) == "help that was given stays"
+}

@@ -1,4 +1,5 @@
 // How long it takes to drive from one district to another.
+import server/store
 
 pub type DriveMinutes = Int where 0 <= it <= 1440, "Enter the drive in minutes, from 0 to 1,440."
 
@@ -9,7 +10,7 @@ pub fn pair(from: Str, to: Str) -> (Text, Text) {
   if from <= to { (from, to) } else { (to, from) }
 }
 
-pub data Travel { minutes: Map<(Text, Text), DriveMinutes> = Map() }
+pub data Travel { minutes: store.Table<(Text, Text), DriveMinutes> = store.Table() }
 
 // Returns none if the dispatcher hasn't entered that drive.
 pub fn Travel.between(self, from: Str, to: Str) -> DriveMinutes? { @minutes.get(pair(from, to)) }

@@ -1,0 +1,66 @@
+// Keeps accepted help possible while the schedule changes around it. A change to the plan that
+// would strand a helper is refused. Calling something off can't be, so there the helper is
+// released.
+import calls
+import time { Date }
+import server/backend { Tx }
+import ../share/clock { Reading }
+import ./account
+import ./request { Need, Request }
+import ./schedule
+import ./state { State }
+
+pub data Commitment { id: Text, helper_id: Text, need: Need }
+
+// The requests whose time isn't over yet, by id.
+pub fn upcoming(db: State, now: Reading) -> List<(Text, Request)> {
+  from_today = db.requests.all_by(it => it.date).from(now.date).to_list()
+  from_today.filter(((_, request)) => not request.need.is_over(now))
+}
+
+// Accepted help that's still to be given, but no longer fits its helper's day.
+pub fn stranded(db: State, now: Reading) -> List<Commitment> {
+  var found = List<Commitment>()
+  for (id, request) in upcoming(db, now) {
+    :accepted(helper_id) = request.status else continue
+
+    // The helper may be on the road already, so only the schedule counts here, and not the clock.
+    if schedule.fit(db, helper_id, id, request.need, none) is :blocked(_) {
+      found.push(Commitment { id, helper_id, need: request.need })
+    }
+  }
+
+  found
+}
+
+// Call this after changing the plan. Its refusal undoes the change.
+pub fn check_kept(db: State, now: Moment) {
+  broken = stranded(db, db.clock(now))
+  Commitment { helper_id, need, .. } = broken.first() else return
+  (helper, requester) = (account.name_of(db, helper_id), account.name_of(db, need.requester_id))
+  when = "{clock.time_text(need.span.start)} on {day_text(need.date)}"
+  fail calls.invalid(
+    "That wouldn't leave {helper} time to help {requester} at {when}. Release {helper} from that lift first."
+  )
+}
+
+fn day_text(date: Date) -> Text { "{time.month_names[date.month - 1]} {date.day}" }
+
+// Call this after taking a stop out of someone's day. The way round by that stop may have been
+// quicker than the direct drive, or the only one on the chart. One release can lead to another.
+pub fn release_stranded(edit db: State, tx: Tx) {
+  now = db.clock(tx.now)
+  while stranded(db, now).first() is some(commitment) {
+    saved = db.requests.get(commitment.id) else panic("it has just been found")
+    :accepted(helper_id) = saved.status else panic("only accepted help can be stranded")
+    db.requests.put(commitment.id, saved.after(:stranded(helper_id), tx.user_id, tx.now))
+  }
+}
+
+// For someone who is leaving the crew.
+pub fn release_all_of(edit db: State, tx: Tx, person_id: Str) {
+  for (id, request) in upcoming(db, db.clock(tx.now)) {
+    if request.helper_id() != person_id { continue }
+    db.requests.put(id, request.after(:released(person_id), tx.user_id, tx.now))
+  }
+}

@@ -1,0 +1,137 @@
+import calls { Edit, Seen }
+import server/scenarios { wait }
+import ./answers { accepting, asking, bo_is_asked, declining }
+import ./crew { ShiftForm, usual_shift }
+import ./helpers { Firm, Technician, at, monday, open_firm, refusal, set_drive }
+import ./jobs { JobForm }
+import ./main { play }
+import ./request { Version }
+import ./board
+import ./requests
+import ./people
+
+with scenarios
+
+pub fn bo_has_accepted(firm: Firm) -> Text {
+  id = bo_is_asked(firm)
+  firm.bo.client.send(accepting(id))
+  id
+}
+
+// When each lift that they're booked for today starts.
+fn lifts_of(firm: Firm, who: Technician) -> List<Int> {
+  lanes =
+    firm.dee.send(Server.board.show(monday)).lanes.filter(lane => lane.technician_id == who.id)
+  lanes.flat_map(lane => lane.entries.filter(entry => entry.is_help).map(entry => entry.span.start))
+}
+
+const in_the_way =
+  "That wouldn't leave Bo time to help Ann at 10:30 AM on March 1. Release Bo from that lift first."
+
+test "no job can take the time that a helper needs for driving" {
+  play(() => {
+    firm = open_firm()
+    _ = bo_has_accepted(firm)
+    expect refusal(() => firm.book(firm.bo, firm.harbor, each("10:00-10:16", "10:59-11:10")))
+      == in_the_way
+
+    first = copy firm.dee.send(Server.board.show(monday)).jobs[0]
+    longer = Edit.of(first.form, JobForm { ..first.form, ends: at("10:16") })
+    expect refusal(() => firm.dee.send(Server.jobs.change(first.id, longer))) == in_the_way
+    _ = firm.book(firm.bo, firm.harbor, "10:00-10:15")
+    _ = firm.book(firm.bo, firm.harbor, "11:00-11:10")
+  })
+}
+
+test "nor can a longer drive or a shorter shift, until the helper is released" {
+  play(() => {
+    firm = open_firm()
+    id = bo_has_accepted(firm)
+    usual = usual_shift(firm.harbor)
+    shorter =
+      each(ShiftForm { ..usual, ends: at("10:40") }, ShiftForm { ..usual, weekdays: [:friday] })
+    shortening = Server.crew.set_shift(firm.bo.id, Edit.of(some(usual), some(shorter)))
+    expect refusal(() => firm.dee.send(shortening)) == in_the_way
+    expect refusal(() => set_drive(firm.dee, firm.harbor, firm.mill, 15, 31)) == in_the_way
+    expect refusal(() => set_drive(firm.dee, firm.harbor, firm.mill, 15, none)) == in_the_way
+
+    releasing = Server.requests.release(Seen.of(Version { id, revision: 3 }))
+    expect firm.cy.client.send(releasing) fails e and e.kind is :not_found
+    firm.dee.send(releasing)
+    _ = firm.dee.send(shortening)
+    set_drive(firm.dee, firm.harbor, firm.mill, 15, 31)
+  })
+}
+
+test "a helper who is on the road or lifting doesn't hold up other changes" {
+  play(() => {
+    firm = open_firm()
+    _ = bo_has_accepted(firm)
+    wait(each(85m, 95m))
+    _ = firm.book(firm.bo, firm.harbor, "15:00-16:00")
+    expect lifts_of(firm, firm.bo) == [630]
+  })
+}
+
+test "taking someone off the crew reopens the help that they owe" {
+  play(() => {
+    firm = open_firm()
+    id = bo_has_accepted(firm)
+    if each(true, false) {
+      firm.dee.send(Server.people.set_disabled(firm.bo.id, true))
+    } else {
+      _ = firm.dee.send(
+        Server.crew.set_shift(firm.bo.id, Edit.of(some(usual_shift(firm.harbor)), none))
+      )
+    }
+
+    expect lifts_of(firm, firm.bo).is_empty()
+    firm.ann.client.send(asking(id, 4, firm.cy))
+  })
+}
+
+test "a helper who could only reach a lift by way of another is released when that one goes" {
+  play(() => {
+    firm = open_firm()
+    first = bo_has_accepted(firm)
+    set_drive(firm.dee, firm.harbor, firm.ridge, 30, 90)
+    second = firm.cy.post(firm.book(firm.cy, firm.ridge, "08:00-12:00"), "11:05", 10)
+    firm.cy.client.send(asking(second, 1, firm.bo))
+    firm.bo.client.send(accepting(second))
+    expect lifts_of(firm, firm.bo) == [630, 665]
+
+    seen = Seen.of(Version { id: first, revision: 3 })
+    match each(1, 2, 3, 4) {
+      1 => firm.bo.client.send(declining(first, 3))
+      2 => firm.ann.client.send(Server.requests.release(seen))
+      3 => firm.ann.client.send(Server.requests.cancel(seen))
+      else =>
+        firm.dee.send(Server.jobs.delete(Seen.of(firm.dee.send(Server.board.show(monday)).jobs[2])))
+    }
+
+    expect lifts_of(firm, firm.bo).is_empty()
+  })
+}
+
+test "help that has been given stays, and no longer holds up the chart" {
+  play(() => {
+    firm = open_firm()
+    id = bo_has_accepted(firm)
+    wait(105m)
+    (seen, stays) =
+      (Seen.of(Version { id, revision: 3 }), "That help has been given, so it stays on the record.")
+    expect refusal(() => firm.ann.client.send(Server.requests.cancel(seen))) == stays
+    expect refusal(() => firm.ann.client.send(Server.requests.release(seen))) == stays
+    expect refusal(() => firm.bo.client.send(declining(id, 3))) == "That lift's time has passed."
+
+    job = copy firm.dee.send(Server.board.show(monday)).jobs[2]
+    job_stays = "This job had a hand at 10:30–10:45 AM, which stays on the record."
+    expect refusal(() => firm.dee.send(Server.jobs.delete(Seen.of(job)))) == job_stays
+    moved = Edit.of(job.form, JobForm { ..job.form, district_id: firm.ridge })
+    expect refusal(() => firm.dee.send(Server.jobs.change(job.id, moved))) == job_stays
+
+    set_drive(firm.dee, firm.harbor, firm.mill, 15, 60)
+    firm.dee.send(Server.people.set_disabled(firm.bo.id, true))
+    expect lifts_of(firm, firm.bo) == [630]
+  })
+}

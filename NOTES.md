@@ -23,7 +23,7 @@ The brief is silent on these. Each has an answer for now, which the owner may wa
 9. Only the job's technician or a dispatcher can post a request, choose whom to ask, move it or cancel it.
 10. Only a dispatcher can change districts, drive times, shifts, jobs or the time zone.
 11. A customer's name, address and notes are seen only by dispatchers, the job's technician, and a helper who has accepted.
-12. A technician sees their own day, and the requests that they've made or been asked about. They don't see the board. Of a colleague's day they see only whether it fits their request, and the districts and drives on either side.
+12. A technician sees their own day, and the requests that they've made or been asked about. They don't see the board. Of a colleague's day they see only how it fits their request: the districts on either side, the drives, and the minutes to spare or short.
 13. Nobody joins without an invitation. Dispatchers invite and disable technicians. An admin is a dispatcher who also gives out roles.
 
 ## Other rules

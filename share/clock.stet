@@ -47,6 +47,14 @@ pub fn weekday_of(date: Date) -> Weekday { Weekday.all[date.weekday() - 1] }
 
 pub fn time_text(minute: Int) -> Text { "{digits(minute)} {half_of_day(minute)}" }
 
+pub fn length_text(minutes: Int) -> Text {
+  match (minutes / 60, minutes % 60) {
+    (0, rest) => "{rest} min"
+    (hours, 0) => "{hours} h"
+    (hours, rest) => "{hours} h {rest} min"
+  }
+}
+
 pub fn hour_text(hour: Int) -> Text { "{(hour + 11) % 12 + 1} {half_of_day(hour * 60)}" }
 
 pub fn Span.text(self) -> Text {

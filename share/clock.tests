@@ -5,6 +5,11 @@ test "times read as they would be said" {
   expect Span { start: 660, end: 720 }.text() == "11:00 AM–12:00 PM"
 }
 
+test "long lengths are in hours" {
+  expect [0, 59, 60, 135].map(minutes => length_text(minutes))
+    == ["0 min", "59 min", "1 h", "2 h 15 min"]
+}
+
 test "a run of weekdays is a range" {
   expect weekdays_text([:wednesday, :monday, :tuesday]) == "Mon–Wed"
   expect weekdays_text([:monday, :tuesday, :saturday]) == "Mon, Tue, Sat"

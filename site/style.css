@@ -26,3 +26,6 @@ fieldset[name=code] { display: contents }
 .person small { display: block }
 .role { text-transform: capitalize }
 .side-by-side { display: grid; grid-auto-flow: column; grid-auto-columns: minmax(0, 1fr); gap: 1rem }
+
+.with-aside { display: grid; gap: 2.5rem; align-items: start }
+@media (min-width: 56rem) { .with-aside { grid-template-columns: minmax(0, 2fr) minmax(0, 1fr) } }

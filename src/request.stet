@@ -41,7 +41,8 @@ pub type Step =
   | stranded(helper_id: Text)  // They were released because they could no longer get there.
   | canceled
 
-pub data Event { at: Moment, actor_id: Text, step: Step }
+// `span` is the lift's time as it was then.
+pub data Event { at: Moment, actor_id: Text, step: Step, span: Span }
 
 pub data Request { need: Need, status: Status = :open, history: List<Event> = [] }
 
@@ -55,6 +56,16 @@ pub fn Request.helper_id(self) -> Text? {
 
 pub fn Request.is_done(self, now: Reading) -> Bool {
   @status is :accepted(_) and @need.is_over(now)
+}
+
+// Whether their latest answer for the present time was no.
+pub fn Request.was_declined_by(self, helper_id: Str) -> Bool {
+  answer = @history.last_where(
+    event => event.actor_id == helper_id
+      and event.span == @need.span
+      and event.step is :accepted | :declined(_) | :backed_out(_)
+  )
+  answer is some(event) and event.step is not :accepted
 }
 
 // Every change adds to the history, so its length tells whether a screen is out of date.
@@ -71,7 +82,11 @@ pub fn Request.after(self, step: Step, actor_id: Str, at: Moment) -> Request {
     :canceled => :canceled
   }
 
-  Request { need: @need, status, history: @history + [Event { at, actor_id, step }] }
+  Request {
+    need: @need,
+    status,
+    history: @history + [Event { at, actor_id, step, span: @need.span }],
+  }
 }
 
 pub data RequestIndexes {

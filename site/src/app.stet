@@ -8,6 +8,7 @@ import ./board_screen
 import ./crew_screen
 import ./districts_screen
 import ./home_screen
+import ./request_screen
 import ./reset_screens
 import ./sign_in { SignInForm }
 

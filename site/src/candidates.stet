@@ -1,0 +1,90 @@
+// The colleagues who could help with a request, and those who can't.
+import avatar { Avatar }
+import calls { Seen }
+import ../../src/matching { Obstacle }
+import ../../src/requests
+import ../../src/shortlist { Candidate, Unavailable }
+import ../../src/summary { Summary }
+import ./request_parts { ExtraDriving, TripLine }
+
+pub view Candidates(request: Summary, candidates: List<Candidate>) {
+  // While someone is making up their mind, nobody else is put forward.
+  live next_to_ask = if request.stage is :waiting {
+    none
+  } else {
+    copy candidates.first_where(it => not it.has_declined)?.id
+  }
+
+  <h2>"Who can help"</h2>
+  if candidates.is_empty() {
+    <p class="empty">"Nobody has a gap that fits at this time."</p>
+  }
+  <ol class="candidates">
+    for candidate in candidates {
+      <CandidateCard
+        request={request}
+        candidate={candidate}
+        is_best={@next_to_ask == candidate.id}
+      />
+    }
+  </ol>
+}
+
+view CandidateCard(request: Summary, candidate: Candidate, is_best: Bool) {
+  <li class="card candidate" class.best={is_best} class.asked={candidate.is_asked}>
+    <div class="person">
+      <Avatar name={candidate.name}/>
+      <div>
+        <strong class="name">{candidate.name}</strong>
+        <small class="muted note">
+          if candidate.is_asked {
+            "Asked, and hasn't answered yet"
+          } else if candidate.has_declined {
+            "Said no to this time"
+          } else if candidate.trip.starts_at_base {
+            "Coming from their base"
+          } else {
+            "Coming from their last stop"
+          }
+        </small>
+      </div>
+    </div>
+    <ExtraDriving trip={candidate.trip}/>
+    if not candidate.is_asked {
+      // A refusal can arrive while they watch, and it mustn't stop them asking the next person.
+      <button
+        class.primary={is_best}
+        aria-label="Ask {candidate.name}"
+        on.click={await Server.requests.ask(Seen.of(request.version), candidate.id)}
+      >
+        if request.stage is :waiting {
+          "Ask instead"
+        } else if candidate.has_declined {
+          "Ask again"
+        } else {
+          "Ask"
+        }
+      </button>
+    }
+    <div class="way"><TripLine trip={candidate.trip} district={request.district}/></div>
+  </li>
+}
+
+pub view WhoCannot(colleagues: List<Unavailable>) {
+  <h2>"Who can't"</h2>
+  <ul class="list cannot">
+    for colleague in colleagues {
+      <li><div>{colleague.name}<small>{explain(colleague.obstacle)}</small></div></li>
+    }
+  </ul>
+}
+
+fn explain(obstacle: Obstacle) -> Text {
+  match obstacle {
+    :off_duty => "Off duty then"
+    :busy => "Has an appointment then"
+    :unknown_drive => "Their drive isn't on the chart"
+    :arrives_late(minutes) => "Would get there {minutes} min late"
+    :late_for_next(minutes) => "Would be {minutes} min late for their next stop"
+  }
+}

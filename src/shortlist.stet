@@ -1,0 +1,97 @@
+// One request in full, with the colleagues who could help and why the others can't.
+import extra/text_order
+import server/backend { Now, User }
+import ../share/clock { Reading }
+import ./access
+import ./account
+import ./matching { Obstacle, Workday }
+import ./request { Event, Need, Request }
+import ./schedule
+import ./state { State }
+import ./summary { Summary, Trip }
+
+pub data Candidate { key id: Text, name: Text, trip: Trip, is_asked: Bool, has_declined: Bool }
+pub data Unavailable { key id: Text, name: Text, obstacle: Obstacle }
+pub data HistoryLine { when: Reading, text: Text }
+
+pub data Shortlist {
+  request: Summary,
+  now: Reading,
+  helper_trip: Trip? = none,         // Once someone has accepted.
+  candidates: List<Candidate> = [],  // Best first, while a helper can still be chosen.
+  unavailable: List<Unavailable> = [],
+  history: List<HistoryLine>,
+}
+
+export query show(user: User, db: State, now: Now, id: Text) -> Shortlist {
+  (saved, reading) = (access.own_request(db, access.viewer(user), id), db.clock(now))
+  var shown = Shortlist {
+    request: summary.of(db, id, saved, reading),
+    now: reading,
+    history: saved.history.map(event => HistoryLine {
+      when: db.clock(event.at),
+      text: tell(db, event),
+    }),
+  }
+
+  if shown.request.stage is :covered { shown.helper_trip = helper_trip(db, id, saved) }
+  if shown.request.stage is :needs_helper | :waiting | :no_longer_fits {
+    days = colleagues_days(db, saved.need)
+    shown.candidates = candidates(db, days, saved, reading)
+    shown.unavailable = unavailable(db, days, saved.need, reading)
+  }
+
+  shown
+}
+
+// They're in order of name, which settles any tie in the ranking.
+fn colleagues_days(db: State, need: Need) -> List<Workday> {
+  var ids = db.shifts.all().keys().filter(id => id != need.requester_id)
+  text_order.sort_by(edit ids, id => account.name_of(db, id))
+  ids.map(id => schedule.workday(db, id, need.date))
+}
+
+fn candidates(db: State, days: [Workday], saved: Request, now: Reading) -> List<Candidate> {
+  matching.rank(days, saved.need.lift(now), db.travel()).map(found => Candidate {
+    id: found.technician_id,
+    name: account.name_of(db, found.technician_id),
+    trip: summary.trip(db, saved.need, found.detour),
+    is_asked: saved.helper_id() == found.technician_id,
+    has_declined: saved.was_declined_by(found.technician_id),
+  })
+}
+
+fn unavailable(db: State, days: [Workday], need: Need, now: Reading) -> List<Unavailable> {
+  days.filter_map(day => {
+    :blocked(obstacle) = matching.fit(day, need.lift(now), db.travel()) else return none
+    some(Unavailable {
+      id: day.technician_id,
+      name: account.name_of(db, day.technician_id),
+      obstacle,
+    })
+  })
+}
+
+fn helper_trip(db: State, id: Str, saved: Request) -> Trip? {
+  :fits(detour) = schedule.fit(db, try saved.helper_id(), id, saved.need, none) else return none
+  summary.trip(db, saved.need, detour)
+}
+
+fn tell(db: State, event: Event) -> Text {
+  actor = account.name_of(db, event.actor_id)
+  match event.step {
+    :posted => "{actor} asked for a hand at {event.span.text()}."
+    :asked(helper_id) => "{actor} asked {account.name_of(db, helper_id)}."
+    :accepted => "{actor} accepted."
+    :declined(reason) => "{actor} declined{because(reason)}"
+    :backed_out(reason) => "{actor} backed out{because(reason)}"
+    :released(helper_id) => "{actor} released {account.name_of(db, helper_id)}."
+    :stranded(helper_id) =>
+      "{account.name_of(db, helper_id)}'s day changed, and this no longer fits it."
+    :canceled => "{actor} canceled the request."
+  }
+}
+
+fn because(reason: Str) -> Text {
+  if reason.is_blank() { "." } else { ": “{reason.trim()}”" }
+}

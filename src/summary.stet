@@ -1,0 +1,85 @@
+// Requests and detours as the screens show them, with names in place of ids.
+import time { Date }
+import ../share/clock { Reading, Span }
+import ./account
+import ./matching { Detour }
+import ./request { Need, Request, Version }
+import ./schedule
+import ./state { State }
+
+// Where a request stands. Unlike its saved status, this also follows the clock and the helper's
+// day.
+pub type Stage = needs_helper | waiting | no_longer_fits | covered | done | missed | canceled
+
+pub data Summary {
+  key id: Text,
+  version: Version,
+  job_id: Text,
+  requester: Text,
+  date: Date,
+  span: Span,
+  district: Text,
+  load: Text,
+  stage: Stage,
+  helper: Text,  // Whoever is being asked or has accepted, or else "".
+}
+
+pub fn of(db: State, id: Str, request: Request, now: Reading) -> Summary {
+  need = request.need
+  Summary {
+    id,
+    version: request.version(id),
+    job_id: need.job_id,
+    requester: account.name_of(db, need.requester_id),
+    date: need.date,
+    span: need.span,
+    district: db.district_name(need.district_id),
+    load: need.load,
+    stage: stage_of(db, id, request, now),
+    helper: request.helper_id().map(helper_id => account.name_of(db, helper_id)) else "",
+  }
+}
+
+fn stage_of(db: State, id: Str, request: Request, now: Reading) -> Stage {
+  need = request.need
+  match request.status {
+    :canceled => :canceled
+    :accepted(_) => if need.is_over(now) { :done } else { :covered }
+    :open | :asked(_) if need.has_begun(now) => :missed
+    :open => :needs_helper
+    :asked(helper_id) => if schedule.fit(db, helper_id, id, need, now) is :fits(_) {
+      :waiting
+    } else {
+      :no_longer_fits
+    }
+  }
+}
+
+// A helper's way to a lift and on from it. The drives are in minutes.
+pub data Trip {
+  from: Text,
+  to: Text,
+  starts_at_base: Bool,
+  ends_at_base: Bool,
+  there: Int,
+  onward: Int,
+  direct: Int,
+  extra: Int,
+  leave_by: Int,
+  spare_after: Int,  // How early they'd be for their next stop.
+}
+
+pub fn trip(db: State, need: Need, detour: Detour) -> Trip {
+  Trip {
+    from: db.district_name(detour.from.district_id),
+    to: db.district_name(detour.to.district_id),
+    starts_at_base: detour.from.is_base,
+    ends_at_base: detour.to.is_base,
+    there: detour.there,
+    onward: detour.onward,
+    direct: detour.direct,
+    extra: detour.extra(),
+    leave_by: need.span.start - detour.there,
+    spare_after: detour.to.minute - detour.onward - need.span.end,
+  }
+}

@@ -6,9 +6,12 @@
 :root {
   --job: light-dark(#3f6fa6, #7aa7d9);
   --job-tint: color-mix(in srgb, var(--job) 17%, var(--card));
+  --lift-tint: color-mix(in srgb, var(--primary) 8%, var(--card));
 }
 
 fieldset.bare { display: contents }
+.my-day { width: 100%; max-width: 42rem; margin-inline: auto }
+.day-header { display: flex; flex-wrap: wrap; align-items: center; justify-content: space-between; gap: 1rem }
 .day-picker { display: flex; gap: .25rem }
 .day-picker input { width: auto }
 .logo { width: 2.5rem; height: 2.5rem; color: var(--primary-text) }

@@ -1,6 +1,7 @@
 // Who may see and do what. An export that's only for dispatchers says so by taking `Staff`. Every
 // other test of who the user is belongs here.
 import calls
+import time { Date }
 import server/backend { Staff, User }
 import server/private_rows
 import ./request { Request }
@@ -39,6 +40,14 @@ pub fn own_request(db: State, viewer: Viewer, id: Str) -> Request {
 pub fn request_asked_of(db: State, viewer: Viewer, id: Str) -> Request {
   if db.requests.get(id) is some(found) and found.helper_id() == viewer.id { return found }
   fail calls.not_found("You're no longer being asked about that lift.")
+}
+
+// That date's requests which the viewer has made and not canceled, or is helping with.
+pub fn requests_on(db: State, viewer: Viewer, date: Date) -> List<(Text, Request)> {
+  db.requests.all_with_key(it => it.date, date).to_list().filter(((_, request)) => {
+    request.status == :accepted(viewer.id)
+      or (request.need.requester_id == viewer.id and request.status is not :canceled)
+  })
 }
 
 // The customer's details, or none if they aren't for this viewer. main.stet claims that nothing

@@ -19,9 +19,9 @@ pub data Board {
 
 // A date of none means today.
 export query show(staff: Staff, db: State, now: Now, day: Date?) -> Board {
-  (viewer, reading, travel) = (access.dispatcher(staff), db.clock(now), db.travel())
+  (viewer, reading) = (access.dispatcher(staff), db.clock(now))
   date = day else reading.date
-  var lanes = technicians_on(db, date).map(id => itinerary.of(db, viewer, id, date, travel))
+  var lanes = technicians_on(db, date).map(id => itinerary.of(db, viewer, id, date))
   text_order.sort_by(edit lanes, lane => lane.name)
   Board {
     date,

@@ -6,7 +6,6 @@ import ./account
 import ./matching { Stop }
 import ./schedule
 import ./state { State }
-import ./travel { Travel }
 
 pub data Entry {
   key id: Text,
@@ -29,26 +28,12 @@ pub data Itinerary {
   entries: List<Entry>,
 }
 
-pub fn of(db: State, viewer: Viewer, technician_id: Str, date: Date, travel: Travel) -> Itinerary {
+pub fn of(db: State, viewer: Viewer, technician_id: Str, date: Date) -> Itinerary {
   day = schedule.workday(db, technician_id, date)
   base_id = db.shifts.get(technician_id)?.base_id
   var entries = List<Entry>()
   for i, stop in day.stops {
-    previous = day.stops.get(i - 1)
-    from = if previous is some(earlier) { some(earlier.district_id) } else { base_id }
-    drive = if from is some(district_id) {
-      travel.between(district_id, stop.district_id)
-    } else {
-      none
-    }
-
-    minutes_short = if previous is some(earlier) {
-      max(0, earlier.span.end + (drive else 0) - stop.span.start)
-    } else {
-      0
-    }
-
-    entries.push(entry_for(db, viewer, stop, drive, minutes_short))
+    entries.push(entry_for(db, viewer, stop, day.stops.get(i - 1), base_id))
   }
 
   Itinerary {
@@ -60,7 +45,10 @@ pub fn of(db: State, viewer: Viewer, technician_id: Str, date: Date, travel: Tra
   }
 }
 
-fn entry_for(db: State, viewer: Viewer, stop: Stop, drive: Int?, minutes_short: Int) -> Entry {
+fn entry_for(db: State, viewer: Viewer, stop: Stop, previous: Stop?, base_id: Str?) -> Entry {
+  from = if previous is some(earlier) { some(earlier.district_id[..]) } else { base_id }
+  drive = if from is some(id) { db.travel().between(id, stop.district_id) } else { none }
+  arrival = if previous is some(earlier) { earlier.span.end + (drive else 0) } else { 0 }
   need = if stop.is_help { db.requests.get(stop.id)?.need } else { none }
   sheet = access.worksheet(db, viewer, need?.job_id else stop.id)
     else panic("a day is shown only to those who may see it")
@@ -77,6 +65,6 @@ fn entry_for(db: State, viewer: Viewer, stop: Stop, drive: Int?, minutes_short: 
     address: sheet.address,
     notes: sheet.notes,
     drive,
-    minutes_short,
+    minutes_short: max(0, arrival - stop.span.start),
   }
 }

@@ -10,6 +10,7 @@ import ./districts
 import ./drives
 import ./firm_clock
 import ./jobs
+import ./my_day
 import ./people
 import ./requests
 import ./reset
@@ -33,6 +34,7 @@ pub fn add(edit router: backend.Router) {
   drives.add_routes(edit router)
   firm_clock.add_routes(edit router)
   jobs.add_routes(edit router)
+  my_day.add_routes(edit router)
   people.add_routes(edit router)
   requests.add_routes(edit router)
   reset.add_routes(edit router)

@@ -7,7 +7,7 @@ import ./account_screen
 import ./board_screen
 import ./crew_screen
 import ./districts_screen
-import ./home_screen
+import ./my_day_screen
 import ./request_screen
 import ./reset_screens
 import ./sign_in { SignInForm }

@@ -6,7 +6,7 @@ import time { Date }
 
 // `path` is the screen's own, and `children` are its buttons.
 pub view DayHeader(path: Href, date: Date, today: Date, children: view()) {
-  <header>
+  <header class="day-header">
     <hgroup>
       <h1>{day_name(date, today)}</h1>
       <p>{locale.date(date, :full)}</p>

@@ -6,6 +6,7 @@ import widgets/dialog
 import widgets/toasts
 import widgets/tooltips
 import ../../src/account
+import ../../src/my_day
 import ./sign_in { SignInAgain }
 
 // Goes around every screen.
@@ -29,6 +30,7 @@ pub view Doorway(children: view()) in Layout {
 pub view Shell(children: view()) in Layout {
   live name = await Server.account.my_name()
   live is_dispatcher = await Server.account.is_dispatcher()
+  live is_on_crew = await Server.my_day.is_on_crew()
 
   task live { await Server.follow_changes() }
 
@@ -44,6 +46,9 @@ pub view Shell(children: view()) in Layout {
     <header>
       <a class="brand" href="/"><Icon name={icons.handshake}/>"A Hand With the Lift"</a>
       <nav>
+        if @is_on_crew or not @is_dispatcher {
+          <a href="/" aria-current={current("")}><Icon name={icons.route}/>"My day"</a>
+        }
         if @is_dispatcher {
           <a href="/board" aria-current={current("board")}>
             <Icon name={icons.chart_gantt}/>"Board"

@@ -1,0 +1,24 @@
+.agenda { margin: 0; padding: 0; list-style: none }
+.agenda > li { margin: 0 }
+.over { opacity: .65 }
+
+.drive {
+  display: flex; align-items: center; gap: .5rem; margin: 0 0 0 1.25rem; padding: .7rem .9rem;
+  border-left: 2px dotted var(--muted-foreground); color: var(--muted-foreground); font-size: .875rem;
+}
+.drive.tight { color: var(--warning); border-color: currentColor; font-weight: 500 }
+
+.appointment { display: grid; gap: .35rem; border-left: 4px solid var(--job); overflow-wrap: anywhere }
+.appointment.help { border-left-color: var(--primary); background: var(--lift-tint) }
+.appointment > * { margin: 0 }
+.appointment > button { justify-self: start; margin-top: .4rem }
+.when { font-size: .875rem; font-weight: 600; color: var(--muted-foreground) }
+.detail { display: flex; gap: .5rem; white-space: pre-line }
+.detail :global(svg) { flex: none; margin-top: .2em }
+
+.own-request {
+  display: flex; align-items: center; gap: .5rem; margin-top: .4rem; padding: .6rem .75rem;
+  border-radius: var(--radius); background: var(--muted); color: inherit; text-decoration: none;
+}
+.own-request:hover { background: var(--lift-tint) }
+.own-request > span:first-child { display: grid; flex: 1 }

@@ -1,0 +1,67 @@
+// A technician's appointments in order, with the drives between them.
+import icons { Icon }
+import ../../share/clock
+import ../../src/itinerary { Entry }
+import ../../src/my_day { MyDay }
+import ./lift_form { PostDialog }
+import ./request_parts { StageBadge }
+
+pub view Agenda(day: MyDay) {
+  <ol class="agenda">
+    for entry in day.itinerary.entries {
+      <li class.over={is_over(day, entry)}>
+        <p class="drive" class.tight={entry.minutes_short > 0}>
+          <Icon name={icons.truck}/>{drive_text(entry)}
+        </p>
+        <Appointment day={day} entry={entry}/>
+      </li>
+    }
+  </ol>
+}
+
+fn is_over(day: MyDay, entry: Entry) -> Bool { entry.span.end <= day.now.minutes_gone(day.date) }
+
+fn drive_text(entry: Entry) -> Text {
+  drive = entry.drive else return "The drive to {entry.district} isn't on the chart"
+  if entry.minutes_short > 0 {
+    "{drive} min drive, which is {entry.minutes_short} more than you have"
+  } else {
+    "{drive} min drive, so leave by {clock.time_text(max(0, entry.span.start - drive))}"
+  }
+}
+
+view Appointment(day: MyDay, entry: Entry) {
+  var is_posting = false
+
+  <div class="card appointment" class.help={entry.is_help}>
+    <p class="when">"{entry.span.text()} · {entry.district}"</p>
+    <h2>{entry.title}</h2>
+    if not entry.address.is_blank() {
+      <p class="detail"><Icon name={icons.map_pin}/>{entry.address}</p>
+    }
+    if not entry.notes.is_blank() {
+      <p class="detail muted"><Icon name={icons.sticky_note}/>{entry.notes}</p>
+    }
+    for request in day.requests if request.job_id == entry.id {
+      <a class="own-request" href="/requests/{request.id}" aria-label="Open {request.load}">
+        <span>
+          <strong>{request.load}</strong><small class="muted">{request.span.text()}</small>
+        </span>
+        <StageBadge request={request}/>
+        <Icon name={icons.chevron_right}/>
+      </a>
+    }
+    if not entry.is_help and not is_over(day, entry) {
+      <button aria-label="Ask for a hand with {entry.title}" on.click={@is_posting = true}>
+        <Icon name={icons.hand}/>"Ask for a hand"
+      </button>
+    }
+  </div>
+  if @is_posting {
+    <PostDialog
+      job={entry}
+      minutes_gone={day.now.minutes_gone(day.date)}
+      on.close={@is_posting = false}
+    />
+  }
+}

@@ -1,9 +1,0 @@
-// The first screen.
-import ../../src/account
-import ./layout { Shell }
-
-view HomeScreen() at "/" in Shell {
-  live name = await Server.account.my_name()
-
-  <h1>"Hello, {@name}"</h1>
-}

@@ -1,0 +1,23 @@
+// A technician's own day.
+import time { Date }
+import server/backend { Now, User }
+import ../share/clock { Reading }
+import ./access
+import ./itinerary { Itinerary }
+import ./state { State }
+import ./summary { Summary }
+
+// `requests` has those that they've made for that date, and those that they're helping with.
+pub data MyDay { date: Date, now: Reading, itinerary: Itinerary, requests: List<Summary> }
+
+// A date of none means today.
+export query show(user: User, db: State, now: Now, day: Date?) -> MyDay {
+  (viewer, reading) = (access.viewer(user), db.clock(now))
+  date = day else reading.date
+  var requests = access.requests_on(db, viewer, date)
+    .map(((id, request)) => summary.of(db, id, request, reading))
+  requests.sort_by(request => request.span.start)
+  MyDay { date, now: reading, itinerary: itinerary.of(db, viewer, viewer.id, date), requests }
+}
+
+export query is_on_crew(user: User, db: State) -> Bool { db.shifts.has(user.id) }

@@ -50,6 +50,13 @@ pub fn requests_on(db: State, viewer: Viewer, date: Date) -> List<(Text, Request
   })
 }
 
+// The requests, from that date on, that the viewer has ever been asked about.
+pub fn requests_put_to(db: State, viewer: Viewer, date: Date) -> List<(Text, Request)> {
+  db.requests.all_by(it => it.date).from(date).to_list().filter(((_, request)) => {
+    request.history.any(event => event.step == :asked(viewer.id))
+  })
+}
+
 // The customer's details, or none if they aren't for this viewer. main.stet claims that nothing
 // else can look inside a worksheet.
 pub fn worksheet(db: State, viewer: Viewer, job_id: Str) -> Worksheet? {

@@ -58,14 +58,17 @@ pub fn Request.is_done(self, now: Reading) -> Bool {
   @status is :accepted(_) and @need.is_over(now)
 }
 
-// Whether their latest answer for the present time was no.
-pub fn Request.was_declined_by(self, helper_id: Str) -> Bool {
-  answer = @history.last_where(
-    event => event.actor_id == helper_id
-      and event.span == @need.span
-      and event.step is :accepted | :declined(_) | :backed_out(_)
+pub fn Request.last_answer_by(self, helper_id: Str) -> Event? {
+  copy @history.last_where(
+    event => event.actor_id == helper_id and event.step is :accepted | :declined(_) | :backed_out(_)
   )
-  answer is some(event) and event.step is not :accepted
+}
+
+// A no to some other time doesn't count.
+pub fn Request.was_declined_by(self, helper_id: Str) -> Bool {
+  @last_answer_by(helper_id) is some(answer)
+    and answer.step is not :accepted
+    and answer.span == @need.span
 }
 
 // Every change adds to the history, so its length tells whether a screen is out of date.

@@ -9,6 +9,7 @@ import ./crew
 import ./districts
 import ./drives
 import ./firm_clock
+import ./inbox
 import ./jobs
 import ./my_day
 import ./people
@@ -33,6 +34,7 @@ pub fn add(edit router: backend.Router) {
   districts.add_routes(edit router)
   drives.add_routes(edit router)
   firm_clock.add_routes(edit router)
+  inbox.add_routes(edit router)
   jobs.add_routes(edit router)
   my_day.add_routes(edit router)
   people.add_routes(edit router)

@@ -3,6 +3,8 @@ import icons { Icon }
 import ../../share/clock
 import ../../src/itinerary { Entry }
 import ../../src/my_day { MyDay }
+import ../../src/summary { Summary }
+import ./inbox_cards { DeclineDialog }
 import ./lift_form { PostDialog }
 import ./request_parts { StageBadge }
 
@@ -51,6 +53,9 @@ view Appointment(day: MyDay, entry: Entry) {
         <Icon name={icons.chevron_right}/>
       </a>
     }
+    for request in day.requests if request.id == entry.id and request.stage is :covered {
+      <BackOutButton request={request}/>
+    }
     if not entry.is_help and not is_over(day, entry) {
       <button aria-label="Ask for a hand with {entry.title}" on.click={@is_posting = true}>
         <Icon name={icons.hand}/>"Ask for a hand"
@@ -63,5 +68,16 @@ view Appointment(day: MyDay, entry: Entry) {
       minutes_gone={day.now.minutes_gone(day.date)}
       on.close={@is_posting = false}
     />
+  }
+}
+
+view BackOutButton(request: Summary) {
+  var is_asking = false
+
+  <button aria-label="Back out of {request.load}" on.click={@is_asking = true}>
+    "I can't make it"
+  </button>
+  if @is_asking {
+    <DeclineDialog request={request} on.close={@is_asking = false}/>
   }
 }

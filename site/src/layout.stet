@@ -6,6 +6,7 @@ import widgets/dialog
 import widgets/toasts
 import widgets/tooltips
 import ../../src/account
+import ../../src/inbox
 import ../../src/my_day
 import ./sign_in { SignInAgain }
 
@@ -31,6 +32,7 @@ pub view Shell(children: view()) in Layout {
   live name = await Server.account.my_name()
   live is_dispatcher = await Server.account.is_dispatcher()
   live is_on_crew = await Server.my_day.is_on_crew()
+  live mine = await Server.inbox.show()
 
   task live { await Server.follow_changes() }
 
@@ -47,7 +49,13 @@ pub view Shell(children: view()) in Layout {
       <a class="brand" href="/"><Icon name={icons.handshake}/>"A Hand With the Lift"</a>
       <nav>
         if @is_on_crew or not @is_dispatcher {
-          <a href="/" aria-current={current("")}><Icon name={icons.route}/>"My day"</a>
+          <a href="/" aria-current={current("")}>
+            <Icon name={icons.route}/>
+            "My day"
+            if not @mine.questions.is_empty() {
+              <span class="badge primary count">"{@mine.questions.size}"</span>
+            }
+          </a>
         }
         if @is_dispatcher {
           <a href="/board" aria-current={current("board")}>

@@ -2,13 +2,16 @@
 import router
 import time { Date }
 import ../../src/account
+import ../../src/inbox
 import ../../src/my_day { MyDay }
 import ./agenda { Agenda }
 import ./day_header { DayHeader }
+import ./inbox_cards { InboxCards }
 import ./layout { Shell }
 
 view MyDayScreen(day: Date? = none) at "/" in Shell {
   live shown = await Server.my_day.show(day)
+  live mine = await Server.inbox.show()
   live is_dispatcher = await Server.account.is_dispatcher()
 
   // Most dispatchers have no day of their own.
@@ -18,8 +21,11 @@ view MyDayScreen(day: Date? = none) at "/" in Shell {
     router.replace("/board")
   }
 
-  <title>"My day"</title>
+  <title>
+    {if @mine.questions.is_empty() { "My day" } else { "({@mine.questions.size}) My day" }}
+  </title>
   <div class="my-day stack">
+    <InboxCards inbox={@mine}/>
     <DayHeader path="/" date={@shown.date} today={@shown.now.date}></DayHeader>
     <p class="muted shift-line">{shift_line(@shown)}</p>
     if @shown.itinerary.entries.is_empty() {

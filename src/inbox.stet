@@ -1,0 +1,58 @@
+// What a technician needs to hear, whichever day they're looking at.
+import time { Date }
+import server/backend { Now, User }
+import ../share/clock { Reading, Span }
+import ./access { Viewer }
+import ./account
+import ./answers
+import ./request { Request }
+import ./schedule
+import ./state { State }
+import ./summary { Summary, Trip }
+
+pub type Prospect = fits(Trip) | blocked(reason: Text)
+
+pub data Question { request: Summary, prospect: Prospect }
+
+// A lift that they had accepted, and that someone else has since called off.
+pub data CalledOff { key id: Text, requester: Text, date: Date, span: Span, district: Text }
+
+pub data Inbox { today: Date, questions: List<Question> = [], called_off: List<CalledOff> = [] }
+
+export query show(user: User, db: State, now: Now) -> Inbox {
+  (viewer, reading) = (access.viewer(user), db.clock(now))
+  var inbox = Inbox { today: reading.date }
+  for (id, request) in access.requests_put_to(db, viewer, reading.date) {
+    if request.status == :asked(viewer.id) and not request.need.has_begun(reading) {
+      inbox.questions.push(question(db, viewer, id, request, reading))
+    } else if called_off(db, viewer, id, request, reading) is some(notice) {
+      inbox.called_off.push(notice)
+    }
+  }
+
+  inbox.questions.sort_by(it => (it.request.date, it.request.span.start))
+  inbox
+}
+
+fn question(db: State, viewer: Viewer, id: Str, request: Request, now: Reading) -> Question {
+  prospect: Prospect = match schedule.fit(db, viewer.id, id, request.need, now) {
+    :fits(detour) => :fits(summary.trip(db, request.need, detour))
+    :blocked(obstacle) => :blocked(answers.why_not(obstacle))
+  }
+
+  Question { request: summary.of(db, id, request, now), prospect }
+}
+
+// The notice lasts until the time that they had agreed to is over.
+fn called_off(db: State, viewer: Viewer, id: Str, request: Request, now: Reading) -> CalledOff? {
+  (need, answer) = (request.need, try request.last_answer_by(viewer.id))
+  if answer.step is not :accepted or request.status == :accepted(viewer.id) { return none }
+  if answer.span.end <= now.minutes_gone(need.date) { return none }
+  CalledOff {
+    id,
+    requester: account.name_of(db, need.requester_id),
+    date: need.date,
+    span: answer.span,
+    district: db.district_name(need.district_id),
+  }
+}

@@ -7,7 +7,9 @@ import ./access
 import ./districts { District }
 import ./itinerary { Itinerary }
 import ./jobs { SavedJob }
+import ./request { Request }
 import ./state { State }
+import ./summary { Summary }
 
 pub data Board {
   date: Date,
@@ -15,6 +17,7 @@ pub data Board {
   lanes: List<Itinerary>,
   jobs: List<SavedJob>,
   districts: List<District>,
+  requests: List<Summary>,  // Earliest first, without those that were canceled.
 }
 
 // A date of none means today.
@@ -32,15 +35,24 @@ export query show(staff: Staff, db: State, now: Now, day: Date?) -> Board {
       .keys()
       .map(id => jobs.saved_job(db, viewer, id)),
     districts: districts.by_name(db),
+    requests: summary.of_each(db, live_requests(db, date), reading),
   }
+}
+
+fn live_requests(db: State, date: Date) -> List<(Text, Request)> {
+  db.requests
+    .all_with_key(it => it.date, date)
+    .to_list()
+    .filter(((_, request)) => request.status is not :canceled)
 }
 
 // The crew, and anyone who has left it but still has an appointment that day.
 fn technicians_on(db: State, date: Date) -> List<Text> {
-  var ids = db.shifts.all().keys()
-  for job in db.jobs.all_with_key(it => it.date, date).values() {
-    if not ids.has(job.technician_id) { ids.push(job.technician_id) }
+  var ids = Set.of(db.shifts.all().keys())
+  for job in db.jobs.all_with_key(it => it.date, date).values() { ids.add(job.technician_id) }
+  for (_, request) in live_requests(db, date) {
+    if request.status is :accepted(helper_id) { ids.add(helper_id) }
   }
 
-  ids
+  ids.into_list()
 }

@@ -1,9 +1,14 @@
+import calls { Seen }
 import test_tabs { BrowserTab, css }
 import server/scenarios
 import ./account { signed_in }
+import ./answers { asking }
+import ./commitments { bo_has_accepted }
 import ./helpers { open_firm, tuesday }
 import ./main { play }
 import ./people
+import ./request { Version }
+import ./requests
 
 with scenarios
 
@@ -58,5 +63,55 @@ test "the board says who is off duty, and keeps the jobs of someone who has left
     expect tab.texts(css(".who small")) == ["Not on the crew", "From Harbor", "From Harbor"]
     tab.type("Day", "2027-03-06")
     expect tab.texts(css(".who small")) == ["Off duty", "Off duty"]
+  })
+}
+
+test "the board counts, lists and draws the day's requests" with test_tabs {
+  play(() => {
+    firm = open_firm()
+    _ = bo_has_accepted(firm)
+    job = firm.book(firm.cy, firm.harbor, "12:00-16:30")
+    for starts in ["15:30", "12:30", "13:30"] { _ = firm.cy.post(job, starts, 20, load: "Tank") }
+    for starts in ["14:00", "15:00"] {
+      firm.cy.client.send(asking(firm.cy.post(job, starts, 30, load: "Coil"), 1, firm.ann))
+    }
+
+    firm.cy.client.send(Server.requests.cancel(Seen.of(Version {
+      id: firm.cy.post(job, "16:00", 10),
+      revision: 1,
+    })))
+
+    _ = firm.cy.post(firm.book(firm.cy, firm.mill, "08:00-12:00", date: tuesday), "10:00", 10)
+
+    tab = firm.dee.open_tab("/board")
+    expect tab.texts(css(".stats dd")) == ["4", "3", "2", "1"]
+    expect tab.texts(css(".row-link")) == ["Furnace", "Tank", "Tank", "Coil", "Coil", "Tank"]
+    expect tab.texts(css("tbody tr:has(.success) td"))
+      == ["Furnace", "10:30–10:45 AM", "Ann", "Mill", "Bo is coming"]
+    expect drawn(tab, "Bo", ".help") == [(630, 645)]
+      and drawn(tab, "Ann", ".need:has(.success)") == [(630, 645)]
+    expect drawn(tab, "Bo", ".drive")[1..] == [(615, 630), (670, 690)]
+    expect drawn(tab, "Cy", ".need:has(.warning)") == [(840, 870), (900, 930)]
+
+    // This takes Ann's gap for the second coil.
+    _ = firm.book(firm.ann, firm.harbor, "15:00-16:00")
+    tab.reload()
+    expect tab.texts(css(".stats dd")) == ["5", "4", "1", "1"]
+  })
+}
+
+test "a dispatcher posts a request for a technician who phones in" with test_tabs {
+  play(() => {
+    firm = open_firm()
+    _ = firm.book(firm.ann, firm.mill, "10:00-12:00")
+    tab = firm.dee.open_tab("/board")
+    tab.click("Tune-up, 10:00 AM–12:00 PM, Mill")
+    tab.click("Ask for a hand")
+    tab.type("What needs lifting", "Compressor")
+    tab.click("Find a colleague")
+    tab.click("Ask Cy")
+    expect tab.is_visible("Today, 10:30–10:45 AM · Mill · for Ann")
+      and tab.is_visible("Dee asked Cy.")
+    expect firm.cy.client.open_tab("/").is_visible("Ann needs a hand")
   })
 }

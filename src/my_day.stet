@@ -14,9 +14,7 @@ pub data MyDay { date: Date, now: Reading, itinerary: Itinerary, requests: List<
 export query show(user: User, db: State, now: Now, day: Date?) -> MyDay {
   (viewer, reading) = (access.viewer(user), db.clock(now))
   date = day else reading.date
-  var requests = access.requests_on(db, viewer, date)
-    .map(((id, request)) => summary.of(db, id, request, reading))
-  requests.sort_by(request => request.span.start)
+  requests = summary.of_each(db, access.requests_on(db, viewer, date), reading)
   MyDay { date, now: reading, itinerary: itinerary.of(db, viewer, viewer.id, date), requests }
 }
 

@@ -60,7 +60,7 @@ test "a technician posts a request from a job that isn't over" with test_tabs {
     tab.click("Ask Bo")
 
     tab.click("My day")
-    expect tab.texts(css(".own-request small")) == ["11:50 AM–12:00 PM"]
+    expect tab.texts(css(".request-link small")) == ["11:50 AM–12:00 PM"]
     expect tab.texts(css(".stage")) == ["Waiting for Bo"]
   })
 }

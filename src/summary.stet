@@ -1,4 +1,5 @@
 // Requests and detours as the screens show them, with names in place of ids.
+import fields
 import time { Date }
 import ../share/clock { Reading, Span }
 import ./account
@@ -24,6 +25,8 @@ pub data Summary {
   helper: Text,  // Whoever is being asked or has accepted, or else "".
 }
 
+pub Summary is fields.Fields
+
 pub fn of(db: State, id: Str, request: Request, now: Reading) -> Summary {
   need = request.need
   Summary {
@@ -38,6 +41,11 @@ pub fn of(db: State, id: Str, request: Request, now: Reading) -> Summary {
     stage: stage_of(db, id, request, now),
     helper: request.helper_id().map(helper_id => account.name_of(db, helper_id)) else "",
   }
+}
+
+// Lists them earliest first.
+pub fn of_each(db: State, requests: [(Text, Request)], now: Reading) -> List<Summary> {
+  requests.map(((id, request)) => of(db, id, request, now)).sorted_by(it => it.span.start)
 }
 
 fn stage_of(db: State, id: Str, request: Request, now: Reading) -> Stage {

@@ -15,10 +15,3 @@
 .when { font-size: .875rem; font-weight: 600; color: var(--muted-foreground) }
 .detail { display: flex; gap: .5rem; white-space: pre-line }
 .detail :global(svg) { flex: none; margin-top: .2em }
-
-.own-request {
-  display: flex; align-items: center; gap: .5rem; margin-top: .4rem; padding: .6rem .75rem;
-  border-radius: var(--radius); background: var(--muted); color: inherit; text-decoration: none;
-}
-.own-request:hover { background: var(--lift-tint) }
-.own-request > span:first-child { display: grid; flex: 1 }

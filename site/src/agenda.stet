@@ -6,7 +6,7 @@ import ../../src/my_day { MyDay }
 import ../../src/summary { Summary }
 import ./inbox_cards { DeclineDialog }
 import ./lift_form { PostDialog }
-import ./request_parts { StageBadge }
+import ./request_parts { RequestLink }
 
 pub view Agenda(day: MyDay) {
   <ol class="agenda">
@@ -45,13 +45,7 @@ view Appointment(day: MyDay, entry: Entry) {
       <p class="detail muted"><Icon name={icons.sticky_note}/>{entry.notes}</p>
     }
     for request in day.requests if request.job_id == entry.id {
-      <a class="own-request" href="/requests/{request.id}" aria-label="Open {request.load}">
-        <span>
-          <strong>{request.load}</strong><small class="muted">{request.span.text()}</small>
-        </span>
-        <StageBadge request={request}/>
-        <Icon name={icons.chevron_right}/>
-      </a>
+      <RequestLink request={request}/>
     }
     for request in day.requests if request.id == entry.id and request.stage is :covered {
       <BackOutButton request={request}/>

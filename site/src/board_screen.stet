@@ -2,6 +2,7 @@
 import icons { Icon }
 import time { Date }
 import ../../src/board
+import ./board_requests { RequestTable, Tally }
 import ./day_header { DayHeader }
 import ./job_form { JobDialog, NewJobDialog }
 import ./layout { Shell }
@@ -23,7 +24,14 @@ view BoardScreen(day: Date? = none) at "/board" in Shell {
   if @shown.lanes.is_empty() {
     <FirstSteps/>
   } else {
-    <Timeline board={@shown} on.book={@booking_for = value} on.open={@open_job_id = value}/>
+    <Tally board={@shown}/>
+    <div>
+      <Timeline board={@shown} on.book={@booking_for = value} on.open={@open_job_id = value}/>
+    </div>
+    <section>
+      <h2>"Requests for a hand"</h2>
+      <RequestTable requests={@shown.requests}/>
+    </section>
   }
   if @booking_for is some(id) {
     <NewJobDialog board={@shown} technician_id={id} on.close={@booking_for = none}/>

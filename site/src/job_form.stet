@@ -1,11 +1,14 @@
 // The dialogs in which a dispatcher books a job, and changes one.
 import calls
 import editing { Draft }
+import icons { Icon }
 import widgets/dialog
 import widgets/toasts
 import ../../src/board { Board }
 import ../../src/jobs { JobForm, SavedJob }
 import ./layout { Field }
+import ./lift_form { PostDialog }
+import ./request_parts { RequestLink }
 
 pub view NewJobDialog(board: Board, technician_id: Text, on.close) {
   var draft = Draft<JobForm>.blank().preset((edit new) => {
@@ -36,12 +39,21 @@ pub view NewJobDialog(board: Board, technician_id: Text, on.close) {
 pub view JobDialog(board: Board, job: SavedJob, on.close) {
   live decision = calls.deciding_on(job)
   live is_past = board.date < board.now.date
+  live entry = copy board.lanes.flat_map(lane => lane.entries).first_where(it => it.id == job.id)
+  live minutes_gone = board.now.minutes_gone(board.date)
   var draft = Draft.of(job.form)
+  var is_posting = false
 
   action delete() {
     skip if running
 
-    if await dialog.confirm("Delete {job.form.title}?", accept: "Delete it", is_destructive: true) {
+    detail = if job.requests.is_empty() { "" } else { "Its requests for a hand will be canceled." }
+    if await dialog.confirm(
+      "Delete {job.form.title}?",
+      detail: detail,
+      accept: "Delete it",
+      is_destructive: true,
+    ) {
       await Server.jobs.delete(@decision.seen)
     }
   }
@@ -61,6 +73,14 @@ pub view JobDialog(board: Board, job: SavedJob, on.close) {
       <fieldset class="bare" disabled={@is_past}>
         <JobFields board={board} job={edit @draft}/>
       </fieldset>
+      for request in board.requests if request.job_id == job.id { <RequestLink request={request}/> }
+      if @entry is some(it) and it.span.end > @minutes_gone {
+        <div>
+          <button type="button" on.click={@is_posting = true}>
+            <Icon name={icons.hand}/>"Ask for a hand"
+          </button>
+        </div>
+      }
       <footer>
         if @is_past {
           <button type="button" on.click={on.close()}>"Close"</button>
@@ -72,6 +92,9 @@ pub view JobDialog(board: Board, job: SavedJob, on.close) {
       </footer>
     </form>
   </dialog.Dialog>
+  if @is_posting and @entry is some(it) {
+    <PostDialog key={it.id} job={it} minutes_gone={@minutes_gone} on.close={@is_posting = false}/>
+  }
 }
 
 view JobFields(board: Board, edit job: Draft<JobForm>) {

@@ -9,3 +9,10 @@
 .lift { text-align: center }
 .lift strong { display: flex; align-items: center; gap: .3rem; color: var(--primary-text) }
 .leg { text-align: center; font-size: .75rem; color: var(--muted-foreground); border-bottom: 2px dotted currentColor; white-space: nowrap }
+
+.request-link {
+  display: flex; align-items: center; gap: .5rem; margin-top: .4rem; padding: .6rem .75rem;
+  border-radius: var(--radius); background: var(--muted); color: inherit; text-decoration: none;
+}
+.request-link:hover { background: var(--lift-tint) }
+.request-link > span:first-child { display: grid; flex: 1 }

@@ -1,18 +1,39 @@
 // Small views of a request, which several screens use.
 import icons { Icon }
 import ../../share/clock
-import ../../src/summary { Summary, Trip }
+import ../../src/summary { Stage, Summary, Trip }
+
+pub fn stage_text(request: Summary) -> Text {
+  match request.stage {
+    :needs_helper => "Needs a helper"
+    :waiting => "Waiting for {request.helper}"
+    :no_longer_fits => "No longer fits {request.helper}"
+    :covered => "{request.helper} is coming"
+    :done => "{request.helper} helped"
+    :missed => "Nobody came"
+    :canceled => "Canceled"
+  }
+}
+
+// The class that colors whatever shows a request.
+pub table tone(stage: Stage) -> Literal {
+  :needs_helper or :no_longer_fits => "danger"
+  :waiting                         => "warning"
+  :covered or :done                => "success"
+  :missed or :canceled             => "muted"
+}
 
 pub view StageBadge(request: Summary) {
-  match request.stage {
-    :needs_helper => <span class="badge stage danger">"Needs a helper"</span>
-    :waiting => <span class="badge stage warning">"Waiting for {request.helper}"</span>
-    :no_longer_fits => <span class="badge stage danger">"No longer fits {request.helper}"</span>
-    :covered => <span class="badge stage success">"{request.helper} is coming"</span>
-    :done => <span class="badge stage">"{request.helper} helped"</span>
-    :missed => <span class="badge stage">"Nobody came"</span>
-    :canceled => <span class="badge stage">"Canceled"</span>
-  }
+  <span class="badge stage {tone(request.stage)}">{stage_text(request)}</span>
+}
+
+// A row that leads to the request's own screen.
+pub view RequestLink(request: Summary) {
+  <a class="request-link" href="/requests/{request.id}" aria-label="Open {request.load}">
+    <span><strong>{request.load}</strong><small class="muted">{request.span.text()}</small></span>
+    <StageBadge request={request}/>
+    <Icon name={icons.chevron_right}/>
+  </a>
 }
 
 pub view ExtraDriving(trip: Trip) {

@@ -32,6 +32,17 @@
 .job.tight { border-left-color: var(--warning) }
 .job :global(svg) { display: inline; width: .9em; height: .9em; margin-right: .25em; vertical-align: -.1em; color: var(--warning) }
 
+.help { display: grid; place-content: center; height: 100%; min-width: .5rem; overflow: hidden; border-radius: 5px; background: var(--primary); color: var(--primary-foreground) }
+.track > .need { inset-block: auto .15rem; z-index: 2; height: .85rem }
+.mark { display: block; height: 100%; min-width: .85rem; border-radius: 1rem; border: 2px solid var(--card); background: currentColor }
+
+.legend { display: flex; flex-wrap: wrap; gap: .25rem 1.25rem; margin: .5rem 0 0; padding: 0; list-style: none; font-size: .8rem; color: var(--muted-foreground) }
+.legend li { display: flex; align-items: center; gap: .4rem; margin: 0 }
+.legend i { width: 1.25rem; height: .85rem }
+.job-key { border-radius: 3px; border-left: 3px solid var(--job); background: var(--job-tint) }
+.help-key { border-radius: 3px; background: var(--primary) }
+.legend .drive-key { height: 0; border-top: 2px dotted }
+
 @media (max-width: 40rem) {
   .lanes { --name-width: 7rem }
   .who > :global(.avatar) { display: none }

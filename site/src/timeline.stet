@@ -4,6 +4,8 @@ import icons { Icon }
 import ../../share/clock { Span }
 import ../../src/board { Board }
 import ../../src/itinerary { Entry, Itinerary }
+import ../../src/summary { Summary }
+import ./request_parts { stage_text, tone }
 
 // The whole hours that are drawn. They're just enough for every shift and appointment.
 data Scale { first_hour: Int, last_hour: Int }
@@ -46,6 +48,14 @@ pub view Timeline(board: Board, on.book: Text, on.open: Text) {
       }
     </div>
   </div>
+  <ul class="legend" aria-label="Legend">
+    <li><i class="job-key"></i>"Job"</li>
+    <li><i class="drive-key"></i>"Driving"</li>
+    <li><i class="help-key"></i>"Lending a hand"</li>
+    <li><i class="mark danger"></i>"Needs a helper"</li>
+    <li><i class="mark warning"></i>"Awaiting an answer"</li>
+    <li><i class="mark success"></i>"Covered"</li>
+  </ul>
 }
 
 view Lane(board: Board, lane: Itinerary, scale: Scale, on.book, on.open: Text) {
@@ -86,8 +96,17 @@ view Lane(board: Board, lane: Itinerary, scale: Scale, on.book, on.open: Text) {
           />
         }
         <Stretch class="slot" scale={scale} start={entry.span.start} end={entry.span.end}>
-          <JobBlock entry={entry} on.open={on.open(entry.id)}/>
+          if entry.is_help {
+            <HelpBlock entry={entry}/>
+          } else {
+            <JobBlock entry={entry} on.open={on.open(entry.id)}/>
+          }
         </Stretch>
+        for request in board.requests if request.job_id == entry.id {
+          <Stretch class="need" scale={scale} start={request.span.start} end={request.span.end}>
+            <NeedMark request={request}/>
+          </Stretch>
+        }
       }
       gone = board.now.minutes_gone(board.date)
       if scale.first_hour * 60 < gone < scale.last_hour * 60 {
@@ -128,4 +147,24 @@ view JobBlock(entry: Entry, on.open) {
     </strong>
     <small>"{entry.district} · {entry.span.text()}"</small>
   </button>
+}
+
+view HelpBlock(entry: Entry) {
+  live summary = "{entry.title}, {entry.span.text()}, {entry.district}"
+
+  <a class="help" href="/requests/{entry.id}" aria-label={@summary} data-tip={@summary}>
+    <Icon name={icons.handshake}/>
+  </a>
+}
+
+// Marks the minutes of a job that take two people.
+view NeedMark(request: Summary) {
+  live summary = "{request.load}, {request.span.text()}: {stage_text(request)}"
+
+  <a
+    class="mark {tone(request.stage)}"
+    href="/requests/{request.id}"
+    aria-label={@summary}
+    data-tip={@summary}
+  ></a>
 }

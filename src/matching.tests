@@ -1,7 +1,7 @@
 import ./travel
 
 // Mill lies on the road from Harbor to Ridge. The drive to the Island isn't on the chart.
-fn chart() -> Travel {
+pub fn chart() -> Travel {
   var times = Travel {}
   for (from, to, minutes) in [
     ("harbor", "harbor", 5), ("mill", "mill", 5), ("ridge", "ridge", 5),
@@ -13,17 +13,17 @@ fn chart() -> Travel {
   times
 }
 
-fn stop(district_id: Str, start: Int, end: Int) -> Stop {
+pub fn stop(district_id: Str, start: Int, end: Int) -> Stop {
   Stop { id: "{start}", span: Span { start, end }, district_id }
 }
 
 // They're based in Harbor from 7 AM to 5 PM.
-fn workday(technician_id: Str, stops: [Stop]) -> Workday {
+pub fn workday(technician_id: Str, stops: [Stop]) -> Workday {
   duty = Duty { base_id: "harbor", hours: Span { start: 420, end: 1020 } }
   Workday { technician_id, duty, stops }
 }
 
-fn at_mill(start: Int, end: Int, minutes_gone: Int = 0) -> Lift {
+pub fn at_mill(start: Int, end: Int, minutes_gone: Int = 0) -> Lift {
   Lift { span: Span { start, end }, district_id: "mill", minutes_gone }
 }
 

@@ -33,6 +33,7 @@ pub type Status = open | asked(Text) | accepted(Text) | canceled
 
 pub type Step =
   | posted
+  | moved
   | asked(helper_id: Text)
   | accepted
   | declined(Reason)
@@ -79,7 +80,7 @@ pub fn Request.version(self, id: Str) -> Version { Version { id, revision: @hist
 // The request as it is once that step has been taken.
 pub fn Request.after(self, step: Step, actor_id: Str, at: Moment) -> Request {
   status: Status = match step {
-    :posted | :declined(_) | :backed_out(_) | :released(_) | :stranded(_) => :open
+    :posted | :moved | :declined(_) | :backed_out(_) | :released(_) | :stranded(_) => :open
     :asked(helper_id) => :asked(helper_id)
     :accepted => :accepted(actor_id)
     :canceled => :canceled

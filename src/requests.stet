@@ -52,12 +52,30 @@ fn span_in(job: Job, now: Reading, starts: TimeOfDay, minutes: LiftMinutes) -> S
   )
 }
 
+// Whoever was being asked didn't agree to the new time, so the request is open again.
+export mutation move(
+  user: User,
+  edit db: State,
+  edit tx: Tx,
+  seen: Seen<Version>,
+  starts: TimeOfDay,
+  minutes: LiftMinutes,
+) {
+  (id, now) = (seen.value.id, db.clock(tx.now))
+  var saved = access.own_request(db, access.viewer(user), id)
+  check_can_choose(db, saved, now)
+  seen.check_unchanged(saved.version(id))
+  span = span_in(db.job_of(saved.need), now, starts, minutes)
+  if span == saved.need.span { return }
+  saved.need.span = span
+  db.requests.put(id, saved.after(:moved, tx.user_id, tx.now))
+}
+
 // This takes the place of any question that's still waiting for an answer.
 export mutation ask(user: User, edit db: State, edit tx: Tx, seen: Seen<Version>, helper_id: Text) {
   (id, now) = (seen.value.id, db.clock(tx.now))
   saved = access.own_request(db, access.viewer(user), id)
-  check_can_change(saved, now)
-  check_not_accepted(db, saved)
+  check_can_choose(db, saved, now)
   seen.check_unchanged(saved.version(id))
   if saved.need.has_begun(now) {
     fail calls.invalid("That lift's time has passed. Move it to a later one.")
@@ -104,7 +122,8 @@ fn check_can_change(saved: Request, now: Reading) {
   }
 }
 
-fn check_not_accepted(db: State, saved: Request) {
+fn check_can_choose(db: State, saved: Request, now: Reading) {
+  check_can_change(saved, now)
   :accepted(helper_id) = saved.status else return
   fail calls.invalid("{account.name_of(db, helper_id)} has already accepted.")
 }

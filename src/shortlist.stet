@@ -1,10 +1,11 @@
 // One request in full, with the colleagues who could help and why the others can't.
 import extra/text_order
 import server/backend { Now, User }
-import ../share/clock { Reading }
+import ../share/clock { Reading, Span }
 import ./access
 import ./account
 import ./matching { Obstacle, Workday }
+import ./other_times
 import ./request { Event, Need, Request }
 import ./schedule
 import ./state { State }
@@ -12,6 +13,7 @@ import ./summary { Summary, Trip }
 
 pub data Candidate { key id: Text, name: Text, trip: Trip, is_asked: Bool, has_declined: Bool }
 pub data Unavailable { key id: Text, name: Text, obstacle: Obstacle }
+pub data Suggestion { span: Span, name: Text, extra_minutes: Int }
 pub data HistoryLine { when: Reading, text: Text }
 
 pub data Shortlist {
@@ -20,6 +22,7 @@ pub data Shortlist {
   helper_trip: Trip? = none,         // Once someone has accepted.
   candidates: List<Candidate> = [],  // Best first, while a helper can still be chosen.
   unavailable: List<Unavailable> = [],
+  suggestions: List<Suggestion> = [],
   history: List<HistoryLine>,
 }
 
@@ -35,8 +38,11 @@ export query show(user: User, db: State, now: Now, id: Text) -> Shortlist {
   }
 
   if shown.request.stage is :covered { shown.helper_trip = helper_trip(db, id, saved) }
-  if shown.request.stage is :needs_helper | :waiting | :no_longer_fits {
-    days = colleagues_days(db, saved.need)
+  if saved.status is :accepted(_) | :canceled { return shown }
+
+  days = colleagues_days(db, saved.need)
+  shown.suggestions = suggestions(db, days, saved, reading)
+  if shown.request.stage is not :missed {
     shown.candidates = candidates(db, days, saved, reading)
     shown.unavailable = unavailable(db, days, saved.need, reading)
   }
@@ -72,6 +78,17 @@ fn unavailable(db: State, days: [Workday], need: Need, now: Reading) -> List<Una
   })
 }
 
+// It would be no help to hear that someone who has just said no could come five minutes later.
+fn suggestions(db: State, days: [Workday], saved: Request, now: Reading) -> List<Suggestion> {
+  willing = days.filter(day => not saved.was_declined_by(day.technician_id))
+  found = other_times.find(willing, saved.need.lift(now), db.job_of(saved.need).span, db.travel())
+  found.map(other => Suggestion {
+    span: other.span,
+    name: account.name_of(db, other.best.technician_id),
+    extra_minutes: other.best.detour.extra(),
+  })
+}
+
 fn helper_trip(db: State, id: Str, saved: Request) -> Trip? {
   :fits(detour) = schedule.fit(db, try saved.helper_id(), id, saved.need, none) else return none
   summary.trip(db, saved.need, detour)
@@ -81,6 +98,7 @@ fn tell(db: State, event: Event) -> Text {
   actor = account.name_of(db, event.actor_id)
   match event.step {
     :posted => "{actor} asked for a hand at {event.span.text()}."
+    :moved => "{actor} moved it to {event.span.text()}."
     :asked(helper_id) => "{actor} asked {account.name_of(db, helper_id)}."
     :accepted => "{actor} accepted."
     :declined(reason) => "{actor} declined{because(reason)}"

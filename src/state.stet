@@ -78,6 +78,11 @@ pub fn State.district_name(self, id: Str) -> Text {
   @districts.get(id) else panic("a district isn't removed while it's in use")
 }
 
+// Only for a request that hasn't been canceled.
+pub fn State.job_of(self, need: Need) -> Job {
+  @jobs.get(need.job_id) else panic("deleting a job cancels its requests")
+}
+
 pub fn State.travel(self) -> Travel { Travel { minutes: copy @drives } }
 
 pub const database = saved_state.Database<State>.new()

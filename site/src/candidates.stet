@@ -1,9 +1,10 @@
 // The colleagues who could help with a request, and those who can't.
 import avatar { Avatar }
 import calls { Seen }
+import ../../share/clock
 import ../../src/matching { Obstacle }
 import ../../src/requests
-import ../../src/shortlist { Candidate, Unavailable }
+import ../../src/shortlist { Candidate, Suggestion, Unavailable }
 import ../../src/summary { Summary }
 import ./request_parts { ExtraDriving, TripLine }
 
@@ -68,6 +69,32 @@ view CandidateCard(request: Summary, candidate: Candidate, is_best: Bool) {
     }
     <div class="way"><TripLine trip={candidate.trip} district={request.district}/></div>
   </li>
+}
+
+pub view OtherTimes(request: Summary, suggestions: List<Suggestion>) {
+  <h2>"If it can be at another time"</h2>
+  <ul class="list">
+    for other in suggestions key other.span.start {
+      <li class="other-time">
+        <div>
+          <strong>{other.span.text()}</strong>
+          <small>"{other.name} could come, with {other.extra_minutes} min of extra driving"</small>
+        </div>
+        <button
+          aria-label="Move to {other.span.text()}"
+          on.click={
+            await Server.requests.move(
+              Seen.of(request.version),
+              clock.time_of(other.span.start),
+              other.span.minutes(),
+            )
+          }
+        >
+          "Move to then"
+        </button>
+      </li>
+    }
+  </ul>
 }
 
 pub view WhoCannot(colleagues: List<Unavailable>) {

@@ -1,15 +1,17 @@
-// The form that posts a request for a hand.
+// The forms that post a request for a hand, and move one.
+import calls
 import router
 import widgets/dialog
 import ../../share/clock { Span }
 import ../../src/itinerary { Entry }
 import ../../src/requests
+import ../../src/summary { Summary }
 import ./layout { Field }
 
 const usual_minutes = 15
 
 pub view PostDialog(job: Entry, minutes_gone: Int, on.close) {
-  var starts = clock.time_of(suggested_start(job.span, minutes_gone))
+  var start = suggested_start(job.span, minutes_gone)
 
   <dialog.Dialog aria-label="New request" on.close={on.close()}>
     <form
@@ -29,23 +31,50 @@ pub view PostDialog(job: Entry, minutes_gone: Int, on.close) {
         required
         autofocus
       />
-      <div class="side-by-side">
-        <Field label="When" name="starts" type="time" value={@starts} required/>
-        <Field
-          label="For how many minutes"
-          name="minutes"
-          type="number"
-          min="1"
-          value={usual_minutes}
-          required
-        />
-      </div>
+      <TimeFields start={@start} minutes={usual_minutes}/>
       <footer>
         <button type="button" on.click={on.close()}>"Cancel"</button>
         <button class="primary">"Find a colleague"</button>
       </footer>
     </form>
   </dialog.Dialog>
+}
+
+pub view MoveDialog(request: Summary, on.close) {
+  live decision = calls.deciding_on(request.version)
+
+  <dialog.Dialog aria-label="New time" on.close={on.close()}>
+    <form
+      on.submit={
+        await Server.requests.move(@decision.seen, form)
+        on.close()
+      }
+    >
+      <h2>"Move this lift"</h2>
+      <TimeFields start={request.span.start} minutes={request.span.minutes()}/>
+      if request.stage is :waiting {
+        <p class="muted">"{request.helper} will have to be asked again."</p>
+      }
+      <footer>
+        <button type="button" on.click={on.close()}>"Cancel"</button>
+        <button class="primary">"Move it"</button>
+      </footer>
+    </form>
+  </dialog.Dialog>
+}
+
+view TimeFields(start: clock.Minute, minutes: Int) {
+  <div class="side-by-side">
+    <Field label="When" name="starts" type="time" value={clock.time_of(start)} required/>
+    <Field
+      label="For how many minutes"
+      name="minutes"
+      type="number"
+      min="1"
+      value={minutes}
+      required
+    />
+  </div>
 }
 
 // The first quarter hour that leaves half an hour for a colleague to come, if the job lasts so

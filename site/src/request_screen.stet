@@ -5,9 +5,10 @@ import ../../share/clock
 import ../../src/requests
 import ../../src/shortlist { Shortlist }
 import ../../src/summary { Summary }
-import ./candidates { Candidates, WhoCannot }
+import ./candidates { Candidates, OtherTimes, WhoCannot }
 import ./day_header { day_name }
 import ./layout { Shell }
+import ./lift_form { MoveDialog }
 import ./request_parts { ExtraDriving, StageBadge, TripLine }
 
 view RequestScreen(id: Text) at "/requests/{id}" in Shell {
@@ -30,7 +31,12 @@ view RequestScreen(id: Text) at "/requests/{id}" in Shell {
     </div>
   </header>
   <div class="with-aside">
-    <div class="stack"><Standing shown={@shown}/></div>
+    <div class="stack">
+      <Standing shown={@shown}/>
+      if not @shown.suggestions.is_empty() {
+        <OtherTimes request={@request} suggestions={@shown.suggestions}/>
+      }
+    </div>
     <div class="stack">
       if not @shown.unavailable.is_empty() { <WhoCannot colleagues={@shown.unavailable}/> }
       <History shown={@shown}/>
@@ -40,6 +46,7 @@ view RequestScreen(id: Text) at "/requests/{id}" in Shell {
 
 view Decisions(request: Summary) {
   live decision = calls.deciding_on(request.version)
+  var is_moving = false
 
   action release() {
     skip if running
@@ -69,6 +76,12 @@ view Decisions(request: Summary) {
       "Stop asking"
     </button>
     else => {}
+  }
+  if request.stage is not :covered {
+    <button on.click={@is_moving = true}>"Change the time"</button>
+    if @is_moving {
+      <MoveDialog request={request} on.close={@is_moving = false}/>
+    }
   }
   <button class="ghost danger" on.click={cancel()}>"Cancel request"</button>
 }

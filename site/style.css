@@ -30,5 +30,12 @@ fieldset[name=code] { display: contents }
 .role { text-transform: capitalize }
 .side-by-side { display: grid; grid-auto-flow: column; grid-auto-columns: minmax(0, 1fr); gap: 1rem }
 
-.with-aside { display: grid; gap: 2.5rem; align-items: start }
+.with-aside { display: grid; grid-template-columns: minmax(0, 1fr); gap: 2.5rem; align-items: start }
 @media (min-width: 56rem) { .with-aside { grid-template-columns: minmax(0, 2fr) minmax(0, 1fr) } }
+
+dialog.roomy { width: 36rem }
+.when-fields { display: grid; grid-template-columns: repeat(3, minmax(0, 1fr)); gap: 1rem }
+@media (max-width: 36rem) {
+  .when-fields { grid-template-columns: repeat(2, minmax(0, 1fr)) }
+  .when-fields > :first-child { grid-column: span 2 }
+}

@@ -40,8 +40,9 @@ test "the board draws each job and drive in its own lane, at its own time" with 
     _ = firm.book(firm.bo, firm.mill, "11:00-12:00", date: tuesday)
     tab = firm.dee.open_tab("/board")
     expect tab.texts(css(".who strong")) == ["Ann", "Bo", "Cy"]
-    expect tab.texts(css(".job small"))
-      == ["Mill · 8:00 AM–12:00 PM", "Ridge · 12:10–2:00 PM", "Harbor · 9:30–10:00 AM"]
+    expect tab.texts(css(".job strong")) == ["Furnace", "Boiler", "Tune-up"]
+    expect tab.texts(css(".job small"))[0] == "Mill · 8:00 AM–12:00 PM"
+    expect tab.name_of(css("[aria-label=Bo] .job")) == "Tune-up, 9:30–10:00 AM, Harbor"
     expect drawn(tab, "Ann", ".slot") == [(480, 720), (730, 840)]
     expect drawn(tab, "Ann", ".drive") == [(465, 480), (720, 730)]
     expect drawn(tab, "Bo", ".drive") == [(565, 570)] and drawn(tab, "Bo", ".now")[0].0 == 540

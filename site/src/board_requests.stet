@@ -23,7 +23,7 @@ pub view Tally(board: Board) {
 
 pub view RequestTable(requests: List<Summary>) {
   live columns = [
-    data_table.column("load", "Lift"),
+    data_table.column("load", "Lift", width: 340),
     data_table.column("hours", "When", sortable: false, has_data: false),
     data_table.column("requester", "For"),
     data_table.column("district", "District"),

@@ -21,7 +21,7 @@ pub view DayHeader(path: Href, date: Date, today: Date, children: view()) {
           type="date"
           aria-label="Day"
           value={date}
-          on.change={router.push("{path}?day={value}")}
+          on.change={router.step("{path}?day={value}")}
         />
         <DayLink path={path} date={date.plus_days(1)} label="Next day">
           <Icon name={icons.chevron_right}/>

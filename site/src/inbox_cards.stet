@@ -28,18 +28,18 @@ view QuestionCard(question: Question, today: Date) {
   live request = question.request
   var is_declining = false
 
-  <article class="card question" aria-label="{@request.requester}'s request">
+  <div class="card question" role="group" aria-label="{@request.requester}'s request">
     <div class="person">
       <Avatar name={@request.requester}/>
       <div>
         <h2>"{@request.requester} needs a hand"</h2>
-        <small class="muted">
-          "{day_name(@request.date, today)}, {@request.span.text()} · {@request.district}"
-        </small>
+        <small class="muted load">{@request.load}</small>
       </div>
       if question.prospect is :fits(trip) { <div class="end"><ExtraDriving trip={trip}/></div> }
     </div>
-    <p class="load">{@request.load}</p>
+    <p class="appointed">
+      "{day_name(@request.date, today)}, {@request.span.text()} · {@request.district}"
+    </p>
     match question.prospect {
       :fits(trip) => <TripLine trip={trip} district={@request.district}/>
       :blocked(reason) => <p class="alert">"This no longer fits your day. {reason}"</p>
@@ -50,7 +50,7 @@ view QuestionCard(question: Question, today: Date) {
       </button>
       if question.prospect is :fits(trip) { <AcceptButton request={@request} trip={trip}/> }
     </div>
-  </article>
+  </div>
   if @is_declining {
     <DeclineDialog request={@request} on.close={@is_declining = false}/>
   }

@@ -16,7 +16,7 @@ pub view NewJobDialog(board: Board, technician_id: Text, on.close) {
     new.date.set(board.date)
   })
 
-  <dialog.Dialog aria-label="New job" on.close={on.close()}>
+  <dialog.Dialog class="roomy" aria-label="New job" on.close={on.close()}>
     <form
       edits={edit @draft}
       key={technician_id}
@@ -58,7 +58,7 @@ pub view JobDialog(board: Board, job: SavedJob, on.close) {
     }
   }
 
-  <dialog.Dialog aria-label="Job" on.close={on.close()}>
+  <dialog.Dialog class="roomy" aria-label="Job" on.close={on.close()}>
     <form
       edits={edit @draft}
       key={job.id}
@@ -125,8 +125,8 @@ view JobFields(board: Board, edit job: Draft<JobForm>) {
       </label>
     </div>
   </div>
-  <Field label="Date" type="date" value={edit @job.date} required/>
-  <div class="side-by-side">
+  <div class="when-fields">
+    <Field label="Date" type="date" value={edit @job.date} required/>
     <Field label="Starts" type="time" value={edit @job.starts} required/>
     <Field label="Ends" type="time" value={edit @job.ends} required/>
   </div>

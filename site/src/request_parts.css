@@ -1,7 +1,7 @@
 .extra { display: grid; margin: 0; text-align: end; line-height: 1.15; white-space: nowrap }
 .extra strong { font-size: 1.35rem; font-variant-numeric: tabular-nums }
 
-.trip { display: grid; grid-template-columns: 1fr minmax(3rem, 1fr) auto minmax(3rem, 1fr) 1fr; align-items: start; gap: .5rem; font-size: .875rem }
+.trip { display: grid; grid-template-columns: auto minmax(3rem, 1fr) auto minmax(3rem, 1fr) auto; align-items: start; gap: .75rem; font-size: .875rem }
 .trip p { margin: 0 }
 .place { display: grid; line-height: 1.3 }
 .place:last-child { text-align: end }
@@ -10,9 +10,16 @@
 .lift strong { display: flex; align-items: center; gap: .3rem; color: var(--primary-text) }
 .leg { text-align: center; font-size: .75rem; color: var(--muted-foreground); border-bottom: 2px dotted currentColor; white-space: nowrap }
 
+/* On a phone the way runs down the screen. */
+@media (max-width: 36rem) {
+  .trip { grid-template-columns: minmax(0, 1fr); gap: .1rem }
+  .place { display: flex; justify-content: space-between; align-items: baseline; gap: 1rem }
+  .trip .leg { margin-left: .4rem; padding: .1rem .75rem; text-align: start; border-bottom: 0; border-left: 2px dotted currentColor }
+}
+
 .request-link {
-  display: flex; align-items: center; gap: .5rem; margin-top: .4rem; padding: .6rem .75rem;
+  display: flex; flex-wrap: wrap; align-items: center; gap: .25rem .5rem; margin-top: .4rem; padding: .6rem .75rem;
   border-radius: var(--radius); background: var(--muted); color: inherit; text-decoration: none;
 }
 .request-link:hover { background: var(--lift-tint) }
-.request-link > span:first-child { display: grid; flex: 1 }
+.request-link > span:first-child { display: grid; flex: 1 1 11rem }

@@ -18,13 +18,13 @@ view RequestScreen(id: Text) at "/requests/{id}" in Shell {
   <title>{@request.load}</title>
   <header>
     <hgroup>
+      <div><StageBadge request={@request}/></div>
       <h1>{@request.load}</h1>
       <p>
         "{day_name(@request.date, @shown.now.date)}, {@request.span.text()} · {@request.district} · for {@request.requester}"
       </p>
     </hgroup>
     <div class="row">
-      <StageBadge request={@request}/>
       if @request.stage is not :done | :canceled and @request.date >= @shown.now.date {
         <Decisions request={@request}/>
       }

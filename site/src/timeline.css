@@ -24,17 +24,19 @@
 .now { z-index: 2; border-left: 2px solid var(--destructive); opacity: .6; pointer-events: none }
 
 .job {
-  display: block; width: 100%; height: 100%; min-width: 0; padding: .2rem .45rem; overflow: hidden; text-align: start;
+  container-type: inline-size; display: block; width: 100%; height: 100%; min-width: 0; padding: .2rem .45rem; overflow: hidden; text-align: start;
   border-radius: 5px; border-left: 3px solid var(--job); background: var(--job-tint); font-size: .8rem; line-height: 1.3;
 }
 .job:hover { filter: brightness(.96) }
 .job small { font-size: .72rem }
+@container (max-width: 10.5rem) { .hours { display: none } }
 .job.tight { border-left-color: var(--warning) }
 .job :global(svg) { display: inline; width: .9em; height: .9em; margin-right: .25em; vertical-align: -.1em; color: var(--warning) }
 
 .help { display: grid; place-content: center; height: 100%; min-width: .5rem; overflow: hidden; border-radius: 5px; background: var(--primary); color: var(--primary-foreground) }
 .track > .need { inset-block: auto .15rem; z-index: 2; height: .85rem }
 .mark { display: block; height: 100%; min-width: .85rem; border-radius: 1rem; border: 2px solid var(--card); background: currentColor }
+.mark.warning { background: #f0a800 }
 
 .legend { display: flex; flex-wrap: wrap; gap: .25rem 1.25rem; margin: .5rem 0 0; padding: 0; list-style: none; font-size: .8rem; color: var(--muted-foreground) }
 .legend li { display: flex; align-items: center; gap: .4rem; margin: 0 }
@@ -45,5 +47,6 @@
 
 @media (max-width: 40rem) {
   .lanes { --name-width: 7rem }
-  .who > :global(.avatar) { display: none }
+  .who strong { white-space: normal; line-height: 1.2 }
+  .who .base, .who > :global(.avatar) { display: none }
 }

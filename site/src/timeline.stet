@@ -65,7 +65,7 @@ view Lane(board: Board, lane: Itinerary, scale: Scale, on.book, on.open: Text) {
       <div>
         <strong>{lane.name}</strong>
         if lane.base is some(base) {
-          <small class="muted">
+          <small class="muted" class.base={lane.hours is not none}>
             if lane.hours is none { "Off duty" } else { "From {base}" }
           </small>
         } else {
@@ -145,7 +145,7 @@ view JobBlock(entry: Entry, on.open) {
     <strong>
       if entry.minutes_short > 0 { <Icon name={icons.triangle_alert}/> } {entry.title}
     </strong>
-    <small>"{entry.district} · {entry.span.text()}"</small>
+    <small>{entry.district}<span class="hours">" · {entry.span.text()}"</span></small>
   </button>
 }
 

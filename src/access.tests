@@ -1,23 +1,93 @@
+import calls { Edit, Seen }
 import server/access_test { Customer }
-import server/scenarios { anonymous }
+import server/scenarios { TestClient, anonymous }
 import server/two_worlds
 import ./account { joined, signed_in }
+import ./answers { accepting, asking, bo_is_asked, declining }
+import ./crew { usual_shift }
+import ./helpers { Technician, at, hire, job_form, monday, open_firm, set_drive }
+import ./jobs { JobForm }
 import ./main { play }
-import ./people { invited }
+import ./people { id_of, invited }
+import ./request { Version }
+import ./districts
+import ./requests
+import ./board
+import ./inbox
+import ./my_day
 
-// This fails if a user can see or change what's another's, or use what's only for staff. It finds
-// each export by itself, including any that's added later.
-test "each route keeps users apart" with scenarios {
-  set_time_limit(5m)
-  access_test.run(play, set_up_users, [
+// This fails if a technician can see or change what's another's, or use what's only for
+// dispatchers. It finds each export by itself, including any that's added later.
+test "each route keeps technicians apart" with scenarios {
+  set_time_limit(10m)
+  access_test.run(play, set_up_technicians, [
     :shared("/_calls/account/join"),
     :shared("/_calls/reset/*"),
+
+    // Any colleague may be listed for a request, and asked.
+    :shared_reply("/_calls/shortlist/show"),
+    :shared_input("/_calls/requests/ask", "helper_id"),
   ])
 }
 
-// The test above lets a `:shared` route send anything. This one plays a scene twice, changing only
-// a secret, and fails if any route then sends an outsider something different.
-test "only staff can tell what a member's email address is" with scenarios {
+const only_for_dispatchers: List<Text> = [
+  "/_calls/board/*", "/_calls/crew/*", "/_calls/districts/*", "/_calls/drives/*",
+  "/_calls/firm_clock/*", "/_calls/jobs/*", "/_calls/people/*",
+]
+
+// List what a lower role may use after `except`, so that a route that's added later is refused too.
+const only_for_admins = """
+  /_calls/people/* except /_calls/people/list /_calls/people/invite /_calls/people/withdraw
+  /_calls/people/set_disabled
+  """
+
+// This is called twice on one server. Each time it adds two technicians who help each other.
+fn set_up_technicians(name: Str) -> Customer {
+  (signed_out, admin) = (joined("old-{name}"), signed_in("admin"))
+  expect signed_out.post("/_calls/sign_out", "").status() == 204
+  ((clerk, _), (leaver, leaver_id)) =
+    (invited("clerk-{name}", :dispatcher), invited("left-{name}", :dispatcher))
+  district = admin.send(Server.districts.add("{name} town"))
+  set_drive(admin, district, district, none, 5)
+  (lifter, mate) = (hire(admin, name, district), hire(admin, "mate-{name}", district))
+  form = job_form(lifter, district, "10:00-16:00", title: "{name}'s furnace")
+  use_every_request_call(
+    lifter,
+    mate,
+    admin.send(Server.jobs.add(JobForm { ..form, address: "{name} street" })),
+    name,
+  )
+  shift = some(usual_shift(district))
+  _ = admin.send(Server.crew.set_shift(lifter.id, Edit.of(shift, shift)))
+  admin.send(Server.people.invite("new-{name}", "new-{name}@example.com", :technician))
+  admin.send(Server.people.withdraw(id_of(admin, "new-{name}")))
+  Customer {
+    people: [lifter.client, mate.client],
+    staff: [copy admin, copy clerk],  // They may see every technician's data.
+    staff_only: only_for_dispatchers,
+    refused: [(signed_out, "/_calls/account/my_name"), (clerk, only_for_admins)],
+    leavers: [(leaver, admin.new_call(Server.people.set_disabled(leaver_id, true)))],
+  }
+}
+
+// The test copies these calls, which it couldn't make up. Some requests are left for it to act on.
+fn use_every_request_call(lifter: Technician, mate: Technician, job_id: Str, name: Str) {
+  [id, accepted, asked] = ["11:00", "12:00", "13:00"].map(
+    starts => lifter.post(job_id, starts, 10, load: "{name}'s tank")
+  ) else never
+  for each_id in [id, accepted, asked] { lifter.client.send(asking(each_id, 1, mate)) }
+  mate.client.send(accepting(accepted))
+  mate.client.send(declining(id, 2))
+  lifter.client.send(Server.requests.move(Seen.of(Version { id, revision: 3 }), at("11:30"), 10))
+  lifter.client.send(asking(id, 4, mate))
+  lifter.client.send(Server.requests.release(Seen.of(Version { id, revision: 5 })))
+  lifter.client.send(Server.requests.cancel(Seen.of(Version { id, revision: 6 })))
+}
+
+// The tests below play a scene twice, changing only a secret, and fail if any route then sends an
+// outsider something different.
+
+test "only dispatchers can tell what a technician's email address is" with scenarios {
   set_time_limit(5m)
   two_worlds.run(play, worlds => {
     (admin, (bo, _)) = (signed_in("admin"), invited("bo"))
@@ -30,27 +100,51 @@ test "only staff can tell what a member's email address is" with scenarios {
   })
 }
 
-// List what a lower role may use after `except`, so that a route that's added later is refused too.
-const only_for_admins = """
-  /_calls/people/* except /_calls/people/list /_calls/people/invite /_calls/people/withdraw
-  /_calls/people/set_disabled
-  """
+test "colleagues who haven't accepted learn nothing of a customer" with scenarios {
+  set_time_limit(5m)
+  two_worlds.run(play, worlds => {
+    firm = open_firm()
+    id = bo_is_asked(firm)
+    job = copy firm.dee.send(Server.board.show(monday)).jobs[2]
+    (elm, oak) = (
+      JobForm { ..job.form, title: "Elm job", address: "12 Elm St", notes: "Gate 4417" },
+      JobForm { ..job.form, title: "Oak job", address: "98 Oak St", notes: "Gate 9052" },
+    )
 
-// This is called for each of two users, on one server. If the test can't make an export work, it
-// prints a line to add here, and a release waits for that.
-fn set_up_users(name: Str) -> Customer {
-  (user, signed_out, admin) = (joined(name), joined("old-{name}"), signed_in("admin"))
-  expect signed_out.post("/_calls/sign_out", "").status() == 204
-  ((clerk, _), (leaver, leaver_id)) =
-    (invited("clerk-{name}", :dispatcher), invited("left-{name}", :dispatcher))
-  Customer {
-    people: [user],
-    staff: [copy admin, copy clerk],  // They may see every user's data.
-    staff_only: [
-      "/_calls/people/*", "/_calls/board/*", "/_calls/crew/*", "/_calls/districts/*",
-      "/_calls/drives/*", "/_calls/firm_clock/*", "/_calls/jobs/*",
-    ],
-    refused: [(signed_out, "/_calls/account/my_name"), (clerk, only_for_admins)],
-    leavers: [(leaver, admin.new_call(Server.people.set_disabled(leaver_id, true)))],
-  }
+    // Bo accepts and is released before the secret is saved, and Cy is still being asked.
+    firm.bo.client.send(accepting(id))
+    firm.ann.client.send(Server.requests.release(Seen.of(Version { id, revision: 3 })))
+    firm.ann.client.send(asking(id, 4, firm.cy))
+    _ = worlds.secretly_either(
+      owner: firm.dee,
+      outsiders: [firm.bo.client, firm.cy.client, anonymous()],
+      () => firm.dee.post_call(Server.jobs.change(job.id, Edit.of(job.form, elm))),
+      () => firm.dee.post_call(Server.jobs.change(job.id, Edit.of(job.form, oak))),
+    )
+    firm.cy.client.send(declining(id, 5))
+  })
+}
+
+test "a helper gets the address on accepting, and a reassigned job takes it along" with scenarios {
+  play(() => {
+    firm = open_firm()
+    form = JobForm { ..job_form(firm.ann, firm.mill, "10:00-12:00"), address: "12 Elm St" }
+    job_id = firm.dee.send(Server.jobs.add(form))
+    _ = firm.dee.send(Server.jobs.change(job_id, Edit.of(form, JobForm {
+      ..form,
+      technician_id: firm.cy.id,
+    })))
+
+    expect addresses(firm.ann.client).is_empty() and addresses(firm.cy.client) == ["12 Elm St"]
+
+    id = firm.cy.post(job_id, "11:00", 10)
+    firm.cy.client.send(asking(id, 1, firm.bo))
+    expect not firm.bo.client.post_call(Server.inbox.show()).contains("Elm")
+    firm.bo.client.send(accepting(id, extra_minutes: 25))
+    expect addresses(firm.bo.client) == ["12 Elm St"]
+  })
+}
+
+fn addresses(person: TestClient) -> List<Text> {
+  person.send(Server.my_day.show(none)).itinerary.entries.map(entry => entry.address)
 }

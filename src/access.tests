@@ -84,6 +84,18 @@ fn use_every_request_call(lifter: Technician, mate: Technician, job_id: Str, nam
   lifter.client.send(Server.requests.cancel(Seen.of(Version { id, revision: 6 })))
 }
 
+// The test above can't repeat these two calls, since each only works once.
+test "a technician can't book a job or set a shift, even their own" with scenarios {
+  play(() => {
+    firm = open_firm()
+    booking = Server.jobs.add(job_form(firm.ann, firm.mill, "10:00-12:00"))
+    expect firm.ann.client.send(booking) fails e and e.kind is :forbidden
+    leaving = Server.crew.set_shift(firm.ann.id, Edit.of(some(usual_shift(firm.harbor)), none))
+    expect firm.ann.client.send(leaving) fails e and e.kind is :forbidden
+    expect anonymous().send(booking) fails e and e.kind is :signed_out
+  })
+}
+
 // The tests below play a scene twice, changing only a secret, and fail if any route then sends an
 // outsider something different.
 

@@ -19,7 +19,7 @@ pub fn bo_has_accepted(firm: Firm) -> Text {
 }
 
 // When each lift that they're booked for today starts.
-fn lifts_of(firm: Firm, who: Technician) -> List<Int> {
+pub fn lifts_of(firm: Firm, who: Technician) -> List<Int> {
   lanes =
     firm.dee.send(Server.board.show(monday)).lanes.filter(lane => lane.technician_id == who.id)
   lanes.flat_map(lane => lane.entries.filter(entry => entry.is_help).map(entry => entry.span.start))

@@ -1,0 +1,110 @@
+// What happens when people act at once, or the network or the server fails under them.
+import calls { Seen }
+import tasks
+import test_tabs { css }
+import server/scenarios { kill, start, wait }
+import ./answers { accepting, asking, bo_is_asked }
+import ./commitments { lifts_of }
+import ./helpers { job_form, monday, open_firm }
+import ./main { play }
+import ./request { Version }
+import ./jobs
+import ./inbox
+import ./requests
+import ./board
+import ./shortlist
+
+with scenarios
+
+test "of three requests that are accepted at once for one gap, exactly one gets it" {
+  set_time_limit(3m)
+  play(() => {
+    firm = open_firm()
+    anns = bo_is_asked(firm)
+    cys_job = firm.book(firm.cy, firm.mill, "08:00-12:00")
+    ids = [anns, firm.cy.post(cys_job, "10:35", 15), firm.cy.post(cys_job, "10:25", 15)]
+    for id in ids[1..] { firm.cy.client.send(asking(id, 1, firm.bo)) }
+    simulate(only: [], () => {
+      replies = tasks.map_index(ids.size, i => firm.bo.client.post_call(accepting(ids[i])))
+      expect replies.count(reply => reply.status() == 200) == 1
+      expect replies.count(reply => reply.contains("You now have another appointment")) == 2
+    })
+
+    expect lifts_of(firm, firm.bo).size == 1
+  })
+}
+
+test "a dispatcher booking a gap and a helper accepting it can't both succeed" {
+  set_time_limit(3m)
+  play(() => {
+    firm = open_firm()
+    id = bo_is_asked(firm)
+    booking = Server.jobs.add(job_form(firm.bo, firm.harbor, "10:00-10:20"))
+    simulate(only: [], () => {
+      replies = tasks.map_index(2, i => if i == 0 {
+        firm.dee.post_call(booking)
+      } else {
+        firm.bo.client.post_call(accepting(id))
+      })
+
+      expect replies.count(reply => reply.status() == 200) == 1
+      expect lifts_of(firm, firm.bo).size == if replies[1].status() == 200 { 1 } else { 0 }
+    })
+  })
+}
+
+test "a technician who gives up on a colleague just as they accept is told so" with test_tabs {
+  play(() => {
+    firm = open_firm()
+    id = bo_is_asked(firm)
+    tab = firm.ann.client.open_tab("/requests/{id}")
+    tab.set_network(:late_request(2s))
+    tab.click("Ask Cy")
+    firm.bo.client.send(accepting(id))
+    wait(10s)
+    expect tab.has_text(css("body"), "Bo has already accepted.") and tab.is_visible("Bo is coming")
+    expect firm.cy.client.send(Server.inbox.show()).questions.is_empty()
+  })
+}
+
+test "a late Stop asking doesn't release a helper who has accepted since" {
+  play(() => {
+    firm = open_firm()
+    id = bo_is_asked(firm)
+    firm.bo.client.send(accepting(id))
+    stale = Seen.of(Version { id, revision: 2 })
+    expect firm.ann.client.send(
+      each(Server.requests.release(stale), Server.requests.cancel(stale))
+    ) fails e and e.code == "changed_elsewhere"
+    expect lifts_of(firm, firm.bo) == [630]
+  })
+}
+
+test "a request is posted once, whatever the network does" with test_tabs {
+  play(() => {
+    firm = open_firm()
+    _ = firm.book(firm.ann, firm.mill, "08:00-12:00")
+    tab = firm.ann.client.open_tab("/")
+    tab.click("Ask for a hand with Tune-up")
+    tab.type("What needs lifting", "Furnace")
+    tab.set_network(each(:lost_request(1), :lost_reply(1), :repeat(5s)))
+    tab.click("Find a colleague")
+    wait(45s)
+    expect firm.dee.send(Server.board.show(monday)).requests.size == 1
+      and tab.is_visible("Who can help")
+  })
+}
+
+test "an acceptance is saved once and lasts, even if the server crashes or its disk fails" {
+  set_time_limit(5m)
+  play(() => {
+    firm = open_firm()
+    id = bo_is_asked(firm)
+    _ = simulate(() => firm.bo.client.post_call(accepting(id)))
+    firm.bo.client.send(accepting(id))
+    kill()
+    start([])
+    expect lifts_of(firm, firm.bo) == [630]
+    expect firm.ann.client.send(Server.shortlist.show(id)).history.size == 3
+  })
+}

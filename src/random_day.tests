@@ -1,0 +1,154 @@
+// Plays a generated morning against the real server. After each step it drives every helper's route
+// by itself, from what the board shows, and shares no code with the matcher to do so.
+import calls { Edit, Seen }
+import server/scenarios { wait }
+import ../share/clock
+import ./answers { accepting, asking, declining }
+import ./board { Board }
+import ./helpers { Firm, Technician, monday, open_firm }
+import ./jobs { JobForm }
+import ./main { play }
+import ./summary { Summary }
+import ./drives
+import ./requests
+import ./inbox
+
+type Pick = Int where 0 <= it < 60
+
+type Action =
+  | book(who: Pick, district: Pick, start: Pick, length: Pick)
+  | delete_job(Pick)
+  | set_drive(from: Pick, to: Pick, minutes: Pick)
+  | post(job: Pick, offset: Pick)
+  | ask(request: Pick, helper: Pick)
+  | accept(Pick)
+  | decline(Pick)
+  | cancel(Pick)
+  | let_time_pass(Pick)
+
+test "whatever happens, every helper can make every lift that they're booked for" (
+  actions: [Action; 24],
+) with scenarios {
+  set_time_limit(10m)
+  play(() => {
+    firm = open_firm()
+    start_with_questions(firm)
+    for action in actions {
+      act(firm, firm.dee.send(Server.board.show(monday)), action) catch refused {
+        expect refused.kind is :invalid | :not_found
+      }
+
+      check_routes(firm, firm.dee.send(Server.board.show(monday)))
+    }
+  })
+}
+
+// Bo is asked for four lifts that compete for his morning, and has accepted two.
+fn start_with_questions(firm: Firm) {
+  (anns, cys) =
+    (firm.book(firm.ann, firm.mill, "09:00-14:00"), firm.book(firm.cy, firm.ridge, "09:00-14:00"))
+  for (who, job, starts) in [
+    (copy firm.ann, anns, "10:30"),
+    (copy firm.cy, cys, "11:00"),
+    (copy firm.cy, cys, "11:45"),
+    (copy firm.ann, anns, "11:30"),
+  ] {
+    who.client.send(asking(who.post(job, starts, 10), 1, firm.bo))
+  }
+
+  for pick in [0, 1] {
+    act(firm, firm.dee.send(Server.board.show(monday)), :accept(pick))
+  }
+}
+
+fn choose<T: Copy + Owned>(items: [T], pick: Pick) -> T? {
+  if items.is_empty() { none } else { copy items[pick % items.size] }
+}
+
+fn act(firm: Firm, shown: Board, action: Action) {
+  (crew, districts) = ([firm.ann, firm.bo, firm.cy], [firm.harbor, firm.mill, firm.ridge])
+  match action {
+    :book(who, district, start, length) => {
+      (starts, ends) = (clock.time_of(540 + start * 4), clock.time_of(545 + start * 4 + length))
+      form = JobForm {
+        title: "Job",
+        technician_id: crew[who % 3].id,
+        district_id: districts[district % 3],
+        date: monday,
+        starts,
+        ends,
+      }
+
+      _ = firm.dee.send(Server.jobs.add(form))
+    }
+    :delete_job(pick) =>
+      firm.dee.send(Server.jobs.delete(Seen.of(choose(shown.jobs, pick) else return)))
+    :set_drive(from, to, minutes) => {
+      was = firm.dee.send(Server.drives.chart()).rows[from % 3].minutes[to % 3]
+      helpers.set_drive(firm.dee, districts[from % 3], districts[to % 3], was, minutes * 2)
+    }
+    :post(pick, offset) => {
+      job = choose(shown.jobs, pick) else return
+      starts = clock.time_of(clock.minute_of(job.form.starts) + offset * 3)
+      _ = firm.dee.send(Server.requests.post(job.id, "Load", starts, 5))
+    }
+    :ask(pick, helper) => {
+      request = choose(shown.requests, pick) else return
+      firm.dee.send(asking(request.id, request.version.revision, crew[helper % 3]))
+    }
+    :accept(pick) => accept(firm, choose(shown.requests, pick) else return)
+    :decline(pick) => {
+      request = choose(shown.requests, pick) else return
+      helper_of(firm, request).client.send(declining(request.id, request.version.revision))
+    }
+    :cancel(pick) => firm.dee.send(
+      Server.requests.cancel(Seen.of(choose(shown.requests, pick)?.version else return))
+    )
+    :let_time_pass(minutes) => wait(1m * (minutes / 2))
+  }
+}
+
+fn helper_of(firm: Firm, request: Summary) -> Technician {
+  match request.helper {
+    "Ann" => copy firm.ann
+    "Cy" => copy firm.cy
+    else => copy firm.bo
+  }
+}
+
+// The helper tries even if their screen says that it doesn't fit, and the server has to agree with
+// it.
+fn accept(firm: Firm, request: Summary) {
+  helper = helper_of(firm, request).client
+  questions = helper.send(Server.inbox.show()).questions
+  question = questions.first_where(it => it.request.id == request.id) else return
+  extra = if question.prospect is :fits(trip) { trip.extra } else { 0 }
+  reply = helper.post_call(
+    accepting(request.id, revision: request.version.revision, extra_minutes: extra)
+  )
+  expect reply.status() == if question.prospect is :fits(_) { 200 } else { 400 }
+}
+
+fn check_routes(firm: Firm, shown: Board) {
+  rows = firm.dee.send(Server.drives.chart()).rows
+  for lane in shown.lanes {
+    var place: Text = "Harbor", free_at = 420, is_after_lift = false
+    stops = lane.entries.map(it => (it.district, it.span.start, it.span.end, it.is_help))
+    for (district, start, end, is_help) in stops + [("Harbor", 1020, 1020, false)] {
+      (from, to) = (
+        rows.find_where(it => it.name == place) else never,
+        rows.find_where(it => it.name == district) else never,
+      )
+      is_lift = is_help and end > shown.now.minute
+      expect start >= free_at
+      if is_lift or is_after_lift {
+        expect start >= free_at + (rows[from].minutes[to] else never)
+      }
+
+      (place, free_at, is_after_lift) = (district, end, is_lift)
+    }
+  }
+
+  lift_count = shown.lanes.sum(lane => lane.entries.count(it => it.is_help))
+  expect lift_count == shown.requests.count(it => it.stage is :covered | :done)
+}

@@ -55,6 +55,8 @@ pub fn length_text(minutes: Int) -> Text {
   }
 }
 
+pub fn date_text(date: Date) -> Text { "{time.month_names[date.month - 1]} {date.day}" }
+
 pub fn hour_text(hour: Int) -> Text { "{(hour + 11) % 12 + 1} {half_of_day(hour * 60)}" }
 
 pub fn Span.text(self) -> Text {

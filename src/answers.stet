@@ -7,6 +7,7 @@ import ./matching { Detour, Obstacle }
 import ./request { Version }
 import ./schedule
 import ./state { State }
+import ./updates
 
 pub type Reason = request.Reason
 
@@ -27,7 +28,7 @@ export mutation accept(user: User, edit db: State, edit tx: Tx, seen: Seen<Offer
   }
 
   seen.check_unchanged(Offer { version: saved.version(id), extra_minutes: detour.extra() })
-  db.requests.put(id, saved.after(:accepted, tx.user_id, tx.now))
+  updates.record(edit db, edit tx, id, saved, :accepted)
 }
 
 // A helper who has accepted backs out in the same way.
@@ -48,8 +49,8 @@ export mutation decline(
     request.Step.declined(reason)
   }
 
-  db.requests.put(id, saved.after(step, tx.user_id, tx.now))
-  commitments.release_stranded(edit db, tx)
+  updates.record(edit db, edit tx, id, saved, step)
+  commitments.release_stranded(edit db, edit tx)
 }
 
 // Tells a colleague why a lift doesn't fit their own day.

@@ -2,13 +2,13 @@
 // would strand a helper is refused. Calling something off can't be, so there the helper is
 // released.
 import calls
-import time { Date }
 import server/backend { Tx }
 import ../share/clock { Reading }
 import ./account
 import ./request { Need, Request }
 import ./schedule
 import ./state { State }
+import ./updates
 
 pub data Commitment { id: Text, helper_id: Text, need: Need }
 
@@ -38,29 +38,27 @@ pub fn check_kept(db: State, now: Moment) {
   broken = stranded(db, db.clock(now))
   Commitment { helper_id, need, .. } = broken.first() else return
   (helper, requester) = (account.name_of(db, helper_id), account.name_of(db, need.requester_id))
-  when = "{clock.time_text(need.span.start)} on {day_text(need.date)}"
+  when = "{clock.time_text(need.span.start)} on {clock.date_text(need.date)}"
   fail calls.invalid(
     "That wouldn't leave {helper} time to help {requester} at {when}. Release {helper} from that lift first."
   )
 }
 
-fn day_text(date: Date) -> Text { "{time.month_names[date.month - 1]} {date.day}" }
-
 // Call this after taking a stop out of someone's day. The way round by that stop may have been
 // quicker than the direct drive, or the only one on the chart. One release can lead to another.
-pub fn release_stranded(edit db: State, tx: Tx) {
+pub fn release_stranded(edit db: State, edit tx: Tx) {
   now = db.clock(tx.now)
   while stranded(db, now).first() is some(commitment) {
     saved = db.requests.get(commitment.id) else panic("it has just been found")
     :accepted(helper_id) = saved.status else panic("only accepted help can be stranded")
-    db.requests.put(commitment.id, saved.after(:stranded(helper_id), tx.user_id, tx.now))
+    updates.record(edit db, edit tx, commitment.id, saved, :stranded(helper_id))
   }
 }
 
 // For someone who is leaving the crew.
-pub fn release_all_of(edit db: State, tx: Tx, person_id: Str) {
+pub fn release_all_of(edit db: State, edit tx: Tx, person_id: Str) {
   for (id, request) in upcoming(db, db.clock(tx.now)) {
     if request.helper_id() != person_id { continue }
-    db.requests.put(id, request.after(:released(person_id), tx.user_id, tx.now))
+    updates.record(edit db, edit tx, id, request, :released(person_id))
   }
 }

@@ -37,7 +37,7 @@ export mutation set_shift(
   }
 
   typed = change.over(db.shifts.get(person_id).map(shift => form_of(shift))) else {
-    take_off(edit db, tx, person_id)
+    take_off(edit db, edit tx, person_id)
     return none
   }
 
@@ -54,7 +54,7 @@ fn read_shift(db: State, typed: ShiftForm) -> Shift {
   Shift { base_id: typed.base_id, hours: span_between(typed.starts, typed.ends), weekdays }
 }
 
-pub fn take_off(edit db: State, tx: Tx, person_id: Str) {
+pub fn take_off(edit db: State, edit tx: Tx, person_id: Str) {
   db.shifts.remove(person_id)
-  commitments.release_all_of(edit db, tx, person_id)
+  commitments.release_all_of(edit db, edit tx, person_id)
 }

@@ -43,16 +43,13 @@ fn question(db: State, viewer: Viewer, id: Str, request: Request, now: Reading) 
   Question { request: summary.of(db, id, request, now), prospect }
 }
 
-// The notice lasts until the time that they had agreed to is over.
 fn called_off(db: State, viewer: Viewer, id: Str, request: Request, now: Reading) -> CalledOff? {
-  (need, answer) = (request.need, try request.last_answer_by(viewer.id))
-  if answer.step is not :accepted or request.status == :accepted(viewer.id) { return none }
-  if answer.span.end <= now.minutes_gone(need.date) { return none }
+  (need, span) = (request.need, try request.called_off_for(viewer.id, now))
   CalledOff {
     id,
     requester: account.name_of(db, need.requester_id),
     date: need.date,
-    span: answer.span,
+    span,
     district: db.district_name(need.district_id),
   }
 }

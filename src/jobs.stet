@@ -12,6 +12,7 @@ import ./districts
 import ./request { Request, Version }
 import ./schedule
 import ./state { Address, Job, JobNotes, JobTitle, State, Worksheet }
+import ./updates
 
 pub data JobForm {
   title: JobTitle,
@@ -73,12 +74,12 @@ export mutation delete(staff: Staff, edit db: State, edit tx: Tx, seen: Seen<Sav
   check_not_past(db, tx.now, saved.form.date)
   for (request_id, request) in db.requests.all_with_key(it => it.job, id).to_list() {
     check_not_done(db, tx.now, request)
-    db.requests.put(request_id, request.after(:canceled, tx.user_id, tx.now))
+    updates.record(edit db, edit tx, request_id, request, :canceled)
   }
 
   db.jobs.remove(id)
   db.worksheets.remove(id)
-  commitments.release_stranded(edit db, tx)
+  commitments.release_stranded(edit db, edit tx)
 }
 
 fn save(edit db: State, now: Moment, id: Str, form: JobForm) {

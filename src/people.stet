@@ -86,7 +86,7 @@ Invitation is backend.Change {
 // kept for any jobs that they were given.
 export mutation withdraw(staff: Staff, edit db: State, edit tx: Tx, id: Text) {
   members.withdraw_invitation(edit tx, id, members.as_staff(staff), database)
-  crew.take_off(edit db, tx, id)
+  crew.take_off(edit db, edit tx, id)
 }
 
 export mutation set_role(staff: Staff, edit _db: State, edit tx: Tx, id: Text, role: Role) {
@@ -104,7 +104,7 @@ export mutation set_disabled(
 ) {
   if is_disabled {
     members.disable(edit tx, id, members.as_staff(staff), database)
-    crew.take_off(edit db, tx, id)
+    crew.take_off(edit db, edit tx, id)
   } else {
     members.enable(edit tx, id, members.as_staff(staff), database)
   }

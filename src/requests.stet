@@ -9,6 +9,7 @@ import ./commitments
 import ./request { Need, Request, Version }
 import ./schedule
 import ./state { Job, State }
+import ./updates
 
 pub type Load = request.Load
 pub type LiftMinutes = Int where 1 <= it < 1440, "Say how many minutes it will take."
@@ -68,7 +69,7 @@ export mutation move(
   span = span_in(db.job_of(saved.need), now, starts, minutes)
   if span == saved.need.span { return }
   saved.need.span = span
-  db.requests.put(id, saved.after(:moved, tx.user_id, tx.now))
+  updates.record(edit db, edit tx, id, saved, :moved)
 }
 
 // This takes the place of any question that's still waiting for an answer.
@@ -87,7 +88,7 @@ export mutation ask(user: User, edit db: State, edit tx: Tx, seen: Seen<Version>
     )
   }
 
-  db.requests.put(id, saved.after(:asked(helper_id), tx.user_id, tx.now))
+  updates.record(edit db, edit tx, id, saved, :asked(helper_id))
 }
 
 // Takes back a question, or lets a helper go. The request is then open again.
@@ -97,8 +98,8 @@ export mutation release(user: User, edit db: State, edit tx: Tx, seen: Seen<Vers
   check_can_change(saved, db.clock(tx.now))
   helper_id = saved.helper_id() else return
   seen.check_unchanged(saved.version(id))
-  db.requests.put(id, saved.after(:released(helper_id), tx.user_id, tx.now))
-  commitments.release_stranded(edit db, tx)
+  updates.record(edit db, edit tx, id, saved, :released(helper_id))
+  commitments.release_stranded(edit db, edit tx)
 }
 
 export mutation cancel(user: User, edit db: State, edit tx: Tx, seen: Seen<Version>) {
@@ -107,8 +108,8 @@ export mutation cancel(user: User, edit db: State, edit tx: Tx, seen: Seen<Versi
   if saved.status is :canceled { return }
   check_can_change(saved, db.clock(tx.now))
   seen.check_unchanged(saved.version(id))
-  db.requests.put(id, saved.after(:canceled, tx.user_id, tx.now))
-  commitments.release_stranded(edit db, tx)
+  updates.record(edit db, edit tx, id, saved, :canceled)
+  commitments.release_stranded(edit db, edit tx)
 }
 
 fn check_can_change(saved: Request, now: Reading) {

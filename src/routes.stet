@@ -17,6 +17,7 @@ import ./requests
 import ./reset
 import ./shortlist
 import ./state { database }
+import ./updates
 
 // To keep one user from filling the server, add `calls_per_tenant` (`stet doc OVERLOAD`).
 pub fn config() -> http.Config {
@@ -44,6 +45,7 @@ pub fn add(edit router: backend.Router) {
   backend.add_sign_out(edit router, database)
   router.background(() => account_mail.send_codes(database))
   router.background(() => account_mail.send_links(database))
+  router.background(() => updates.send_all())
 }
 
 // Says who sent each request.

@@ -1,0 +1,113 @@
+// Saves each step of a request, and mails the people whom it affects. A technician in a basement
+// isn't watching the page. The mail has nothing about the customer.
+import error
+import json { Json }
+import smtp
+import server/backend { Tx }
+import server/jobs
+import server/mail
+import ../share/clock { Reading }
+import ./account
+import ./mail_settings
+import ./request { Request, Step }
+import ./state { database, State }
+
+// `revision` is the request's, just after the step that this tells of.
+data Update { request_id: Text, recipient_id: Text, revision: Int }
+
+Update is Json { is_saved = true }
+
+data Updates {}
+
+Updates is jobs.Queue {
+  name = "request_updates"
+  Value = Update
+}
+
+pub fn record(edit db: State, edit tx: Tx, id: Str, saved: Request, step: Step) {
+  changed = saved.after(step, tx.user_id, tx.now)
+  for recipient_id in people_affected(saved, step) {
+    if recipient_id == tx.user_id { continue }
+    Updates {}.add(edit tx, recipient_id, Update {
+      request_id: id,
+      recipient_id,
+      revision: changed.history.size,
+    })
+  }
+
+  db.requests.put(id, changed)
+}
+
+fn people_affected(saved: Request, step: Step) -> List<Text> {
+  if saved.status is :accepted(helper_id) { return [helper_id, saved.need.requester_id] }
+  match step {
+    :asked(helper_id) => [helper_id]
+    :posted | :moved => []
+    else => [saved.need.requester_id]
+  }
+}
+
+// Sends the mail until the server stops.
+pub fn send_all() {
+  Updates {}.run_calls(database, :one_peer, job => send(job.value))
+}
+
+fn send(update: Update) {
+  // Without settings for mail, people have only the page. account_mail.stet logs that.
+  (mailer, site_url) = (mail_settings.mailer(), mail_settings.site_url()) catch _ { return }
+  member = database.members().get(update.recipient_id) else return
+  if member.disabled { return }
+
+  db = database.state()
+  letter = letter_for(db, update, db.clock(Clock.now()), site_url) else return
+  address =
+    smtp.Address.parse_international(member.name) else fail jobs.give_up(error.other("bad address"))
+  message = smtp.Mail {
+    sender: smtp.Mailbox { name: "", address: mailer.sender },
+    to: [smtp.Mailbox { name: "", address }],
+    subject: letter.subject,
+    text: letter.text,
+  }
+
+  jobs.require_sent(mail.try_send_smtp(mailer.relay, "", message))
+}
+
+data Letter { subject: Text, text: Text }
+
+// Mail can be held up, so this goes by the request as it is now. It's none if the news is stale.
+fn letter_for(db: State, update: Update, now: Reading, site_url: Href) -> Letter? {
+  request = try db.requests.get(update.request_id)
+  need = request.need
+  about = "{need.load}\n{clock.date_text(need.date)}, in {db.district_name(need.district_id)}"
+  if update.recipient_id != need.requester_id {
+    link: Href = "{site_url}/"
+    return Letter {
+      subject: try news_for_helper(db, request, update, now),
+      text: "{about}\n\n{link}\n",
+    }
+  }
+
+  if request.history.size != update.revision or need.is_over(now) { return none }
+  link: Href = "{site_url}/requests/{update.request_id}"
+  Letter { subject: standing(db, request), text: "{about}\n\n{link}\n" }
+}
+
+fn news_for_helper(db: State, request: Request, update: Update, now: Reading) -> Text? {
+  (need, requester) = (request.need, account.name_of(db, request.need.requester_id))
+  if request.history[update.revision - 1].step is :asked(_) {
+    if request.history.size != update.revision or need.has_begun(now) { return none }
+    return "{requester} needs a hand at {need.span.text()}. Can you come?"
+  }
+
+  agreed = try request.called_off_for(update.recipient_id, now)
+  "Don't go: you're no longer helping {requester} at {agreed.text()}"
+}
+
+fn standing(db: State, request: Request) -> Text {
+  hours = request.need.span.text()
+  match request.status {
+    :accepted(helper_id) => "{account.name_of(db, helper_id)} is coming at {hours}"
+    :canceled => "Your request for {hours} has been canceled"
+    :open | :asked(_) => "You still need a helper at {hours}"
+  }
+}

@@ -1,0 +1,65 @@
+import calls { Seen }
+import server/scenarios { Checkpoint, checkpoint, set_peer, wait }
+import ./answers { accepting, asking, bo_is_asked, declining }
+import ./helpers { open_firm }
+import ./main { play }
+import ./request { Version }
+import ./requests
+
+with scenarios
+
+fn mail_to(name: Str, since: Checkpoint) -> List<Text> {
+  wait(5s)
+  since.outgoing_calls("MAIL {name}@example.com").map(sent => "{sent.text} {sent.body}")
+}
+
+fn is_one_saying(letters: [Text], words: Str) -> Bool {
+  letters.size == 1 and letters[0].contains(words)
+}
+
+test "each side is mailed what the other does, and nobody what they did themselves" {
+  play(() => {
+    firm = open_firm()
+    var since = checkpoint()
+    id = bo_is_asked(firm)
+    expect is_one_saying(mail_to("bo", since), "Ann needs a hand at 10:30–10:45 AM")
+    expect mail_to("bo", since)[0].contains("March 1, in Mill") and mail_to("ann", since).is_empty()
+
+    firm.bo.client.send(declining(id, 2))
+    expect is_one_saying(mail_to("ann", since), "You still need a helper at 10:30–10:45 AM")
+
+    firm.ann.client.send(asking(id, 3, firm.bo))
+    wait(5s)
+    since = checkpoint()
+    firm.bo.client.send(accepting(id, revision: 4))
+    expect is_one_saying(mail_to("ann", since), "Bo is coming at 10:30–10:45 AM")
+    expect mail_to("bo", since).is_empty()
+
+    since = checkpoint()
+    firm.dee.send(Server.requests.cancel(Seen.of(Version { id, revision: 5 })))
+    expect is_one_saying(
+      mail_to("bo", since),
+      "Don't go: you're no longer helping Ann at 10:30–10:45 AM",
+    )
+    expect is_one_saying(mail_to("ann", since), "Your request for 10:30–10:45 AM has been canceled")
+  })
+}
+
+test "mail that's held up is dropped if it's stale, but a helper still hears not to go" {
+  play(() => {
+    firm = open_firm()
+    set_peer("smtp", :down)
+    id = bo_is_asked(firm)
+    firm.bo.client.send(accepting(id))
+    firm.ann.client.send(Server.requests.release(Seen.of(Version { id, revision: 3 })))
+    firm.ann.client.send(asking(id, 4, firm.cy))
+    wait(5s)
+
+    since = checkpoint()
+    set_peer("smtp", :ok)
+    wait(5m)
+    expect is_one_saying(mail_to("bo", since), "Don't go")
+    expect is_one_saying(mail_to("cy", since), "Ann needs a hand")
+      and mail_to("ann", since).is_empty()
+  })
+}

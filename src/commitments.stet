@@ -7,6 +7,7 @@ import ../share/clock { Reading }
 import ./account
 import ./request { Need, Request }
 import ./schedule
+import ./schedule_spec { only_frees }
 import ./state { State }
 import ./updates
 
@@ -49,6 +50,8 @@ pub fn check_kept(db: State, now: Moment) {
 pub fn release_stranded(edit db: State, edit tx: Tx) {
   now = db.clock(tx.now)
   while stranded(db, now).first() is some(commitment) {
+    invariant only_frees(old db, db)
+
     saved = db.requests.get(commitment.id) else panic("it has just been found")
     :accepted(helper_id) = saved.status else panic("only accepted help can be stranded")
     updates.record(edit db, edit tx, commitment.id, saved, :stranded(helper_id))
@@ -58,6 +61,8 @@ pub fn release_stranded(edit db: State, edit tx: Tx) {
 // For someone who is leaving the crew.
 pub fn release_all_of(edit db: State, edit tx: Tx, person_id: Str) {
   for (id, request) in upcoming(db, db.clock(tx.now)) {
+    invariant only_frees(old db, db)
+
     if request.helper_id() != person_id { continue }
     updates.record(edit db, edit tx, id, request, :released(person_id))
   }

@@ -11,6 +11,7 @@ import ./crew
 import ./districts
 import ./request { Request, Version }
 import ./schedule
+import ./schedule_spec { only_frees }
 import ./state { Address, Job, JobNotes, JobTitle, State, Worksheet }
 import ./updates
 
@@ -73,6 +74,8 @@ export mutation delete(staff: Staff, edit db: State, edit tx: Tx, seen: Seen<Sav
   seen.check_unchanged(saved)
   check_not_past(db, tx.now, saved.form.date)
   for (request_id, request) in db.requests.all_with_key(it => it.job, id).to_list() {
+    invariant only_frees(old db, db)
+
     check_not_done(db, tx.now, request)
     updates.record(edit db, edit tx, request_id, request, :canceled)
   }

@@ -43,12 +43,13 @@ pub fn is_help_willing(before: State, after: State, user_id: Str) -> Bool {
 
 // ## What a helper can be relied on for
 
+// This goes by the day as it was. `is_nobody_stranded` covers whatever else the change does to it.
 pub fn does_new_help_fit(before: State, after: State, now: Reading) -> Bool {
   after.requests.all_changes(before.requests, (id, old_row, new_row) => {
     request = new_row else return true
     :accepted(helper_id) = request.status else return true
     old_row?.status == request.status
-      or schedule.fit(after, helper_id, id, request.need, now) is :fits(_)
+      or schedule.fit(before, helper_id, id, request.need, now) is :fits(_)
   })
 }
 

@@ -3,27 +3,47 @@ import time { Date }
 import ../share/clock { Reading, Span }
 import ./matching { Duty, Fit, Stop, Workday }
 import ./request { Need }
+import ./schedule_spec
 import ./state { State }
 
 // Their appointments on that date, earliest first. Help that they've accepted counts as one.
 pub fn stops(db: State, technician_id: Str, date: Date) -> List<Stop> {
-  var found = db.jobs.all_with_key(it => it.day, (date, technician_id)).map(row => {
-    job = row.value()
-    Stop { id: row.key(), span: job.span, district_id: job.district_id }
-  })
+  claim schedule_spec.is_whole_day(result, db, technician_id, date)
 
-  for row in db.requests.all_with_key(it => it.helper_day, (date, technician_id)) {
-    need = row.value().need
-    found.push(Stop {
-      id: row.key(),
-      span: need.span,
-      district_id: need.district_id,
-      is_help: true,
-    })
-  }
-
+  var found = jobs_of(db, technician_id, date) + help_by(db, technician_id, date)
   found.sort_by(stop => stop.span.start)
   found
+}
+
+fn jobs_of(db: State, technician_id: Str, date: Date) -> List<Stop> {
+  claim every stop in result {
+    schedule_spec.job_of(db, stop.id, technician_id, date) == some(stop)
+  }
+
+  claim every id: Text {
+    if schedule_spec.job_of(db, id, technician_id, date) is some(job) { result.has(job) }
+  }
+
+  rows = db.jobs.all_with_key(it => it.day, (date, technician_id)).to_list()
+  rows.map(((id, job)) => Stop { id, span: job.span, district_id: job.district_id })
+}
+
+fn help_by(db: State, technician_id: Str, date: Date) -> List<Stop> {
+  claim every stop in result {
+    schedule_spec.help_by(db, stop.id, technician_id, date) == some(stop)
+  }
+
+  claim every id: Text {
+    if schedule_spec.help_by(db, id, technician_id, date) is some(help) { result.has(help) }
+  }
+
+  rows = db.requests.all_with_key(it => it.helper_day, (date, technician_id)).to_list()
+  rows.map(((id, request)) => Stop {
+    id,
+    span: request.need.span,
+    district_id: request.need.district_id,
+    is_help: true,
+  })
 }
 
 // Returns none if they're off that day, or aren't on the crew.
@@ -44,6 +64,10 @@ pub fn workday(db: State, technician_id: Str, date: Date) -> Workday {
 // How a request fits a colleague's day. If they've accepted it, it isn't in its own way. With
 // a `now` of none, it doesn't matter whether the time to set out has passed.
 pub fn fit(db: State, helper_id: Str, request_id: Str, need: Need, now: Reading?) -> Fit {
+  claim if result is :fits(_) {
+    schedule_spec.is_free(db, helper_id, need.date, need.span, request_id)
+  }
+
   var day = workday(db, helper_id, need.date)
   day.stops.retain(stop => stop.id != request_id)
   matching.fit(day, need.lift(now), db.travel())
@@ -51,6 +75,8 @@ pub fn fit(db: State, helper_id: Str, request_id: Str, need: Need, now: Reading?
 
 // Finds an appointment, other than the one with `own_id`, that takes up any of that time.
 pub fn clash(db: State, technician_id: Str, date: Date, span: Span, own_id: Str) -> Stop? {
+  claim (result is none) == schedule_spec.is_free(db, technician_id, date, span, own_id)
+
   copy stops(db, technician_id, date)
     .first_where(stop => stop.id != own_id and stop.span.overlaps(span))
 }

@@ -129,18 +129,23 @@ pub State is saved_state.Stored {
     )
     proved require kept_consent
 
-    now = after.clock(tx.now)
-    tx.guard_rule("help is accepted only if it fits", rules.does_new_help_fit(before, after, now))
+    now = before.clock(tx.now)
+    kept_fit =
+      tx.keeps_rule("help is accepted only if it fits", rules.does_new_help_fit(before, after, now))
+    proved require kept_fit
+
     tx.guard_rule("no change strands a helper", rules.is_nobody_stranded(before, after, now))
     tx.guard_rule("help that was given stays", rules.is_given_help_kept(before, after, now))
   }
 
   // These are true of all the rows, so a new release tests them on the rows that it starts with.
   fn invariants(before: State, after: State, edit checks: saved_state.Checks) {
-    checks.guard_rule(
+    kept_apart = checks.keeps_rule(
       "nobody is booked in two places at once",
       rules.is_nobody_double_booked(before, after),
     )
+    proved require kept_apart
+
     checks.guard_rule("a lift is part of its job", rules.are_requests_within_jobs(before, after))
   }
 }

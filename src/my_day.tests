@@ -55,7 +55,7 @@ test "a technician posts a request from a job that isn't over" with test_tabs {
       css("dialog"),
       "The lift has to be during the job, which is 8:30 AM–12:00 PM.",
     )
-    tab.type("For how many minutes", "10")
+    tab.type("Minutes needed", "10")
     tab.click("Find a colleague")
     tab.click("Ask Bo")
 

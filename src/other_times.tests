@@ -55,7 +55,7 @@ test "a lift that was missed can be moved, and a no to the old time is forgotten
     expect tab.texts(css(".other-time small")) == ["Cy could come, with 25 min of extra driving"]
     tab.click("Change the time")
     tab.type("When", "11:00")
-    tab.type("For how many minutes", "10")
+    tab.type("Minutes needed", "10")
     tab.click("Move it")
     expect tab.texts(css(".note")) == ["Coming from their last stop", "Coming from their base"]
   })

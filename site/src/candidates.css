@@ -5,3 +5,8 @@
 .candidate.best { border-color: var(--primary); box-shadow: 0 0 0 1px var(--primary) }
 .candidate.asked { border-color: var(--warning); box-shadow: 0 0 0 1px var(--warning) }
 .way { flex-basis: 100%; padding-top: .75rem; border-top: 1px solid var(--border) }
+
+@media (max-width: 36rem) {
+  .candidate { column-gap: .75rem }
+  .candidate :global(.avatar) { display: none }
+}

@@ -52,11 +52,13 @@ view CandidateCard(request: Summary, candidate: Candidate, is_best: Bool) {
     </div>
     <ExtraDriving trip={candidate.trip}/>
     if not candidate.is_asked {
-      // A refusal can arrive while they watch, and it mustn't stop them asking the next person.
       <button
         class.primary={is_best}
         aria-label="Ask {candidate.name}"
-        on.click={await Server.requests.ask(Seen.of(request.version), candidate.id)}
+        on.click={
+          // allow(unchecked-edit): A no arrives as they watch, and mustn't stop them asking the next.
+          await Server.requests.ask(Seen.of(request.version), candidate.id)
+        }
       >
         if request.stage is :waiting {
           "Ask instead"
@@ -82,19 +84,18 @@ pub view OtherTimes(request: Summary, suggestions: List<Suggestion>) {
         </div>
         <button
           aria-label="Move to {other.span.text()}"
-          on.click={
-            await Server.requests.move(
-              Seen.of(request.version),
-              clock.time_of(other.span.start),
-              other.span.minutes(),
-            )
-          }
+          on.click={await move_to(request, other.span)}
         >
           "Move to then"
         </button>
       </li>
     }
   </ul>
+}
+
+fn move_to(request: Summary, span: clock.Span) {
+  // allow(unchecked-edit): The button names the new time, whatever the old one has become.
+  await Server.requests.move(Seen.of(request.version), clock.time_of(span.start), span.minutes())
 }
 
 pub view WhoCannot(colleagues: List<Unavailable>) {

@@ -1,7 +1,7 @@
 // The questions that are waiting for a technician's answer, and the lifts that have been called
 // off.
 import avatar { Avatar }
-import calls { Seen }
+import calls
 import time { Date }
 import widgets/dialog
 import widgets/toasts
@@ -74,11 +74,12 @@ view AcceptButton(request: Summary, trip: Trip) {
 // This also serves a helper who has accepted and has to back out.
 pub view DeclineDialog(request: Summary, on.close) {
   live has_accepted = request.stage is :covered
+  live decision = calls.deciding_on(request.version)
 
   <dialog.Dialog aria-label="Say no" on.close={on.close()}>
     <form
       on.submit={
-        await Server.answers.decline(Seen.of(request.version), form)
+        await Server.answers.decline(@decision.seen, form)
         on.close()
       }
     >

@@ -16,6 +16,7 @@ pub view PostDialog(job: Entry, minutes_gone: Int, on.close) {
   <dialog.Dialog aria-label="New request" on.close={on.close()}>
     <form
       on.submit={
+        // allow(unchecked-edit): This adds a request, and its time is only a suggestion.
         id = await Server.requests.post(job.id, form)
         router.push("/requests/{id}")
       }
@@ -66,14 +67,7 @@ pub view MoveDialog(request: Summary, on.close) {
 view TimeFields(start: clock.Minute, minutes: Int) {
   <div class="side-by-side">
     <Field label="When" name="starts" type="time" value={clock.time_of(start)} required/>
-    <Field
-      label="For how many minutes"
-      name="minutes"
-      type="number"
-      min="1"
-      value={minutes}
-      required
-    />
+    <Field label="Minutes needed" name="minutes" type="number" min="1" value={minutes} required/>
   </div>
 }
 

@@ -13,7 +13,7 @@
 /* On a phone the way runs down the screen. */
 @media (max-width: 36rem) {
   .trip { grid-template-columns: minmax(0, 1fr); gap: .1rem }
-  .place { display: flex; justify-content: space-between; align-items: baseline; gap: 1rem }
+  .place { display: flex; justify-content: space-between; align-items: center; gap: 1rem }
   .trip .leg { margin-left: .4rem; padding: .1rem .75rem; text-align: start; border-bottom: 0; border-left: 2px dotted currentColor }
 }
 

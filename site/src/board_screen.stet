@@ -1,7 +1,9 @@
 // The dispatchers' board.
 import icons { Icon }
+import locale
 import time { Date }
 import ../../src/board
+import ../../src/firm_clock
 import ./board_requests { RequestTable, Tally }
 import ./day_header { DayHeader }
 import ./job_form { JobDialog, NewJobDialog }
@@ -10,6 +12,7 @@ import ./timeline { Timeline }
 
 view BoardScreen(day: Date? = none) at "/board" in Shell {
   live shown = await Server.board.show(day)
+  live zone = await Server.firm_clock.zone()
   var booking_for: Text? = none  // A technician's id, or "" if that's still to be chosen.
   var open_job_id: Text? = none
 
@@ -21,6 +24,7 @@ view BoardScreen(day: Date? = none) at "/board" in Shell {
       </button>
     }
   </DayHeader>
+  <ZoneWarning zone={@zone} key={@zone}/>
   if @shown.lanes.is_empty() {
     <FirstSteps/>
   } else {
@@ -38,6 +42,20 @@ view BoardScreen(day: Date? = none) at "/board" in Shell {
   }
   if @shown.jobs.first_where(job => job.id == @open_job_id) is some(job) {
     <JobDialog board={@shown} job={job} on.close={@open_job_id = none}/>
+  }
+}
+
+// A new firm's clock is on UTC. Left there, it would refuse lifts as being in the past.
+view ZoneWarning(zone: Text) {
+  var is_elsewhere = locale.utc_offset(Clock.now()) != locale.utc_offset(Clock.now(), zone: zone)
+
+  if @is_elsewhere {
+    <p class="alert warning">
+      <span>
+        "The schedule is on {zone} time, and this device isn't. "
+        <a href="/districts">"Check the time zone"</a> "."
+      </span>
+    </p>
   }
 }
 

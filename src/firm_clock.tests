@@ -17,9 +17,10 @@ test "a dispatcher chooses a time zone that exists" with scenarios, test_tabs {
     expect admin.send(Server.firm_clock.set_zone(Edit.of("UTC", "Mars/Olympus"))) fails e
       and e.message == "Choose a time zone such as America/Chicago."
     tab = admin.open_tab("/districts")
-    tab.type("Time zone", "America/Chicago")
+    tab.type("Time zone", "new york")
+    tab.click("America/New_York")
     tab.click("Save time zone")
-    expect admin.send(Server.firm_clock.zone()) == "America/Chicago"
+    expect admin.send(Server.firm_clock.zone()) == "America/New_York"
   })
 }
 

@@ -13,7 +13,7 @@ The brief is silent on these. Each has an answer for now, which the owner may wa
 1. A helper can arrive from the previous job, stay the whole time, and still reach the next job on schedule.
 2. Accepted help counts as an appointment. Nobody is booked in two places at once, so two requests never claim the same gap.
 3. Nobody accepts a lift that it's already too late to drive to.
-4. No later change to jobs, shifts or drive times leaves a helper booked for a lift that they can't make.
+4. No later change to jobs, shifts or drive times leaves a helper booked for a lift that no longer fits their day.
 5. Colleagues are ranked by extra driving, least first, and everyone who fits is listed.
 6. Help is asked for during one of the technician's own jobs, and in that job's district.
 7. Help that has been given stays on the record.
@@ -29,6 +29,7 @@ The brief is silent on these. Each has an answer for now, which the owner may wa
 ## Other rules
 - Extra driving is the drive to the lift, plus the drive onward, less the drive that the helper would have made anyway. It's never below zero. Ties go to whoever is nearest, and then by name.
 - A drive takes as long in either direction, and a drive within one district has its own time. Nobody is sent on a drive whose time hasn't been entered. If only the drive that they'd have made anyway is missing, the whole detour counts as extra.
+- Once help is accepted, later changes are judged by the schedule alone and not by the clock, since the helper may be on the road already.
 - Between jobs, a technician is taken to be where the last one was.
 - Times are on the firm's clock, in the time zone that a dispatcher sets. A job or a shift can't run past midnight, and no allowance is made for the hour when clocks change.
 - Days that have passed can't be changed.
@@ -39,5 +40,5 @@ The brief is silent on these. Each has an answer for now, which the owner may wa
 - A colleague is mailed when they're asked, and when help that they accepted is called off. The technician is mailed each answer, and when someone else releases their helper or cancels their request. Nobody is mailed about what they did themselves, mail that has gone stale isn't sent, and none names the customer.
 - A job can't be moved away from its requests. Deleting it cancels them.
 - If a stop is taken out of a helper's day, and they then have no way to reach another lift in time, they're released from that one too.
-- Anyone with a shift is on the crew, even a dispatcher. Taking someone off it, or disabling them, reopens the help that they still owed. Their jobs stay on the board to be reassigned.
+- Anyone with a shift is on the crew, even a dispatcher. Taking someone off it, or disabling them, reopens the help that they still owed. Their jobs, and the requests on them, stay on the board for a dispatcher to deal with.
 - A district can be removed only if no job, request or shift uses it.

@@ -116,3 +116,17 @@ test "a dispatcher posts a request for a technician who phones in" with test_tab
     expect firm.cy.client.open_tab("/").is_visible("Ann needs a hand")
   })
 }
+
+test "help that was given is still counted and drawn after the helper has left" with test_tabs {
+  play(() => {
+    firm = open_firm()
+    id = firm.ann.post(firm.book(firm.ann, firm.mill, "08:00-12:00"), "10:30", 15)
+    firm.ann.client.send(asking(id, 1, firm.cy))
+    firm.cy.client.send(answers.accepting(id, extra_minutes: 25))
+    scenarios.wait(2h)
+    firm.dee.send(Server.people.set_disabled(firm.cy.id, true))
+    tab = firm.dee.open_tab("/board")
+    expect tab.texts(css(".stats dd")) == ["1", "0", "0", "1"] and tab.is_visible("Cy helped")
+    expect drawn(tab, "Cy", ".help") == [(630, 645)]
+  })
+}

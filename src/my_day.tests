@@ -62,6 +62,12 @@ test "a technician posts a request from a job that isn't over" with test_tabs {
     tab.click("My day")
     expect tab.texts(css(".request-link small")) == ["11:50 AM–12:00 PM"]
     expect tab.texts(css(".stage")) == ["Waiting for Bo"]
+
+    tab.click("Open Old furnace")
+    tab.click("Cancel request")
+    tab.click("Cancel it")
+    tab.click("My day")
+    expect tab.count(css(".request-link")) == 0
   })
 }
 

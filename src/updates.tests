@@ -5,6 +5,7 @@ import ./helpers { open_firm }
 import ./main { play }
 import ./request { Version }
 import ./requests
+import ./people
 
 with scenarios
 
@@ -61,5 +62,17 @@ test "mail that's held up is dropped if it's stale, but a helper still hears not
     expect is_one_saying(mail_to("bo", since), "Don't go")
     expect is_one_saying(mail_to("cy", since), "Ann needs a hand")
       and mail_to("ann", since).is_empty()
+  })
+}
+
+test "someone who has been disabled gets no more mail" {
+  play(() => {
+    firm = open_firm()
+    firm.bo.client.send(accepting(bo_is_asked(firm)))
+    wait(5s)
+    since = checkpoint()
+    firm.dee.send(Server.people.set_disabled(firm.bo.id, true))
+    expect mail_to("bo", since).is_empty()
+    expect is_one_saying(mail_to("ann", since), "You still need a helper")
   })
 }

@@ -14,7 +14,7 @@ fieldset.bare { display: contents }
 .day-header { display: flex; flex-wrap: wrap; align-items: center; justify-content: space-between; gap: 1rem }
 .day-picker { display: flex; gap: .25rem }
 .day-picker input { width: auto }
-.logo { width: 2.5rem; height: 2.5rem; color: var(--primary-text) }
+.logo { margin-bottom: .5rem; width: 2.5rem; height: 2.5rem; color: var(--primary-text) }
 .short-form { max-width: 26rem }
 
 .sign-in { width: 100%; max-width: 24rem; margin: 8vh auto 0 }
@@ -39,3 +39,4 @@ dialog.roomy { width: 36rem }
   .when-fields { grid-template-columns: repeat(2, minmax(0, 1fr)) }
   .when-fields > :first-child { grid-column: span 2 }
 }
+.zone-form { max-width: 40rem; align-items: center }

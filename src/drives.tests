@@ -2,6 +2,7 @@ import test_tabs { css }
 import server/scenarios
 import ./account { signed_in }
 import ./main { play }
+import ./helpers
 
 with scenarios
 
@@ -41,5 +42,20 @@ test "a drive isn't overwritten from a screen that's out of date, and goes with 
     expect admin.send(Server.drives.chart()).missing_count == 1
     expect admin.send(Server.drives.set(mill, harbor, Edit.of(none, some(15)))) fails e
       and e.message == "That district has been removed."
+  })
+}
+
+test "a time that's refused is explained, and the cell goes back" with test_tabs {
+  play(() => {
+    firm = helpers.open_firm()
+    _ = commitments.bo_has_accepted(firm)
+    tab = firm.dee.open_tab("/districts")
+    tab.type("Mill to Harbor", "45")
+    tab.press("tab")
+    expect tab.has_text(css(".toast"), "That wouldn't leave Bo time to help Ann at 10:30 AM")
+    expect tab.value("Mill to Harbor") == "15"
+    tab.type("Mill to Harbor", "25")
+    tab.press("tab")
+    expect tab.value("Harbor to Mill") == "25"
   })
 }

@@ -1,6 +1,7 @@
 // The chart of drive times, which has a row and a column for each district.
 import editing { Draft }
 import extra/data_table
+import widgets/toasts
 import ../../src/districts { District }
 import ../../src/drives { ChartRow, DriveMinutes }
 import ./districts_screen { DistrictButton }
@@ -21,8 +22,9 @@ pub view DriveChart(rows: List<ChartRow>) {
 }
 
 fn columns_for(rows: [ChartRow]) -> List<data_table.Column> {
-  [data_table.column("name", "Minutes from", sortable: false)]
-    + rows.map(row => data_table.column(row.id, row.name, sortable: false, has_data: false))
+  [data_table.column("name", "Minutes from", sortable: false, width: 160)] + rows.map(
+    row => data_table.column(row.id, row.name, sortable: false, width: 120, has_data: false)
+  )
 }
 
 // Each cell is a form of its own, which is saved as the dispatcher leaves it.
@@ -32,7 +34,15 @@ view DriveField(from: ChartRow, to: ChartRow, minutes: DriveMinutes?) {
   <form
     edits={edit @draft}
     key={(from.id, to.id)}
-    on.submit={await Server.drives.set(from.id, to.id, form)}
+    on.submit={
+      await Server.drives.set(from.id, to.id, form) catch refusal {
+        if refusal.kind is not :invalid or refusal.code == "changed_elsewhere" { fail refusal }
+
+        // A cell is too narrow for the reason, and it mustn't go on showing a time that isn't saved.
+        toasts.show("{refusal.message}", kind: :error, duration: 15s)
+        form.reset()
+      }
+    }
   >
     <input
       aria-label="{from.name} to {to.name}"

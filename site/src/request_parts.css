@@ -18,8 +18,9 @@
 }
 
 .request-link {
-  display: flex; flex-wrap: wrap; align-items: center; gap: .25rem .5rem; margin-top: .4rem; padding: .6rem .75rem;
+  display: flex; flex-wrap: wrap; align-items: center; gap: .25rem .5rem; margin-top: .4rem; padding: .6rem 2.25rem .6rem .75rem; position: relative;
   border-radius: var(--radius); background: var(--muted); color: inherit; text-decoration: none;
 }
 .request-link:hover { background: var(--lift-tint) }
 .request-link > span:first-child { display: grid; flex: 1 1 11rem }
+.request-link > :global(svg) { position: absolute; right: .75rem; top: calc(50% - .5em) }

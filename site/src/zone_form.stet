@@ -13,7 +13,7 @@ pub view ZoneForm(zone: Text) {
   var device_zone = locale.zone_name()
 
   <form
-    class="row"
+    class="row zone-form"
     edits={edit @draft}
     key={1}
     on.submit={

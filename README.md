@@ -19,8 +19,8 @@ Sign in at http://127.0.0.1:8081, and the board lists the first steps. Everyone 
 ## What's proved, and what's only tested
 
 **Proved of the matcher,** against the brief's rule as src/matching_spec.stet states it:
-- For a day with no overlapping appointments, a colleague fits exactly when they can arrive from their previous stop, stay the whole time and reach the next on schedule.
-- A detour runs between the lift's real neighbors, with the chart's drive times. The ranking has everyone who fits among those it's given, with the least extra driving first.
+- For a day with no overlapping appointments, a colleague fits exactly when they can arrive from their previous stop, stay the whole time and reach the next on schedule. That's within their shift, and without setting out in the past.
+- A detour runs between the lift's real neighbors, with the chart's drive times, and its extra driving is what it adds to the direct drive. The ranking has everyone who fits among those it's given, with the least extra driving first.
 - The day that it's given has all of that person's jobs and accepted help, and nothing else. Reading their shift and the firm's clock, and choosing whose days to rank, are only tested.
 
 **Proved for every change that the server can save,** and also checked each time:

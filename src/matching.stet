@@ -27,7 +27,11 @@ pub data Detour {
   direct: DriveMinutes,
 }
 
-pub fn Detour.extra(self) -> Int { max(0, @there + @onward - @direct) }
+pub fn Detour.extra(self) -> Int {
+  claim result == matching_spec.extra_driving(self)
+
+  max(0, @there + @onward - @direct)
+}
 
 pub type Obstacle =
   | off_duty

@@ -34,15 +34,13 @@ view DriveField(from: ChartRow, to: ChartRow, minutes: DriveMinutes?) {
   <form
     edits={edit @draft}
     key={(from.id, to.id)}
-    on.submit={
-      await Server.drives.set(from.id, to.id, form) catch refusal {
-        if refusal.kind is not :invalid or refusal.code == "changed_elsewhere" { fail refusal }
+    on.submit={await Server.drives.set(from.id, to.id, form) catch refusal {
+      if refusal.kind is not :invalid or refusal.code == "changed_elsewhere" { fail refusal }
 
-        // A cell is too narrow for the reason, and it mustn't go on showing a time that isn't saved.
-        toasts.show("{refusal.message}", kind: :error, duration: 15s)
-        form.reset()
-      }
-    }
+      // A cell is too narrow for the reason, and it mustn't go on showing a time that isn't saved.
+      toasts.show("{refusal.message}", kind: :error, duration: 15s)
+      form.reset()
+    }}
   >
     <input
       aria-label="{from.name} to {to.name}"

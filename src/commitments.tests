@@ -1,8 +1,9 @@
 import calls { Edit, Seen }
+import time
 import server/scenarios { wait }
 import ./answers { accepting, asking, bo_is_asked, declining }
 import ./crew { ShiftForm, usual_shift }
-import ./helpers { Firm, Technician, at, monday, open_firm, refusal, set_drive }
+import ./helpers { Firm, Technician, at, monday, open_firm, refusal, set_drive, tuesday }
 import ./jobs { JobForm }
 import ./main { play }
 import ./request { Version }
@@ -70,6 +71,40 @@ test "a helper who is on the road or lifting doesn't hold up other changes" {
     wait(each(85m, 95m))
     _ = firm.book(firm.bo, firm.harbor, "15:00-16:00")
     expect lifts_of(firm, firm.bo) == [630]
+  })
+}
+
+test "during a lift, the helper's next job can't be moved out of their reach" {
+  play(() => {
+    firm = open_firm()
+    _ = bo_has_accepted(firm)
+    wait(each(91m, 104m))
+    next = copy firm.dee.send(Server.board.show(monday)).jobs[1]
+    [too_early, just_right] = ["11:04", "11:05"].map(starts => {
+      Server.jobs.change(next.id, Edit.of(next.form, JobForm { ..next.form, starts: at(starts) }))
+    }) else never
+
+    expect refusal(() => firm.dee.send(too_early)) == in_the_way
+    _ = firm.dee.send(just_right)
+  })
+}
+
+test "help on a later day is kept possible too, and is reopened if the helper leaves" {
+  play(() => {
+    firm = open_firm()
+    date = each(tuesday, time.Date { year: 2031, month: 1, day: 6 })
+    id = firm.ann.post(firm.book(firm.ann, firm.mill, "07:00-12:00", date: date), "08:00", 15)
+    firm.ann.client.send(asking(id, 1, firm.bo))
+    firm.bo.client.send(accepting(id, extra_minutes: 25))
+
+    // Today, that time has gone by already.
+    why = in_the_way.replace("10:30 AM on March 1", "8:00 AM on {clock.date_text(date)}")
+    expect refusal(() => firm.book(firm.bo, firm.harbor, "07:00-07:46", date: date)) == why
+    expect refusal(() => set_drive(firm.dee, firm.harbor, firm.mill, 15, 61)) == why
+    _ = firm.book(firm.bo, firm.harbor, "07:00-07:45", date: date)
+
+    firm.dee.send(Server.people.set_disabled(firm.bo.id, true))
+    expect firm.dee.send(Server.board.show(date)).requests[0].stage is :needs_helper
   })
 }
 

@@ -1,6 +1,5 @@
 // The tests behind `State.rules` and `State.invariants`. Each says whether a change is allowed.
 import ../share/clock { Reading }
-import ./commitments
 import ./request { Need, Request }
 import ./schedule
 import ./state { Job, State }
@@ -54,9 +53,18 @@ pub fn does_new_help_fit(before: State, after: State, now: Reading) -> Bool {
 }
 
 // Setting the clock back can bring up help that was over, and that the chart has changed under.
-// That mustn't stop every other change, so only what this change strands counts.
+// That mustn't stop every other change, so only what this change strands counts. This finds the
+// lifts for itself, so that a slip in commitments.stet can't blind it too.
 pub fn is_nobody_stranded(before: State, after: State, now: Reading) -> Bool {
-  commitments.stranded(after, now).all(broken => commitments.stranded(before, now).has(broken))
+  after.requests.all_by(it => it.date).from(now.date).to_list().all(((id, request)) => {
+    request.is_done(now) or not is_stranded(after, id) or is_stranded(before, id)
+  })
+}
+
+fn is_stranded(db: State, id: Str) -> Bool {
+  request = db.requests.get(id) else return false
+  :accepted(helper_id) = request.status else return false
+  schedule.fit(db, helper_id, id, request.need, none) is :blocked(_)
 }
 
 pub fn is_given_help_kept(before: State, after: State, now: Reading) -> Bool {

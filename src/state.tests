@@ -44,9 +44,10 @@ fn broken_rule(
   user_id: Str,
   before: State = sample_state(),
   clock_shows: Str = "08:00",
+  today: Date = monday,
   make_edit: fn(edit State),
 ) -> Text {
-  now = time.parse("2027-03-01T{clock_shows}:00Z") else panic("that isn't a time")
+  now = time.parse("{today}T{clock_shows}:00Z") else panic("that isn't a time")
   role = if user_id == "dee" { Role.dispatcher } else { Role.technician }
   var after = copy before, tx = saved_state.fake_tx(user_id, now, role.rank())
   make_edit(edit after)
@@ -142,6 +143,20 @@ test "no change strands a helper" {
   expect broken_rule("dee", before, db => db.drives.remove(("mill", "mill"))) == rule
   expect broken_rule("dee", before, db => db.shifts.remove("bo")) == rule
   expect broken_rule("dee", before, clock_shows: "10:15", db => db.shifts.remove("bo")) == ""
+}
+
+test "a helper can't be stranded days ahead of a lift, or in its last minute" {
+  sunday = Date { year: 2027, month: 2, day: 28 }
+  (today, clock_shows) =
+    each((sunday, "23:00"), (Date { ..monday, year: 2026 }, "12:00"), (monday, "10:14"))
+  start = each(624, 625)
+  expect broken_rule(
+    "dee",
+    with_bo_helping(),
+    clock_shows: clock_shows,
+    today: today,
+    db => db.jobs.put("more", job_for("bo", start, 700)),
+  ) == if start == 624 { "no change strands a helper" } else { "" }
 }
 
 test "help that was given stays" {

@@ -30,6 +30,7 @@ The brief is silent on these. Each has an answer for now, which the owner may wa
 - Extra driving is the drive to the lift, plus the drive onward, less the drive that the helper would have made anyway. It's never below zero. Ties go to whoever is nearest, and then by name.
 - A drive takes as long in either direction, and a drive within one district has its own time. Nobody is sent on a drive whose time hasn't been entered. If only the drive that they'd have made anyway is missing, the whole detour counts as extra.
 - Once help is accepted, later changes are judged by the schedule alone and not by the clock, since the helper may be on the road already.
+- Setting the firm's clock back can bring up a lift that was over. If it no longer fits its helper's day, it's left as it is, and holds up no other change.
 - Between jobs, a technician is taken to be where the last one was.
 - Times are on the firm's clock, in the time zone that a dispatcher sets. A job or a shift can't run past midnight, and no allowance is made for the hour when clocks change.
 - Days that have passed can't be changed.

@@ -49,8 +49,9 @@ export mutation decline(
     request.Step.declined(reason)
   }
 
+  before = copy db
   updates.record(edit db, edit tx, id, saved, step)
-  commitments.release_stranded(edit db, edit tx)
+  commitments.release_stranded(before, edit db, edit tx)
 }
 
 // Tells a colleague why a lift doesn't fit their own day.

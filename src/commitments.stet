@@ -11,22 +11,25 @@ import ./schedule_spec { only_frees }
 import ./state { State }
 import ./updates
 
-pub data Commitment { id: Text, helper_id: Text, need: Need }
+data Commitment { id: Text, helper_id: Text, need: Need }
 
 // The requests whose time isn't over yet, by id.
-pub fn upcoming(db: State, now: Reading) -> List<(Text, Request)> {
+fn upcoming(db: State, now: Reading) -> List<(Text, Request)> {
   from_today = db.requests.all_by(it => it.date).from(now.date).to_list()
   from_today.filter(((_, request)) => not request.need.is_over(now))
 }
 
-// Accepted help that's still to be given, but no longer fits its helper's day.
-pub fn stranded(db: State, now: Reading) -> List<Commitment> {
+// Accepted help that's still to be given, and that a change has stopped fitting its helper's day.
+// Setting the clock back can bring up help that was over, and that didn't fit before the change
+// either. That's left alone.
+fn stranded(before: State, db: State, now: Reading) -> List<Commitment> {
   var found = List<Commitment>()
   for (id, request) in upcoming(db, now) {
     :accepted(helper_id) = request.status else continue
 
     // The helper may be on the road already, so only the schedule counts here, and not the clock.
-    if schedule.fit(db, helper_id, id, request.need, none) is :blocked(_) {
+    if schedule.fit(db, helper_id, id, request.need, none) is :blocked(_)
+        and schedule.fit(before, helper_id, id, request.need, none) is :fits(_) {
       found.push(Commitment { id, helper_id, need: request.need })
     }
   }
@@ -35,8 +38,8 @@ pub fn stranded(db: State, now: Reading) -> List<Commitment> {
 }
 
 // Call this after changing the plan. Its refusal undoes the change.
-pub fn check_kept(db: State, now: Moment) {
-  broken = stranded(db, db.clock(now))
+pub fn check_kept(before: State, db: State, now: Moment) {
+  broken = stranded(before, db, db.clock(now))
   Commitment { helper_id, need, .. } = broken.first() else return
   (helper, requester) = (account.name_of(db, helper_id), account.name_of(db, need.requester_id))
   when = "{clock.time_text(need.span.start)} on {clock.date_text(need.date)}"
@@ -47,9 +50,9 @@ pub fn check_kept(db: State, now: Moment) {
 
 // Call this after taking a stop out of someone's day. The way round by that stop may have been
 // quicker than the direct drive, or the only one on the chart. One release can lead to another.
-pub fn release_stranded(edit db: State, edit tx: Tx) {
+pub fn release_stranded(before: State, edit db: State, edit tx: Tx) {
   now = db.clock(tx.now)
-  while stranded(db, now).first() is some(commitment) {
+  while stranded(before, db, now).first() is some(commitment) {
     invariant only_frees(old db, db)
 
     saved = db.requests.get(commitment.id) else panic("it has just been found")

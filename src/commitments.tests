@@ -10,6 +10,7 @@ import ./request { Version }
 import ./board
 import ./requests
 import ./people
+import ./firm_clock
 
 with scenarios
 
@@ -167,6 +168,37 @@ test "help that has been given stays, and no longer holds up the chart" {
 
     set_drive(firm.dee, firm.harbor, firm.mill, 15, 60)
     firm.dee.send(Server.people.set_disabled(firm.bo.id, true))
+    expect lifts_of(firm, firm.bo) == [630]
+  })
+}
+
+// Bo helped Ann at 10:30, and the drive there has since become too long for that gap. The firm then
+// finds that its clock was six hours fast.
+fn clock_is_set_back(firm: Firm) {
+  _ = bo_has_accepted(firm)
+  wait(105m)
+  set_drive(firm.dee, firm.harbor, firm.mill, 15, 60)
+  _ = firm.dee.send(Server.firm_clock.set_zone(Edit.of("UTC", "America/Chicago")))
+}
+
+test "a lift that setting the clock back brings up doesn't hold up other changes" {
+  play(() => {
+    firm = open_firm()
+    clock_is_set_back(firm)
+    _ = firm.book(firm.cy, firm.ridge, "13:00-14:00")
+    set_drive(firm.dee, firm.ridge, firm.ridge, 5, 6)
+    usual = usual_shift(firm.harbor)
+    shorter = ShiftForm { ..usual, ends: at("16:00") }
+    _ = firm.dee.send(Server.crew.set_shift(firm.cy.id, Edit.of(some(usual), some(shorter))))
+  })
+}
+
+test "nor is it reopened when a stranger cancels a request of their own" {
+  play(() => {
+    firm = open_firm()
+    id = firm.cy.post(firm.book(firm.cy, firm.ridge, "13:00-14:00"), "13:30", 10)
+    clock_is_set_back(firm)
+    firm.cy.client.send(Server.requests.cancel(Seen.of(Version { id, revision: 1 })))
     expect lifts_of(firm, firm.bo) == [630]
   })
 }

@@ -42,8 +42,9 @@ export mutation set_shift(
   }
 
   shift = read_shift(db, typed)
+  before = copy db
   db.shifts.put(person_id, shift)
-  commitments.check_kept(db, tx.now)
+  commitments.check_kept(before, db, tx.now)
   form_of(shift)
 }
 

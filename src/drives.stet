@@ -40,7 +40,8 @@ export mutation set(
   (_, _) = (districts.name_of(db, from), districts.name_of(db, to))
   key = travel.pair(from, to)
   typed = change.over(db.drives.get(key))
+  before = copy db
   if typed is some(minutes) { db.drives.put(key, minutes) } else { db.drives.remove(key) }
-  commitments.check_kept(db, now)
+  commitments.check_kept(before, db, now)
   typed
 }

@@ -73,6 +73,7 @@ export mutation delete(staff: Staff, edit db: State, edit tx: Tx, seen: Seen<Sav
   saved = saved_job(db, access.dispatcher(staff), id)
   seen.check_unchanged(saved)
   check_not_past(db, tx.now, saved.form.date)
+  before = copy db
   for (request_id, request) in db.requests.all_with_key(it => it.job, id).to_list() {
     invariant only_frees(old db, db)
 
@@ -82,7 +83,7 @@ export mutation delete(staff: Staff, edit db: State, edit tx: Tx, seen: Seen<Sav
 
   db.jobs.remove(id)
   db.worksheets.remove(id)
-  commitments.release_stranded(edit db, edit tx)
+  commitments.release_stranded(before, edit db, edit tx)
 }
 
 fn save(edit db: State, now: Moment, id: Str, form: JobForm) {
@@ -93,9 +94,10 @@ fn save(edit db: State, now: Moment, id: Str, form: JobForm) {
   check_is_on_crew(db, id, technician_id)
   check_keeps_requests(db, now, id, job)
   check_is_free(db, id, job)
+  before = copy db
   db.jobs.put(id, job)
   db.worksheets.put(id, Private(technician_id, Worksheet { title, address, notes }))
-  commitments.check_kept(db, now)
+  commitments.check_kept(before, db, now)
 }
 
 fn check_not_past(db: State, now: Moment, date: Date) {

@@ -98,8 +98,9 @@ export mutation release(user: User, edit db: State, edit tx: Tx, seen: Seen<Vers
   check_can_change(saved, db.clock(tx.now))
   helper_id = saved.helper_id() else return
   seen.check_unchanged(saved.version(id))
+  before = copy db
   updates.record(edit db, edit tx, id, saved, :released(helper_id))
-  commitments.release_stranded(edit db, edit tx)
+  commitments.release_stranded(before, edit db, edit tx)
 }
 
 export mutation cancel(user: User, edit db: State, edit tx: Tx, seen: Seen<Version>) {
@@ -108,8 +109,9 @@ export mutation cancel(user: User, edit db: State, edit tx: Tx, seen: Seen<Versi
   if saved.status is :canceled { return }
   check_can_change(saved, db.clock(tx.now))
   seen.check_unchanged(saved.version(id))
+  before = copy db
   updates.record(edit db, edit tx, id, saved, :canceled)
-  commitments.release_stranded(edit db, edit tx)
+  commitments.release_stranded(before, edit db, edit tx)
 }
 
 fn check_can_change(saved: Request, now: Reading) {

@@ -132,7 +132,7 @@ fn check_keeps_requests(db: State, now: Moment, id: Str, job: Job) {
 }
 
 fn check_is_free(db: State, id: Str, job: Job) {
-  other = schedule.clash(db, job.technician_id, job.date, job.span, id) else return
+  other = schedule.clash(db, job.technician_id, job.date, job.stop(id)) else return
   name = account.name_of(db, job.technician_id)
   if other.is_help {
     fail calls.invalid(

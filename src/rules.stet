@@ -2,6 +2,7 @@
 import ../share/clock { Reading }
 import ./request { Need, Request }
 import ./schedule
+import ./schedule_spec { has_no_double_booking }
 import ./state { Job, State }
 
 // ## Who may change what
@@ -73,16 +74,32 @@ pub fn is_given_help_kept(before: State, after: State, now: Reading) -> Bool {
 
 // ## How the rows agree
 
+// This reads only the rows that changed, since any new clash involves one of those.
 pub fn is_nobody_double_booked(before: State, after: State) -> Bool {
-  after.jobs.all_changes(before.jobs, (id, _, changed) => {
-    job = changed else return true
-    schedule.clash(after, job.technician_id, job.date, job.span, id) is none
-  })
-    and after.requests.all_changes(before.requests, (id, _, changed) => {
-      request = changed else return true
-      :accepted(helper_id) = request.status else return true
-      schedule.clash(after, helper_id, request.need.date, request.need.span, id) is none
-    })
+  after.jobs.all_changes(before.jobs, (id, _, job) => is_job_apart(after, id, job))
+    and after.requests.all_changes(
+      before.requests,
+      (id, _, request) => is_help_apart(after, id, request),
+    )
+}
+
+// This reads every row, for a release that starts on rows that another has saved.
+pub fn are_all_apart(db: State) -> Bool {
+  claim result == has_no_double_booking(db)
+
+  db.jobs.all().to_list().all(((id, job)) => is_job_apart(db, id, job))
+    and db.requests.all().to_list().all(((id, request)) => is_help_apart(db, id, request))
+}
+
+fn is_job_apart(db: State, id: Str, row: Job?) -> Bool {
+  job = row else return true
+  schedule.clash(db, job.technician_id, job.date, job.stop(id)) is none
+}
+
+fn is_help_apart(db: State, id: Str, row: Request?) -> Bool {
+  request = row else return true
+  :accepted(helper_id) = request.status else return true
+  schedule.clash(db, helper_id, request.need.date, request.need.stop(id)) is none
 }
 
 // This can be broken from either side, by saving a request or by changing its job.

@@ -1,6 +1,6 @@
 // Reads each technician's day out of the store, in the form that matching.stet takes.
 import time { Date }
-import ../share/clock { Reading, Span }
+import ../share/clock { Reading }
 import ./matching { Duty, Fit, Stop, Workday }
 import ./request { Need }
 import ./schedule_spec
@@ -25,7 +25,7 @@ fn jobs_of(db: State, technician_id: Str, date: Date) -> List<Stop> {
   }
 
   rows = db.jobs.all_with_key(it => it.day, (date, technician_id)).to_list()
-  rows.map(((id, job)) => Stop { id, span: job.span, district_id: job.district_id })
+  rows.map(((id, job)) => job.stop(id))
 }
 
 fn help_by(db: State, technician_id: Str, date: Date) -> List<Stop> {
@@ -38,12 +38,7 @@ fn help_by(db: State, technician_id: Str, date: Date) -> List<Stop> {
   }
 
   rows = db.requests.all_with_key(it => it.helper_day, (date, technician_id)).to_list()
-  rows.map(((id, request)) => Stop {
-    id,
-    span: request.need.span,
-    district_id: request.need.district_id,
-    is_help: true,
-  })
+  rows.map(((id, request)) => request.need.stop(id))
 }
 
 // Returns none if they're off that day, or aren't on the crew.
@@ -65,18 +60,19 @@ pub fn workday(db: State, technician_id: Str, date: Date) -> Workday {
 // a `now` of none, it doesn't matter whether the time to set out has passed.
 pub fn fit(db: State, helper_id: Str, request_id: Str, need: Need, now: Reading?) -> Fit {
   claim if result is :fits(_) {
-    schedule_spec.is_free(db, helper_id, need.date, need.span, request_id)
+    schedule_spec.is_free(db, helper_id, need.date, need.stop(request_id))
   }
 
   var day = workday(db, helper_id, need.date)
-  day.stops.retain(stop => stop.id != request_id)
+  day.stops.retain(stop => not (stop.is_help and stop.id == request_id))
   matching.fit(day, need.lift(now), db.travel())
 }
 
-// Finds an appointment, other than the one with `own_id`, that takes up any of that time.
-pub fn clash(db: State, technician_id: Str, date: Date, span: Span, own_id: Str) -> Stop? {
-  claim (result is none) == schedule_spec.is_free(db, technician_id, date, span, own_id)
+// Finds another of their appointments that takes up any of that one's time.
+pub fn clash(db: State, technician_id: Str, date: Date, own: Stop) -> Stop? {
+  claim (result is none) == schedule_spec.is_free(db, technician_id, date, own)
 
-  copy stops(db, technician_id, date)
-    .first_where(stop => stop.id != own_id and stop.span.overlaps(span))
+  copy stops(db, technician_id, date).first_where(other => {
+    (other.id != own.id or other.is_help != own.is_help) and other.span.overlaps(own.span)
+  })
 }

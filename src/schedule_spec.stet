@@ -1,27 +1,42 @@
 // What it means for someone to be free, stated about the saved rows themselves. This is never
 // built.
 import time { Date }
-import ../share/clock { Span }
 import ./matching { Stop }
 import ./matching_spec { are_apart }
 import ./state { State }
 
-// None of their jobs, and no help that they've accepted, takes any of that time. The appointment
-// with `own_id` doesn't count.
-pub spec fn is_free(db: State, person_id: Str, date: Date, span: Span, own_id: Str) -> Bool {
-  every id: Text {
-    id == own_id
-      or ((if job_of(db, id, person_id, date) is some(job) { are_apart(job.span, span) })
-        and (if help_by(db, id, person_id, date) is some(help) { are_apart(help.span, span) }))
+// It's one of their jobs on that date, or help that they've accepted.
+pub spec fn is_booked(db: State, person_id: Str, date: Date, stop: Stop) -> Bool {
+  job_of(db, stop.id, person_id, date) == some(stop)
+    or help_by(db, stop.id, person_id, date) == some(stop)
+}
+
+// No other appointment of theirs takes any of that one's time.
+pub spec fn is_free(db: State, person_id: Str, date: Date, own: Stop) -> Bool {
+  every other: Stop {
+    if is_booked(db, person_id, date, other) {
+      (other.id == own.id and other.is_help == own.is_help) or are_apart(other.span, own.span)
+    }
   }
 }
 
+pub spec fn has_no_double_booking(db: State) -> Bool {
+  opaque
+
+  every person_id: Text {
+    every date: Date {
+      every stop: Stop {
+        if is_booked(db, person_id, date, stop) { is_free(db, person_id, date, stop) }
+      }
+    }
+  }
+}
+
+pub proof fn new_firm_has_no_double_booking() { claim has_no_double_booking(State {}) }
+
 // The list has every appointment of theirs on that date, and nothing else.
 pub spec fn is_whole_day(stops: [Stop], db: State, person_id: Str, date: Date) -> Bool {
-  (every stop in stops {
-    job_of(db, stop.id, person_id, date) == some(stop)
-      or help_by(db, stop.id, person_id, date) == some(stop)
-  })
+  (every stop in stops { is_booked(db, person_id, date, stop) })
     and (every id: Text {
       if job_of(db, id, person_id, date) is some(job) { stops.has(job) }
     })

@@ -7,9 +7,11 @@ import server/private_rows { Private }
 import server/saved_state
 import server/store
 import ../share/clock { Span, Weekday }
+import ./matching { Stop }
 import ./request { Need, Request, RequestIndexes }
 import ./roles { Role }
 import ./rules
+import ./schedule_spec { has_no_double_booking }
 import ./travel { DriveMinutes, Travel }
 
 // A form shows the message that follows each `where`.
@@ -29,6 +31,8 @@ pub type JobNotes = Text where it.char_count() <= 1_000, "Keep the notes to 1,00
 pub data Shift { base_id: Text, hours: Span, weekdays: List<Weekday> }
 
 pub data Job { technician_id: Text, date: Date, span: Span, district_id: Text }
+
+pub fn Job.stop(self, id: Str) -> Stop { Stop { id, span: @span, district_id: @district_id } }
 
 pub fn Job.holds(self, need: Need) -> Bool {
   (@technician_id, @date, @district_id) == (need.requester_id, need.date, need.district_id)
@@ -147,5 +151,12 @@ pub State is saved_state.Stored {
     proved require kept_apart
 
     checks.guard_rule("a lift is part of its job", rules.are_requests_within_jobs(before, after))
+
+    // So it's true of all the rows, which the matcher's proof needs. `before` is empty at a start.
+    starts_apart = before.jobs.size() > 0 or rules.are_all_apart(after)
+    checks.guard_rule("no stored appointments overlap", starts_apart)
+    proved require if has_no_double_booking(before) and starts_apart and checks.have_passed() {
+      has_no_double_booking(after)
+    }
   }
 }

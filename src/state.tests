@@ -85,6 +85,15 @@ test "nobody is booked in two places at once" {
   ) == rule
 }
 
+test "a job and a lift that share an id are still two appointments" {
+  expect broken_rule(
+    "dee",
+    with_bo_helping(),
+    clock_shows: "11:00",
+    db => db.jobs.put("lift", job_for("bo", 614, 800)),
+  ) == "nobody is booked in two places at once"
+}
+
 test "only its technician or a dispatcher manages a request" {
   rule = "only its technician or a dispatcher manages a request"
   (id, changed) = each(

@@ -121,3 +121,11 @@ test "a colleague isn't held to a longer detour than the one that they saw" {
     firm.bo.client.send(accepting(id, extra_minutes: 25))
   })
 }
+
+test why_not {
+  :off_duty         => "That's outside your shift."
+  :busy             => "You now have another appointment at that time."
+  :unknown_drive    => "One of the drives that you'd make has no time on the chart."
+  :arrives_late(3)  => "You would now get there 3 min late."
+  :late_for_next(4) => "It would now make you 4 min late for your next stop."
+}

@@ -16,6 +16,7 @@ pub data Entry {
   address: Text,
   notes: Text,
   drive: Int?,  // From the stop before, or else from their base. It's none if that isn't known.
+  leave_by: Int,  // When to set out on that drive.
   minutes_short: Int,  // How much longer that drive is than the gap before this.
 }
 
@@ -29,6 +30,11 @@ pub data Itinerary {
 }
 
 pub fn of(db: State, viewer: Viewer, technician_id: Str, date: Date) -> Itinerary {
+  spec stops = schedule.stops(db, technician_id, date)
+  claim result.entries.size == stops.size and every i, entry in result.entries {
+    is_entry_for(entry, db, stops[i], stops.get(i - 1), db.shifts.row(technician_id)?.base_id)
+  }
+
   day = schedule.workday(db, technician_id, date)
   base_id = db.shifts.get(technician_id)?.base_id
   var entries = List<Entry>()
@@ -46,6 +52,8 @@ pub fn of(db: State, viewer: Viewer, technician_id: Str, date: Date) -> Itinerar
 }
 
 fn entry_for(db: State, viewer: Viewer, stop: Stop, previous: Stop?, base_id: Str?) -> Entry {
+  claim is_entry_for(result, db, stop, previous, base_id)
+
   from = if previous is some(earlier) { some(earlier.district_id[..]) } else { base_id }
   drive = if from is some(id) { db.travel().between(id, stop.district_id) } else { none }
   arrival = if previous is some(earlier) { earlier.span.end + (drive else 0) } else { 0 }
@@ -65,6 +73,29 @@ fn entry_for(db: State, viewer: Viewer, stop: Stop, previous: Stop?, base_id: St
     address: sheet.address,
     notes: sheet.notes,
     drive,
+    leave_by: max(0, stop.span.start - (drive else 0)),
     minutes_short: max(0, arrival - stop.span.start),
   }
+}
+
+// Someone who sets out from their last stop at `leave_by` gets there just on time. Nobody sets out
+// before midnight.
+spec fn is_entry_for(entry: Entry, db: State, stop: Stop, previous: Stop?, base_id: Str?) -> Bool {
+  (entry.id == stop.id and entry.is_help == stop.is_help and entry.span == stop.span)
+    and (if previous is some(last) {
+      entry.drive == db.travel().between(last.district_id, stop.district_id)
+    } else if base_id is some(base) {
+      entry.drive == db.travel().between(base, stop.district_id)
+    } else {
+      entry.drive is none
+    })
+    and if entry.drive is some(drive) {
+      entry.leave_by + drive == max(stop.span.start, drive)
+        and entry.minutes_short
+          == if previous is some(last) {
+            max(0, last.span.end + drive - stop.span.start)
+          } else {
+            0
+          }
+    }
 }

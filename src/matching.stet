@@ -48,6 +48,15 @@ pub fn fit(day: Workday, lift: Lift, travel: Travel) -> Fit {
   }
 
   claim if result is :fits(detour) { matching_spec.is_true_to_day(detour, day, lift, travel) }
+  claim if result is :blocked(obstacle) {
+    matching_spec.is_true_reason(obstacle, day, lift, travel)
+  }
+
+  // Someone who sets out as late as they can leaves no job early, and gets to the next in time.
+  claim if result is :fits(detour) {
+    lift.span.start - detour.there >= max(detour.from.minute, lift.minutes_gone)
+      and lift.span.end + detour.onward <= detour.to.minute
+  }
 
   // Whatever the drives are, nobody is sent to a lift during an appointment, or one that has begun.
   claim if result is :fits(_) {

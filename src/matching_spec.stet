@@ -1,7 +1,7 @@
 // The brief's rule for a helper, stated apart from the code that matching.stet runs. This is never
 // built. It shares nothing with that code but its types and the chart of drive times.
 import ../share/clock { Span }
-import ./matching { Detour, Duty, GapEnd, Lift, Stop, Workday }
+import ./matching { Detour, Duty, GapEnd, Lift, Obstacle, Stop, Workday }
 import ./travel { Travel }
 
 // A helper has to arrive from the previous job, stay the whole time, and reach the next on
@@ -51,7 +51,8 @@ spec fn reaches(to: Str, due_at: Int, lift: Lift, travel: Travel) -> Bool {
 
 // ## The detour that's reported
 
-// The detour runs between the lift's real neighbors, and its three drives are the chart's.
+// The detour runs between the lift's real neighbors, with their real times, and its three drives
+// are the chart's.
 pub spec fn is_true_to_day(detour: Detour, day: Workday, lift: Lift, travel: Travel) -> Bool {
   day.duty is some(duty)
     and comes_from(detour.from, day.stops, duty, lift)
@@ -63,20 +64,24 @@ pub spec fn is_true_to_day(detour: Detour, day: Workday, lift: Lift, travel: Tra
 
 spec fn comes_from(from: GapEnd, stops: [Stop], duty: Duty, lift: Lift) -> Bool {
   if is_first(stops, lift) {
-    from.district_id == duty.base_id
+    from.is_base and from.district_id == duty.base_id and from.minute == duty.hours.start
   } else {
-    any stop in stops {
-      is_previous(stop, stops, lift) and from.district_id == stop.district_id
+    not from.is_base and any stop in stops {
+      is_previous(stop, stops, lift)
+        and from.district_id == stop.district_id
+        and from.minute == stop.span.end
     }
   }
 }
 
 spec fn goes_to(to: GapEnd, stops: [Stop], duty: Duty, lift: Lift) -> Bool {
   if is_last(stops, lift) {
-    to.district_id == duty.base_id
+    to.is_base and to.district_id == duty.base_id and to.minute == duty.hours.end
   } else {
-    any stop in stops {
-      is_next(stop, stops, lift) and to.district_id == stop.district_id
+    not to.is_base and any stop in stops {
+      is_next(stop, stops, lift)
+        and to.district_id == stop.district_id
+        and to.minute == stop.span.start
     }
   }
 }
@@ -84,6 +89,33 @@ spec fn goes_to(to: GapEnd, stops: [Stop], duty: Duty, lift: Lift) -> Bool {
 pub spec fn extra_driving(detour: Detour) -> Int {
   with_lift = detour.there + detour.onward
   if with_lift > detour.direct { with_lift - detour.direct } else { 0 }
+}
+
+// ## The reason that's given
+
+// The obstacle is really there, and any minutes in it are just how late they'd be.
+pub spec fn is_true_reason(obstacle: Obstacle, day: Workday, lift: Lift, travel: Travel) -> Bool {
+  duty = day.duty else return obstacle is :off_duty
+  match obstacle {
+    :off_duty => lift.span.start < duty.hours.start or lift.span.end > duty.hours.end
+    :busy => any stop in day.stops { not are_apart(stop.span, lift.span) }
+    :unknown_drive => any end: GapEnd {
+      (comes_from(end, day.stops, duty, lift)
+          and travel.between(end.district_id, lift.district_id) is none)
+        or (goes_to(end, day.stops, duty, lift)
+          and travel.between(lift.district_id, end.district_id) is none)
+    }
+    :arrives_late(minutes) => minutes > 0 and any from: GapEnd {
+      comes_from(from, day.stops, duty, lift)
+        and travel.between(from.district_id, lift.district_id) is some(drive)
+        and lift.span.start + minutes - drive == max(from.minute, lift.minutes_gone)
+    }
+    :late_for_next(minutes) => minutes > 0 and any to: GapEnd {
+      goes_to(to, day.stops, duty, lift)
+        and travel.between(lift.district_id, to.district_id) is some(drive)
+        and to.minute + minutes - drive == lift.span.end
+    }
+  }
 }
 
 // ## The order of a day

@@ -9,6 +9,7 @@ import ./state { State }
 // Their appointments on that date, earliest first. Help that they've accepted counts as one.
 pub fn stops(db: State, technician_id: Str, date: Date) -> List<Stop> {
   claim schedule_spec.is_whole_day(result, db, technician_id, date)
+  claim every i in 1..result.size { result[i - 1].span.start <= result[i].span.start }
 
   var found = jobs_of(db, technician_id, date) + help_by(db, technician_id, date)
   found.sort_by(stop => stop.span.start)

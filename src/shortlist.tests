@@ -1,7 +1,9 @@
+import calls { Edit }
 import test_tabs { css }
 import server/scenarios { wait }
 import ./answers { accepting, bo_is_asked, declining }
 import ./commitments { bo_has_accepted }
+import ./crew { ShiftForm, usual_shift }
 import ./helpers { hire, open_firm, set_drive }
 import ./main { play }
 
@@ -38,6 +40,21 @@ test "colleagues are ranked by extra driving, and the rest are explained" with t
       "Would be 10 min late for their next stop",
     ]
     expect al.client.send(Server.shortlist.show(id)) fails e and e.kind is :not_found
+  })
+}
+
+test "a colleague who is off that day is said to be, and one who has no shift isn't listed"
+    with test_tabs {
+  play(() => {
+    firm = open_firm()
+    usual = usual_shift(firm.harbor)
+    on_tuesdays = ShiftForm { ..usual, weekdays: [:tuesday] }
+    _ = firm.dee.send(Server.crew.set_shift(firm.bo.id, Edit.of(some(usual), some(on_tuesdays))))
+    _ = firm.dee.send(Server.crew.set_shift(firm.cy.id, Edit.of(some(usual), none)))
+    id = firm.ann.post(firm.book(firm.ann, firm.mill, "08:00-12:00"), "10:30", 15)
+    tab = firm.ann.client.open_tab("/requests/{id}")
+    expect tab.texts(css(".cannot small")) == ["Off duty then"]
+      and tab.count(css(".candidate")) == 0
   })
 }
 

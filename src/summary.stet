@@ -4,6 +4,7 @@ import time { Date }
 import ../share/clock { Reading, Span }
 import ./account
 import ./matching { Detour }
+import ./matching_spec
 import ./request { Need, Request, Version }
 import ./schedule
 import ./state { State }
@@ -78,6 +79,8 @@ pub data Trip {
 }
 
 pub fn trip(db: State, need: Need, detour: Detour) -> Trip {
+  claim is_trip_for(result, db, need, detour)
+
   Trip {
     from: db.district_name(detour.from.district_id),
     to: db.district_name(detour.to.district_id),
@@ -90,4 +93,16 @@ pub fn trip(db: State, need: Need, detour: Detour) -> Trip {
     leave_by: need.span.start - detour.there,
     spare_after: detour.to.minute - detour.onward - need.span.end,
   }
+}
+
+// Someone who leaves at `leave_by` gets there just as the lift begins. Afterward they reach their
+// next stop with `spare_after` minutes in hand.
+pub spec fn is_trip_for(trip: Trip, db: State, need: Need, detour: Detour) -> Bool {
+  trip.leave_by + detour.there == need.span.start
+    and need.span.end + detour.onward + trip.spare_after == detour.to.minute
+    and (trip.there, trip.onward, trip.direct) == (detour.there, detour.onward, detour.direct)
+    and trip.extra == matching_spec.extra_driving(detour)
+    and db.districts.row(detour.from.district_id) == trip.from
+    and db.districts.row(detour.to.district_id) == trip.to
+    and (trip.starts_at_base, trip.ends_at_base) == (detour.from.is_base, detour.to.is_base)
 }

@@ -13,7 +13,11 @@ pub fn pair(from: Str, to: Str) -> (Text, Text) {
 pub data Travel { minutes: store.Table<(Text, Text), DriveMinutes> = store.Table() }
 
 // Returns none if the dispatcher hasn't entered that drive.
-pub fn Travel.between(self, from: Str, to: Str) -> DriveMinutes? { @minutes.get(pair(from, to)) }
+pub fn Travel.between(self, from: Str, to: Str) -> DriveMinutes? {
+  claim result == @minutes.row(pair(from, to))
+
+  @minutes.get(pair(from, to))
+}
 
 pub proof fn is_the_same_both_ways(travel: Travel, from: Text, to: Text) {
   claim travel.between(from, to) == travel.between(to, from)

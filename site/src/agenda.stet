@@ -28,7 +28,7 @@ fn drive_text(entry: Entry) -> Text {
   if entry.minutes_short > 0 {
     "{drive} min drive, which is {entry.minutes_short} more than you have"
   } else {
-    "{drive} min drive, so leave by {clock.time_text(max(0, entry.span.start - drive))}"
+    "{drive} min drive, so leave by {clock.time_text(entry.leave_by)}"
   }
 }
 

@@ -1,7 +1,7 @@
 // Whether a lift fits into a colleague's day, and what it costs in driving. Nothing here reads the
 // store or the clock. matching_spec.stet says, in its own terms, what the answers have to be.
 import ../share/clock { Minute, Span }
-import ./matching_spec
+import ./matching_spec { day_of }
 import ./travel { DriveMinutes, Travel }
 
 // An appointment, which is either a job or help that has been accepted.
@@ -43,14 +43,7 @@ pub type Obstacle =
 pub type Fit = fits(Detour) | blocked(Obstacle)
 
 pub fn fit(day: Workday, lift: Lift, travel: Travel) -> Fit {
-  claim if matching_spec.has_no_clash(day.stops) {
-    (result is :fits(_)) == matching_spec.can_help(day, lift, travel)
-  }
-
-  claim if result is :fits(detour) { matching_spec.is_true_to_day(detour, day, lift, travel) }
-  claim if result is :blocked(obstacle) {
-    matching_spec.is_true_reason(obstacle, day, lift, travel)
-  }
+  claim matching_spec.is_right_answer(result, day_of(day), lift, travel)
 
   // Someone who sets out as late as they can leaves no job early, and gets to the next in time.
   claim if result is :fits(detour) {

@@ -1,12 +1,27 @@
 // The brief's rule for a helper, stated apart from the code that matching.stet runs. This is never
 // built. It shares nothing with that code but its types and the chart of drive times.
 import ../share/clock { Span }
-import ./matching { Detour, Duty, GapEnd, Lift, Obstacle, Stop, Workday }
+import ./matching { Detour, Duty, Fit, GapEnd, Lift, Obstacle, Stop, Workday }
 import ./travel { Travel }
+
+// A Workday as a proof has it, with no limit on its size.
+pub spec data Day { duty: Duty?, stops: List<Stop> }
+
+pub spec fn day_of(workday: Workday) -> Day { Day { duty: workday.duty, stops: workday.stops } }
+
+// Two stops that overlap could each be called the previous one, so only a day without such a clash
+// has just one right answer.
+pub spec fn is_right_answer(answer: Fit, day: Day, lift: Lift, travel: Travel) -> Bool {
+  match answer {
+    :fits(detour) => can_help(day, lift, travel) and is_true_to_day(detour, day, lift, travel)
+    :blocked(obstacle) => is_true_reason(obstacle, day, lift, travel)
+      and not (has_no_clash(day.stops) and can_help(day, lift, travel))
+  }
+}
 
 // A helper has to arrive from the previous job, stay the whole time, and reach the next on
 // schedule.
-pub spec fn can_help(day: Workday, lift: Lift, travel: Travel) -> Bool {
+pub spec fn can_help(day: Day, lift: Lift, travel: Travel) -> Bool {
   day.duty is some(duty)
     and can_stay(day.stops, duty, lift)
     and can_arrive(day.stops, duty, lift, travel)
@@ -53,7 +68,7 @@ spec fn reaches(to: Str, due_at: Int, lift: Lift, travel: Travel) -> Bool {
 
 // The detour runs between the lift's real neighbors, with their real times, and its three drives
 // are the chart's.
-pub spec fn is_true_to_day(detour: Detour, day: Workday, lift: Lift, travel: Travel) -> Bool {
+pub spec fn is_true_to_day(detour: Detour, day: Day, lift: Lift, travel: Travel) -> Bool {
   day.duty is some(duty)
     and comes_from(detour.from, day.stops, duty, lift)
     and goes_to(detour.to, day.stops, duty, lift)
@@ -94,7 +109,7 @@ pub spec fn extra_driving(detour: Detour) -> Int {
 // ## The reason that's given
 
 // The obstacle is really there, and any minutes in it are just how late they'd be.
-pub spec fn is_true_reason(obstacle: Obstacle, day: Workday, lift: Lift, travel: Travel) -> Bool {
+pub spec fn is_true_reason(obstacle: Obstacle, day: Day, lift: Lift, travel: Travel) -> Bool {
   duty = day.duty else return obstacle is :off_duty
   match obstacle {
     :off_duty => lift.span.start < duty.hours.start or lift.span.end > duty.hours.end
@@ -146,4 +161,11 @@ spec fn is_next(stop: Stop, stops: [Stop], lift: Lift) -> Bool {
   stop.span.start >= lift.span.end and every other in stops {
     other.span.start >= stop.span.start or other.span.start < lift.span.end
   }
+}
+
+// Only which stops a day has matters, and not their order.
+pub proof fn order_makes_no_difference(answer: Fit, a: Day, b: Day, lift: Lift, travel: Travel) {
+  require a.duty == b.duty and every stop: Stop { a.stops.has(stop) == b.stops.has(stop) }
+  claim can_help(a, lift, travel) == can_help(b, lift, travel)
+  claim is_right_answer(answer, a, lift, travel) == is_right_answer(answer, b, lift, travel)
 }

@@ -21,8 +21,17 @@ pub data Need {
   load: Load,
 }
 
-pub fn Need.has_begun(self, now: Reading) -> Bool { @span.start < now.minutes_gone(@date) }
-pub fn Need.is_over(self, now: Reading) -> Bool { @span.end <= now.minutes_gone(@date) }
+pub fn Need.has_begun(self, now: Reading) -> Bool {
+  claim result == (@date < now.date or (@date == now.date and @span.start < now.minute))
+
+  @span.start < now.minutes_gone(@date)
+}
+
+pub fn Need.is_over(self, now: Reading) -> Bool {
+  claim result == (@date < now.date or (@date == now.date and @span.end <= now.minute))
+
+  @span.end <= now.minutes_gone(@date)
+}
 
 pub fn Need.lift(self, now: Reading?) -> Lift {
   Lift { span: @span, district_id: @district_id, minutes_gone: now?.minutes_gone(@date) else 0 }

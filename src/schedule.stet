@@ -1,7 +1,9 @@
 // Reads each technician's day out of the store, in the form that matching.stet takes.
 import time { Date }
 import ../share/clock { Reading }
+import ./fit_spec
 import ./matching { Duty, Fit, Stop, Workday }
+import ./matching_spec
 import ./request { Need }
 import ./schedule_spec
 import ./state { State }
@@ -60,13 +62,31 @@ pub fn workday(db: State, technician_id: Str, date: Date) -> Workday {
 // How a request fits a colleague's day. If they've accepted it, it isn't in its own way. With
 // a `now` of none, it doesn't matter whether the time to set out has passed.
 pub fn fit(db: State, helper_id: Str, request_id: Str, need: Need, now: Reading?) -> Fit {
+  claim fit_spec.is_right_answer(result, db, helper_id, request_id, need, now)
+  claim if schedule_spec.has_no_double_booking(db) {
+    (result is :fits(_)) == fit_spec.can_help(db, helper_id, request_id, need, now)
+  }
+
   claim if result is :fits(_) {
     schedule_spec.is_free(db, helper_id, need.date, need.stop(request_id))
   }
 
   var day = workday(db, helper_id, need.date)
   day.stops.retain(stop => not (stop.is_help and stop.id == request_id))
-  matching.fit(day, need.lift(now), db.travel())
+  answer = matching.fit(day, need.lift(now), db.travel())
+  spec saved_day = fit_spec.day_around(db, helper_id, request_id, need.date)
+  prove identical(need.lift(now), fit_spec.lift(need, now))
+  prove identical(db.travel(), fit_spec.chart(db))
+  prove day.duty == saved_day.duty
+  prove if schedule_spec.has_no_double_booking(db) { matching_spec.has_no_clash(saved_day.stops) }
+  proof matching_spec.order_makes_no_difference(
+    answer,
+    matching_spec.day_of(day),
+    saved_day,
+    need.lift(now),
+    db.travel(),
+  )
+  answer
 }
 
 // Finds another of their appointments that takes up any of that one's time.

@@ -7,6 +7,7 @@ import server/private_rows { Private }
 import server/saved_state
 import server/store
 import ../share/clock { Span, Weekday }
+import ./fit_spec
 import ./matching { Stop }
 import ./request { Need, Request, RequestIndexes }
 import ./roles { Role }
@@ -73,6 +74,10 @@ pub type State {
 pub State is store.Tables
 
 pub fn State.clock(self, now: Moment) -> clock.Reading {
+  claim tzdata.load(@zone)?.to_local(now) is some(there)
+    and result.date == there.date
+    and result.minute == 60 * there.time.hour + there.time.minute
+
   zone = tzdata.load(@zone) else panic("a time zone is looked up before it's saved")
   local = zone.to_local(now)
   clock.Reading { date: local.date, minute: clock.minute_of(local.time) }
@@ -137,6 +142,11 @@ pub State is saved_state.Stored {
     kept_fit =
       tx.keeps_rule("help is accepted only if it fits", rules.does_new_help_fit(before, after, now))
     proved require kept_fit
+
+    // That rule asks the matcher. This asks the brief.
+    if not tx.skips_proof {
+      proved require fit_spec.can_new_helpers_come(before, after, now)
+    }
 
     tx.guard_rule("no change strands a helper", rules.is_nobody_stranded(before, after, now))
     tx.guard_rule("help that was given stays", rules.is_given_help_kept(before, after, now))

@@ -1,0 +1,84 @@
+// The brief's rule, applied to the saved rows. This is never built, and reads the shifts, the chart
+// and the clock for itself.
+import time { Date }
+import ../share/clock { Reading, Weekday }
+import ./matching { Duty, Fit, Lift, Stop }
+import ./matching_spec { Day }
+import ./request { Need }
+import ./schedule_spec { has_no_double_booking, help_by, is_booked, job_of }
+import ./state { State }
+import ./travel { Travel }
+
+// `now` is none where the clock doesn't count.
+pub spec fn can_help(
+  db: State,
+  helper_id: Str,
+  request_id: Str,
+  need: Need,
+  now: Reading?,
+) -> Bool {
+  matching_spec.can_help(
+    day_around(db, helper_id, request_id, need.date),
+    lift(need, now),
+    chart(db),
+  )
+}
+
+pub spec fn is_right_answer(
+  answer: Fit,
+  db: State,
+  helper_id: Str,
+  request_id: Str,
+  need: Need,
+  now: Reading?,
+) -> Bool {
+  matching_spec.is_right_answer(
+    answer,
+    day_around(db, helper_id, request_id, need.date),
+    lift(need, now),
+    chart(db),
+  )
+}
+
+// Whoever accepts a lift in this change can set out, from now on, and make it.
+pub spec fn can_new_helpers_come(before: State, after: State, now: Reading) -> Bool {
+  every id: Text {
+    if after.requests.row(id) is some(request) and request.status is :accepted(helper_id) {
+      before.requests.row(id)?.status == request.status
+        or can_help(before, helper_id, id, request.need, now)
+    }
+  }
+}
+
+// Their day, apart from the lift itself if they've accepted it.
+pub spec fn day_around(db: State, helper_id: Str, request_id: Str, date: Date) -> Day {
+  opaque
+
+  claim result.duty == duty(db, helper_id, date)
+  claim every stop: Stop {
+    result.stops.has(stop)
+      == (is_booked(db, helper_id, date, stop) and not (stop.is_help and stop.id == request_id))
+  }
+
+  jobs = db.jobs.entries().filter_map(((id, _)) => job_of(db, id, helper_id, date))
+  lifts = db.requests.entries().filter_map(((id, _)) => help_by(db, id, helper_id, date))
+  Day { duty: duty(db, helper_id, date), stops: jobs + lifts.filter(stop => stop.id != request_id) }
+}
+
+pub spec fn duty(db: State, person_id: Str, date: Date) -> Duty? {
+  shift = try db.shifts.row(person_id)
+  if not shift.weekdays.any(day => Int(day) + 1 == date.weekday()) { return none }
+  Duty { base_id: shift.base_id, hours: shift.hours }
+}
+
+pub spec fn chart(db: State) -> Travel { Travel { minutes: db.drives } }
+
+pub spec fn lift(need: Need, now: Reading?) -> Lift {
+  minutes_gone = match now {
+    some(reading) if need.date == reading.date => reading.minute
+    some(reading) if need.date < reading.date => 24 * 60
+    else => 0
+  }
+
+  Lift { span: need.span, district_id: need.district_id, minutes_gone }
+}

@@ -44,17 +44,24 @@ pub fn request_asked_of(db: State, viewer: Viewer, id: Str) -> Request {
 
 // That date's requests which the viewer has made and not canceled, or is helping with.
 pub fn requests_on(db: State, viewer: Viewer, date: Date) -> List<(Text, Request)> {
-  db.requests.all_with_key(it => it.date, date).to_list().filter(((_, request)) => {
-    request.status == :accepted(viewer.id)
-      or (request.need.requester_id == viewer.id and request.status is not :canceled)
-  })
+  db.requests
+    .all_with_key(it => it.day_number, date.day_number())
+    .to_list()
+    .filter(((_, request)) => {
+      request.status == :accepted(viewer.id)
+        or (request.need.requester_id == viewer.id and request.status is not :canceled)
+    })
 }
 
 // The requests, from that date on, that the viewer has ever been asked about.
 pub fn requests_put_to(db: State, viewer: Viewer, date: Date) -> List<(Text, Request)> {
-  db.requests.all_by(it => it.date).from(date).to_list().filter(((_, request)) => {
-    request.history.any(event => event.step == :asked(viewer.id))
-  })
+  db.requests
+    .all_by(it => it.day_number)
+    .from(date.day_number())
+    .to_list()
+    .filter(((_, request)) => {
+      request.history.any(event => event.step == :asked(viewer.id))
+    })
 }
 
 // The customer's details, or none if they aren't for this viewer. main.stet claims that nothing

@@ -3,6 +3,7 @@ import calls { Seen }
 import server/backend { Tx, User }
 import ./access
 import ./commitments
+import ./commitments_spec
 import ./matching { Detour, Obstacle }
 import ./request { Version }
 import ./schedule
@@ -22,13 +23,14 @@ export mutation accept(user: User, edit db: State, edit tx: Tx, seen: Seen<Offer
 
   now = db.clock(tx.now)
   if saved.need.has_begun(now) { fail calls.invalid("That lift's time has passed.") }
-  detour = match schedule.fit(db, user.id, id, saved.need, now) {
+  detour = match schedule.fit(db, tx.user_id, id, saved.need, now) {
     :fits(found) => found
     :blocked(obstacle) => fail calls.invalid(why_not(obstacle))
   }
 
   seen.check_unchanged(Offer { version: saved.version(id), extra_minutes: detour.extra() })
   updates.record(edit db, edit tx, id, saved, :accepted)
+  proof commitments_spec.accepting_strands_nobody(old db, db, id, now)
 }
 
 // A helper who has accepted backs out in the same way.

@@ -41,7 +41,7 @@ export query show(staff: Staff, db: State, now: Now, day: Date?) -> Board {
 
 fn live_requests(db: State, date: Date) -> List<(Text, Request)> {
   db.requests
-    .all_with_key(it => it.date, date)
+    .all_with_key(it => it.day_number, date.day_number())
     .to_list()
     .filter(((_, request)) => request.status is not :canceled)
 }

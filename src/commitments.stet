@@ -5,9 +5,10 @@ import calls
 import server/backend { Tx }
 import ../share/clock { Reading }
 import ./account
+import ./commitments_spec { is_to_come, strands_nobody }
 import ./request { Need, Request }
 import ./schedule
-import ./schedule_spec { only_frees }
+import ./schedule_spec { has_no_double_booking, only_frees }
 import ./state { State }
 import ./updates
 
@@ -15,7 +16,17 @@ data Commitment { id: Text, helper_id: Text, need: Need }
 
 // The requests whose time isn't over yet, by id.
 fn upcoming(db: State, now: Reading) -> List<(Text, Request)> {
-  from_today = db.requests.all_by(it => it.date).from(now.date).to_list()
+  claim every found in result {
+    db.requests.row(found.0) == some(found.1) and is_to_come(db, found.0, now)
+  }
+
+  claim every id: Text {
+    if db.requests.row(id) is some(request) and is_to_come(db, id, now) {
+      result.has((id, request))
+    }
+  }
+
+  from_today = db.requests.all_by(it => it.day_number).from(now.date.day_number()).to_list()
   from_today.filter(((_, request)) => not request.need.is_over(now))
 }
 
@@ -23,18 +34,18 @@ fn upcoming(db: State, now: Reading) -> List<(Text, Request)> {
 // Setting the clock back can bring up help that was over, and that didn't fit before the change
 // either. That's left alone.
 fn stranded(before: State, db: State, now: Reading) -> List<Commitment> {
-  var found = List<Commitment>()
-  for (id, request) in upcoming(db, now) {
-    :accepted(helper_id) = request.status else continue
-
-    // The helper may be on the road already, so only the schedule counts here, and not the clock.
-    if schedule.fit(db, helper_id, id, request.need, none) is :blocked(_)
-        and schedule.fit(before, helper_id, id, request.need, none) is :fits(_) {
-      found.push(Commitment { id, helper_id, need: request.need })
-    }
+  claim if result.is_empty() and has_no_double_booking(before) and only_frees(before, db) {
+    strands_nobody(before, db, now)
   }
 
-  found
+  upcoming(db, now).filter_map(((id, request)) => {
+    :accepted(helper_id) = request.status else return none
+
+    // The helper may be on the road already, so only the schedule counts here, and not the clock.
+    if schedule.fit(db, helper_id, id, request.need, none) is :fits(_) { return none }
+    if schedule.fit(before, helper_id, id, request.need, none) is :blocked(_) { return none }
+    some(Commitment { id, helper_id, need: request.need })
+  })
 }
 
 // Call this after changing the plan. Its refusal undoes the change.
@@ -63,10 +74,21 @@ pub fn release_stranded(before: State, edit db: State, edit tx: Tx) {
 
 // For someone who is leaving the crew.
 pub fn release_all_of(edit db: State, edit tx: Tx, person_id: Str) {
-  for (id, request) in upcoming(db, db.clock(tx.now)) {
-    invariant only_frees(old db, db)
+  spec now = (old db).clock((old tx).now)
+  claim every id: Text {
+    if is_to_come(db, id, now) { db.requests.row(id)?.status != some(:accepted(person_id)) }
+  }
 
-    if request.helper_id() != person_id { continue }
+  owed = upcoming(db, db.clock(tx.now)).filter(((_, request)) => request.helper_id() == person_id)
+  for done, (id, request) in owed {
+    invariant only_frees(old db, db)
+    invariant every other_id: Text {
+      identical(db.requests.row(other_id), (old db).requests.row(other_id))
+        or ((old db).requests.row(other_id) is some(was) and was.helper_id() == person_id)
+    }
+
+    invariant every i in 0..done { db.requests.row(owed[i].0)?.status == some(:open) }
+
     updates.record(edit db, edit tx, id, request, :released(person_id))
   }
 }

@@ -17,6 +17,8 @@ pub spec fn can_help(
   need: Need,
   now: Reading?,
 ) -> Bool {
+  opaque
+
   matching_spec.can_help(
     day_around(db, helper_id, request_id, need.date),
     lift(need, now),

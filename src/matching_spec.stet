@@ -169,3 +169,55 @@ pub proof fn order_makes_no_difference(answer: Fit, a: Day, b: Day, lift: Lift, 
   claim can_help(a, lift, travel) == can_help(b, lift, travel)
   claim is_right_answer(answer, a, lift, travel) == is_right_answer(answer, b, lift, travel)
 }
+
+// A helper who takes on a lift that fits can still make one that they already had.
+pub proof fn one_lift_leaves_time_for_another(
+  had: Stop,
+  taken: Stop,
+  around_had: Day,
+  around_taken: Day,
+  with_both: Day,
+  minutes_gone: Int,
+  travel: Travel,
+) {
+  require around_had.duty == around_taken.duty and around_had.duty == with_both.duty
+  require every stop: Stop {
+    around_taken.stops.has(stop) == (around_had.stops.has(stop) or stop == had)
+  }
+
+  require every stop: Stop {
+    with_both.stops.has(stop) == (around_had.stops.has(stop) or stop == taken)
+  }
+
+  require can_help(around_had, Lift { span: had.span, district_id: had.district_id }, travel)
+  require can_help(
+    around_taken,
+    Lift { span: taken.span, district_id: taken.district_id, minutes_gone },
+    travel,
+  )
+  claim can_help(with_both, Lift { span: had.span, district_id: had.district_id }, travel)
+
+  lift = Lift { span: had.span, district_id: had.district_id }
+  duty = with_both.duty else return
+  prove around_taken.stops.has(had) and with_both.stops.has(taken)
+  prove can_stay(with_both.stops, duty, lift)
+  prove can_arrive(with_both.stops, duty, lift, travel)
+  prove can_go_on(with_both.stops, duty, lift, travel)
+}
+
+// Nor do the drives to a district that the helper doesn't visit.
+pub proof fn other_drives_make_no_difference(
+  day: Day,
+  lift: Lift,
+  a: Travel,
+  b: Travel,
+  unvisited: Text,
+) {
+  require lift.district_id != unvisited and day.duty?.base_id != unvisited
+  require every stop in day.stops { stop.district_id != unvisited }
+  require every pair: (Text, Text) {
+    pair.0 == unvisited or pair.1 == unvisited or a.minutes.row(pair) == b.minutes.row(pair)
+  }
+
+  claim can_help(day, lift, a) == can_help(day, lift, b)
+}

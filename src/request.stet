@@ -115,7 +115,7 @@ pub fn Request.after(self, step: Step, actor_id: Str, at: Moment) -> Request {
 }
 
 pub data RequestIndexes {
-  date: store.Index<Date>,
+  day_number: store.Index<Int>,  // A proof can follow a range of numbers, but not one of dates.
   job: store.Index<Text>,
   district: store.Index<Text>,
   helper_day: store.Index<(Date, Text)>,
@@ -123,7 +123,7 @@ pub data RequestIndexes {
 
 pub RequestIndexes is store.Indexes<Text, Request> {
   fn add_keys(edit self, _id: Text, request: Request) {
-    @date.add(request.need.date)
+    @day_number.add(request.need.date.day_number())
     @district.add(request.need.district_id)
     if request.status is not :canceled { @job.add(request.need.job_id) }
     if request.status is :accepted(helper_id) { @helper_day.add((request.need.date, helper_id)) }

@@ -57,9 +57,13 @@ pub fn does_new_help_fit(before: State, after: State, now: Reading) -> Bool {
 // That mustn't stop every other change, so only what this change strands counts. This finds the
 // lifts for itself, so that a slip in commitments.stet can't blind it too.
 pub fn is_nobody_stranded(before: State, after: State, now: Reading) -> Bool {
-  after.requests.all_by(it => it.date).from(now.date).to_list().all(((id, request)) => {
-    request.is_done(now) or not is_stranded(after, id) or is_stranded(before, id)
-  })
+  after.requests
+    .all_by(it => it.day_number)
+    .from(now.date.day_number())
+    .to_list()
+    .all(((id, request)) => {
+      request.is_done(now) or not is_stranded(after, id) or is_stranded(before, id)
+    })
 }
 
 fn is_stranded(db: State, id: Str) -> Bool {

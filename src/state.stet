@@ -7,6 +7,7 @@ import server/private_rows { Private }
 import server/saved_state
 import server/store
 import ../share/clock { Span, Weekday }
+import ./commitments_spec
 import ./fit_spec
 import ./matching { Stop }
 import ./request { Need, Request, RequestIndexes }
@@ -149,6 +150,12 @@ pub State is saved_state.Stored {
     }
 
     tx.guard_rule("no change strands a helper", rules.is_nobody_stranded(before, after, now))
+    if not tx.skips_proof {
+      proved require if has_no_double_booking(before) {
+        commitments_spec.strands_nobody(before, after, now)
+      }
+    }
+
     tx.guard_rule("help that was given stays", rules.is_given_help_kept(before, after, now))
   }
 

@@ -20,7 +20,7 @@ The brief is silent on these. Each has an answer for now, which the owner may wa
 
 ### Who may do what
 8. Only the colleague who was asked can accept, and only for the time and place that they were asked for. Not even a dispatcher can accept for them.
-9. Only the job's technician or a dispatcher can post a request, choose whom to ask, move it or cancel it.
+9. Only the job's technician or a dispatcher can post a request, choose whom to ask, move it or cancel it. Besides them, only the colleague who was asked can reopen it, unless calling off another of the helper's lifts has stranded them.
 10. Only a dispatcher can change districts, drive times, shifts, jobs or the time zone.
 11. A customer's name, address and notes are seen only by dispatchers, the job's technician, and a helper who has accepted.
 12. A technician sees their own day, and the requests that they've made or been asked about. They don't see the board. Of a colleague's day they see only how it fits their request: the districts on either side, the drives, and the minutes to spare or short.

@@ -5,7 +5,9 @@ import calls
 import server/backend { Tx }
 import ../share/clock { Reading }
 import ./account
-import ./commitments_spec { is_to_come, strands_nobody }
+import ./commitments_spec {
+  are_releases_needed, is_stranded, is_to_come, only_calls_off, strands_nobody,
+}
 import ./request { Need, Request }
 import ./schedule
 import ./schedule_spec { has_no_double_booking, only_frees }
@@ -38,6 +40,14 @@ fn stranded(before: State, db: State, now: Reading) -> List<Commitment> {
     strands_nobody(before, db, now)
   }
 
+  claim if has_no_double_booking(db) and only_frees(before, db) {
+    every found in result {
+      is_to_come(db, found.id, now)
+        and is_stranded(db, found.id)
+        and not is_stranded(before, found.id)
+    }
+  }
+
   upcoming(db, now).filter_map(((id, request)) => {
     :accepted(helper_id) = request.status else return none
 
@@ -50,6 +60,11 @@ fn stranded(before: State, db: State, now: Reading) -> List<Commitment> {
 
 // Call this after changing the plan. Its refusal undoes the change.
 pub fn check_kept(before: State, db: State, now: Moment) {
+  // It refuses every change that strands a helper, and no other.
+  claim if has_no_double_booking(before) and has_no_double_booking(db) and only_frees(before, db) {
+    succeeds == strands_nobody(before, db, db.clock(now))
+  }
+
   broken = stranded(before, db, db.clock(now))
   Commitment { helper_id, need, .. } = broken.first() else return
   (helper, requester) = (account.name_of(db, helper_id), account.name_of(db, need.requester_id))
@@ -62,13 +77,22 @@ pub fn check_kept(before: State, db: State, now: Moment) {
 // Call this after taking a stop out of someone's day. The way round by that stop may have been
 // quicker than the direct drive, or the only one on the chart. One release can lead to another.
 pub fn release_stranded(before: State, edit db: State, edit tx: Tx) {
+  spec is_call_off = has_no_double_booking(before) and only_calls_off(before, old db)
+  claim if is_call_off { are_releases_needed(before, old db, db) }
+
   now = db.clock(tx.now)
   while stranded(before, db, now).first() is some(commitment) {
     invariant only_frees(old db, db)
+    invariant if is_call_off { are_releases_needed(before, old db, db) }
 
+    spec so_far = db
     saved = db.requests.get(commitment.id) else panic("it has just been found")
     :accepted(helper_id) = saved.status else panic("only accepted help can be stranded")
     updates.record(edit db, edit tx, commitment.id, saved, :stranded(helper_id))
+    prove if is_call_off { are_releases_needed(before, old db, db) } by {
+      prove has_no_double_booking(so_far)
+      commitments_spec.releasing_is_needed(before, old db, so_far, db, commitment.id)
+    }
   }
 }
 

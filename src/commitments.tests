@@ -149,6 +149,23 @@ test "a helper who could only reach a lift by way of another is released when th
   })
 }
 
+test "one release can lead to another, and spares a lift that's still in reach" {
+  play(() => {
+    firm = open_firm()
+    first = bo_has_accepted(firm)
+    set_drive(firm.dee, firm.harbor, firm.ridge, 30, 90)
+    cys_job = firm.book(firm.cy, firm.ridge, "08:00-16:00")
+    for starts in ["11:05", "11:15", "14:05"] {
+      id = firm.cy.post(cys_job, starts, 5)
+      firm.cy.client.send(asking(id, 1, firm.bo))
+      firm.bo.client.send(accepting(id))
+    }
+
+    firm.ann.client.send(Server.requests.cancel(Seen.of(Version { id: first, revision: 3 })))
+    expect lifts_of(firm, firm.bo) == [845]
+  })
+}
+
 test "help that has been given stays, and no longer holds up the chart" {
   play(() => {
     firm = open_firm()

@@ -1,11 +1,12 @@
 // Rule 4, that no change strands a helper, stated about the saved rows. This is never built, and
 // shares nothing with commitments.stet.
+import time { Date }
 import ../share/clock { Reading }
 import ./fit_spec { can_help, chart, day_around, duty, lift }
 import ./matching { Stop }
 import ./matching_spec { Day }
 import ./request { Need }
-import ./schedule_spec { is_booked }
+import ./schedule_spec { help_by, is_booked, only_frees }
 import ./state { State }
 
 // Every helper can still make every lift that isn't over. The one exception is a lift that they
@@ -30,7 +31,86 @@ pub spec fn is_stranded(db: State, id: Text) -> Bool {
     and not can_help(db, helper_id, id, request.need, none)
 }
 
-// ## Why a change that doesn't look for stranded helpers needn't
+// ## Whom a change may release
+
+// The request was one of that helper's lifts on that date, and no longer is.
+pub spec fn has_ended(before: State, after: State, id: Text, helper_id: Str, date: Date) -> Bool {
+  help_by(before, id, helper_id, date) is not none
+    and after.requests.row(id) is some(request)
+    and request.status is :open | :canceled
+}
+
+// One of the lifts that have ended doesn't fit the helper's day as it's left.
+pub spec fn has_lost_a_misfit(before: State, after: State, helper_id: Str, date: Date) -> Bool {
+  any id: Text {
+    has_ended(before, after, id, helper_id, date)
+      and before.requests.row(id) is some(was)
+      and not can_help(after, helper_id, id, was.need, none)
+  }
+}
+
+// The request is open again because the user has called off another of its helper's lifts.
+pub spec fn is_knock_on(before: State, after: State, id: Text, user_id: Str) -> Bool {
+  before.requests.row(id) is some(was)
+    and was.status is :accepted(helper_id)
+    and after.requests.row(id)?.status == some(:open)
+    and has_lost_a_misfit(before, after, helper_id, was.need.date)
+    and any own_id: Text {
+      has_ended(before, after, own_id, helper_id, was.need.date)
+        and before.requests.row(own_id)?.need.requester_id == user_id
+    }
+}
+
+// Since `start`, requests have only been reopened, on days that had lost a stop since `before` and
+// on which something no longer fit.
+pub spec fn are_releases_needed(before: State, start: State, db: State) -> Bool {
+  every id: Text {
+    identical(db.requests.row(id), start.requests.row(id))
+      or (start.requests.row(id) is some(was)
+        and was.status is :accepted(helper_id)
+        and db.requests.row(id) is some(request)
+        and request.status is :open
+        and request.need == was.need
+        and has_lost_a_stop(before, start, helper_id, was.need.date)
+        and has_lost_a_misfit(start, db, helper_id, was.need.date))
+  }
+}
+
+pub spec fn has_lost_a_stop(before: State, after: State, person_id: Str, date: Date) -> Bool {
+  any stop: Stop {
+    is_booked(before, person_id, date, stop) and not is_booked(after, person_id, date, stop)
+  }
+}
+
+pub spec fn only_calls_off(before: State, after: State) -> Bool {
+  identical(before.shifts, after.shifts)
+    and identical(before.drives, after.drives)
+    and only_frees(before, after)
+    and every id: Text {
+      after.jobs.row(id) is none or identical(after.jobs.row(id), before.jobs.row(id))
+    }
+}
+
+// ## Why the mutations that don't look for stranded helpers needn't
+
+proof fn same_stops_fit_the_same(a: State, b: State, helper_id: Text, id: Text, need: Need) {
+  claim if identical(a.drives, b.drives)
+      and identical(a.shifts.row(helper_id), b.shifts.row(helper_id))
+      and every stop: Stop {
+        (stop.is_help and stop.id == id)
+          or is_booked(a, helper_id, need.date, stop) == is_booked(b, helper_id, need.date, stop)
+      } {
+    can_help(a, helper_id, id, need, none) == can_help(b, helper_id, id, need, none)
+  } by {
+    matching_spec.order_makes_no_difference(
+      :blocked(:busy),
+      day_around(a, helper_id, id, need.date),
+      day_around(b, helper_id, id, need.date),
+      lift(need, none),
+      chart(b),
+    )
+  }
+}
 
 // The request is accepted as it was, and its helper has the same shift and appointments that day.
 pub spec fn is_helpers_day_unchanged(before: State, after: State, id: Text) -> Bool {
@@ -52,20 +132,9 @@ pub proof fn same_day_fits_the_same(before: State, after: State, id: Text) {
     is_stranded(before, id) == is_stranded(after, id)
   }
 
-  if not (identical(before.drives, after.drives) and is_helpers_day_unchanged(before, after, id)) {
-    return
-  }
-
   request = after.requests.row(id) else return
   :accepted(helper_id) = request.status else return
-  need = request.need
-  matching_spec.order_makes_no_difference(
-    :blocked(:busy),
-    day_around(before, helper_id, id, need.date),
-    day_around(after, helper_id, id, need.date),
-    lift(need, none),
-    chart(after),
-  )
+  same_stops_fit_the_same(before, after, helper_id, id, request.need)
 }
 
 // The one difference is that a colleague has accepted that request, and could make it.
@@ -165,6 +234,47 @@ pub proof fn unused_drives_strand_nobody(before: State, after: State, district_i
         lift(need, none),
         chart(after),
       )
+    }
+  }
+}
+
+// ## Why each release is needed
+
+// `next` is `db` once a stranded helper has been released.
+pub proof fn releasing_is_needed(before: State, start: State, db: State, next: State, id: Text) {
+  require only_calls_off(before, start) and are_releases_needed(before, start, db)
+  require identical(start.jobs, db.jobs)
+    and identical(start.shifts, db.shifts)
+    and identical(start.drives, db.drives)
+  require identical(next.jobs, db.jobs)
+    and identical(next.shifts, db.shifts)
+    and identical(next.drives, db.drives)
+  require is_stranded(db, id) and not is_stranded(before, id)
+  require next.requests.differs_only_at(db.requests, id)
+  require next.requests.row(id) is some(request)
+    and request.status is :open
+    and db.requests.row(id)?.need == request.need
+  claim are_releases_needed(before, start, next)
+
+  was = db.requests.row(id) else return
+  :accepted(helper_id) = was.status else return
+  date = was.need.date
+  same_day_fits_the_same(before, db, id)
+  prove has_lost_a_stop(before, db, helper_id, date)
+  prove has_lost_a_stop(before, start, helper_id, date)
+  same_stops_fit_the_same(db, next, helper_id, id, was.need)
+  prove has_ended(start, next, id, helper_id, date)
+  prove has_lost_a_misfit(start, next, helper_id, date)
+  prove every other_id: Text {
+    if start.requests.row(other_id) is some(other)
+        and other.status is :accepted(other_helper)
+        and (other_helper != helper_id or other.need.date != date) {
+      can_help(db, other_helper, other_id, other.need, none)
+        == can_help(next, other_helper, other_id, other.need, none)
+    }
+  } by {
+    if start.requests.row(other_id) is some(other) and other.status is :accepted(other_helper) {
+      same_stops_fit_the_same(db, next, other_helper, other_id, other.need)
     }
   }
 }

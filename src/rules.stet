@@ -1,5 +1,8 @@
 // The tests behind `State.rules` and `State.invariants`. Each says whether a change is allowed.
+import time { Date }
 import ../share/clock { Reading }
+import ./commitments_spec
+import ./fit_spec
 import ./request { Need, Request }
 import ./schedule
 import ./schedule_spec { has_no_double_booking }
@@ -28,6 +31,48 @@ pub fn are_requests_own(before: State, after: State, user_id: Str) -> Bool {
         and was.helper_id() is not none
         and request.status is :open | :accepted(_))
   })
+}
+
+// Only its technician or its helper can end a question or accepted help. The exception is a lift
+// that the helper could only reach by way of one that the user has called off.
+pub fn are_strangers_kept_out(before: State, after: State, user_id: Str) -> Bool {
+  after.requests.all_changes(before.requests, (id, old_row, _) => {
+    was = old_row else return true
+    was.need.requester_id == user_id
+      or was.helper_id() == user_id
+      or is_knock_on(before, after, id, user_id)
+  })
+}
+
+// One release can lead to another, and it's only the last that's sure not to fit afterward.
+fn is_knock_on(before: State, after: State, id: Str, user_id: Str) -> Bool {
+  claim if commitments_spec.is_knock_on(before, after, id, user_id) { result }
+
+  was = before.requests.get(id) else return false
+  :accepted(helper_id) = was.status else return false
+  ended = ended_lifts(before, after, helper_id, was.need.date)
+  after.requests.get(id)?.status == some(:open)
+    and ended.any(((_, lift)) => lift.need.requester_id == user_id)
+    and has_a_misfit(after, helper_id, ended)
+}
+
+fn has_a_misfit(db: State, helper_id: Str, lifts: [(Text, Request)]) -> Bool {
+  claim result
+    or every lift in lifts { fit_spec.can_help(db, helper_id, lift.0, lift.1.need, none) }
+
+  lifts.any(((id, lift)) => schedule.fit(db, helper_id, id, lift.need, none) is :blocked(_))
+}
+
+fn ended_lifts(before: State, after: State, helper_id: Str, date: Date) -> List<(Text, Request)> {
+  claim every id: Text {
+    if before.requests.row(id) is some(lift)
+        and commitments_spec.has_ended(before, after, id, helper_id, date) {
+      result.has((id, lift))
+    }
+  }
+
+  lifts = before.requests.all_with_key(it => it.helper_day, (date, helper_id)).to_list()
+  lifts.filter(((id, lift)) => after.requests.get(id)?.status != lift.status)
 }
 
 pub fn is_help_willing(before: State, after: State, user_id: Str) -> Bool {

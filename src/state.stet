@@ -139,6 +139,12 @@ pub State is saved_state.Stored {
     )
     proved require kept_consent
 
+    keeps_strangers_out = is_dispatcher or rules.are_strangers_kept_out(before, after, tx.user_id)
+    tx.guard_rule("a stranger can't reopen a request", keeps_strangers_out)
+    if not tx.skips_proof {
+      proved require if has_no_double_booking(before) { keeps_strangers_out }
+    }
+
     now = before.clock(tx.now)
     kept_fit =
       tx.keeps_rule("help is accepted only if it fits", rules.does_new_help_fit(before, after, now))

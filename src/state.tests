@@ -134,6 +134,48 @@ test "only the colleague who was asked can accept" {
   ) == rule
 }
 
+const stranger_rule = "a stranger can't reopen a request"
+
+test "a stranger can't reopen a request that a colleague has been asked about or has accepted" {
+  before = each(sample_state(), with_bo_helping())
+  reopened = anns_request(:open)
+  expect broken_rule(each("ann", "bo", "dee"), before, db => db.requests.put("lift", reopened))
+    == ""
+  expect broken_rule("cy", before, db => db.requests.put("lift", reopened)) == stranger_rule
+}
+
+// Cy needs a hand in Ridge from 9:30 to 9:45.
+fn cys_request(take status: request.Status) -> Request {
+  need = anns_request(:open, start: 570).need
+  Request {
+    need: Need { ..need, job_id: "boiler", requester_id: "cy", district_id: "ridge" },
+    status,
+  }
+}
+
+// Cy's lift comes between a job of Bo's in Harbor, which ends at 9:00, and Ann's lift in Mill.
+fn with_two_lifts(cys_helper: Str, harbor_to_mill: DriveMinutes) -> State {
+  var sample = with_bo_helping()
+  for pair in [("harbor", "ridge"), ("mill", "ridge")] {
+    sample.drives.insert((pair.0, pair.1), 10)
+  }
+
+  sample.drives.insert(("harbor", "mill"), harbor_to_mill)
+  sample.jobs.insert("tune-up", Job { ..job_for("bo", 480, 540), district_id: "harbor" })
+  sample.jobs.insert("boiler", Job { ..job_for("cy", 540, 720), district_id: "ridge" })
+  sample.requests.insert("cy's lift", cys_request(:accepted(cys_helper)))
+  sample
+}
+
+test "calling off one's own lift reopens someone else's only if that strands their helper" {
+  (cys_helper, harbor_to_mill, rule) =
+    each(("bo", 61, ""), ("bo", 60, stranger_rule), ("ed", 61, stranger_rule))
+  expect broken_rule("cy", with_two_lifts(cys_helper, harbor_to_mill), db => {
+    db.requests.put("cy's lift", cys_request(:canceled))
+    db.requests.put("lift", anns_request(:open))
+  }) == rule
+}
+
 test "help is accepted only if it fits" {
   rule = "help is accepted only if it fits"
   accepted = anns_request(:accepted("bo"))

@@ -16,7 +16,7 @@ The brief is silent on these. Each has an answer for now, which the owner may wa
 4. No later change to jobs, shifts or drive times leaves a helper booked for a lift that no longer fits their day.
 5. Colleagues are ranked by extra driving, least first, and everyone who fits is listed.
 6. Help is asked for during one of the technician's own jobs, and in that job's district.
-7. Help that has been given stays on the record.
+7. Help that has been given stays on the record, and no job or request is changed once its day has passed.
 
 ### Who may do what
 8. Only the colleague who was asked can accept, and only for the time and place that they were asked for. Not even a dispatcher can accept for them.
@@ -33,7 +33,6 @@ The brief is silent on these. Each has an answer for now, which the owner may wa
 - Setting the firm's clock back can bring up a lift that was over. If it no longer fits its helper's day, it's left as it is, and holds up no other change.
 - Between jobs, a technician is taken to be where the last one was.
 - Times are on the firm's clock, in the time zone that a dispatcher sets. A job or a shift can't run past midnight, and no allowance is made for the hour when clocks change.
-- Days that have passed can't be changed.
 - One colleague is asked at a time. Someone who has declined can be asked again.
 - A helper can back out, or be released, until the lift is over. The request is then open again.
 - Moving a request withdraws its question. One that has been accepted can't be moved until its helper is released.

@@ -6,7 +6,7 @@ import server/backend { Tx }
 import ../share/clock { Reading }
 import ./account
 import ./commitments_spec {
-  are_releases_needed, is_stranded, is_to_come, only_calls_off, strands_nobody,
+  are_releases_needed, is_stranded, is_to_come, only_calls_off, only_reopens, strands_nobody,
 }
 import ./request { Need, Request }
 import ./schedule
@@ -40,11 +40,10 @@ fn stranded(before: State, db: State, now: Reading) -> List<Commitment> {
     strands_nobody(before, db, now)
   }
 
+  claim every found in result { is_to_come(db, found.id, now) }
   claim if has_no_double_booking(db) and only_frees(before, db) {
     every found in result {
-      is_to_come(db, found.id, now)
-        and is_stranded(db, found.id)
-        and not is_stranded(before, found.id)
+      is_stranded(db, found.id) and not is_stranded(before, found.id)
     }
   }
 
@@ -82,7 +81,7 @@ pub fn release_stranded(before: State, edit db: State, edit tx: Tx) {
 
   now = db.clock(tx.now)
   while stranded(before, db, now).first() is some(commitment) {
-    invariant only_frees(old db, db)
+    invariant only_reopens(old db, db, now)
     invariant if is_call_off { are_releases_needed(before, old db, db) }
 
     spec so_far = db
@@ -105,7 +104,7 @@ pub fn release_all_of(edit db: State, edit tx: Tx, person_id: Str) {
 
   owed = upcoming(db, db.clock(tx.now)).filter(((_, request)) => request.helper_id() == person_id)
   for done, (id, request) in owed {
-    invariant only_frees(old db, db)
+    invariant only_reopens(old db, db, now)
     invariant every other_id: Text {
       identical(db.requests.row(other_id), (old db).requests.row(other_id))
         or ((old db).requests.row(other_id) is some(was) and was.helper_id() == person_id)

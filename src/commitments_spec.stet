@@ -33,6 +33,19 @@ pub spec fn is_stranded(db: State, id: Text) -> Bool {
 
 // ## Whom a change may release
 
+// Any request that has changed had a helper and wasn't over, and is now open for the same lift.
+pub spec fn only_reopens(before: State, after: State, now: Reading) -> Bool {
+  every id: Text {
+    identical(after.requests.row(id), before.requests.row(id))
+      or (is_to_come(before, id, now)
+        and before.requests.row(id) is some(was)
+        and was.status is :asked(_) | :accepted(_)
+        and after.requests.row(id) is some(request)
+        and request.status is :open
+        and request.need == was.need)
+  }
+}
+
 // The request was one of that helper's lifts on that date, and no longer is.
 pub spec fn has_ended(before: State, after: State, id: Text, helper_id: Str, date: Date) -> Bool {
   help_by(before, id, helper_id, date) is not none

@@ -49,6 +49,7 @@ pub fn saved_job(db: State, viewer: Viewer, id: Str) -> SavedJob {
 
 export mutation add(_: Staff, edit db: State, edit tx: Tx, form: JobForm) -> Text {
   id = tx.new_id()
+  if db.jobs.has(id) { panic("a new id isn't in use") }
   save(edit db, tx.now, id, form)
   id
 }
@@ -74,8 +75,20 @@ export mutation delete(staff: Staff, edit db: State, edit tx: Tx, seen: Seen<Sav
   seen.check_unchanged(saved)
   check_not_past(db, tx.now, saved.form.date)
   before = copy db
-  for (request_id, request) in db.requests.all_with_key(it => it.job, id).to_list() {
-    invariant only_frees(old db, db)
+  standing = db.requests.all_with_key(it => it.job, id).to_list()
+  for done, (request_id, request) in standing {
+    invariant every other_id: Text {
+      identical(db.requests.row(other_id), before.requests.row(other_id))
+        or (before.requests.row(other_id) is some(was)
+          and was.need.job_id == id
+          and was.status is not :canceled
+          and not was.is_done(before.clock(tx.now))
+          and db.requests.row(other_id) is some(now)
+          and now.status is :canceled
+          and now.need == was.need)
+    }
+
+    invariant every i in 0..done { db.requests.row(standing[i].0)?.status == some(:canceled) }
 
     check_not_done(db, tx.now, request)
     updates.record(edit db, edit tx, request_id, request, :canceled)

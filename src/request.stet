@@ -70,6 +70,9 @@ pub fn Request.helper_id(self) -> Text? {
 }
 
 pub fn Request.is_done(self, now: Reading) -> Bool {
+  claim result
+    == (@status is :accepted(_) and (@need.date, @need.span.end) <= (now.date, now.minute))
+
   @status is :accepted(_) and @need.is_over(now)
 }
 

@@ -5,7 +5,7 @@ import ./commitments_spec
 import ./fit_spec
 import ./request { Need, Request }
 import ./schedule
-import ./schedule_spec { has_no_double_booking }
+import ./schedule_spec { are_lifts_within_jobs, has_no_double_booking }
 import ./state { Job, State }
 
 // ## Who may change what
@@ -86,6 +86,14 @@ pub fn is_help_willing(before: State, after: State, user_id: Str) -> Bool {
   })
 }
 
+// Otherwise a colleague could accept a time or a place that they were never asked about.
+pub fn are_questions_unchanged(before: State, after: State) -> Bool {
+  after.requests.all_changes(before.requests, (_, old_row, new_row) => {
+    (some(was), some(request)) = (old_row, new_row) else return true
+    was.status is not :asked(_) or request.status != was.status or request.need == was.need
+  })
+}
+
 // ## What a helper can be relied on for
 
 // This goes by the day as it was. `is_nobody_stranded` covers whatever else the change does to it.
@@ -119,6 +127,17 @@ fn is_stranded(db: State, id: Str) -> Bool {
 
 pub fn is_given_help_kept(before: State, after: State, now: Reading) -> Bool {
   after.requests.all_old_rows(before.requests, request => not request.is_done(now))
+}
+
+pub fn is_past_unchanged(before: State, after: State, now: Reading) -> Bool {
+  after.jobs.all_old_rows(before.jobs, job => job.date >= now.date)
+    and after.jobs.all_new_values(before.jobs, job => job.date, date => date >= now.date)
+    and after.requests.all_old_rows(before.requests, request => request.need.date >= now.date)
+    and after.requests.all_new_values(
+      before.requests,
+      request => request.need.date,
+      date => date >= now.date,
+    )
 }
 
 // ## How the rows agree
@@ -165,4 +184,22 @@ pub fn are_requests_within_jobs(before: State, after: State) -> Bool {
     })
 }
 
+pub fn are_all_within_jobs(db: State) -> Bool {
+  claim result == are_lifts_within_jobs(db)
+
+  db.requests.all().values().all(request => {
+    request.status is :canceled or is_within(request.need, db.jobs.get(request.need.job_id))
+  })
+}
+
 fn is_within(need: Need, its_job: Job?) -> Bool { its_job is some(job) and job.holds(need) }
+
+// A worksheet's owner can read it, so that has to change whenever the job's technician does.
+pub fn do_worksheets_follow_jobs(before: State, after: State) -> Bool {
+  after.jobs.all_changes(before.jobs, (id, _, _) => has_its_worksheet(after, id))
+    and after.worksheets.all_changes(before.worksheets, (id, _, _) => has_its_worksheet(after, id))
+}
+
+fn has_its_worksheet(db: State, job_id: Str) -> Bool {
+  db.worksheets.get(job_id)?.owner == db.jobs.get(job_id)?.technician_id
+}

@@ -32,7 +32,23 @@ pub spec fn has_no_double_booking(db: State) -> Bool {
   }
 }
 
-pub proof fn new_firm_has_no_double_booking() { claim has_no_double_booking(State {}) }
+// Each request that stands is during one of its technician's jobs, and in that job's district.
+pub spec fn are_lifts_within_jobs(db: State) -> Bool {
+  every id: Text {
+    if db.requests.row(id) is some(request) and request.status is not :canceled {
+      db.jobs.row(request.need.job_id) is some(job)
+        and job.technician_id == request.need.requester_id
+        and job.date == request.need.date
+        and job.district_id == request.need.district_id
+        and job.span.start <= request.need.span.start
+        and request.need.span.end <= job.span.end
+    }
+  }
+}
+
+pub proof fn new_firm_is_sound() {
+  claim has_no_double_booking(State {}) and are_lifts_within_jobs(State {})
+}
 
 // The list has every appointment of theirs on that date, and nothing else.
 pub spec fn is_whole_day(stops: [Stop], db: State, person_id: Str, date: Date) -> Bool {

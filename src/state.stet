@@ -13,7 +13,7 @@ import ./matching { Stop }
 import ./request { Need, Request, RequestIndexes }
 import ./roles { Role }
 import ./rules
-import ./schedule_spec { has_no_double_booking }
+import ./schedule_spec { are_lifts_within_jobs, has_no_double_booking }
 import ./travel { DriveMinutes, Travel }
 
 // A form shows the message that follows each `where`.
@@ -139,6 +139,12 @@ pub State is saved_state.Stored {
     )
     proved require kept_consent
 
+    kept_question = tx.keeps_rule(
+      "a question isn't changed while it waits",
+      rules.are_questions_unchanged(before, after),
+    )
+    proved require kept_question
+
     keeps_strangers_out = is_dispatcher or rules.are_strangers_kept_out(before, after, tx.user_id)
     tx.guard_rule("a stranger can't reopen a request", keeps_strangers_out)
     if not tx.skips_proof {
@@ -162,7 +168,15 @@ pub State is saved_state.Stored {
       }
     }
 
-    tx.guard_rule("help that was given stays", rules.is_given_help_kept(before, after, now))
+    kept_given_help =
+      tx.keeps_rule("help that was given stays", rules.is_given_help_kept(before, after, now))
+    proved require kept_given_help
+
+    leaves_past = rules.is_past_unchanged(before, after, now)
+    tx.guard_rule("a day that has passed isn't changed", leaves_past)
+    if not tx.skips_proof {
+      proved require if are_lifts_within_jobs(before) { leaves_past }
+    }
   }
 
   // These are true of all the rows, so a new release tests them on the rows that it starts with.
@@ -175,11 +189,24 @@ pub State is saved_state.Stored {
 
     checks.guard_rule("a lift is part of its job", rules.are_requests_within_jobs(before, after))
 
-    // So it's true of all the rows, which the matcher's proof needs. `before` is empty at a start.
-    starts_apart = before.jobs.size() > 0 or rules.are_all_apart(after)
-    checks.guard_rule("no stored appointments overlap", starts_apart)
-    proved require if has_no_double_booking(before) and starts_apart and checks.have_passed() {
+    kept_owners = checks.keeps_rule(
+      "a customer's details are saved under the job's technician",
+      rules.do_worksheets_follow_jobs(before, after),
+    )
+    proved require kept_owners
+
+    // Those tests read only the rows that changed, and the proofs above rest on all of them. So a
+    // start, where `before` is empty, reads every row, and each change is proved to keep them
+    // right.
+    starts_sound =
+      before.jobs.size() > 0 or (rules.are_all_apart(after) and rules.are_all_within_jobs(after))
+    checks.guard_rule("the stored appointments and lifts agree", starts_sound)
+    proved require if has_no_double_booking(before) and starts_sound and checks.have_passed() {
       has_no_double_booking(after)
+    }
+
+    proved require if are_lifts_within_jobs(before) and starts_sound and checks.have_passed() {
+      are_lifts_within_jobs(after)
     }
   }
 }

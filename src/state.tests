@@ -12,7 +12,7 @@ fn sample_state() -> State {
     })
   }
 
-  sample.jobs.insert("furnace", job_for("ann", 540, 720))
+  sample.book("furnace", job_for("ann", 540, 720))
   sample.requests.insert("lift", anns_request(:asked("bo")))
   sample.drives.insert(("mill", "mill"), 10)
   sample
@@ -37,6 +37,15 @@ const monday = Date { year: 2027, month: 3, day: 1 }
 
 fn job_for(technician_id: Str, start: Int, end: Int) -> Job {
   Job { technician_id, date: monday, span: Span { start, end }, district_id: "mill" }
+}
+
+fn State.book(edit self, id: Str, job: Job) {
+  @jobs.put(id, job)
+  @worksheets.put(id, sheet_for(job.technician_id))
+}
+
+fn sheet_for(owner: Str) -> Private<Worksheet> {
+  Private(owner, Worksheet { title: "Tune-up", address: "", notes: "" })
 }
 
 // Returns the name of the rule that an edit breaks, or "". Dee is the only dispatcher.
@@ -75,13 +84,13 @@ test "only a dispatcher changes the plan" {
 
 test "nobody is booked in two places at once" {
   rule = "nobody is booked in two places at once"
-  expect broken_rule("dee", db => db.jobs.put("more", job_for("ann", 720, 800))) == ""
-  expect broken_rule("dee", db => db.jobs.put("more", job_for("ann", 719, 800))) == rule
+  expect broken_rule("dee", db => db.book("more", job_for("ann", 720, 800))) == ""
+  expect broken_rule("dee", db => db.book("more", job_for("ann", 719, 800))) == rule
   expect broken_rule(
     "dee",
     with_bo_helping(),
     clock_shows: "11:00",
-    db => db.jobs.put("more", job_for("bo", 614, 800)),
+    db => db.book("more", job_for("bo", 614, 800)),
   ) == rule
 }
 
@@ -90,7 +99,7 @@ test "a job and a lift that share an id are still two appointments" {
     "dee",
     with_bo_helping(),
     clock_shows: "11:00",
-    db => db.jobs.put("lift", job_for("bo", 614, 800)),
+    db => db.book("lift", job_for("bo", 614, 800)),
   ) == "nobody is booked in two places at once"
 }
 
@@ -108,8 +117,8 @@ test "only its technician or a dispatcher manages a request" {
 test "a lift is part of its job" {
   rule = "a lift is part of its job"
   expect broken_rule("ann", db => db.requests.put("lift", anns_request(:open, start: 706))) == rule
-  expect broken_rule("dee", db => db.jobs.put("furnace", job_for("ann", 540, 614))) == rule
-  expect broken_rule("dee", db => db.jobs.put("furnace", job_for("bo", 540, 720))) == rule
+  expect broken_rule("dee", db => db.book("furnace", job_for("ann", 540, 614))) == rule
+  expect broken_rule("dee", db => db.book("furnace", job_for("bo", 540, 720))) == rule
   expect broken_rule("dee", db => db.jobs.remove("furnace")) == rule
 }
 
@@ -161,8 +170,8 @@ fn with_two_lifts(cys_helper: Str, harbor_to_mill: DriveMinutes) -> State {
   }
 
   sample.drives.insert(("harbor", "mill"), harbor_to_mill)
-  sample.jobs.insert("tune-up", Job { ..job_for("bo", 480, 540), district_id: "harbor" })
-  sample.jobs.insert("boiler", Job { ..job_for("cy", 540, 720), district_id: "ridge" })
+  sample.book("tune-up", Job { ..job_for("bo", 480, 540), district_id: "harbor" })
+  sample.book("boiler", Job { ..job_for("cy", 540, 720), district_id: "ridge" })
   sample.requests.insert("cy's lift", cys_request(:accepted(cys_helper)))
   sample
 }
@@ -183,14 +192,14 @@ test "help is accepted only if it fits" {
   expect broken_rule("bo", clock_shows: "09:51", db => db.requests.put("lift", accepted)) == rule
 
   var before = sample_state()
-  before.jobs.insert("more", each(job_for("bo", 500, 591), job_for("bo", 624, 700)))
+  before.book("more", each(job_for("bo", 500, 591), job_for("bo", 624, 700)))
   expect broken_rule("bo", before, db => db.requests.put("lift", accepted)) == rule
 }
 
 test "no change strands a helper" {
   (rule, before) = ("no change strands a helper", with_bo_helping())
-  expect broken_rule("dee", before, db => db.jobs.put("more", job_for("bo", 500, 590))) == ""
-  expect broken_rule("dee", before, db => db.jobs.put("more", job_for("bo", 500, 591))) == rule
+  expect broken_rule("dee", before, db => db.book("more", job_for("bo", 500, 590))) == ""
+  expect broken_rule("dee", before, db => db.book("more", job_for("bo", 500, 591))) == rule
   expect broken_rule("dee", before, db => db.drives.remove(("mill", "mill"))) == rule
   expect broken_rule("dee", before, db => db.shifts.remove("bo")) == rule
   expect broken_rule("dee", before, clock_shows: "10:15", db => db.shifts.remove("bo")) == ""
@@ -206,7 +215,7 @@ test "a helper can't be stranded days ahead of a lift, or in its last minute" {
     with_bo_helping(),
     clock_shows: clock_shows,
     today: today,
-    db => db.jobs.put("more", job_for("bo", start, 700)),
+    db => db.book("more", job_for("bo", start, 700)),
   ) == if start == 624 { "no change strands a helper" } else { "" }
 }
 
@@ -224,4 +233,33 @@ test "help that was given stays" {
     clock_shows: "10:15",
     db => db.requests.put("lift", canceled),
   ) == "help that was given stays"
+}
+
+test "a question isn't changed while it waits" {
+  later = anns_request(:asked("bo"), start: 630)
+  expect broken_rule(each("ann", "dee"), db => db.requests.put("lift", later))
+    == "a question isn't changed while it waits"
+  expect broken_rule("ann", db => db.requests.put("lift", anns_request(:asked("cy")))) == ""
+}
+
+test "a day that has passed isn't changed" {
+  tuesday = Date { ..monday, day: 2 }
+  (today, rule) = each((monday, ""), (tuesday, "a day that has passed isn't changed"))
+  edit_kind = each(1, 2, 3, 4)
+  expect broken_rule("dee", clock_shows: "23:59", today: today, db => match edit_kind {
+    1 => db.book("more", job_for("bo", 540, 720))
+    2 => db.book("furnace", job_for("ann", 540, 730))
+    3 => db.requests.put("lift", anns_request(:canceled))
+    else => db.requests.put("more", anns_request(:open))
+  }) == rule
+}
+
+test "a customer's details are saved under the job's technician" {
+  rule = "a customer's details are saved under the job's technician"
+  var before = sample_state()
+  before.book("more", job_for("ann", 800, 900))
+  expect broken_rule("dee", before, db => db.book("more", job_for("bo", 800, 900))) == ""
+  expect broken_rule("dee", before, db => db.jobs.put("more", job_for("bo", 800, 900))) == rule
+  expect broken_rule("dee", before, db => db.worksheets.put("more", sheet_for("bo"))) == rule
+  expect broken_rule("dee", before, db => db.jobs.remove("more")) == rule
 }

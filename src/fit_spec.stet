@@ -2,7 +2,7 @@
 // and the clock for itself.
 import time { Date }
 import ../share/clock { Reading, Weekday }
-import ./matching { Duty, Fit, Lift, Stop }
+import ./matching { Duty, Fit, Lift, Stop, Workday }
 import ./matching_spec { Day }
 import ./request { Need }
 import ./schedule_spec { has_no_double_booking, help_by, is_booked, job_of }
@@ -34,6 +34,8 @@ pub spec fn is_right_answer(
   need: Need,
   now: Reading?,
 ) -> Bool {
+  opaque
+
   matching_spec.is_right_answer(
     answer,
     day_around(db, helper_id, request_id, need.date),
@@ -67,6 +69,12 @@ pub spec fn day_around(db: State, helper_id: Str, request_id: Str, date: Date) -
   Day { duty: duty(db, helper_id, date), stops: jobs + lifts.filter(stop => stop.id != request_id) }
 }
 
+pub spec fn is_saved_day(day: Workday, db: State, date: Date) -> Bool {
+  day.duty == duty(db, day.technician_id, date) and every stop: Stop {
+    day.stops.has(stop) == is_booked(db, day.technician_id, date, stop)
+  }
+}
+
 pub spec fn duty(db: State, person_id: Str, date: Date) -> Duty? {
   shift = try db.shifts.row(person_id)
   if not shift.weekdays.any(day => Int(day) + 1 == date.weekday()) { return none }
@@ -83,4 +91,27 @@ pub spec fn lift(need: Need, now: Reading?) -> Lift {
   }
 
   Lift { span: need.span, district_id: need.district_id, minutes_gone }
+}
+
+// So the answer says whether they can help.
+pub proof fn right_answer_decides(
+  answer: Fit,
+  db: State,
+  helper_id: Str,
+  request_id: Str,
+  need: Need,
+  now: Reading?,
+) {
+  about is_right_answer(answer, db, helper_id, request_id, need, now)
+  claim if is_right_answer(answer, db, helper_id, request_id, need, now) {
+    if answer is :fits(_) {
+      can_help(db, helper_id, request_id, need, now)
+    } else {
+      not (has_no_double_booking(db) and can_help(db, helper_id, request_id, need, now))
+    }
+  }
+
+  prove if has_no_double_booking(db) {
+    matching_spec.has_no_clash(day_around(db, helper_id, request_id, need.date).stops)
+  }
 }

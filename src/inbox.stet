@@ -5,8 +5,10 @@ import ../share/clock { Reading, Span }
 import ./access { Viewer }
 import ./account
 import ./answers
+import ./fit_spec
 import ./request { Request }
 import ./schedule
+import ./schedule_spec { has_no_double_booking }
 import ./state { State }
 import ./summary { Summary, Trip }
 
@@ -35,6 +37,14 @@ export query show(user: User, db: State, now: Now) -> Inbox {
 }
 
 fn question(db: State, viewer: Viewer, id: Str, request: Request, now: Reading) -> Question {
+  claim if result.prospect is :fits(trip) {
+    summary.is_true_trip(trip, db, viewer.id, id, request.need, now)
+  }
+
+  claim if has_no_double_booking(db) {
+    (result.prospect is :fits(_)) == fit_spec.can_help(db, viewer.id, id, request.need, now)
+  }
+
   prospect: Prospect = match schedule.fit(db, viewer.id, id, request.need, now) {
     :fits(detour) => :fits(summary.trip(db, request.need, detour))
     :blocked(obstacle) => :blocked(answers.why_not(obstacle))

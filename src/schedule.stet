@@ -52,6 +52,8 @@ pub fn duty(db: State, technician_id: Str, date: Date) -> Duty? {
 }
 
 pub fn workday(db: State, technician_id: Str, date: Date) -> Workday {
+  claim result.technician_id == technician_id and fit_spec.is_saved_day(result, db, date)
+
   Workday {
     technician_id,
     duty: duty(db, technician_id, date),

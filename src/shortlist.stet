@@ -4,10 +4,12 @@ import server/backend { Now, User }
 import ../share/clock { Reading, Span }
 import ./access
 import ./account
+import ./fit_spec
 import ./matching { Obstacle, Workday }
 import ./other_times
 import ./request { Event, Need, Request }
 import ./schedule
+import ./shortlist_spec { are_colleagues_days }
 import ./state { State }
 import ./summary { Summary, Trip }
 
@@ -27,6 +29,8 @@ pub data Shortlist {
 }
 
 export query show(user: User, db: State, now: Now, id: Text) -> Shortlist {
+  claim if succeeds { shortlist_spec.is_right(result, db, id, db.clock(now)) }
+
   (saved, reading) = (access.own_request(db, access.viewer(user), id), db.clock(now))
   var shown = Shortlist {
     request: summary.of(db, id, saved, reading),
@@ -43,8 +47,8 @@ export query show(user: User, db: State, now: Now, id: Text) -> Shortlist {
   days = colleagues_days(db, saved.need)
   shown.suggestions = suggestions(db, days, saved, reading)
   if shown.request.stage is not :missed {
-    shown.candidates = candidates(db, days, saved, reading)
-    shown.unavailable = unavailable(db, days, saved.need, reading)
+    shown.candidates = candidates(db, days, id, saved, reading)
+    shown.unavailable = unavailable(db, days, id, saved.need, reading)
   }
 
   shown
@@ -52,13 +56,40 @@ export query show(user: User, db: State, now: Now, id: Text) -> Shortlist {
 
 // They're in order of name, which settles any tie in the ranking.
 fn colleagues_days(db: State, need: Need) -> List<Workday> {
+  claim are_colleagues_days(result, db, need)
+
   var ids = db.shifts.all().keys().filter(id => id != need.requester_id)
   text_order.sort_by(edit ids, id => account.name_of(db, id))
+  prove every id: Text {
+    if db.shifts.row(id) is not none and id != need.requester_id { ids.has(id) }
+  }
+
   ids.map(id => schedule.workday(db, id, need.date))
 }
 
-fn candidates(db: State, days: [Workday], saved: Request, now: Reading) -> List<Candidate> {
-  matching.rank(days, saved.need.lift(now), db.travel()).map(found => Candidate {
+fn candidates(
+  db: State,
+  days: [Workday],
+  _id: Str,
+  saved: Request,
+  now: Reading,
+) -> List<Candidate> {
+  proved require are_colleagues_days(days, db, saved.need) and shortlist_spec.is_unanswered(db, _id)
+  claim shortlist_spec.are_ranked(result, db, _id, saved.need, now)
+
+  ranked = matching.rank(days, saved.need.lift(now), db.travel())
+  proof shortlist_spec.each_day_is_judged_right(days, db, _id, saved.need, now)
+  prove every found in ranked {
+    fit_spec.is_right_answer(:fits(found.detour), db, found.technician_id, _id, saved.need, now)
+  }
+
+  prove every day in days {
+    if matching.fit(day, saved.need.lift(now), db.travel()) is :fits(_) {
+      any found in ranked { found.technician_id == day.technician_id }
+    }
+  }
+
+  ranked.map(found => Candidate {
     id: found.technician_id,
     name: account.name_of(db, found.technician_id),
     trip: summary.trip(db, saved.need, found.detour),
@@ -67,7 +98,17 @@ fn candidates(db: State, days: [Workday], saved: Request, now: Reading) -> List<
   })
 }
 
-fn unavailable(db: State, days: [Workday], need: Need, now: Reading) -> List<Unavailable> {
+fn unavailable(
+  db: State,
+  days: [Workday],
+  _id: Str,
+  need: Need,
+  now: Reading,
+) -> List<Unavailable> {
+  proved require are_colleagues_days(days, db, need) and shortlist_spec.is_unanswered(db, _id)
+  claim shortlist_spec.are_explained(result, db, _id, need, now)
+
+  proof shortlist_spec.each_day_is_judged_right(days, db, _id, need, now)
   days.filter_map(day => {
     :blocked(obstacle) = matching.fit(day, need.lift(now), db.travel()) else return none
     some(Unavailable {

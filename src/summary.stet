@@ -3,6 +3,7 @@ import fields
 import time { Date }
 import ../share/clock { Reading, Span }
 import ./account
+import ./fit_spec
 import ./matching { Detour }
 import ./matching_spec
 import ./request { Need, Request, Version }
@@ -105,4 +106,19 @@ pub spec fn is_trip_for(trip: Trip, db: State, need: Need, detour: Detour) -> Bo
     and db.districts.row(detour.from.district_id) == trip.from
     and db.districts.row(detour.to.district_id) == trip.to
     and (trip.starts_at_base, trip.ends_at_base) == (detour.from.is_base, detour.to.is_base)
+}
+
+// They can make the lift, and the trip is the one that the saved rows give them.
+pub spec fn is_true_trip(
+  trip: Trip,
+  db: State,
+  helper_id: Str,
+  request_id: Str,
+  need: Need,
+  now: Reading?,
+) -> Bool {
+  any detour: Detour {
+    fit_spec.is_right_answer(:fits(detour), db, helper_id, request_id, need, now)
+      and is_trip_for(trip, db, need, detour)
+  }
 }

@@ -23,11 +23,18 @@ fn Viewer.acts_for(self, technician_id: Str) -> Bool { @is_dispatcher or @id == 
 
 // Someone else's job gets the same answer as one that doesn't exist.
 pub fn own_job(db: State, viewer: Viewer, id: Str) -> Job {
+  claim succeeds
+    == (db.jobs.row(id) is some(job) and (viewer.is_dispatcher or job.technician_id == viewer.id))
+
   if db.jobs.get(id) is some(job) and viewer.acts_for(job.technician_id) { return job }
   fail calls.not_found("That job is no longer on your schedule.")
 }
 
 pub fn own_request(db: State, viewer: Viewer, id: Str) -> Request {
+  claim succeeds
+    == (db.requests.row(id) is some(saved)
+      and (viewer.is_dispatcher or saved.need.requester_id == viewer.id))
+
   if db.requests.get(id) is some(found) and viewer.acts_for(found.need.requester_id) {
     return found
   }
@@ -38,6 +45,10 @@ pub fn own_request(db: State, viewer: Viewer, id: Str) -> Request {
 // A request that the viewer is being asked about, or has accepted. A dispatcher can't answer for
 // someone else.
 pub fn request_asked_of(db: State, viewer: Viewer, id: Str) -> Request {
+  claim succeeds
+    == (db.requests.row(id) is some(saved)
+      and (saved.status == :asked(viewer.id) or saved.status == :accepted(viewer.id)))
+
   if db.requests.get(id) is some(found) and found.helper_id() == viewer.id { return found }
   fail calls.not_found("You're no longer being asked about that lift.")
 }

@@ -22,6 +22,15 @@ pub data CalledOff { key id: Text, requester: Text, date: Date, span: Span, dist
 pub data Inbox { today: Date, questions: List<Question> = [], called_off: List<CalledOff> = [] }
 
 export query show(user: User, db: State, now: Now) -> Inbox {
+  claim succeeds and every asked in result.questions {
+    db.requests.row(asked.request.id)?.status == some(:asked(user.id))
+  }
+
+  claim succeeds and every notice in result.called_off {
+    db.requests.row(notice.id) is some(saved)
+      and saved.history.any(event => event.step == :asked(user.id))
+  }
+
   (viewer, reading) = (access.viewer(user), db.clock(now))
   var inbox = Inbox { today: reading.date }
   for (id, request) in access.requests_put_to(db, viewer, reading.date) {

@@ -31,6 +31,7 @@ pub data Itinerary {
 
 pub fn of(db: State, viewer: Viewer, technician_id: Str, date: Date) -> Itinerary {
   spec stops = schedule.stops(db, technician_id, date)
+  claim result.technician_id == technician_id
   claim result.entries.size == stops.size and every i, entry in result.entries {
     is_entry_for(entry, db, stops[i], stops.get(i - 1), db.shifts.row(technician_id)?.base_id)
   }

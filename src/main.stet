@@ -13,12 +13,21 @@ import server/http
 import server/private_rows
 import server/saved_state
 import ./access
+import ./board
+import ./itinerary
+import ./jobs
+import ./my_day
 import ./people
 import ./routes
 import ./state { database }
 
 // Only access.worksheet can look at a customer's details.
 claim never uses private_rows.read_as except [access.worksheet]
+
+// Only a day's entries and a dispatcher's job form ask it to, so no mail or shortlist can.
+claim never uses access.worksheet except [itinerary.of, jobs.saved_job]
+claim never uses itinerary.of except [board.show, my_day.show]
+claim never uses jobs.saved_job except [board.show, jobs.change, jobs.delete]
 
 fn main() {
   system.private_file_modes()  // so that this machine's other users can't read what it saves

@@ -12,6 +12,12 @@ pub data MyDay { date: Date, now: Reading, itinerary: Itinerary, requests: List<
 
 // A date of none means today.
 export query show(user: User, db: State, now: Now, day: Date?) -> MyDay {
+  claim succeeds and result.itinerary.technician_id == user.id
+  claim succeeds and every shown in result.requests {
+    db.requests.row(shown.id) is some(saved)
+      and (saved.need.requester_id == user.id or saved.status == :accepted(user.id))
+  }
+
   (viewer, reading) = (access.viewer(user), db.clock(now))
   date = day else reading.date
   requests = summary.of_each(db, access.requests_on(db, viewer, date), reading)

@@ -29,6 +29,9 @@ pub data Shortlist {
 }
 
 export query show(user: User, db: State, now: Now, id: Text) -> Shortlist {
+  claim succeeds
+    == (db.requests.row(id) is some(request)
+      and (user.role >= 1 or request.need.requester_id == user.id))
   claim if succeeds { shortlist_spec.is_right(result, db, id, db.clock(now)) }
 
   (saved, reading) = (access.own_request(db, access.viewer(user), id), db.clock(now))

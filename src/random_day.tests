@@ -1,52 +1,62 @@
-// Plays a generated morning against the real server. After each step it drives every helper's route
-// by itself, from what the board shows, and shares no code with the matcher to do so.
+// Plays a generated morning, today or tomorrow, against the real server. After each step it drives
+// every helper's route by itself, from what the board shows, and shares no code with the matcher to
+// do so.
 import calls { Edit, Seen }
+import time { Date }
 import server/scenarios { wait }
 import ../share/clock
 import ./answers { accepting, asking, declining }
 import ./board { Board }
-import ./helpers { Firm, Technician, monday, open_firm }
+import ./crew { ShiftForm }
+import ./helpers { Firm, Technician, monday, open_firm, tuesday }
 import ./jobs { JobForm }
 import ./main { play }
 import ./summary { Summary }
 import ./drives
 import ./requests
 import ./inbox
+import ./people
 
 type Pick = Int where 0 <= it < 60
 
 type Action =
   | book(who: Pick, district: Pick, start: Pick, length: Pick)
+  | move_job(job: Pick, who: Pick, start: Pick)
   | delete_job(Pick)
+  | set_shift(who: Pick, base: Pick, start: Pick, end: Pick)
   | set_drive(from: Pick, to: Pick, minutes: Pick)
   | post(job: Pick, offset: Pick)
   | ask(request: Pick, helper: Pick)
   | accept(Pick)
   | decline(Pick)
+  | release(Pick)
   | cancel(Pick)
   | let_time_pass(Pick)
 
 test "whatever happens, every helper can make every lift that they're booked for" (
   actions: [Action; 24],
+  is_tomorrow: Bool,
 ) with scenarios {
   set_time_limit(10m)
   play(() => {
-    firm = open_firm()
-    start_with_questions(firm)
+    (firm, date) = (open_firm(), if is_tomorrow { tuesday } else { monday })
+    start_with_questions(firm, date)
     for action in actions {
-      act(firm, firm.dee.send(Server.board.show(monday)), action) catch refused {
+      act(firm, firm.dee.send(Server.board.show(date)), action) catch refused {
         expect refused.kind is :invalid | :not_found
       }
 
-      check_routes(firm, firm.dee.send(Server.board.show(monday)))
+      check_routes(firm, firm.dee.send(Server.board.show(date)))
     }
   })
 }
 
 // Bo is asked for four lifts that compete for his morning, and has accepted two.
-fn start_with_questions(firm: Firm) {
-  (anns, cys) =
-    (firm.book(firm.ann, firm.mill, "09:00-14:00"), firm.book(firm.cy, firm.ridge, "09:00-14:00"))
+fn start_with_questions(firm: Firm, date: Date) {
+  (anns, cys) = (
+    firm.book(firm.ann, firm.mill, "09:00-14:00", date: date),
+    firm.book(firm.cy, firm.ridge, "09:00-14:00", date: date),
+  )
   for (who, job, starts) in [
     (copy firm.ann, anns, "10:30"),
     (copy firm.cy, cys, "11:00"),
@@ -57,7 +67,7 @@ fn start_with_questions(firm: Firm) {
   }
 
   for pick in [0, 1] {
-    act(firm, firm.dee.send(Server.board.show(monday)), :accept(pick))
+    act(firm, firm.dee.send(Server.board.show(date)), :accept(pick))
   }
 }
 
@@ -66,20 +76,37 @@ fn choose<T: Copy + Owned>(items: [T], pick: Pick) -> T? {
 }
 
 fn act(firm: Firm, shown: Board, action: Action) {
-  (crew, districts) = ([firm.ann, firm.bo, firm.cy], [firm.harbor, firm.mill, firm.ridge])
+  (staff, districts) = ([firm.ann, firm.bo, firm.cy], [firm.harbor, firm.mill, firm.ridge])
   match action {
     :book(who, district, start, length) => {
       (starts, ends) = (clock.time_of(540 + start * 4), clock.time_of(545 + start * 4 + length))
       form = JobForm {
         title: "Job",
-        technician_id: crew[who % 3].id,
+        technician_id: staff[who % 3].id,
         district_id: districts[district % 3],
-        date: monday,
+        date: shown.date,
         starts,
         ends,
       }
 
       _ = firm.dee.send(Server.jobs.add(form))
+    }
+    :move_job(pick, who, start) => {
+      job = choose(shown.jobs, pick) else return
+      (starts, ends) = (clock.time_of(540 + start * 4), clock.time_of(560 + start * 4))
+      moved = JobForm { ..job.form, technician_id: staff[who % 3].id, starts, ends }
+      _ = firm.dee.send(Server.jobs.change(job.id, Edit.of(job.form, moved)))
+    }
+    :set_shift(who, base, start, end) => {
+      id = staff[who % 3].id
+      was = copy firm.dee.send(Server.people.list()).first_where(it => it.id == id)?.shift
+      shift = ShiftForm {
+        ..crew.usual_shift(districts[base % 3]),
+        starts: clock.time_of(510 + start * 2),
+        ends: clock.time_of(840 - end * 3),
+      }
+
+      _ = firm.dee.send(Server.crew.set_shift(id, Edit.of(was, some(shift))))
     }
     :delete_job(pick) =>
       firm.dee.send(Server.jobs.delete(Seen.of(choose(shown.jobs, pick) else return)))
@@ -94,22 +121,30 @@ fn act(firm: Firm, shown: Board, action: Action) {
     }
     :ask(pick, helper) => {
       request = choose(shown.requests, pick) else return
-      firm.dee.send(asking(request.id, request.version.revision, crew[helper % 3]))
+      firm.dee.send(asking(request.id, request.version.revision, staff[helper % 3]))
     }
     :accept(pick) => accept(firm, choose(shown.requests, pick) else return)
     :decline(pick) => {
       request = choose(shown.requests, pick) else return
-      helper_of(firm, request).client.send(declining(request.id, request.version.revision))
+      named(firm, request.helper).client.send(declining(request.id, request.version.revision))
     }
-    :cancel(pick) => firm.dee.send(
-      Server.requests.cancel(Seen.of(choose(shown.requests, pick)?.version else return))
-    )
+    :release(pick) | :cancel(pick) => {
+      request = choose(shown.requests, pick) else return
+      seen = Seen.of(request.version)
+      named(firm, request.requester).client.send(
+        if action is :cancel(_) {
+          Server.requests.cancel(seen)
+        } else {
+          Server.requests.release(seen)
+        }
+      )
+    }
     :let_time_pass(minutes) => wait(1m * (minutes / 2))
   }
 }
 
-fn helper_of(firm: Firm, request: Summary) -> Technician {
-  match request.helper {
+fn named(firm: Firm, name: Str) -> Technician {
+  match name {
     "Ann" => copy firm.ann
     "Cy" => copy firm.cy
     else => copy firm.bo
@@ -119,7 +154,7 @@ fn helper_of(firm: Firm, request: Summary) -> Technician {
 // The helper tries even if their screen says that it doesn't fit, and the server has to agree with
 // it.
 fn accept(firm: Firm, request: Summary) {
-  helper = helper_of(firm, request).client
+  helper = named(firm, request.helper).client
   questions = helper.send(Server.inbox.show()).questions
   question = questions.first_where(it => it.request.id == request.id) else return
   extra = if question.prospect is :fits(trip) { trip.extra } else { 0 }
@@ -132,15 +167,17 @@ fn accept(firm: Firm, request: Summary) {
 fn check_routes(firm: Firm, shown: Board) {
   rows = firm.dee.send(Server.drives.chart()).rows
   for lane in shown.lanes {
-    var place: Text = "Harbor", free_at = 420, is_after_lift = false
+    (base, hours) = (lane.base else never, lane.hours else never)
+    var place: Text = base, free_at = hours.start, is_after_lift = false
     stops = lane.entries.map(it => (it.district, it.span.start, it.span.end, it.is_help))
-    for (district, start, end, is_help) in stops + [("Harbor", 1020, 1020, false)] {
+    for i in 1..stops.size { expect stops[i].1 >= stops[i - 1].2 }
+    for (district, start, end, is_help) in stops + [(base, hours.end, hours.end, false)] {
       (from, to) = (
         rows.find_where(it => it.name == place) else never,
         rows.find_where(it => it.name == district) else never,
       )
-      is_lift = is_help and end > shown.now.minute
-      expect start >= free_at
+      is_lift = is_help and (shown.date > shown.now.date or end > shown.now.minute)
+      if is_lift { expect hours.start <= start and end <= hours.end }
       if is_lift or is_after_lift {
         expect start >= free_at + (rows[from].minutes[to] else never)
       }

@@ -3,7 +3,7 @@ import calls { Seen }
 import server/backend { Tx, User }
 import ./access
 import ./commitments
-import ./commitments_spec
+import ./commitments_proofs
 import ./matching { Detour, Obstacle }
 import ./request { Version }
 import ./schedule
@@ -30,7 +30,7 @@ export mutation accept(user: User, edit db: State, edit tx: Tx, seen: Seen<Offer
 
   seen.check_unchanged(Offer { version: saved.version(id), extra_minutes: detour.extra() })
   updates.record(edit db, edit tx, id, saved, :accepted)
-  proof commitments_spec.accepting_strands_nobody(old db, db, id, now)
+  proof commitments_proofs.accepting_strands_nobody(old db, db, id, now)
 }
 
 // A helper who has accepted backs out in the same way.

@@ -5,6 +5,7 @@ import calls
 import server/backend { Tx }
 import ../share/clock { Reading }
 import ./account
+import ./commitments_proofs
 import ./commitments_spec {
   are_releases_needed, is_stranded, is_to_come, only_calls_off, only_reopens, strands_nobody,
 }
@@ -90,7 +91,7 @@ pub fn release_stranded(before: State, edit db: State, edit tx: Tx) {
     updates.record(edit db, edit tx, commitment.id, saved, :stranded(helper_id))
     prove if is_call_off { are_releases_needed(before, old db, db) } by {
       prove has_no_double_booking(so_far)
-      commitments_spec.releasing_is_needed(before, old db, so_far, db, commitment.id)
+      commitments_proofs.releasing_is_needed(before, old db, so_far, db, commitment.id)
     }
   }
 }

@@ -2,9 +2,9 @@
 // shares nothing with commitments.stet.
 import time { Date }
 import ../share/clock { Reading }
-import ./fit_spec { can_help, chart, day_around, duty, lift }
+import ./fit_spec { can_help, chart, day_around, lift }
 import ./matching { Stop }
-import ./matching_spec { Day }
+import ./matching_spec
 import ./request { Need }
 import ./schedule_spec { help_by, is_booked, only_frees }
 import ./state { State }
@@ -104,9 +104,9 @@ pub spec fn only_calls_off(before: State, after: State) -> Bool {
     }
 }
 
-// ## Why the mutations that don't look for stranded helpers needn't
+// ## A day that hasn't changed
 
-proof fn same_stops_fit_the_same(a: State, b: State, helper_id: Text, id: Text, need: Need) {
+pub proof fn same_stops_fit_the_same(a: State, b: State, helper_id: Text, id: Text, need: Need) {
   claim if identical(a.drives, b.drives)
       and identical(a.shifts.row(helper_id), b.shifts.row(helper_id))
       and every stop: Stop {
@@ -139,6 +139,7 @@ pub spec fn is_helpers_day_unchanged(before: State, after: State, id: Text) -> B
     }
 }
 
+// The prover applies this by itself, so a mutation that leaves days alone needs no proof.
 pub proof fn same_day_fits_the_same(before: State, after: State, id: Text) {
   about is_stranded(before, id), is_stranded(after, id)
   claim if identical(before.drives, after.drives) and is_helpers_day_unchanged(before, after, id) {
@@ -148,146 +149,4 @@ pub proof fn same_day_fits_the_same(before: State, after: State, id: Text) {
   request = after.requests.row(id) else return
   :accepted(helper_id) = request.status else return
   same_stops_fit_the_same(before, after, helper_id, id, request.need)
-}
-
-// The one difference is that a colleague has accepted that request, and could make it.
-pub spec fn is_acceptance(before: State, after: State, id: Text, now: Reading) -> Bool {
-  identical(before.jobs, after.jobs)
-    and identical(before.shifts, after.shifts)
-    and identical(before.drives, after.drives)
-    and after.requests.differs_only_at(before.requests, id)
-    and before.requests.row(id)?.status is not some(:accepted(_))
-    and after.requests.row(id) is some(request)
-    and request.status is :accepted(helper_id)
-    and can_help(before, helper_id, id, request.need, now)
-}
-
-pub proof fn accepting_strands_nobody(before: State, after: State, id: Text, now: Reading) {
-  require is_acceptance(before, after, id, now)
-  claim strands_nobody(before, after, now)
-
-  prove every other_id: Text {
-    if is_stranded(after, other_id) { is_stranded(before, other_id) }
-  } by {
-    accepting_keeps(before, after, id, now, other_id)
-  }
-}
-
-proof fn accepting_keeps(before: State, after: State, id: Text, now: Reading, other_id: Text) {
-  require is_acceptance(before, after, id, now)
-  claim if is_stranded(after, other_id) { is_stranded(before, other_id) }
-
-  taken = after.requests.row(id) else return
-  :accepted(helper_id) = taken.status else return
-  had = after.requests.row(other_id) else return
-  date = taken.need.date
-  if other_id == id {
-    matching_spec.order_makes_no_difference(
-      :blocked(:busy),
-      day_around(before, helper_id, id, date),
-      day_around(after, helper_id, id, date),
-      lift(taken.need, now),
-      chart(after),
-    )
-  } else if had.status == taken.status and had.need.date == date {
-    if is_stranded(before, other_id) { return }
-    matching_spec.one_lift_leaves_time_for_another(
-      had.need.stop(other_id),
-      taken.need.stop(id),
-      day_around(before, helper_id, other_id, date),
-      day_around(before, helper_id, id, date),
-      day_around(after, helper_id, other_id, date),
-      lift(taken.need, now).minutes_gone,
-      chart(after),
-    )
-  } else {
-    same_day_fits_the_same(before, after, other_id)
-  }
-}
-
-pub spec fn are_other_drives_kept(before: State, after: State, district_id: Str) -> Bool {
-  every pair: (Text, Text) {
-    pair.0 == district_id
-      or pair.1 == district_id
-      or after.drives.row(pair) == before.drives.row(pair)
-  }
-}
-
-// Nobody drives to a district that has no job, lift or base in it.
-pub proof fn unused_drives_strand_nobody(before: State, after: State, district_id: Text) {
-  require identical(before.jobs, after.jobs)
-    and identical(before.shifts, after.shifts)
-    and identical(before.requests, after.requests)
-  require are_other_drives_kept(before, after, district_id)
-  require every id: Text { before.jobs.row(id)?.district_id != district_id }
-  require every id: Text { before.requests.row(id)?.need.district_id != district_id }
-  require every id: Text { before.shifts.row(id)?.base_id != district_id }
-  claim every id: Text {
-    if is_stranded(after, id) { is_stranded(before, id) }
-  }
-
-  prove every id: Text {
-    if is_stranded(after, id) { is_stranded(before, id) }
-  } by {
-    if after.requests.row(id) is some(request) and request.status is :accepted(helper_id) {
-      need = request.need
-      day = day_around(before, helper_id, id, need.date)
-      prove every stop in day.stops { stop.district_id != district_id }
-      matching_spec.other_drives_make_no_difference(
-        day,
-        lift(need, none),
-        chart(before),
-        chart(after),
-        district_id,
-      )
-      matching_spec.order_makes_no_difference(
-        :blocked(:busy),
-        day,
-        day_around(after, helper_id, id, need.date),
-        lift(need, none),
-        chart(after),
-      )
-    }
-  }
-}
-
-// ## Why each release is needed
-
-// `next` is `db` once a stranded helper has been released.
-pub proof fn releasing_is_needed(before: State, start: State, db: State, next: State, id: Text) {
-  require only_calls_off(before, start) and are_releases_needed(before, start, db)
-  require identical(start.jobs, db.jobs)
-    and identical(start.shifts, db.shifts)
-    and identical(start.drives, db.drives)
-  require identical(next.jobs, db.jobs)
-    and identical(next.shifts, db.shifts)
-    and identical(next.drives, db.drives)
-  require is_stranded(db, id) and not is_stranded(before, id)
-  require next.requests.differs_only_at(db.requests, id)
-  require next.requests.row(id) is some(request)
-    and request.status is :open
-    and db.requests.row(id)?.need == request.need
-  claim are_releases_needed(before, start, next)
-
-  was = db.requests.row(id) else return
-  :accepted(helper_id) = was.status else return
-  date = was.need.date
-  same_day_fits_the_same(before, db, id)
-  prove has_lost_a_stop(before, db, helper_id, date)
-  prove has_lost_a_stop(before, start, helper_id, date)
-  same_stops_fit_the_same(db, next, helper_id, id, was.need)
-  prove has_ended(start, next, id, helper_id, date)
-  prove has_lost_a_misfit(start, next, helper_id, date)
-  prove every other_id: Text {
-    if start.requests.row(other_id) is some(other)
-        and other.status is :accepted(other_helper)
-        and (other_helper != helper_id or other.need.date != date) {
-      can_help(db, other_helper, other_id, other.need, none)
-        == can_help(next, other_helper, other_id, other.need, none)
-    }
-  } by {
-    if start.requests.row(other_id) is some(other) and other.status is :accepted(other_helper) {
-      same_stops_fit_the_same(db, next, other_helper, other_id, other.need)
-    }
-  }
 }

@@ -3,7 +3,7 @@ import calls { Edit }
 import unicode
 import extra/text_order
 import server/backend { Staff, Tx }
-import ./commitments_spec
+import ./commitments_proofs
 import ./state { State }
 
 pub type DistrictName = state.DistrictName
@@ -53,13 +53,13 @@ export mutation remove(_: Staff, edit db: State, id: Text) {
   }
 
   for pair in db.drives.all().keys() {
-    invariant commitments_spec.are_other_drives_kept(old db, db, id)
+    invariant commitments_proofs.are_other_drives_kept(old db, db, id)
 
     if pair.0 == id or pair.1 == id { db.drives.remove(pair) }
   }
 
   db.districts.remove(id)
-  proof commitments_spec.unused_drives_strand_nobody(old db, db, id)
+  proof commitments_proofs.unused_drives_strand_nobody(old db, db, id)
 }
 
 fn check_name_is_free(db: State, id: Str, name: Str) {

@@ -1,7 +1,7 @@
 // The brief's rule, applied to the saved rows. This is never built, and reads the shifts, the chart
 // and the clock for itself.
 import time { Date }
-import ../share/clock { Reading, Weekday }
+import ../share/clock { Reading }
 import ./matching { Duty, Fit, Lift, Stop, Workday }
 import ./matching_spec { Day }
 import ./request { Need }

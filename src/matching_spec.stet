@@ -163,6 +163,8 @@ spec fn is_next(stop: Stop, stops: [Stop], lift: Lift) -> Bool {
   }
 }
 
+// ## What follows from the rule
+
 // Only which stops a day has matters, and not their order.
 pub proof fn order_makes_no_difference(answer: Fit, a: Day, b: Day, lift: Lift, travel: Travel) {
   require a.duty == b.duty and every stop: Stop { a.stops.has(stop) == b.stops.has(stop) }
@@ -205,7 +207,7 @@ pub proof fn one_lift_leaves_time_for_another(
   prove can_go_on(with_both.stops, duty, lift, travel)
 }
 
-// Nor do the drives to a district that the helper doesn't visit.
+// The drives to a district that the helper doesn't visit make no difference.
 pub proof fn other_drives_make_no_difference(
   day: Day,
   lift: Lift,

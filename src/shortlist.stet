@@ -70,6 +70,7 @@ fn colleagues_days(db: State, need: Need) -> List<Workday> {
   ids.map(id => schedule.workday(db, id, need.date))
 }
 
+// Here and below, only the proof needs the request's id.
 fn candidates(
   db: State,
   days: [Workday],

@@ -12,6 +12,7 @@ import ./state { State }
 pub fn stops(db: State, technician_id: Str, date: Date) -> List<Stop> {
   claim schedule_spec.is_whole_day(result, db, technician_id, date)
   claim every i in 1..result.size { result[i - 1].span.start <= result[i].span.start }
+  claim result.all_distinct(stop => (stop.is_help, stop.id))
 
   var found = jobs_of(db, technician_id, date) + help_by(db, technician_id, date)
   found.sort_by(stop => stop.span.start)
@@ -27,6 +28,8 @@ fn jobs_of(db: State, technician_id: Str, date: Date) -> List<Stop> {
     if schedule_spec.job_of(db, id, technician_id, date) is some(job) { result.has(job) }
   }
 
+  claim result.all_distinct(stop => stop.id)
+
   rows = db.jobs.all_with_key(it => it.day, (date, technician_id)).to_list()
   rows.map(((id, job)) => job.stop(id))
 }
@@ -39,6 +42,8 @@ fn help_by(db: State, technician_id: Str, date: Date) -> List<Stop> {
   claim every id: Text {
     if schedule_spec.help_by(db, id, technician_id, date) is some(help) { result.has(help) }
   }
+
+  claim result.all_distinct(stop => stop.id)
 
   rows = db.requests.all_with_key(it => it.helper_day, (date, technician_id)).to_list()
   rows.map(((id, request)) => request.need.stop(id))

@@ -7,6 +7,7 @@ The brief is silent on these. Each has an answer for now, which the owner may wa
 - **Which wins when a dispatcher's change clashes with accepted help?** The help does. The change is refused and names it, and the dispatcher can release the helper and try again.
 - **Does asking someone hold their gap?** No, only accepting does. Two requests can ask for the same gap, and the one that's accepted first gets it.
 - **Must two ordinary jobs leave time to drive between them?** No. The board warns of it, and the dispatcher decides.
+- **What if the firm's clock is set back past a lift that was over?** It counts as still to come, so its technician or a dispatcher could call it off. If it no longer fits its helper's day, it's left as it is, and holds up no other change.
 
 ## Rules that always hold
 ### The schedule
@@ -30,7 +31,6 @@ The brief is silent on these. Each has an answer for now, which the owner may wa
 - Extra driving is the drive to the lift, plus the drive onward, less the drive that the helper would have made anyway. It's never below zero. Ties go to whoever is nearest, and then by name.
 - A drive takes as long in either direction, and a drive within one district has its own time. Nobody is sent on a drive whose time hasn't been entered. If only the drive that they'd have made anyway is missing, the whole detour counts as extra.
 - Once help is accepted, later changes are judged by the schedule alone and not by the clock, since the helper may be on the road already.
-- Setting the firm's clock back can bring up a lift that was over. If it no longer fits its helper's day, it's left as it is, and holds up no other change.
 - Between jobs, a technician is taken to be where the last one was.
 - Times are on the firm's clock, in the time zone that a dispatcher sets. A job or a shift can't run past midnight, and no allowance is made for the hour when clocks change.
 - One colleague is asked at a time. Someone who has declined can be asked again.
@@ -39,6 +39,6 @@ The brief is silent on these. Each has an answer for now, which the owner may wa
 - A request suggests the nearest earlier and later times in its job, in steps of five minutes, at which someone fits if nobody does now, or else at least five minutes of driving are saved. Those who have said no are left out.
 - A colleague is mailed when they're asked, and when help that they accepted is called off. The technician is mailed each answer, and when someone else releases their helper or cancels their request. Nobody is mailed about what they did themselves, mail that has gone stale isn't sent, and none names the customer.
 - A job can't be moved away from its requests. Deleting it cancels them.
-- If a stop is taken out of a helper's day, and they then have no way to reach another lift in time, they're released from that one too.
+- If a stop is taken out of a helper's day, and they then have no way to reach another lift in time, they're released from that one too. Such lifts go one at a time, oldest request first, and none is given back if a later release makes room for it.
 - Anyone with a shift is on the crew, even a dispatcher. Taking someone off it, or disabling them, reopens the help that they still owed. Their jobs, and the requests on them, stay on the board for a dispatcher to deal with.
 - A district can be removed only if no job, request or shift uses it.

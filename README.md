@@ -18,27 +18,38 @@ Sign in at http://127.0.0.1:8081, and the board lists the first steps. Everyone 
 
 ## What's proved, and what's only tested
 
-**Proved of the matcher,** against the brief's rule as src/matching_spec.stet states it:
-- For a day with no overlapping appointments, a colleague fits exactly when they can arrive from their previous stop, stay the whole time and reach the next on schedule. That's within their shift, and without setting out in the past.
-- A detour runs between the lift's real neighbors, with the chart's drive times, and its extra driving is what it adds to the direct drive. The ranking has everyone who fits among those it's given, with the least extra driving first.
-- The day that it's given has all of that person's jobs and accepted help, and nothing else. Reading their shift and the firm's clock, and choosing whose days to rank, are only tested.
+The proofs take the word of Stet's store and time zone tables. They're about what the server saves and sends, and stop short of the page that draws it. Some rest on the saved rows having no overlapping appointments and no lift outside its job. Every change is proved to keep that so, and a release checks it of the rows that it starts with.
+
+**Proved of who can help,** against the brief's rule as src/matching_spec.stet states it, for the saved jobs, help, shifts, drive times and clock:
+- A colleague fits exactly when they can arrive from their previous stop, stay the whole time and reach the next on schedule. That's within their shift for that weekday, and without setting out in the past.
+- While a helper can still be chosen, a request lists everyone else on the crew. Those who fit are ranked by extra driving, least first. Each of the rest has a reason that's true, and any minutes in it are just how late they'd be. The order of ties, and the names and words that are shown, are only tested.
+- The trip that's shown for a candidate, a colleague who is asked or a helper who has accepted runs between the lift's real neighbors, with the chart's drive times. Leaving at "leave by" gets them there just as it begins, and the minutes to spare and the extra driving are exact.
+- A day's itinerary has each of that person's appointments once, in order, with the drive from the one before and when to leave for it.
 
 **Proved for every change that the server can save,** and also checked each time:
 - Nobody is booked in two places at once, so two requests never claim the same minutes of a helper.
-- Help is accepted only if the matcher says that it fits at that moment, drives included.
-- Only the colleague who was asked can accept, and what they accepted isn't changed under them.
-- Only a request's technician or a dispatcher can post it, move it, cancel it or choose whom to ask. That a stranger can't decline for the helper is only tested.
+- Help is accepted only if the helper can make it by the brief's rule, setting out no earlier than that minute.
+- No change strands a helper. If they could make a lift that isn't over, on any day, then afterward they still can or have been released. That includes accepting another lift. A lift that had stopped fitting after it was over, and that setting the clock back brings up, is left as it is.
+- A lift stays within its technician's job. Help that was given stays on the record, and a past day's jobs and requests aren't changed. Both go by the firm's clock as it's set at the time.
+- Only the colleague who was asked can accept. Neither a waiting question nor accepted help has its time or place changed.
+- Only a request's technician or a dispatcher can post it, move it, cancel it or choose whom to ask.
+- Nobody else but its helper can reopen it, with one exception. Someone who calls off their own lift may reopen others that its helper has that day, if one of the lifts that have ended doesn't fit the day that's left. That the lifts still in reach are then spared is only tested.
 - Only a dispatcher changes districts, drives, shifts, jobs or the time zone.
 
-**Proved of a customer's details:** one function alone can read them, and it gives them only to a dispatcher, the technician that they're saved under, or a helper who has accepted. That they're saved under the right technician, and that no reply passes them on, is only tested.
+The check that refuses a job, a shift or a drive time for a helper's sake is proved to refuse only what would strand one. That other valid changes go through is only tested.
 
-**Checked on every save, but not proved:** no later change strands a helper, a lift stays within its job, and help that was given stays on the record.
+**Proved of who sees what:**
+- One function alone can read a customer's details, and it gives them only to a dispatcher, the job's technician, or a helper who has accepted. Only the board, a person's own day and a dispatcher's changes to a job can call it. That saving a job copies them nowhere else is only tested.
+- A request's screen opens just for its technician and dispatchers. A technician's day is their own, with only the requests that they've made or accepted, and their inbox has only those that they've been asked about.
 
-**Only tested:** the screens, the mail, the suggested times, who sees which requests, and the words of each refusal. The tests include races, lost replies, crashes, and generated mornings whose routes are checked without the matcher.
+**Checked on every save, but not proved:** only a dispatcher sets someone else's name.
+
+**Only tested:** the screens, the mail, the suggested times, a request's stage and history, invitations and roles, that only dispatchers can read the board and their other screens, and the words of each refusal. The tests include races, lost replies, crashes, and generated mornings whose routes are checked without the matcher.
 
 ## Finding your way
 
 - src/matching.stet is the matcher, and src/schedule.stet feeds it. src/state.stet has the saved data and names its rules, which src/rules.stet spells out. src/access.stet says who may see what. Most other files in src/ are what one screen calls.
+- The files in src/ whose names end in _spec state what's proved, and are never built. commitments_proofs.stet has the steps that some mutations need.
 - site/ is the page, which starts at site/src/app.stet. share/ is used by both.
 - src/busy_day.tests sets up a realistic day, for screenshots with `stet eval`.
 

@@ -11,7 +11,7 @@ import ./crew
 import ./districts
 import ./request { Request, Version }
 import ./schedule
-import ./schedule_spec { only_frees }
+import ./schedule_spec { are_lifts_within_jobs }
 import ./state { Address, Job, JobNotes, JobTitle, State, Worksheet }
 import ./updates
 
@@ -100,6 +100,8 @@ export mutation delete(staff: Staff, edit db: State, edit tx: Tx, seen: Seen<Sav
 }
 
 fn save(edit db: State, now: Moment, id: Str, form: JobForm) {
+  claim if succeeds and are_lifts_within_jobs(old db) { are_lifts_within_jobs(db) }
+
   JobForm { title, technician_id, district_id, date, starts, ends, address, notes } = form
   job = Job { technician_id, date, span: crew.span_between(starts, ends), district_id }
   check_not_past(db, now, date)
@@ -134,6 +136,12 @@ fn check_not_done(db: State, now: Moment, request: Request) {
 }
 
 fn check_keeps_requests(db: State, now: Moment, id: Str, job: Job) {
+  claim succeeds == every request_id: Text {
+    if db.requests.row(request_id) is some(request) and request.need.job_id == id {
+      request.status is :canceled or job.holds(request.need)
+    }
+  }
+
   for request in db.requests.all_with_key(it => it.job, id).values() {
     if job.holds(request.need) { continue }
     check_not_done(db, now, request)

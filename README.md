@@ -26,6 +26,8 @@ The proofs take the word of Stet's store and time zone tables. They're about wha
 - The trip that's shown for a candidate, a colleague who is asked or a helper who has accepted runs between the lift's real neighbors, with the chart's drive times. Leaving at "leave by" gets them there just as it begins, and the minutes to spare and the extra driving are exact.
 - A day's itinerary has each of that person's appointments once, in order, with the drive from the one before and when to leave for it.
 
+That an itinerary is made for the day that was asked for, and an inbox's questions for the present minute, is only tested.
+
 **Proved for every change that the server can save,** and also checked each time:
 - Nobody is booked in two places at once, so two requests never claim the same minutes of a helper.
 - Help is accepted only if the helper can make it by the brief's rule, setting out no earlier than that minute.

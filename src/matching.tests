@@ -84,3 +84,10 @@ test "of two who drive the same extra, the nearer is first" {
   expect rank([busy_day(), near], at_mill(615, 630), chart()).map(found => found.technician_id)
     == ["near", "bo"]
 }
+
+test "someone with no jobs would have stayed at their base, so the whole round trip is extra" {
+  days = [workday("idle", []), workday("bo", [stop("harbor", 500, 600)])]
+  expect rank(days, at_mill(615, 630), chart())
+      .map(found => "{found.technician_id} {found.detour.extra()}")
+    == ["bo 25", "idle 30"]
+}

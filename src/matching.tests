@@ -91,3 +91,42 @@ test "someone with no jobs would have stayed at their base, so the whole round t
       .map(found => "{found.technician_id} {found.detour.extra()}")
     == ["bo 25", "idle 30"]
 }
+
+type District = harbor | mill | ridge
+type Drive = Int where 0 <= it <= 30
+
+// All the driving in a day that visits those districts in turn, starting and ending in Harbor.
+fn day_of_driving(visits: [District], times: Travel) -> Int {
+  if visits.is_empty() { return 0 }
+  var total = 0, place = District.harbor
+  for next in visits + [District.harbor] {
+    total += times.between(place.name, next.name) else never
+    place = next
+  }
+
+  total
+}
+
+test "extra driving is how much the whole day's driving grows" (
+  drives: [Drive; 9],
+  morning: [District?; 2],
+  site: District,
+  afternoon: [District?; 2],
+) {
+  var times = Travel {}
+  for from in District.all {
+    for to in District.all {
+      times.minutes.put(travel.pair(from.name, to.name), drives[Int(from) * 3 + Int(to)])
+    }
+  }
+
+  (earlier, later) = (morning.filter_map(it => it), afternoon.filter_map(it => it))
+  var stops = List<Stop>()
+  for i, place in earlier { stops.push(stop(place.name, 480 + i * 60, 500 + i * 60)) }
+  for i, place in later { stops.push(stop(place.name, 780 + i * 60, 800 + i * 60)) }
+
+  lift = Lift { span: Span { start: 660, end: 675 }, district_id: site.name }
+  growth = day_of_driving(earlier + [site] + later, times) - day_of_driving(earlier + later, times)
+  expect fit(workday("bo", stops), lift, times) is :fits(detour)
+    and detour.extra() == max(0, growth)
+}

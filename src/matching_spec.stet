@@ -66,15 +66,21 @@ spec fn reaches(to: Str, due_at: Int, lift: Lift, travel: Travel) -> Bool {
 
 // ## The detour that's reported
 
-// The detour runs between the lift's real neighbors, with their real times, and its three drives
-// are the chart's.
+// The detour runs between the lift's real neighbors, with their real times, and its drives are the
+// chart's.
 pub spec fn is_true_to_day(detour: Detour, day: Day, lift: Lift, travel: Travel) -> Bool {
   day.duty is some(duty)
     and comes_from(detour.from, day.stops, duty, lift)
     and goes_to(detour.to, day.stops, duty, lift)
     and travel.between(detour.from.district_id, lift.district_id) == some(detour.there)
     and travel.between(lift.district_id, detour.to.district_id) == some(detour.onward)
-    and (travel.between(detour.from.district_id, detour.to.district_id) else 0) == detour.direct
+    and detour.direct == drive_saved(detour, day.stops, lift, travel)
+}
+
+// The drive that they'd have made without the lift. Someone with nothing booked would make none.
+spec fn drive_saved(detour: Detour, stops: [Stop], lift: Lift, travel: Travel) -> Int {
+  if is_first(stops, lift) and is_last(stops, lift) { return 0 }
+  travel.between(detour.from.district_id, detour.to.district_id) else 0
 }
 
 spec fn comes_from(from: GapEnd, stops: [Stop], duty: Duty, lift: Lift) -> Bool {

@@ -28,7 +28,7 @@ The brief is silent on these. Each has an answer for now, which the owner may wa
 13. Nobody joins without an invitation. Dispatchers invite and disable technicians. An admin is a dispatcher who also gives out roles.
 
 ## Other rules
-- Extra driving is the drive to the lift, plus the drive onward, less the drive that the helper would have made anyway. It's never below zero. Ties go to whoever is nearest, and then by name.
+- Extra driving is the drive to the lift, plus the drive onward, less the drive that the helper would have made anyway, which is none for someone with nothing else booked that day. It's never below zero. Ties go to whoever is nearest, and then by name.
 - A drive takes as long in either direction, and a drive within one district has its own time. Nobody is sent on a drive whose time hasn't been entered. If only the drive that they'd have made anyway is missing, the whole detour counts as extra.
 - Once help is accepted, later changes are judged by the schedule alone and not by the clock, since the helper may be on the road already.
 - Between jobs, a technician is taken to be where the last one was.

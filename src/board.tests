@@ -122,7 +122,7 @@ test "help that was given is still counted and drawn after the helper has left" 
     firm = open_firm()
     id = firm.ann.post(firm.book(firm.ann, firm.mill, "08:00-12:00"), "10:30", 15)
     firm.ann.client.send(asking(id, 1, firm.cy))
-    firm.cy.client.send(answers.accepting(id, extra_minutes: 25))
+    firm.cy.client.send(answers.accepting(id, extra_minutes: 30))
     scenarios.wait(2h)
     firm.dee.send(Server.people.set_disabled(firm.cy.id, true))
     tab = firm.dee.open_tab("/board")

@@ -96,7 +96,7 @@ test "help on a later day is kept possible too, and is reopened if the helper le
     date = each(tuesday, time.Date { year: 2031, month: 1, day: 6 })
     id = firm.ann.post(firm.book(firm.ann, firm.mill, "07:00-12:00", date: date), "08:00", 15)
     firm.ann.client.send(asking(id, 1, firm.bo))
-    firm.bo.client.send(accepting(id, extra_minutes: 25))
+    firm.bo.client.send(accepting(id, extra_minutes: 30))
 
     // Today, that time has gone by already.
     why = in_the_way.replace("10:30 AM on March 1", "8:00 AM on {clock.date_text(date)}")

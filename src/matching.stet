@@ -18,7 +18,8 @@ pub data Lift { span: Span, district_id: Text, minutes_gone: Int = 0 }
 // One end of a gap: where the helper comes from and when they're free, or where they're due next.
 pub data GapEnd { district_id: Text, minute: Minute, is_base: Bool }
 
-// `direct` is the drive that they'd have made anyway, or 0 if that isn't on the chart.
+// `direct` is the drive that they'd have made anyway. It's 0 if they have nowhere else to go that
+// day, or if that drive isn't on the chart.
 pub data Detour {
   from: GapEnd,
   to: GapEnd,
@@ -70,7 +71,8 @@ pub fn fit(day: Workday, lift: Lift, travel: Travel) -> Fit {
   next_arrival = lift.span.end + onward
   if next_arrival > to.minute { return :blocked(:late_for_next(next_arrival - to.minute)) }
 
-  direct = travel.between(from.district_id, to.district_id) else 0
+  is_idle = from.is_base and to.is_base
+  direct = if is_idle { 0 } else { travel.between(from.district_id, to.district_id) else 0 }
   :fits(Detour { from, to, there, onward, direct })
 }
 

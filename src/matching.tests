@@ -52,7 +52,7 @@ test "nobody sets out in the past" {
 
 test "someone with no jobs drives from their base and back, within their shift" {
   idle = workday("cy", [])
-  expect fit(idle, at_mill(435, 1005), chart()) is :fits(detour) and detour.extra() == 25
+  expect fit(idle, at_mill(435, 1005), chart()) is :fits(detour) and detour.extra() == 30
   expect fit(idle, at_mill(430, 440), chart()) == :blocked(:arrives_late(5))
   expect fit(idle, at_mill(1000, 1010), chart()) == :blocked(:late_for_next(5))
   expect fit(idle, at_mill(1015, 1025), chart()) == :blocked(:off_duty)
@@ -76,7 +76,7 @@ test "someone who is passing ranks above someone who is nearer but has to double
   times.minutes.put(travel.pair("mill", "mill"), 8)
   expect rank(days, at_mill(615, 630), times)
       .map(found => "{found.technician_id} {found.detour.extra()}")
-    == ["bo 5", "doubles back 8", "leaving 8", "idle 25"]
+    == ["bo 5", "doubles back 8", "leaving 8", "idle 30"]
 }
 
 test "of two who drive the same extra, the nearer is first" {

@@ -52,7 +52,7 @@ test "a lift that was missed can be moved, and a no to the old time is forgotten
     firm.bo.client.send(declining(id, 2))
     wait(91m)
     tab = firm.ann.client.open_tab("/requests/{id}")
-    expect tab.texts(css(".other-time small")) == ["Cy could come, with 25 min of extra driving"]
+    expect tab.texts(css(".other-time small")) == ["Cy could come, with 30 min of extra driving"]
     tab.click("Change the time")
     tab.type("When", "11:00")
     tab.type("Minutes needed", "10")

@@ -27,7 +27,7 @@ test "colleagues are ranked by extra driving, and the rest are explained" with t
     expect tab.is_visible("Today, 10:30–10:45 AM · Mill · for Ann")
       and tab.is_visible("Needs a helper")
     expect tab.texts(css(".candidate .name")) == ["Cy", "Al", "Bo"]
-    expect tab.texts(css(".extra strong")) == ["+5 min", "+25 min", "+35 min"]
+    expect tab.texts(css(".extra strong")) == ["+5 min", "+30 min", "+35 min"]
     expect tab.texts(css(".best .trip strong")) == ["Harbor", "Mill", "Ridge"]
     expect tab.texts(css(".leg")) == ["15 min", "20 min", "15 min", "15 min", "20 min", "20 min"]
     expect tab.texts(css(".place:first-child small"))
@@ -70,9 +70,9 @@ test "when one colleague declines, the next is put forward" with test_tabs {
     expect tab.texts(css(".best .name")) == ["Cy"]
 
     tab.click("Ask Cy")
-    firm.cy.client.send(accepting(id, revision: 4, extra_minutes: 25))
+    firm.cy.client.send(accepting(id, revision: 4, extra_minutes: 30))
     wait(5s)
-    expect tab.is_visible("Cy will be there at 10:30 AM") and tab.is_visible("+25 min")
+    expect tab.is_visible("Cy will be there at 10:30 AM") and tab.is_visible("+30 min")
     expect tab.texts(css(".history span")) == [
       "Ann asked for a hand at 10:30–10:45 AM.",
       "Ann asked Bo.",

@@ -65,6 +65,18 @@ test "nor can a longer drive or a shorter shift, until the helper is released" {
   })
 }
 
+test "a helper who hasn't left yet can't be given a drive that they should have begun already" {
+  play(() => {
+    firm = open_firm()
+    _ = bo_has_accepted(firm)
+
+    // It's 10:10. Bo has been free since 10:00, and is to leave at 10:15.
+    wait(70m)
+    expect refusal(() => set_drive(firm.dee, firm.harbor, firm.mill, 15, 21)) == in_the_way
+    set_drive(firm.dee, firm.harbor, firm.mill, 15, 20)
+  })
+}
+
 test "a helper who is on the road or lifting doesn't hold up other changes" {
   play(() => {
     firm = open_firm()

@@ -44,7 +44,7 @@ fn stranded(before: State, db: State, now: Reading) -> List<Commitment> {
   claim every found in result { is_to_come(db, found.id, now) }
   claim if has_no_double_booking(db) and only_frees(before, db) {
     every found in result {
-      is_stranded(db, found.id) and not is_stranded(before, found.id)
+      is_stranded(db, found.id, none) and not is_stranded(before, found.id, none)
     }
   }
 

@@ -27,7 +27,7 @@ pub proof fn accepting_strands_nobody(before: State, after: State, id: Text, now
   claim strands_nobody(before, after, now)
 
   prove every other_id: Text {
-    if is_stranded(after, other_id) { is_stranded(before, other_id) }
+    if is_stranded(after, other_id, none) { is_stranded(before, other_id, none) }
   } by {
     accepting_keeps(before, after, id, now, other_id)
   }
@@ -36,7 +36,7 @@ pub proof fn accepting_strands_nobody(before: State, after: State, id: Text, now
 // `other_id` is the lift itself, or another in the same day, or one whose day is unchanged.
 proof fn accepting_keeps(before: State, after: State, id: Text, now: Reading, other_id: Text) {
   require is_acceptance(before, after, id, now)
-  claim if is_stranded(after, other_id) { is_stranded(before, other_id) }
+  claim if is_stranded(after, other_id, none) { is_stranded(before, other_id, none) }
 
   taken = after.requests.row(id) else return
   :accepted(helper_id) = taken.status else return
@@ -51,7 +51,7 @@ proof fn accepting_keeps(before: State, after: State, id: Text, now: Reading, ot
       chart(after),
     )
   } else if had.status == taken.status and had.need.date == date {
-    if is_stranded(before, other_id) { return }
+    if is_stranded(before, other_id, none) { return }
     matching_spec.one_lift_leaves_time_for_another(
       had.need.stop(other_id),
       taken.need.stop(id),
@@ -62,7 +62,7 @@ proof fn accepting_keeps(before: State, after: State, id: Text, now: Reading, ot
       chart(after),
     )
   } else {
-    same_day_fits_the_same(before, after, other_id)
+    same_day_fits_the_same(before, after, other_id, none)
   }
 }
 
@@ -77,7 +77,7 @@ pub spec fn are_other_drives_kept(before: State, after: State, district_id: Str)
 }
 
 // Nobody drives to a district that has no job, lift or base in it.
-pub proof fn unused_drives_strand_nobody(before: State, after: State, district_id: Text) {
+pub proof fn unused_drives_strand_nobody(before: State, after: State, district_id: Text, now: Reading?) {
   require identical(before.jobs, after.jobs)
     and identical(before.shifts, after.shifts)
     and identical(before.requests, after.requests)
@@ -86,11 +86,11 @@ pub proof fn unused_drives_strand_nobody(before: State, after: State, district_i
   require every id: Text { before.requests.row(id)?.need.district_id != district_id }
   require every id: Text { before.shifts.row(id)?.base_id != district_id }
   claim every id: Text {
-    if is_stranded(after, id) { is_stranded(before, id) }
+    if is_stranded(after, id, now) { is_stranded(before, id, now) }
   }
 
   prove every id: Text {
-    if is_stranded(after, id) { is_stranded(before, id) }
+    if is_stranded(after, id, now) { is_stranded(before, id, now) }
   } by {
     if after.requests.row(id) is some(request) and request.status is :accepted(helper_id) {
       need = request.need
@@ -98,7 +98,7 @@ pub proof fn unused_drives_strand_nobody(before: State, after: State, district_i
       prove every stop in day.stops { stop.district_id != district_id }
       matching_spec.other_drives_make_no_difference(
         day,
-        lift(need, none),
+        lift(need, now),
         chart(before),
         chart(after),
         district_id,
@@ -107,7 +107,7 @@ pub proof fn unused_drives_strand_nobody(before: State, after: State, district_i
         :blocked(:busy),
         day,
         day_around(after, helper_id, id, need.date),
-        lift(need, none),
+        lift(need, now),
         chart(after),
       )
     }
@@ -125,7 +125,7 @@ pub proof fn releasing_is_needed(before: State, start: State, db: State, next: S
   require identical(next.jobs, db.jobs)
     and identical(next.shifts, db.shifts)
     and identical(next.drives, db.drives)
-  require is_stranded(db, id) and not is_stranded(before, id)
+  require is_stranded(db, id, none) and not is_stranded(before, id, none)
   require next.requests.differs_only_at(db.requests, id)
   require next.requests.row(id) is some(request)
     and request.status is :open
@@ -135,10 +135,10 @@ pub proof fn releasing_is_needed(before: State, start: State, db: State, next: S
   was = db.requests.row(id) else return
   :accepted(helper_id) = was.status else return
   date = was.need.date
-  same_day_fits_the_same(before, db, id)
+  same_day_fits_the_same(before, db, id, none)
   prove has_lost_a_stop(before, db, helper_id, date)
   prove has_lost_a_stop(before, start, helper_id, date)
-  same_stops_fit_the_same(db, next, helper_id, id, was.need)
+  same_stops_fit_the_same(db, next, helper_id, id, was.need, none)
   prove has_ended(start, next, id, helper_id, date)
   prove has_lost_a_misfit(start, next, helper_id, date)
   prove every other_id: Text {
@@ -150,7 +150,7 @@ pub proof fn releasing_is_needed(before: State, start: State, db: State, next: S
     }
   } by {
     if start.requests.row(other_id) is some(other) and other.status is :accepted(other_helper) {
-      same_stops_fit_the_same(db, next, other_helper, other_id, other.need)
+      same_stops_fit_the_same(db, next, other_helper, other_id, other.need, none)
     }
   }
 }

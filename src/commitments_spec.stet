@@ -13,7 +13,14 @@ import ./state { State }
 // couldn't make before the change either, which only setting the clock back can bring up.
 pub spec fn strands_nobody(before: State, after: State, now: Reading) -> Bool {
   every id: Text {
-    if is_to_come(after, id, now) and is_stranded(after, id) { is_stranded(before, id) }
+    if is_to_come(after, id, now) and is_stranded(after, id, none) { is_stranded(before, id, none) }
+  }
+}
+
+// Any helper who could still have set out in time, at that minute, still can.
+pub spec fn leaves_time_to_set_out(before: State, after: State, now: Reading) -> Bool {
+  every id: Text {
+    if is_stranded(after, id, now) { is_stranded(before, id, now) }
   }
 }
 
@@ -24,11 +31,12 @@ pub spec fn is_to_come(db: State, id: Text, now: Reading) -> Bool {
       or (request.need.date == now.date and request.need.span.end > now.minute))
 }
 
-// Someone has accepted the request, and by the brief's rule they can't make it.
-pub spec fn is_stranded(db: State, id: Text) -> Bool {
+// Someone has accepted the request, and by the brief's rule they can't make it. With a `now`, they
+// can't set out any earlier than that.
+pub spec fn is_stranded(db: State, id: Text, now: Reading?) -> Bool {
   db.requests.row(id) is some(request)
     and request.status is :accepted(helper_id)
-    and not can_help(db, helper_id, id, request.need, none)
+    and not can_help(db, helper_id, id, request.need, now)
 }
 
 // ## Whom a change may release
@@ -96,9 +104,13 @@ pub spec fn has_lost_a_stop(before: State, after: State, person_id: Str, date: D
 }
 
 pub spec fn only_calls_off(before: State, after: State) -> Bool {
+  plans_nothing_new(before, after) and only_frees(before, after)
+}
+
+// Jobs may have been deleted, and otherwise the plan is as it was.
+pub spec fn plans_nothing_new(before: State, after: State) -> Bool {
   identical(before.shifts, after.shifts)
     and identical(before.drives, after.drives)
-    and only_frees(before, after)
     and every id: Text {
       after.jobs.row(id) is none or identical(after.jobs.row(id), before.jobs.row(id))
     }
@@ -106,20 +118,20 @@ pub spec fn only_calls_off(before: State, after: State) -> Bool {
 
 // ## A day that hasn't changed
 
-pub proof fn same_stops_fit_the_same(a: State, b: State, helper_id: Text, id: Text, need: Need) {
+pub proof fn same_stops_fit_the_same(a: State, b: State, helper_id: Text, id: Text, need: Need, now: Reading?) {
   claim if identical(a.drives, b.drives)
       and identical(a.shifts.row(helper_id), b.shifts.row(helper_id))
       and every stop: Stop {
         (stop.is_help and stop.id == id)
           or is_booked(a, helper_id, need.date, stop) == is_booked(b, helper_id, need.date, stop)
       } {
-    can_help(a, helper_id, id, need, none) == can_help(b, helper_id, id, need, none)
+    can_help(a, helper_id, id, need, now) == can_help(b, helper_id, id, need, now)
   } by {
     matching_spec.order_makes_no_difference(
       :blocked(:busy),
       day_around(a, helper_id, id, need.date),
       day_around(b, helper_id, id, need.date),
-      lift(need, none),
+      lift(need, now),
       chart(b),
     )
   }
@@ -140,13 +152,13 @@ pub spec fn is_helpers_day_unchanged(before: State, after: State, id: Text) -> B
 }
 
 // The prover applies this by itself, so a mutation that leaves days alone needs no proof.
-pub proof fn same_day_fits_the_same(before: State, after: State, id: Text) {
-  about is_stranded(before, id), is_stranded(after, id)
+pub proof fn same_day_fits_the_same(before: State, after: State, id: Text, now: Reading?) {
+  about is_stranded(before, id, now), is_stranded(after, id, now)
   claim if identical(before.drives, after.drives) and is_helpers_day_unchanged(before, after, id) {
-    is_stranded(before, id) == is_stranded(after, id)
+    is_stranded(before, id, now) == is_stranded(after, id, now)
   }
 
   request = after.requests.row(id) else return
   :accepted(helper_id) = request.status else return
-  same_stops_fit_the_same(before, after, helper_id, id, request.need)
+  same_stops_fit_the_same(before, after, helper_id, id, request.need, now)
 }

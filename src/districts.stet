@@ -3,7 +3,9 @@ import calls { Edit }
 import unicode
 import extra/text_order
 import server/backend { Staff, Tx }
+import ../share/clock { Reading }
 import ./commitments_proofs
+import ./commitments_spec { is_stranded }
 import ./state { State }
 
 pub type DistrictName = state.DistrictName
@@ -59,7 +61,13 @@ export mutation remove(_: Staff, edit db: State, id: Text) {
   }
 
   db.districts.remove(id)
-  proof commitments_proofs.unused_drives_strand_nobody(old db, db, id)
+  prove every now: Reading? {
+    every lift_id: Text {
+      if is_stranded(db, lift_id, now) { is_stranded(old db, lift_id, now) }
+    }
+  } by {
+    commitments_proofs.unused_drives_strand_nobody(old db, db, id, now)
+  }
 }
 
 fn check_name_is_free(db: State, id: Str, name: Str) {

@@ -115,14 +115,29 @@ pub fn is_nobody_stranded(before: State, after: State, now: Reading) -> Bool {
     .from(now.date.day_number())
     .to_list()
     .all(((id, request)) => {
-      request.is_done(now) or not is_stranded(after, id) or is_stranded(before, id)
+      request.is_done(now) or not is_stranded(after, id, none) or is_stranded(before, id, none)
     })
 }
 
-fn is_stranded(db: State, id: Str) -> Bool {
+// The clock only matters to today's lifts. A stop that's called off doesn't count, since its helper
+// may be there already, and can go on from it as they had meant to.
+pub fn is_time_left_to_set_out(before: State, after: State, now: Reading) -> Bool {
+  plans_nothing_new(before, after) or after.requests
+    .all_with_key(it => it.day_number, now.date.day_number())
+    .keys()
+    .all(id => not is_stranded(after, id, now) or is_stranded(before, id, now))
+}
+
+fn plans_nothing_new(before: State, after: State) -> Bool {
+  after.shifts.all_changes(before.shifts, (_, _, _) => false)
+    and after.drives.all_changes(before.drives, (_, _, _) => false)
+    and after.jobs.all_changes(before.jobs, (_, _, job) => job is none)
+}
+
+fn is_stranded(db: State, id: Str, now: Reading?) -> Bool {
   request = db.requests.get(id) else return false
   :accepted(helper_id) = request.status else return false
-  schedule.fit(db, helper_id, id, request.need, none) is :blocked(_)
+  schedule.fit(db, helper_id, id, request.need, now) is :blocked(_)
 }
 
 pub fn is_given_help_kept(before: State, after: State, now: Reading) -> Bool {

@@ -168,6 +168,15 @@ pub State is saved_state.Stored {
       }
     }
 
+    leaves_time = rules.is_time_left_to_set_out(before, after, now)
+    tx.guard_rule("a new plan leaves a helper time to set out", leaves_time)
+    if not tx.skips_proof {
+      proved require if has_no_double_booking(before) {
+        commitments_spec.plans_nothing_new(before, after)
+          or commitments_spec.leaves_time_to_set_out(before, after, now)
+      }
+    }
+
     kept_given_help =
       tx.keeps_rule("help that was given stays", rules.is_given_help_kept(before, after, now))
     proved require kept_given_help

@@ -219,6 +219,24 @@ test "a helper can't be stranded days ahead of a lift, or in its last minute" {
   ) == if start == 624 { "no change strands a helper" } else { "" }
 }
 
+test "a new plan leaves a helper time to set out, unless they should have left already" {
+  // Bo is to leave at 9:50.
+  (clock_shows, minutes, rule) = each(
+    ("09:45", 15, ""),
+    ("09:45", 16, "a new plan leaves a helper time to set out"),
+    ("09:50", 11, "a new plan leaves a helper time to set out"),
+    ("09:51", 16, ""),
+  )
+  var before = with_bo_helping()
+  before.drives.put(("mill", "ridge"), minutes)
+  edit_kind = each(1, 2, 3)
+  expect broken_rule("dee", before, clock_shows: clock_shows, db => match edit_kind {
+    1 => db.drives.put(("mill", "mill"), minutes)
+    2 => db.book("more", Job { ..job_for("bo", 480, 540), district_id: "ridge" })
+    else => _ = db.shifts.update("bo", shift => { shift.base_id = "ridge" })
+  }) == rule
+}
+
 test "help that was given stays" {
   canceled = anns_request(:canceled)
   expect broken_rule(

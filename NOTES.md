@@ -14,7 +14,7 @@ The brief is silent on these. Each has an answer for now, which the owner may wa
 1. A helper can arrive from the previous job, stay the whole time, and still reach the next job on schedule.
 2. Accepted help counts as an appointment. Nobody is booked in two places at once, so two requests never claim the same gap.
 3. Nobody accepts a lift that it's already too late to drive to.
-4. No later change to jobs, shifts or drive times leaves a helper booked for a lift that no longer fits their day.
+4. No later change to jobs, shifts or drive times leaves a helper booked for a lift that no longer fits their day. Nor does a new job, shift or drive time leave one who had yet to set out too late to do so.
 5. Colleagues are ranked by extra driving, least first, and everyone who fits is listed.
 6. Help is asked for during one of the technician's own jobs, and in that job's district.
 7. Help that has been given stays on the record, and no job or request is changed once its day has passed.
@@ -30,7 +30,7 @@ The brief is silent on these. Each has an answer for now, which the owner may wa
 ## Other rules
 - Extra driving is the drive to the lift, plus the drive onward, less the drive that the helper would have made anyway, which is none for someone with nothing else booked that day. It's never below zero. Ties go to whoever is nearest, and then by name.
 - A drive takes as long in either direction, and a drive within one district has its own time. Nobody is sent on a drive whose time hasn't been entered. If only the drive that they'd have made anyway is missing, the whole detour counts as extra.
-- Once help is accepted, later changes are judged by the schedule alone and not by the clock, since the helper may be on the road already.
+- Once a helper's time to leave has passed, changes are judged by the schedule alone and not by the clock, since they may be on the road already. So is calling off one of their stops, since they may be there already.
 - Between jobs, a technician is taken to be where the last one was.
 - Times are on the firm's clock, in the time zone that a dispatcher sets. A job or a shift can't run past midnight, and no allowance is made for the hour when clocks change.
 - One colleague is asked at a time. Someone who has declined can be asked again.

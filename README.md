@@ -32,13 +32,14 @@ That an itinerary is made for the day that was asked for, and an inbox's questio
 - Nobody is booked in two places at once, so two requests never claim the same minutes of a helper.
 - Help is accepted only if the helper can make it by the brief's rule, setting out no earlier than that minute.
 - No change strands a helper. If they could make a lift that isn't over, on any day, then afterward they still can or have been released. That includes accepting another lift. A lift that had stopped fitting after it was over, and that setting the clock back brings up, is left as it is.
+- If a helper could still set out in time, then no job that's booked or changed, and no new shift or drive time, makes it too late to. The clock doesn't count once they should have left, or when one of their stops is called off.
 - A lift stays within its technician's job. Help that was given stays on the record, and a past day's jobs and requests aren't changed. Both go by the firm's clock as it's set at the time.
 - Only the colleague who was asked can accept. Neither a waiting question nor accepted help has its time or place changed.
 - Only a request's technician or a dispatcher can post it, move it, cancel it or choose whom to ask.
 - Nobody else but its helper can reopen it, with one exception. Someone who calls off their own lift may reopen others that its helper has that day, if one of the lifts that have ended doesn't fit the day that's left. That the lifts still in reach are then spared is only tested.
 - Only a dispatcher changes districts, drives, shifts, jobs or the time zone.
 
-The check that refuses a job, a shift or a drive time for a helper's sake is proved to refuse only what would strand one. That other valid changes go through is only tested.
+The check that refuses a job, a shift or a drive time for a helper's sake is proved to refuse only what would strand one or make them too late. That other valid changes go through is only tested.
 
 **Proved of who sees what:**
 - One function alone can read a customer's details, and it gives them only to a dispatcher, the job's technician, or a helper who has accepted. Only the board, a person's own day and a dispatcher's changes to a job can call it. That saving a job copies them nowhere else is only tested.

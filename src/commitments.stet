@@ -7,7 +7,8 @@ import ../share/clock { Reading }
 import ./account
 import ./commitments_proofs
 import ./commitments_spec {
-  are_releases_needed, is_stranded, is_to_come, only_calls_off, only_reopens, strands_nobody,
+  are_releases_needed, is_stranded, is_to_come, leaves_time_to_set_out, only_calls_off,
+  only_reopens, strands_nobody,
 }
 import ./request { Need, Request }
 import ./schedule
@@ -35,37 +36,43 @@ fn upcoming(db: State, now: Reading) -> List<(Text, Request)> {
 
 // Accepted help that's still to be given, and that a change has stopped fitting its helper's day.
 // Setting the clock back can bring up help that was over, and that didn't fit before the change
-// either. That's left alone.
-fn stranded(before: State, db: State, now: Reading) -> List<Commitment> {
+// either. That's left alone. Nobody sets out before `earliest`, which is none for a helper who may
+// be on the road already.
+fn stranded(before: State, db: State, now: Reading, earliest: Reading?) -> List<Commitment> {
   claim if result.is_empty() and has_no_double_booking(before) and only_frees(before, db) {
-    strands_nobody(before, db, now)
+    every id: Text {
+      if is_to_come(db, id, now) and is_stranded(db, id, earliest) {
+        is_stranded(before, id, earliest)
+      }
+    }
   }
 
   claim every found in result { is_to_come(db, found.id, now) }
   claim if has_no_double_booking(db) and only_frees(before, db) {
     every found in result {
-      is_stranded(db, found.id, none) and not is_stranded(before, found.id, none)
+      is_stranded(db, found.id, earliest) and not is_stranded(before, found.id, earliest)
     }
   }
 
   upcoming(db, now).filter_map(((id, request)) => {
     :accepted(helper_id) = request.status else return none
-
-    // The helper may be on the road already, so only the schedule counts here, and not the clock.
-    if schedule.fit(db, helper_id, id, request.need, none) is :fits(_) { return none }
-    if schedule.fit(before, helper_id, id, request.need, none) is :blocked(_) { return none }
+    if schedule.fit(db, helper_id, id, request.need, earliest) is :fits(_) { return none }
+    if schedule.fit(before, helper_id, id, request.need, earliest) is :blocked(_) { return none }
     some(Commitment { id, helper_id, need: request.need })
   })
 }
 
 // Call this after changing the plan. Its refusal undoes the change.
 pub fn check_kept(before: State, db: State, now: Moment) {
-  // It refuses every change that strands a helper, and no other.
+  // It refuses every change that strands a helper or makes them too late, and no other.
   claim if has_no_double_booking(before) and has_no_double_booking(db) and only_frees(before, db) {
-    succeeds == strands_nobody(before, db, db.clock(now))
+    succeeds
+      == (strands_nobody(before, db, db.clock(now))
+        and leaves_time_to_set_out(before, db, db.clock(now)))
   }
 
-  broken = stranded(before, db, db.clock(now))
+  reading = db.clock(now)
+  broken = stranded(before, db, reading, none) + stranded(before, db, reading, reading)
   Commitment { helper_id, need, .. } = broken.first() else return
   (helper, requester) = (account.name_of(db, helper_id), account.name_of(db, need.requester_id))
   when = "{clock.time_text(need.span.start)} on {clock.date_text(need.date)}"
@@ -76,12 +83,13 @@ pub fn check_kept(before: State, db: State, now: Moment) {
 
 // Call this after taking a stop out of someone's day. The way round by that stop may have been
 // quicker than the direct drive, or the only one on the chart. One release can lead to another.
+// The clock doesn't count, since the helper may be at that stop already.
 pub fn release_stranded(before: State, edit db: State, edit tx: Tx) {
   spec is_call_off = has_no_double_booking(before) and only_calls_off(before, old db)
   claim if is_call_off { are_releases_needed(before, old db, db) }
 
   now = db.clock(tx.now)
-  while stranded(before, db, now).first() is some(commitment) {
+  while stranded(before, db, now, none).first() is some(commitment) {
     invariant only_reopens(old db, db, now)
     invariant if is_call_off { are_releases_needed(before, old db, db) }
 

@@ -87,6 +87,21 @@ test "a helper who is on the road or lifting doesn't hold up other changes" {
   })
 }
 
+test "a helper whose first lift ends early is still booked for the one that they go on to" {
+  play(() => {
+    firm = open_firm()
+    first = bo_has_accepted(firm)
+    second = firm.cy.post(firm.book(firm.cy, firm.ridge, "08:00-12:00"), "11:05", 10)
+    firm.cy.client.send(asking(second, 1, firm.bo))
+    firm.bo.client.send(accepting(second))
+
+    // At 10:40 it's too late to leave Harbor for Ridge, but Bo is in Mill.
+    wait(100m)
+    firm.ann.client.send(Server.requests.release(Seen.of(Version { id: first, revision: 3 })))
+    expect lifts_of(firm, firm.bo) == [665]
+  })
+}
+
 test "during a lift, the helper's next job can't be moved out of their reach" {
   play(() => {
     firm = open_firm()

@@ -5,6 +5,7 @@ import server/backend { Staff, Tx }
 import ../share/clock { Span, Weekday }
 import ./commitments
 import ./districts
+import ./schedule_spec { has_no_double_booking }
 import ./state { Shift, State }
 
 pub data ShiftForm { base_id: Text, starts: TimeOfDay, ends: TimeOfDay, weekdays: List<Weekday> }
@@ -44,6 +45,7 @@ export mutation set_shift(
   shift = read_shift(db, typed)
   before = copy db
   db.shifts.put(person_id, shift)
+  prove if has_no_double_booking(before) { has_no_double_booking(db) }
   commitments.check_kept(before, db, tx.now)
   form_of(shift)
 }

@@ -7,11 +7,12 @@ import ../share/clock
 import ./access { Viewer }
 import ./account
 import ./commitments
+import ./commitments_spec { leaves_time_to_set_out, strands_nobody }
 import ./crew
 import ./districts
 import ./request { Request, Version }
 import ./schedule
-import ./schedule_spec { are_lifts_within_jobs }
+import ./schedule_spec { are_lifts_within_jobs, has_no_double_booking }
 import ./state { Address, Job, JobNotes, JobTitle, State, Worksheet }
 import ./updates
 
@@ -101,6 +102,11 @@ export mutation delete(staff: Staff, edit db: State, edit tx: Tx, seen: Seen<Sav
 
 fn save(edit db: State, now: Moment, id: Str, form: JobForm) {
   claim if succeeds and are_lifts_within_jobs(old db) { are_lifts_within_jobs(db) }
+  claim if succeeds and has_no_double_booking(old db) {
+    has_no_double_booking(db)
+      and strands_nobody(old db, db, db.clock(now))
+      and leaves_time_to_set_out(old db, db, db.clock(now))
+  }
 
   JobForm { title, technician_id, district_id, date, starts, ends, address, notes } = form
   job = Job { technician_id, date, span: crew.span_between(starts, ends), district_id }

@@ -1,12 +1,13 @@
 import calls { Seen }
 import test_tabs { css }
 import server/scenarios { wait }
-import ./answers { asking, bo_is_asked }
+import ./answers { accepting, asking, bo_is_asked }
 import ./commitments { bo_has_accepted }
-import ./helpers { open_firm, set_drive, tuesday }
+import ./helpers { monday, open_firm, set_drive, tuesday }
 import ./main { play }
 import ./request { Version }
 import ./requests
+import ./board
 
 with scenarios
 
@@ -75,6 +76,20 @@ test "a helper whose lift is called off is told not to go, until its time is ove
       == ["Don't go: you're no longer helping Ann in Mill (Today, 10:30–10:45 AM)."]
     wait(106m)
     expect tab.count(css(".called-off")) == 0
+  })
+}
+
+test "a helper who is booked again for the same lift isn't told not to go" with test_tabs {
+  play(() => {
+    firm = open_firm()
+    first = bo_has_accepted(firm)
+    job_id = firm.dee.send(Server.board.show(monday)).requests[0].job_id
+    firm.ann.client.send(Server.requests.cancel(Seen.of(Version { id: first, revision: 3 })))
+    again = firm.ann.post(job_id, "10:30", 15, load: "Boiler")
+    firm.ann.client.send(asking(again, 1, firm.bo))
+    firm.bo.client.send(accepting(again))
+    tab = firm.bo.client.open_tab("/")
+    expect tab.is_visible("Help Ann: Boiler") and tab.texts(css(".called-off")) == []
   })
 }
 

@@ -1,0 +1,134 @@
+// Plays generated histories of two lifts, during which the mail relay goes down. After each step it
+// compares what people are told with what the board shows.
+import calls { Seen }
+import server/scenarios { Checkpoint, TestClient, checkpoint, set_peer, wait }
+import ../share/clock { Span }
+import ./answers { accepting, asking, declining }
+import ./helpers { Firm, open_firm, set_drive, tuesday }
+import ./main { play }
+import ./summary { Summary }
+import ./board
+import ./inbox
+import ./requests
+
+type Deed = post | move | ask_bo | ask_cy | accept | decline | release | cancel
+
+// Deeds that were drawn one at a time would mostly be refused.
+const plots: List<List<Deed>> = [
+  [:ask_bo, :accept],
+  [:accept],
+  [:decline],
+  [:decline, :ask_cy],
+  [:release],
+  [:release, :move, :ask_bo],
+  [:cancel, :post, :ask_bo, :accept],
+]
+
+type PlotIndex = Int where 0 <= it < 7
+type Delay = Int where 0 <= it <= 20
+type TurnIndex = Int where 0 <= it <= 6
+
+// `delay` is how long after its usual time the lift is posted for, or moved to.
+data Turn { plot: PlotIndex, is_second_lift: Bool, is_by_dispatcher: Bool, delay: Delay }
+
+// One of Ann's jobs, and the latest request on it.
+data Site { job_id: Text, usual_start: Int, request_id: Text = "" }
+
+type Story { firm: Firm, sites: List<Site>, post_count: Int = 0, unread: Checkpoint }
+
+test "whatever happens to a lift, what people are told of it is true" (
+  turns: [Turn; 6],
+  relay_fails_at: TurnIndex,
+) with scenarios {
+  set_time_limit(10m)
+  play(() => {
+    var story = start_story()
+    for i, turn in turns {
+      if i == relay_fails_at { set_peer("smtp", :down) }
+      for deed in plots[turn.plot] { story.step(deed, turn) }
+    }
+
+    set_peer("smtp", :ok)
+    wait(15m)
+    story.check()
+  })
+}
+
+// Bo has accepted both of Ann's lifts, and can only reach the second by way of the first.
+fn start_story() -> Story {
+  firm = open_firm()
+  set_drive(firm.dee, firm.harbor, firm.ridge, 30, 90)
+  _ = firm.book(firm.bo, firm.harbor, "08:00-10:00", date: tuesday)
+  sites: List<Site> = [
+    Site { job_id: firm.book(firm.ann, firm.mill, "08:00-11:00", date: tuesday), usual_start: 630 },
+    Site {
+      job_id: firm.book(firm.ann, firm.ridge, "11:00-14:00", date: tuesday),
+      usual_start: 665,
+    },
+  ]
+  var story = Story { firm, sites, unread: checkpoint() }
+  for is_second_lift in [false, true] {
+    turn = Turn { plot: 0, is_second_lift, is_by_dispatcher: false, delay: 0 }
+    for deed in [Deed.post, Deed.ask_bo, Deed.accept] { story.step(deed, turn) }
+  }
+
+  expect story.standing().count(it => it.stage is :covered) == 2
+  story
+}
+
+// The requests that haven't been canceled.
+fn Story.standing(self) -> List<Summary> { @firm.dee.send(Server.board.show(tuesday)).requests }
+
+fn Story.step(edit self, deed: Deed, turn: Turn) {
+  @act(deed, turn) catch refused { expect refused.kind is :invalid | :not_found }
+  wait(5s)
+  @check()
+}
+
+fn Story.act(edit self, deed: Deed, turn: Turn) {
+  at = if turn.is_second_lift { 1 } else { 0 }
+  starts = clock.time_of(@sites[at].usual_start + turn.delay)
+  manager = copy if turn.is_by_dispatcher { @firm.dee } else { @firm.ann.client }
+  if deed is :post {
+    @post_count += 1
+    posting = Server.requests.post(@sites[at].job_id, "Lift {@post_count}.", starts, 10)
+    @sites[at].request_id = manager.send(posting)
+    return
+  }
+
+  request = copy (@standing().first_where(it => it.id == @sites[at].request_id) else never)
+  (id, revision, seen) = (request.id, request.version.revision, Seen.of(request.version))
+  helper = copy if request.helper == "Cy" { @firm.cy.client } else { @firm.bo.client }
+  match deed {
+    :post => never
+    :move => manager.send(Server.requests.move(seen, starts, 10))
+    :ask_bo => manager.send(asking(id, revision, @firm.bo))
+    :ask_cy => manager.send(asking(id, revision, @firm.cy))
+    :accept => accept(helper, id)
+    :decline => helper.send(declining(id, revision))
+    :release => manager.send(Server.requests.release(seen))
+    :cancel => manager.send(Server.requests.cancel(seen))
+  }
+}
+
+fn accept(helper: TestClient, id: Str) {
+  questions = helper.send(Server.inbox.show()).questions
+  question = questions.first_where(it => it.request.id == id)
+    else fail calls.not_found("They aren't being asked.")
+  :fits(trip) = question.prospect else fail calls.invalid("It doesn't fit.")
+  helper.send(accepting(id, revision: question.request.version.revision, extra_minutes: trip.extra))
+}
+
+fn Story.check(edit self) {
+  bos_mail = @unread.outgoing_calls("MAIL bo@example.com").map(sent => "{sent.text} {sent.body}")
+  @unread = checkpoint()
+  notices = @firm.bo.client.send(Server.inbox.show()).called_off
+
+  // Bo is never told to stay away at a time when Ann is expecting him.
+  for lift in @standing().filter(it => it.stage is :covered and it.helper == "Bo") {
+    expect not notices.any(notice => notice.span.overlaps(lift.span))
+    expect not bos_mail.any(
+      letter => letter.contains("no longer helping Ann at {lift.span.text()}")
+    )
+  }
+}

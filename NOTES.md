@@ -38,6 +38,7 @@ The brief is silent on these. Each has an answer for now, which the owner may wa
 - Moving a request withdraws its question. One that has been accepted can't be moved until its helper is released.
 - A request suggests the nearest earlier and later times in its job, in steps of five minutes, at which someone fits if nobody does now, or else at least five minutes of driving are saved. Those who have said no are left out.
 - A colleague is mailed when they're asked, and when help that they accepted is called off. The technician is mailed each answer, and when someone else releases their helper or cancels their request. Nobody is mailed about what they did themselves, mail that has gone stale isn't sent, and none names the customer.
+- A helper whose lift is called off is told not to go, until its time is over or they answer that request again. They aren't told so while they're booked to help the same technician at any of that time.
 - A job can't be moved away from its requests. Deleting it cancels them.
 - If a stop is taken out of a helper's day, and they then have no way to reach another lift in time, they're released from that one too. Such lifts go one at a time, oldest request first, and none is given back if a later release makes room for it.
 - Anyone with a shift is on the crew, even a dispatcher. Taking someone off it, or disabling them, reopens the help that they still owed. Their jobs, and the requests on them, stay on the board for a dispatcher to deal with.

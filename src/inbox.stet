@@ -5,6 +5,7 @@ import ../share/clock { Reading, Span }
 import ./access { Viewer }
 import ./account
 import ./answers
+import ./call_offs
 import ./fit_spec
 import ./request { Request }
 import ./schedule
@@ -63,7 +64,7 @@ fn question(db: State, viewer: Viewer, id: Str, request: Request, now: Reading) 
 }
 
 fn called_off(db: State, viewer: Viewer, id: Str, request: Request, now: Reading) -> CalledOff? {
-  (need, span) = (request.need, try request.called_off_for(viewer.id, now))
+  (need, span) = (request.need, try call_offs.time_for(db, request, viewer.id, now))
   CalledOff {
     id,
     requester: account.name_of(db, need.requester_id),

@@ -93,6 +93,21 @@ test "a helper who is booked again for the same lift isn't told not to go" with 
   })
 }
 
+test "one who is booked to help someone else then is still told" {
+  play(() => {
+    firm = open_firm()
+    firm.ann.client.send(Server.requests.cancel(Seen.of(Version {
+      id: bo_has_accepted(firm),
+      revision: 3,
+    })))
+
+    cys = firm.cy.post(firm.book(firm.cy, firm.mill, "08:00-12:00"), "10:30", 15)
+    firm.cy.client.send(asking(cys, 1, firm.bo))
+    firm.bo.client.send(accepting(cys))
+    expect firm.bo.client.send(Server.inbox.show()).called_off.map(it => it.requester) == ["Ann"]
+  })
+}
+
 test "a detour that grows while it's on the screen takes a second press" with test_tabs {
   play(() => {
     firm = open_firm()

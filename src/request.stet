@@ -82,13 +82,6 @@ pub fn Request.last_answer_by(self, helper_id: Str) -> Event? {
   )
 }
 
-// The time that they had agreed to, if someone else has called that off and it isn't over yet.
-pub fn Request.called_off_for(self, helper_id: Str, now: Reading) -> Span? {
-  answer = try @last_answer_by(helper_id)
-  if answer.step is not :accepted or @status == :accepted(helper_id) { return none }
-  if answer.span.end <= now.minutes_gone(@need.date) { none } else { answer.span }
-}
-
 // A no to some other time doesn't count.
 pub fn Request.was_declined_by(self, helper_id: Str) -> Bool {
   @last_answer_by(helper_id) is some(answer)

@@ -8,6 +8,7 @@ import server/jobs
 import server/mail
 import ../share/clock { Reading }
 import ./account
+import ./call_offs
 import ./mail_settings
 import ./request { Request, Step }
 import ./state { database, State }
@@ -99,7 +100,7 @@ fn news_for_helper(db: State, request: Request, update: Update, now: Reading) ->
     return "{requester} needs a hand at {need.span.text()}. Can you come?"
   }
 
-  agreed = try request.called_off_for(update.recipient_id, now)
+  agreed = try call_offs.time_for(db, request, update.recipient_id, now)
   "Don't go: you're no longer helping {requester} at {agreed.text()}"
 }
 

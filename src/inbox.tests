@@ -3,7 +3,7 @@ import test_tabs { css }
 import server/scenarios { wait }
 import ./answers { accepting, asking, bo_is_asked }
 import ./commitments { bo_has_accepted }
-import ./helpers { monday, open_firm, set_drive, tuesday }
+import ./helpers { at, monday, open_firm, set_drive, tuesday }
 import ./main { play }
 import ./request { Version }
 import ./requests
@@ -76,6 +76,22 @@ test "a helper whose lift is called off is told not to go, until its time is ove
       == ["Don't go: you're no longer helping Ann in Mill (Today, 10:30–10:45 AM)."]
     wait(106m)
     expect tab.count(css(".called-off")) == 0
+  })
+}
+
+test "a helper who is asked about a new time is still told that the old one is off" with test_tabs {
+  play(() => {
+    firm = open_firm()
+    id = bo_has_accepted(firm)
+    firm.ann.client.send(Server.requests.release(Seen.of(Version { id, revision: 3 })))
+    firm.ann.client.send(
+      Server.requests.move(Seen.of(Version { id, revision: 4 }), at("10:50"), 15)
+    )
+    firm.ann.client.send(asking(id, 5, firm.bo))
+    tab = firm.bo.client.open_tab("/")
+    expect tab.is_visible("Today, 10:50–11:05 AM · Mill")
+    expect tab.texts(css(".called-off"))
+      == ["Don't go: you're no longer helping Ann in Mill (Today, 10:30–10:45 AM)."]
   })
 }
 

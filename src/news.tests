@@ -31,10 +31,22 @@ type TurnIndex = Int where 0 <= it <= 6
 // `delay` is how long after its usual time the lift is posted for, or moved to.
 data Turn { plot: PlotIndex, is_second_lift: Bool, is_by_dispatcher: Bool, delay: Delay }
 
+fn Turn.site(self) -> Int {
+  if @is_second_lift { 1 } else { 0 }
+}
+
 // One of Ann's jobs, and the latest request on it.
 data Site { job_id: Text, usual_start: Int, request_id: Text = "" }
 
-type Story { firm: Firm, sites: List<Site>, post_count: Int = 0, unread: Checkpoint }
+type Story {
+  firm: Firm,
+  sites: List<Site>,
+  post_count: Int = 0,
+  unread: Checkpoint,
+
+  // The lifts that Bo has lost without backing out, and hasn't answered about since, by id.
+  taken_from_bo: Map<Text, Summary> = Map(),
+}
 
 test "whatever happens to a lift, what people are told of it is true" (
   turns: [Turn; 6],
@@ -80,13 +92,30 @@ fn start_story() -> Story {
 fn Story.standing(self) -> List<Summary> { @firm.dee.send(Server.board.show(tuesday)).requests }
 
 fn Story.step(edit self, deed: Deed, turn: Turn) {
-  @act(deed, turn) catch refused { expect refused.kind is :invalid | :not_found }
+  before = @standing()
+  @act(deed, turn) catch refused {
+    expect refused.kind is :invalid | :not_found
+    return
+  }
+
+  (acted_on, after) = (copy @sites[turn.site()].request_id, @standing())
+  for was in before {
+    is_bos_answer = was.id == acted_on and deed is :accept | :decline and was.helper == "Bo"
+    if is_bos_answer {
+      _ = @taken_from_bo.swap_remove(was.id)
+    } else if is_bos(was) and not after.any(it => it.id == was.id and is_bos(it)) {
+      @taken_from_bo[was.id] = was
+    }
+  }
+
   wait(5s)
   @check()
 }
 
+fn is_bos(request: Summary) -> Bool { request.stage is :covered and request.helper == "Bo" }
+
 fn Story.act(edit self, deed: Deed, turn: Turn) {
-  at = if turn.is_second_lift { 1 } else { 0 }
+  at = turn.site()
   starts = clock.time_of(@sites[at].usual_start + turn.delay)
   manager = copy if turn.is_by_dispatcher { @firm.dee } else { @firm.ann.client }
   if deed is :post {
@@ -125,10 +154,16 @@ fn Story.check(edit self) {
   notices = @firm.bo.client.send(Server.inbox.show()).called_off
 
   // Bo is never told to stay away at a time when Ann is expecting him.
-  for lift in @standing().filter(it => it.stage is :covered and it.helper == "Bo") {
+  bos_lifts = @standing().filter(is_bos)
+  for lift in bos_lifts {
     expect not notices.any(notice => notice.span.overlaps(lift.span))
     expect not bos_mail.any(
       letter => letter.contains("no longer helping Ann at {lift.span.text()}")
     )
   }
+
+  // His page tells him of every other time that's been taken from him, and of nothing else.
+  off = @taken_from_bo.values().filter(lost => not bos_lifts.any(it => it.span.overlaps(lost.span)))
+  expect notices.sorted_by(it => it.id[..]).map(it => (it.id, it.date, it.span, it.district))
+    == off.sorted_by(it => it.id[..]).map(it => (it.id, it.date, it.span, it.district))
 }

@@ -37,7 +37,10 @@ export query show(user: User, db: State, now: Now) -> Inbox {
   for (id, request) in access.requests_put_to(db, viewer, reading.date) {
     if request.status == :asked(viewer.id) and not request.need.has_begun(reading) {
       inbox.questions.push(question(db, viewer, id, request, reading))
-    } else if called_off(db, viewer, id, request, reading) is some(notice) {
+    }
+
+    // A question about a new time doesn't say that the old one is off.
+    if called_off(db, viewer, id, request, reading) is some(notice) {
       inbox.called_off.push(notice)
     }
   }

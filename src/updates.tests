@@ -65,6 +65,24 @@ test "mail that's held up is dropped if it's stale, but a helper still hears not
   })
 }
 
+test "a technician hears that their helper backed out, even if a dispatcher has moved on since" {
+  play(() => {
+    firm = open_firm()
+    id = bo_is_asked(firm)
+    firm.bo.client.send(accepting(id))
+    wait(5s)
+    set_peer("smtp", :down)
+    firm.bo.client.send(declining(id, 3))
+    firm.dee.send(asking(id, 4, firm.cy))
+    wait(5s)
+
+    since = checkpoint()
+    set_peer("smtp", :ok)
+    wait(5m)
+    expect is_one_saying(mail_to("ann", since), "You still need a helper at 10:30–10:45 AM")
+  })
+}
+
 test "someone who has been disabled gets no more mail" {
   play(() => {
     firm = open_firm()

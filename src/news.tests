@@ -7,6 +7,7 @@ import ./answers { accepting, asking, declining }
 import ./helpers { Firm, open_firm, set_drive, tuesday }
 import ./main { play }
 import ./summary { Summary }
+import ./updates { mail_to }
 import ./board
 import ./inbox
 import ./requests
@@ -46,6 +47,9 @@ type Story {
 
   // The lifts that Bo has lost without backing out, and hasn't answered about since, by id.
   taken_from_bo: Map<Text, Summary> = Map(),
+
+  // The loads that there's news of, which Ann has neither been mailed nor acted on since.
+  owed_to_ann: Set<Text> = Set(),
 }
 
 test "whatever happens to a lift, what people are told of it is true" (
@@ -63,6 +67,7 @@ test "whatever happens to a lift, what people are told of it is true" (
     set_peer("smtp", :ok)
     wait(15m)
     story.check()
+    expect story.owed_to_ann.size == 0
   })
 }
 
@@ -99,7 +104,17 @@ fn Story.step(edit self, deed: Deed, turn: Turn) {
   }
 
   (acted_on, after) = (copy @sites[turn.site()].request_id, @standing())
+  is_by_ann = not turn.is_by_dispatcher and deed is not :accept | :decline
   for was in before {
+    has_changed = not after.any(it => it.version == was.version)
+    if was.id == acted_on and is_by_ann {
+      _ = @owed_to_ann.swap_remove(was.load)
+    } else if was.id == acted_on
+        and has_changed
+        and deed is :accept | :decline | :release | :cancel {
+      @owed_to_ann.add(was.load)
+    }
+
     is_bos_answer = was.id == acted_on and deed is :accept | :decline and was.helper == "Bo"
     if is_bos_answer {
       _ = @taken_from_bo.swap_remove(was.id)
@@ -108,7 +123,6 @@ fn Story.step(edit self, deed: Deed, turn: Turn) {
     }
   }
 
-  wait(5s)
   @check()
 }
 
@@ -149,8 +163,28 @@ fn accept(helper: TestClient, id: Str) {
 }
 
 fn Story.check(edit self) {
-  bos_mail = @unread.outgoing_calls("MAIL bo@example.com").map(sent => "{sent.text} {sent.body}")
+  (anns_mail, bos_mail) = (mail_to("ann", @unread), mail_to("bo", @unread))
   @unread = checkpoint()
+  @check_ann(anns_mail)
+  @check_bo(bos_mail)
+}
+
+// Each letter says where its request stands now.
+fn Story.check_ann(edit self, letters: [Text]) {
+  standing = @standing()
+  for letter in letters {
+    words: Text = match standing.first_where(it => letter.contains(it.load)) {
+      some(lift) if lift.stage is :covered => "{lift.helper} is coming at {lift.span.text()}"
+      some(lift) => "You still need a helper at {lift.span.text()}"
+      none => "has been canceled"
+    }
+
+    expect letter.contains(words)
+    @owed_to_ann.retain(load => not letter.contains(load))
+  }
+}
+
+fn Story.check_bo(edit self, bos_mail: [Text]) {
   notices = @firm.bo.client.send(Server.inbox.show()).called_off
 
   // Bo is never told to stay away at a time when Ann is expecting him.

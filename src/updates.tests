@@ -9,7 +9,7 @@ import ./people
 
 with scenarios
 
-fn mail_to(name: Str, since: Checkpoint) -> List<Text> {
+pub fn mail_to(name: Str, since: Checkpoint) -> List<Text> {
   wait(5s)
   since.outgoing_calls("MAIL {name}@example.com").map(sent => "{sent.text} {sent.body}")
 }

@@ -41,12 +41,11 @@ pub fn record(edit db: State, edit tx: Tx, id: Str, saved: Request, step: Step) 
 
 fn people_affected(saved: Request, step: Step) -> List<Text> {
   if saved.status is :accepted(helper_id) { return [helper_id, saved.need.requester_id] }
-  match step {
-    :asked(helper_id) => [helper_id]
-    :posted | :moved => []
-    else => [saved.need.requester_id]
-  }
+  if step is :asked(helper_id) { return [helper_id] }
+  if is_news_for_technician(step) { [saved.need.requester_id] } else { [] }
 }
+
+fn is_news_for_technician(step: Step) -> Bool { step is not :posted | :moved | :asked(_) }
 
 // Sends the mail until the server stops.
 pub fn send_all() {
@@ -88,7 +87,12 @@ fn letter_for(db: State, update: Update, now: Reading, site_url: Href) -> Letter
     }
   }
 
-  if request.history.size != update.revision or need.is_over(now) { return none }
+  // A later step only takes this one's place if they took it themselves, or it has its own mail.
+  is_superseded = request.history[update.revision..].any(later => {
+    later.actor_id == need.requester_id or is_news_for_technician(later.step)
+  })
+
+  if is_superseded or need.is_over(now) { return none }
   link: Href = "{site_url}/requests/{update.request_id}"
   Letter { subject: standing(db, request), text: "{about}\n\n{link}\n" }
 }

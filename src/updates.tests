@@ -1,7 +1,7 @@
 import calls { Seen }
 import server/scenarios { Checkpoint, checkpoint, set_peer, wait }
 import ./answers { accepting, asking, bo_is_asked, declining }
-import ./helpers { open_firm }
+import ./helpers { open_firm, set_drive }
 import ./main { play }
 import ./request { Version }
 import ./requests
@@ -80,6 +80,23 @@ test "a technician hears that their helper backed out, even if a dispatcher has 
     set_peer("smtp", :ok)
     wait(5m)
     expect is_one_saying(mail_to("ann", since), "You still need a helper at 10:30–10:45 AM")
+  })
+}
+
+test "a helper who backs out of one lift is mailed if that costs them another" {
+  play(() => {
+    firm = open_firm()
+    first = bo_is_asked(firm)
+    firm.bo.client.send(accepting(first))
+    set_drive(firm.dee, firm.harbor, firm.ridge, 30, 90)
+    second = firm.cy.post(firm.book(firm.cy, firm.ridge, "08:00-12:00"), "11:05", 10)
+    firm.cy.client.send(asking(second, 1, firm.bo))
+    firm.bo.client.send(accepting(second))
+    wait(5s)
+
+    since = checkpoint()
+    firm.bo.client.send(declining(first, 3))
+    expect is_one_saying(mail_to("bo", since), "Don't go: you're no longer helping Cy at 11:05")
   })
 }
 

@@ -50,6 +50,9 @@ type Story {
 
   // The loads that there's news of, which Ann has neither been mailed nor acted on since.
   owed_to_ann: Set<Text> = Set(),
+
+  // The loads that Bo's page warns him off, and whether he has been mailed that too.
+  is_bo_mailed: Map<Text, Bool> = Map(),
 }
 
 test "whatever happens to a lift, what people are told of it is true" (
@@ -68,6 +71,7 @@ test "whatever happens to a lift, what people are told of it is true" (
     wait(15m)
     story.check()
     expect story.owed_to_ann.size == 0
+    expect story.is_bo_mailed.all((_, is_mailed) => is_mailed)
   })
 }
 
@@ -106,20 +110,18 @@ fn Story.step(edit self, deed: Deed, turn: Turn) {
   (acted_on, after) = (copy @sites[turn.site()].request_id, @standing())
   is_by_ann = not turn.is_by_dispatcher and deed is not :accept | :decline
   for was in before {
-    has_changed = not after.any(it => it.version == was.version)
+    if after.any(it => it.version == was.version) { continue }
     if was.id == acted_on and is_by_ann {
       _ = @owed_to_ann.swap_remove(was.load)
-    } else if was.id == acted_on
-        and has_changed
-        and deed is :accept | :decline | :release | :cancel {
+    } else if was.id != acted_on or deed is :accept | :decline | :release | :cancel {
       @owed_to_ann.add(was.load)
     }
 
-    is_bos_answer = was.id == acted_on and deed is :accept | :decline and was.helper == "Bo"
-    if is_bos_answer {
+    if was.id == acted_on and deed is :accept | :decline and was.helper == "Bo" {
       _ = @taken_from_bo.swap_remove(was.id)
-    } else if is_bos(was) and not after.any(it => it.id == was.id and is_bos(it)) {
+    } else if is_bos(was) {
       @taken_from_bo[was.id] = was
+      @is_bo_mailed[was.load] = false
     }
   }
 
@@ -184,20 +186,25 @@ fn Story.check_ann(edit self, letters: [Text]) {
   }
 }
 
-fn Story.check_bo(edit self, bos_mail: [Text]) {
+fn Story.check_bo(edit self, letters: [Text]) {
   notices = @firm.bo.client.send(Server.inbox.show()).called_off
 
   // Bo is never told to stay away at a time when Ann is expecting him.
   bos_lifts = @standing().filter(is_bos)
   for lift in bos_lifts {
     expect not notices.any(notice => notice.span.overlaps(lift.span))
-    expect not bos_mail.any(
-      letter => letter.contains("no longer helping Ann at {lift.span.text()}")
-    )
+    expect not letters.any(letter => letter.contains("no longer helping Ann at {lift.span.text()}"))
   }
 
   // His page tells him of every other time that's been taken from him, and of nothing else.
   off = @taken_from_bo.values().filter(lost => not bos_lifts.any(it => it.span.overlaps(lost.span)))
   expect notices.sorted_by(it => it.id[..]).map(it => (it.id, it.date, it.span, it.district))
     == off.sorted_by(it => it.id[..]).map(it => (it.id, it.date, it.span, it.district))
+
+  @is_bo_mailed.retain((load, _) => off.any(lost => lost.load == load))
+  for lost in off {
+    if letters.any(letter => letter.contains("Don't go") and letter.contains(lost.load)) {
+      @is_bo_mailed[lost.load] = true
+    }
+  }
 }

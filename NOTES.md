@@ -37,7 +37,7 @@ The brief is silent on these. Each has an answer for now, which the owner may wa
 - A helper can back out, or be released, until the lift is over. The request is then open again.
 - Moving a request withdraws its question. One that has been accepted can't be moved until its helper is released.
 - A request suggests the nearest earlier and later times in its job, in steps of five minutes, at which someone fits if nobody does now, or else at least five minutes of driving are saved. Those who have said no are left out.
-- A colleague is mailed when they're asked, and when help that they accepted is called off. The technician is mailed each answer, and when someone else releases their helper or cancels their request. Nobody is mailed about what they did themselves, and none names the customer. Mail that's held up says how things stand when it goes, and is dropped if it has gone stale. A technician's isn't stale until they've acted on the request, there's newer mail about it, or the lift is over.
+- A colleague is mailed when they're asked, and when help that they accepted is called off. The technician is mailed each answer, and when someone else releases their helper or cancels their request. Nobody is mailed about what they did themselves, unless it has stranded a helper for another lift. No mail names the customer. Mail that's held up says how things stand when it goes, and is dropped if it has gone stale. A technician's isn't stale until they've acted on the request, there's newer mail about it, or the lift is over.
 - A helper whose lift is called off is told not to go, until its time is over or they answer that request again. They aren't told so while they're booked to help the same technician at any of that time.
 - A job can't be moved away from its requests. Deleting it cancels them.
 - If a stop is taken out of a helper's day, and they then have no way to reach another lift in time, they're released from that one too. Such lifts go one at a time, oldest request first, and none is given back if a later release makes room for it.

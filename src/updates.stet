@@ -28,7 +28,8 @@ Updates is jobs.Queue {
 pub fn record(edit db: State, edit tx: Tx, id: Str, saved: Request, step: Step) {
   changed = saved.after(step, tx.user_id, tx.now)
   for recipient_id in people_affected(saved, step) {
-    if recipient_id == tx.user_id { continue }
+    // Whoever strands a helper was calling off some other lift, and may not know of it.
+    if recipient_id == tx.user_id and step is not :stranded(_) { continue }
     Updates {}.add(edit tx, recipient_id, Update {
       request_id: id,
       recipient_id,

@@ -5,7 +5,7 @@ import test_tabs { css }
 import server/scenarios { kill, start, wait }
 import ./answers { accepting, asking, bo_is_asked }
 import ./commitments { lifts_of }
-import ./helpers { job_form, monday, open_firm }
+import ./helpers { job_form, monday, open_firm, set_drive }
 import ./main { play }
 import ./request { Version }
 import ./jobs
@@ -106,5 +106,24 @@ test "an acceptance is saved once and lasts, even if the server crashes or its d
     start([])
     expect lifts_of(firm, firm.bo) == [630]
     expect firm.ann.client.send(Server.shortlist.show(id)).history.size == 3
+  })
+}
+
+test "a helper isn't told a time to leave that changed as they accepted" with test_tabs {
+  play(() => {
+    // Bo is going to Mill anyway, so a longer drive there is no more extra driving.
+    firm = open_firm()
+    _ = firm.book(firm.bo, firm.mill, "11:30-14:00")
+    id = firm.ann.post(firm.book(firm.ann, firm.mill, "08:00-12:00"), "10:30", 15)
+    firm.ann.client.send(asking(id, 1, firm.bo))
+    tab = firm.bo.client.open_tab("/")
+    tab.set_network(:late_request(2s))
+    tab.click("Accept Furnace")
+    set_drive(firm.dee, firm.harbor, firm.mill, 15, 45)
+    wait(4s)
+    expect not tab.is_visible("It's in your day. Leave by 10:15 AM.")
+    expect tab.has_text(css("body"), "has changed since") and tab.is_visible("leave by 9:45 AM")
+    tab.click("Accept Furnace")
+    expect tab.is_visible("It's in your day. Leave by 9:45 AM.")
   })
 }

@@ -5,9 +5,11 @@ import test_tabs { css }
 import server/scenarios { kill, start, wait }
 import ./answers { accepting, asking, bo_is_asked }
 import ./commitments { lifts_of }
-import ./helpers { job_form, monday, open_firm, set_drive }
+import ./helpers { Firm, job_form, monday, open_firm, set_drive }
 import ./main { play }
 import ./request { Version }
+import ./summary { Trip }
+import ./drives
 import ./jobs
 import ./inbox
 import ./requests
@@ -126,4 +128,33 @@ test "a helper isn't told a time to leave that changed as they accepted" with te
     tab.click("Accept Furnace")
     expect tab.is_visible("It's in your day. Leave by 9:45 AM.")
   })
+}
+
+test "whichever drive changes on the way, an acceptance books the trip that was shown"
+    with test_tabs {
+  set_time_limit(5m)
+  play(() => {
+    firm = open_firm()
+    districts = [firm.harbor, firm.mill, firm.ridge]
+    (next_job, (from, to)) = (each(0..3), each((0, 0), (0, 1), (0, 2), (1, 1), (1, 2), (2, 2)))
+    _ = firm.book(firm.bo, districts[next_job], "11:30-14:00")
+    id = firm.ann.post(firm.book(firm.ann, firm.mill, "08:00-12:00"), "10:30", 15)
+    firm.ann.client.send(asking(id, 1, firm.bo))
+    shown = trip_offered(firm, id)
+
+    tab = firm.bo.client.open_tab("/")
+    tab.set_network(:late_request(2s))
+    tab.click("Accept Furnace")
+    was = firm.dee.send(Server.drives.chart()).rows[from].minutes[to] else never
+    set_drive(firm.dee, districts[from], districts[to], was, was + 4)
+    real = trip_offered(firm, id)
+    wait(4s)
+    is_as_shown = real.leave_by == shown.leave_by and real.extra == shown.extra
+    expect lifts_of(firm, firm.bo).size == if is_as_shown { 1 } else { 0 }
+  })
+}
+
+fn trip_offered(firm: Firm, id: Str) -> Trip {
+  candidates = firm.ann.client.send(Server.shortlist.show(id)).candidates
+  copy (candidates.first_where(it => it.is_asked) else never).trip
 }

@@ -77,7 +77,12 @@ pub spec fn are_other_drives_kept(before: State, after: State, district_id: Str)
 }
 
 // Nobody drives to a district that has no job, lift or base in it.
-pub proof fn unused_drives_strand_nobody(before: State, after: State, district_id: Text, now: Reading?) {
+pub proof fn unused_drives_strand_nobody(
+  before: State,
+  after: State,
+  district_id: Text,
+  now: Reading?,
+) {
   require identical(before.jobs, after.jobs)
     and identical(before.shifts, after.shifts)
     and identical(before.requests, after.requests)

@@ -118,7 +118,14 @@ pub spec fn plans_nothing_new(before: State, after: State) -> Bool {
 
 // ## A day that hasn't changed
 
-pub proof fn same_stops_fit_the_same(a: State, b: State, helper_id: Text, id: Text, need: Need, now: Reading?) {
+pub proof fn same_stops_fit_the_same(
+  a: State,
+  b: State,
+  helper_id: Text,
+  id: Text,
+  need: Need,
+  now: Reading?,
+) {
   claim if identical(a.drives, b.drives)
       and identical(a.shifts.row(helper_id), b.shifts.row(helper_id))
       and every stop: Stop {

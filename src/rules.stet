@@ -122,10 +122,11 @@ pub fn is_nobody_stranded(before: State, after: State, now: Reading) -> Bool {
 // The clock only matters to today's lifts. A stop that's called off doesn't count, since its helper
 // may be there already, and can go on from it as they had meant to.
 pub fn is_time_left_to_set_out(before: State, after: State, now: Reading) -> Bool {
-  plans_nothing_new(before, after) or after.requests
-    .all_with_key(it => it.day_number, now.date.day_number())
-    .keys()
-    .all(id => not is_stranded(after, id, now) or is_stranded(before, id, now))
+  plans_nothing_new(before, after)
+    or after.requests
+      .all_with_key(it => it.day_number, now.date.day_number())
+      .keys()
+      .all(id => not is_stranded(after, id, now) or is_stranded(before, id, now))
 }
 
 fn plans_nothing_new(before: State, after: State) -> Bool {

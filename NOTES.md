@@ -33,6 +33,7 @@ The brief is silent on these. Each has an answer for now, which the owner may wa
 - Once a helper's time to leave has passed, changes are judged by the schedule alone and not by the clock, since they may be on the road already. So is calling off one of their stops, since they may be there already.
 - Between jobs, a technician is taken to be where the last one was.
 - Times are on the firm's clock, in the time zone that a dispatcher sets. A job or a shift can't run past midnight, and no allowance is made for the hour when clocks change.
+- If the extra driving or the time to leave has changed since a colleague saw it, accepting takes a second press.
 - One colleague is asked at a time. Someone who has declined can be asked again.
 - A helper can back out, or be released, until the lift is over. The request is then open again.
 - Moving a request withdraws its question. One that has been accepted can't be moved until its helper is released.

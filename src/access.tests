@@ -76,7 +76,7 @@ fn use_every_request_call(lifter: Technician, mate: Technician, job_id: Str, nam
     starts => lifter.post(job_id, starts, 10, load: "{name}'s tank")
   ) else never
   for each_id in [id, accepted, asked] { lifter.client.send(asking(each_id, 1, mate)) }
-  mate.client.send(accepting(accepted, extra_minutes: 10))
+  mate.client.send(accepting(accepted, extra_minutes: 10, leave_by: "11:55"))
   mate.client.send(declining(id, 2))
   lifter.client.send(Server.requests.move(Seen.of(Version { id, revision: 3 }), at("11:30"), 10))
   lifter.client.send(asking(id, 4, mate))
@@ -152,7 +152,7 @@ test "a helper gets the address on accepting, and a reassigned job takes it alon
     id = firm.cy.post(job_id, "11:00", 10)
     firm.cy.client.send(asking(id, 1, firm.bo))
     expect not firm.bo.client.post_call(Server.inbox.show()).contains("Elm")
-    firm.bo.client.send(accepting(id, extra_minutes: 30))
+    firm.bo.client.send(accepting(id, extra_minutes: 30, leave_by: "10:45"))
     expect addresses(firm.bo.client) == ["12 Elm St"]
   })
 }

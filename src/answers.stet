@@ -8,13 +8,14 @@ import ./matching { Detour, Obstacle }
 import ./request { Version }
 import ./schedule
 import ./state { State }
+import ./summary
 import ./updates
 
 pub type Reason = request.Reason
 
 // What a colleague saw when they said yes. If their day has changed since, the detour may be
-// longer.
-pub data Offer { version: Version, extra_minutes: Int }
+// longer, or begin earlier.
+pub data Offer { version: Version, extra_minutes: Int, leave_by: Int }
 
 export mutation accept(user: User, edit db: State, edit tx: Tx, seen: Seen<Offer>) {
   id = seen.value.version.id
@@ -28,7 +29,13 @@ export mutation accept(user: User, edit db: State, edit tx: Tx, seen: Seen<Offer
     :blocked(obstacle) => fail calls.invalid(why_not(obstacle))
   }
 
-  seen.check_unchanged(Offer { version: saved.version(id), extra_minutes: detour.extra() })
+  trip = summary.trip(db, saved.need, detour)
+  seen.check_unchanged(Offer {
+    version: saved.version(id),
+    extra_minutes: trip.extra,
+    leave_by: trip.leave_by,
+  })
+
   updates.record(edit db, edit tx, id, saved, :accepted)
   proof commitments_proofs.accepting_strands_nobody(old db, db, id, now)
 }

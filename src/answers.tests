@@ -1,4 +1,6 @@
 import server/scenarios { wait }
+import ../share/clock
+import ./summary { Trip }
 import ./helpers { Firm, open_firm, refusal }
 import ./main { play }
 import ./requests
@@ -23,8 +25,25 @@ pub fn asking(id: Str, revision: Int, helper: helpers.Technician) -> calls.Expor
   Server.requests.ask(Seen.of(Version { id, revision }), helper.id)
 }
 
-pub fn accepting(id: Str, revision: Int = 2, extra_minutes: Int = 5) -> calls.ExportCall<()> {
-  Server.answers.accept(Seen.of(Offer { version: Version { id, revision }, extra_minutes }))
+pub fn accepting(
+  id: Str,
+  revision: Int = 2,
+  extra_minutes: Int = 5,
+  leave_by: Str = "10:15",
+) -> calls.ExportCall<()> {
+  Server.answers.accept(Seen.of(Offer {
+    version: Version { id, revision },
+    extra_minutes,
+    leave_by: clock.minute_of(helpers.at(leave_by)),
+  }))
+}
+
+pub fn accepting_trip(version: Version, trip: Trip) -> calls.ExportCall<()> {
+  Server.answers.accept(Seen.of(Offer {
+    version,
+    extra_minutes: trip.extra,
+    leave_by: trip.leave_by,
+  }))
 }
 
 pub fn declining(id: Str, revision: Int) -> calls.ExportCall<()> {
@@ -94,7 +113,7 @@ test "accepted help is an appointment, so nothing else can claim its gap" {
       == "You would now get there 1 min late."
     expect refusal(() => firm.book(firm.bo, firm.mill, "10:40-11:00"))
       == "Bo is lending a hand at 10:30–10:45 AM. Release them first, or pick another time."
-    firm.bo.client.send(accepting(just_right))
+    firm.bo.client.send(accepting(just_right, leave_by: "10:45"))
   })
 }
 

@@ -86,8 +86,9 @@ pub fn busy_day() -> BusyDay {
 fn accept(requester: Technician, job_id: Str, starts: Str, load: Str, helper: Technician) {
   id = requester.post(job_id, starts, 20, load: load)
   requester.client.send(asking(id, 1, helper))
-  :fits(trip) = helper.client.send(Server.inbox.show()).questions[0].prospect else panic("it fits")
-  helper.client.send(answers.accepting(id, extra_minutes: trip.extra))
+  question = copy helper.client.send(Server.inbox.show()).questions[0]
+  :fits(trip) = question.prospect else panic("it fits")
+  helper.client.send(answers.accepting_trip(question.request.version, trip))
 }
 
 test "no screen is wider than a phone" with scenarios, test_tabs {

@@ -93,7 +93,7 @@ test "a helper whose first lift ends early is still booked for the one that they
     first = bo_has_accepted(firm)
     second = firm.cy.post(firm.book(firm.cy, firm.ridge, "08:00-12:00"), "11:05", 10)
     firm.cy.client.send(asking(second, 1, firm.bo))
-    firm.bo.client.send(accepting(second))
+    firm.bo.client.send(accepting(second, leave_by: "10:45"))
 
     // At 10:40 it's too late to leave Harbor for Ridge, but Bo is in Mill.
     wait(100m)
@@ -123,7 +123,7 @@ test "help on a later day is kept possible too, and is reopened if the helper le
     date = each(tuesday, time.Date { year: 2031, month: 1, day: 6 })
     id = firm.ann.post(firm.book(firm.ann, firm.mill, "07:00-12:00", date: date), "08:00", 15)
     firm.ann.client.send(asking(id, 1, firm.bo))
-    firm.bo.client.send(accepting(id, extra_minutes: 30))
+    firm.bo.client.send(accepting(id, extra_minutes: 30, leave_by: "07:45"))
 
     // Today, that time has gone by already.
     why = in_the_way.replace("10:30 AM on March 1", "8:00 AM on {clock.date_text(date)}")
@@ -160,7 +160,7 @@ test "a helper who could only reach a lift by way of another is released when th
     set_drive(firm.dee, firm.harbor, firm.ridge, 30, 90)
     second = firm.cy.post(firm.book(firm.cy, firm.ridge, "08:00-12:00"), "11:05", 10)
     firm.cy.client.send(asking(second, 1, firm.bo))
-    firm.bo.client.send(accepting(second))
+    firm.bo.client.send(accepting(second, leave_by: "10:45"))
     expect lifts_of(firm, firm.bo) == [630, 665]
 
     seen = Seen.of(Version { id: first, revision: 3 })
@@ -182,10 +182,10 @@ test "one release can lead to another, and spares a lift that's still in reach" 
     first = bo_has_accepted(firm)
     set_drive(firm.dee, firm.harbor, firm.ridge, 30, 90)
     cys_job = firm.book(firm.cy, firm.ridge, "08:00-16:00")
-    for starts in ["11:05", "11:15", "14:05"] {
+    for (starts, leave_by) in [("11:05", "10:45"), ("11:15", "11:10"), ("14:05", "14:00")] {
       id = firm.cy.post(cys_job, starts, 5)
       firm.cy.client.send(asking(id, 1, firm.bo))
-      firm.bo.client.send(accepting(id))
+      firm.bo.client.send(accepting(id, leave_by: leave_by))
     }
 
     firm.ann.client.send(Server.requests.cancel(Seen.of(Version { id: first, revision: 3 })))

@@ -3,7 +3,7 @@
 import calls { Seen }
 import server/scenarios { Checkpoint, TestClient, checkpoint, set_peer, wait }
 import ../share/clock { Span }
-import ./answers { accepting, asking, declining }
+import ./answers { accepting_trip, asking, declining }
 import ./helpers { Firm, open_firm, set_drive, tuesday }
 import ./main { play }
 import ./summary { Summary }
@@ -161,7 +161,7 @@ fn accept(helper: TestClient, id: Str) {
   question = questions.first_where(it => it.request.id == id)
     else fail calls.not_found("They aren't being asked.")
   :fits(trip) = question.prospect else fail calls.invalid("It doesn't fit.")
-  helper.send(accepting(id, revision: question.request.version.revision, extra_minutes: trip.extra))
+  helper.send(accepting_trip(question.request.version, trip))
 }
 
 fn Story.check(edit self) {

@@ -26,8 +26,12 @@ test "of three requests that are accepted at once for one gap, exactly one gets 
     cys_job = firm.book(firm.cy, firm.mill, "08:00-12:00")
     ids = [anns, firm.cy.post(cys_job, "10:35", 15), firm.cy.post(cys_job, "10:25", 15)]
     for id in ids[1..] { firm.cy.client.send(asking(id, 1, firm.bo)) }
+    leave_by = ["10:15", "10:20", "10:10"]
     simulate(only: [], () => {
-      replies = tasks.map_index(ids.size, i => firm.bo.client.post_call(accepting(ids[i])))
+      replies = tasks.map_index(
+        ids.size,
+        i => firm.bo.client.post_call(accepting(ids[i], leave_by: leave_by[i])),
+      )
       expect replies.count(reply => reply.status() == 200) == 1
       expect replies.count(reply => reply.contains("You now have another appointment")) == 2
     })

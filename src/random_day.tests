@@ -5,7 +5,7 @@ import calls { Edit, Seen }
 import time { Date }
 import server/scenarios { wait }
 import ../share/clock
-import ./answers { accepting, asking, declining }
+import ./answers { accepting, accepting_trip, asking, declining }
 import ./board { Board }
 import ./crew { ShiftForm }
 import ./helpers { Firm, Technician, monday, open_firm, tuesday }
@@ -157,10 +157,11 @@ fn accept(firm: Firm, request: Summary) {
   helper = named(firm, request.helper).client
   questions = helper.send(Server.inbox.show()).questions
   question = questions.first_where(it => it.request.id == request.id) else return
-  extra = if question.prospect is :fits(trip) { trip.extra } else { 0 }
-  reply = helper.post_call(
-    accepting(request.id, revision: request.version.revision, extra_minutes: extra)
-  )
+  reply = helper.post_call(match question.prospect {
+    :fits(trip) => accepting_trip(request.version, trip)
+    :blocked(_) => accepting(request.id, revision: request.version.revision)
+  })
+
   expect reply.status() == if question.prospect is :fits(_) { 200 } else { 400 }
 }
 

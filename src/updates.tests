@@ -91,7 +91,7 @@ test "a helper who backs out of one lift is mailed if that costs them another" {
     set_drive(firm.dee, firm.harbor, firm.ridge, 30, 90)
     second = firm.cy.post(firm.book(firm.cy, firm.ridge, "08:00-12:00"), "11:05", 10)
     firm.cy.client.send(asking(second, 1, firm.bo))
-    firm.bo.client.send(accepting(second))
+    firm.bo.client.send(accepting(second, leave_by: "10:45"))
     wait(5s)
 
     since = checkpoint()

@@ -57,7 +57,11 @@ view QuestionCard(question: Question, today: Date) {
 }
 
 view AcceptButton(request: Summary, trip: Trip) {
-  live decision = calls.deciding_on(Offer { version: request.version, extra_minutes: trip.extra })
+  live decision = calls.deciding_on(Offer {
+    version: request.version,
+    extra_minutes: trip.extra,
+    leave_by: trip.leave_by,
+  })
 
   <button
     class="primary"

@@ -83,6 +83,7 @@ fn entry_for(db: State, viewer: Viewer, stop: Stop, previous: Stop?, base_id: St
 // before midnight.
 spec fn is_entry_for(entry: Entry, db: State, stop: Stop, previous: Stop?, base_id: Str?) -> Bool {
   (entry.id == stop.id and entry.is_help == stop.is_help and entry.span == stop.span)
+    and db.districts.row(stop.district_id) == entry.district
     and (if previous is some(last) {
       entry.drive == db.travel().between(last.district_id, stop.district_id)
     } else if base_id is some(base) {

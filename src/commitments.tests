@@ -153,6 +153,22 @@ test "taking someone off the crew reopens the help that they owe" {
   })
 }
 
+test "withdrawing an invitation takes that person off the crew, and ends any question to them" {
+  play(() => {
+    firm = open_firm()
+    firm.dee.send(Server.people.invite("Ed", "ed@example.com", :technician))
+    ed_id = people.id_of(firm.dee, "ed")
+    _ = firm.dee.send(Server.crew.set_shift(ed_id, Edit.of(none, some(usual_shift(firm.harbor)))))
+    id = firm.ann.post(firm.book(firm.ann, firm.mill, "08:00-12:00"), "10:30", 15)
+    firm.ann.client.send(Server.requests.ask(Seen.of(Version { id, revision: 1 }), ed_id))
+
+    firm.dee.send(Server.people.withdraw(ed_id))
+    shown = firm.dee.send(Server.board.show(monday))
+    expect shown.lanes.map(lane => lane.name) == ["Ann", "Bo", "Cy"]
+    expect shown.requests[0].stage is :needs_helper
+  })
+}
+
 test "a helper who could only reach a lift by way of another is released when that one goes" {
   play(() => {
     firm = open_firm()

@@ -65,6 +65,23 @@ test "mail that's held up is dropped if it's stale, but a helper still hears not
   })
 }
 
+test "mail that's held up until it's too late to act on is dropped" {
+  play(() => {
+    firm = open_firm()
+    set_peer("smtp", :down)
+    id = bo_is_asked(firm)
+    has_declined = each(false, true)
+    if has_declined { firm.bo.client.send(declining(id, 2)) }
+
+    // A question is stale once the lift has begun, and an answer once it's over.
+    wait(if has_declined { 106m } else { 91m })
+    since = checkpoint()
+    set_peer("smtp", :ok)
+    wait(30m)
+    expect mail_to("bo", since).is_empty() and mail_to("ann", since).is_empty()
+  })
+}
+
 test "a technician hears that their helper backed out, even if a dispatcher has moved on since" {
   play(() => {
     firm = open_firm()

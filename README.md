@@ -21,12 +21,12 @@ Sign in at http://127.0.0.1:8081, and the board lists the first steps. Everyone 
 The proofs take the word of Stet's store and time zone tables. They're about what the server saves and sends, and stop short of the page that draws it. Some rest on the saved rows having no overlapping appointments and no lift outside its job. Every change is proved to keep that so, and a release checks it of the rows that it starts with.
 
 **Proved of who can help,** against the brief's rule as src/matching_spec.stet states it, for the saved jobs, help, shifts, drive times and clock:
-- A colleague fits exactly when they can arrive from their previous stop, stay the whole time and reach the next on schedule. That's within their shift for that weekday, and without setting out in the past.
+- A colleague fits exactly when they can arrive from their previous stop, stay the whole time and reach the next on schedule. The lift has to be within their shift for that weekday, and they can't set out in the past.
 - While a helper can still be chosen, a request lists everyone else on the crew. Those who fit are ranked by extra driving, least first. Each of the rest has a reason that's true, and any minutes in it are just how late they'd be. The order of ties, and the names and words that are shown, are only tested.
 - The trip that's shown for a candidate, a colleague who is asked or a helper who has accepted runs between the lift's real neighbors, with the chart's drive times. Leaving at "leave by" gets them there just as it begins, and the minutes to spare and the extra driving are exact.
 - A day's itinerary has each of that person's appointments once, in order, with its time and district, the drive from the one before, and when to leave for it.
 
-That an itinerary is made for the day that was asked for, and an inbox's questions for the present minute, is only tested.
+That an itinerary is made for the day that was asked for, and an inbox's questions for the present minute, is only tested. So is that an inbox leaves out no question, and that a request lists nobody twice.
 
 **Proved for every change that the server can save,** and also checked each time:
 - Nobody is booked in two places at once, so two requests never claim the same minutes of a helper.
@@ -34,9 +34,9 @@ That an itinerary is made for the day that was asked for, and an inbox's questio
 - No change strands a helper. If they could make a lift that isn't over, on any day, then afterward they still can or have been released. That includes accepting another lift. A lift that had stopped fitting after it was over, and that setting the clock back brings up, is left as it is.
 - If a helper could still set out in time, then no job that's booked or changed, and no new shift or drive time, makes it too late to. The clock doesn't count once they should have left, or when one of their stops is called off.
 - A lift stays within its technician's job. Help that was given stays on the record, and a past day's jobs and requests aren't changed. Both go by the firm's clock as it's set at the time.
-- Only the colleague who was asked can accept. Neither a waiting question nor accepted help has its time or place changed.
+- Only the colleague who was asked can accept. Neither a waiting question nor accepted help has its time or district changed. A dispatcher can still correct the job's address.
 - Only a request's technician or a dispatcher can post it, move it, cancel it or choose whom to ask.
-- Nobody else but its helper can reopen it, with one exception. Someone who calls off their own lift may reopen others that its helper has that day, if one of the lifts that have ended doesn't fit the day that's left. That the lifts still in reach are then spared is only tested.
+- Nobody else but its helper can reopen it, with one exception. Someone who calls off their own lift may reopen others that its helper has that day, if one of the lifts that have ended doesn't fit the day that's left. Which ones are reopened is only tested, and they can include one that the helper could have kept (see NOTES.md).
 - Only a dispatcher changes districts, drives, shifts, jobs or the time zone.
 
 The check that refuses a job, a shift or a drive time for a helper's sake is proved to refuse only what would strand one or make them too late. That other valid changes go through is only tested.
@@ -47,7 +47,7 @@ The check that refuses a job, a shift or a drive time for a helper's sake is pro
 
 **Checked on every save, but not proved:** only a dispatcher sets someone else's name.
 
-**Only tested:** the screens, the mail, the suggested times, a request's stage and history, invitations and roles, that only dispatchers can read the board and their other screens, and the words of each refusal. The tests include races, lost replies, crashes, and generated mornings whose routes are checked without the matcher.
+**Only tested:** the screens, the mail and the notices not to go, that an acceptance is held to the trip that was shown, the suggested times, a request's stage and history, invitations and roles, that only dispatchers can read the board and their other screens, and the words of each refusal. The tests include races, lost replies, crashes, generated mornings whose routes are checked without the matcher, and generated histories of a lift in which each notice and mail is checked against the board.
 
 ## Finding your way
 

@@ -3,17 +3,9 @@
 ## Open questions
 The brief is silent on these. Each has an answer for now, which the owner may want to change.
 
-- **Where is someone who has no previous or next job?** Each technician has a shift, with a base district. They set out from there when it starts, and have to be back when it ends. Nobody is offered outside their shift.
-- **Which wins when a dispatcher's change clashes with accepted help?** The help does. The change is refused and names it, and the dispatcher can release the helper and try again.
-- **Does asking someone hold their gap?** No, only accepting does. Two requests can ask for the same gap, and the one that's accepted first gets it.
-- **Must two ordinary jobs leave time to drive between them?** No. The board warns of it, and the dispatcher decides.
-- **What if the firm's clock is set back past a lift that was over?** It counts as still to come, so its technician or a dispatcher could call it off, even if the help was given. If it no longer fits its helper's day, it's left as it is and holds up no other change, but its screen still says that the helper will be there. The alternative is to refuse such a change of time zone, which would keep a wrong clock until the day is over.
-- **What if a helper's drive grows after they should have left?** The change goes through if their gap is long enough on paper, since they may be on the road. Their technician isn't warned. The alternative is to refuse it until the lift begins. Nor is a helper mailed when their time to leave moves earlier, though their page shows it.
 - **Where is a helper who is released on the way to a lift, or during it?** Back at their previous stop, as if they'd never left. So someone who is released in Ridge at 10:40 can be offered as five minutes from a lift in Harbor, and it's up to them to decline. The alternative is to keep the part of the lift that has happened in their day.
-- **Should calling off one stop release a helper from other lifts?** It does if the direct drive is missing, or slower than the way round by that stop. Those lifts go one at a time, oldest request first, and none is given back. So a technician can lose a helper who could have come after all, and has to ask again. The alternatives are to give such a lift back, or to release nobody and count the way round as the drive.
 - **Does a helper have to drive between two lifts at the same job?** Yes, since only districts are known. So they can't be asked for one that begins as the other ends. The alternative is no drive between lifts on one job.
 - **Should help be called off when its technician leaves the crew?** It isn't, so the helper still goes unless a dispatcher cancels the request. Nor is a helper mailed if the job's address changes.
-- **Should there be a limit on asking?** There's none, and each question is mailed. So a technician with a script could send a colleague hundreds of mails a second, until a dispatcher disables them.
 
 ## Rules that always hold
 ### The schedule
@@ -34,19 +26,24 @@ The brief is silent on these. Each has an answer for now, which the owner may wa
 13. Nobody joins without an invitation. Dispatchers invite and disable technicians. An admin is a dispatcher who also gives out roles.
 
 ## Other rules
+- Each technician has a shift, with a base district. They set out from there when it starts, and have to be back when it ends. Nobody is offered outside their shift.
+- Accepted help wins a clash with a dispatcher's change. The change is refused and names it, and the dispatcher can release the helper and try again.
+- Two ordinary jobs needn't leave time to drive between them. The board warns of it, and the dispatcher decides.
 - Extra driving is the drive to the lift, plus the drive onward, less the drive that the helper would have made anyway, which is none for someone with nothing else booked that day. It's never below zero. Ties go to whoever is nearest, and then by name.
 - A drive takes as long in either direction, and a drive within one district has its own time. Nobody is sent on a drive whose time hasn't been entered. If only the drive that they'd have made anyway is missing, the whole detour counts as extra.
-- Once a helper's time to leave has passed, changes are judged by the schedule alone and not by the clock, since they may be on the road already. So is calling off one of their stops, since they may be there already.
+- Once a helper's time to leave has passed, changes are judged by the schedule alone and not by the clock, since they may be on the road already. So their drive can then grow if their gap is long enough on paper, and their technician isn't warned. The same goes for calling off one of their stops, since they may be there already.
 - Between jobs, a technician is taken to be where the last one was.
 - Times are on the firm's clock, in the time zone that a dispatcher sets. A job or a shift can't run past midnight, and no allowance is made for the hour when clocks change.
+- If the firm's clock is set back past a lift that was over, the lift counts as still to come, and can be called off even if the help was given. If it no longer fits its helper's day, it's left as it is and holds up no other change, and its screen still says that the helper will be there.
 - If the extra driving or the time to leave has changed since a colleague saw it, accepting takes a second press.
-- One colleague is asked at a time. Someone who has declined can be asked again.
+- One colleague is asked at a time. Someone who has declined can be asked again. There's no limit on asking, and each question is mailed.
+- Asking someone doesn't hold their gap. Two requests can ask for the same one, and the first to be accepted gets it.
 - A helper can back out, or be released, until the lift is over. The request is then open again.
 - Moving a request withdraws its question. One that has been accepted can't be moved until its helper is released.
 - A request suggests the nearest earlier and later times in its job, in steps of five minutes, at which someone fits if nobody does now, or else at least five minutes of driving are saved. Those who have said no are left out.
 - A colleague is mailed when they're asked, and when help that they accepted is called off. The technician is mailed each answer, and when someone else releases their helper or cancels their request. Nobody is mailed about what they did themselves, unless it has stranded a helper for another lift. No mail names the customer. Mail that's held up says how things stand when it goes, and is dropped if it has gone stale. A technician's isn't stale until they've acted on the request, there's newer mail about it, or the lift is over.
 - A helper whose lift is called off is told not to go, until its time is over or they answer that request again. They aren't told so while they're booked to help the same technician at any of that time.
 - A job can't be moved away from its requests. Deleting it cancels them.
-- If a stop is taken out of a helper's day, and they then have no way to reach another lift in time, they're released from that one too.
+- If a stop is taken out of a helper's day, and they then have no way to reach another lift in time, they're released from that one too. That happens if the direct drive is missing, or slower than the way round by that stop. Such lifts go one at a time, oldest request first, and none is given back, even if the helper could then have come after all.
 - Anyone with a shift is on the crew, even a dispatcher. Taking someone off it, or disabling them, reopens the help that they still owed. Their jobs, and the requests on them, stay on the board for a dispatcher to deal with.
 - A district can be removed only if no job, request or shift uses it.

@@ -14,7 +14,7 @@ pub fn mail_to(name: Str, since: Checkpoint) -> List<Text> {
   since.outgoing_calls("MAIL {name}@example.com").map(sent => "{sent.text} {sent.body}")
 }
 
-fn is_one_saying(letters: [Text], words: Str) -> Bool {
+pub fn is_one_saying(letters: [Text], words: Str) -> Bool {
   letters.size == 1 and letters[0].contains(words)
 }
 

@@ -1,17 +1,19 @@
 // Plays a generated morning, today or tomorrow, against the real server. After each step it drives
 // every helper's route by itself, from what the board shows, and shares no code with the matcher to
-// do so.
+// do so. It also compares each helper's mail with how their lifts on the board have changed.
 import calls { Edit, Seen }
 import time { Date }
-import server/scenarios { wait }
+import server/scenarios { Checkpoint, checkpoint, wait }
 import ../share/clock
 import ./answers { accepting, accepting_trip, asking, declining }
 import ./board { Board }
 import ./crew { ShiftForm }
 import ./helpers { Firm, Technician, monday, open_firm, tuesday }
+import ./itinerary { Entry }
 import ./jobs { JobForm }
 import ./main { play }
 import ./summary { Summary }
+import ./updates { mail_to }
 import ./drives
 import ./requests
 import ./inbox
@@ -22,6 +24,7 @@ type Pick = Int where 0 <= it < 60
 type Action =
   | book(who: Pick, district: Pick, start: Pick, length: Pick)
   | move_job(job: Pick, who: Pick, start: Pick)
+  | rewrite_job(job: Pick, address: Pick, notes: Pick)
   | delete_job(Pick)
   | set_shift(who: Pick, base: Pick, start: Pick, end: Pick)
   | set_drive(from: Pick, to: Pick, minutes: Pick)
@@ -33,7 +36,7 @@ type Action =
   | cancel(Pick)
   | let_time_pass(Pick)
 
-test "whatever happens, every helper can make every lift that they're booked for" (
+test "whatever happens, every helper can make their lifts, and is mailed if their trip changes" (
   actions: [Action; 24],
   is_tomorrow: Bool,
 ) with scenarios {
@@ -41,14 +44,21 @@ test "whatever happens, every helper can make every lift that they're booked for
   play(() => {
     (firm, date) = (open_firm(), if is_tomorrow { tuesday } else { monday })
     start_with_questions(firm, date)
-    for action in actions {
-      act(firm, firm.dee.send(Server.board.show(date)), action) catch refused {
-        expect refused.kind is :invalid | :not_found
-      }
-
-      check_routes(firm, firm.dee.send(Server.board.show(date)))
-    }
+    for action in actions { step(firm, date, action) }
   })
+}
+
+// Each step begins on a new minute, so that the clock doesn't move on while it's being checked.
+fn step(firm: Firm, date: Date, action: Action) {
+  wait(Duration.from_ms(70_000 - Clock.now().ms() % 60_000))
+  (before, since) = (firm.dee.send(Server.board.show(date)), checkpoint())
+  act(firm, before, action) catch refused { expect refused.kind is :invalid | :not_found }
+
+  after = firm.dee.send(Server.board.show(date))
+  check_routes(firm, after)
+  for name in ["Ann", "Bo", "Cy"] {
+    check_mail(name, before, after, since, action is :accept(_) | :decline(_))
+  }
 }
 
 // Bo is asked for four lifts that compete for his morning, and has accepted two.
@@ -96,6 +106,17 @@ fn act(firm: Firm, shown: Board, action: Action) {
       (starts, ends) = (clock.time_of(540 + start * 4), clock.time_of(560 + start * 4))
       moved = JobForm { ..job.form, technician_id: staff[who % 3].id, starts, ends }
       _ = firm.dee.send(Server.jobs.change(job.id, Edit.of(job.form, moved)))
+    }
+    :rewrite_job(pick, address, notes) => {
+      job = choose(shown.jobs, pick) else return
+      rewritten = JobForm {
+        ..job.form,
+        title: "Secret customer",
+        address: if address % 3 == 0 { job.form.address } else { "{address} Secret St" },
+        notes: "Secret gate {notes}",
+      }
+
+      _ = firm.dee.send(Server.jobs.change(job.id, Edit.of(job.form, rewritten)))
     }
     :set_shift(who, base, start, end) => {
       id = staff[who % 3].id
@@ -189,4 +210,40 @@ fn check_routes(firm: Firm, shown: Board) {
 
   lift_count = shown.lanes.sum(lane => lane.entries.count(it => it.is_help))
   expect lift_count == shown.requests.count(it => it.stage is :covered | :done)
+}
+
+fn lifts_in(shown: Board, name: Str) -> List<Entry> {
+  shown.lanes
+    .filter(lane => lane.name == name)
+    .flat_map(lane => lane.entries.filter(it => it.is_help))
+}
+
+// An answer only changes the day of whoever gives it, so `is_own_doing` is the same for everyone.
+fn check_mail(name: Str, before: Board, after: Board, since: Checkpoint, is_own_doing: Bool) {
+  letters = mail_to(name.lower_ascii(), since)
+  expect not letters.any(letter => letter.contains("Secret"))
+
+  (lifts, gone) = (lifts_in(after, name), after.now.minutes_gone(after.date))
+  var news = List<Text>()
+  for was in lifts_in(before, name) {
+    if is_own_doing { break }
+    request = before.requests.first_where(it => it.id == was.id) else never
+    which = "{request.requester} at {was.span.text()}"
+    lift = lifts.first_where(it => it.id == was.id) else {
+      expect letters.any(letter => letter.contains("Don't go: you're no longer helping {which}"))
+      continue
+    }
+
+    if lift.leave_by < was.leave_by and lift.span.start >= gone {
+      news.push("leave by {clock.time_text(lift.leave_by)} to help {which}")
+    }
+
+    if lift.address != was.address and lift.span.end > gone {
+      news.push("address has changed for helping {which}")
+    }
+  }
+
+  trip_letters = letters.filter(letter => letter.contains("leave by") or letter.contains("address"))
+  expect trip_letters.size == news.size
+  for words in news { expect trip_letters.any(letter => letter.contains(words)) }
 }

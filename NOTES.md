@@ -5,7 +5,7 @@ The brief is silent on these. Each has an answer for now, which the owner may wa
 
 - **Where is a helper who is released on the way to a lift, or during it?** Back at their previous stop, as if they'd never left. So someone who is released in Ridge at 10:40 can be offered as five minutes from a lift in Harbor, and it's up to them to decline. The alternative is to keep the part of the lift that has happened in their day.
 - **Does a helper have to drive between two lifts at the same job?** Yes, since only districts are known. So they can't be asked for one that begins as the other ends. The alternative is no drive between lifts on one job.
-- **Should help be called off when its technician leaves the crew?** It isn't, so the helper still goes unless a dispatcher cancels the request. Nor is a helper mailed if the job's address changes.
+- **Should help be called off when its technician leaves the crew?** It isn't, so the helper still goes unless a dispatcher cancels the request.
 
 ## Rules that always hold
 ### The schedule
@@ -25,6 +25,10 @@ The brief is silent on these. Each has an answer for now, which the owner may wa
 12. A technician sees their own day, and the requests that they've made or been asked about. They don't see the board. Of a colleague's day they see only how it fits their request: the districts on either side, the drives, and the minutes to spare or short.
 13. Nobody joins without an invitation. Dispatchers invite and disable technicians. An admin is a dispatcher who also gives out roles.
 
+### Mail
+14. A helper is mailed whenever someone else's change means that they must leave earlier, go to another address or not go.
+15. No mail has a customer's name, address or notes.
+
 ## Other rules
 - Each technician has a shift, with a base district. They set out from there when it starts, and have to be back when it ends. Nobody is offered outside their shift.
 - Accepted help wins a clash with a dispatcher's change. The change is refused and names it, and the dispatcher can release the helper and try again.
@@ -41,7 +45,8 @@ The brief is silent on these. Each has an answer for now, which the owner may wa
 - A helper can back out, or be released, until the lift is over. The request is then open again.
 - Moving a request withdraws its question. One that has been accepted can't be moved until its helper is released.
 - A request suggests the nearest earlier and later times in its job, in steps of five minutes, at which someone fits if nobody does now, or else at least five minutes of driving are saved. Those who have said no are left out.
-- A colleague is mailed when they're asked, and when help that they accepted is called off. The technician is mailed each answer, and when someone else releases their helper or cancels their request. Nobody is mailed about what they did themselves, unless it has stranded a helper for another lift. No mail names the customer. Mail that's held up says how things stand when it goes, and is dropped if it has gone stale. A technician's isn't stale until they've acted on the request, there's newer mail about it, or the lift is over.
+- A colleague is mailed when they're asked, and when help that they accepted is called off. The technician is mailed each answer, and when someone else releases their helper or cancels their request. Nobody is mailed about what they did themselves, unless it has stranded a helper for another lift. Mail that's held up says how things stand when it goes, and is dropped if it has gone stale. A technician's isn't stale until they've acted on the request, there's newer mail about it, or the lift is over.
+- A helper gets one mail for each lift, on any day, whose time to leave moves earlier before it has begun, or whose address changes before it's over. It says which lift, and gives the time to leave or says that the address has changed. A later time needs no mail, and nor does a new time zone, since the times on the firm's clock stay the same. If it's held up, it gives the time as it then stands, and is dropped if they're no longer booked or the lift is over.
 - A helper whose lift is called off is told not to go, until its time is over or they answer that request again. They aren't told so while they're booked to help the same technician at any of that time.
 - A job can't be moved away from its requests. Deleting it cancels them.
 - If a stop is taken out of a helper's day, and they then have no way to reach another lift in time, they're released from that one too. That happens if the direct drive is missing, or slower than the way round by that stop. Such lifts go one at a time, oldest request first, and none is given back, even if the helper could then have come after all.

@@ -6,7 +6,7 @@ Heating technicians mostly work alone, but it takes two to lift a furnace. This 
 - **A technician** posts when they need a hand and for how long. They see who fits, best first, why the others don't, and which nearby times would do better.
 - **The colleague who is asked** sees the detour, and accepts or declines. Accepted help is then an appointment like any other.
 
-Open pages follow each other's changes, and each side is also told by mail. NOTES.md has the rules, and the questions that the brief left open.
+Open pages follow each other's changes, and each side is also told by mail, as is a helper who has to leave earlier or go to another address. NOTES.md has the rules, and the questions that the brief left open.
 
 ## Starting it
 
@@ -47,7 +47,7 @@ The check that refuses a job, a shift or a drive time for a helper's sake is pro
 
 **Checked on every save, but not proved:** only a dispatcher sets someone else's name.
 
-**Only tested:** the screens, the mail and the notices not to go, that an acceptance is held to the trip that was shown, the suggested times, a request's stage and history, invitations and roles, that only dispatchers can read the board and their other screens, and the words of each refusal. The tests include races, lost replies, crashes, generated mornings whose routes are checked without the matcher, and generated histories of a lift in which each notice and mail is checked against the board.
+**Only tested:** the screens, the mail and the notices not to go, that an acceptance is held to the trip that was shown, the suggested times, a request's stage and history, invitations and roles, that only dispatchers can read the board and their other screens, and the words of each refusal. The tests include races, lost replies, crashes, generated mornings whose routes are checked without the matcher and whose helpers' mail is checked against the board, and generated histories of a lift in which each notice and mail is checked against the board.
 
 ## Finding your way
 

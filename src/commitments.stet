@@ -19,7 +19,7 @@ import ./updates
 data Commitment { id: Text, helper_id: Text, need: Need }
 
 // The requests whose time isn't over yet, by id.
-fn upcoming(db: State, now: Reading) -> List<(Text, Request)> {
+pub fn upcoming(db: State, now: Reading) -> List<(Text, Request)> {
   claim every found in result {
     db.requests.row(found.0) == some(found.1) and is_to_come(db, found.0, now)
   }

@@ -14,6 +14,7 @@ import ./request { Request, Version }
 import ./schedule
 import ./schedule_spec { are_lifts_within_jobs, has_no_double_booking }
 import ./state { Address, Job, JobNotes, JobTitle, State, Worksheet }
+import ./trip_changes
 import ./updates
 
 pub data JobForm {
@@ -65,7 +66,9 @@ export mutation change(
   viewer = access.dispatcher(staff)
   saved = saved_job(db, viewer, id)
   check_not_past(db, tx.now, saved.form.date)
-  save(edit db, tx.now, id, typed.over(saved.form))
+  form = typed.over(saved.form)
+  save(edit db, tx.now, id, form)
+  if form.address != saved.form.address { trip_changes.mail_new_address(db, edit tx, id) }
   saved_job(db, viewer, id).form
 }
 

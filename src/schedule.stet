@@ -96,6 +96,14 @@ pub fn fit(db: State, helper_id: Str, request_id: Str, need: Need, now: Reading?
   answer
 }
 
+// When they have to set out for a lift, as their day shows it. It's none if the drive isn't known.
+pub fn leave_by(db: State, helper_id: Str, need: Need) -> Int? {
+  day = stops(db, helper_id, need.date)
+  previous = day.last_where(stop => stop.span.end <= need.span.start)
+  from = try (previous?.district_id else db.shifts.get(helper_id)?.base_id)
+  max(0, need.span.start - try db.travel().between(from, need.district_id))
+}
+
 // Finds another of their appointments that takes up any of that one's time.
 pub fn clash(db: State, technician_id: Str, date: Date, own: Stop) -> Stop? {
   claim (result is none) == schedule_spec.is_free(db, technician_id, date, own)

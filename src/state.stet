@@ -15,6 +15,7 @@ import ./roles { Role }
 import ./rules
 import ./schedule_spec { are_lifts_within_jobs, has_no_double_booking }
 import ./travel { DriveMinutes, Travel }
+import ./trip_changes
 
 // A form shows the message that follows each `where`.
 pub type UserName = Text
@@ -112,6 +113,10 @@ pub State is saved_state.Stored {
   keeps_members = true
   keeps_jobs = true
   staff_role = Role.dispatcher.rank()  // The lowest rank for an export that takes `Staff`.
+
+  fn add_to_change(before: State, edit after: State, edit tx: saved_state.Tx) {
+    trip_changes.mail_earlier_starts(before, after, edit tx)
+  }
 
   // This runs after every change, whichever mutation made it. If a rule is broken, nothing is
   // saved. state.tests breaks each one on purpose.

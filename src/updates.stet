@@ -11,10 +11,13 @@ import ./account
 import ./call_offs
 import ./mail_settings
 import ./request { Request, Step }
+import ./schedule
 import ./state { database, State }
 
-// `revision` is the request's, just after the step that this tells of.
-data Update { request_id: Text, recipient_id: Text, revision: Int }
+pub type TripChange = earlier_start | new_address
+
+// It tells of a change to a helper's trip, or else of the step that gave the request that revision.
+data Update { request_id: Text, recipient_id: Text, revision: Int, trip_change: TripChange? = none }
 
 Update is Json { is_saved = true }
 
@@ -48,6 +51,18 @@ fn people_affected(saved: Request, step: Step) -> List<Text> {
 
 fn is_news_for_technician(step: Step) -> Bool { step is not :posted | :moved | :asked(_) }
 
+// Mails whoever has accepted the request, unless they made the change themselves.
+pub fn tell_helper(edit tx: Tx, id: Str, request: Request, change: TripChange) {
+  :accepted(helper_id) = request.status else return
+  if helper_id == tx.user_id { return }
+  Updates {}.add(edit tx, helper_id, Update {
+    request_id: id,
+    recipient_id: helper_id,
+    revision: request.history.size,
+    trip_change: change,
+  })
+}
+
 // Sends the mail until the server stops.
 pub fn send_all() {
   Updates {}.run_calls(database, :one_peer, job => send(job.value))
@@ -80,6 +95,14 @@ fn letter_for(db: State, update: Update, now: Reading, site_url: Href) -> Letter
   request = try db.requests.get(update.request_id)
   need = request.need
   about = "{need.load}\n{clock.date_text(need.date)}, in {db.district_name(need.district_id)}"
+  if update.trip_change is some(change) {
+    link: Href = "{site_url}/?day={need.date}"
+    return Letter {
+      subject: try news_of_trip(db, request, update.recipient_id, change, now),
+      text: "{about}\n\n{link}\n",
+    }
+  }
+
   if update.recipient_id != need.requester_id {
     link: Href = "{site_url}/"
     return Letter {
@@ -107,6 +130,25 @@ fn news_for_helper(db: State, request: Request, update: Update, now: Reading) ->
 
   agreed = try call_offs.time_for(db, request, update.recipient_id, now)
   "Don't go: you're no longer helping {requester} at {agreed.text()}"
+}
+
+fn news_of_trip(
+  db: State,
+  request: Request,
+  helper_id: Str,
+  change: TripChange,
+  now: Reading,
+) -> Text? {
+  need = request.need
+  if request.status != :accepted(helper_id) or need.is_over(now) { return none }
+  which = "{account.name_of(db, need.requester_id)} at {need.span.text()}"
+  match change {
+    :earlier_start => {
+      minute = try schedule.leave_by(db, helper_id, need)
+      "Your trip has changed: leave by {clock.time_text(minute)} to help {which}"
+    }
+    :new_address => "The address has changed for helping {which}"
+  }
 }
 
 fn standing(db: State, request: Request) -> Text {

@@ -100,7 +100,7 @@ pub proof fn unused_drives_strand_nobody(
     if after.requests.row(id) is some(request) and request.status is :accepted(helper_id) {
       need = request.need
       day = day_around(before, helper_id, id, need.date)
-      prove every stop in day.stops { stop.district_id != district_id }
+      prove every stop in day.stops { stop.place.district_id != district_id }
       matching_spec.other_drives_make_no_difference(
         day,
         lift(need, now),

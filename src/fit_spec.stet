@@ -7,7 +7,7 @@ import ./matching_spec { Day }
 import ./request { Need }
 import ./schedule_spec { has_no_double_booking, help_by, is_booked, job_of }
 import ./state { State }
-import ./travel { Travel }
+import ./travel { Place, Travel }
 
 // `now` is none where the clock doesn't count.
 pub spec fn can_help(
@@ -90,7 +90,8 @@ pub spec fn lift(need: Need, now: Reading?) -> Lift {
     else => 0
   }
 
-  Lift { span: need.span, district_id: need.district_id, minutes_gone }
+  place = Place { district_id: need.district_id, job_id: need.job_id }
+  Lift { span: need.span, place, minutes_gone }
 }
 
 // So the answer says whether they can help.

@@ -4,6 +4,7 @@ import ../share/clock { Span }
 import ./access { Viewer }
 import ./account
 import ./matching { Stop }
+import ./matching_spec
 import ./schedule
 import ./state { State }
 
@@ -55,8 +56,8 @@ pub fn of(db: State, viewer: Viewer, technician_id: Str, date: Date) -> Itinerar
 fn entry_for(db: State, viewer: Viewer, stop: Stop, previous: Stop?, base_id: Str?) -> Entry {
   claim is_entry_for(result, db, stop, previous, base_id)
 
-  from = if previous is some(earlier) { some(earlier.district_id[..]) } else { base_id }
-  drive = if from is some(id) { db.travel().between(id, stop.district_id) } else { none }
+  from = if previous is some(earlier) { some(earlier.place.district_id[..]) } else { base_id }
+  drive = if from is some(id) { db.travel().between(id, stop.place.district_id) } else { none }
   arrival = if previous is some(earlier) { earlier.span.end + (drive else 0) } else { 0 }
   need = if stop.is_help { db.requests.get(stop.id)?.need } else { none }
   sheet = access.worksheet(db, viewer, need?.job_id else stop.id)
@@ -65,7 +66,7 @@ fn entry_for(db: State, viewer: Viewer, stop: Stop, previous: Stop?, base_id: St
     id: stop.id,
     is_help: stop.is_help,
     span: stop.span,
-    district: db.district_name(stop.district_id),
+    district: db.district_name(stop.place.district_id),
     title: if need is some(lift) {
       "Help {account.name_of(db, lift.requester_id)}: {lift.load}"
     } else {
@@ -83,11 +84,11 @@ fn entry_for(db: State, viewer: Viewer, stop: Stop, previous: Stop?, base_id: St
 // before midnight.
 spec fn is_entry_for(entry: Entry, db: State, stop: Stop, previous: Stop?, base_id: Str?) -> Bool {
   (entry.id == stop.id and entry.is_help == stop.is_help and entry.span == stop.span)
-    and db.districts.row(stop.district_id) == entry.district
+    and db.districts.row(stop.place.district_id) == entry.district
     and (if previous is some(last) {
-      entry.drive == db.travel().between(last.district_id, stop.district_id)
+      entry.drive == matching_spec.drive_time(last.place, stop.place, db.travel())
     } else if base_id is some(base) {
-      entry.drive == db.travel().between(base, stop.district_id)
+      entry.drive == db.travel().between(base, stop.place.district_id)
     } else {
       entry.drive is none
     })

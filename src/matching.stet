@@ -2,10 +2,10 @@
 // store or the clock. matching_spec.stet says, in its own terms, what the answers have to be.
 import ../share/clock { Minute, Span }
 import ./matching_spec { day_of }
-import ./travel { DriveMinutes, Travel }
+import ./travel { DriveMinutes, Place, Travel }
 
 // An appointment, which is either a job or help that has been accepted.
-pub data Stop { id: Text, span: Span, district_id: Text, is_help: Bool = false }
+pub data Stop { id: Text, span: Span, place: Place, is_help: Bool = false }
 
 pub data Duty { base_id: Text, hours: Span }
 
@@ -13,10 +13,10 @@ pub data Duty { base_id: Text, hours: Span }
 pub data Workday { technician_id: Text, duty: Duty?, stops: List<Stop> }
 
 // `minutes_gone` is how much of the lift's day is already over. Nobody can set out before then.
-pub data Lift { span: Span, district_id: Text, minutes_gone: Int = 0 }
+pub data Lift { span: Span, place: Place, minutes_gone: Int = 0 }
 
 // One end of a gap: where the helper comes from and when they're free, or where they're due next.
-pub data GapEnd { district_id: Text, minute: Minute, is_base: Bool }
+pub data GapEnd { place: Place, minute: Minute, is_base: Bool }
 
 // `direct` is the drive that they'd have made anyway. It's 0 if they have nowhere else to go that
 // day, or if that drive isn't on the chart.
@@ -63,8 +63,10 @@ pub fn fit(day: Workday, lift: Lift, travel: Travel) -> Fit {
   if day.stops.any(stop => stop.span.overlaps(lift.span)) { return :blocked(:busy) }
 
   (from, to) = (gap_start(day.stops, duty, lift.span), gap_end(day.stops, duty, lift.span))
-  there = travel.between(from.district_id, lift.district_id) else return :blocked(:unknown_drive)
-  onward = travel.between(lift.district_id, to.district_id) else return :blocked(:unknown_drive)
+  there = travel.between(from.place.district_id, lift.place.district_id)
+    else return :blocked(:unknown_drive)
+  onward = travel.between(lift.place.district_id, to.place.district_id)
+    else return :blocked(:unknown_drive)
 
   arrival = max(from.minute, lift.minutes_gone) + there
   if arrival > lift.span.start { return :blocked(:arrives_late(arrival - lift.span.start)) }
@@ -72,22 +74,35 @@ pub fn fit(day: Workday, lift: Lift, travel: Travel) -> Fit {
   if next_arrival > to.minute { return :blocked(:late_for_next(next_arrival - to.minute)) }
 
   is_idle = from.is_base and to.is_base
-  direct = if is_idle { 0 } else { travel.between(from.district_id, to.district_id) else 0 }
+  direct = if is_idle {
+    0
+  } else {
+    travel.between(from.place.district_id, to.place.district_id) else 0
+  }
+
   :fits(Detour { from, to, there, onward, direct })
 }
 
 fn gap_start(stops: [Stop], duty: Duty, span: Span) -> GapEnd {
   earlier = stops.filter(stop => stop.span.end <= span.start)
-  previous = earlier.max_by(stop => stop.span.end)
-    else return GapEnd { district_id: duty.base_id, minute: duty.hours.start, is_base: true }
-  GapEnd { district_id: previous.district_id, minute: previous.span.end, is_base: false }
+  previous = earlier.max_by(stop => stop.span.end) else return GapEnd {
+    place: Place { district_id: duty.base_id },
+    minute: duty.hours.start,
+    is_base: true,
+  }
+
+  GapEnd { place: previous.place, minute: previous.span.end, is_base: false }
 }
 
 fn gap_end(stops: [Stop], duty: Duty, span: Span) -> GapEnd {
   later = stops.filter(stop => stop.span.start >= span.end)
-  next = later.min_by(stop => stop.span.start)
-    else return GapEnd { district_id: duty.base_id, minute: duty.hours.end, is_base: true }
-  GapEnd { district_id: next.district_id, minute: next.span.start, is_base: false }
+  next = later.min_by(stop => stop.span.start) else return GapEnd {
+    place: Place { district_id: duty.base_id },
+    minute: duty.hours.end,
+    is_base: true,
+  }
+
+  GapEnd { place: next.place, minute: next.span.start, is_base: false }
 }
 
 pub data Match { technician_id: Text, detour: Detour }

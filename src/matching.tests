@@ -13,8 +13,9 @@ pub fn chart() -> Travel {
   times
 }
 
+// It's at a job of its own.
 pub fn stop(district_id: Str, start: Int, end: Int) -> Stop {
-  Stop { id: "{start}", span: Span { start, end }, district_id }
+  Stop { id: "{start}", span: Span { start, end }, place: Place { district_id, job_id: "{start}" } }
 }
 
 // They're based in Harbor from 7 AM to 5 PM.
@@ -24,7 +25,8 @@ pub fn workday(technician_id: Str, stops: [Stop]) -> Workday {
 }
 
 pub fn at_mill(start: Int, end: Int, minutes_gone: Int = 0) -> Lift {
-  Lift { span: Span { start, end }, district_id: "mill", minutes_gone }
+  place = Place { district_id: "mill", job_id: "furnace" }
+  Lift { span: Span { start, end }, place, minutes_gone }
 }
 
 // The gap is from 10:00 in Harbor to 11:00 in Ridge, and the stops are out of order.
@@ -95,23 +97,31 @@ test "someone with no jobs would have stayed at their base, so the whole round t
 type District = harbor | mill | ridge
 type Drive = Int where 0 <= it <= 30
 
-// All the driving in a day that visits those districts in turn, starting and ending in Harbor.
-fn day_of_driving(visits: [District], times: Travel) -> Int {
+// Each district has two jobs, so that a day often stays at one, and often goes next door.
+data Site { district: District, is_next_door: Bool }
+
+fn Site.place(self) -> Place {
+  Place { district_id: @district.name, job_id: "{@district.name} {@is_next_door}" }
+}
+
+// All the driving in a day that visits those jobs in turn, starting and ending in Harbor.
+fn day_of_driving(visits: [Site], times: Travel) -> Int {
   if visits.is_empty() { return 0 }
-  var total = 0, place = District.harbor
-  for next in visits + [District.harbor] {
-    total += times.between(place.name, next.name) else never
-    place = next
+  var total = 0, district = District.harbor
+  for i, next in visits {
+    if i > 0 and visits[i - 1] == next { continue }
+    total += times.between(district.name, next.district.name) else never
+    district = next.district
   }
 
-  total
+  total + (times.between(district.name, "harbor") else never)
 }
 
 test "extra driving is how much the whole day's driving grows" (
   drives: [Drive; 9],
-  morning: [District?; 2],
-  site: District,
-  afternoon: [District?; 2],
+  morning: [Site?; 2],
+  site: Site,
+  afternoon: [Site?; 2],
 ) {
   var times = Travel {}
   for from in District.all {
@@ -122,10 +132,18 @@ test "extra driving is how much the whole day's driving grows" (
 
   (earlier, later) = (morning.filter_map(it => it), afternoon.filter_map(it => it))
   var stops = List<Stop>()
-  for i, place in earlier { stops.push(stop(place.name, 480 + i * 60, 500 + i * 60)) }
-  for i, place in later { stops.push(stop(place.name, 780 + i * 60, 800 + i * 60)) }
+  for (first_start, visits) in [(480, copy earlier), (780, copy later)] {
+    for i, visit in visits {
+      start = first_start + i * 60
+      stops.push(Stop {
+        id: "{start}",
+        span: Span { start, end: start + 20 },
+        place: visit.place(),
+      })
+    }
+  }
 
-  lift = Lift { span: Span { start: 660, end: 675 }, district_id: site.name }
+  lift = Lift { span: Span { start: 660, end: 675 }, place: site.place() }
   growth = day_of_driving(earlier + [site] + later, times) - day_of_driving(earlier + later, times)
   expect fit(workday("bo", stops), lift, times) is :fits(detour)
     and detour.extra() == max(0, growth)

@@ -2,7 +2,7 @@
 // built. It shares nothing with that code but its types and the chart of drive times.
 import ../share/clock { Span }
 import ./matching { Detour, Duty, Fit, GapEnd, Lift, Obstacle, Stop, Workday }
-import ./travel { Travel }
+import ./travel { Place, Travel }
 
 // A Workday as a proof has it, with no limit on its size.
 pub spec data Day { duty: Duty?, stops: List<Stop> }
@@ -36,73 +36,81 @@ spec fn can_stay(stops: [Stop], duty: Duty, lift: Lift) -> Bool {
 
 spec fn can_arrive(stops: [Stop], duty: Duty, lift: Lift, travel: Travel) -> Bool {
   if is_first(stops, lift) {
-    arrives(duty.base_id, duty.hours.start, lift, travel)
+    arrives(base(duty), duty.hours.start, lift, travel)
   } else {
     any stop in stops {
-      is_previous(stop, stops, lift) and arrives(stop.district_id, stop.span.end, lift, travel)
+      is_previous(stop, stops, lift) and arrives(stop.place, stop.span.end, lift, travel)
     }
   }
 }
 
 spec fn can_go_on(stops: [Stop], duty: Duty, lift: Lift, travel: Travel) -> Bool {
   if is_last(stops, lift) {
-    reaches(duty.base_id, duty.hours.end, lift, travel)
+    reaches(base(duty), duty.hours.end, lift, travel)
   } else {
     any stop in stops {
-      is_next(stop, stops, lift) and reaches(stop.district_id, stop.span.start, lift, travel)
+      is_next(stop, stops, lift) and reaches(stop.place, stop.span.start, lift, travel)
     }
   }
 }
 
-spec fn arrives(from: Str, free_at: Int, lift: Lift, travel: Travel) -> Bool {
-  travel.between(from, lift.district_id) is some(drive)
+spec fn arrives(from: Place, free_at: Int, lift: Lift, travel: Travel) -> Bool {
+  drive_time(from, lift.place, travel) is some(drive)
     and lift.span.start - drive >= free_at
     and lift.span.start - drive >= lift.minutes_gone
 }
 
-spec fn reaches(to: Str, due_at: Int, lift: Lift, travel: Travel) -> Bool {
-  travel.between(lift.district_id, to) is some(drive) and due_at - drive >= lift.span.end
+spec fn reaches(to: Place, due_at: Int, lift: Lift, travel: Travel) -> Bool {
+  drive_time(lift.place, to, travel) is some(drive) and due_at - drive >= lift.span.end
 }
+
+// Someone who stays at a job has no drive. Any other move takes the chart's time, even within a
+// district.
+pub spec fn drive_time(from: Place, to: Place, travel: Travel) -> Int? {
+  if stays_at_job(from, to) { return 0 }
+  travel.between(from.district_id, to.district_id)
+}
+
+pub spec fn stays_at_job(from: Place, to: Place) -> Bool {
+  from.job_id is some(id) and to.job_id == id and to.district_id == from.district_id
+}
+
+spec fn base(duty: Duty) -> Place { Place { district_id: duty.base_id, job_id: none } }
 
 // ## The detour that's reported
 
-// The detour runs between the lift's real neighbors, with their real times, and its drives are the
-// chart's.
+// The detour runs between the lift's real neighbors, with their real times and drives.
 pub spec fn is_true_to_day(detour: Detour, day: Day, lift: Lift, travel: Travel) -> Bool {
   day.duty is some(duty)
     and comes_from(detour.from, day.stops, duty, lift)
     and goes_to(detour.to, day.stops, duty, lift)
-    and travel.between(detour.from.district_id, lift.district_id) == some(detour.there)
-    and travel.between(lift.district_id, detour.to.district_id) == some(detour.onward)
+    and drive_time(detour.from.place, lift.place, travel) == some(detour.there)
+    and drive_time(lift.place, detour.to.place, travel) == some(detour.onward)
     and detour.direct == drive_saved(detour, day.stops, lift, travel)
 }
 
 // The drive that they'd have made without the lift. Someone with nothing booked would make none.
 spec fn drive_saved(detour: Detour, stops: [Stop], lift: Lift, travel: Travel) -> Int {
   if is_first(stops, lift) and is_last(stops, lift) { return 0 }
-  travel.between(detour.from.district_id, detour.to.district_id) else 0
+  drive_time(detour.from.place, detour.to.place, travel) else 0
 }
 
 spec fn comes_from(from: GapEnd, stops: [Stop], duty: Duty, lift: Lift) -> Bool {
   if is_first(stops, lift) {
-    from.is_base and from.district_id == duty.base_id and from.minute == duty.hours.start
+    from.is_base and from.place == base(duty) and from.minute == duty.hours.start
   } else {
     not from.is_base and any stop in stops {
-      is_previous(stop, stops, lift)
-        and from.district_id == stop.district_id
-        and from.minute == stop.span.end
+      is_previous(stop, stops, lift) and from.place == stop.place and from.minute == stop.span.end
     }
   }
 }
 
 spec fn goes_to(to: GapEnd, stops: [Stop], duty: Duty, lift: Lift) -> Bool {
   if is_last(stops, lift) {
-    to.is_base and to.district_id == duty.base_id and to.minute == duty.hours.end
+    to.is_base and to.place == base(duty) and to.minute == duty.hours.end
   } else {
     not to.is_base and any stop in stops {
-      is_next(stop, stops, lift)
-        and to.district_id == stop.district_id
-        and to.minute == stop.span.start
+      is_next(stop, stops, lift) and to.place == stop.place and to.minute == stop.span.start
     }
   }
 }
@@ -121,19 +129,18 @@ pub spec fn is_true_reason(obstacle: Obstacle, day: Day, lift: Lift, travel: Tra
     :off_duty => lift.span.start < duty.hours.start or lift.span.end > duty.hours.end
     :busy => any stop in day.stops { not are_apart(stop.span, lift.span) }
     :unknown_drive => any end: GapEnd {
-      (comes_from(end, day.stops, duty, lift)
-          and travel.between(end.district_id, lift.district_id) is none)
+      (comes_from(end, day.stops, duty, lift) and drive_time(end.place, lift.place, travel) is none)
         or (goes_to(end, day.stops, duty, lift)
-          and travel.between(lift.district_id, end.district_id) is none)
+          and drive_time(lift.place, end.place, travel) is none)
     }
     :arrives_late(minutes) => minutes > 0 and any from: GapEnd {
       comes_from(from, day.stops, duty, lift)
-        and travel.between(from.district_id, lift.district_id) is some(drive)
+        and drive_time(from.place, lift.place, travel) is some(drive)
         and lift.span.start + minutes - drive == max(from.minute, lift.minutes_gone)
     }
     :late_for_next(minutes) => minutes > 0 and any to: GapEnd {
       goes_to(to, day.stops, duty, lift)
-        and travel.between(lift.district_id, to.district_id) is some(drive)
+        and drive_time(lift.place, to.place, travel) is some(drive)
         and to.minute + minutes - drive == lift.span.end
     }
   }
@@ -197,15 +204,15 @@ pub proof fn one_lift_leaves_time_for_another(
     with_both.stops.has(stop) == (around_had.stops.has(stop) or stop == taken)
   }
 
-  require can_help(around_had, Lift { span: had.span, district_id: had.district_id }, travel)
+  require can_help(around_had, Lift { span: had.span, place: had.place }, travel)
   require can_help(
     around_taken,
-    Lift { span: taken.span, district_id: taken.district_id, minutes_gone },
+    Lift { span: taken.span, place: taken.place, minutes_gone },
     travel,
   )
-  claim can_help(with_both, Lift { span: had.span, district_id: had.district_id }, travel)
+  claim can_help(with_both, Lift { span: had.span, place: had.place }, travel)
 
-  lift = Lift { span: had.span, district_id: had.district_id }
+  lift = Lift { span: had.span, place: had.place }
   duty = with_both.duty else return
   prove around_taken.stops.has(had) and with_both.stops.has(taken)
   prove can_stay(with_both.stops, duty, lift)
@@ -221,8 +228,8 @@ pub proof fn other_drives_make_no_difference(
   b: Travel,
   unvisited: Text,
 ) {
-  require lift.district_id != unvisited and day.duty?.base_id != unvisited
-  require every stop in day.stops { stop.district_id != unvisited }
+  require lift.place.district_id != unvisited and day.duty?.base_id != unvisited
+  require every stop in day.stops { stop.place.district_id != unvisited }
   require every pair: (Text, Text) {
     pair.0 == unvisited or pair.1 == unvisited or a.minutes.row(pair) == b.minutes.row(pair)
   }

@@ -3,6 +3,7 @@ import time { Date }
 import server/store
 import ../share/clock { Reading, Span }
 import ./matching { Lift, Stop }
+import ./travel { Place }
 
 pub type Load = Text
   where not it.is_blank() and it.char_count() <= 120,
@@ -33,13 +34,15 @@ pub fn Need.is_over(self, now: Reading) -> Bool {
   @span.end <= now.minutes_gone(@date)
 }
 
+pub fn Need.place(self) -> Place { Place { district_id: @district_id, job_id: @job_id } }
+
 pub fn Need.lift(self, now: Reading?) -> Lift {
-  Lift { span: @span, district_id: @district_id, minutes_gone: now?.minutes_gone(@date) else 0 }
+  Lift { span: @span, place: @place(), minutes_gone: now?.minutes_gone(@date) else 0 }
 }
 
 // The appointment that it is for whoever accepts it.
 pub fn Need.stop(self, request_id: Str) -> Stop {
-  Stop { id: request_id, span: @span, district_id: @district_id, is_help: true }
+  Stop { id: request_id, span: @span, place: @place(), is_help: true }
 }
 
 // The texts are a colleague's id.

@@ -100,7 +100,7 @@ pub fn fit(db: State, helper_id: Str, request_id: Str, need: Need, now: Reading?
 pub fn leave_by(db: State, helper_id: Str, need: Need) -> Int? {
   day = stops(db, helper_id, need.date)
   previous = day.last_where(stop => stop.span.end <= need.span.start)
-  from = try (previous?.district_id else db.shifts.get(helper_id)?.base_id)
+  from = try (previous?.place.district_id else db.shifts.get(helper_id)?.base_id)
   max(0, need.span.start - try db.travel().between(from, need.district_id))
 }
 

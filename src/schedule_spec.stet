@@ -4,6 +4,7 @@ import time { Date }
 import ./matching { Stop }
 import ./matching_spec { are_apart }
 import ./state { State }
+import ./travel { Place }
 
 // It's one of their jobs on that date, or help that they've accepted.
 pub spec fn is_booked(db: State, person_id: Str, date: Date, stop: Stop) -> Bool {
@@ -64,14 +65,15 @@ pub spec fn is_whole_day(stops: [Stop], db: State, person_id: Str, date: Date) -
 pub spec fn job_of(db: State, id: Text, person_id: Str, date: Date) -> Stop? {
   job = try db.jobs.row(id)
   if job.technician_id != person_id or job.date != date { return none }
-  Stop { id, span: job.span, district_id: job.district_id }
+  Stop { id, span: job.span, place: Place { district_id: job.district_id, job_id: id } }
 }
 
 pub spec fn help_by(db: State, id: Text, person_id: Str, date: Date) -> Stop? {
   request = try db.requests.row(id)
   :accepted(helper_id) = request.status else return none
   if helper_id != person_id or request.need.date != date { return none }
-  Stop { id, span: request.need.span, district_id: request.need.district_id, is_help: true }
+  place = Place { district_id: request.need.district_id, job_id: request.need.job_id }
+  Stop { id, span: request.need.span, place, is_help: true }
 }
 
 // Any request that has changed has nobody booked for it.

@@ -14,7 +14,7 @@ import ./request { Need, Request, RequestIndexes }
 import ./roles { Role }
 import ./rules
 import ./schedule_spec { are_lifts_within_jobs, has_no_double_booking }
-import ./travel { DriveMinutes, Travel }
+import ./travel { DriveMinutes, Place, Travel }
 import ./trip_changes
 
 // A form shows the message that follows each `where`.
@@ -35,7 +35,9 @@ pub data Shift { base_id: Text, hours: Span, weekdays: List<Weekday> }
 
 pub data Job { technician_id: Text, date: Date, span: Span, district_id: Text }
 
-pub fn Job.stop(self, id: Str) -> Stop { Stop { id, span: @span, district_id: @district_id } }
+pub fn Job.stop(self, id: Str) -> Stop {
+  Stop { id, span: @span, place: Place { district_id: @district_id, job_id: id } }
+}
 
 pub fn Job.holds(self, need: Need) -> Bool {
   (@technician_id, @date, @district_id) == (need.requester_id, need.date, need.district_id)

@@ -83,8 +83,8 @@ pub fn trip(db: State, need: Need, detour: Detour) -> Trip {
   claim is_trip_for(result, db, need, detour)
 
   Trip {
-    from: db.district_name(detour.from.district_id),
-    to: db.district_name(detour.to.district_id),
+    from: db.district_name(detour.from.place.district_id),
+    to: db.district_name(detour.to.place.district_id),
     starts_at_base: detour.from.is_base,
     ends_at_base: detour.to.is_base,
     there: detour.there,
@@ -103,8 +103,8 @@ pub spec fn is_trip_for(trip: Trip, db: State, need: Need, detour: Detour) -> Bo
     and need.span.end + detour.onward + trip.spare_after == detour.to.minute
     and (trip.there, trip.onward, trip.direct) == (detour.there, detour.onward, detour.direct)
     and trip.extra == matching_spec.extra_driving(detour)
-    and db.districts.row(detour.from.district_id) == trip.from
-    and db.districts.row(detour.to.district_id) == trip.to
+    and db.districts.row(detour.from.place.district_id) == trip.from
+    and db.districts.row(detour.to.place.district_id) == trip.to
     and (trip.starts_at_base, trip.ends_at_base) == (detour.from.is_base, detour.to.is_base)
 }
 

@@ -10,6 +10,9 @@ pub fn pair(from: Str, to: Str) -> (Text, Text) {
   if from <= to { (from, to) } else { (to, from) }
 }
 
+// Where someone is. They're at a job, or else at their base.
+pub data Place { district_id: Text, job_id: Text? = none }
+
 pub data Travel { minutes: store.Table<(Text, Text), DriveMinutes> = store.Table() }
 
 // Returns none if the dispatcher hasn't entered that drive.

@@ -4,7 +4,6 @@
 The brief is silent on these. Each has an answer for now, which the owner may want to change.
 
 - **Where is a helper who is released on the way to a lift, or during it?** Back at their previous stop, as if they'd never left. So someone who is released in Ridge at 10:40 can be offered as five minutes from a lift in Harbor, and it's up to them to decline. The alternative is to keep the part of the lift that has happened in their day.
-- **Does a helper have to drive between two lifts at the same job?** Yes, since only districts are known. So they can't be asked for one that begins as the other ends. The alternative is no drive between lifts on one job.
 - **Should help be called off when its technician leaves the crew?** It isn't, so the helper still goes unless a dispatcher cancels the request.
 
 ## Rules that always hold
@@ -34,7 +33,8 @@ The brief is silent on these. Each has an answer for now, which the owner may wa
 - Accepted help wins a clash with a dispatcher's change. The change is refused and names it, and the dispatcher can release the helper and try again.
 - Two ordinary jobs needn't leave time to drive between them. The board warns of it, and the dispatcher decides.
 - Extra driving is the drive to the lift, plus the drive onward, less the drive that the helper would have made anyway, which is none for someone with nothing else booked that day. It's never below zero. Ties go to whoever is nearest, and then by name.
-- A drive takes as long in either direction, and a drive within one district has its own time. Nobody is sent on a drive whose time hasn't been entered. If only the drive that they'd have made anyway is missing, the whole detour counts as extra.
+- There's no drive between two stops at the same job that follow each other in someone's day. Two jobs in one district still take that district's own drive.
+- A drive takes as long in either direction. Nobody is sent on a drive whose time hasn't been entered. If only the drive that they'd have made anyway is missing, the whole detour counts as extra.
 - Once a helper's time to leave has passed, changes are judged by the schedule alone and not by the clock, since they may be on the road already. So their drive can then grow if their gap is long enough on paper, and their technician isn't warned. The same goes for calling off one of their stops, since they may be there already.
 - Between jobs, a technician is taken to be where the last one was.
 - Times are on the firm's clock, in the time zone that a dispatcher sets. A job or a shift can't run past midnight, and no allowance is made for the hour when clocks change.

@@ -23,7 +23,7 @@ The proofs take the word of Stet's store and time zone tables. They're about wha
 **Proved of who can help,** against the brief's rule as src/matching_spec.stet states it, for the saved jobs, help, shifts, drive times and clock:
 - A colleague fits exactly when they can arrive from their previous stop, stay the whole time and reach the next on schedule. The lift has to be within their shift for that weekday, and they can't set out in the past.
 - While a helper can still be chosen, a request lists everyone else on the crew. Those who fit are ranked by extra driving, least first. Each of the rest has a reason that's true, and any minutes in it are just how late they'd be. The order of ties, and the names and words that are shown, are only tested.
-- The trip that's shown for a candidate, a colleague who is asked or a helper who has accepted runs between the lift's real neighbors, with the chart's drive times. Leaving at "leave by" gets them there just as it begins, and the minutes to spare and the extra driving are exact.
+- The trip that's shown for a candidate, a colleague who is asked or a helper who has accepted runs between the lift's real neighbors, with the chart's drive times, and no drive from a stop to the next at the same job. Leaving at "leave by" gets them there just as it begins, and the minutes to spare and the extra driving are exact.
 - A day's itinerary has each of that person's appointments once, in order, with its time and district, the drive from the one before, and when to leave for it.
 
 That an itinerary is made for the day that was asked for, and an inbox's questions for the present minute, is only tested. So is that an inbox leaves out no question, and that a request lists nobody twice.

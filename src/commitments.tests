@@ -198,10 +198,12 @@ test "one release can lead to another, and spares a lift that's still in reach" 
     first = bo_has_accepted(firm)
     set_drive(firm.dee, firm.harbor, firm.ridge, 30, 90)
     cys_job = firm.book(firm.cy, firm.ridge, "08:00-16:00")
-    for (starts, leave_by) in [("11:05", "10:45"), ("11:15", "11:10"), ("14:05", "14:00")] {
+    for (starts, extra, leave_by) in [
+      ("11:05", 5, "10:45"), ("11:15", 0, "11:15"), ("14:05", 5, "14:00"),
+    ] {
       id = firm.cy.post(cys_job, starts, 5)
       firm.cy.client.send(asking(id, 1, firm.bo))
-      firm.bo.client.send(accepting(id, leave_by: leave_by))
+      firm.bo.client.send(accepting(id, extra_minutes: extra, leave_by: leave_by))
     }
 
     firm.ann.client.send(Server.requests.cancel(Seen.of(Version { id: first, revision: 3 })))

@@ -7,6 +7,7 @@ import ./matching { Stop }
 import ./matching_spec
 import ./schedule
 import ./state { State }
+import ./travel { Place }
 
 pub data Entry {
   key id: Text,
@@ -16,6 +17,7 @@ pub data Entry {
   title: Text,
   address: Text,
   notes: Text,
+  stays_on: Bool,  // The stop before was at the same job, so the drive is 0.
   drive: Int?,  // From the stop before, or else from their base. It's none if that isn't known.
   leave_by: Int,  // When to set out on that drive.
   minutes_short: Int,  // How much longer that drive is than the gap before this.
@@ -56,8 +58,13 @@ pub fn of(db: State, viewer: Viewer, technician_id: Str, date: Date) -> Itinerar
 fn entry_for(db: State, viewer: Viewer, stop: Stop, previous: Stop?, base_id: Str?) -> Entry {
   claim is_entry_for(result, db, stop, previous, base_id)
 
-  from = if previous is some(earlier) { some(earlier.place.district_id[..]) } else { base_id }
-  drive = if from is some(id) { db.travel().between(id, stop.place.district_id) } else { none }
+  from = if previous is some(earlier) {
+    some(copy earlier.place)
+  } else {
+    base_id.map(id => Place { district_id: id })
+  }
+
+  drive = if from is some(place) { db.travel().drive(place, stop.place) } else { none }
   arrival = if previous is some(earlier) { earlier.span.end + (drive else 0) } else { 0 }
   need = if stop.is_help { db.requests.get(stop.id)?.need } else { none }
   sheet = access.worksheet(db, viewer, need?.job_id else stop.id)
@@ -74,6 +81,7 @@ fn entry_for(db: State, viewer: Viewer, stop: Stop, previous: Stop?, base_id: St
     },
     address: sheet.address,
     notes: sheet.notes,
+    stays_on: from is some(place) and place.is_same_job(stop.place),
     drive,
     leave_by: max(0, stop.span.start - (drive else 0)),
     minutes_short: max(0, arrival - stop.span.start),
@@ -85,6 +93,8 @@ fn entry_for(db: State, viewer: Viewer, stop: Stop, previous: Stop?, base_id: St
 spec fn is_entry_for(entry: Entry, db: State, stop: Stop, previous: Stop?, base_id: Str?) -> Bool {
   (entry.id == stop.id and entry.is_help == stop.is_help and entry.span == stop.span)
     and db.districts.row(stop.place.district_id) == entry.district
+    and entry.stays_on
+      == (previous is some(last) and matching_spec.stays_at_job(last.place, stop.place))
     and (if previous is some(last) {
       entry.drive == matching_spec.drive_time(last.place, stop.place, db.travel())
     } else if base_id is some(base) {

@@ -63,10 +63,8 @@ pub fn fit(day: Workday, lift: Lift, travel: Travel) -> Fit {
   if day.stops.any(stop => stop.span.overlaps(lift.span)) { return :blocked(:busy) }
 
   (from, to) = (gap_start(day.stops, duty, lift.span), gap_end(day.stops, duty, lift.span))
-  there = travel.between(from.place.district_id, lift.place.district_id)
-    else return :blocked(:unknown_drive)
-  onward = travel.between(lift.place.district_id, to.place.district_id)
-    else return :blocked(:unknown_drive)
+  there = travel.drive(from.place, lift.place) else return :blocked(:unknown_drive)
+  onward = travel.drive(lift.place, to.place) else return :blocked(:unknown_drive)
 
   arrival = max(from.minute, lift.minutes_gone) + there
   if arrival > lift.span.start { return :blocked(:arrives_late(arrival - lift.span.start)) }
@@ -74,12 +72,7 @@ pub fn fit(day: Workday, lift: Lift, travel: Travel) -> Fit {
   if next_arrival > to.minute { return :blocked(:late_for_next(next_arrival - to.minute)) }
 
   is_idle = from.is_base and to.is_base
-  direct = if is_idle {
-    0
-  } else {
-    travel.between(from.place.district_id, to.place.district_id) else 0
-  }
-
+  direct = if is_idle { 0 } else { travel.drive(from.place, to.place) else 0 }
   :fits(Detour { from, to, there, onward, direct })
 }
 

@@ -190,26 +190,33 @@ fn check_routes(firm: Firm, shown: Board) {
   rows = firm.dee.send(Server.drives.chart()).rows
   for lane in shown.lanes {
     (base, hours) = (lane.base else never, lane.hours else never)
-    var place: Text = base, free_at = hours.start, is_after_lift = false
-    stops = lane.entries.map(it => (it.district, it.span.start, it.span.end, it.is_help))
+    var place: Text = base, last_job = "", free_at = hours.start, is_after_lift = false
+    stops = lane.entries.map(
+      it => (it.district, it.span.start, it.span.end, it.is_help, job_at(shown, it))
+    )
     for i in 1..stops.size { expect stops[i].1 >= stops[i - 1].2 }
-    for (district, start, end, is_help) in stops + [(base, hours.end, hours.end, false)] {
+    for (district, start, end, is_help, job) in stops
+        + [(base, hours.end, hours.end, false, "base")] {
       (from, to) = (
         rows.find_where(it => it.name == place) else never,
         rows.find_where(it => it.name == district) else never,
       )
       is_lift = is_help and (shown.date > shown.now.date or end > shown.now.minute)
       if is_lift { expect hours.start <= start and end <= hours.end }
-      if is_lift or is_after_lift {
+      if (is_lift or is_after_lift) and job != last_job {
         expect start >= free_at + (rows[from].minutes[to] else never)
       }
 
-      (place, free_at, is_after_lift) = (district, end, is_lift)
+      (place, last_job, free_at, is_after_lift) = (district, job, end, is_lift)
     }
   }
 
   lift_count = shown.lanes.sum(lane => lane.entries.count(it => it.is_help))
   expect lift_count == shown.requests.count(it => it.stage is :covered | :done)
+}
+
+fn job_at(shown: Board, entry: Entry) -> Text {
+  copy shown.requests.first_where(it => it.id == entry.id)?.job_id else entry.id
 }
 
 fn lifts_in(shown: Board, name: Str) -> List<Entry> {

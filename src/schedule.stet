@@ -7,6 +7,7 @@ import ./matching_spec
 import ./request { Need }
 import ./schedule_spec
 import ./state { State }
+import ./travel { Place }
 
 // Their appointments on that date, earliest first. Help that they've accepted counts as one.
 pub fn stops(db: State, technician_id: Str, date: Date) -> List<Stop> {
@@ -100,8 +101,8 @@ pub fn fit(db: State, helper_id: Str, request_id: Str, need: Need, now: Reading?
 pub fn leave_by(db: State, helper_id: Str, need: Need) -> Int? {
   day = stops(db, helper_id, need.date)
   previous = day.last_where(stop => stop.span.end <= need.span.start)
-  from = try (previous?.place.district_id else db.shifts.get(helper_id)?.base_id)
-  max(0, need.span.start - try db.travel().between(from, need.district_id))
+  from = copy previous?.place else Place { district_id: try db.shifts.get(helper_id)?.base_id }
+  max(0, need.span.start - try db.travel().drive(from, need.place()))
 }
 
 // Finds another of their appointments that takes up any of that one's time.

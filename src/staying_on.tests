@@ -1,10 +1,15 @@
 // A helper who stays at a job for a second lift has no drive to make.
+import calls { Seen }
 import test_tabs { css }
 import server/scenarios
+import ./answers { accepting, asking }
 import ./commitments { bo_has_accepted }
-import ./helpers { Firm, monday, open_firm }
+import ./helpers { Firm, monday, open_firm, set_drive }
 import ./main { play }
+import ./trip_changes { once_mail_has_gone }
+import ./updates { is_one_saying, mail_to }
 import ./board
+import ./requests
 
 with scenarios, test_tabs
 
@@ -68,5 +73,21 @@ test "another job in the same district still takes its drive" {
     cy = firm.cy.client.open_tab("/requests/{id}")
     expect cy.texts(css(".cannot small"))
       == ["Has an appointment then", "Would get there 5 min late"]
+  })
+}
+
+test "a helper who was to stay on is mailed when to leave if the first lift is called off" {
+  play(() => {
+    firm = open_firm()
+    set_drive(firm.dee, firm.mill, firm.mill, 5, none)
+    id = firm.ann.post(bos_first_lift(firm), "10:45", 15)
+    firm.ann.client.send(asking(id, 1, firm.bo))
+    firm.bo.client.send(accepting(id, extra_minutes: 0, leave_by: "10:45"))
+
+    since = once_mail_has_gone()
+    first = copy firm.dee.send(Server.board.show(monday)).requests[0]
+    firm.ann.client.send(Server.requests.cancel(Seen.of(first.version)))
+    letters = mail_to("bo", since).filter(letter => not letter.contains("Don't go"))
+    expect is_one_saying(letters, "leave by 10:30 AM to help Ann at 10:45–11:00 AM")
   })
 }

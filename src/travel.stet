@@ -13,6 +13,9 @@ pub fn pair(from: Str, to: Str) -> (Text, Text) {
 // Where someone is. They're at a job, or else at their base.
 pub data Place { district_id: Text, job_id: Text? = none }
 
+// A job that has been moved to another district is no longer where it was.
+pub fn Place.is_same_job(self, other: Place) -> Bool { @job_id is not none and self == other }
+
 pub data Travel { minutes: store.Table<(Text, Text), DriveMinutes> = store.Table() }
 
 // Returns none if the dispatcher hasn't entered that drive.
@@ -20,6 +23,10 @@ pub fn Travel.between(self, from: Str, to: Str) -> DriveMinutes? {
   claim result == @minutes.row(pair(from, to))
 
   @minutes.get(pair(from, to))
+}
+
+pub fn Travel.drive(self, from: Place, to: Place) -> DriveMinutes? {
+  if from.is_same_job(to) { 0 } else { @between(from.district_id, to.district_id) }
 }
 
 pub proof fn is_the_same_both_ways(travel: Travel, from: Text, to: Text) {

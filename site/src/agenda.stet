@@ -11,10 +11,12 @@ import ./request_parts { RequestLink }
 pub view Agenda(day: MyDay) {
   <ol class="agenda">
     for entry in day.itinerary.entries {
-      <li class.over={is_over(day, entry)}>
-        <p class="drive" class.tight={entry.minutes_short > 0}>
-          <Icon name={icons.truck}/>{drive_text(entry)}
-        </p>
+      <li class.over={is_over(day, entry)} class.stays-on={entry.stays_on}>
+        if not entry.stays_on {
+          <p class="drive" class.tight={entry.minutes_short > 0}>
+            <Icon name={icons.truck}/>{drive_text(entry)}
+          </p>
+        }
         <Appointment day={day} entry={entry}/>
       </li>
     }

@@ -68,11 +68,16 @@ view AcceptButton(request: Summary, trip: Trip) {
     aria-label="Accept {request.load}"
     on.click={
       await Server.answers.accept(@decision.seen)
-      toasts.show("It's in your day. Leave by {clock.time_text(trip.leave_by)}.", kind: :success)
+      toasts.show("It's in your day. {how_to_get_there(trip)}", kind: :success)
     }
   >
     "Accept"
   </button>
+}
+
+fn how_to_get_there(trip: Trip) -> Text {
+  if trip.is_already_there { return "Stay on at that job." }
+  "Leave by {clock.time_text(trip.leave_by)}."
 }
 
 // This also serves a helper who has accepted and has to back out.

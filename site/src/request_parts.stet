@@ -46,13 +46,24 @@ pub view ExtraDriving(trip: Trip) {
 pub view TripLine(trip: Trip, district: Str) {
   <div class="trip">
     <p class="place">
-      <strong>{trip.from}</strong><small>"leave by {clock.time_text(trip.leave_by)}"</small>
+      <strong>{trip.from}</strong>
+      <small>
+        if trip.is_already_there {
+          "already there"
+        } else {
+          "leave by {clock.time_text(trip.leave_by)}"
+        }
+      </small>
     </p>
-    <p class="leg">"{trip.there} min"</p>
+    <p class="leg">
+      if trip.is_already_there { "no drive" } else { "{trip.there} min" }
+    </p>
     <p class="place lift">
       <strong><Icon name={icons.handshake}/>{district}</strong><small>"the lift"</small>
     </p>
-    <p class="leg">"{trip.onward} min"</p>
+    <p class="leg">
+      if trip.stays_after { "no drive" } else { "{trip.onward} min" }
+    </p>
     <p class="place">
       <strong>{trip.to}</strong>
       <small>

@@ -87,7 +87,7 @@ view Lane(board: Board, lane: Itinerary, scale: Scale, on.book, on.open: Text) {
         <Stretch class="on-duty" scale={scale} start={hours.start} end={hours.end}/>
       }
       for entry in lane.entries {
-        if entry.drive is some(drive) {
+        if entry.drive is some(drive) and not entry.stays_on {
           <Stretch
             class="drive"
             scale={scale}

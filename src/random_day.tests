@@ -4,7 +4,7 @@
 import calls { Edit, Seen }
 import time { Date }
 import server/scenarios { Checkpoint, checkpoint, wait }
-import ../share/clock
+import ../share/clock { Reading }
 import ./answers { accepting, accepting_trip, asking, declining }
 import ./board { Board }
 import ./crew { ShiftForm }
@@ -48,6 +48,23 @@ test "whatever happens, every helper can make their lifts, and is mailed if thei
   })
 }
 
+// Bo's first lift is from 10:30 to 10:40. It's called off this many minutes after it begins.
+type Lateness = Int where -1 <= it <= 10
+
+test "however a lift is called off, and whatever follows, the minutes that were worked stay" (
+  lateness: Lateness,
+  actions: [Action; 6],
+) with scenarios {
+  set_time_limit(10m)
+  play(() => {
+    firm = open_firm()
+    start_with_questions(firm, monday)
+    wait(89m + 1m * lateness)
+    step(firm, monday, each(Action.decline(0), :release(0), :cancel(0), :delete_job(0)))
+    for action in actions { step(firm, monday, action) }
+  })
+}
+
 // Each step begins on a new minute, so that the clock doesn't move on while it's being checked.
 fn step(firm: Firm, date: Date, action: Action) {
   wait(Duration.from_ms(70_000 - Clock.now().ms() % 60_000))
@@ -57,6 +74,7 @@ fn step(firm: Firm, date: Date, action: Action) {
   after = firm.dee.send(Server.board.show(date))
   check_routes(firm, after)
   for name in ["Ann", "Bo", "Cy"] {
+    expect help_given(after, name, before.now) == help_given(before, name, before.now)
     check_mail(name, before, after, since, action is :accept(_) | :decline(_))
   }
 }
@@ -223,6 +241,14 @@ fn lifts_in(shown: Board, name: Str) -> List<Entry> {
   shown.lanes
     .filter(lane => lane.name == name)
     .flat_map(lane => lane.entries.filter(it => it.is_help))
+}
+
+// Where they had been lending a hand by then, from which minute to which. Nothing can undo that.
+fn help_given(shown: Board, name: Str, now: Reading) -> List<(Text, Int, Int)> {
+  gone = now.minutes_gone(shown.date)
+  lifts_in(shown, name)
+    .filter(it => it.span.start < gone)
+    .map(it => (it.district, it.span.start, min(it.span.end, gone)))
 }
 
 // An answer only changes the day of whoever gives it, so `is_own_doing` is the same for everyone.

@@ -3,18 +3,17 @@
 ## Open questions
 The brief is silent on these. Each has an answer for now, which the owner may want to change.
 
-- **Where is a helper who is released on the way to a lift, or during it?** Back at their previous stop, as if they'd never left. So someone who is released in Ridge at 10:40 can be offered as five minutes from a lift in Harbor, and it's up to them to decline. The alternative is to keep the part of the lift that has happened in their day.
 - **Should help be called off when its technician leaves the crew?** It isn't, so the helper still goes unless a dispatcher cancels the request.
 
 ## Rules that always hold
 ### The schedule
-1. A helper can arrive from the previous job, stay the whole time, and still reach the next job on schedule.
+1. A helper can arrive from their previous stop, even one that was cut short, stay the whole time, and still reach the next on schedule.
 2. Accepted help counts as an appointment. Nobody is booked in two places at once, so two requests never claim the same gap.
 3. Nobody accepts a lift that it's already too late to drive to.
 4. No later change to jobs, shifts or drive times leaves a helper booked for a lift that no longer fits their day. Nor does a new job, shift or drive time leave one who had yet to set out too late to do so.
 5. Colleagues are ranked by extra driving, least first, and everyone who fits is listed.
 6. Help is asked for during one of the technician's own jobs, and in that job's district.
-7. Help that has been given stays on the record, and no job or request is changed once its day has passed.
+7. Help that has been given stays on the record, even part of a lift, and no job or request is changed once its day has passed.
 
 ### Who may do what
 8. Only the colleague who was asked can accept, and only for the time and place that they were asked for. Not even a dispatcher can accept for them.
@@ -43,6 +42,7 @@ The brief is silent on these. Each has an answer for now, which the owner may wa
 - One colleague is asked at a time. Someone who has declined can be asked again. There's no limit on asking, and each question is mailed.
 - Asking someone doesn't hold their gap. Two requests can ask for the same one, and the first to be accepted gets it.
 - A helper can back out, or be released, until the lift is over. The request is then open again.
+- When accepted help is called off after the lift has begun, for whatever reason, the minutes that have passed stay in the helper's day and on the board, as a stop at that job. They go on from there. The stop shows no customer details, nothing can be booked over it, and it stays whatever happens to the request or the job. If the job moves to another district, the stop doesn't, and there's a drive between them. If no minute has passed, nothing stays.
 - Moving a request withdraws its question. One that has been accepted can't be moved until its helper is released.
 - A request suggests the nearest earlier and later times in its job, in steps of five minutes, at which someone fits if nobody does now, or else at least five minutes of driving are saved. Those who have said no are left out.
 - A colleague is mailed when they're asked, and when help that they accepted is called off. The technician is mailed each answer, and when someone else releases their helper or cancels their request. Nobody is mailed about what they did themselves, unless it has stranded a helper for another lift. Mail that's held up says how things stand when it goes, and is dropped if it has gone stale. A technician's isn't stale until they've acted on the request, there's newer mail about it, or the lift is over.

@@ -8,6 +8,8 @@ Heating technicians mostly work alone, but it takes two to lift a furnace. This 
 
 Open pages follow each other's changes, and each side is also told by mail, as is a helper who has to leave earlier or go to another address. NOTES.md has the rules, and the questions that the brief left open.
 
+The app can't know where someone is on the road, or whether they turned up. A helper who is let go before a lift begins counts as still being at their previous stop, even if they had set out. One who is let go during it counts as being at that job, even if they never came.
+
 ## Starting it
 
     ADMIN_EMAIL=you@example.com ADMIN_PASSWORD=choose-a-long-one stet run --watch

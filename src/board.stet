@@ -54,5 +54,6 @@ fn technicians_on(db: State, date: Date) -> List<Text> {
     if request.status is :accepted(helper_id) { ids.add(helper_id) }
   }
 
+  for visit in db.visits.all_with_key(it => it.date, date).values() { ids.add(visit.helper_id) }
   ids.into_list()
 }

@@ -24,7 +24,9 @@ pub fn bo_has_accepted(firm: Firm) -> Text {
 pub fn lifts_of(firm: Firm, who: Technician) -> List<Int> {
   lanes =
     firm.dee.send(Server.board.show(monday)).lanes.filter(lane => lane.technician_id == who.id)
-  lanes.flat_map(lane => lane.entries.filter(entry => entry.is_help).map(entry => entry.span.start))
+  lanes.flat_map(
+    lane => lane.entries.filter(entry => entry.kind is :lift).map(entry => entry.span.start)
+  )
 }
 
 const in_the_way =

@@ -66,7 +66,7 @@ pub spec fn has_lost_a_misfit(before: State, after: State, helper_id: Str, date:
   any id: Text {
     has_ended(before, after, id, helper_id, date)
       and before.requests.row(id) is some(was)
-      and not can_help(after, helper_id, id, was.need, none)
+      and not fit_spec.would_have_fitted(after, helper_id, was.need)
   }
 }
 
@@ -129,7 +129,7 @@ pub proof fn same_stops_fit_the_same(
   claim if identical(a.drives, b.drives)
       and identical(a.shifts.row(helper_id), b.shifts.row(helper_id))
       and every stop: Stop {
-        (stop.is_help and stop.id == id)
+        (stop.kind is :lift and stop.id == id)
           or is_booked(a, helper_id, need.date, stop) == is_booked(b, helper_id, need.date, stop)
       } {
     can_help(a, helper_id, id, need, now) == can_help(b, helper_id, id, need, now)

@@ -50,7 +50,8 @@ export mutation remove(_: Staff, edit db: State, id: Text) {
   }
 
   if db.jobs.count_by(it => it.district, id) > 0
-      or db.requests.count_by(it => it.district, id) > 0 {
+      or db.requests.count_by(it => it.district, id) > 0
+      or db.visits.count_by(it => it.district, id) > 0 {
     fail calls.invalid("{name} can't be removed, because it has had jobs booked in it.")
   }
 

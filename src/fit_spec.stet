@@ -5,7 +5,7 @@ import ../share/clock { Reading }
 import ./matching { Duty, Fit, Lift, Stop, Workday }
 import ./matching_spec { Day }
 import ./request { Need }
-import ./schedule_spec { has_no_double_booking, help_by, is_booked, job_of }
+import ./schedule_spec { has_no_double_booking, help_by, is_booked, job_of, visit_by }
 import ./state { State }
 import ./travel { Place, Travel }
 
@@ -61,12 +61,45 @@ pub spec fn day_around(db: State, helper_id: Str, request_id: Str, date: Date) -
   claim result.duty == duty(db, helper_id, date)
   claim every stop: Stop {
     result.stops.has(stop)
-      == (is_booked(db, helper_id, date, stop) and not (stop.is_help and stop.id == request_id))
+      == (is_booked(db, helper_id, date, stop)
+        and not (stop.kind is :lift and stop.id == request_id))
   }
+
+  stops = all_stops(db, helper_id, date)
+    .filter(stop => not (stop.kind is :lift and stop.id == request_id))
+  Day { duty: duty(db, helper_id, date), stops }
+}
+
+// A lift that has been called off fits the day that's left, apart from what starts when it does.
+// That's any part of it that was worked.
+pub spec fn would_have_fitted(db: State, helper_id: Str, need: Need) -> Bool {
+  opaque
+
+  matching_spec.can_help(day_without_start(db, helper_id, need), lift(need, none), chart(db))
+}
+
+pub spec fn day_without_start(db: State, helper_id: Str, need: Need) -> Day {
+  opaque
+
+  claim result.duty == duty(db, helper_id, need.date)
+  claim every stop: Stop {
+    result.stops.has(stop)
+      == (is_booked(db, helper_id, need.date, stop) and stop.span.start != need.span.start)
+  }
+
+  stops = all_stops(db, helper_id, need.date).filter(stop => stop.span.start != need.span.start)
+  Day { duty: duty(db, helper_id, need.date), stops }
+}
+
+spec fn all_stops(db: State, helper_id: Str, date: Date) -> List<Stop> {
+  opaque
+
+  claim every stop: Stop { result.has(stop) == is_booked(db, helper_id, date, stop) }
 
   jobs = db.jobs.entries().filter_map(((id, _)) => job_of(db, id, helper_id, date))
   lifts = db.requests.entries().filter_map(((id, _)) => help_by(db, id, helper_id, date))
-  Day { duty: duty(db, helper_id, date), stops: jobs + lifts.filter(stop => stop.id != request_id) }
+  visits = db.visits.entries().filter_map(((key, _)) => visit_by(db, key, helper_id, date))
+  jobs + lifts + visits
 }
 
 pub spec fn is_saved_day(day: Workday, db: State, date: Date) -> Bool {

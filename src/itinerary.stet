@@ -3,15 +3,15 @@ import time { Date }
 import ../share/clock { Span }
 import ./access { Viewer }
 import ./account
-import ./matching { Stop }
+import ./matching { Stop, StopKind }
 import ./matching_spec
 import ./schedule
 import ./state { State }
 import ./travel { Place }
 
 pub data Entry {
-  key id: Text,
-  is_help: Bool,
+  id: Text,
+  kind: StopKind,
   span: Span,
   district: Text,
   title: Text,
@@ -66,21 +66,15 @@ fn entry_for(db: State, viewer: Viewer, stop: Stop, previous: Stop?, base_id: St
 
   drive = if from is some(place) { db.travel().drive(place, stop.place) } else { none }
   arrival = if previous is some(earlier) { earlier.span.end + (drive else 0) } else { 0 }
-  need = if stop.is_help { db.requests.get(stop.id)?.need } else { none }
-  sheet = access.worksheet(db, viewer, need?.job_id else stop.id)
-    else panic("a day is shown only to those who may see it")
+  Description { title, address, notes } = describe(db, viewer, stop)
   Entry {
     id: stop.id,
-    is_help: stop.is_help,
+    kind: stop.kind,
     span: stop.span,
     district: db.district_name(stop.place.district_id),
-    title: if need is some(lift) {
-      "Help {account.name_of(db, lift.requester_id)}: {lift.load}"
-    } else {
-      sheet.title
-    },
-    address: sheet.address,
-    notes: sheet.notes,
+    title,
+    address,
+    notes,
     stays_on: from is some(place) and place.is_same_job(stop.place),
     drive,
     leave_by: max(0, stop.span.start - (drive else 0)),
@@ -88,10 +82,33 @@ fn entry_for(db: State, viewer: Viewer, stop: Stop, previous: Stop?, base_id: St
   }
 }
 
+data Description { title: Text, address: Text = "", notes: Text = "" }
+
+fn describe(db: State, viewer: Viewer, stop: Stop) -> Description {
+  // The helper has no more business there, and the job may have been deleted.
+  if stop.kind is :visit(revision) {
+    visit = db.visits.get((stop.id, revision)) else panic("a day's stops are saved rows")
+    return Description { title: "Helped {account.name_of(db, visit.need.requester_id)}, cut short" }
+  }
+
+  need = if stop.kind is :lift { db.requests.get(stop.id)?.need } else { none }
+  sheet = access.worksheet(db, viewer, need?.job_id else stop.id)
+    else panic("a day is shown only to those who may see it")
+  Description {
+    title: if need is some(lift) {
+      "Help {account.name_of(db, lift.requester_id)}: {lift.load}"
+    } else {
+      sheet.title
+    },
+    address: sheet.address,
+    notes: sheet.notes,
+  }
+}
+
 // Someone who sets out from their last stop at `leave_by` gets there just on time. Nobody sets out
 // before midnight.
 spec fn is_entry_for(entry: Entry, db: State, stop: Stop, previous: Stop?, base_id: Str?) -> Bool {
-  (entry.id == stop.id and entry.is_help == stop.is_help and entry.span == stop.span)
+  (entry.id == stop.id and entry.kind == stop.kind and entry.span == stop.span)
     and db.districts.row(stop.place.district_id) == entry.district
     and entry.stays_on
       == (previous is some(last) and matching_spec.stays_at_job(last.place, stop.place))

@@ -164,11 +164,10 @@ fn check_keeps_requests(db: State, now: Moment, id: Str, job: Job) {
 fn check_is_free(db: State, id: Str, job: Job) {
   other = schedule.clash(db, job.technician_id, job.date, job.stop(id)) else return
   name = account.name_of(db, job.technician_id)
-  if other.is_help {
-    fail calls.invalid(
-      "{name} is lending a hand at {other.span.text()}. Release them first, or pick another time."
-    )
-  }
-
-  fail calls.invalid("{name} already has a job at {other.span.text()}.")
+  hours = other.span.text()
+  fail calls.invalid(match other.kind {
+    :job => "{name} already has a job at {hours}."
+    :lift => "{name} is lending a hand at {hours}. Release them first, or pick another time."
+    :visit(_) => "{name} lent a hand at {hours}, which stays on the record. Pick another time."
+  })
 }

@@ -4,8 +4,11 @@ import ../share/clock { Minute, Span }
 import ./matching_spec { day_of }
 import ./travel { DriveMinutes, Place, Travel }
 
-// An appointment, which is either a job or help that has been accepted.
-pub data Stop { id: Text, span: Span, place: Place, is_help: Bool = false }
+// A lift is help that has been accepted, and a visit is the part of one that was cut short.
+pub type StopKind = job | lift | visit(revision: Int)
+
+// An appointment. Its id is the job's, or else the request's.
+pub data Stop { id: Text, kind: StopKind = :job, span: Span, place: Place }
 
 pub data Duty { base_id: Text, hours: Span }
 

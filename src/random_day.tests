@@ -210,7 +210,7 @@ fn check_routes(firm: Firm, shown: Board) {
     (base, hours) = (lane.base else never, lane.hours else never)
     var place: Text = base, last_job = "", free_at = hours.start, is_after_lift = false
     stops = lane.entries.map(
-      it => (it.district, it.span.start, it.span.end, it.is_help, job_at(shown, it))
+      it => (it.district, it.span.start, it.span.end, it.kind is :lift, job_at(shown, it))
     )
     for i in 1..stops.size { expect stops[i].1 >= stops[i - 1].2 }
     for (district, start, end, is_help, job) in stops
@@ -229,7 +229,7 @@ fn check_routes(firm: Firm, shown: Board) {
     }
   }
 
-  lift_count = shown.lanes.sum(lane => lane.entries.count(it => it.is_help))
+  lift_count = shown.lanes.sum(lane => lane.entries.count(it => it.kind is :lift))
   expect lift_count == shown.requests.count(it => it.stage is :covered | :done)
 }
 
@@ -238,15 +238,19 @@ fn job_at(shown: Board, entry: Entry) -> Text {
 }
 
 fn lifts_in(shown: Board, name: Str) -> List<Entry> {
+  help_in(shown, name).filter(it => it.kind is :lift)
+}
+
+fn help_in(shown: Board, name: Str) -> List<Entry> {
   shown.lanes
     .filter(lane => lane.name == name)
-    .flat_map(lane => lane.entries.filter(it => it.is_help))
+    .flat_map(lane => lane.entries.filter(it => it.kind is not :job))
 }
 
 // Where they had been lending a hand by then, from which minute to which. Nothing can undo that.
 fn help_given(shown: Board, name: Str, now: Reading) -> List<(Text, Int, Int)> {
   gone = now.minutes_gone(shown.date)
-  lifts_in(shown, name)
+  help_in(shown, name)
     .filter(it => it.span.start < gone)
     .map(it => (it.district, it.span.start, min(it.span.end, gone)))
 }

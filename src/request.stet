@@ -42,7 +42,7 @@ pub fn Need.lift(self, now: Reading?) -> Lift {
 
 // The appointment that it is for whoever accepts it.
 pub fn Need.stop(self, request_id: Str) -> Stop {
-  Stop { id: request_id, span: @span, place: @place(), is_help: true }
+  Stop { id: request_id, kind: :lift, span: @span, place: @place() }
 }
 
 // The texts are a colleague's id.

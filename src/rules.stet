@@ -7,12 +7,14 @@ import ./request { Need, Request }
 import ./schedule
 import ./schedule_spec { are_lifts_within_jobs, has_no_double_booking }
 import ./state { Job, State }
+import ./visits { Visit }
 
 // ## Who may change what
 
 pub fn is_plan_unchanged(before: State, after: State) -> Bool {
   // A new table won't compile until it's listed here, so that it gets a rule.
-  State { districts, drives, shifts, jobs, worksheets, zone, names: _, requests: _ } = after
+  State { districts, drives, shifts, jobs, worksheets, zone, names: _, requests: _, visits: _ } =
+    after
   districts.all_changes(before.districts, (_, _, _) => false)
     and drives.all_changes(before.drives, (_, _, _) => false)
     and shifts.all_changes(before.shifts, (_, _, _) => false)
@@ -57,10 +59,9 @@ fn is_knock_on(before: State, after: State, id: Str, user_id: Str) -> Bool {
 }
 
 fn has_a_misfit(db: State, helper_id: Str, lifts: [(Text, Request)]) -> Bool {
-  claim result
-    or every lift in lifts { fit_spec.can_help(db, helper_id, lift.0, lift.1.need, none) }
+  claim result or every lift in lifts { fit_spec.would_have_fitted(db, helper_id, lift.1.need) }
 
-  lifts.any(((id, lift)) => schedule.fit(db, helper_id, id, lift.need, none) is :blocked(_))
+  lifts.any(((_, lift)) => not schedule.would_have_fitted(db, helper_id, lift.need))
 }
 
 fn ended_lifts(before: State, after: State, helper_id: Str, date: Date) -> List<(Text, Request)> {
@@ -145,6 +146,22 @@ pub fn is_given_help_kept(before: State, after: State, now: Reading) -> Bool {
   after.requests.all_old_rows(before.requests, request => not request.is_done(now))
 }
 
+// Each lift that's cut short leaves its visit. Nothing else adds one, and none is ever changed.
+pub fn are_worked_minutes_kept(before: State, after: State, now: Reading) -> Bool {
+  after.requests.all_changes(before.requests, (id, old_row, new_row) => {
+    was = old_row else return true
+    visit = visits.so_far(was, now) else return true
+    new_row?.status == was.status or after.visits.get((id, was.history.size)) == visit
+  })
+    and after.visits.all_changes(before.visits, (key, old_row, new_row) => {
+      was = before.requests.get(key.0) else return false
+      old_row is none
+        and key.1 == was.history.size
+        and new_row == visits.so_far(was, now)
+        and after.requests.get(key.0)?.status != was.status
+    })
+}
+
 pub fn is_past_unchanged(before: State, after: State, now: Reading) -> Bool {
   after.jobs.all_old_rows(before.jobs, job => job.date >= now.date)
     and after.jobs.all_new_values(before.jobs, job => job.date, date => date >= now.date)
@@ -165,6 +182,10 @@ pub fn is_nobody_double_booked(before: State, after: State) -> Bool {
       before.requests,
       (id, _, request) => is_help_apart(after, id, request),
     )
+    and after.visits.all_changes(
+      before.visits,
+      (key, _, visit) => is_visit_apart(after, key, visit),
+    )
 }
 
 // This reads every row, for a release that starts on rows that another has saved.
@@ -173,6 +194,7 @@ pub fn are_all_apart(db: State) -> Bool {
 
   db.jobs.all().to_list().all(((id, job)) => is_job_apart(db, id, job))
     and db.requests.all().to_list().all(((id, request)) => is_help_apart(db, id, request))
+    and db.visits.all().to_list().all(((key, visit)) => is_visit_apart(db, key, visit))
 }
 
 fn is_job_apart(db: State, id: Str, row: Job?) -> Bool {
@@ -184,6 +206,11 @@ fn is_help_apart(db: State, id: Str, row: Request?) -> Bool {
   request = row else return true
   :accepted(helper_id) = request.status else return true
   schedule.clash(db, helper_id, request.need.date, request.need.stop(id)) is none
+}
+
+fn is_visit_apart(db: State, key: visits.VisitKey, row: Visit?) -> Bool {
+  visit = row else return true
+  schedule.clash(db, visit.helper_id, visit.need.date, visit.stop(key)) is none
 }
 
 // This can be broken from either side, by saving a request or by changing its job.

@@ -8,14 +8,18 @@ import ./request { Need }
 import ./schedule_spec
 import ./state { State }
 import ./travel { Place }
+import ./visits { VisitKey }
 
-// Their appointments on that date, earliest first. Help that they've accepted counts as one.
+// Their appointments on that date, earliest first. Help that they've accepted counts as one, and so
+// does the part of any that was cut short.
 pub fn stops(db: State, technician_id: Str, date: Date) -> List<Stop> {
   claim schedule_spec.is_whole_day(result, db, technician_id, date)
   claim every i in 1..result.size { result[i - 1].span.start <= result[i].span.start }
-  claim result.all_distinct(stop => (stop.is_help, stop.id))
+  claim result.all_distinct(stop => (stop.kind, stop.id))
 
-  var found = jobs_of(db, technician_id, date) + help_by(db, technician_id, date)
+  var found = jobs_of(db, technician_id, date)
+    + help_by(db, technician_id, date)
+    + visits_by(db, technician_id, date)
   found.sort_by(stop => stop.span.start)
   found
 }
@@ -50,6 +54,22 @@ fn help_by(db: State, technician_id: Str, date: Date) -> List<Stop> {
   rows.map(((id, request)) => request.need.stop(id))
 }
 
+fn visits_by(db: State, technician_id: Str, date: Date) -> List<Stop> {
+  claim every stop in result {
+    stop.kind is :visit(revision)
+      and schedule_spec.visit_by(db, (stop.id, revision), technician_id, date) == some(stop)
+  }
+
+  claim every key: VisitKey {
+    if schedule_spec.visit_by(db, key, technician_id, date) is some(visit) { result.has(visit) }
+  }
+
+  claim result.all_distinct(stop => (stop.kind, stop.id))
+
+  rows = db.visits.all_with_key(it => it.helper_day, (date, technician_id)).to_list()
+  rows.map(((key, visit)) => visit.stop(key))
+}
+
 // Returns none if they're off that day, or aren't on the crew.
 pub fn duty(db: State, technician_id: Str, date: Date) -> Duty? {
   shift = try db.shifts.get(technician_id)
@@ -80,7 +100,7 @@ pub fn fit(db: State, helper_id: Str, request_id: Str, need: Need, now: Reading?
   }
 
   var day = workday(db, helper_id, need.date)
-  day.stops.retain(stop => not (stop.is_help and stop.id == request_id))
+  day.stops.retain(stop => not (stop.kind is :lift and stop.id == request_id))
   answer = matching.fit(day, need.lift(now), db.travel())
   spec saved_day = fit_spec.day_around(db, helper_id, request_id, need.date)
   prove identical(need.lift(now), fit_spec.lift(need, now))
@@ -97,6 +117,16 @@ pub fn fit(db: State, helper_id: Str, request_id: Str, need: Need, now: Reading?
   answer
 }
 
+// Whether a lift that has been called off would fit the day that's left. Any visit that it left
+// behind starts when it does, and isn't in its way.
+pub fn would_have_fitted(db: State, helper_id: Str, need: Need) -> Bool {
+  claim if result { fit_spec.would_have_fitted(db, helper_id, need) }
+
+  var day = workday(db, helper_id, need.date)
+  day.stops.retain(stop => stop.span.start != need.span.start)
+  matching.fit(day, need.lift(none), db.travel()) is :fits(_)
+}
+
 // When they have to set out for a lift, as their day shows it. It's none if the drive isn't known.
 pub fn leave_by(db: State, helper_id: Str, need: Need) -> Int? {
   day = stops(db, helper_id, need.date)
@@ -110,6 +140,6 @@ pub fn clash(db: State, technician_id: Str, date: Date, own: Stop) -> Stop? {
   claim (result is none) == schedule_spec.is_free(db, technician_id, date, own)
 
   copy stops(db, technician_id, date).first_where(other => {
-    (other.id != own.id or other.is_help != own.is_help) and other.span.overlaps(own.span)
+    (other.id != own.id or other.kind != own.kind) and other.span.overlaps(own.span)
   })
 }

@@ -5,18 +5,21 @@ import ./matching { Stop }
 import ./matching_spec { are_apart }
 import ./state { State }
 import ./travel { Place }
+import ./visits { VisitKey }
 
-// It's one of their jobs on that date, or help that they've accepted.
+// It's one of their jobs on that date, help that they've accepted, or a lift that was cut short.
 pub spec fn is_booked(db: State, person_id: Str, date: Date, stop: Stop) -> Bool {
   job_of(db, stop.id, person_id, date) == some(stop)
     or help_by(db, stop.id, person_id, date) == some(stop)
+    or (stop.kind is :visit(revision)
+      and visit_by(db, (stop.id, revision), person_id, date) == some(stop))
 }
 
 // No other appointment of theirs takes any of that one's time.
 pub spec fn is_free(db: State, person_id: Str, date: Date, own: Stop) -> Bool {
   every other: Stop {
     if is_booked(db, person_id, date, other) {
-      (other.id == own.id and other.is_help == own.is_help) or are_apart(other.span, own.span)
+      (other.id == own.id and other.kind == own.kind) or are_apart(other.span, own.span)
     }
   }
 }
@@ -60,6 +63,9 @@ pub spec fn is_whole_day(stops: [Stop], db: State, person_id: Str, date: Date) -
     and (every id: Text {
       if help_by(db, id, person_id, date) is some(help) { stops.has(help) }
     })
+    and (every key: VisitKey {
+      if visit_by(db, key, person_id, date) is some(visit) { stops.has(visit) }
+    })
 }
 
 pub spec fn job_of(db: State, id: Text, person_id: Str, date: Date) -> Stop? {
@@ -73,7 +79,14 @@ pub spec fn help_by(db: State, id: Text, person_id: Str, date: Date) -> Stop? {
   :accepted(helper_id) = request.status else return none
   if helper_id != person_id or request.need.date != date { return none }
   place = Place { district_id: request.need.district_id, job_id: request.need.job_id }
-  Stop { id, span: request.need.span, place, is_help: true }
+  Stop { id, kind: :lift, span: request.need.span, place }
+}
+
+pub spec fn visit_by(db: State, key: VisitKey, person_id: Str, date: Date) -> Stop? {
+  visit = try db.visits.row(key)
+  if visit.helper_id != person_id or visit.need.date != date { return none }
+  place = Place { district_id: visit.need.district_id, job_id: visit.need.job_id }
+  Stop { id: key.0, kind: :visit(key.1), span: visit.need.span, place }
 }
 
 // Any request that has changed has nobody booked for it.

@@ -16,6 +16,7 @@ import ./rules
 import ./schedule_spec { are_lifts_within_jobs, has_no_double_booking }
 import ./travel { DriveMinutes, Place, Travel }
 import ./trip_changes
+import ./visits { Visit, VisitIndexes, VisitKey }
 
 // A form shows the message that follows each `where`.
 pub type UserName = Text
@@ -72,6 +73,7 @@ pub type State {
   // By job id. Each one's owner is the job's technician.
   pub worksheets: store.Table<Text, Private<Worksheet>> = store.Table(),
   pub requests: store.Table<Text, Request, store.InMemory, RequestIndexes> = store.Table(),
+  pub visits: store.Table<VisitKey, Visit, store.InMemory, VisitIndexes> = store.Table(),
   pub zone: Text = "UTC",
 }
 
@@ -187,6 +189,12 @@ pub State is saved_state.Stored {
     kept_given_help =
       tx.keeps_rule("help that was given stays", rules.is_given_help_kept(before, after, now))
     proved require kept_given_help
+
+    kept_minutes = tx.keeps_rule(
+      "the minutes that a helper has worked stay in their day",
+      rules.are_worked_minutes_kept(before, after, now),
+    )
+    proved require kept_minutes
 
     leaves_past = rules.is_past_unchanged(before, after, now)
     tx.guard_rule("a day that has passed isn't changed", leaves_past)

@@ -243,7 +243,7 @@ test "help that was given stays" {
     "ann",
     with_bo_helping(),
     clock_shows: "10:14",
-    db => db.requests.put("lift", canceled),
+    db => db.cut_short("lift", canceled, 614),
   ) == ""
   expect broken_rule(
     "ann",
@@ -251,6 +251,48 @@ test "help that was given stays" {
     clock_shows: "10:15",
     db => db.requests.put("lift", canceled),
   ) == "help that was given stays"
+}
+
+// Saves the request, and what its helper had worked until that minute.
+fn State.cut_short(edit self, id: Str, request: Request, minute: Int) {
+  was = @requests.get(id) else never
+  need = Need { ..was.need, span: Span { start: was.need.span.start, end: minute } }
+  @visits.put((id, was.history.size), Visit { helper_id: was.helper_id() else never, need })
+  @requests.put(id, request)
+}
+
+const worked_rule = "the minutes that a helper has worked stay in their day"
+
+test "a lift that's cut short leaves just the minutes that were worked" {
+  (before, open) = (with_bo_helping(), anns_request(:open))
+  expect broken_rule("ann", before, clock_shows: "10:00", db => db.requests.put("lift", open)) == ""
+  expect broken_rule("ann", before, clock_shows: "10:01", db => db.requests.put("lift", open))
+    == worked_rule
+  (minute, rule) = each((604, worked_rule), (605, ""), (606, worked_rule))
+  expect broken_rule("ann", before, clock_shows: "10:05", db => db.cut_short("lift", open, minute))
+    == rule
+}
+
+test "a visit is never made up, changed or removed, and nothing is booked over it" {
+  made_up = Visit { helper_id: "cy", need: anns_request(:open).need }
+  expect broken_rule("dee", clock_shows: "10:05", db => db.visits.put(("lift", 0), made_up))
+    == worked_rule
+
+  var before = with_bo_helping()
+  before.cut_short("lift", anns_request(:open), 605)
+  expect broken_rule("dee", before, db => db.visits.put(("lift", 0), made_up)) == worked_rule
+  expect broken_rule("dee", before, db => db.visits.remove(("lift", 0))) == worked_rule
+  expect broken_rule("dee", before, db => db.book("more", job_for("bo", 605, 700))) == ""
+  expect broken_rule("dee", before, db => db.book("more", job_for("bo", 604, 700)))
+    == "nobody is booked in two places at once"
+}
+
+test "a lift isn't in the way of itself, so cutting one short is no excuse to reopen another" {
+  before = with_two_lifts("bo", 15)
+  expect broken_rule("cy", before, clock_shows: "09:35", db => {
+    db.cut_short("cy's lift", cys_request(:canceled), 575)
+    db.requests.put("lift", anns_request(:open))
+  }) == stranger_rule
 }
 
 test "a question isn't changed while it waits" {

@@ -13,6 +13,7 @@ import ./mail_settings
 import ./request { Request, Step }
 import ./schedule
 import ./state { database, State }
+import ./visits
 
 pub type TripChange = earlier_start | new_address
 
@@ -38,6 +39,11 @@ pub fn record(edit db: State, edit tx: Tx, id: Str, saved: Request, step: Step) 
       recipient_id,
       revision: changed.history.size,
     })
+  }
+
+  // Any step ends accepted help.
+  if visits.so_far(saved, db.clock(tx.now)) is some(visit) {
+    db.visits.insert((id, saved.history.size), visit)
   }
 
   db.requests.put(id, changed)

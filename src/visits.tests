@@ -1,15 +1,19 @@
 // Help that's called off once it has begun leaves a stop in the helper's day.
-import calls { Seen }
+import calls { Edit, Seen }
 import test_tabs { css }
 import server/scenarios { kill, start, wait }
-import ./answers { accepting, asking }
-import ./helpers { Firm, at, job_form, open_firm }
+import ./answers { accepting, asking, declining }
+import ./crew { usual_shift }
+import ./helpers { Firm, at, job_form, monday, open_firm, refusal, set_drive }
 import ./jobs { JobForm }
 import ./main { play }
 import ./request { Version }
 import ./trip_changes { once_mail_has_gone }
 import ./updates { is_one_saying, mail_to }
+import ./board
+import ./people
 import ./requests
+import ./shortlist
 
 with scenarios
 
@@ -89,5 +93,88 @@ test "a helper who is released before a minute of the lift has passed has no suc
     expect cy.texts(css(".best .name")) == ["Bo"] and cy.texts(css(".extra strong")) == ["+5 min"]
     expect cy.texts(css(".place:first-child strong")) == ["Harbor"]
     expect cy.texts(css(".place:first-child small")) == ["leave by 10:45 AM"]
+  })
+}
+
+fn bos_visits(firm: Firm) -> List<Text> {
+  lanes = firm.dee.send(Server.board.show(monday)).lanes.filter(lane => lane.name == "Bo")
+  visits = lanes.flat_map(lane => lane.entries.filter(entry => entry.kind is :visit(_)))
+  visits.map(entry => "{entry.span.text()} in {entry.district}{entry.address}{entry.notes}")
+}
+
+test "the stop stays on the board, whatever ended the lift" with test_tabs {
+  play(() => {
+    Morning { firm, anns_job, anns_lift, .. } = bo_is_due_in_ridge()
+    wait(100m)
+    match each("backed out", "canceled", "job deleted", "disabled", "off the crew") {
+      "backed out" => firm.bo.client.send(declining(anns_lift, 3))
+      "canceled" => firm.dee.send(Server.requests.cancel(seen(anns_lift, 3)))
+      "job deleted" => firm.dee.send(Server.jobs.delete(Seen.of(firm.saved_job(anns_job))))
+      "disabled" => {
+        firm.dee.send(Server.people.set_disabled(firm.bo.id, true))
+
+        // The stop alone keeps his lane on the board.
+        own_job = copy firm.dee.send(Server.board.show(monday)).jobs[0]
+        firm.dee.send(Server.jobs.delete(Seen.of(own_job)))
+      }
+      else => _ = firm.dee.send(
+        Server.crew.set_shift(firm.bo.id, Edit.of(some(usual_shift(firm.harbor)), none))
+      )
+    }
+
+    expect bos_visits(firm) == ["10:30–10:40 AM in Ridge"]
+    expect firm.dee.open_tab("/board").is_visible("Helped Ann, cut short, 10:30–10:40 AM, Ridge")
+  })
+}
+
+test "it stays when the helper is released because they could no longer go on" {
+  play(() => {
+    Morning { firm, cys_lift, .. } = bo_is_due_in_ridge()
+    _ = firm.book(firm.bo, firm.mill, "12:00-13:00")
+    firm.cy.client.send(Server.requests.move(seen(cys_lift, 1), at("11:30"), 15))
+    firm.cy.client.send(asking(cys_lift, 2, firm.bo))
+    firm.bo.client.send(accepting(cys_lift, revision: 3, extra_minutes: 25, leave_by: "11:00"))
+    set_drive(firm.dee, firm.mill, firm.ridge, 20, none)
+
+    wait(100m)
+    firm.cy.client.send(Server.requests.cancel(seen(cys_lift, 4)))
+    expect bos_visits(firm) == ["10:30–10:40 AM in Ridge"]
+  })
+}
+
+test "one request can be cut short twice, and its stops show no customer even while he's booked"
+    with test_tabs {
+  play(() => {
+    Morning { firm, anns_lift, .. } = bo_is_due_in_ridge()
+    wait(100m)
+    firm.ann.client.send(Server.requests.release(seen(anns_lift, 3)))
+    firm.ann.client.send(Server.requests.move(seen(anns_lift, 4), at("10:45"), 15))
+    firm.ann.client.send(asking(anns_lift, 5, firm.bo))
+    firm.bo.client.send(accepting(anns_lift, revision: 6, extra_minutes: 0, leave_by: "10:45"))
+    bo = firm.bo.client.open_tab("/")
+    expect bo.texts(css(".detail")) == ["12 Elm St", "Gate 4417"]
+    expect bo.count(css(".appointment button")) == 1 and bo.count(css(".called-off")) == 0
+    bo.close()
+
+    wait(7m)
+    firm.bo.client.send(declining(anns_lift, 7))
+    expect bos_visits(firm) == ["10:30–10:40 AM in Ridge", "10:45–10:47 AM in Ridge"]
+  })
+}
+
+test "no job is booked over the stop, and it doesn't follow its job to another district" {
+  play(() => {
+    Morning { firm, anns_job, anns_lift, .. } = bo_is_due_in_ridge()
+    wait(100m)
+    firm.ann.client.send(Server.requests.cancel(seen(anns_lift, 3)))
+    expect refusal(() => firm.book(firm.bo, firm.ridge, "10:39-11:00"))
+      == "Bo lent a hand at 10:30–10:40 AM, which stays on the record. Pick another time."
+
+    form = copy firm.saved_job(anns_job).form
+    moving = Edit.of(form, JobForm { ..form, district_id: firm.mill })
+    _ = firm.dee.send(Server.jobs.change(anns_job, moving))
+    expect bos_visits(firm) == ["10:30–10:40 AM in Ridge"]
+    shown = firm.ann.client.send(Server.shortlist.show(firm.ann.post(anns_job, "10:45", 15)))
+    expect shown.unavailable[0].obstacle == :arrives_late(15)
   })
 }

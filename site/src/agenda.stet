@@ -10,7 +10,7 @@ import ./request_parts { RequestLink }
 
 pub view Agenda(day: MyDay) {
   <ol class="agenda">
-    for entry in day.itinerary.entries {
+    for entry in day.itinerary.entries key (entry.id, entry.kind) {
       <li class.over={is_over(day, entry)} class.stays-on={entry.stays_on}>
         if not entry.stays_on {
           <p class="drive" class.tight={entry.minutes_short > 0}>
@@ -37,7 +37,7 @@ fn drive_text(entry: Entry) -> Text {
 view Appointment(day: MyDay, entry: Entry) {
   var is_posting = false
 
-  <div class="card appointment" class.help={entry.is_help}>
+  <div class="card appointment" class.help={entry.kind is not :job}>
     <p class="when">"{entry.span.text()} · {entry.district}"</p>
     <h2>{entry.title}</h2>
     if not entry.address.is_blank() {
@@ -49,10 +49,12 @@ view Appointment(day: MyDay, entry: Entry) {
     for request in day.requests if request.job_id == entry.id {
       <RequestLink request={request}/>
     }
-    for request in day.requests if request.id == entry.id and request.stage is :covered {
-      <BackOutButton request={request}/>
+    if entry.kind is :lift {
+      for request in day.requests if request.id == entry.id and request.stage is :covered {
+        <BackOutButton request={request}/>
+      }
     }
-    if not entry.is_help and not is_over(day, entry) {
+    if entry.kind is :job and not is_over(day, entry) {
       <button aria-label="Ask for a hand with {entry.title}" on.click={@is_posting = true}>
         <Icon name={icons.hand}/>"Ask for a hand"
       </button>

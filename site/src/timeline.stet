@@ -86,7 +86,7 @@ view Lane(board: Board, lane: Itinerary, scale: Scale, on.book, on.open: Text) {
       if lane.hours is some(hours) {
         <Stretch class="on-duty" scale={scale} start={hours.start} end={hours.end}/>
       }
-      for entry in lane.entries {
+      for entry in lane.entries key (entry.id, entry.kind) {
         if entry.drive is some(drive) and not entry.stays_on {
           <Stretch
             class="drive"
@@ -96,10 +96,10 @@ view Lane(board: Board, lane: Itinerary, scale: Scale, on.book, on.open: Text) {
           />
         }
         <Stretch class="slot" scale={scale} start={entry.span.start} end={entry.span.end}>
-          if entry.is_help {
-            <HelpBlock entry={entry}/>
-          } else {
+          if entry.kind is :job {
             <JobBlock entry={entry} on.open={on.open(entry.id)}/>
+          } else {
+            <HelpBlock entry={entry}/>
           }
         </Stretch>
         for request in board.requests if request.job_id == entry.id {

@@ -39,6 +39,15 @@ pub spec fn is_stranded(db: State, id: Text, now: Reading?) -> Bool {
     and not can_help(db, helper_id, id, request.need, now)
 }
 
+// No colleague is booked for, or being asked about, a lift of that technician's that isn't over.
+pub spec fn is_nobody_sent_to(db: State, person_id: Str, now: Reading) -> Bool {
+  every id: Text {
+    if is_to_come(db, id, now) and db.requests.row(id) is some(request) {
+      request.need.requester_id != person_id or request.status is :open | :canceled
+    }
+  }
+}
+
 // ## Whom a change may release
 
 // Any request that has changed had a helper and wasn't over, and is now open for the same lift.

@@ -11,6 +11,7 @@ import server/password_reset
 import ./account
 import ./account { UserName }
 import ./account_mail
+import ./commitments_spec
 import ./crew { ShiftForm }
 import ./roles
 import ./roles { Role }
@@ -102,6 +103,11 @@ export mutation set_disabled(
   id: Text,
   is_disabled: Bool,
 ) {
+  // The rule about leaving the crew doesn't cover someone who has no shift to lose.
+  claim if succeeds and is_disabled {
+    commitments_spec.is_nobody_sent_to(db, id, db.clock((old tx).now))
+  }
+
   if is_disabled {
     members.disable(edit tx, id, members.as_staff(staff), database)
     crew.take_off(edit db, edit tx, id)

@@ -27,6 +27,7 @@ type Action =
   | rewrite_job(job: Pick, address: Pick, notes: Pick)
   | delete_job(Pick)
   | set_shift(who: Pick, base: Pick, start: Pick, end: Pick)
+  | leave_crew(Pick)
   | set_drive(from: Pick, to: Pick, minutes: Pick)
   | post(job: Pick, offset: Pick)
   | ask(request: Pick, helper: Pick)
@@ -36,8 +37,11 @@ type Action =
   | cancel(Pick)
   | let_time_pass(Pick)
 
+// In a long morning, the whole crew would soon have left.
+type EverydayAction = Action where it is not :leave_crew(_)
+
 test "whatever happens, every helper can make their lifts, and is mailed if their trip changes" (
-  actions: [Action; 24],
+  actions: [EverydayAction; 24],
   is_tomorrow: Bool,
 ) with scenarios {
   set_time_limit(10m)
@@ -60,7 +64,15 @@ test "however a lift is called off, and whatever follows, the minutes that were 
     firm = open_firm()
     start_with_questions(firm, monday)
     wait(89m + 1m * lateness)
-    step(firm, monday, each(Action.decline(0), :release(0), :cancel(0), :delete_job(0)))
+    calling_off = each(
+      Action.decline(0),
+      :release(0),
+      :cancel(0),
+      :delete_job(0),
+      :leave_crew(0),
+      :leave_crew(1),
+    )
+    step(firm, monday, calling_off)
     for action in actions { step(firm, monday, action) }
   })
 }
@@ -137,16 +149,15 @@ fn act(firm: Firm, shown: Board, action: Action) {
       _ = firm.dee.send(Server.jobs.change(job.id, Edit.of(job.form, rewritten)))
     }
     :set_shift(who, base, start, end) => {
-      id = staff[who % 3].id
-      was = copy firm.dee.send(Server.people.list()).first_where(it => it.id == id)?.shift
       shift = ShiftForm {
         ..crew.usual_shift(districts[base % 3]),
         starts: clock.time_of(510 + start * 2),
         ends: clock.time_of(840 - end * 3),
       }
 
-      _ = firm.dee.send(Server.crew.set_shift(id, Edit.of(was, some(shift))))
+      set_shift(firm, staff[who % 3], shift)
     }
+    :leave_crew(who) => set_shift(firm, staff[who % 3], none)
     :delete_job(pick) =>
       firm.dee.send(Server.jobs.delete(Seen.of(choose(shown.jobs, pick) else return)))
     :set_drive(from, to, minutes) => {
@@ -182,6 +193,11 @@ fn act(firm: Firm, shown: Board, action: Action) {
   }
 }
 
+fn set_shift(firm: Firm, who: Technician, shift: ShiftForm?) {
+  was = copy firm.dee.send(Server.people.list()).first_where(it => it.id == who.id)?.shift
+  _ = firm.dee.send(Server.crew.set_shift(who.id, Edit.of(was, shift)))
+}
+
 fn named(firm: Firm, name: Str) -> Technician {
   match name {
     "Ann" => copy firm.ann
@@ -207,7 +223,11 @@ fn accept(firm: Firm, request: Summary) {
 fn check_routes(firm: Firm, shown: Board) {
   rows = firm.dee.send(Server.drives.chart()).rows
   for lane in shown.lanes {
-    (base, hours) = (lane.base else never, lane.hours else never)
+    (some(base), some(hours)) = (lane.base, lane.hours) else {
+      expect not shown.requests.any(it => it.stage is :covered and it.helper == lane.name)
+      continue
+    }
+
     var place: Text = base, last_job = "", free_at = hours.start, is_after_lift = false
     stops = lane.entries.map(
       it => (it.district, it.span.start, it.span.end, it.kind is :lift, job_at(shown, it))

@@ -142,6 +142,22 @@ fn is_stranded(db: State, id: Str, now: Reading?) -> Bool {
   schedule.fit(db, helper_id, id, request.need, now) is :blocked(_)
 }
 
+pub fn is_nobody_sent_to_leavers(before: State, after: State, now: Reading) -> Bool {
+  after.shifts.all_changes(before.shifts, (id, _, shift) => shift is not none or is_nobody_sent_to(after, id, now))
+}
+
+fn is_nobody_sent_to(db: State, person_id: Str, now: Reading) -> Bool {
+  claim result == commitments_spec.is_nobody_sent_to(db, person_id, now)
+
+  db.requests
+    .all_by(it => it.day_number)
+    .from(now.date.day_number())
+    .to_list()
+    .all(((_, request)) => {
+      request.need.requester_id != person_id or request.helper_id() is none or request.need.is_over(now)
+    })
+}
+
 pub fn is_given_help_kept(before: State, after: State, now: Reading) -> Bool {
   after.requests.all_old_rows(before.requests, request => not request.is_done(now))
 }

@@ -186,6 +186,12 @@ pub State is saved_state.Stored {
       }
     }
 
+    kept_from_leavers = tx.keeps_rule(
+      "leaving the crew releases one's helpers",
+      rules.is_nobody_sent_to_leavers(before, after, now),
+    )
+    proved require kept_from_leavers
+
     kept_given_help =
       tx.keeps_rule("help that was given stays", rules.is_given_help_kept(before, after, now))
     proved require kept_given_help

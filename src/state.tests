@@ -237,6 +237,23 @@ test "a new plan leaves a helper time to set out, unless they should have left a
   }) == rule
 }
 
+test "leaving the crew releases one's helpers" {
+  (rule, before) =
+    ("leaving the crew releases one's helpers", each(sample_state(), with_bo_helping()))
+  expect broken_rule(
+    "dee",
+    before,
+    clock_shows: each("08:00", "10:14"),
+    db => db.shifts.remove("ann"),
+  ) == rule
+  expect broken_rule("dee", before, clock_shows: "10:15", db => db.shifts.remove("ann")) == ""
+  expect broken_rule("dee", before, db => db.shifts.remove("cy")) == ""
+  expect broken_rule("dee", before, db => {
+    db.shifts.remove("ann")
+    db.requests.put("lift", anns_request(:open))
+  }) == ""
+}
+
 test "help that was given stays" {
   canceled = anns_request(:canceled)
   expect broken_rule(

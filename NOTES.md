@@ -1,9 +1,9 @@
 # Notes
 
 ## Open questions
-The brief is silent on these. Each has an answer for now, which the owner may want to change.
+The brief is silent on this. It has an answer for now, which the owner may want to change.
 
-- **Should help be called off when its technician leaves the crew?** It isn't, so the helper still goes unless a dispatcher cancels the request.
+- **Can a helper be asked again for a technician who has left the crew?** Yes. Their requests stay open for a dispatcher, who may know that they're still on site, so nothing stops a new question, and whoever accepts it goes. The alternative is to refuse it until the job has a technician on the crew.
 
 ## Rules that always hold
 ### The schedule
@@ -50,5 +50,5 @@ The brief is silent on these. Each has an answer for now, which the owner may wa
 - A helper whose lift is called off is told not to go, until its time is over or they answer that request again. They aren't told so while they're booked to help the same technician at any of that time.
 - A job can't be moved away from its requests. Deleting it cancels them.
 - If a stop is taken out of a helper's day, and they then have no way to reach another lift in time, they're released from that one too. That happens if the direct drive is missing, or slower than the way round by that stop. Such lifts go one at a time, oldest request first, and none is given back, even if the helper could then have come after all.
-- Anyone with a shift is on the crew, even a dispatcher. Taking someone off it, or disabling them, reopens the help that they still owed. Their jobs, and the requests on them, stay on the board for a dispatcher to deal with.
+- Anyone with a shift is on the crew, even a dispatcher. Taking someone off it, or disabling them, reopens the help that they still owed. It also releases the helpers of their own lifts that aren't over, who are told not to go, and withdraws their waiting questions. Help already given stays. Their jobs stay on the board for a dispatcher to deal with, and so do those requests, which are open.
 - A district can be removed only if no job, request or shift uses it.

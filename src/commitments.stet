@@ -104,23 +104,25 @@ pub fn release_stranded(before: State, edit db: State, edit tx: Tx) {
   }
 }
 
-// For someone who is leaving the crew.
+// For someone who is leaving the crew. They neither give help nor need it.
 pub fn release_all_of(edit db: State, edit tx: Tx, person_id: Str) {
   spec now = (old db).clock((old tx).now)
   claim every id: Text {
     if is_to_come(db, id, now) { db.requests.row(id)?.status != some(:accepted(person_id)) }
   }
 
-  owed = upcoming(db, db.clock(tx.now)).filter(((_, request)) => request.helper_id() == person_id)
-  for done, (id, request) in owed {
+  claim commitments_spec.is_nobody_sent_to(db, person_id, now)
+
+  theirs = upcoming(db, db.clock(tx.now)).filter(((_, request)) => {
+    request.helper_id() is some(helper_id)
+      and (helper_id == person_id or request.need.requester_id == person_id)
+  })
+
+  for done, (id, request) in theirs {
     invariant only_reopens(old db, db, now)
-    invariant every other_id: Text {
-      identical(db.requests.row(other_id), (old db).requests.row(other_id))
-        or ((old db).requests.row(other_id) is some(was) and was.helper_id() == person_id)
-    }
+    invariant every i in 0..done { db.requests.row(theirs[i].0)?.status == some(:open) }
 
-    invariant every i in 0..done { db.requests.row(owed[i].0)?.status == some(:open) }
-
-    updates.record(edit db, edit tx, id, request, :released(person_id))
+    helper_id = request.helper_id() else panic("only those with a helper were kept")
+    updates.record(edit db, edit tx, id, request, :released(helper_id))
   }
 }

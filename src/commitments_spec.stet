@@ -113,16 +113,17 @@ pub spec fn has_lost_a_stop(before: State, after: State, person_id: Str, date: D
 }
 
 pub spec fn only_calls_off(before: State, after: State) -> Bool {
-  plans_nothing_new(before, after) and only_frees(before, after)
+  plans_nothing_new(before, after)
+    and identical(before.shifts, after.shifts)
+    and only_frees(before, after)
 }
 
-// Jobs may have been deleted, and otherwise the plan is as it was.
+// Jobs and shifts may have been removed, and otherwise the plan is as it was.
 pub spec fn plans_nothing_new(before: State, after: State) -> Bool {
-  identical(before.shifts, after.shifts)
-    and identical(before.drives, after.drives)
-    and every id: Text {
-      after.jobs.row(id) is none or identical(after.jobs.row(id), before.jobs.row(id))
-    }
+  identical(before.drives, after.drives) and every id: Text {
+    (after.jobs.row(id) is none or identical(after.jobs.row(id), before.jobs.row(id)))
+      and (after.shifts.row(id) is none or identical(after.shifts.row(id), before.shifts.row(id)))
+  }
 }
 
 // ## A day that hasn't changed

@@ -58,6 +58,8 @@ fn read_shift(db: State, typed: ShiftForm) -> Shift {
 }
 
 pub fn take_off(edit db: State, edit tx: Tx, person_id: Str) {
+  before = copy db
   db.shifts.remove(person_id)
   commitments.release_all_of(edit db, edit tx, person_id)
+  commitments.release_stranded(before, edit db, edit tx)
 }

@@ -2,15 +2,16 @@
 import calls { Edit }
 import test_tabs { css }
 import server/scenarios { checkpoint, wait }
-import ./answers { asking }
+import ./answers { accepting, asking }
 import ./commitments { bo_has_accepted, lifts_of }
 import ./crew { usual_shift }
-import ./helpers { Firm, monday, open_firm }
+import ./helpers { Firm, monday, open_firm, set_drive, tuesday }
 import ./main { play }
 import ./trip_changes { once_mail_has_gone }
 import ./updates { is_one_saying, mail_to }
 import ./board
 import ./inbox
+import ./my_day
 import ./people
 
 with scenarios
@@ -59,5 +60,60 @@ test "help that they've been given stays" {
     expect stages == [:done, :needs_helper] and lifts_of(firm, firm.bo) == [630]
     expect firm.cy.client.send(Server.inbox.show()).questions.is_empty()
     expect mail_to("bo", since).is_empty()
+  })
+}
+
+test "a helper who is let go that way keeps the minutes that they've worked" {
+  play(() => {
+    firm = open_firm()
+    ann_has_two_lifts(firm)
+    wait(100m)
+    ann_leaves(firm)
+    entries = firm.bo.client.send(Server.my_day.show(none)).itinerary.entries
+    expect entries.map(it => it.span.text())
+      == ["8:00–10:00 AM", "10:30–10:40 AM", "11:30 AM–2:00 PM"]
+  })
+}
+
+test "their helpers on later days are released too, and nobody else's" {
+  play(() => {
+    firm = open_firm()
+    for (who, starts, leave_by) in [
+      (copy firm.ann, "09:00", "08:45"),
+      (copy firm.cy, "11:00", "10:55"),
+    ] {
+      id = who.post(firm.book(who, firm.mill, "08:00-12:00", date: tuesday), starts, 15)
+      who.client.send(asking(id, 1, firm.bo))
+      firm.bo.client.send(
+        accepting(id, extra_minutes: if starts == "09:00" { 30 } else { 5 }, leave_by: leave_by)
+      )
+    }
+
+    ann_leaves(firm)
+    stages = firm.dee.send(Server.board.show(tuesday)).requests.map(it => it.stage)
+    expect stages == [:needs_helper, :covered]
+  })
+}
+
+test "a helper who was to go on from that lift hears what becomes of the next" {
+  play(() => {
+    firm = open_firm()
+    _ = bo_has_accepted(firm)
+
+    // From Harbor, the first of these is a drive that Bo should have begun by now, at 10:20.
+    (direct, lifts, news) = each(
+      (60, 1, "leave by 10:05 AM to help Cy at 11:05"),
+      (90, 0, "no longer helping Cy at 11:05"),
+    )
+    set_drive(firm.dee, firm.harbor, firm.ridge, 30, direct)
+    id = firm.cy.post(firm.book(firm.cy, firm.ridge, "08:00-12:00"), "11:05", 10)
+    firm.cy.client.send(asking(id, 1, firm.bo))
+    firm.bo.client.send(accepting(id, leave_by: "10:45"))
+
+    wait(80m)
+    since = checkpoint()
+    ann_leaves(firm)
+    letters = mail_to("bo", since).filter(letter => not letter.contains("helping Ann"))
+    expect is_one_saying(letters, news) and lifts_of(firm, firm.bo).size == lifts
   })
 }

@@ -131,7 +131,7 @@ pub fn is_time_left_to_set_out(before: State, after: State, now: Reading) -> Boo
 }
 
 fn plans_nothing_new(before: State, after: State) -> Bool {
-  after.shifts.all_changes(before.shifts, (_, _, _) => false)
+  after.shifts.all_changes(before.shifts, (_, _, shift) => shift is none)
     and after.drives.all_changes(before.drives, (_, _, _) => false)
     and after.jobs.all_changes(before.jobs, (_, _, job) => job is none)
 }
@@ -143,7 +143,10 @@ fn is_stranded(db: State, id: Str, now: Reading?) -> Bool {
 }
 
 pub fn is_nobody_sent_to_leavers(before: State, after: State, now: Reading) -> Bool {
-  after.shifts.all_changes(before.shifts, (id, _, shift) => shift is not none or is_nobody_sent_to(after, id, now))
+  after.shifts.all_changes(
+    before.shifts,
+    (id, _, shift) => shift is not none or is_nobody_sent_to(after, id, now),
+  )
 }
 
 fn is_nobody_sent_to(db: State, person_id: Str, now: Reading) -> Bool {
@@ -154,7 +157,9 @@ fn is_nobody_sent_to(db: State, person_id: Str, now: Reading) -> Bool {
     .from(now.date.day_number())
     .to_list()
     .all(((_, request)) => {
-      request.need.requester_id != person_id or request.helper_id() is none or request.need.is_over(now)
+      request.need.requester_id != person_id
+        or request.helper_id() is none
+        or request.need.is_over(now)
     })
 }
 

@@ -94,7 +94,7 @@ view AccountMenu(person: Person, is_admin: Bool) {
   action disable() {
     skip if running
 
-    detail = "They'll be signed out and lose their shift. Any help that they still owe is reopened."
+    detail = "They'll be signed out and lose their shift. Any help that they still owe is reopened, and their own helpers are released."
     if await dialog.confirm(
       "Disable {person.name}?",
       detail: detail,

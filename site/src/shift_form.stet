@@ -74,7 +74,7 @@ view ShiftEditor(person: Person, districts: List<District>, usual: ShiftForm, on
       </fieldset>
     } else {
       <p class="muted">
-        "Their jobs stay on the board, and any help that they still owe is reopened."
+        "Their jobs stay on the board. Any help that they still owe is reopened, and their own helpers are released."
       </p>
     }
     <footer>

@@ -3,6 +3,7 @@ import calls { Seen }
 import server/backend { Tx, User }
 import ./access
 import ./commitments
+import ./commitments_spec { only_calls_off }
 import ./commitments_proofs
 import ./matching { Detour, Obstacle }
 import ./request { Version }
@@ -60,6 +61,7 @@ export mutation decline(
 
   before = copy db
   updates.record(edit db, edit tx, id, saved, step)
+  prove only_calls_off(before, db, db.clock(tx.now))
   commitments.release_stranded(before, edit db, edit tx)
 }
 

@@ -15,6 +15,7 @@ import ./schedule
 import ./schedule_spec { has_no_double_booking, only_frees }
 import ./state { State }
 import ./updates
+import ./visits_spec { only_cuts_short }
 
 data Commitment { id: Text, helper_id: Text, need: Need }
 
@@ -85,21 +86,33 @@ pub fn check_kept(before: State, db: State, now: Moment) {
 // quicker than the direct drive, or the only one on the chart. One release can lead to another.
 // The clock doesn't count, since the helper may be at that stop already.
 pub fn release_stranded(before: State, edit db: State, edit tx: Tx) {
-  spec is_call_off = has_no_double_booking(before) and only_calls_off(before, old db)
+  spec reading = (old db).clock((old tx).now)
+  spec is_call_off = has_no_double_booking(before) and only_calls_off(before, old db, reading)
+  claim if only_cuts_short(before, old db, reading) {
+    only_cuts_short(before, db, reading)
+      and if has_no_double_booking(before) { has_no_double_booking(db) }
+  } by {
+    visits_spec.call_offs_add_up(before, old db, db, reading)
+    visits_spec.cutting_short_double_books_nobody(before, db, reading)
+  }
+
   claim if is_call_off { are_releases_needed(before, old db, db) }
 
   now = db.clock(tx.now)
   while stranded(before, db, now, none).first() is some(commitment) {
     invariant only_reopens(old db, db, now)
+    invariant only_cuts_short(old db, db, now)
     invariant if is_call_off { are_releases_needed(before, old db, db) }
 
     spec so_far = db
     saved = db.requests.get(commitment.id) else panic("it has just been found")
     :accepted(helper_id) = saved.status else panic("only accepted help can be stranded")
     updates.record(edit db, edit tx, commitment.id, saved, :stranded(helper_id))
+    proof visits_spec.call_offs_add_up(old db, so_far, db, now)
     prove if is_call_off { are_releases_needed(before, old db, db) } by {
-      prove has_no_double_booking(so_far)
-      commitments_proofs.releasing_is_needed(before, old db, so_far, db, commitment.id)
+      visits_spec.call_offs_add_up(before, old db, so_far, now)
+      visits_spec.cutting_short_double_books_nobody(before, so_far, now)
+      commitments_proofs.releasing_is_needed(before, old db, so_far, db, commitment.id, now)
     }
   }
 }
@@ -111,6 +124,7 @@ pub fn release_all_of(edit db: State, edit tx: Tx, person_id: Str) {
     if is_to_come(db, id, now) { db.requests.row(id)?.status != some(:accepted(person_id)) }
   }
 
+  claim only_cuts_short(old db, db, now)
   claim commitments_spec.is_nobody_sent_to(db, person_id, now)
 
   theirs = upcoming(db, db.clock(tx.now)).filter(((_, request)) => {
@@ -120,6 +134,7 @@ pub fn release_all_of(edit db: State, edit tx: Tx, person_id: Str) {
 
   for done, (id, request) in theirs {
     invariant only_reopens(old db, db, now)
+    invariant only_cuts_short(old db, db, now)
     invariant every i in 0..done { db.requests.row(theirs[i].0)?.status == some(:open) }
 
     helper_id = request.helper_id() else panic("only those with a helper were kept")

@@ -1,12 +1,18 @@
 // The steps by which mutations are proved to keep what commitments_spec.stet states.
+import time { Date }
 import ../share/clock { Reading }
 import ./commitments_spec {
   are_releases_needed, has_ended, has_lost_a_misfit, has_lost_a_stop, is_stranded, only_calls_off,
   same_day_fits_the_same, same_stops_fit_the_same, strands_nobody,
 }
-import ./fit_spec { can_help, chart, day_around, lift }
+import ./fit_spec { can_help, chart, day_around, day_without_start, lift, would_have_fitted }
+import ./matching { Stop }
 import ./matching_spec
+import ./request { Need }
+import ./schedule_spec { has_no_double_booking, help_by, is_booked }
 import ./state { State }
+import ./visits { VisitKey }
+import ./visits_spec { only_cuts_short }
 
 // ## Why accepting a lift strands nobody
 
@@ -15,6 +21,7 @@ pub spec fn is_acceptance(before: State, after: State, id: Text, now: Reading) -
   identical(before.jobs, after.jobs)
     and identical(before.shifts, after.shifts)
     and identical(before.drives, after.drives)
+    and identical(before.visits, after.visits)
     and after.requests.differs_only_at(before.requests, id)
     and before.requests.row(id)?.status is not some(:accepted(_))
     and after.requests.row(id) is some(request)
@@ -86,9 +93,11 @@ pub proof fn unused_drives_strand_nobody(
   require identical(before.jobs, after.jobs)
     and identical(before.shifts, after.shifts)
     and identical(before.requests, after.requests)
+    and identical(before.visits, after.visits)
   require are_other_drives_kept(before, after, district_id)
   require every id: Text { before.jobs.row(id)?.district_id != district_id }
   require every id: Text { before.requests.row(id)?.need.district_id != district_id }
+  require every key: VisitKey { before.visits.row(key)?.need.district_id != district_id }
   require every id: Text { before.shifts.row(id)?.base_id != district_id }
   claim every id: Text {
     if is_stranded(after, id, now) { is_stranded(before, id, now) }
@@ -121,41 +130,166 @@ pub proof fn unused_drives_strand_nobody(
 
 // ## Why each release is needed
 
-// `next` is `db` once a stranded helper has been released.
-pub proof fn releasing_is_needed(before: State, start: State, db: State, next: State, id: Text) {
-  require only_calls_off(before, start) and are_releases_needed(before, start, db)
+spec fn is_same_day(a: State, b: State, person_id: Text, date: Date) -> Bool {
+  every stop: Stop {
+    is_booked(a, person_id, date, stop) == is_booked(b, person_id, date, stop)
+  }
+}
+
+// A day only gains a visit by losing a lift.
+proof fn only_a_loss_changes_a_day(
+  before: State,
+  after: State,
+  now: Reading,
+  person_id: Text,
+  date: Date,
+) {
+  require only_cuts_short(before, after, now)
+  claim has_lost_a_stop(before, after, person_id, date)
+    or is_same_day(before, after, person_id, date)
+
+  if has_lost_a_stop(before, after, person_id, date) { return }
+  prove every stop: Stop {
+    if is_booked(after, person_id, date, stop) { is_booked(before, person_id, date, stop) }
+  } by {
+    if is_booked(after, person_id, date, stop) {
+      visits_spec.stop_is_no_larger(before, after, now, person_id, date, stop)
+      if help_by(before, stop.id, person_id, date) is some(lift) {
+        prove is_booked(before, person_id, date, lift)
+      }
+    }
+  }
+}
+
+// The request that was stranded is open in `next`, and that's the only difference.
+spec fn is_release(db: State, next: State, id: Text, now: Reading) -> Bool {
+  only_cuts_short(db, next, now)
+    and identical(next.jobs, db.jobs)
+    and identical(next.shifts, db.shifts)
+    and identical(next.drives, db.drives)
+    and next.requests.differs_only_at(db.requests, id)
+    and next.requests.row(id) is some(request)
+    and request.status is :open
+    and db.requests.row(id)?.need == request.need
+}
+
+// Leaving out what starts with the lift, the day that's left is the day that was around it.
+proof fn released_lift_is_a_misfit(
+  db: State,
+  next: State,
+  id: Text,
+  now: Reading,
+  helper_id: Text,
+  need: Need,
+) {
+  require is_release(db, next, id, now) and has_no_double_booking(db)
+  require db.requests.row(id) is some(was)
+    and was.status == :accepted(helper_id)
+    and was.need == need
+  claim would_have_fitted(next, helper_id, need) == can_help(db, helper_id, id, need, none)
+
+  prove is_booked(db, helper_id, need.date, need.stop(id))
+  prove schedule_spec.is_free(db, helper_id, need.date, need.stop(id))
+  prove every stop: Stop {
+    (is_booked(next, helper_id, need.date, stop) and stop.span.start != need.span.start)
+      == (is_booked(db, helper_id, need.date, stop) and not (stop.kind is :lift and stop.id == id))
+  }
+
+  matching_spec.order_makes_no_difference(
+    :blocked(:busy),
+    day_around(db, helper_id, id, need.date),
+    day_without_start(next, helper_id, need),
+    lift(need, none),
+    chart(db),
+  )
+}
+
+proof fn other_days_are_as_they_were(
+  db: State,
+  next: State,
+  id: Text,
+  now: Reading,
+  helper_id: Text,
+  need: Need,
+) {
+  require is_release(db, next, id, now) and help_by(db, id, helper_id, need.date) is none
+  claim would_have_fitted(next, helper_id, need) == would_have_fitted(db, helper_id, need)
+
+  prove is_same_day(db, next, helper_id, need.date)
+
+  matching_spec.order_makes_no_difference(
+    :blocked(:busy),
+    day_without_start(db, helper_id, need),
+    day_without_start(next, helper_id, need),
+    lift(need, none),
+    chart(db),
+  )
+}
+
+// A lift is only stranded on a day that had lost a stop before any release.
+proof fn stranded_day_had_lost_a_stop(
+  before: State,
+  start: State,
+  db: State,
+  id: Text,
+  now: Reading,
+  helper_id: Text,
+  date: Date,
+) {
+  require only_calls_off(before, start, now) and are_releases_needed(before, start, db)
+  require only_cuts_short(start, db, now)
   require identical(start.jobs, db.jobs)
     and identical(start.shifts, db.shifts)
     and identical(start.drives, db.drives)
-  require identical(next.jobs, db.jobs)
-    and identical(next.shifts, db.shifts)
-    and identical(next.drives, db.drives)
   require is_stranded(db, id, none) and not is_stranded(before, id, none)
-  require next.requests.differs_only_at(db.requests, id)
-  require next.requests.row(id) is some(request)
-    and request.status is :open
-    and db.requests.row(id)?.need == request.need
+  require help_by(db, id, helper_id, date) is not none
+  claim has_lost_a_stop(before, start, helper_id, date)
+
+  if has_lost_a_stop(before, start, helper_id, date) { return }
+  only_a_loss_changes_a_day(before, start, now, helper_id, date)
+  prove not has_lost_a_stop(start, db, helper_id, date)
+  only_a_loss_changes_a_day(start, db, now, helper_id, date)
+  prove commitments_spec.is_helpers_day_unchanged(before, db, id)
+  same_day_fits_the_same(before, db, id, none)
+}
+
+// `next` is `db` once a stranded helper has been released.
+pub proof fn releasing_is_needed(
+  before: State,
+  start: State,
+  db: State,
+  next: State,
+  id: Text,
+  now: Reading,
+) {
+  require only_calls_off(before, start, now) and are_releases_needed(before, start, db)
+  require only_cuts_short(start, db, now) and has_no_double_booking(db)
+  require identical(start.jobs, db.jobs)
+    and identical(start.shifts, db.shifts)
+    and identical(start.drives, db.drives)
+  require is_stranded(db, id, none) and not is_stranded(before, id, none)
+  require is_release(db, next, id, now)
   claim are_releases_needed(before, start, next)
 
   was = db.requests.row(id) else return
   :accepted(helper_id) = was.status else return
   date = was.need.date
-  same_day_fits_the_same(before, db, id, none)
-  prove has_lost_a_stop(before, db, helper_id, date)
-  prove has_lost_a_stop(before, start, helper_id, date)
-  same_stops_fit_the_same(db, next, helper_id, id, was.need, none)
+  stranded_day_had_lost_a_stop(before, start, db, id, now, helper_id, date)
+  released_lift_is_a_misfit(db, next, id, now, helper_id, was.need)
   prove has_ended(start, next, id, helper_id, date)
   prove has_lost_a_misfit(start, next, helper_id, date)
   prove every other_id: Text {
     if start.requests.row(other_id) is some(other)
         and other.status is :accepted(other_helper)
         and (other_helper != helper_id or other.need.date != date) {
-      can_help(db, other_helper, other_id, other.need, none)
-        == can_help(next, other_helper, other_id, other.need, none)
+      would_have_fitted(db, other_helper, other.need)
+        == would_have_fitted(next, other_helper, other.need)
     }
   } by {
-    if start.requests.row(other_id) is some(other) and other.status is :accepted(other_helper) {
-      same_stops_fit_the_same(db, next, other_helper, other_id, other.need, none)
+    if start.requests.row(other_id) is some(other)
+        and other.status is :accepted(other_helper)
+        and (other_helper != helper_id or other.need.date != date) {
+      other_days_are_as_they_were(db, next, id, now, other_helper, other.need)
     }
   }
 }

@@ -6,8 +6,9 @@ import ./fit_spec { can_help, chart, day_around, lift }
 import ./matching { Stop }
 import ./matching_spec
 import ./request { Need }
-import ./schedule_spec { help_by, is_booked, only_frees }
+import ./schedule_spec { help_by, is_booked }
 import ./state { State }
+import ./visits_spec { only_cuts_short }
 
 // Every helper can still make every lift that isn't over. The one exception is a lift that they
 // couldn't make before the change either, which only setting the clock back can bring up.
@@ -112,10 +113,10 @@ pub spec fn has_lost_a_stop(before: State, after: State, person_id: Str, date: D
   }
 }
 
-pub spec fn only_calls_off(before: State, after: State) -> Bool {
+pub spec fn only_calls_off(before: State, after: State, now: Reading) -> Bool {
   plans_nothing_new(before, after)
     and identical(before.shifts, after.shifts)
-    and only_frees(before, after)
+    and only_cuts_short(before, after, now)
 }
 
 // Jobs and shifts may have been removed, and otherwise the plan is as it was.

@@ -16,6 +16,7 @@ import ./schedule_spec { are_lifts_within_jobs, has_no_double_booking }
 import ./state { Address, Job, JobNotes, JobTitle, State, Worksheet }
 import ./trip_changes
 import ./updates
+import ./visits_spec { only_cuts_short }
 
 pub data JobForm {
   title: JobTitle,
@@ -92,6 +93,7 @@ export mutation delete(staff: Staff, edit db: State, edit tx: Tx, seen: Seen<Sav
           and now.need == was.need)
     }
 
+    invariant only_cuts_short(before, db, before.clock(tx.now))
     invariant every i in 0..done { db.requests.row(standing[i].0)?.status == some(:canceled) }
 
     check_not_done(db, tx.now, request)
@@ -100,6 +102,8 @@ export mutation delete(staff: Staff, edit db: State, edit tx: Tx, seen: Seen<Sav
 
   db.jobs.remove(id)
   db.worksheets.remove(id)
+  prove only_cuts_short(before, db, before.clock(tx.now))
+  prove if are_lifts_within_jobs(before) { are_lifts_within_jobs(db) }
   commitments.release_stranded(before, edit db, edit tx)
 }
 

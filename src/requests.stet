@@ -6,6 +6,7 @@ import ../share/clock { Reading, Span }
 import ./access
 import ./account
 import ./commitments
+import ./commitments_spec { only_calls_off }
 import ./request { Need, Request, Version }
 import ./schedule
 import ./state { Job, State }
@@ -100,6 +101,7 @@ export mutation release(user: User, edit db: State, edit tx: Tx, seen: Seen<Vers
   seen.check_unchanged(saved.version(id))
   before = copy db
   updates.record(edit db, edit tx, id, saved, :released(helper_id))
+  prove only_calls_off(before, db, db.clock(tx.now))
   commitments.release_stranded(before, edit db, edit tx)
 }
 
@@ -111,6 +113,7 @@ export mutation cancel(user: User, edit db: State, edit tx: Tx, seen: Seen<Versi
   seen.check_unchanged(saved.version(id))
   before = copy db
   updates.record(edit db, edit tx, id, saved, :canceled)
+  prove only_calls_off(before, db, db.clock(tx.now))
   commitments.release_stranded(before, edit db, edit tx)
 }
 

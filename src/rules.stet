@@ -198,6 +198,8 @@ pub fn is_past_unchanged(before: State, after: State, now: Reading) -> Bool {
 
 // This reads only the rows that changed, since any new clash involves one of those.
 pub fn is_nobody_double_booked(before: State, after: State) -> Bool {
+  claim if has_no_double_booking(after) { result }
+
   after.jobs.all_changes(before.jobs, (id, _, job) => is_job_apart(after, id, job))
     and after.requests.all_changes(
       before.requests,

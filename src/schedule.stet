@@ -121,10 +121,26 @@ pub fn fit(db: State, helper_id: Str, request_id: Str, need: Need, now: Reading?
 // behind starts when it does, and isn't in its way.
 pub fn would_have_fitted(db: State, helper_id: Str, need: Need) -> Bool {
   claim if result { fit_spec.would_have_fitted(db, helper_id, need) }
+  claim if schedule_spec.has_no_double_booking(db)
+      and fit_spec.would_have_fitted(db, helper_id, need) {
+    result
+  }
 
   var day = workday(db, helper_id, need.date)
   day.stops.retain(stop => stop.span.start != need.span.start)
-  matching.fit(day, need.lift(none), db.travel()) is :fits(_)
+  answer = matching.fit(day, need.lift(none), db.travel())
+  spec saved_day = fit_spec.day_without_start(db, helper_id, need)
+  prove identical(need.lift(none), fit_spec.lift(need, none))
+  prove identical(db.travel(), fit_spec.chart(db))
+  prove if schedule_spec.has_no_double_booking(db) { matching_spec.has_no_clash(saved_day.stops) }
+  proof matching_spec.order_makes_no_difference(
+    answer,
+    matching_spec.day_of(day),
+    saved_day,
+    need.lift(none),
+    db.travel(),
+  )
+  answer is :fits(_)
 }
 
 // When they have to set out for a lift, as their day shows it. It's none if the drive isn't known.

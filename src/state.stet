@@ -207,15 +207,19 @@ pub State is saved_state.Stored {
     if not tx.skips_proof {
       proved require if are_lifts_within_jobs(before) { leaves_past }
     }
+
+    // `invariants` tests this. A visit is only clear of other stops because its lift was.
+    if not tx.skips_proof {
+      proved require if has_no_double_booking(before) { has_no_double_booking(after) }
+    }
   }
 
   // These are true of all the rows, so a new release tests them on the rows that it starts with.
   fn invariants(before: State, after: State, edit checks: saved_state.Checks) {
-    kept_apart = checks.keeps_rule(
+    checks.guard_rule(
       "nobody is booked in two places at once",
       rules.is_nobody_double_booked(before, after),
     )
-    proved require kept_apart
 
     checks.guard_rule("a lift is part of its job", rules.are_requests_within_jobs(before, after))
 

@@ -12,6 +12,7 @@ import ./summary { Trip }
 import ./drives
 import ./jobs
 import ./inbox
+import ./people
 import ./requests
 import ./board
 import ./shortlist
@@ -55,6 +56,25 @@ test "a dispatcher booking a gap and a helper accepting it can't both succeed" {
 
       expect replies.count(reply => reply.status() == 200) == 1
       expect lifts_of(firm, firm.bo).size == if replies[1].status() == 200 { 1 } else { 0 }
+    })
+  })
+}
+
+test "a helper who accepts just as their technician is disabled isn't left booked" {
+  set_time_limit(3m)
+  play(() => {
+    firm = open_firm()
+    id = bo_is_asked(firm)
+    simulate(only: [], () => {
+      replies = tasks.map_index(2, i => if i == 0 {
+        firm.dee.post_call(Server.people.set_disabled(firm.ann.id, true))
+      } else {
+        firm.bo.client.post_call(accepting(id))
+      })
+
+      expect replies[0].status() == 200 and lifts_of(firm, firm.bo).is_empty()
+      notices = firm.bo.client.send(Server.inbox.show()).called_off
+      expect notices.size == if replies[1].status() == 200 { 1 } else { 0 }
     })
   })
 }

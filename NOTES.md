@@ -34,8 +34,8 @@ The brief is silent on this. It has an answer for now, which the owner may want 
 - Extra driving is the drive to the lift, plus the drive onward, less the drive that the helper would have made anyway, which is none for someone with nothing else booked that day. It's never below zero. Ties go to whoever is nearest, and then by name.
 - There's no drive between two stops at the same job that follow each other in someone's day. Two jobs in one district still take that district's own drive.
 - A drive takes as long in either direction. Nobody is sent on a drive whose time hasn't been entered. If only the drive that they'd have made anyway is missing, the whole detour counts as extra.
-- Once a helper's time to leave has passed, changes are judged by the schedule alone and not by the clock, since they may be on the road already. So their drive can then grow if their gap is long enough on paper, and their technician isn't warned. The same goes for calling off one of their stops, since they may be there already.
-- Between jobs, a technician is taken to be where the last one was.
+- Once a helper's time to leave has passed, changes are judged by the schedule alone and not by the clock, since they may be on the road already. So is calling off one of their stops, since they may be there already. A drive can then grow if their gap is long enough on paper. The helper is mailed the earlier time, and their technician isn't warned.
+- Between stops, a technician is taken to be where the last one was.
 - Times are on the firm's clock, in the time zone that a dispatcher sets. A job or a shift can't run past midnight, and no allowance is made for the hour when clocks change.
 - If the firm's clock is set back past a lift that was over, the lift counts as still to come, and can be called off even if the help was given. If it no longer fits its helper's day, it's left as it is and holds up no other change, and its screen still says that the helper will be there.
 - If the extra driving or the time to leave has changed since a colleague saw it, accepting takes a second press.

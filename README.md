@@ -6,7 +6,7 @@ Heating technicians mostly work alone, but it takes two to lift a furnace. This 
 - **A technician** posts when they need a hand and for how long. They see who fits, best first, why the others don't, and which nearby times would do better.
 - **The colleague who is asked** sees the detour, and accepts or declines. Accepted help is then an appointment like any other.
 
-Open pages follow each other's changes, and each side is also told by mail, as is a helper who has to leave earlier or go to another address. NOTES.md has the rules, and the questions that the brief left open.
+Open pages follow each other's changes, and each side is also told by mail, as is a helper who has to leave earlier or go to another address. NOTES.md has the rules, and a question that's still open.
 
 The app can't know where someone is on the road, or whether they turned up. A helper who is let go before a lift begins counts as still being at their previous stop, even if they had set out. One who is let go during it counts as being at that job, even if they never came.
 
@@ -22,7 +22,7 @@ Sign in at http://127.0.0.1:8081, and the board lists the first steps. Everyone 
 
 The proofs take the word of Stet's store and time zone tables. They're about what the server saves and sends, and stop short of the page that draws it. Some rest on the saved rows having no overlapping appointments and no lift outside its job. Every change is proved to keep that so, and a release checks it of the rows that it starts with.
 
-**Proved of who can help,** against the brief's rule as src/matching_spec.stet states it, for the saved jobs, help, shifts, drive times and clock:
+**Proved of who can help,** against the brief's rule as src/matching_spec.stet states it, for the saved jobs, help, lifts that were cut short, shifts, drive times and clock:
 - A colleague fits exactly when they can arrive from their previous stop, stay the whole time and reach the next on schedule. The lift has to be within their shift for that weekday, and they can't set out in the past.
 - While a helper can still be chosen, a request lists everyone else on the crew. Those who fit are ranked by extra driving, least first. Each of the rest has a reason that's true, and any minutes in it are just how late they'd be. The order of ties, and the names and words that are shown, are only tested.
 - The trip that's shown for a candidate, a colleague who is asked or a helper who has accepted runs between the lift's real neighbors, with the chart's drive times, and no drive from a stop to the next at the same job. Leaving at "leave by" gets them there just as it begins, and the minutes to spare and the extra driving are exact.
@@ -34,7 +34,9 @@ That an itinerary is made for the day that was asked for, and an inbox's questio
 - Nobody is booked in two places at once, so two requests never claim the same minutes of a helper.
 - Help is accepted only if the helper can make it by the brief's rule, setting out no earlier than that minute.
 - No change strands a helper. If they could make a lift that isn't over, on any day, then afterward they still can or have been released. That includes accepting another lift. A lift that had stopped fitting after it was over, and that setting the clock back brings up, is left as it is.
-- If a helper could still set out in time, then no job that's booked or changed, and no new shift or drive time, makes it too late to. The clock doesn't count once they should have left, or when one of their stops is called off.
+- If a helper could still set out in time, then no job that's booked or changed, and no new shift or drive time, makes it too late to. The clock doesn't count once they should have left, or when one of their stops is called off, as it is when its technician leaves the crew.
+- When accepted help is called off after it has begun, just the minutes that have passed stay in the helper's day, at that job. Nothing else adds such a stop, and nothing changes or removes one.
+- When someone is taken off the crew or disabled, nobody is left booked for, or asked about, a lift of theirs that isn't over. That those requests stay open, and that other helpers keep their lifts, is only tested. For someone who has no shift to lose, it's proved but not checked.
 - A lift stays within its technician's job. Help that was given stays on the record, and a past day's jobs and requests aren't changed. Both go by the firm's clock as it's set at the time.
 - Only the colleague who was asked can accept. Neither a waiting question nor accepted help has its time or district changed. A dispatcher can still correct the job's address.
 - Only a request's technician or a dispatcher can post it, move it, cancel it or choose whom to ask.
@@ -49,11 +51,11 @@ The check that refuses a job, a shift or a drive time for a helper's sake is pro
 
 **Checked on every save, but not proved:** only a dispatcher sets someone else's name.
 
-**Only tested:** the screens, the mail and the notices not to go, that an acceptance is held to the trip that was shown, the suggested times, a request's stage and history, invitations and roles, that only dispatchers can read the board and their other screens, and the words of each refusal. The tests include races, lost replies, crashes, generated mornings whose routes are checked without the matcher and whose helpers' mail is checked against the board, and generated histories of a lift in which each notice and mail is checked against the board.
+**Only tested:** the screens, who is mailed and what it says, the notices not to go, that a stop which was cut short shows no customer details, that an acceptance is held to the trip that was shown, the suggested times, a request's stage and history, invitations and roles, that only dispatchers can read the board and their other screens, and the words of each refusal. The tests include races, lost replies, crashes, generated mornings whose routes are checked without the matcher and whose helpers' mail is checked against the board, and generated histories of a lift in which each notice and mail is checked against the board.
 
 ## Finding your way
 
-- src/matching.stet is the matcher, and src/schedule.stet feeds it. src/state.stet has the saved data and names its rules, which src/rules.stet spells out. src/access.stet says who may see what. Most other files in src/ are what one screen calls.
+- src/matching.stet is the matcher, and src/schedule.stet feeds it. src/state.stet has the saved data and names its rules, which src/rules.stet spells out. src/access.stet says who may see what. src/visits.stet has what's left of a lift that was cut short. src/updates.stet sends the mail, and src/trip_changes.stet finds the helpers whose trip has changed. Most other files in src/ are what one screen calls.
 - The files in src/ whose names end in _spec state what's proved, and are never built. commitments_proofs.stet has the steps that some mutations need.
 - site/ is the page, which starts at site/src/app.stet. share/ is used by both.
 - src/busy_day.tests sets up a realistic day, for screenshots with `stet eval`.

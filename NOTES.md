@@ -1,16 +1,16 @@
 # Notes
 
 ## Open questions
-The brief is silent on this. It has an answer for now, which the owner may want to change.
+It has an answer for now, which the owner may want to change.
 
-- **Can a helper be asked again for a technician who has left the crew?** Yes. Their requests stay open for a dispatcher, who may know that they're still on site, so nothing stops a new question, and whoever accepts it goes. The alternative is to refuse it until the job has a technician on the crew.
+- **When a report calls off one of a helper's lifts, does the clock count for their next?** No, as for any release or cancellation, since they may be at the first already. If the direct drive is longer, they can stay booked and be mailed a time to leave that has passed. The alternative is to release them from that one too.
 
 ## Rules that always hold
 ### The schedule
 1. A helper can arrive from their previous stop, even one that was cut short, stay the whole time, and still reach the next on schedule.
 2. Accepted help counts as an appointment. Nobody is booked in two places at once, so two requests never claim the same gap.
 3. Nobody accepts a lift that it's already too late to drive to.
-4. No later change to jobs, shifts or drive times leaves a helper booked for a lift that no longer fits their day. Nor does a new job, shift or drive time leave one who had yet to set out too late to do so.
+4. No later change to jobs, shifts or drive times leaves a helper booked for a lift that no longer fits their day. Nor does a new job, shift or drive time leave one who had yet to set out too late to do so. A report of a job's end is no exception: it releases whoever can no longer come.
 5. Colleagues are ranked by extra driving, least first, and everyone who fits is listed.
 6. Help is asked for during one of the technician's own jobs, and in that job's district.
 7. Help that has been given stays on the record, even part of a lift, and no job or request is changed once its day has passed.
@@ -18,18 +18,19 @@ The brief is silent on this. It has an answer for now, which the owner may want 
 ### Who may do what
 8. Only the colleague who was asked can accept, and only for the time and place that they were asked for. Not even a dispatcher can accept for them.
 9. Only the job's technician or a dispatcher can post a request, choose whom to ask, move it or cancel it. Besides them, only the colleague who was asked can reopen it, unless calling off another of the helper's lifts has stranded them.
-10. Only a dispatcher can change districts, drive times, shifts, jobs or the time zone.
+10. Only a dispatcher can change districts, drive times, shifts, jobs or the time zone, except that a technician can report a new end for a job of their own. A report changes only the times of that technician's jobs of today. It moves none earlier, and none further than it has to.
 11. A customer's name, address and notes are seen only by dispatchers, the job's technician, and a helper who has accepted.
 12. A technician sees their own day, and the requests that they've made or been asked about. They don't see the board. Of a colleague's day they see only how it fits their request: the districts on either side, the drives, and the minutes to spare or short.
 13. Nobody joins without an invitation. Dispatchers invite and disable technicians. An admin is a dispatcher who also gives out roles.
+14. Nobody is asked to help a technician who isn't on the crew. The request's screen says why.
 
 ### Mail
-14. A helper is mailed whenever someone else's change means that they must leave earlier, go to another address or not go.
-15. No mail has a customer's name, address or notes.
+15. A helper is mailed whenever someone else's change means that they must leave earlier, go to another address or not go.
+16. No mail has a customer's name, address or notes.
 
 ## Other rules
 - Each technician has a shift, with a base district. They set out from there when it starts, and have to be back when it ends. Nobody is offered outside their shift.
-- Accepted help wins a clash with a dispatcher's change. The change is refused and names it, and the dispatcher can release the helper and try again.
+- Accepted help wins a clash with a dispatcher's change, unless that's a report. The change is refused and names it, and the dispatcher can release the helper and try again.
 - Two ordinary jobs needn't leave time to drive between them. The board warns of it, and the dispatcher decides.
 - Extra driving is the drive to the lift, plus the drive onward, less the drive that the helper would have made anyway, which is none for someone with nothing else booked that day. It's never below zero. Ties go to whoever is nearest, and then by name.
 - There's no drive between two stops at the same job that follow each other in someone's day. Two jobs in one district still take that district's own drive.
@@ -48,7 +49,19 @@ The brief is silent on this. It has an answer for now, which the owner may want 
 - A colleague is mailed when they're asked, and when help that they accepted is called off. The technician is mailed each answer, and when someone else releases their helper or cancels their request. Nobody is mailed about what they did themselves, unless it has stranded a helper for another lift. Mail that's held up says how things stand when it goes, and is dropped if it has gone stale. A technician's isn't stale until they've acted on the request, there's newer mail about it, or the lift is over.
 - A helper gets one mail for each lift, on any day, whose time to leave moves earlier before it has begun, or whose address changes before it's over. It says which lift, and gives the time to leave or says that the address has changed. A later time needs no mail, and nor does a new time zone, since the times on the firm's clock stay the same. If it's held up, it gives the time as it then stands, and is dropped if they're no longer booked or the lift is over.
 - A helper whose lift is called off is told not to go, until its time is over or they answer that request again. They aren't told so while they're booked to help the same technician at any of that time.
-- A job can't be moved away from its requests. Deleting it cancels them.
+- A dispatcher's edit can't move a job away from its requests. Deleting it cancels them.
 - If a stop is taken out of a helper's day, and they then have no way to reach another lift in time, they're released from that one too. That happens if the direct drive is missing, or slower than the way round by that stop. Such lifts go one at a time, oldest request first, and none is given back, even if the helper could then have come after all.
 - Anyone with a shift is on the crew, even a dispatcher. Taking someone off it, or disabling them, reopens the help that they still owed. It also releases the helpers of their own lifts that aren't over, who are told not to go, and withdraws their waiting questions. Help already given stays. Their jobs stay on the board for a dispatcher to deal with, and so do those requests, which are open.
 - A district can be removed only if no job, request or shift uses it.
+
+### Reporting a job's end
+- A technician, or a dispatcher for them, can give a new end for a job of today that has begun, even after its end has passed, and can do so again. Like a lift, a job has begun once its first minute has gone by.
+- The new end is this minute or later. "Finished" is the minute in which it's saved. 15 or 30 more minutes count from the job's end, or from then if that's later.
+- A report is refused once a later job of theirs is over, or once accepted help has begun that they give after this job or get on a later one. Help that was cut short counts if it came after this job's end, whatever has become of the job that it was at.
+- It's refused if a job wouldn't end by 11:59 PM. Running past the shift is allowed.
+- An earlier end moves no job. Each request on that job that would run past it is canceled.
+- A later end pushes their later jobs that day, in order, until one needn't move. Each keeps its length, and starts just late enough for the direct drive from the job before, which is zero if it hasn't been entered. No job moves for a lift's sake.
+- A request on a pushed job stays as it is if it's still within the job. Otherwise its helper is released or its question withdrawn, and it moves by as many minutes as the job did.
+- Once the jobs have moved, the technician is released from each lift that a job of theirs overlaps, and then from any that they can no longer make, one at a time, oldest request first. Its history says that they're running late. Whoever made the report was shown those lifts, so isn't mailed about them.
+- Before a report is saved, it shows the jobs that would move, the technician's requests that would move or be canceled, and the lifts that they'd no longer give. If any of that, or the job's own times, has changed by the time it's confirmed, it takes a second press.
+- The board and the technician's day show a job's booked times while reports have left it at others. That ends when a dispatcher edits its date, start or end.

@@ -5,7 +5,7 @@ import server/scenarios { checkpoint, wait }
 import ./answers { accepting, asking }
 import ./commitments { bo_has_accepted, lifts_of }
 import ./crew { usual_shift }
-import ./helpers { Firm, monday, open_firm, set_drive, tuesday }
+import ./helpers { Firm, monday, open_firm, refusal, set_drive, tuesday }
 import ./main { play }
 import ./trip_changes { once_mail_has_gone }
 import ./updates { is_one_saying, mail_to }
@@ -115,5 +115,26 @@ test "a helper who was to go on from that lift hears what becomes of the next" {
     ann_leaves(firm)
     letters = mail_to("bo", since).filter(letter => not letter.contains("helping Ann"))
     expect is_one_saying(letters, news) and lifts_of(firm, firm.bo).size == lifts
+  })
+}
+
+test "nobody can be asked to help them until they have a shift again" with test_tabs {
+  play(() => {
+    firm = open_firm()
+    (id, shift) = (bo_has_accepted(firm), some(usual_shift(firm.harbor)))
+    _ = firm.dee.send(Server.crew.set_shift(firm.ann.id, Edit.of(shift, none)))
+    expect lifts_of(firm, firm.bo).is_empty()
+
+    (asker, reason) =
+      (each(firm.ann.client, firm.dee), "Ann isn't on the crew, so nobody can be asked to help.")
+    expect refusal(() => asker.send(asking(id, 4, firm.cy))) == reason
+    tab = asker.open_tab("/requests/{id}")
+    expect tab.texts(css(".off-crew")) == [reason] and tab.is_disabled("Ask Cy")
+
+    _ = firm.dee.send(Server.crew.set_shift(firm.ann.id, Edit.of(none, shift)))
+    wait(2s)
+    expect tab.count(css(".off-crew")) == 0
+    tab.click("Ask Cy")
+    expect firm.cy.client.send(Server.inbox.show()).questions.size == 1
   })
 }

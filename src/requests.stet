@@ -83,6 +83,11 @@ export mutation ask(user: User, edit db: State, edit tx: Tx, seen: Seen<Version>
     fail calls.invalid("That lift's time has passed. Move it to a later one.")
   }
 
+  if not db.shifts.has(saved.need.requester_id) {
+    name = account.name_of(db, saved.need.requester_id)
+    fail calls.invalid("{name} isn't on the crew, so nobody can be asked to help.")
+  }
+
   if schedule.fit(db, helper_id, id, saved.need, now) is :blocked(_) {
     fail calls.invalid(
       "That no longer fits {account.name_of(db, helper_id)}'s day. Choose someone else."

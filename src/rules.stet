@@ -163,6 +163,13 @@ fn is_nobody_sent_to(db: State, person_id: Str, now: Reading) -> Bool {
     })
 }
 
+pub fn are_questions_for_the_crew(before: State, after: State) -> Bool {
+  after.requests.all_changes(before.requests, (_, _, new_row) => {
+    request = new_row else return true
+    request.status is not :asked(_) or after.shifts.has(request.need.requester_id)
+  })
+}
+
 pub fn is_given_help_kept(before: State, after: State, now: Reading) -> Bool {
   after.requests.all_old_rows(before.requests, request => not request.is_done(now))
 }

@@ -21,6 +21,7 @@ pub data HistoryLine { when: Reading, text: Text }
 pub data Shortlist {
   request: Summary,
   now: Reading,
+  is_for_the_crew: Bool,             // Otherwise its technician has left, and nobody can be asked.
   helper_trip: Trip? = none,         // Once someone has accepted.
   candidates: List<Candidate> = [],  // Best first, while a helper can still be chosen.
   unavailable: List<Unavailable> = [],
@@ -38,6 +39,7 @@ export query show(user: User, db: State, now: Now, id: Text) -> Shortlist {
   var shown = Shortlist {
     request: summary.of(db, id, saved, reading),
     now: reading,
+    is_for_the_crew: db.shifts.has(saved.need.requester_id),
     history: saved.history.map(event => HistoryLine {
       when: db.clock(event.at),
       text: tell(db, event),

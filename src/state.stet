@@ -192,6 +192,12 @@ pub State is saved_state.Stored {
     )
     proved require kept_from_leavers
 
+    kept_to_crew = tx.keeps_rule(
+      "nobody is asked to help someone who isn't on the crew",
+      rules.are_questions_for_the_crew(before, after),
+    )
+    proved require kept_to_crew
+
     kept_given_help =
       tx.keeps_rule("help that was given stays", rules.is_given_help_kept(before, after, now))
     proved require kept_given_help

@@ -254,6 +254,16 @@ test "leaving the crew releases one's helpers" {
   }) == ""
 }
 
+test "nobody is asked to help someone who isn't on the crew" {
+  var before = sample_state()
+  before.requests.put("lift", anns_request(:open))
+  asked = anns_request(:asked("cy"))
+  expect broken_rule("dee", before, db => db.requests.put("lift", asked)) == ""
+  before.shifts.remove("ann")
+  expect broken_rule(each("ann", "dee"), before, db => db.requests.put("lift", asked))
+    == "nobody is asked to help someone who isn't on the crew"
+}
+
 test "help that was given stays" {
   canceled = anns_request(:canceled)
   expect broken_rule(

@@ -8,7 +8,7 @@ import ../../src/shortlist { Candidate, Suggestion, Unavailable }
 import ../../src/summary { Summary }
 import ./request_parts { ExtraDriving, TripLine }
 
-pub view Candidates(request: Summary, candidates: List<Candidate>) {
+pub view Candidates(request: Summary, candidates: List<Candidate>, can_ask: Bool) {
   // While someone is making up their mind, nobody else is put forward.
   live next_to_ask = if request.stage is :waiting {
     none
@@ -26,12 +26,13 @@ pub view Candidates(request: Summary, candidates: List<Candidate>) {
         request={request}
         candidate={candidate}
         is_best={@next_to_ask == candidate.id}
+        can_ask={can_ask}
       />
     }
   </ol>
 }
 
-view CandidateCard(request: Summary, candidate: Candidate, is_best: Bool) {
+view CandidateCard(request: Summary, candidate: Candidate, is_best: Bool, can_ask: Bool) {
   <li class="card candidate" class.best={is_best} class.asked={candidate.is_asked}>
     <div class="person">
       <Avatar name={candidate.name}/>
@@ -55,6 +56,7 @@ view CandidateCard(request: Summary, candidate: Candidate, is_best: Bool) {
       <button
         class.primary={is_best}
         aria-label="Ask {candidate.name}"
+        disabled={not can_ask}
         on.click={
           // allow(unchecked-edit): A no arrives as they watch, and mustn't stop them asking the next.
           await Server.requests.ask(Seen.of(request.version), candidate.id)

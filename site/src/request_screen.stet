@@ -89,10 +89,16 @@ view Decisions(request: Summary) {
 view Standing(shown: Shortlist) {
   live request = shown.request
 
+  if not shown.is_for_the_crew and @request.stage is not :covered | :done | :canceled {
+    <p class="alert warning off-crew">
+      "{@request.requester} isn't on the crew, so nobody can be asked to help."
+    </p>
+  }
   match @request.stage {
     :needs_helper | :waiting | :no_longer_fits => <Candidates
       request={@request}
       candidates={shown.candidates}
+      can_ask={shown.is_for_the_crew}
     />
     :covered => {
       <div class="card stack covered">

@@ -9,6 +9,7 @@ import ./helpers { Technician, at, hire, job_form, monday, open_firm, set_drive 
 import ./jobs { JobForm }
 import ./main { play }
 import ./people { id_of, invited }
+import ./reports { report, until }
 import ./request { Version }
 import ./districts
 import ./requests
@@ -57,6 +58,8 @@ fn set_up_technicians(name: Str) -> Customer {
     admin.send(Server.jobs.add(JobForm { ..form, address: "{name} street" })),
     name,
   )
+  begun = admin.send(Server.jobs.add(job_form(lifter, district, "08:00-09:50")))
+  report(lifter.client, begun, until("09:45"))
   shift = some(usual_shift(district))
   _ = admin.send(Server.crew.set_shift(lifter.id, Edit.of(shift, shift)))
   admin.send(Server.people.invite("new-{name}", "new-{name}@example.com", :technician))

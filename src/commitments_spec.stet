@@ -25,6 +25,26 @@ pub spec fn leaves_time_to_set_out(before: State, after: State, now: Reading) ->
   }
 }
 
+// That holds for each helper whose plan has anything new in it.
+pub spec fn new_plans_leave_time(before: State, after: State, now: Reading) -> Bool {
+  every id: Text {
+    if is_stranded(after, id, now) and after.requests.row(id)?.status is some(:accepted(helper_id)) {
+      is_stranded(before, id, now) or plans_nothing_new_for(before, after, helper_id)
+    }
+  }
+}
+
+// Jobs and shifts may have been removed, and other people's jobs booked or changed.
+pub spec fn plans_nothing_new_for(before: State, after: State, person_id: Str) -> Bool {
+  identical(before.drives, after.drives) and every id: Text {
+    (after.shifts.row(id) is none or identical(after.shifts.row(id), before.shifts.row(id)))
+      and (after.jobs.row(id) is none
+        or identical(after.jobs.row(id), before.jobs.row(id))
+        or (after.jobs.row(id)?.technician_id != person_id
+          and before.jobs.row(id)?.technician_id != person_id))
+  }
+}
+
 // A lift is still to come until its last minute has gone by.
 pub spec fn is_to_come(db: State, id: Text, now: Reading) -> Bool {
   db.requests.row(id) is some(request)

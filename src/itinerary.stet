@@ -13,6 +13,7 @@ pub data Entry {
   id: Text,
   kind: StopKind,
   span: Span,
+  booked: Span?,  // A job's booked times, if reports have changed them.
   district: Text,
   title: Text,
   address: Text,
@@ -71,6 +72,7 @@ fn entry_for(db: State, viewer: Viewer, stop: Stop, previous: Stop?, base_id: St
     id: stop.id,
     kind: stop.kind,
     span: stop.span,
+    booked: if stop.kind is :job { db.jobs.get(stop.id)?.booked } else { none },
     district: db.district_name(stop.place.district_id),
     title,
     address,
@@ -109,6 +111,7 @@ fn describe(db: State, viewer: Viewer, stop: Stop) -> Description {
 // before midnight.
 spec fn is_entry_for(entry: Entry, db: State, stop: Stop, previous: Stop?, base_id: Str?) -> Bool {
   (entry.id == stop.id and entry.kind == stop.kind and entry.span == stop.span)
+    and entry.booked == (if stop.kind is :job { db.jobs.row(stop.id)?.booked } else { none })
     and db.districts.row(stop.place.district_id) == entry.district
     and entry.stays_on
       == (previous is some(last) and matching_spec.stays_at_job(last.place, stop.place))

@@ -116,7 +116,14 @@ fn save(edit db: State, now: Moment, id: Str, form: JobForm) {
   }
 
   JobForm { title, technician_id, district_id, date, starts, ends, address, notes } = form
-  job = Job { technician_id, date, span: crew.span_between(starts, ends), district_id }
+  span = crew.span_between(starts, ends)
+  booked = if db.jobs.get(id) is some(was) and was.date == date and was.span == span {
+    was.booked
+  } else {
+    none
+  }
+
+  job = Job { technician_id, date, span, district_id, booked }
   check_not_past(db, now, date)
   _ = districts.name_of(db, district_id)
   check_is_on_crew(db, id, technician_id)

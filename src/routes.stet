@@ -13,6 +13,7 @@ import ./inbox
 import ./jobs
 import ./my_day
 import ./people
+import ./reports
 import ./requests
 import ./reset
 import ./shortlist
@@ -39,6 +40,7 @@ pub fn add(edit router: backend.Router) {
   jobs.add_routes(edit router)
   my_day.add_routes(edit router)
   people.add_routes(edit router)
+  reports.add_routes(edit router)
   requests.add_routes(edit router)
   reset.add_routes(edit router)
   shortlist.add_routes(edit router)

@@ -11,6 +11,7 @@ import ./visits { Visit }
 
 // ## Who may change what
 
+// `are_jobs_only_reported` says how a job's times may change.
 pub fn is_plan_unchanged(before: State, after: State) -> Bool {
   // A new table won't compile until it's listed here, so that it gets a rule.
   State { districts, drives, shifts, jobs, worksheets, zone, names: _, requests: _, visits: _ } =
@@ -18,9 +19,27 @@ pub fn is_plan_unchanged(before: State, after: State) -> Bool {
   districts.all_changes(before.districts, (_, _, _) => false)
     and drives.all_changes(before.drives, (_, _, _) => false)
     and shifts.all_changes(before.shifts, (_, _, _) => false)
-    and jobs.all_changes(before.jobs, (_, _, _) => false)
+    and jobs.all_changes(before.jobs, (_, old_row, new_row) => {
+      (some(was), some(job)) = (old_row, new_row) else return false
+      job == Job { ..was, span: job.span, booked: job.booked }
+    })
     and worksheets.all_changes(before.worksheets, (_, _, _) => false)
     and zone == before.zone
+}
+
+// Each job that has changed is one of the user's own today, and still has its booked times.
+pub fn are_jobs_only_reported(before: State, after: State, user_id: Str, now: Reading) -> Bool {
+  after.jobs.all_changes(before.jobs, (_, old_row, new_row) => {
+    (some(was), some(job)) = (old_row, new_row) else return false
+    was.technician_id == user_id
+      and was.date == now.date
+      and job.as_booked() == was.as_booked()
+      and has_new_end(was, job, now)
+  })
+}
+
+fn has_new_end(was: Job, job: Job, now: Reading) -> Bool {
+  job.span.start == was.span.start and job.span.start < now.minute <= job.span.end
 }
 
 // Others can answer a request, which leaves it accepted or open, but can't change what it asks.
@@ -127,13 +146,29 @@ pub fn is_time_left_to_set_out(before: State, after: State, now: Reading) -> Boo
     or after.requests
       .all_with_key(it => it.day_number, now.date.day_number())
       .keys()
-      .all(id => not is_stranded(after, id, now) or is_stranded(before, id, now))
+      .all(id => {
+        not is_stranded(after, id, now)
+          or is_stranded(before, id, now)
+          or is_helpers_plan_the_same(before, after, id)
+      })
 }
 
 fn plans_nothing_new(before: State, after: State) -> Bool {
+  has_no_new_shift_or_drive(before, after)
+    and after.jobs.all_changes(before.jobs, (_, _, job) => job is none)
+}
+
+// A report changes its technician's jobs. To any other helper, it can only call something off.
+fn is_helpers_plan_the_same(before: State, after: State, request_id: Str) -> Bool {
+  helper_id = after.requests.get(request_id)?.helper_id() else return false
+  has_no_new_shift_or_drive(before, after) and after.jobs.all_changes(before.jobs, (_, was, job) => {
+    job is none or (job?.technician_id != helper_id and was?.technician_id != helper_id)
+  })
+}
+
+fn has_no_new_shift_or_drive(before: State, after: State) -> Bool {
   after.shifts.all_changes(before.shifts, (_, _, shift) => shift is none)
     and after.drives.all_changes(before.drives, (_, _, _) => false)
-    and after.jobs.all_changes(before.jobs, (_, _, job) => job is none)
 }
 
 fn is_stranded(db: State, id: Str, now: Reading?) -> Bool {

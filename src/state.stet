@@ -34,7 +34,21 @@ pub type JobNotes = Text where it.char_count() <= 1_000, "Keep the notes to 1,00
 // A technician sets out from their base district when their hours begin, and is back when they end.
 pub data Shift { base_id: Text, hours: Span, weekdays: List<Weekday> }
 
-pub data Job { technician_id: Text, date: Date, span: Span, district_id: Text }
+// `booked` has the times that a dispatcher gave it, while reports have left it at others.
+pub data Job {
+  technician_id: Text,
+  date: Date,
+  span: Span,
+  district_id: Text,
+  booked: Span? = none,
+}
+
+pub fn Job.as_booked(self) -> Span { @booked else @span }
+
+// The job as it is once a report has given it those times.
+pub fn Job.retimed(self, span: Span) -> Job {
+  Job { ..self, span, booked: if span == @as_booked() { none } else { @as_booked() } }
+}
 
 pub fn Job.stop(self, id: Str) -> Stop {
   Stop { id, span: @span, place: Place { district_id: @district_id, job_id: id } }
@@ -130,11 +144,18 @@ pub State is saved_state.Stored {
     only_own_name = after.names.all_changes(before.names, (id, _, _) => id == tx.user_id)
     tx.guard_rule("only a dispatcher can set someone else's name", only_own_name or is_dispatcher)
 
+    now = before.clock(tx.now)
     kept_plan = tx.keeps_rule(
       "only a dispatcher changes the plan",
       is_dispatcher or rules.is_plan_unchanged(before, after),
     )
     proved require kept_plan
+
+    kept_to_reports = tx.keeps_rule(
+      "a technician changes a job only by reporting an end",
+      is_dispatcher or rules.are_jobs_only_reported(before, after, tx.user_id, now),
+    )
+    proved require kept_to_reports
 
     kept_own_requests = tx.keeps_rule(
       "only its technician or a dispatcher manages a request",
@@ -160,7 +181,6 @@ pub State is saved_state.Stored {
       proved require if has_no_double_booking(before) { keeps_strangers_out }
     }
 
-    now = before.clock(tx.now)
     kept_fit =
       tx.keeps_rule("help is accepted only if it fits", rules.does_new_help_fit(before, after, now))
     proved require kept_fit
@@ -181,8 +201,7 @@ pub State is saved_state.Stored {
     tx.guard_rule("a new plan leaves a helper time to set out", leaves_time)
     if not tx.skips_proof {
       proved require if has_no_double_booking(before) {
-        commitments_spec.plans_nothing_new(before, after)
-          or commitments_spec.leaves_time_to_set_out(before, after, now)
+        commitments_spec.new_plans_leave_time(before, after, now)
       }
     }
 

@@ -82,6 +82,44 @@ test "only a dispatcher changes the plan" {
   expect broken_rule("ann", db => db.worksheets.put("furnace", sheet)) == rule
 }
 
+const report_rule = "a technician changes a job only by reporting an end"
+
+fn State.retime(edit self, id: Str, start: Int, end: Int) {
+  @jobs.put(id, (@jobs.get(id) else never).retimed(Span { start, end }))
+}
+
+test "a technician can only give a new end to a job of their own that has begun today" {
+  sunday = Date { year: 2027, month: 2, day: 28 }
+  (user_id, today, clock_shows, start, end, rule) = each(
+    ("ann", monday, "09:01", 540, 730, ""),
+    ("ann", monday, "11:00", 540, 660, ""),
+    ("ann", monday, "11:00", 540, 659, report_rule),
+    ("ann", monday, "09:00", 540, 730, report_rule),
+    ("ann", monday, "11:00", 530, 730, report_rule),
+    ("ann", monday, "11:00", 550, 730, report_rule),
+    ("ann", sunday, "11:00", 540, 730, report_rule),
+    ("bo", monday, "11:00", 540, 730, report_rule),
+  )
+  expect broken_rule(
+    user_id,
+    clock_shows: clock_shows,
+    today: today,
+    db => db.retime("furnace", start, end),
+  ) == rule
+}
+
+test "a technician can't hide a job's booked times, or change anything else about it" {
+  (job, rule) = each(
+    (job_for("ann", 540, 730), report_rule),
+    (
+      Job { ..job_for("ann", 540, 720), district_id: "ridge" },
+      "only a dispatcher changes the plan",
+    ),
+    (job_for("bo", 540, 720), "only a dispatcher changes the plan"),
+  )
+  expect broken_rule("ann", clock_shows: "11:00", db => db.jobs.put("furnace", job)) == rule
+}
+
 test "nobody is booked in two places at once" {
   rule = "nobody is booked in two places at once"
   expect broken_rule("dee", db => db.book("more", job_for("ann", 720, 800))) == ""

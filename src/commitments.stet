@@ -57,10 +57,14 @@ fn stranded(before: State, db: State, now: Reading, earliest: Reading?) -> List<
 
   upcoming(db, now).filter_map(((id, request)) => {
     :accepted(helper_id) = request.status else return none
-    if schedule.fit(db, helper_id, id, request.need, earliest) is :fits(_) { return none }
-    if schedule.fit(before, helper_id, id, request.need, earliest) is :blocked(_) { return none }
+    if not has_stopped_fitting(before, db, helper_id, id, request.need, earliest) { return none }
     some(Commitment { id, helper_id, need: request.need })
   })
+}
+
+pub fn has_stopped_fitting(before: State, db: State, helper_id: Str, id: Str, need: Need, earliest: Reading?) -> Bool {
+  schedule.fit(db, helper_id, id, need, earliest) is :blocked(_)
+    and schedule.fit(before, helper_id, id, need, earliest) is :fits(_)
 }
 
 // Call this after changing the plan. Its refusal undoes the change.

@@ -58,6 +58,7 @@ pub type Step =
   | released(helper_id: Text)
   | stranded(helper_id: Text)  // They were released because they could no longer get there.
   | canceled
+  | running_late(helper_id: Text)  // They were released by a report that a job of theirs overran.
 
 // `span` is the lift's time as it was then.
 pub data Event { at: Moment, actor_id: Text, step: Step, span: Span }
@@ -100,7 +101,7 @@ pub fn Request.version(self, id: Str) -> Version { Version { id, revision: @hist
 // The request as it is once that step has been taken.
 pub fn Request.after(self, step: Step, actor_id: Str, at: Moment) -> Request {
   status: Status = match step {
-    :posted | :moved | :declined(_) | :backed_out(_) | :released(_) | :stranded(_) => :open
+    :posted | :moved | :declined(_) | :backed_out(_) | :released(_) | :stranded(_) | :running_late(_) => :open
     :asked(helper_id) => :asked(helper_id)
     :accepted => :accepted(actor_id)
     :canceled => :canceled

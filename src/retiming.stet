@@ -3,16 +3,36 @@
 import calls
 import ../share/clock { Reading, Span }
 import ./account
+import ./commitments
 import ./request { Need, Request }
+import ./schedule
 import ./state { Job, State }
 
-// Gives the job its new end, or else refuses with the reason.
-pub fn apply(edit db: State, id: Str, job: Job, end: Int, at: Moment) {
+// Gives the job its new end, or else refuses with the reason. The technician's requests are left
+// for the caller to deal with.
+pub fn apply(edit db: State, id: Str, job: Job, end: Int, actor_id: Str, at: Moment) {
   now = db.clock(at)
   check_can_report(db, job, now)
   if end < now.minute { fail calls.invalid("That time has passed. Choose this minute or later.") }
-  if end > job.span.end { fail calls.invalid("A job can't be made longer yet.") }
-  db.jobs.put(id, job.retimed(span_of(job.span.start, end)))
+  before = copy db
+  move_jobs(edit db, id, job, end)
+  drop_lifts(before, edit db, job, actor_id, at)
+}
+
+// ## The jobs
+
+fn move_jobs(edit db: State, id: Str, job: Job, end: Int) {
+  later = later_jobs(db, job)
+  var last = job.retimed(span_of(job.span.start, end))
+  db.jobs.put(id, last)
+  if end <= job.span.end { return }
+
+  for (next_id, next) in later {
+    start = last.span.end + (db.travel().between(last.district_id, next.district_id) else 0)
+    if start <= next.span.start { return }
+    last = next.retimed(span_of(start, start + next.span.minutes()))
+    db.jobs.put(next_id, last)
+  }
 }
 
 fn span_of(start: Int, end: Int) -> Span {
@@ -21,12 +41,49 @@ fn span_of(start: Int, end: Int) -> Span {
 }
 
 // Their jobs that day after this one, by id and in order.
-fn later_jobs(db: State, job: Job) -> List<(Text, Job)> {
+pub fn later_jobs(db: State, job: Job) -> List<(Text, Job)> {
   db.jobs
     .all_with_key(it => it.day, (job.date, job.technician_id))
     .to_list()
     .filter(((_, other)) => other.span.start >= job.span.end)
     .sorted_by(((_, other)) => other.span.start)
+}
+
+// ## The help that they were to give
+
+// None of these lifts has begun, so none leaves a visit.
+fn drop_lifts(before: State, edit db: State, job: Job, actor_id: Str, at: Moment) {
+  (helper_id, now) = (job.technician_id, db.clock(at))
+  overlapped = lifts_ahead(db, job, now).filter(((id, lift)) => {
+    schedule.clash(db, helper_id, job.date, lift.need.stop(id)) is not none
+  })
+
+  for (id, lift) in overlapped {
+    db.requests.put(id, lift.after(:running_late(helper_id), actor_id, at))
+  }
+
+  while first_stranded(before, db, job, now) is some((id, lift)) {
+    db.requests.put(id, lift.after(:running_late(helper_id), actor_id, at))
+  }
+}
+
+fn first_stranded(before: State, db: State, job: Job, now: Reading) -> (Text, Request)? {
+  copy lifts_ahead(db, job, now).first_where(((id, lift)) => {
+    commitments.has_stopped_fitting(before, db, job.technician_id, id, lift.need, none)
+  })
+}
+
+// The lifts that its technician has accepted that day and that haven't begun, oldest request first.
+fn lifts_ahead(db: State, job: Job, now: Reading) -> List<(Text, Request)> {
+  db.requests
+    .all_with_key(it => it.helper_day, (job.date, job.technician_id))
+    .to_list()
+    .filter(((_, lift)) => not lift.need.has_begun(now))
+}
+
+// Those that `apply` has released them from, as they were before it.
+pub fn dropped_lifts(before: State, after: State, job: Job, now: Reading) -> List<(Text, Request)> {
+  lifts_ahead(before, job, now).filter(((id, lift)) => after.requests.get(id)?.status != lift.status)
 }
 
 // ## When it's too late
@@ -88,5 +145,12 @@ pub fn displaced(before: State, after: State, job: Job) -> List<(Text, Request)>
 
 fn is_displaced(before: State, after: State, need: Need) -> Bool {
   (was, span) = (before.job_of(need).span, after.job_of(need).span)
-  span != was and need.span.end > span.end
+  if span.start == was.start { span.end < was.end and span.end < need.span.end } else { not span.covers(need.span) }
+}
+
+// A displaced request moves with a job that was pushed. It's none if its job now ends too soon.
+pub fn new_time(before: State, after: State, need: Need) -> Span? {
+  delay = after.job_of(need).span.start - before.job_of(need).span.start
+  if delay == 0 { return none }
+  clock.span(need.span.start + delay, need.span.end + delay) else panic("a lift is within its job")
 }

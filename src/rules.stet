@@ -34,12 +34,24 @@ pub fn are_jobs_only_reported(before: State, after: State, user_id: Str, now: Re
     was.technician_id == user_id
       and was.date == now.date
       and job.as_booked() == was.as_booked()
-      and has_new_end(was, job, now)
+      and (has_new_end(was, job, now) or is_pushed(before, after, was, job))
   })
 }
 
 fn has_new_end(was: Job, job: Job, now: Reading) -> Bool {
   job.span.start == was.span.start and job.span.start < now.minute <= job.span.end
+}
+
+// It keeps its length, and starts just as its technician can get there from a job that now ends later.
+fn is_pushed(before: State, after: State, was: Job, job: Job) -> Bool {
+  day = after.jobs.all_with_key(it => it.day, (was.date, was.technician_id)).to_list()
+  job.span.start > was.span.start and job.span.minutes() == was.span.minutes() and day.any(((id, previous)) => {
+    drive = after.travel().between(previous.district_id, job.district_id) else 0
+    previous.span.end + drive == job.span.start
+      and before.jobs.get(id) is some(earlier)
+      and earlier.span.end < previous.span.end
+      and earlier.span.start <= was.span.start
+  })
 }
 
 // Others can answer a request, which leaves it accepted or open, but can't change what it asks.

@@ -153,6 +153,7 @@ fn tell(db: State, event: Event) -> Text {
     :released(helper_id) => "{actor} released {account.name_of(db, helper_id)}."
     :stranded(helper_id) =>
       "{account.name_of(db, helper_id)}'s day changed, and this no longer fits it."
+    :running_late(helper_id) => "{account.name_of(db, helper_id)} is running late, and can't come."
     :canceled => "{actor} canceled the request."
   }
 }

@@ -108,6 +108,22 @@ test "a technician can only give a new end to a job of their own that has begun 
   ) == rule
 }
 
+test "a technician's later job is only pushed by an overrun, and just far enough" {
+  var before = sample_state()
+  before.book("next", job_for("ann", 730, 800))
+  (first_ends, start, end, rule) = each(
+    (725, 735, 805, ""),
+    (725, 736, 806, report_rule),
+    (725, 735, 806, report_rule),
+    (715, 725, 795, report_rule),
+    (720, 735, 805, report_rule),
+  )
+  expect broken_rule("ann", before, clock_shows: "11:00", db => {
+    db.retime("furnace", 540, first_ends)
+    db.retime("next", start, end)
+  }) == rule
+}
+
 test "a technician can't hide a job's booked times, or change anything else about it" {
   (job, rule) = each(
     (job_for("ann", 540, 730), report_rule),

@@ -30,23 +30,27 @@ Updates is jobs.Queue {
 }
 
 pub fn record(edit db: State, edit tx: Tx, id: Str, saved: Request, step: Step) {
-  changed = saved.after(step, tx.user_id, tx.now)
-  for recipient_id in people_affected(saved, step) {
-    // Whoever strands a helper was calling off some other lift, and may not know of it.
-    if recipient_id == tx.user_id and step is not :stranded(_) { continue }
-    Updates {}.add(edit tx, recipient_id, Update {
-      request_id: id,
-      recipient_id,
-      revision: changed.history.size,
-    })
-  }
+  announce(edit tx, id, saved, step)
 
   // Any step ends accepted help.
   if visits.so_far(saved, db.clock(tx.now)) is some(visit) {
     db.visits.insert((id, saved.history.size), visit)
   }
 
-  db.requests.put(id, changed)
+  db.requests.put(id, saved.after(step, tx.user_id, tx.now))
+}
+
+// Sends the mail about a step that this change saves. `saved` is the request as it was before that.
+pub fn announce(edit tx: Tx, id: Str, saved: Request, step: Step) {
+  for recipient_id in people_affected(saved, step) {
+    // Whoever strands a helper was calling off some other lift, and may not know of it.
+    if recipient_id == tx.user_id and step is not :stranded(_) { continue }
+    Updates {}.add(edit tx, recipient_id, Update {
+      request_id: id,
+      recipient_id,
+      revision: saved.history.size + 1,
+    })
+  }
 }
 
 fn people_affected(saved: Request, step: Step) -> List<Text> {

@@ -13,6 +13,9 @@
 .appointment.help { border-left-color: var(--primary); background: var(--lift-tint) }
 .appointment > * { margin: 0 }
 .appointment > button { justify-self: start; margin-top: .4rem }
+.appointment > .actions { margin-top: .4rem }
+.actions:not(:has(button)) { display: none }
+.booked { font-size: .875rem; color: var(--warning) }
 .when { font-size: .875rem; font-weight: 600; color: var(--muted-foreground) }
 .detail { display: flex; gap: .5rem; white-space: pre-line }
 .detail :global(svg) { flex: none; margin-top: .2em }

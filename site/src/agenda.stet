@@ -6,6 +6,7 @@ import ../../src/my_day { MyDay }
 import ../../src/summary { Summary }
 import ./inbox_cards { DeclineDialog }
 import ./lift_form { PostDialog }
+import ./report_form { ReportDialog }
 import ./request_parts { RequestLink }
 
 pub view Agenda(day: MyDay) {
@@ -36,9 +37,11 @@ fn drive_text(entry: Entry) -> Text {
 
 view Appointment(day: MyDay, entry: Entry) {
   var is_posting = false
+  var is_reporting = false
 
   <div class="card appointment" class.help={entry.kind is not :job}>
     <p class="when">"{entry.span.text()} · {entry.district}"</p>
+    if entry.booked is some(booked) { <p class="booked">"Booked for {booked.text()}"</p> }
     <h2>{entry.title}</h2>
     if not entry.address.is_blank() {
       <p class="detail"><Icon name={icons.map_pin}/>{entry.address}</p>
@@ -54,12 +57,24 @@ view Appointment(day: MyDay, entry: Entry) {
         <BackOutButton request={request}/>
       }
     }
-    if entry.kind is :job and not is_over(day, entry) {
-      <button aria-label="Ask for a hand with {entry.title}" on.click={@is_posting = true}>
-        <Icon name={icons.hand}/>"Ask for a hand"
-      </button>
+    if entry.kind is :job {
+      <div class="row actions">
+        if not is_over(day, entry) {
+          <button aria-label="Ask for a hand with {entry.title}" on.click={@is_posting = true}>
+            <Icon name={icons.hand}/>"Ask for a hand"
+          </button>
+        }
+        if day.date == day.now.date and entry.span.start < day.now.minute {
+          <button aria-label="Report the end of {entry.title}" on.click={@is_reporting = true}>
+            <Icon name={icons.clock}/>"Report the end"
+          </button>
+        }
+      </div>
     }
   </div>
+  if @is_reporting {
+    <ReportDialog job={entry} day={day.itinerary.entries} on.close={@is_reporting = false}/>
+  }
   if @is_posting {
     <PostDialog
       job={entry}

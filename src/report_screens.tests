@@ -102,3 +102,43 @@ test "Finished is the minute in which it's confirmed, and is saved once whatever
       and not bo.is_visible("Confirm")
   })
 }
+
+test "a dispatcher reports from the board, which shows the booked times until she edits them" {
+  play(() => {
+    Day { firm, .. } = tight_day()
+    dee = firm.dee.open_tab("/board")
+    dee.click("Boiler, 8:00–10:00 AM, Harbor")
+    dee.click("Report the end")
+    dee.type("Or at", "11:20")
+    expect dee.texts(css(".effects li"))[1]
+      == "Ducts moves to 1:55–3:10 PM From 1:45–3:00 PM, in Ridge"
+    dee.click("Confirm")
+    expect dee.value("Ends") == "11:20"
+    expect dee.texts(css("dialog .booked"))
+      == ["Booked for 8:00–10:00 AM. A report has changed its times."]
+
+    // Saving the form that was open doesn't undo the report.
+    dee.type("Notes", "Rang them")
+    dee.click("Save")
+    expect dee.texts(css(".job .booked"))
+      == ["Booked 8:00–10:00 AM", "Booked 11:30 AM–1:30 PM", "Booked 1:45–3:00 PM"]
+
+    dee.click("Ducts, 1:55–3:10 PM, Ridge. Booked for 1:45–3:00 PM")
+    expect not dee.is_visible("Report the end")
+    dee.type("Ends", "15:15")
+    dee.click("Save")
+    expect dee.count(css(".job .booked")) == 2 and dee.is_visible("Ducts, 1:55–3:15 PM, Ridge")
+  })
+}
+
+test "the dialog fits a phone" {
+  play(() => {
+    Day { firm, .. } = tight_day()
+    bo = firm.bo.client.open_tab("/")
+    bo.resize(360, 740)
+    bo.click("Report the end of Boiler")
+    bo.type("Or at", "11:20")
+    expect not bo.overflows_horizontally(css("dialog"))
+      and not bo.overflows_horizontally(css("html"))
+  })
+}

@@ -6,7 +6,7 @@ import ../../src/my_day { MyDay }
 import ../../src/summary { Summary }
 import ./inbox_cards { DeclineDialog }
 import ./lift_form { PostDialog }
-import ./report_form { ReportDialog }
+import ./report_form { ReportDialog, can_report }
 import ./request_parts { RequestLink }
 
 pub view Agenda(day: MyDay) {
@@ -64,7 +64,7 @@ view Appointment(day: MyDay, entry: Entry) {
             <Icon name={icons.hand}/>"Ask for a hand"
           </button>
         }
-        if day.date == day.now.date and entry.span.start < day.now.minute {
+        if can_report(entry, day.date, day.now) {
           <button aria-label="Report the end of {entry.title}" on.click={@is_reporting = true}>
             <Icon name={icons.clock}/>"Report the end"
           </button>

@@ -8,6 +8,7 @@ import ../../src/board { Board }
 import ../../src/jobs { JobForm, SavedJob }
 import ./layout { Field }
 import ./lift_form { PostDialog }
+import ./report_form { ReportDialog, can_report }
 import ./request_parts { RequestLink }
 
 pub view NewJobDialog(board: Board, technician_id: Text, on.close) {
@@ -39,10 +40,12 @@ pub view NewJobDialog(board: Board, technician_id: Text, on.close) {
 pub view JobDialog(board: Board, job: SavedJob, on.close) {
   live decision = calls.deciding_on(job)
   live is_past = board.date < board.now.date
-  live entry = copy board.lanes.flat_map(lane => lane.entries).first_where(it => it.id == job.id)
+  live entries = board.lanes.flat_map(lane => lane.entries)
+  live entry = copy @entries.first_where(it => it.id == job.id)
   live minutes_gone = board.now.minutes_gone(board.date)
   var draft = Draft.of(job.form)
   var is_posting = false
+  var is_reporting = false
 
   action delete() {
     skip if running
@@ -70,15 +73,27 @@ pub view JobDialog(board: Board, job: SavedJob, on.close) {
       <h2>
         if @is_past { "A past job" } else { "Edit a job" }
       </h2>
+      if @entry?.booked is some(booked) {
+        <p class="alert warning booked">
+          "Booked for {booked.text()}. A report has changed its times."
+        </p>
+      }
       <fieldset class="bare" disabled={@is_past}>
         <JobFields board={board} job={edit @draft}/>
       </fieldset>
       for request in board.requests if request.job_id == job.id { <RequestLink request={request}/> }
-      if @entry is some(it) and it.span.end > @minutes_gone {
-        <div>
-          <button type="button" on.click={@is_posting = true}>
-            <Icon name={icons.hand}/>"Ask for a hand"
-          </button>
+      if @entry is some(it) and not @is_past {
+        <div class="row">
+          if it.span.end > @minutes_gone {
+            <button type="button" on.click={@is_posting = true}>
+              <Icon name={icons.hand}/>"Ask for a hand"
+            </button>
+          }
+          if can_report(it, board.date, board.now) {
+            <button type="button" on.click={@is_reporting = true}>
+              <Icon name={icons.clock}/>"Report the end"
+            </button>
+          }
         </div>
       }
       <footer>
@@ -94,6 +109,9 @@ pub view JobDialog(board: Board, job: SavedJob, on.close) {
   </dialog.Dialog>
   if @is_posting and @entry is some(it) {
     <PostDialog key={it.id} job={it} minutes_gone={@minutes_gone} on.close={@is_posting = false}/>
+  }
+  if @is_reporting and @entry is some(it) {
+    <ReportDialog key={it.id} job={it} day={@entries} on.close={@is_reporting = false}/>
   }
 }
 

@@ -1,10 +1,10 @@
 // The dialog in which someone says when a job will really end, and sees what that would do.
 import calls
 import icons { Icon }
-import time { TimeOfDay }
+import time { Date, TimeOfDay }
 import widgets/dialog
 import widgets/toasts
-import ../../share/clock { Span }
+import ../../share/clock { Reading, Span }
 import ../../src/itinerary { Entry }
 import ../../src/reports { Effects, NewEnd }
 import ./layout { Field }
@@ -13,6 +13,11 @@ table Shortcut | label: Str | end: NewEnd {
   finished | "Finished" | :finished
   quarter_hour | "15 more minutes" | :more(15)
   half_hour | "30 more minutes" | :more(30)
+}
+
+// The server says why, if it's too late by now.
+pub fn can_report(job: Entry, date: Date, now: Reading) -> Bool {
+  date == now.date and job.span.start < now.minute
 }
 
 // `day` has the technician's other appointments, for the titles of those that would move.

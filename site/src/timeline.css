@@ -29,6 +29,8 @@
 }
 .job:hover { filter: brightness(.96) }
 .job small { font-size: .72rem }
+.job .booked { color: var(--warning); font-weight: 600 }
+.lane:has(.booked) { min-height: 4.75rem }
 @container (max-width: 10.5rem) { .hours { display: none } }
 .job.tight { border-left-color: var(--warning) }
 .job :global(svg) { display: inline; width: .9em; height: .9em; margin-right: .25em; vertical-align: -.1em; color: var(--warning) }

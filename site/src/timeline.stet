@@ -128,7 +128,8 @@ view Stretch(scale: Scale, start: Int, end: Int, children: view() = view() {}, .
 }
 
 view JobBlock(entry: Entry, on.open) {
-  live summary = "{entry.title}, {entry.span.text()}, {entry.district}"
+  live as_booked = if entry.booked is some(booked) { ". Booked for {booked.text()}" } else { "" }
+  live summary = "{entry.title}, {entry.span.text()}, {entry.district}{@as_booked}"
   live warning = if entry.minutes_short > 0 {
     ". The drive here is {entry.minutes_short} min too long"
   } else {
@@ -146,6 +147,7 @@ view JobBlock(entry: Entry, on.open) {
       if entry.minutes_short > 0 { <Icon name={icons.triangle_alert}/> } {entry.title}
     </strong>
     <small>{entry.district}<span class="hours">" · {entry.span.text()}"</span></small>
+    if entry.booked is some(booked) { <small class="booked">"Booked {booked.text()}"</small> }
   </button>
 }
 

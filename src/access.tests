@@ -46,8 +46,9 @@ const only_for_admins = """
 fn set_up_technicians(name: Str) -> Customer {
   (signed_out, admin) = (joined("old-{name}"), signed_in("admin"))
   expect signed_out.post("/_calls/sign_out", "").status() == 204
-  ((clerk, _), (leaver, leaver_id)) =
+  ((clerk, clerk_id), (leaver, leaver_id)) =
     (invited("clerk-{name}", :dispatcher), invited("left-{name}", :dispatcher))
+  admin.send(Server.people.set_role(clerk_id, :dispatcher))
   district = admin.send(Server.districts.add("{name} town"))
   set_drive(admin, district, district, none, 5)
   (lifter, mate) = (hire(admin, name, district), hire(admin, "mate-{name}", district))
@@ -59,7 +60,12 @@ fn set_up_technicians(name: Str) -> Customer {
     name,
   )
   begun = admin.send(Server.jobs.add(job_form(lifter, district, "08:00-09:50")))
-  report(lifter.client, begun, until("09:45"))
+  _ = lifter.post(begun, "09:40", 10, load: "{name}'s boiler")
+  for end in [until("09:30"), :finished, :more(15)] {
+    _ = lifter.client.send(Server.reports.preview(begun, end))
+  }
+
+  report(lifter.client, begun, until("09:52"))
   shift = some(usual_shift(district))
   _ = admin.send(Server.crew.set_shift(lifter.id, Edit.of(shift, shift)))
   admin.send(Server.people.invite("new-{name}", "new-{name}@example.com", :technician))

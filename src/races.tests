@@ -7,6 +7,7 @@ import ./answers { accepting, asking, bo_is_asked }
 import ./commitments { lifts_of }
 import ./helpers { Firm, job_form, monday, open_firm, set_drive }
 import ./main { play }
+import ./reports { Day, day_of, tight_day, until }
 import ./request { Version }
 import ./summary { Trip }
 import ./drives
@@ -76,6 +77,49 @@ test "a helper who accepts just as their technician is disabled isn't left booke
       notices = firm.bo.client.send(Server.inbox.show()).called_off
       expect notices.size == if replies[1].status() == 200 { 1 } else { 0 }
     })
+  })
+}
+
+test "a report that races with an acceptance or another report saves only what was shown" {
+  set_time_limit(3m)
+  play(() => {
+    Day { firm, harbor_job, anns_job, .. } = tight_day()
+    id = firm.ann.post(anns_job, "10:50", 10)
+    firm.ann.client.send(asking(id, 1, firm.bo))
+    shown = firm.bo.client.send(Server.reports.preview(harbor_job, :more(30)))
+    reporting = Server.reports.save(Seen.of(shown.effects), :more(30))
+    longer = firm.bo.client.send(Server.reports.preview(harbor_job, until("11:00")))
+    simulate(only: [], () => {
+      replies = tasks.map_index(4, i => match i {
+        0 => firm.bo.client.post_call(reporting)
+        1 => firm.dee.post_call(reporting)
+        2 => firm.dee.post_call(Server.reports.save(Seen.of(longer.effects), until("11:00")))
+        else => firm.bo.client.post_call(accepting(id, extra_minutes: 0, leave_by: "10:50"))
+      })
+
+      expect replies[..3].count(reply => reply.status() == 200) == 1
+      (is_longer, has_accepted) = (replies[2].status() == 200, replies[3].status() == 200)
+      expect not (is_longer and has_accepted)
+      expect lifts_of(firm, firm.bo) == if has_accepted { [650] } else { [] }
+      expect day_of(firm, firm.bo)[0]
+        .starts_with(if is_longer { "8:00–11:00" } else { "8:00–10:30" })
+    })
+  })
+}
+
+test "a report is saved whole or not at all, even if the server crashes or its disk fails" {
+  set_time_limit(5m)
+  play(() => {
+    Day { firm, harbor_job, .. } = tight_day()
+    before = day_of(firm, firm.bo)
+    shown = firm.bo.client.send(Server.reports.preview(harbor_job, until("11:20")))
+    reporting = Server.reports.save(Seen.of(shown.effects), until("11:20"))
+    reply = simulate(() => firm.bo.client.post_call(reporting))
+    kill()
+    start([])
+    after = day_of(firm, firm.bo)
+    is_saved = after.size == 3 and after.all(entry => entry.contains("booked"))
+    expect is_saved or (after == before and reply.end is not :status(200))
   })
 }
 

@@ -1,6 +1,7 @@
 // Plays a generated morning, today or tomorrow, against the real server. After each step it drives
 // every helper's route by itself, from what the board shows, and shares no code with the matcher to
-// do so. It also compares each helper's mail with how their lifts on the board have changed.
+// do so. It also compares each helper's mail with how their lifts on the board have changed, and
+// each report with report_model.tests.
 import calls { Edit, Seen }
 import time { Date }
 import server/scenarios { Checkpoint, checkpoint, wait }
@@ -12,6 +13,8 @@ import ./helpers { Firm, Technician, monday, open_firm, tuesday }
 import ./itinerary { Entry }
 import ./jobs { JobForm }
 import ./main { play }
+import ./report_model
+import ./reports { NewEnd }
 import ./summary { Summary }
 import ./updates { mail_to }
 import ./drives
@@ -35,6 +38,7 @@ type Action =
   | decline(Pick)
   | release(Pick)
   | cancel(Pick)
+  | report(job: Pick, end: Pick)
   | let_time_pass(Pick)
 
 // In a long morning, the whole crew would soon have left.
@@ -71,10 +75,52 @@ test "however a lift is called off, and whatever follows, the minutes that were 
       :delete_job(0),
       :leave_crew(0),
       :leave_crew(1),
+      :report(0, 0),
     )
     step(firm, monday, calling_off)
     for action in actions { step(firm, monday, action) }
   })
+}
+
+data Round { minutes_later: Pick, action: Action, job: Pick, end: Pick }
+
+test "whatever is reported on a tight day, it does what the model says" (
+  rounds: [Round; 4],
+  harbor_to_ridge: Pick,
+) with scenarios {
+  set_time_limit(10m)
+  play(() => {
+    firm = open_firm()
+    start_tight(firm)
+    step(firm, monday, :set_drive(0, 2, harbor_to_ridge))
+    for round in rounds {
+      wait(1m * round.minutes_later)
+      step(firm, monday, :report(round.job, round.end))
+      step(firm, monday, round.action)
+    }
+  })
+}
+
+// Each of them has three jobs, and gives and gets help between those.
+fn start_tight(firm: Firm) {
+  anns = [(firm.mill, "08:00-11:05"), (firm.mill, "11:05-11:50"), (firm.ridge, "12:10-13:00")]
+  bos = [(firm.harbor, "08:00-09:45"), (firm.ridge, "11:30-12:15"), (firm.ridge, "12:25-13:30")]
+  cys = [(firm.ridge, "08:30-11:20"), (firm.ridge, "12:00-12:20"), (firm.mill, "13:30-14:00")]
+  [ann, bo, cy] = [(firm.ann, anns), (firm.bo, bos), (firm.cy, cys)].map(((who, jobs)) => {
+    jobs.map(((district, hours)) => firm.book(who, district, hours))
+  }) else never
+
+  for (job, starts, helper) in [
+    (cy[0], "11:00", firm.bo),
+    (ann[0], "10:10", firm.bo),
+    (ann[0], "10:25", firm.bo),
+    (bo[1], "11:35", firm.cy),
+    (ann[2], "12:30", firm.cy),
+    (bo[2], "12:50", firm.cy),
+    (bo[2], "13:15", firm.ann),
+  ] {
+    _ = reports.book_helper(firm, job, starts, 10, helper)
+  }
 }
 
 // Each step begins on a new minute, so that the clock doesn't move on while it's being checked.
@@ -189,7 +235,63 @@ fn act(firm: Firm, shown: Board, action: Action) {
         }
       )
     }
+    :report(pick, end) => {
+      // Most jobs haven't begun, and few reports would go through if those were chosen as often.
+      begun = shown.jobs.filter(job => clock.minute_of(job.form.starts) < shown.now.minute)
+      report(
+        firm,
+        shown,
+        (choose(if pick < 50 { begun } else { shown.jobs }, pick) else return).id,
+        end,
+      )
+    }
     :let_time_pass(minutes) => wait(1m * (minutes / 2))
+  }
+}
+
+// What's shown and what's saved both have to be as the model says.
+fn report(firm: Firm, shown: Board, job_id: Str, pick: Pick) {
+  (was, now) = (report_model.plan_on(shown, job_id), shown.now.minute)
+  job = was.jobs.first_where(it => it.id == job_id) else never
+  typed = if pick < 58 { now + (pick - 10) * 4 } else { 1320 + (pick - 58) * 119 }
+  (choice, end): (NewEnd, Int) = match pick {
+    0..=2 => (:finished, now)
+    3..=5 => (:more(15), max(job.end, now) + 15)
+    6..=8 => (:more(30), max(job.end, now) + 30)
+    else => (:at(clock.time_of(typed)), typed)
+  }
+
+  plan = report_model.plan_after(
+    shown,
+    firm.dee.send(Server.drives.chart()).rows,
+    job_id,
+    end,
+  ) else {
+    expect reports.refused(firm.dee, job_id, choice) != ""
+    return
+  }
+
+  effects = firm.dee.send(Server.reports.preview(job_id, choice)).effects
+  expect effects.jobs.map(it => (it.id, Int(it.to.start)))
+    == plan.jobs.filter(it => it.id != job_id and not was.jobs.has(it)).map(it => (it.id, it.start))
+  expect effects.requests
+      .map(it => (it.id, it.to.map(span => Int(span.start))))
+      .sorted_by(it => it.0[..])
+    == was.requests.filter(it => not plan.requests.has(it)).map(it => {
+      (it.id, plan.requests.first_where(moved => moved.id == it.id)?.start)
+    })
+
+  expect effects.lifts.map(it => it.id).sorted()
+    == was.lifts.filter(it => not plan.lifts.has(it)).map(it => it.id)
+
+  firm.dee.send(Server.reports.save(Seen.of(effects), choice))
+  after = firm.dee.send(Server.board.show(shown.date))
+  expect report_model.plan_on(after, job_id) == plan
+  expect after.jobs.all(
+    it => plan.jobs.any(own => own.id == it.id) or shown.jobs.any(other => other.form == it.form)
+  )
+  for change in effects.requests {
+    expect after.requests.all(it => it.id != change.id or it.helper == "")
   }
 }
 

@@ -62,7 +62,14 @@ fn stranded(before: State, db: State, now: Reading, earliest: Reading?) -> List<
   })
 }
 
-pub fn has_stopped_fitting(before: State, db: State, helper_id: Str, id: Str, need: Need, earliest: Reading?) -> Bool {
+pub fn has_stopped_fitting(
+  before: State,
+  db: State,
+  helper_id: Str,
+  id: Str,
+  need: Need,
+  earliest: Reading?,
+) -> Bool {
   schedule.fit(db, helper_id, id, need, earliest) is :blocked(_)
     and schedule.fit(before, helper_id, id, need, earliest) is :fits(_)
 }

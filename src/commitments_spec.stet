@@ -28,7 +28,8 @@ pub spec fn leaves_time_to_set_out(before: State, after: State, now: Reading) ->
 // That holds for each helper whose plan has anything new in it.
 pub spec fn new_plans_leave_time(before: State, after: State, now: Reading) -> Bool {
   every id: Text {
-    if is_stranded(after, id, now) and after.requests.row(id)?.status is some(:accepted(helper_id)) {
+    if is_stranded(after, id, now)
+        and after.requests.row(id)?.status is some(:accepted(helper_id)) {
       is_stranded(before, id, now) or plans_nothing_new_for(before, after, helper_id)
     }
   }

@@ -8,12 +8,10 @@ import ./helpers { Firm, at, monday, open_firm, refusal, set_drive, tuesday }
 import ./jobs { JobForm }
 import ./main { play }
 import ./reports { Day, book_helper, day_of, refused, report, stage_of, tight_day, until }
-import ./request { Version }
 import ./trip_changes { once_mail_has_gone }
 import ./updates { is_one_saying, mail_to }
 import ./board
 import ./inbox
-import ./requests
 import ./shortlist
 
 with scenarios

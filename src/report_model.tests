@@ -3,7 +3,6 @@
 import ./board { Board }
 import ./drives { ChartRow }
 import ./itinerary { Entry, Itinerary }
-import ./summary { Summary }
 
 // An appointment or a request, with its minutes. `site` is the id of the job that it's at.
 pub data Slot { id: Text, start: Int, end: Int, district: Text, site: Text }
@@ -17,7 +16,13 @@ fn lane_of(shown: Board, job_id: Str) -> Itinerary {
 
 fn slot_of(shown: Board, entry: Entry) -> Slot {
   site = copy shown.requests.first_where(it => it.id == entry.id)?.job_id else entry.id
-  Slot { id: entry.id, start: entry.span.start, end: entry.span.end, district: entry.district, site }
+  Slot {
+    id: entry.id,
+    start: entry.span.start,
+    end: entry.span.end,
+    district: entry.district,
+    site,
+  }
 }
 
 // The plan of whoever has that job.
@@ -34,7 +39,10 @@ pub fn plan_on(shown: Board, job_id: Str) -> Plan {
   Plan {
     jobs: lane.entries.filter(it => it.kind is :job).map(it => slot_of(shown, it)),
     requests: requests.sorted_by(it => it.id[..]),
-    lifts: lane.entries.filter(it => it.kind is :lift).map(it => slot_of(shown, it)).sorted_by(it => it.id[..]),
+    lifts: lane.entries
+      .filter(it => it.kind is :lift)
+      .map(it => slot_of(shown, it))
+      .sorted_by(it => it.id[..]),
   }
 }
 
@@ -83,11 +91,18 @@ fn is_refused(shown: Board, job: Slot, later: [Slot], end: Int) -> Bool {
     or help.any(entry => job.end <= entry.span.start < now)
 }
 
-fn lifts_kept(shown: Board, chart: [ChartRow], job_id: Str, jobs: [Slot], lifts: [Slot]) -> List<Slot> {
+fn lifts_kept(
+  shown: Board,
+  chart: [ChartRow],
+  job_id: Str,
+  jobs: [Slot],
+  lifts: [Slot],
+) -> List<Slot> {
   lane = lane_of(shown, job_id)
   var kept = lifts.filter(lift => jobs.all(job => job.end <= lift.start or lift.end <= job.start))
   loop {
-    // A lift that's still to come is after the job that was reported, so that's never the first stop.
+    // A lift that's still to come is after the job that was reported, so that's never the first
+    // stop.
     (base, hours) = (lane.base else return kept, lane.hours else return kept)
     home = Slot { id: "", start: hours.end, end: hours.end, district: base, site: "" }
     route = (jobs + kept).sorted_by(it => it.start) + [home]

@@ -101,7 +101,13 @@ pub fn Request.version(self, id: Str) -> Version { Version { id, revision: @hist
 // The request as it is once that step has been taken.
 pub fn Request.after(self, step: Step, actor_id: Str, at: Moment) -> Request {
   status: Status = match step {
-    :posted | :moved | :declined(_) | :backed_out(_) | :released(_) | :stranded(_) | :running_late(_) => :open
+    :posted
+      | :moved
+      | :declined(_)
+      | :backed_out(_)
+      | :released(_)
+      | :stranded(_)
+      | :running_late(_) => :open
     :asked(helper_id) => :asked(helper_id)
     :accepted => :accepted(actor_id)
     :canceled => :canceled

@@ -42,16 +42,19 @@ fn has_new_end(was: Job, job: Job, now: Reading) -> Bool {
   job.span.start == was.span.start and job.span.start < now.minute <= job.span.end
 }
 
-// It keeps its length, and starts just as its technician can get there from a job that now ends later.
+// It keeps its length, and starts just as its technician can get there from a job that now ends
+// later.
 fn is_pushed(before: State, after: State, was: Job, job: Job) -> Bool {
   day = after.jobs.all_with_key(it => it.day, (was.date, was.technician_id)).to_list()
-  job.span.start > was.span.start and job.span.minutes() == was.span.minutes() and day.any(((id, previous)) => {
-    drive = after.travel().between(previous.district_id, job.district_id) else 0
-    previous.span.end + drive == job.span.start
-      and before.jobs.get(id) is some(earlier)
-      and earlier.span.end < previous.span.end
-      and earlier.span.start <= was.span.start
-  })
+  job.span.start > was.span.start
+    and job.span.minutes() == was.span.minutes()
+    and day.any(((id, previous)) => {
+      drive = after.travel().between(previous.district_id, job.district_id) else 0
+      previous.span.end + drive == job.span.start
+        and before.jobs.get(id) is some(earlier)
+        and earlier.span.end < previous.span.end
+        and earlier.span.start <= was.span.start
+    })
 }
 
 // Others can answer a request, which leaves it accepted or open, but can't change what it asks.
@@ -155,14 +158,11 @@ pub fn is_nobody_stranded(before: State, after: State, now: Reading) -> Bool {
 // may be there already, and can go on from it as they had meant to.
 pub fn is_time_left_to_set_out(before: State, after: State, now: Reading) -> Bool {
   plans_nothing_new(before, after)
-    or after.requests
-      .all_with_key(it => it.day_number, now.date.day_number())
-      .keys()
-      .all(id => {
-        not is_stranded(after, id, now)
-          or is_stranded(before, id, now)
-          or is_helpers_plan_the_same(before, after, id)
-      })
+    or after.requests.all_with_key(it => it.day_number, now.date.day_number()).keys().all(id => {
+      not is_stranded(after, id, now)
+        or is_stranded(before, id, now)
+        or is_helpers_plan_the_same(before, after, id)
+    })
 }
 
 fn plans_nothing_new(before: State, after: State) -> Bool {
@@ -173,9 +173,10 @@ fn plans_nothing_new(before: State, after: State) -> Bool {
 // A report changes its technician's jobs. To any other helper, it can only call something off.
 fn is_helpers_plan_the_same(before: State, after: State, request_id: Str) -> Bool {
   helper_id = after.requests.get(request_id)?.helper_id() else return false
-  has_no_new_shift_or_drive(before, after) and after.jobs.all_changes(before.jobs, (_, was, job) => {
-    job is none or (job?.technician_id != helper_id and was?.technician_id != helper_id)
-  })
+  has_no_new_shift_or_drive(before, after)
+    and after.jobs.all_changes(before.jobs, (_, was, job) => {
+      job is none or (job?.technician_id != helper_id and was?.technician_id != helper_id)
+    })
 }
 
 fn has_no_new_shift_or_drive(before: State, after: State) -> Bool {

@@ -9,10 +9,10 @@ import ../../src/itinerary { Entry }
 import ../../src/reports { Effects, NewEnd }
 import ./layout { Field }
 
-table Shortcut | label: Str | end: NewEnd {
-  finished | "Finished" | :finished
+table Shortcut | label: Str        | end: NewEnd {
+  finished     | "Finished"        | :finished
   quarter_hour | "15 more minutes" | :more(15)
-  half_hour | "30 more minutes" | :more(30)
+  half_hour    | "30 more minutes" | :more(30)
 }
 
 // The server says why, if it's too late by now.
@@ -24,7 +24,11 @@ pub fn can_report(job: Entry, date: Date, now: Reading) -> Bool {
 pub view ReportDialog(job: Entry, day: List<Entry>, on.close) {
   var shortcut: Shortcut? = none
   var typed: TimeOfDay? = none
-  live choice = if @typed is some(time_of_day) { some(NewEnd.at(time_of_day)) } else { @shortcut?.end }
+  live choice = if @typed is some(time_of_day) {
+    some(NewEnd.at(time_of_day))
+  } else {
+    @shortcut?.end
+  }
 
   <dialog.Dialog aria-label="New end" on.close={on.close()}>
     <div class="stack">
@@ -61,7 +65,13 @@ view Confirmation(job_id: Text, end: NewEnd, day: List<Entry>, on.close) {
   live shown = Server.reports.preview(job_id, end)
 
   if @shown.failure is none and @shown is some(preview) {
-    <Decision span={preview.span} effects={preview.effects} end={end} day={day} on.close={on.close()}/>
+    <Decision
+      span={preview.span}
+      effects={preview.effects}
+      end={end}
+      day={day}
+      on.close={on.close()}
+    />
   } else {
     if @shown.failure is some(refusal) {
       <p class="alert danger refusal" role="alert">{refusal.message}</p>
@@ -101,7 +111,10 @@ view EffectList(effects: Effects, day: List<Entry>) {
       title = day.first_where(it => it.id == job.id)?.title else "A job"
       <li>
         <Icon name={icons.clock}/>
-        <div>"{title} moves to {job.to.text()}"<small>"From {job.from.text()}, in {job.district}"</small></div>
+        <div>
+          "{title} moves to {job.to.text()}"
+          <small>"From {job.from.text()}, in {job.district}"</small>
+        </div>
       </li>
     }
     for request in effects.requests {
@@ -121,7 +134,10 @@ view EffectList(effects: Effects, day: List<Entry>) {
     for lift in effects.lifts {
       <li>
         <Icon name={icons.handshake}/>
-        <div>"No longer helping {lift.requester}"<small>"{lift.span.text()}, in {lift.district}"</small></div>
+        <div>
+          "No longer helping {lift.requester}"
+          <small>"{lift.span.text()}, in {lift.district}"</small>
+        </div>
       </li>
     }
   </ul>

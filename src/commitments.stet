@@ -107,7 +107,11 @@ pub fn release_stranded(before: State, edit db: State, edit tx: Tx) {
     visits_spec.cutting_short_double_books_nobody(before, db, reading)
   }
 
+  claim only_reopens(old db, db, reading)
   claim if is_call_off { are_releases_needed(before, old db, db) }
+  claim if has_no_double_booking(before) and only_frees(before, old db) {
+    strands_nobody(before, db, reading)
+  }
 
   now = db.clock(tx.now)
   while stranded(before, db, now, none).first() is some(commitment) {

@@ -6,10 +6,15 @@ import ../share/clock { Reading, Span }
 import ./access
 import ./account
 import ./commitments
-import ./request { Request }
+import ./commitments_spec { only_calls_off }
+import ./reports_proofs
+import ./reports_spec
+import ./request { Need, Request }
 import ./retiming
+import ./schedule_spec { has_no_double_booking }
 import ./state { Job, State }
 import ./updates
+import ./visits_spec { only_cuts_short }
 
 pub type ExtraMinutes = Int where it == 15 or it == 30
 
@@ -53,24 +58,77 @@ export query preview(user: User, db: State, now: Now, job_id: Text, end: NewEnd)
 }
 
 export mutation save(user: User, edit db: State, edit tx: Tx, seen: Seen<Effects>, end: NewEnd) {
+  spec reading = (old db).clock((old tx).now)
+  claim if succeeds {
+    reports_spec.is_allowed(old db, db, seen.value.job_id, end, reading)
+  }
+
+  claim if succeeds and has_no_double_booking(old db) {
+    reports_spec.is_exact(old db, db, seen.value.job_id, reading)
+  }
+
   (job_id, now) = (seen.value.job_id, db.clock(tx.now))
   job = access.own_job(db, access.viewer(user), job_id)
-  before = copy db
-  retiming.apply(edit db, job_id, job, end.minute(job, now), tx.user_id, tx.now)
+  (before, minute) = (copy db, end.minute(job, now))
+  retiming.apply(edit db, job_id, job, minute, tx.user_id, tx.now)
   seen.check_unchanged(effects_of(before, db, job_id, job, now))
   for (id, lift) in retiming.dropped_lifts(before, db, job, now) {
     updates.announce(edit tx, id, lift, :running_late(job.technician_id))
   }
 
+  // To everyone else, the rest is a call-off like any other.
   retimed = copy db
-  for (id, request) in retiming.displaced(before, retimed, job) {
-    move_or_cancel(edit db, edit tx, id, request, retiming.new_time(before, retimed, request.need))
-  }
-
+  settle_requests(before, edit db, edit tx, job)
+  spec settled = db
   commitments.release_stranded(retimed, edit db, edit tx)
+  proof reports_proofs.report_keeps_the_record(
+    before, retimed, settled, db, job_id, job, minute, now,
+  )
+  proof reports_proofs.report_is_their_own(before, db, job_id, job, minute, now)
+  prove if has_no_double_booking(before) {
+    reports_proofs.is_fair_to_helpers(before, db, job, now)
+  } by {
+    reports_proofs.report_is_fair_to_helpers(before, retimed, settled, db, job_id, job, minute, now)
+  }
+}
+
+fn settle_requests(before: State, edit db: State, edit tx: Tx, job: Job) {
+  spec now = (old db).clock((old tx).now)
+  claim only_calls_off(old db, db, now) and reports_proofs.is_settling(before, old db, db, job)
+
+  retimed = copy db
+  displaced = retiming.displaced(before, retimed, job)
+  for done, (id, request) in displaced {
+    invariant only_cuts_short(retimed, db, now)
+    invariant every i in done..displaced.size {
+      db.requests.row(displaced[i].0) == some(displaced[i].1)
+    }
+
+    invariant every i in 0..done {
+      db.requests.row(displaced[i].0) is some(it)
+        and reports_spec.follows_its_job(before, retimed, displaced[i].1.need, it)
+    }
+
+    invariant every other_id: Text {
+      identical(db.requests.row(other_id), retimed.requests.row(other_id))
+        or (retimed.requests.row(other_id) is some(was)
+          and reports_spec.is_left_outside(before, retimed, job, was))
+    }
+
+    spec so_far = db
+    move_or_cancel(edit db, edit tx, id, request, retiming.new_time(before, retimed, request.need))
+    proof visits_spec.call_offs_add_up(retimed, so_far, db, now)
+  }
 }
 
 fn move_or_cancel(edit db: State, edit tx: Tx, id: Str, saved: Request, new_time: Span?) {
+  proved require db.requests.row(id) == some(saved)
+  claim only_cuts_short(old db, db, (old db).clock((old tx).now))
+  claim db.requests.differs_only_at((old db).requests, id)
+  claim db.requests.row(id) is some(request)
+    and request.status == (if new_time is none { :canceled } else { :open })
+    and request.need == Need { ..saved.need, span: new_time else saved.need.span }
+
   span = new_time else return updates.record(edit db, edit tx, id, saved, :canceled)
   if saved.helper_id() is some(helper_id) {
     updates.record(edit db, edit tx, id, saved, :released(helper_id))

@@ -2,10 +2,29 @@
 // nothing with retiming.stet but its types and the chart of drive times.
 import ../share/clock { Reading, Span }
 import ./commitments_spec { is_to_come }
+import ./reports { NewEnd }
 import ./request { Need, Request }
 import ./state { Job, State }
 import ./visits { VisitKey }
 import ./fit_spec
+
+// The job was open to a report, and has the end that was asked for, which hasn't passed.
+pub spec fn is_allowed(before: State, after: State, id: Text, asked: NewEnd, now: Reading) -> Bool {
+  job = before.jobs.row(id) else return false
+  end = match asked {
+    :finished => now.minute
+    :more(minutes) => minutes + if job.span.end > now.minute { job.span.end } else { now.minute }
+    :at(typed) => 60 * typed.hour + typed.minute
+  }
+
+  is_open_to_report(before, job, now) and end >= now.minute and only_retimes(before, after, id, end)
+}
+
+pub spec fn is_exact(before: State, after: State, id: Text, now: Reading) -> Bool {
+  before.jobs.row(id) is some(job)
+    and pushes_just_enough(before, after)
+    and settles_requests(before, after, job, now)
+}
 
 // ## When one can be made
 

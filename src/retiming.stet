@@ -7,7 +7,7 @@ import ./commitments
 import ./commitments_spec { strands_nobody }
 import ./reports_proofs { are_jobs_apart, are_lifts_clear, can_make_lifts, is_pushed_through }
 import ./reports_spec {
-  is_ahead, is_later, is_left_outside, is_next, only_drops_lifts, is_open_to_report, keeps_order,
+  is_ahead, is_later, is_left_outside, is_next, is_open_to_report, keeps_order, only_drops_lifts,
   only_retimes, pushes_just_enough,
 }
 import ./request { Need, Request }
@@ -78,28 +78,17 @@ fn move_jobs(edit db: State, id: Str, job: Job, end: Int) {
     prove if are_jobs_apart(old db) { is_next(old db, last_id, next_id) }
     start = last.span.end + (db.travel().between(last.district_id, next.district_id) else 0)
     if start <= next.span.start {
-      prove if are_jobs_apart(old db) {
-        pushes_just_enough(old db, db) and keeps_order(old db, db)
-      } by {
-        reports_proofs.pushing_stops(old db, db, id, end, last_id, next_id)
-      }
-
+      proof reports_proofs.pushing_stops(old db, db, id, end, last_id, next_id)
       return
     }
 
     last = next.retimed(span_of(start, start + next.span.minutes()))
     db.jobs.put(next_id, last)
     prove only_retimes(old db, db, id, end)
-    prove if are_jobs_apart(old db) { is_pushed_through(old db, db, next_id) } by {
-      reports_proofs.pushing_goes_on(old db, so_far, db, id, end, last_id, next_id)
-    }
+    proof reports_proofs.pushing_goes_on(old db, so_far, db, id, end, last_id, next_id)
   }
 
-  prove if are_jobs_apart(old db) {
-    pushes_just_enough(old db, db) and keeps_order(old db, db)
-  } by {
-    reports_proofs.pushing_ends(old db, db, last_pushed(id, later, later.size))
-  }
+  proof reports_proofs.pushing_ends(old db, db, last_pushed(id, later, later.size))
 }
 
 spec fn last_pushed(id: Text, later: [(Text, Job)], done: Int) -> Text {

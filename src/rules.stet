@@ -3,11 +3,13 @@ import time { Date }
 import ../share/clock { Reading }
 import ./commitments_spec
 import ./fit_spec
+import ./reports_proofs
 import ./request { Need, Request }
 import ./schedule
 import ./schedule_spec { are_lifts_within_jobs, has_no_double_booking }
 import ./state { Job, State }
 import ./visits { Visit }
+import ./visits_spec
 
 // ## Who may change what
 
@@ -29,6 +31,8 @@ pub fn is_plan_unchanged(before: State, after: State) -> Bool {
 
 // Each job that has changed is one of the user's own today, and still has its booked times.
 pub fn are_jobs_only_reported(before: State, after: State, user_id: Str, now: Reading) -> Bool {
+  claim if reports_proofs.is_own_report(before, after, user_id, now) { result }
+
   after.jobs.all_changes(before.jobs, (_, old_row, new_row) => {
     (some(was), some(job)) = (old_row, new_row) else return false
     was.technician_id == user_id
@@ -45,6 +49,8 @@ fn has_new_end(was: Job, job: Job, now: Reading) -> Bool {
 // It keeps its length, and starts just as its technician can get there from a job that now ends
 // later.
 fn is_pushed(before: State, after: State, was: Job, job: Job) -> Bool {
+  claim if reports_proofs.is_pushed(before, after, was, job) { result }
+
   day = after.jobs.all_with_key(it => it.day, (was.date, was.technician_id)).to_list()
   job.span.start > was.span.start
     and job.span.minutes() == was.span.minutes()
@@ -224,6 +230,8 @@ pub fn is_given_help_kept(before: State, after: State, now: Reading) -> Bool {
 
 // Each lift that's cut short leaves its visit. Nothing else adds one, and none is ever changed.
 pub fn are_worked_minutes_kept(before: State, after: State, now: Reading) -> Bool {
+  claim if visits_spec.keeps_worked_minutes(before, after, now) { result }
+
   after.requests.all_changes(before.requests, (id, old_row, new_row) => {
     was = old_row else return true
     visit = visits.so_far(was, now) else return true
@@ -239,6 +247,8 @@ pub fn are_worked_minutes_kept(before: State, after: State, now: Reading) -> Boo
 }
 
 pub fn is_past_unchanged(before: State, after: State, now: Reading) -> Bool {
+  claim if reports_proofs.leaves_the_past(before, after, now) { result }
+
   after.jobs.all_old_rows(before.jobs, job => job.date >= now.date)
     and after.jobs.all_new_values(before.jobs, job => job.date, date => date >= now.date)
     and after.requests.all_old_rows(before.requests, request => request.need.date >= now.date)
@@ -317,8 +327,9 @@ fn is_within(need: Need, its_job: Job?) -> Bool { its_job is some(job) and job.h
 
 // A worksheet's owner can read it, so that has to change whenever the job's technician does.
 pub fn do_worksheets_follow_jobs(before: State, after: State) -> Bool {
-  after.jobs.all_changes(before.jobs, (id, _, _) => has_its_worksheet(after, id))
-    and after.worksheets.all_changes(before.worksheets, (id, _, _) => has_its_worksheet(after, id))
+  after.jobs.all_changes(before.jobs, (id, was, job) => {
+    was?.technician_id == job?.technician_id or has_its_worksheet(after, id)
+  }) and after.worksheets.all_changes(before.worksheets, (id, _, _) => has_its_worksheet(after, id))
 }
 
 fn has_its_worksheet(db: State, job_id: Str) -> Bool {

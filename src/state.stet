@@ -151,11 +151,11 @@ pub State is saved_state.Stored {
     )
     proved require kept_plan
 
-    kept_to_reports = tx.keeps_rule(
-      "a technician changes a job only by reporting an end",
-      is_dispatcher or rules.are_jobs_only_reported(before, after, tx.user_id, now),
-    )
-    proved require kept_to_reports
+    only_reports = is_dispatcher or rules.are_jobs_only_reported(before, after, tx.user_id, now)
+    tx.guard_rule("a technician changes a job only by reporting an end", only_reports)
+    if not tx.skips_proof {
+      proved require if has_no_double_booking(before) { only_reports }
+    }
 
     kept_own_requests = tx.keeps_rule(
       "only its technician or a dispatcher manages a request",

@@ -7,20 +7,24 @@ import ./schedule_spec { has_no_double_booking, help_by, is_booked, is_free, onl
 import ./state { State }
 import ./visits { Visit, VisitKey }
 
-// Nobody has been booked for anything. The visits are those that there were, and one more for each
-// lift that has been cut short.
+// Nobody has been booked for anything, and no job has been added or changed.
 pub spec fn only_cuts_short(before: State, after: State, now: Reading) -> Bool {
   only_frees(before, after)
     and (every id: Text {
       after.jobs.row(id) is none or identical(after.jobs.row(id), before.jobs.row(id))
     })
-    and every key: VisitKey {
-      if left_behind(before, after, key, now) is some(visit) {
-        before.visits.row(key) is none and after.visits.row(key) == some(visit)
-      } else {
-        identical(after.visits.row(key), before.visits.row(key))
-      }
+    and keeps_worked_minutes(before, after, now)
+}
+
+// The visits are those that there were, and one more for each lift that has been cut short.
+pub spec fn keeps_worked_minutes(before: State, after: State, now: Reading) -> Bool {
+  every key: VisitKey {
+    if left_behind(before, after, key, now) is some(visit) {
+      before.visits.row(key) is none and after.visits.row(key) == some(visit)
+    } else {
+      identical(after.visits.row(key), before.visits.row(key))
     }
+  }
 }
 
 spec fn left_behind(before: State, after: State, key: VisitKey, now: Reading) -> Visit? {

@@ -57,7 +57,7 @@ It has an answer for now, which the owner may want to change.
 ### Reporting a job's end
 - A technician, or a dispatcher for them, can give a new end for a job of today that has begun, even after its end has passed, and can do so again. Like a lift, a job has begun once its first minute has gone by.
 - The new end is this minute or later. "Finished" is the minute in which it's saved. 15 or 30 more minutes count from the job's end, or from then if that's later.
-- A report is refused once a later job of theirs is over, or once accepted help has begun that they give after this job or get on a later one. Help that was cut short counts if it came after this job's end, whatever has become of the job that it was at.
+- A report is refused once a later job of theirs is over, or once accepted help has begun that they give after this job or get on a later one. Help that was cut short counts too, even if the later job has since been moved or deleted.
 - It's refused if a job wouldn't end by 11:59 PM. Running past the shift is allowed.
 - An earlier end moves no job. Each request on that job that would run past it is canceled.
 - A later end pushes their later jobs that day, in order, until one needn't move. Each keeps its length, and starts just late enough for the direct drive from the job before, which is zero if it hasn't been entered. No job moves for a lift's sake.

@@ -8,10 +8,12 @@ import ./helpers { Firm, at, monday, open_firm, refusal, set_drive, tuesday }
 import ./jobs { JobForm }
 import ./main { play }
 import ./reports { Day, book_helper, day_of, refused, report, stage_of, tight_day, until }
+import ./request { Version }
 import ./trip_changes { once_mail_has_gone }
 import ./updates { is_one_saying, mail_to }
 import ./board
 import ./inbox
+import ./requests
 import ./shortlist
 
 with scenarios
@@ -173,6 +175,43 @@ test "so it is once they've had a hand on a later job, but not on this one" {
     report(firm.bo.client, ridge_jobs[0], :more(15))
     expect day_of(firm, firm.bo)[2] == "1:50–3:05 PM, booked 1:45–3:00 PM"
   })
+}
+
+test "a hand that was cut short counts if it was on a later job, however that has been edited" {
+  play(() => {
+    firm = open_firm()
+    (first, second) = (
+      firm.book(firm.bo, firm.harbor, "08:00-09:20"),
+      firm.book(firm.bo, firm.harbor, "09:25-11:00"),
+    )
+    id = book_helper(firm, second, "09:40", 15, firm.cy)
+    wait(45m)
+    firm.dee.send(Server.requests.cancel(Seen.of(Version { id, revision: 3 })))
+
+    // The stop, from 9:40 to 9:45, is then after the second job's end, or before the first's.
+    match each("shortened", "put off", "deleted") {
+      "shortened" => {
+        edit_hours(firm, second, "09:25", "09:35")
+        report(firm.bo.client, second, :more(15))
+      }
+      "put off" => {
+        edit_hours(firm, second, "13:00", "14:00")
+        edit_hours(firm, first, "08:00", "10:00")
+      }
+      else => firm.dee.send(Server.jobs.delete(Seen.of(firm.saved_job(second))))
+    }
+
+    expect refused(firm.bo.client, first, :finished) == "{too_late} Bo's lift at 9:40 AM has begun."
+  })
+}
+
+fn edit_hours(firm: Firm, id: Str, starts: Str, ends: Str) {
+  form = copy firm.saved_job(id).form
+  _ = firm.dee.send(Server.jobs.change(id, Edit.of(form, JobForm {
+    ..form,
+    starts: at(starts),
+    ends: at(ends),
+  })))
 }
 
 test "a job can run past the shift, but none past midnight" {

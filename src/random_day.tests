@@ -21,6 +21,7 @@ import ./drives
 import ./requests
 import ./inbox
 import ./people
+import ./shortlist
 
 type Pick = Int where 0 <= it < 60
 
@@ -261,12 +262,11 @@ fn report(firm: Firm, shown: Board, job_id: Str, pick: Pick) {
     else => (:at(clock.time_of(typed)), typed)
   }
 
-  plan = report_model.plan_after(
-    shown,
-    firm.dee.send(Server.drives.chart()).rows,
-    job_id,
-    end,
-  ) else {
+  helped = ["Ann", "Bo", "Cy"]
+    .flat_map(name => help_in(shown, name))
+    .map(it => firm.dee.send(Server.shortlist.show(it.id)).request)
+  chart = firm.dee.send(Server.drives.chart()).rows
+  plan = report_model.plan_after(shown, helped, chart, job_id, end) else {
     expect reports.refused(firm.dee, job_id, choice) != ""
     return
   }

@@ -3,6 +3,7 @@
 import ./board { Board }
 import ./drives { ChartRow }
 import ./itinerary { Entry, Itinerary }
+import ./summary { Summary }
 
 // An appointment or a request, with its minutes. `site` is the id of the job that it's at.
 pub data Slot { id: Text, start: Int, end: Int, district: Text, site: Text }
@@ -46,11 +47,18 @@ pub fn plan_on(shown: Board, job_id: Str) -> Plan {
   }
 }
 
-// What a report of that end should leave, or none if it should be refused.
-pub fn plan_after(shown: Board, chart: [ChartRow], job_id: Str, end: Int) -> Plan? {
+// What a report of that end should leave, or none if it should be refused. `helped` has the request
+// behind each lift on the board, even one that was cut short and canceled.
+pub fn plan_after(
+  shown: Board,
+  helped: [Summary],
+  chart: [ChartRow],
+  job_id: Str,
+  end: Int,
+) -> Plan? {
   was = plan_on(shown, job_id)
   at = was.jobs.find_where(it => it.id == job_id) else never
-  if is_refused(shown, was.jobs[at], was.jobs[at + 1..], end) { return none }
+  if is_refused(shown, helped, was.jobs[at], was.jobs[at + 1..], end) { return none }
 
   var jobs = copy was.jobs
   jobs[at].end = end
@@ -75,20 +83,23 @@ pub fn plan_after(shown: Board, chart: [ChartRow], job_id: Str, end: Int) -> Pla
   Plan { jobs, requests, lifts }
 }
 
-fn is_refused(shown: Board, job: Slot, later: [Slot], end: Int) -> Bool {
+fn is_refused(shown: Board, helped: [Summary], job: Slot, later: [Slot], end: Int) -> Bool {
   (lane, now) = (lane_of(shown, job.id), shown.now.minute)
-  help = shown.lanes.flat_map(other => other.entries.filter(entry => {
-    is_theirs = other.name == lane.name
-      or entry.title.starts_with("Help {lane.name}:")
-      or entry.title.starts_with("Helped {lane.name},")
-    entry.kind is not :job and is_theirs
-  }))
+  gives_help =
+    lane.entries.any(entry => entry.kind is not :job and job.end <= entry.span.start < now)
+  gets_help = shown.lanes.flat_map(other => other.entries).any(entry => {
+    request = helped.first_where(it => it.id == entry.id) else return false
+    is_later = later.any(other => other.id == request.job_id)
+      or (request.job_id != job.id and entry.span.start >= job.end)
+    request.requester == lane.name and is_later and entry.span.start < now
+  })
 
   shown.date != shown.now.date
     or job.start >= now
     or end < now
     or later.any(other => other.end <= now)
-    or help.any(entry => job.end <= entry.span.start < now)
+    or gives_help
+    or gets_help
 }
 
 fn lifts_kept(

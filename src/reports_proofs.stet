@@ -135,7 +135,7 @@ pub spec fn is_retiming(
   now: Reading,
 ) -> Bool {
   before.jobs.row(id) == some(job)
-    and is_open_to_report(before, job, now)
+    and is_open_to_report(before, id, job, now)
     and end >= now.minute
     and only_retimes(before, db, id, end)
     and only_drops_lifts(before, db, job, now)
@@ -165,7 +165,7 @@ pub spec fn can_make_lifts(before: State, db: State, job: Job, now: Reading) -> 
 // Any help of theirs that day that has begun was over before the job was.
 proof fn help_is_ahead_or_behind(before: State, id: Text, job: Job, now: Reading, stop: Stop) {
   require has_no_double_booking(before) and before.jobs.row(id) == some(job)
-  require is_open_to_report(before, job, now)
+  require is_open_to_report(before, id, job, now)
   require is_booked(before, job.technician_id, job.date, stop) and stop.kind is not :job
   claim (stop.kind is :lift and is_ahead(before, stop.id, job, now))
     or stop.span.end <= job.span.start

@@ -17,7 +17,9 @@ pub spec fn is_allowed(before: State, after: State, id: Text, asked: NewEnd, now
     :at(typed) => 60 * typed.hour + typed.minute
   }
 
-  is_open_to_report(before, job, now) and end >= now.minute and only_retimes(before, after, id, end)
+  is_open_to_report(before, id, job, now)
+    and end >= now.minute
+    and only_retimes(before, after, id, end)
 }
 
 pub spec fn is_exact(before: State, after: State, id: Text, now: Reading) -> Bool {
@@ -28,7 +30,7 @@ pub spec fn is_exact(before: State, after: State, id: Text, now: Reading) -> Boo
 
 // ## When one can be made
 
-pub spec fn is_open_to_report(db: State, job: Job, now: Reading) -> Bool {
+pub spec fn is_open_to_report(db: State, job_id: Str, job: Job, now: Reading) -> Bool {
   job.date == now.date
     and job.span.start < now.minute
     and (every id: Text {
@@ -41,13 +43,25 @@ pub spec fn is_open_to_report(db: State, job: Job, now: Reading) -> Bool {
         not (is_after(job, lift.need) and lift.need.has_begun(now))
       }
     })
-    and every key: VisitKey {
-      if db.visits.row(key) is some(visit) {
-        not (is_after(job, visit.need)
-          and (visit.helper_id == job.technician_id
-            or visit.need.requester_id == job.technician_id))
-      }
+    and has_no_later_visit(db, job_id, job)
+}
+
+// No such help has been cut short either.
+pub spec fn has_no_later_visit(db: State, job_id: Str, job: Job) -> Bool {
+  every key: VisitKey {
+    if db.visits.row(key) is some(visit) {
+      not (visit.helper_id == job.technician_id and is_after(job, visit.need))
+        and not was_on_later_job(db, job_id, job, visit.need)
     }
+  }
+}
+
+// They got that help on another job, which comes later now or did then.
+spec fn was_on_later_job(db: State, job_id: Str, job: Job, need: Need) -> Bool {
+  need.requester_id == job.technician_id
+    and need.date == job.date
+    and need.job_id != job_id
+    and (is_after(job, need) or (db.jobs.row(need.job_id) is some(other) and is_later(job, other)))
 }
 
 pub spec fn has_had_no_help(db: State, job_id: Str, now: Reading) -> Bool {

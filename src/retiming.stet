@@ -14,6 +14,7 @@ import ./request { Need, Request }
 import ./schedule
 import ./schedule_spec { has_no_double_booking, is_free }
 import ./state { Job, State }
+import ./visits { Visit }
 
 // Gives the job its new end, or else refuses with the reason. The technician's requests are left
 // for the caller to deal with.
@@ -31,7 +32,7 @@ pub fn apply(edit db: State, id: Str, job: Job, end: Int, actor_id: Str, at: Mom
   }
 
   now = db.clock(at)
-  check_can_report(db, job, now)
+  check_can_report(db, id, job, now)
   if end < now.minute {
     fail calls.invalid("That time has passed. Choose this minute or later.")
   }
@@ -191,8 +192,8 @@ pub fn dropped_lifts(before: State, after: State, job: Job, now: Reading) -> Lis
 
 // ## When it's too late
 
-fn check_can_report(db: State, job: Job, now: Reading) {
-  claim succeeds == is_open_to_report(db, job, now)
+fn check_can_report(db: State, id: Str, job: Job, now: Reading) {
+  claim succeeds == is_open_to_report(db, id, job, now)
 
   if job.date < now.date {
     fail calls.invalid("That day has passed, so it can't be changed.")
@@ -207,7 +208,7 @@ fn check_can_report(db: State, job: Job, now: Reading) {
     fail too_late("a later job, at {over.span.text()}, is over")
   }
 
-  for (id, _) in later { check_no_help_has_begun(db, id, now) }
+  for (later_id, _) in later { check_no_help_has_begun(db, later_id, now) }
 
   day = (job.date, job.technician_id)
   for lift in db.requests.all_with_key(it => it.helper_day, day).values() {
@@ -216,11 +217,27 @@ fn check_can_report(db: State, job: Job, now: Reading) {
     }
   }
 
-  // A visit outlasts its job, so only its time says that it came later.
+  check_no_later_visit(db, id, job)
+}
+
+fn check_no_later_visit(db: State, id: Str, job: Job) {
+  claim succeeds == reports_spec.has_no_later_visit(db, id, job)
+
   for visit in db.visits.all_with_key(it => it.date, job.date).values() {
-    is_theirs = visit.helper_id == job.technician_id or visit.need.requester_id == job.technician_id
-    if is_theirs and visit.need.span.start >= job.span.end { fail lift_has_begun(db, visit.need) }
+    if is_later_visit(db, id, job, visit) { fail lift_has_begun(db, visit.need) }
   }
+}
+
+// A visit outlasts its job, so it may be only its time that says that it came later.
+fn is_later_visit(db: State, id: Str, job: Job, visit: Visit) -> Bool {
+  (need, is_after) = (visit.need, visit.need.span.start >= job.span.end)
+  is_on_later_job = db.jobs.get(need.job_id) is some(other)
+    and (other.technician_id, other.date) == (job.technician_id, job.date)
+    and other.span.start >= job.span.end
+  (visit.helper_id == job.technician_id and is_after)
+    or (need.requester_id == job.technician_id
+      and need.job_id != id
+      and (is_after or is_on_later_job))
 }
 
 fn check_no_help_has_begun(db: State, job_id: Str, now: Reading) {

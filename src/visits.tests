@@ -60,7 +60,8 @@ test "a helper who is released during a lift goes on from there" with test_tabs 
       == ["Don't go: you're no longer helping Ann in Ridge (Today, 10:30–11:00 AM)."]
     expect bo.texts(css(".when")) == bos_day_with_a_stop
     expect bo.texts(css(".appointment h2")) == ["Tune-up", "Helped Ann, cut short"]
-    expect bo.count(css(".detail, .appointment button")) == 0
+    expect bo.count(css(".detail, .help button")) == 0
+    expect bo.texts(css(".appointment button")) == ["Report the end"]
   })
 }
 
@@ -153,7 +154,8 @@ test "one request can be cut short twice, and its stops show no customer even wh
     firm.bo.client.send(accepting(anns_lift, revision: 6, extra_minutes: 0, leave_by: "10:45"))
     bo = firm.bo.client.open_tab("/")
     expect bo.texts(css(".detail")) == ["12 Elm St", "Gate 4417"]
-    expect bo.count(css(".appointment button")) == 1 and bo.count(css(".called-off")) == 0
+    expect bo.texts(css(".appointment button")) == ["Report the end", "I can't make it"]
+    expect bo.count(css(".called-off")) == 0
     bo.close()
 
     wait(7m)

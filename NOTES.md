@@ -3,7 +3,7 @@
 ## Open questions
 It has an answer for now, which the owner may want to change.
 
-- **When a report calls off one of a helper's lifts, does the clock count for their next?** No, as for any release or cancellation, since they may be at the first already. If the direct drive is longer, they can stay booked and be mailed a time to leave that has passed. The alternative is to release them from that one too.
+- **What if a helper stays on, and the 10 minutes don't fit?** The press is refused if it would make them late for their next stop or the end of their shift (rules 1 and 2), or run past the end of the technician's job (rule 6). Staying on may change no job or other request, so nothing can give way. If they keep lifting anyway, they look free. The alternative is to let a press push jobs and release lifts, as a report does.
 
 ## Rules that always hold
 ### The schedule
@@ -23,10 +23,12 @@ It has an answer for now, which the owner may want to change.
 12. A technician sees their own day, and the requests that they've made or been asked about. They don't see the board. Of a colleague's day they see only how it fits their request: the districts on either side, the drives, and the minutes to spare or short.
 13. Nobody joins without an invitation. Dispatchers invite and disable technicians. An admin is a dispatcher who also gives out roles.
 14. Nobody is asked to help a technician who isn't on the crew. The request's screen says why.
+15. Nobody but its helper can make accepted help longer, and they only by staying on.
+16. Staying on changes that lift's end and its history, and no job or other request.
 
 ### Mail
-15. A helper is mailed whenever someone else's change means that they must leave earlier, go to another address or not go.
-16. No mail has a customer's name, address or notes.
+17. A helper is mailed whenever someone else's change means that they must leave earlier, go to another address or not go.
+18. No mail has a customer's name, address or notes.
 
 ## Other rules
 - Each technician has a shift, with a base district. They set out from there when it starts, and have to be back when it ends. Nobody is offered outside their shift.
@@ -35,7 +37,7 @@ It has an answer for now, which the owner may want to change.
 - Extra driving is the drive to the lift, plus the drive onward, less the drive that the helper would have made anyway, which is none for someone with nothing else booked that day. It's never below zero. Ties go to whoever is nearest, and then by name.
 - There's no drive between two stops at the same job that follow each other in someone's day. Two jobs in one district still take that district's own drive.
 - A drive takes as long in either direction. Nobody is sent on a drive whose time hasn't been entered. If only the drive that they'd have made anyway is missing, the whole detour counts as extra.
-- Once a helper's time to leave has passed, changes are judged by the schedule alone and not by the clock, since they may be on the road already. So is calling off one of their stops, since they may be there already. A drive can then grow if their gap is long enough on paper. The helper is mailed the earlier time, and their technician isn't warned.
+- Once a helper's time to leave has passed, changes are judged by the schedule alone and not by the clock, since they may be on the road already. So is calling off one of their stops, even by a report, since they may be there already. They can then stay booked for their next, and be mailed a time to leave that has passed. A drive can also grow if their gap is long enough on paper. The helper is mailed the earlier time, and their technician isn't warned.
 - Between stops, a technician is taken to be where the last one was.
 - Times are on the firm's clock, in the time zone that a dispatcher sets. A job or a shift can't run past midnight, and no allowance is made for the hour when clocks change.
 - If the firm's clock is set back past a lift that was over, the lift counts as still to come, and can be called off even if the help was given. If it no longer fits its helper's day, it's left as it is and holds up no other change, and its screen still says that the helper will be there.
@@ -65,3 +67,10 @@ It has an answer for now, which the owner may want to change.
 - Once the jobs have moved, the technician is released from each lift that a job of theirs overlaps, and then from any that they can no longer make, one at a time, oldest request first. Its history says that they're running late. Whoever made the report was shown those lifts, so isn't mailed about them.
 - Before a report is saved, it shows the jobs that would move, the technician's requests that would move or be canceled, and the lifts that they'd no longer give. If any of that, or the job's own times, has changed by the time it's confirmed, it takes a second press.
 - The board and the technician's day show a job's booked times while reports have left it at others. That ends when a dispatcher edits its date, start or end.
+
+### Staying on
+- From when an accepted lift has begun until it's over, its helper can make it end 10 minutes later, and can do so again. The history says who stayed on, and until when. Nobody is mailed.
+- A press counts for the end that was shown. If the lift no longer ends then, the press is refused, and says when it does end.
+- It's all 10 minutes or none. The longer lift has to be within the technician's job and fit the helper's day, even if their next stop is another lift on that job. The button is still shown when it wouldn't, and a press says why not.
+- A question that's waiting for the helper doesn't stop them. It stays as it is, and may no longer fit.
+- The later end is the one that they've agreed to. If the lift is then called off, they're told not to go until that end, and the request keeps its longer time.

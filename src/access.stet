@@ -53,6 +53,14 @@ pub fn request_asked_of(db: State, viewer: Viewer, id: Str) -> Request {
   fail calls.not_found("You're no longer being asked about that lift.")
 }
 
+// A request that the viewer has accepted. A dispatcher can't give someone else's time.
+pub fn own_lift(db: State, viewer: Viewer, id: Str) -> Request {
+  claim succeeds == (db.requests.row(id)?.status == some(:accepted(viewer.id)))
+
+  if db.requests.get(id) is some(found) and found.status == :accepted(viewer.id) { return found }
+  fail calls.not_found("You aren't the helper for that lift.")
+}
+
 // That date's requests which the viewer has made and not canceled, or is helping with.
 pub fn requests_on(db: State, viewer: Viewer, date: Date) -> List<(Text, Request)> {
   db.requests

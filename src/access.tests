@@ -1,12 +1,14 @@
 import calls { Edit, Seen }
 import server/access_test { Customer }
-import server/scenarios { TestClient, anonymous }
+import server/scenarios { TestClient, anonymous, wait }
 import server/two_worlds
+import ../share/clock
 import ./account { joined, signed_in }
 import ./answers { accepting, asking, bo_is_asked, declining }
 import ./crew { usual_shift }
 import ./helpers { Technician, at, hire, job_form, monday, open_firm, set_drive }
 import ./jobs { JobForm }
+import ./long_lifts { LiftEnd }
 import ./main { play }
 import ./people { id_of, invited }
 import ./reports { report, until }
@@ -66,6 +68,7 @@ fn set_up_technicians(name: Str) -> Customer {
   }
 
   report(lifter.client, begun, until("09:52"))
+  stay_on_for_a_lift(admin, mate, district, name)
   shift = some(usual_shift(district))
   _ = admin.send(Server.crew.set_shift(lifter.id, Edit.of(shift, shift)))
   admin.send(Server.people.invite("new-{name}", "new-{name}@example.com", :technician))
@@ -91,6 +94,18 @@ fn use_every_request_call(lifter: Technician, mate: Technician, job_id: Str, nam
   lifter.client.send(asking(id, 4, mate))
   lifter.client.send(Server.requests.release(Seen.of(Version { id, revision: 5 })))
   lifter.client.send(Server.requests.cancel(Seen.of(Version { id, revision: 6 })))
+}
+
+// It's a third technician's lift, so that the reports which the test copies don't cancel it.
+fn stay_on_for_a_lift(admin: TestClient, mate: Technician, district: Str, name: Str) {
+  lifter = hire(admin, "third-{name}", district)
+  job_id = admin.send(Server.jobs.add(job_form(lifter, district, "08:00-11:00")))
+  start = lifter.client.send(Server.my_day.show(none)).now.minute + 6
+  id = lifter.client.send(Server.requests.post(job_id, "{name}'s pump", clock.time_of(start), 10))
+  lifter.client.send(asking(id, 1, mate))
+  mate.client.send(accepting(id, extra_minutes: 5, leave_by: "09:{(start % 60 - 5).zero_pad(2)}"))
+  wait(7m)
+  mate.client.send(Server.long_lifts.stay_on(Seen.of(LiftEnd { id, minute: start + 10 })))
 }
 
 // The test above can't repeat these two calls, since each only works once.

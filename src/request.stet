@@ -59,6 +59,7 @@ pub type Step =
   | stranded(helper_id: Text)  // They were released because they could no longer get there.
   | canceled
   | running_late(helper_id: Text)  // They were released by a report that a job of theirs overran.
+  | stayed_on  // Its helper made it end later.
 
 // `span` is the lift's time as it was then.
 pub data Event { at: Moment, actor_id: Text, step: Step, span: Span }
@@ -110,6 +111,7 @@ pub fn Request.after(self, step: Step, actor_id: Str, at: Moment) -> Request {
       | :running_late(_) => :open
     :asked(helper_id) => :asked(helper_id)
     :accepted => :accepted(actor_id)
+    :stayed_on => @status
     :canceled => :canceled
   }
 

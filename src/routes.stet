@@ -11,6 +11,7 @@ import ./drives
 import ./firm_clock
 import ./inbox
 import ./jobs
+import ./long_lifts
 import ./my_day
 import ./people
 import ./reports
@@ -38,6 +39,7 @@ pub fn add(edit router: backend.Router) {
   firm_clock.add_routes(edit router)
   inbox.add_routes(edit router)
   jobs.add_routes(edit router)
+  long_lifts.add_routes(edit router)
   my_day.add_routes(edit router)
   people.add_routes(edit router)
   reports.add_routes(edit router)

@@ -64,6 +64,7 @@ fn is_pushed(before: State, after: State, was: Job, job: Job) -> Bool {
 }
 
 // Others can answer a request, which leaves it accepted or open, but can't change what it asks.
+// `is_help_only_stayed_on` says how a helper may change a lift that they keep.
 pub fn are_requests_own(before: State, after: State, user_id: Str) -> Bool {
   after.requests.all_changes(before.requests, (_, old_row, new_row) => {
     request = new_row else return false
@@ -72,6 +73,7 @@ pub fn are_requests_own(before: State, after: State, user_id: Str) -> Bool {
       or (request.need == was.need
         and was.helper_id() is not none
         and request.status is :open | :accepted(_))
+      or (was.status == :accepted(user_id) and request.status == was.status)
   })
 }
 
@@ -121,10 +123,32 @@ pub fn is_help_willing(before: State, after: State, user_id: Str) -> Bool {
     request = new_row else return true
     :accepted(helper_id) = request.status else return true
     was = old_row else return false
-    was.need == request.need
-      and (was.status == :accepted(helper_id)
-        or (was.status == :asked(helper_id) and helper_id == user_id))
+    if was.status == :accepted(helper_id) { return was.need == request.need or helper_id == user_id }
+    was.status == :asked(helper_id) and helper_id == user_id and was.need == request.need
   })
+}
+
+// Help that stays accepted is as it was, unless all that has changed is that its helper stayed on.
+pub fn is_help_only_stayed_on(before: State, after: State, user_id: Str, now: Reading) -> Bool {
+  after.requests.all_changes(before.requests, (id, old_row, new_row) => {
+    (some(was), some(request)) = (old_row, new_row) else return true
+    was.status is not :accepted(_)
+      or request.status is not :accepted(_)
+      or request.need == was.need
+      or (has_stayed_on(was, request, user_id, now)
+        and after.requests.all_changes(before.requests, (other_id, _, _) => other_id == id)
+        and after.jobs.all_changes(before.jobs, (_, _, _) => false))
+  })
+}
+
+fn has_stayed_on(was: Request, request: Request, user_id: Str, now: Reading) -> Bool {
+  (span, longer) = (was.need.span, request.need.span)
+  was.status == :accepted(user_id)
+    and was.need.date == now.date
+    and span.start < now.minute < span.end
+    and longer.start == span.start
+    and longer.end == span.end + 10
+    and request.need == Need { ..was.need, span: longer }
 }
 
 // Otherwise a colleague could accept a time or a place that they were never asked about.

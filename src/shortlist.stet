@@ -148,6 +148,7 @@ fn tell(db: State, event: Event) -> Text {
     :moved => "{actor} moved it to {event.span.text()}."
     :asked(helper_id) => "{actor} asked {account.name_of(db, helper_id)}."
     :accepted => "{actor} accepted."
+    :stayed_on => "{actor} stayed on until {clock.time_text(event.span.end)}."
     :declined(reason) => "{actor} declined{because(reason)}"
     :backed_out(reason) => "{actor} backed out{because(reason)}"
     :released(helper_id) => "{actor} released {account.name_of(db, helper_id)}."

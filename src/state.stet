@@ -169,6 +169,12 @@ pub State is saved_state.Stored {
     )
     proved require kept_consent
 
+    kept_to_staying_on = tx.keeps_rule(
+      "accepted help changes only by its helper staying on",
+      rules.is_help_only_stayed_on(before, after, tx.user_id, now),
+    )
+    proved require kept_to_staying_on
+
     kept_question = tx.keeps_rule(
       "a question isn't changed while it waits",
       rules.are_questions_unchanged(before, after),

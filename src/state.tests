@@ -197,6 +197,66 @@ test "only the colleague who was asked can accept" {
   ) == rule
 }
 
+const staying_rule = "accepted help changes only by its helper staying on"
+
+// Bo has accepted Ann's lift, and it has these times in place of 10:00 to 10:15.
+fn bos_lift(start: Int, end: Int) -> Request {
+  var lift = anns_request(:accepted("bo"))
+  lift.need.span = Span { start, end }
+  lift
+}
+
+test "nobody but its helper can make accepted help longer" {
+  (user_id, rule) = each(
+    ("bo", ""),
+    ("ann", "only the colleague who was asked can accept"),
+    ("dee", "only the colleague who was asked can accept"),
+    ("cy", "only its technician or a dispatcher manages a request"),
+  )
+  expect broken_rule(
+    user_id,
+    with_bo_helping(),
+    clock_shows: "10:05",
+    db => db.requests.put("lift", bos_lift(600, 625)),
+  ) == rule
+}
+
+test "a helper can only add 10 minutes to the end of a lift that's under way" {
+  sunday = Date { year: 2027, month: 2, day: 28 }
+  (today, clock_shows, start, end, rule) = each(
+    (monday, "10:01", 600, 625, ""),
+    (monday, "10:14", 600, 625, ""),
+    (monday, "10:00", 600, 625, staying_rule),
+    (monday, "10:15", 600, 625, staying_rule),
+    (sunday, "10:05", 600, 625, staying_rule),
+    (monday, "10:05", 600, 626, staying_rule),
+    (monday, "10:05", 600, 610, staying_rule),
+    (monday, "10:05", 601, 625, staying_rule),
+  )
+  expect broken_rule(
+    "bo",
+    with_bo_helping(),
+    clock_shows: clock_shows,
+    today: today,
+    db => db.requests.put("lift", bos_lift(start, end)),
+  ) == rule
+}
+
+test "staying on changes nothing else about the lift, and no job or other request" {
+  var before = with_bo_helping()
+  before.book("early", job_for("bo", 480, 540))
+  before.requests.put("more", anns_request(:asked("bo"), start: 660))
+  edit_kind = each(1, 2, 3)
+  expect broken_rule("bo", before, clock_shows: "10:05", db => {
+    db.requests.put("lift", bos_lift(600, 625))
+    match edit_kind {
+      1 => _ = db.requests.update("lift", lift => { lift.need.load = "Piano" })
+      2 => db.requests.put("more", anns_request(:open, start: 660))
+      else => db.retime("early", 480, 605)
+    }
+  }) == staying_rule
+}
+
 const stranger_rule = "a stranger can't reopen a request"
 
 test "a stranger can't reopen a request that a colleague has been asked about or has accepted" {

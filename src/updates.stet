@@ -32,8 +32,8 @@ Updates is jobs.Queue {
 pub fn record(edit db: State, edit tx: Tx, id: Str, saved: Request, step: Step) {
   announce(edit tx, id, saved, step)
 
-  // Any step ends accepted help.
-  if visits.so_far(saved, db.clock(tx.now)) is some(visit) {
+  // Any other step ends accepted help.
+  if step is not :stayed_on and visits.so_far(saved, db.clock(tx.now)) is some(visit) {
     db.visits.insert((id, saved.history.size), visit)
   }
 
@@ -54,6 +54,7 @@ pub fn announce(edit tx: Tx, id: Str, saved: Request, step: Step) {
 }
 
 fn people_affected(saved: Request, step: Step) -> List<Text> {
+  if step is :stayed_on { return [] }  // The two are standing together.
   if saved.status is :accepted(helper_id) { return [helper_id, saved.need.requester_id] }
   if step is :asked(helper_id) { return [helper_id] }
   if is_news_for_technician(step) { [saved.need.requester_id] } else { [] }

@@ -1,0 +1,52 @@
+// A helper stays on when a lift runs long.
+import calls { Seen }
+import server/backend { Tx, User }
+import ../share/clock
+import ./access
+import ./account
+import ./answers
+import ./schedule
+import ./state { State }
+import ./updates
+
+const added_minutes = 10
+
+// A press counts for the end that was shown, so that two on the same end don't both add to it.
+pub data LiftEnd { id: Text, minute: Int }
+
+// No job or other request may give way, so this is refused unless the longer lift fits as it is.
+export mutation stay_on(user: User, edit db: State, edit tx: Tx, seen: Seen<LiftEnd>) {
+  (id, now) = (seen.value.id, db.clock(tx.now))
+  var saved = access.own_lift(db, access.viewer(user), id)
+  if not saved.need.has_begun(now) { fail calls.invalid("That lift hasn't begun.") }
+  if saved.need.is_over(now) { fail calls.invalid("That lift is over.") }
+
+  was = saved.need.span
+  seen.check_unchanged(
+    LiftEnd { id, minute: was.end },
+    message: "That lift now ends at {clock.time_text(was.end)}, so this press added nothing.",
+  )
+
+  end = was.end + added_minutes
+  saved.need.span =
+    clock.span(was.start, end) else fail calls.invalid("A lift has to end by 11:59 PM.")
+
+  // They're there already, so it doesn't matter that the time to set out has passed.
+  if schedule.fit(db, tx.user_id, id, saved.need, none) is :blocked(obstacle) {
+    fail cannot_stay(end, answers.why_not(obstacle))
+  }
+
+  if not db.job_of(saved.need).holds(saved.need) {
+    name = account.name_of(db, saved.need.requester_id)
+    fail cannot_stay(
+      end,
+      "That's past the end of the job, so {name} has to report a later end first.",
+    )
+  }
+
+  updates.record(edit db, edit tx, id, saved, :stayed_on)
+}
+
+fn cannot_stay(end: Int, reason: Str) -> calls.CallError {
+  calls.invalid("You can't stay until {clock.time_text(end)}. {reason}")
+}

@@ -1,0 +1,180 @@
+import calls { Edit }
+import server/scenarios { TestClient, wait }
+import ./answers { accepting, asking }
+import ./crew { ShiftForm, usual_shift }
+import ./helpers { Firm, at, monday, open_firm, refusal }
+import ./main { play }
+import ./reports { book_helper, day_of, report, stage_of, until }
+import ./trip_changes { once_mail_has_gone }
+import ./updates { mail_to }
+import ./board
+import ./requests
+import ./shortlist
+
+with scenarios
+
+pub data Morning { firm: Firm, anns_job: Text, lift: Text }
+
+// Bo has accepted Ann's lift in Mill from 10:30 to 10:45. He has to leave by 11:10 for Ridge.
+pub fn usual_morning() -> Morning {
+  firm = open_firm()
+  _ = firm.book(firm.bo, firm.harbor, "08:00-10:00")
+  _ = firm.book(firm.bo, firm.ridge, "11:30-13:30")
+  anns_job = firm.book(firm.ann, firm.mill, "08:00-12:00")
+  lift = firm.ann.post(anns_job, "10:30", 15)
+  firm.ann.client.send(asking(lift, 1, firm.bo))
+  firm.bo.client.send(accepting(lift))
+  Morning { firm, anns_job, lift }
+}
+
+// Waits until a second into that minute of today.
+pub fn wait_until(text: Str) {
+  wait(Duration.from_ms(clock.minute_of(at(text)) * 60_000 + 1_000 - Clock.now().ms() % 86_400_000))
+}
+
+pub fn staying(id: Str, shown_end: Str) -> calls.ExportCall<()> {
+  Server.long_lifts.stay_on(Seen.of(LiftEnd { id, minute: clock.minute_of(at(shown_end)) }))
+}
+
+pub fn history_of(firm: Firm, id: Str) -> List<Text> {
+  firm.dee.send(Server.shortlist.show(id)).history.map(line => line.text)
+}
+
+// Returns why a press is refused, having checked that it changes nothing.
+fn refused(firm: Firm, who: TestClient, id: Str, shown_end: Str) -> Text {
+  before = firm.dee.send(Server.board.show(monday))
+  reason = refusal(() => who.send(staying(id, shown_end)))
+  expect firm.dee.send(Server.board.show(monday)) == before
+  reason
+}
+
+test "staying on makes the lift end 10 minutes later, moves no job and mails nobody" {
+  play(() => {
+    Morning { firm, lift, .. } = usual_morning()
+    wait_until("10:40")
+    since = once_mail_has_gone()
+    firm.bo.client.send(staying(lift, "10:45"))
+    expect day_of(firm, firm.bo) == ["8:00–10:00 AM", "10:30–10:55 AM", "11:30 AM–1:30 PM"]
+    expect day_of(firm, firm.ann) == ["8:00 AM–12:00 PM"]
+    expect history_of(firm, lift)[2..] == ["Bo accepted.", "Bo stayed on until 10:55 AM."]
+    for name in ["ann", "bo", "cy", "dee"] { expect mail_to(name, since).is_empty() }
+  })
+}
+
+test "a helper can stay on again, and the lift is over at its new end" {
+  play(() => {
+    Morning { firm, lift, .. } = usual_morning()
+    wait_until("10:31")
+    firm.bo.client.send(staying(lift, "10:45"))
+    wait_until("10:54")
+    firm.bo.client.send(staying(lift, "10:55"))
+    expect day_of(firm, firm.bo)[1] == "10:30–11:05 AM"
+    expect history_of(firm, lift)[3..]
+      == ["Bo stayed on until 10:55 AM.", "Bo stayed on until 11:05 AM."]
+
+    wait_until("11:04")
+    expect stage_of(firm, lift) is :covered
+    wait_until("11:05")
+    expect stage_of(firm, lift) is :done
+  })
+}
+
+test "only its helper can stay on, during the lift, and for the end that they were shown" {
+  play(() => {
+    Morning { firm, lift, .. } = usual_morning()
+    wait_until("10:30")
+    expect refused(firm, firm.bo.client, lift, "10:45") == "That lift hasn't begun."
+    wait_until("10:40")
+    for other in [firm.ann.client, firm.cy.client, firm.dee] {
+      expect refused(firm, other, lift, "10:45") == "You aren't the helper for that lift."
+    }
+
+    if each(true, false) {
+      wait_until("10:45")
+      expect refused(firm, firm.bo.client, lift, "10:45") == "That lift is over."
+    } else {
+      wait_until("10:44")
+      firm.bo.client.send(staying(lift, "10:45"))
+      expect refused(firm, firm.bo.client, lift, each("10:45", "11:05"))
+        == "That lift now ends at 10:55 AM, so this press added nothing."
+    }
+  })
+}
+
+test "someone who has only been asked can't stay on" {
+  play(() => {
+    Morning { firm, anns_job, .. } = usual_morning()
+    id = firm.ann.post(anns_job, "10:30", 15)
+    firm.ann.client.send(asking(id, 1, firm.cy))
+    wait_until("10:40")
+    expect refused(firm, firm.cy.client, id, "10:45") == "You aren't the helper for that lift."
+  })
+}
+
+const not_until_five_to = "You can't stay until 10:55 AM."
+
+test "a helper can't stay so long that they'd be late for their next job" {
+  play(() => {
+    Morning { firm, lift, .. } = usual_morning()
+    (hours, reason) = each<(Text, Text)>(
+      ("11:15-11:25", ""),
+      ("11:14-11:25", "{not_until_five_to} It would now make you 1 min late for your next stop."),
+    )
+    _ = firm.book(firm.bo, firm.ridge, hours)
+    wait_until("10:40")
+    expect refusal(() => firm.bo.client.send(staying(lift, "10:45"))) == reason
+    expect day_of(firm, firm.bo)[1]
+      == if reason == "" { "10:30–10:55 AM" } else { "10:30–10:45 AM" }
+  })
+}
+
+test "another lift that the helper has accepted never gives way" {
+  play(() => {
+    Morning { firm, anns_job, lift } = usual_morning()
+    cys_job = firm.book(firm.cy, firm.mill, "10:00-12:00")
+    (job, starts, reason) = each<(Text, Text, Text)>(
+      (cys_job, "10:55", "It would now make you 5 min late for your next stop."),
+      (anns_job, "10:54", "You now have another appointment at that time."),
+    )
+    _ = book_helper(firm, job, starts, 10, firm.bo)
+    wait_until("10:40")
+    expect refused(firm, firm.bo.client, lift, "10:45") == "{not_until_five_to} {reason}"
+  })
+}
+
+test "a lift can't outlast its job, until a later end has been reported" {
+  play(() => {
+    Morning { firm, anns_job, lift } = usual_morning()
+    report(firm.ann.client, anns_job, until("10:54"))
+    wait_until("10:40")
+    expect refused(firm, firm.bo.client, lift, "10:45")
+      == "{not_until_five_to} That's past the end of the job, so Ann has to report a later end first."
+
+    report(firm.ann.client, anns_job, until("10:55"))
+    firm.bo.client.send(staying(lift, "10:45"))
+    expect day_of(firm, firm.bo)[1] == "10:30–10:55 AM"
+  })
+}
+
+test "a helper can't stay past their shift, or past midnight" {
+  play(() => {
+    firm = open_firm()
+    (shift_ends, reason) = each(
+      ("23:55", "You can't stay until 11:58 PM. That's outside your shift."),
+      (
+        "23:59",
+        "You can't stay until 11:58 PM. It would now make you 4 min late for your next stop.",
+      ),
+    )
+    usual = usual_shift(firm.harbor)
+    late = ShiftForm { ..usual, ends: at(shift_ends) }
+    _ = firm.dee.send(Server.crew.set_shift(firm.bo.id, Edit.of(some(usual), some(late))))
+    _ = firm.dee.send(Server.crew.set_shift(firm.cy.id, Edit.of(some(usual), some(late))))
+    job = firm.book(firm.ann, firm.harbor, "23:00-23:59")
+    (bos, cys) =
+      (book_helper(firm, job, "23:40", 8, firm.bo), book_helper(firm, job, "23:40", 10, firm.cy))
+    wait_until("23:45")
+    expect refused(firm, firm.bo.client, bos, "23:48") == reason
+    expect refused(firm, firm.cy.client, cys, "23:50") == "A lift has to end by 11:59 PM."
+  })
+}

@@ -1,13 +1,15 @@
 import calls { Edit }
-import server/scenarios { TestClient, wait }
-import ./answers { accepting, asking }
+import server/scenarios { TestClient, checkpoint, set_peer, wait }
+import ./answers { accepting, asking, declining }
 import ./crew { ShiftForm, usual_shift }
 import ./helpers { Firm, at, monday, open_firm, refusal }
 import ./main { play }
 import ./reports { book_helper, day_of, report, stage_of, until }
 import ./trip_changes { once_mail_has_gone }
-import ./updates { mail_to }
+import ./request { Version }
+import ./updates { is_one_saying, mail_to }
 import ./board
+import ./inbox
 import ./requests
 import ./shortlist
 
@@ -176,5 +178,79 @@ test "a helper can't stay past their shift, or past midnight" {
     wait_until("23:45")
     expect refused(firm, firm.bo.client, bos, "23:48") == reason
     expect refused(firm, firm.cy.client, cys, "23:50") == "A lift has to end by 11:59 PM."
+  })
+}
+
+// ## What follows
+
+test "a report that cuts a longer lift short keeps the minutes that were worked" {
+  play(() => {
+    Morning { firm, anns_job, lift } = usual_morning()
+    wait_until("10:40")
+    firm.bo.client.send(staying(lift, "10:45"))
+    wait_until("10:50")
+    since = checkpoint()
+    report(firm.ann.client, anns_job, :finished)
+    expect day_of(firm, firm.ann) == ["8:00–10:50 AM, booked 8:00 AM–12:00 PM"]
+    expect stage_of(firm, lift) is :canceled
+
+    stops = firm.dee.send(Server.board.show(monday)).lanes[1].entries
+    expect stops.size == 3 and stops[1].kind is :visit(_)
+    expect stops[1].district == "Mill" and stops[1].span.text() == "10:30–10:50 AM"
+    expect is_one_saying(mail_to("bo", since), "no longer helping Ann at 10:30–10:55 AM")
+  })
+}
+
+test "a helper who stayed on and is let go is told so until the new end" {
+  play(() => {
+    Morning { firm, lift, .. } = usual_morning()
+    wait_until("10:40")
+    firm.bo.client.send(staying(lift, "10:45"))
+    wait_until(each("10:41", "10:54"))
+    since = checkpoint()
+    firm.dee.send(Server.requests.release(Seen.of(Version { id: lift, revision: 4 })))
+    expect is_one_saying(mail_to("bo", since), "no longer helping Ann at 10:30–10:55 AM")
+    expect notices(firm) == ["10:30–10:55 AM"]
+    expect refused(firm, firm.bo.client, lift, "10:55") == "You aren't the helper for that lift."
+    wait_until("10:55")
+    expect notices(firm).is_empty()
+  })
+}
+
+fn notices(firm: Firm) -> List<Text> {
+  firm.bo.client.send(Server.inbox.show()).called_off.map(it => it.span.text())
+}
+
+test "staying on isn't taken for a no, but backing out afterward is" {
+  play(() => {
+    Morning { firm, lift, .. } = usual_morning()
+    _ = firm.book(firm.cy, firm.ridge, "08:00-13:00")
+    wait_until("10:31")
+    firm.bo.client.send(staying(lift, "10:45"))
+    has_backed_out = each(false, true)
+    if has_backed_out {
+      firm.bo.client.send(declining(lift, 4))
+    } else {
+      firm.dee.send(Server.requests.release(Seen.of(Version { id: lift, revision: 4 })))
+    }
+
+    suggested = firm.ann.client.send(Server.shortlist.show(lift)).suggestions
+    expect suggested.map(it => it.name) == if has_backed_out { [] } else { ["Bo"] }
+    expect notices(firm).is_empty() == has_backed_out
+  })
+}
+
+test "mail that was held up still goes once the helper has stayed on, with the new end" {
+  play(() => {
+    Morning { firm, anns_job, .. } = usual_morning()
+    wait_until("10:05")
+    set_peer("smtp", :down)
+    id = book_helper(firm, anns_job, "10:21", 30, firm.cy)
+    wait_until("10:22")
+    firm.cy.client.send(staying(id, "10:51"))
+    since = checkpoint()
+    set_peer("smtp", :ok)
+    wait_until("11:00")
+    expect is_one_saying(mail_to("ann", since), "Cy is coming at 10:21–11:01 AM")
   })
 }

@@ -61,6 +61,9 @@ pub type Step =
   | running_late(helper_id: Text)  // They were released by a report that a job of theirs overran.
   | stayed_on  // Its helper made it end later.
 
+// By staying on, a helper agrees to the longer time.
+pub fn Step.is_yes(self) -> Bool { self is :accepted | :stayed_on }
+
 // `span` is the lift's time as it was then.
 pub data Event { at: Moment, actor_id: Text, step: Step, span: Span }
 
@@ -82,15 +85,16 @@ pub fn Request.is_done(self, now: Reading) -> Bool {
 }
 
 pub fn Request.last_answer_by(self, helper_id: Str) -> Event? {
-  copy @history.last_where(
-    event => event.actor_id == helper_id and event.step is :accepted | :declined(_) | :backed_out(_)
-  )
+  copy @history.last_where(event => {
+    event.actor_id == helper_id
+      and (event.step.is_yes() or event.step is :declined(_) | :backed_out(_))
+  })
 }
 
 // A no to some other time doesn't count.
 pub fn Request.was_declined_by(self, helper_id: Str) -> Bool {
   @last_answer_by(helper_id) is some(answer)
-    and answer.step is not :accepted
+    and not answer.step.is_yes()
     and answer.span == @need.span
 }
 

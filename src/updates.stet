@@ -60,7 +60,9 @@ fn people_affected(saved: Request, step: Step) -> List<Text> {
   if is_news_for_technician(step) { [saved.need.requester_id] } else { [] }
 }
 
-fn is_news_for_technician(step: Step) -> Bool { step is not :posted | :moved | :asked(_) }
+fn is_news_for_technician(step: Step) -> Bool {
+  step is not :posted | :moved | :asked(_) | :stayed_on
+}
 
 // Mails whoever has accepted the request, unless they made the change themselves.
 pub fn tell_helper(edit tx: Tx, id: Str, request: Request, change: TripChange) {

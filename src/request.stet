@@ -59,7 +59,7 @@ pub type Step =
   | stranded(helper_id: Text)  // They were released because they could no longer get there.
   | canceled
   | running_late(helper_id: Text)  // They were released by a report that a job of theirs overran.
-  | stayed_on  // Its helper made it end later.
+  | stayed_on                      // Its helper made it end later.
 
 // By staying on, a helper agrees to the longer time.
 pub fn Step.is_yes(self) -> Bool { self is :accepted | :stayed_on }

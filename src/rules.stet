@@ -123,7 +123,10 @@ pub fn is_help_willing(before: State, after: State, user_id: Str) -> Bool {
     request = new_row else return true
     :accepted(helper_id) = request.status else return true
     was = old_row else return false
-    if was.status == :accepted(helper_id) { return was.need == request.need or helper_id == user_id }
+    if was.status == :accepted(helper_id) {
+      return was.need == request.need or helper_id == user_id
+    }
+
     was.status == :asked(helper_id) and helper_id == user_id and was.need == request.need
   })
 }

@@ -12,7 +12,6 @@
 .appointment { display: grid; gap: .35rem; border-left: 4px solid var(--job); overflow-wrap: anywhere }
 .appointment.help { border-left-color: var(--primary); background: var(--lift-tint) }
 .appointment > * { margin: 0 }
-.appointment > button { justify-self: start; margin-top: .4rem }
 .appointment > .actions { margin-top: .4rem }
 .actions:not(:has(button)) { display: none }
 .booked { font-size: .875rem; color: var(--warning) }

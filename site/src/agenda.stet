@@ -1,7 +1,9 @@
 // A technician's appointments in order, with the drives between them.
+import calls { Seen }
 import icons { Icon }
 import ../../share/clock
 import ../../src/itinerary { Entry }
+import ../../src/long_lifts { LiftEnd }
 import ../../src/my_day { MyDay }
 import ../../src/summary { Summary }
 import ./inbox_cards { DeclineDialog }
@@ -54,7 +56,12 @@ view Appointment(day: MyDay, entry: Entry) {
     }
     if entry.kind is :lift {
       for request in day.requests if request.id == entry.id and request.stage is :covered {
-        <BackOutButton request={request}/>
+        <div class="row actions">
+          if request.span.start < day.now.minutes_gone(day.date) {
+            <StayOnButton request={request}/>
+          }
+          <BackOutButton request={request}/>
+        </div>
       }
     }
     if entry.kind is :job {
@@ -82,6 +89,15 @@ view Appointment(day: MyDay, entry: Entry) {
       on.close={@is_posting = false}
     />
   }
+}
+
+view StayOnButton(request: Summary) {
+  live shown = LiftEnd { id: request.id, minute: request.span.end }
+
+  // allow(unchecked-edit): A press counts for the end that's shown, even if it has just changed.
+  <button on.click={await Server.long_lifts.stay_on(Seen.of(@shown))}>
+    <Icon name={icons.clock}/>"Stay 10 more minutes"
+  </button>
 }
 
 view BackOutButton(request: Summary) {

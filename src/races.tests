@@ -6,6 +6,7 @@ import server/scenarios { kill, start, wait }
 import ./answers { accepting, asking, bo_is_asked }
 import ./commitments { lifts_of }
 import ./helpers { Firm, job_form, monday, open_firm, set_drive }
+import ./long_lifts { Morning, history_of, staying, usual_morning, wait_until }
 import ./main { play }
 import ./reports { Day, day_of, tight_day, until }
 import ./request { Version }
@@ -120,6 +121,69 @@ test "a report is saved whole or not at all, even if the server crashes or its d
     after = day_of(firm, firm.bo)
     is_saved = after.size == 3 and after.all(entry => entry.contains("booked"))
     expect is_saved or (after == before and reply.end is not :status(200))
+  })
+}
+
+test "of two presses on the same end and an acceptance for those minutes, exactly one is saved" {
+  set_time_limit(3m)
+  play(() => {
+    Morning { firm, anns_job, lift } = usual_morning()
+    next = firm.ann.post(anns_job, "10:50", 10)
+    firm.ann.client.send(asking(next, 1, firm.bo))
+    wait_until("10:40")
+    simulate(only: [], () => {
+      replies = tasks.map_index(3, i => if i == 0 {
+        firm.bo.client.post_call(accepting(next, extra_minutes: 0, leave_by: "10:50"))
+      } else {
+        firm.bo.client.post_call(staying(lift, "10:45"))
+      })
+
+      expect replies.count(reply => reply.status() == 200) == 1
+      expect day_of(firm, firm.bo)[1..3]
+        == if replies[0].status() == 200 {
+          ["10:30–10:45 AM", "10:50–11:00 AM"]
+        } else {
+          ["10:30–10:55 AM", "11:30 AM–1:30 PM"]
+        }
+    })
+  })
+}
+
+test "a helper can't stay on into a job that's booked, or an end that's reported, just then" {
+  set_time_limit(3m)
+  play(() => {
+    Morning { firm, anns_job, lift } = usual_morning()
+    wait_until("10:40")
+    is_report = each(false, true)
+    booking = Server.jobs.add(job_form(firm.bo, firm.mill, "10:55-11:05"))
+    shown = firm.ann.client.send(Server.reports.preview(anns_job, until("10:50")))
+    reporting = Server.reports.save(Seen.of(shown.effects), until("10:50"))
+    simulate(only: [], () => {
+      replies = tasks.map_index(2, i => match i {
+        0 => firm.bo.client.post_call(staying(lift, "10:45"))
+        _ if is_report => firm.ann.client.post_call(reporting)
+        else => firm.dee.post_call(booking)
+      })
+
+      expect replies.count(reply => reply.status() == 200) == 1
+      expect day_of(firm, firm.bo)[1]
+        == if replies[0].status() == 200 { "10:30–10:55 AM" } else { "10:30–10:45 AM" }
+    })
+  })
+}
+
+test "pressing again adds 10 minutes once, even if the server crashed or its disk failed" {
+  set_time_limit(5m)
+  play(() => {
+    Morning { firm, lift, .. } = usual_morning()
+    wait_until("10:31")
+    first = simulate(() => firm.bo.client.post_call(staying(lift, "10:45")))
+    second = firm.bo.client.post_call(staying(lift, "10:45"))
+    expect not (first.end is :status(200) and second.status() == 200)
+    kill()
+    start([])
+    expect day_of(firm, firm.bo)[1] == "10:30–10:55 AM"
+    expect history_of(firm, lift)[3..] == ["Bo stayed on until 10:55 AM."]
   })
 }
 

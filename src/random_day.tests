@@ -1,7 +1,7 @@
 // Plays a generated morning, today or tomorrow, against the real server. After each step it drives
 // every helper's route by itself, from what the board shows, and shares no code with the matcher to
 // do so. It also compares each helper's mail with how their lifts on the board have changed, and
-// each report with report_model.tests.
+// each report with report_model.tests. It works out for itself whether a helper can stay on.
 import calls { Edit, Seen }
 import time { Date }
 import server/scenarios { Checkpoint, checkpoint, wait }
@@ -12,6 +12,7 @@ import ./crew { ShiftForm }
 import ./helpers { Firm, Technician, monday, open_firm, tuesday }
 import ./itinerary { Entry }
 import ./jobs { JobForm }
+import ./long_lifts { LiftEnd }
 import ./main { play }
 import ./report_model
 import ./reports { NewEnd }
@@ -40,6 +41,7 @@ type Action =
   | release(Pick)
   | cancel(Pick)
   | report(job: Pick, end: Pick)
+  | stay_on(Pick)
   | let_time_pass(Pick)
 
 // In a long morning, the whole crew would soon have left.
@@ -98,6 +100,27 @@ test "whatever is reported on a tight day, it does what the model says" (
       wait(1m * round.minutes_later)
       step(firm, monday, :report(round.job, round.end))
       step(firm, monday, round.action)
+    }
+  })
+}
+
+// When each lift in `start_tight` begins.
+const lifts_begin: List<Text> = ["10:10", "10:25", "11:00", "11:35", "12:30", "12:50", "13:15"]
+
+type LiftIndex = Int where 0 <= it < 7
+
+test "whatever else happens during a lift, its helper can stay on just when that fits" (
+  lift: LiftIndex,
+  actions: [Action; 3],
+) with scenarios {
+  set_time_limit(10m)
+  play(() => {
+    firm = open_firm()
+    start_tight(firm)
+    long_lifts.wait_until(lifts_begin[lift])
+    for i, action in actions {
+      step(firm, monday, :stay_on(i))
+      step(firm, monday, action)
     }
   })
 }
@@ -246,6 +269,10 @@ fn act(firm: Firm, shown: Board, action: Action) {
         end,
       )
     }
+    :stay_on(pick) => {
+      begun = shown.requests.filter(it => it.stage is :covered and it.span.start < shown.now.minute)
+      stay_on(firm, shown, choose(if pick < 50 { begun } else { shown.requests }, pick) else return)
+    }
     :let_time_pass(minutes) => wait(1m * (minutes / 2))
   }
 }
@@ -293,6 +320,47 @@ fn report(firm: Firm, shown: Board, job_id: Str, pick: Pick) {
   for change in effects.requests {
     expect after.requests.all(it => it.id != change.id or it.helper == "")
   }
+}
+
+fn stay_on(firm: Firm, shown: Board, lift: Summary) {
+  (can_stay, since) = (has_time_to_stay(firm, shown, lift), checkpoint())
+  pressing = Server.long_lifts.stay_on(Seen.of(LiftEnd { id: lift.id, minute: lift.span.end }))
+  expect (helpers.refusal(() => named(firm, lift.helper).client.send(pressing)) == "") == can_stay
+  for name in ["ann", "bo", "cy"] { expect mail_to(name, since).is_empty() }
+
+  after = firm.dee.send(Server.board.show(shown.date))
+  expect after.jobs.map(it => (it.id, it.form)) == shown.jobs.map(it => (it.id, it.form))
+  expect after.requests.map(it => (it.id, it.helper, it.span.start, Int(it.span.end)))
+    == shown.requests.map(it => {
+      (
+        it.id,
+        it.helper,
+        it.span.start,
+        it.span.end + if can_stay and it.id == lift.id { 10 } else { 0 },
+      )
+    })
+}
+
+// The lift is under way, and 10 minutes more are within its job and leave time to drive on.
+fn has_time_to_stay(firm: Firm, shown: Board, lift: Summary) -> Bool {
+  if lift.stage is not :covered or lift.span.start >= shown.now.minutes_gone(shown.date) {
+    return false
+  }
+
+  lane = shown.lanes.first_where(it => it.name == lift.helper) else never
+  (some(base), some(hours)) = (lane.base, lane.hours) else never
+  next = lane.entries.first_where(it => it.span.start > lift.span.start)
+  rows = firm.dee.send(Server.drives.chart()).rows
+  [from, to] = [lift.district, next?.district else base].map(
+    name => rows.find_where(it => it.name == name) else never
+  ) else never
+
+  is_same_job = next is some(stop) and job_at(shown, stop) == lift.job_id
+  drive = if is_same_job { 0 } else { rows[from].minutes[to] else never }
+  job = shown.jobs.first_where(it => it.id == lift.job_id) else never
+  end = lift.span.end + 10
+  end <= min(clock.minute_of(job.form.ends), hours.end)
+    and end + drive <= (next?.span.start else hours.end)
 }
 
 fn set_shift(firm: Firm, who: Technician, shift: ShiftForm?) {

@@ -73,6 +73,63 @@ proof fn accepting_keeps(before: State, after: State, id: Text, now: Reading, ot
   }
 }
 
+// ## Why staying on strands nobody
+
+// The one difference is that an accepted lift ends later, and its helper can make it as it now is.
+pub spec fn is_lengthening(before: State, after: State, id: Text) -> Bool {
+  identical(before.jobs, after.jobs)
+    and identical(before.shifts, after.shifts)
+    and identical(before.drives, after.drives)
+    and identical(before.visits, after.visits)
+    and after.requests.differs_only_at(before.requests, id)
+    and before.requests.row(id) is some(was)
+    and after.requests.row(id) is some(request)
+    and request.status is :accepted(helper_id)
+    and was.status == request.status
+    and request.need == Need { ..was.need, span: request.need.span }
+    and request.need.span.start == was.need.span.start
+    and request.need.span.end > was.need.span.end
+    and can_help(before, helper_id, id, request.need, none)
+}
+
+pub proof fn staying_on_strands_nobody(before: State, after: State, id: Text, now: Reading) {
+  require is_lengthening(before, after, id)
+  claim strands_nobody(before, after, now)
+
+  prove every other_id: Text {
+    if is_stranded(after, other_id, none) { is_stranded(before, other_id, none) }
+  } by {
+    staying_on_keeps(before, after, id, other_id)
+  }
+}
+
+// It has the same three cases as `accepting_keeps`.
+proof fn staying_on_keeps(before: State, after: State, id: Text, other_id: Text) {
+  require is_lengthening(before, after, id)
+  claim if is_stranded(after, other_id, none) { is_stranded(before, other_id, none) }
+
+  (some(was), some(longer)) = (before.requests.row(id), after.requests.row(id)) else return
+  :accepted(helper_id) = longer.status else return
+  other = after.requests.row(other_id) else return
+  date = longer.need.date
+  if other_id == id {
+    same_stops_fit_the_same(before, after, helper_id, id, longer.need, none)
+  } else if other.status == longer.status and other.need.date == date {
+    if is_stranded(before, other_id, none) { return }
+    matching_spec.longer_lift_leaves_time_for_another(
+      other.need.stop(other_id),
+      was.need.stop(id),
+      longer.need.stop(id),
+      day_around(before, helper_id, other_id, date),
+      day_around(before, helper_id, id, date),
+      day_around(after, helper_id, other_id, date),
+      chart(after),
+    )
+  } else {
+    same_day_fits_the_same(before, after, other_id, none)
+  }
+}
+
 // ## Why removing a district strands nobody
 
 pub spec fn are_other_drives_kept(before: State, after: State, district_id: Str) -> Bool {

@@ -220,6 +220,41 @@ pub proof fn one_lift_leaves_time_for_another(
   prove can_go_on(with_both.stops, duty, lift, travel)
 }
 
+// So can a helper whose lift has grown, if it still fits.
+pub proof fn longer_lift_leaves_time_for_another(
+  other: Stop,
+  short: Stop,
+  long: Stop,
+  with_short: Day,
+  around_long: Day,
+  with_long: Day,
+  travel: Travel,
+) {
+  require with_short.duty == around_long.duty and with_short.duty == with_long.duty
+  require long.place == short.place
+    and long.span.start == short.span.start
+    and long.span.end > short.span.end
+  require with_short.stops.has(short)
+  require every stop: Stop {
+    around_long.stops.has(stop) == ((with_short.stops.has(stop) and stop != short) or stop == other)
+  }
+
+  require every stop: Stop {
+    with_long.stops.has(stop) == ((with_short.stops.has(stop) and stop != short) or stop == long)
+  }
+
+  require can_help(with_short, Lift { span: other.span, place: other.place }, travel)
+  require can_help(around_long, Lift { span: long.span, place: long.place }, travel)
+  claim can_help(with_long, Lift { span: other.span, place: other.place }, travel)
+
+  lift = Lift { span: other.span, place: other.place }
+  duty = with_long.duty else return
+  prove around_long.stops.has(other) and with_long.stops.has(long)
+  prove can_stay(with_long.stops, duty, lift)
+  prove can_arrive(with_long.stops, duty, lift, travel)
+  prove can_go_on(with_long.stops, duty, lift, travel)
+}
+
 // The drives to a district that the helper doesn't visit make no difference.
 pub proof fn other_drives_make_no_difference(
   day: Day,

@@ -26,53 +26,65 @@ Sign in at http://127.0.0.1:8081, and the board lists the first steps. Everyone 
 
 ## What's proved, and what's only tested
 
-The proofs take the word of Stet's store and time zone tables. They're about what the server saves and sends, and stop short of the page that draws it. Some rest on the saved rows having no overlapping appointments and no lift outside its job. Every change is proved to keep that so, and a release checks it of the rows that it starts with.
+The proofs are about what the server saves and sends. These limits apply to all of them:
+- They stop short of the page. What it draws, and that a job, shift, drive time or request is saved as it was typed, are only tested.
+- "Can make a lift" means on paper: by the saved appointments and drive times, and not by where someone really is. The clock counts only where a rule says so.
+- "Past", "begun" and "over" go by the firm's clock as it's set at the time. Changing the time zone can make a helper too late, or let help that was given be canceled.
+- They take the word of Stet's store and time zone tables. Some also need the saved data to have no overlapping appointments and no lift outside its job. A release checks that as it starts, and every change is proved to keep it so.
 
-**Proved of who can help,** against the brief's rule as src/matching_spec.stet states it, for the saved jobs, help, lifts that were cut short, shifts, drive times and clock:
-- A colleague fits exactly when they can arrive from their previous stop, stay the whole time and reach the next on schedule. The lift has to be within their shift for that weekday, and they can't set out in the past.
-- While a helper can still be chosen, a request lists everyone else on the crew. Those who fit are ranked by extra driving, least first. Each of the rest has a reason that's true, and any minutes in it are just how late they'd be. The order of ties, and the names and words that are shown, are only tested.
-- The trip that's shown for a candidate, a colleague who is asked or a helper who has accepted runs between the lift's real neighbors, with the chart's drive times, and no drive from a stop to the next at the same job. Leaving at "leave by" gets them there just as it begins, and the minutes to spare and the extra driving are exact.
-- A day's itinerary has each of that person's appointments once, in order, with its time and district, any booked times that reports have changed, the drive from the one before, and when to leave for it.
+**Proved of who can help** (src/matching_spec.stet states the rule):
+- A colleague fits exactly when the lift is within their shift that day, and they can arrive from their previous stop, stay the whole time and reach the next on schedule, without setting out in the past.
+- While a helper can still be chosen, a request lists everyone else on the crew. Those who fit are ranked by extra driving, least first. Each of the rest has a true reason, with just how late they'd be, if that's the reason. The order of ties, and that nobody is listed twice, are only tested.
+- A helper's trip runs from their stop before the lift to their stop after it, with the chart's drive times. There's no drive between two stops at the same job. Leaving at "leave by" gets them there just as the lift begins, and the minutes to spare and the extra driving are exact.
+- A person's day lists each of their appointments once, in order, with its time, its district, the drive to it and when to leave. It gives a job's booked times if a report has changed them. That it's the day that was asked for is only tested.
 
-That an itinerary is made for the day that was asked for, and an inbox's questions for the present minute, is only tested. So is that an inbox leaves out no question, and that a request lists nobody twice.
-
-**Proved for every change that the server can save,** and also checked each time:
+**Proved of every change that the server can save,** and also checked as it's saved:
 - Nobody is booked in two places at once, so two requests never claim the same minutes of a helper.
-- Help is accepted only if the helper can make it by the brief's rule, setting out no earlier than that minute.
-- No change strands a helper. If they could make a lift that isn't over, on any day, then afterward they still can or have been released. That includes accepting another lift, or staying on at one. A lift that had stopped fitting after it was over, and that setting the clock back brings up, is left as it is.
-- If a helper could still set out in time, then no job that's booked or changed, and no new shift or drive time, makes it too late to. The clock doesn't count once they should have left, or when one of their stops is called off, as it is when its technician leaves the crew or reports an end that cancels or moves it.
-- When accepted help is called off after it has begun, just the minutes that have passed stay in the helper's day, at that job. Nothing else adds such a stop, and nothing changes or removes one.
-- When someone is taken off the crew or disabled, nobody is left booked for, or asked about, a lift of theirs that isn't over. That those requests stay open, and that other helpers keep their lifts, is only tested. For someone who has no shift to lose, it's proved but not checked.
+- Help is accepted only if the helper can make it, setting out no earlier than that minute.
+- If a helper can make a lift that isn't over, then after any change they still can, or they've been released.
+- If a helper still has time to set out, no new or changed job, shift or drive time makes them too late to. That doesn't cover a helper who should have left already, or one who has a stop called off. They can stay booked with a time to leave that has passed.
+- When a lift is called off partway, just the minutes that have passed stay in the helper's day, as a stop at that job. Nothing else adds such a stop, and nothing changes or removes one.
+- When a technician is taken off the crew or disabled, nobody is left booked for, or asked about, a lift of theirs that isn't over. (If they had no shift, that's proved but not checked.) That those requests stay open, and that other lifts keep their helpers, is only tested.
 - Nobody is asked to help a technician who isn't on the crew.
-- A lift stays within its technician's job. Help that was given stays on the record, and a past day's jobs and requests aren't changed. Both go by the firm's clock as it's set at the time.
-- Only the colleague who was asked can accept. A waiting question doesn't have its time or district changed. A dispatcher can still correct the job's address.
-- Nobody but its helper can make accepted help longer. They can add 10 minutes to its end while it's under way, in a change that touches no job or other request. Nothing else changes its time or district.
+- A lift stays within its technician's job.
+- Help that was given stays on the record, and a past day's jobs and requests aren't changed. That isn't proved of a past job's title, address and notes.
+- Only the colleague who was asked can accept, and a question's time and district can't change while it waits. A dispatcher can still correct the job's address.
+- Nobody but its helper can make accepted help longer, and they only by staying on. Nothing else changes its time or district.
 - Only a request's technician or a dispatcher can post it, move it, cancel it or choose whom to ask.
-- Nobody else but its helper can reopen it, with one exception. Someone who calls off their own lift, even by a report, may reopen others that its helper has that day, if one of the lifts that have ended doesn't fit the day that's left. Which ones are reopened is only tested, and they can include one that the helper could have kept (see NOTES.md).
-- Only a dispatcher changes districts, drives, shifts, jobs or the time zone, with one exception. A technician can give a job of their own that has begun today an end that hasn't passed, and push their later jobs by just what the drive takes. The booked times stay.
+- Only they or its helper can reopen it, with one exception. When a technician calls off a lift of their own, its helper may no longer be able to make their other lifts that day, and those can then be reopened too. Which ones is only tested, and they can include one that the helper could have kept.
+- Only a dispatcher changes districts, drive times, shifts, jobs or the time zone. The exception is that a technician can report a new end for a job of their own that has begun today, which can push their later jobs.
 
-The check that refuses a job, a shift or a drive time for a helper's sake is proved to refuse only what would strand one or make them too late. That other valid changes go through is only tested.
+When a job, a shift or a drive time is refused for a helper's sake, it's proved that they really couldn't have made their lift. That other valid changes go through, an acceptance included, is only tested.
 
-**Proved of a report that's saved,** besides all of that:
-- The job is today's and has begun. No later job of theirs is over, and no help has begun that they give after it or get on a later one. Its end is the one that was chosen, and hasn't passed.
-- The only other jobs that change are that technician's later ones that day, and only for a later end. Each keeps its length and its booked times, and starts later, just as the direct drive from the job before allows. There's time for that drive after every job that ends later.
-- Each request that's left outside its job is canceled if the job now ends too soon, or else moves as far as the job did and is open. No other request is moved or canceled, and no other question is withdrawn.
+**Proved of a report that's saved:**
+- The job is today's and has begun. It gets the end that was chosen, which hasn't passed.
+- None of the technician's later jobs is over. No lift has begun that they give after this job, or get on a later one.
+- An earlier end moves no other job. A later end pushes only that technician's later jobs that day, by just enough to leave time for each direct drive. A drive that isn't on the chart counts as zero. Each job keeps its length and its booked times.
+- A request that would run past its job's earlier end is canceled. One that a pushed job leaves behind moves as far as the job did, and is open again. No other request is moved or canceled, and no other question is withdrawn.
 
-That a report goes through whenever it should, that a lift which still fits is kept, the order in which others go, and that the preview is true and a change in it takes a second press, are only tested. So is that a dispatcher's edit of a job's times, and no other edit, ends its booked times.
+These are only tested: that a report goes through whenever it should, which lifts lose their helper and that one which still fits is kept, that the preview is true and a change in it takes a second press, and that a job's booked times last until a dispatcher edits its times.
 
-**Proved of staying on,** besides what holds for every change:
-- A press goes through exactly when it's the helper's own lift, it has begun and isn't over, it ends when they were shown, and with 10 minutes more it's within its job and fits their day by the brief's rule. The clock doesn't count for the drive there.
-- That lift then ends 10 minutes later, with the same helper and one more step in its history. No job, other request or stop changes. A refusal changes nothing.
+**Proved of staying on:**
+- A press goes through exactly when it's the helper's own lift, it has begun and isn't over, it ends when they were shown, and 10 more minutes fit both the job and the helper's day.
+- That lift then ends 10 minutes later, with the same helper and one more line in its history. No job, other request or stop changes. A refusal changes nothing.
 
-Who is shown the button and when, that it sends the end on show, and that nobody is mailed are only tested.
+Who is shown the button and when, and that it sends the end on show, are only tested.
 
 **Proved of who sees what:**
-- One function alone can read a customer's details, and it gives them only to a dispatcher, the job's technician, or a helper who has accepted. Only the board, a person's own day and a dispatcher's changes to a job can call it. That saving a job copies them nowhere else is only tested.
-- A request's screen opens just for its technician and dispatchers. A technician's day is their own, with only the requests that they've made or accepted, and their inbox has only those that they've been asked about.
+- A customer's details are given only to a dispatcher, the job's technician, or a helper who has accepted, even once the lift is over. Only the board, a person's own day and a dispatcher's changes to a job can read them. That saving a job copies them nowhere else is only tested.
+- A request's screen opens just for its technician and dispatchers.
+- A technician's day is their own, with only the requests that they've made or accepted. Their inbox has only those that they've been asked about. That it leaves out no question, and judges each by the present minute, is only tested.
 
 **Checked on every save, but not proved:** only a dispatcher sets someone else's name.
 
-**Only tested:** the screens, who is mailed and what it says, the notices not to go, that a stop which was cut short shows no customer details, that an acceptance is held to the trip that was shown, the suggested times, a request's stage and history, invitations and roles, that only dispatchers can read the board and their other screens, and the words of each refusal. The tests include races, lost replies, crashes, generated mornings whose routes are checked without the matcher and whose helpers' mail is checked against the board, generated reports and presses to stay on that are checked against slow models, and generated histories of a lift in which each notice and mail is checked against the board.
+**Only tested:**
+- The names and words that are shown, and the time, helper, status and history that are shown for a request. The status can be wrong: REVIEWS.md has a lift that was partly worked and says "Nobody came".
+- Who is mailed and what it says, and the notices not to go.
+- That an acceptance is held to the trip that was shown, and the other times that a request suggests.
+- That a stop which was cut short shows no customer details.
+- Invitations and roles, and that only dispatchers can read the board and their other screens.
+
+The tests include races, lost replies and crashes. They also generate mornings, reports, presses to stay on and histories of a lift, and check the routes, notices and mail against the board or a slow model.
 
 ## Finding your way
 

@@ -15,7 +15,7 @@ The cases below use the tests' firm. Harbor is 15 minutes from Mill and 30 from 
 - **Input:** Ann has a job in Mill 8:00–12:00, and Bo has accepted her lift for 10:30–10:45. At 10:40 Ann presses "Release Bo", or Bo presses "I can't make it".
 - **Right answer:** the request shouldn't say that nobody accepted or came. Bo accepted, and the app counts him as having lifted for 10 minutes. By rule 7 in NOTES.md, help that has been given stays on the record, even part of a lift.
 - **What it did:** the request's screen says "Nobody came" and "This lift's time passed before anyone accepted.", beside a history that says "Bo accepted." The board lists the lift as "Nobody came" while Bo's lane says "Helped Ann, cut short, 10:30–10:40 AM", and it still does the next day, when nobody can change it.
-- **Also seen:** if Bo stays on until 10:55 and is released at 10:52, Ann's day says "Nobody came" of 22 minutes' help. Disabling Ann during the lift gives the same words on its screen. If Bo backs out at 10:20, "before anyone accepted" is shown from 10:31, and is false then too.
+- **Also seen:** if Bo stays on until 10:55 and is released at 10:52, Ann's day says "Nobody came" of 22 minutes' help. Disabling Ann during the lift gives the same words on its screen. If Bo backs out at 10:20, "before anyone accepted" is shown once the lift's start has passed, and is false then too.
 
 ### For the owner to decide
 

@@ -96,6 +96,12 @@ pub fn Technician.post(
   @client.send(Server.requests.post(job_id, load, at(starts), minutes))
 }
 
+// Ann needs a hand in Mill from 10:30 to 10:45, and has asked nobody. Bo is in Harbor until 10:00.
+pub fn Firm.post_anns_lift(self) -> Text {
+  _ = @book(@bo, @harbor, "08:00-10:00")
+  @ann.post(@book(@ann, @mill, "08:00-12:00"), "10:30", 15)
+}
+
 // Returns what the person is told, or "" if the call went through.
 pub fn refusal<T>(call: fn() -> T fails calls.CallError) -> Text {
   _ = call() catch e { return "{e.message}" }

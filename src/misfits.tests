@@ -1,0 +1,178 @@
+// A technician hears when the colleague whom they're waiting for can no longer accept.
+import calls { Edit, Seen }
+import test_tabs { css }
+import server/scenarios { Checkpoint, kill, set_peer, start, wait }
+import ./answers { accepting, asking, declining }
+import ./crew { ShiftForm, usual_shift }
+import ./helpers { Firm, at, monday, open_firm, set_drive }
+import ./long_lifts { history_of, staying, wait_until }
+import ./main { play }
+import ./reports { book_helper, report, stage_of, until }
+import ./request { Version }
+import ./trip_changes { once_mail_has_gone }
+import ./updates { is_one_saying, mail_to }
+import ./board
+import ./firm_clock
+import ./jobs
+import ./requests
+
+with scenarios
+
+const bo_cannot = "Bo can no longer make it. You still need a helper at 10:30–10:45 AM"
+
+fn ann_asks_bo(firm: Firm) -> Text {
+  id = firm.post_anns_lift()
+  firm.ann.client.send(asking(id, 1, firm.bo))
+  id
+}
+
+fn delete(firm: Firm, job_id: Str) {
+  firm.dee.send(Server.jobs.delete(Seen.of(firm.saved_job(job_id))))
+}
+
+test "a technician gets one mail when the colleague whom they asked takes another lift"
+    with test_tabs {
+  play(() => {
+    firm = open_firm()
+    id = ann_asks_bo(firm)
+    since = once_mail_has_gone()
+    _ = book_helper(firm, firm.book(firm.cy, firm.ridge, "08:00-12:00"), "10:35", 15, firm.bo)
+    letters = mail_to("ann", since)
+    expect is_one_saying(letters, bo_cannot)
+    expect letters[0].contains("https://app.example/requests/{id}")
+    expect firm.ann.client.open_tab("/requests/{id}").texts(css(".stage")) == ["No longer fits Bo"]
+    expect history_of(firm, id) == ["Ann asked for a hand at 10:30–10:45 AM.", "Ann asked Bo."]
+
+    _ = firm.book(firm.bo, firm.harbor, "13:00-14:00")
+    expect mail_to("ann", since).size == 1
+  })
+}
+
+test "so they do when a dispatcher's change leaves no time for their lift" {
+  play(() => {
+    firm = open_firm()
+    _ = ann_asks_bo(firm)
+    (since, usual) = (once_mail_has_gone(), usual_shift(firm.harbor))
+    match each("job", "drive", "shift", "report", "time zone") {
+      "job" => _ = firm.book(firm.bo, firm.harbor, "10:59-12:00")
+      "drive" => set_drive(firm.dee, firm.harbor, firm.mill, 15, 31)
+      "shift" => {
+        shorter = ShiftForm { ..usual, ends: at("10:59") }
+        _ = firm.dee.send(Server.crew.set_shift(firm.bo.id, Edit.of(some(usual), some(shorter))))
+      }
+      "report" =>
+        report(firm.dee, firm.dee.send(Server.board.show(monday)).jobs[0].id, until("10:16"))
+      else => {
+        wait_until("09:20")
+        _ = firm.dee.send(Server.firm_clock.set_zone(Edit.of("UTC", "Europe/Paris")))
+      }
+    }
+
+    expect is_one_saying(mail_to("ann", since), bo_cannot)
+  })
+}
+
+test "or when that colleague stays on at another lift" {
+  play(() => {
+    firm = open_firm()
+    _ = ann_asks_bo(firm)
+    cys = book_helper(firm, firm.book(firm.cy, firm.harbor, "08:00-12:00"), "10:05", 5, firm.bo)
+    wait_until("10:06")
+    since = once_mail_has_gone()
+    firm.bo.client.send(staying(cys, "10:10"))
+    expect is_one_saying(mail_to("ann", since), bo_cannot)
+  })
+}
+
+test "or when they call off the lift that he would have come from, even though they did it" {
+  play(() => {
+    firm = open_firm()
+    first = ann_asks_bo(firm)
+    job_id = firm.dee.send(Server.board.show(monday)).requests[0].job_id
+    firm.bo.client.send(accepting(first, extra_minutes: 25))
+    second = firm.ann.post(job_id, "10:45", 15)
+    firm.ann.client.send(asking(second, 1, firm.bo))
+
+    // From Harbor, he would have had to leave at 10:15.
+    set_drive(firm.dee, firm.harbor, firm.mill, 15, 30)
+    wait_until("10:20")
+    since = once_mail_has_gone()
+    firm.ann.client.send(Server.requests.cancel(Seen.of(Version { id: first, revision: 3 })))
+    expect is_one_saying(mail_to("ann", since), bo_cannot.replace("10:30–10:45", "10:45–11:00"))
+  })
+}
+
+test "a change that still leaves time sends nothing, and nor does time passing" {
+  play(() => {
+    firm = open_firm()
+    id = ann_asks_bo(firm)
+    since = once_mail_has_gone()
+    _ = firm.book(firm.bo, firm.harbor, "11:00-12:00")
+    wait_until("10:20")
+    expect stage_of(firm, id) is :no_longer_fits
+
+    // It's too late for him by now, so this isn't what stops him.
+    _ = firm.book(firm.bo, firm.harbor, "10:25-10:50")
+    expect mail_to("ann", since).is_empty()
+  })
+}
+
+// Returns the job that's in Bo's way.
+fn hold_up_the_news(firm: Firm) -> (Text, Checkpoint) {
+  since = once_mail_has_gone()
+  set_peer("smtp", :down)
+  (firm.book(firm.bo, firm.harbor, "10:59-12:00"), since)
+}
+
+fn mail_once_relay_is_back(since: Checkpoint) -> List<Text> {
+  set_peer("smtp", :ok)
+  wait(12m)
+  mail_to("ann", since)
+}
+
+test "held-up mail goes after a restart, and even once the lift has begun" {
+  play(() => {
+    firm = open_firm()
+    _ = ann_asks_bo(firm)
+    (_, since) = hold_up_the_news(firm)
+    kill()
+    start([])
+    wait_until(each("09:10", "10:31"))
+    expect is_one_saying(mail_once_relay_is_back(since), bo_cannot)
+  })
+}
+
+test "it's dropped once the question fits again or is no longer waiting, or the lift is over" {
+  play(() => {
+    firm = open_firm()
+    id = ann_asks_bo(firm)
+    (in_the_way, since) = hold_up_the_news(firm)
+    match each("fits", "fits, and time passes", "withdrawn", "put to Cy", "over") {
+      "fits" => delete(firm, in_the_way)
+      "fits, and time passes" => {
+        delete(firm, in_the_way)
+        wait_until("10:20")
+      }
+      "withdrawn" =>
+        firm.ann.client.send(Server.requests.release(Seen.of(Version { id, revision: 2 })))
+      "put to Cy" => {
+        firm.ann.client.send(asking(id, 2, firm.cy))
+        wait_until("10:20")
+      }
+      else => wait_until("10:45")
+    }
+
+    expect mail_once_relay_is_back(since).is_empty()
+  })
+}
+
+test "a question that stops fitting twice while mail is held up gets one mail" {
+  play(() => {
+    firm = open_firm()
+    _ = ann_asks_bo(firm)
+    (in_the_way, since) = hold_up_the_news(firm)
+    delete(firm, in_the_way)
+    _ = firm.book(firm.bo, firm.harbor, "10:50-12:00")
+    expect is_one_saying(mail_once_relay_is_back(since), bo_cannot)
+  })
+}

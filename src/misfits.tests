@@ -1,10 +1,11 @@
 // A technician hears when the colleague whom they're waiting for can no longer accept.
 import calls { Edit, Seen }
+import tasks
 import test_tabs { css }
 import server/scenarios { Checkpoint, kill, set_peer, start, wait }
 import ./answers { accepting, asking, declining }
 import ./crew { ShiftForm, usual_shift }
-import ./helpers { Firm, at, monday, open_firm, set_drive }
+import ./helpers { Firm, at, job_form, monday, open_firm, set_drive }
 import ./long_lifts { history_of, staying, wait_until }
 import ./main { play }
 import ./reports { book_helper, report, stage_of, until }
@@ -15,6 +16,7 @@ import ./board
 import ./firm_clock
 import ./jobs
 import ./requests
+import ./shortlist
 
 with scenarios
 
@@ -174,5 +176,76 @@ test "a question that stops fitting twice while mail is held up gets one mail" {
     delete(firm, in_the_way)
     _ = firm.book(firm.bo, firm.harbor, "10:50-12:00")
     expect is_one_saying(mail_once_relay_is_back(since), bo_cannot)
+  })
+}
+
+// With `block` or `unblock`, a job that's in both Bo's way and Cy's is booked or deleted.
+type Deed = block | unblock | ask_bo | ask_cy | stop_asking | let_time_pass
+
+test "whatever happens while the relay is down, she's mailed once, if the news still stands" (
+  deeds: [Deed; 6],
+) {
+  set_time_limit(10m)
+  play(() => {
+    firm = open_firm()
+    id = ann_asks_bo(firm)
+    since = once_mail_has_gone()
+    set_peer("smtp", :down, optional: true)
+
+    // Either of them has to leave by 10:15. `owed` is whom she has to hear about.
+    var in_the_way = List<Text>(), asked: Text? = "Bo", owed: Text? = none, minute = 540
+    for deed in deeds {
+      (can_accept, version) = (
+        in_the_way.is_empty() and minute <= 615,
+        firm.dee.send(Server.shortlist.show(id)).request.version,
+      )
+      match deed {
+        :block if in_the_way.is_empty() => {
+          in_the_way = [firm.bo, firm.cy].map(who => firm.book(who, firm.harbor, "10:59-12:00"))
+          if can_accept { owed = asked }
+        }
+        :unblock => {
+          for job_id in in_the_way { delete(firm, job_id) }
+          in_the_way.clear()
+          if minute <= 615 { owed = none }
+        }
+        :ask_bo | :ask_cy if can_accept => {
+          firm.ann.client.send(
+            asking(id, version.revision, if deed is :ask_bo { firm.bo } else { firm.cy })
+          )
+          (asked, owed) = (if deed is :ask_bo { "Bo" } else { "Cy" }, none)
+        }
+        :stop_asking => {
+          firm.ann.client.send(Server.requests.release(Seen.of(version)))
+          (asked, owed) = (none, none)
+        }
+        :let_time_pass => {
+          wait(40m)
+          minute += 40
+        }
+        else => {}
+      }
+    }
+
+    letters = mail_once_relay_is_back(since)
+    match owed {
+      some(name) if minute < 645 => expect is_one_saying(letters, bo_cannot.replace("Bo", name))
+      else => expect letters.is_empty()
+    }
+  })
+}
+
+test "two changes at once that each take the gap send one mail" {
+  set_time_limit(3m)
+  play(() => {
+    firm = open_firm()
+    _ = ann_asks_bo(firm)
+    since = once_mail_has_gone()
+    forms = ["10:00-10:20", "10:50-12:00"].map(hours => job_form(firm.bo, firm.harbor, hours))
+    simulate(only: [], () => {
+      replies = tasks.map_index(2, i => firm.dee.post_call(Server.jobs.add(forms[i])))
+      expect replies.all(reply => reply.status() == 200)
+      expect is_one_saying(mail_to("ann", since), bo_cannot)
+    })
   })
 }

@@ -1,10 +1,11 @@
 // Plays a generated morning, today or tomorrow, against the real server. After each step it drives
 // every helper's route by itself, from what the board shows, and shares no code with the matcher to
-// do so. It also compares each helper's mail with how their lifts on the board have changed, and
-// each report with report_model.tests. It works out for itself whether a helper can stay on.
+// do so. It also compares each helper's mail with how their lifts on the board have changed,
+// each technician's with how their questions have, and each report with report_model.tests. It
+// works out for itself whether a helper can stay on.
 import calls { Edit, Seen }
 import time { Date }
-import server/scenarios { Checkpoint, checkpoint, wait }
+import server/scenarios { checkpoint, wait }
 import ../share/clock { Reading }
 import ./answers { accepting, accepting_trip, asking, declining }
 import ./board { Board }
@@ -157,7 +158,10 @@ fn step(firm: Firm, date: Date, action: Action) {
   check_routes(firm, after)
   for name in ["Ann", "Bo", "Cy"] {
     expect help_given(after, name, before.now) == help_given(before, name, before.now)
-    check_mail(name, before, after, since, action is :accept(_) | :decline(_))
+    letters = mail_to(name.lower_ascii(), since)
+    check_mail(name, before, after, letters, action is :accept(_) | :decline(_))
+    misfits = if action is :let_time_pass(_) { [] } else { new_misfits(name, before, after) }
+    check_misfit_mail(misfits, letters)
   }
 }
 
@@ -326,7 +330,7 @@ fn stay_on(firm: Firm, shown: Board, lift: Summary) {
   (can_stay, since) = (has_time_to_stay(firm, shown, lift), checkpoint())
   pressing = Server.long_lifts.stay_on(Seen.of(LiftEnd { id: lift.id, minute: lift.span.end }))
   expect (helpers.refusal(() => named(firm, lift.helper).client.send(pressing)) == "") == can_stay
-  for name in ["ann", "bo", "cy"] { expect mail_to(name, since).is_empty() }
+  for name in ["ann", "bo", "cy"] { expect mail_to(name, since).all(is_about_a_misfit) }
 
   after = firm.dee.send(Server.board.show(shown.date))
   expect after.jobs.map(it => (it.id, it.form)) == shown.jobs.map(it => (it.id, it.form))
@@ -446,8 +450,7 @@ fn help_given(shown: Board, name: Str, now: Reading) -> List<(Text, Int, Int)> {
 }
 
 // An answer only changes the day of whoever gives it, so `is_own_doing` is the same for everyone.
-fn check_mail(name: Str, before: Board, after: Board, since: Checkpoint, is_own_doing: Bool) {
-  letters = mail_to(name.lower_ascii(), since)
+fn check_mail(name: Str, before: Board, after: Board, letters: [Text], is_own_doing: Bool) {
   expect not letters.any(letter => letter.contains("Secret"))
 
   (lifts, gone) = (lifts_in(after, name), after.now.minutes_gone(after.date))
@@ -473,4 +476,24 @@ fn check_mail(name: Str, before: Board, after: Board, since: Checkpoint, is_own_
   trip_letters = letters.filter(letter => letter.contains("leave by") or letter.contains("address"))
   expect trip_letters.size == news.size
   for words in news { expect trip_letters.any(letter => letter.contains(words)) }
+}
+
+// Their questions that could be accepted before the step, and are still waiting but now can't.
+fn new_misfits(name: Str, before: Board, after: Board) -> List<Summary> {
+  after.requests.filter(request => {
+    request.requester == name
+      and request.stage is :no_longer_fits
+      and before.requests.any(was => was.version == request.version and was.stage is :waiting)
+  })
+}
+
+fn is_about_a_misfit(letter: Text) -> Bool { letter.contains("can no longer make it") }
+
+fn check_misfit_mail(misfits: [Summary], letters: [Text]) {
+  expect letters.count(is_about_a_misfit) == misfits.size
+  for request in misfits {
+    words =
+      "{request.helper} can no longer make it. You still need a helper at {request.span.text()}"
+    expect letters.any(letter => letter.contains(words) and letter.contains(request.id))
+  }
 }

@@ -27,6 +27,7 @@ There are none.
 ### Mail
 17. A helper is mailed whenever someone else's change means that they must leave earlier, go to another address or not go. The exception is someone who is disabled, who gets no mail, not even "Don't go".
 18. No mail has a job's customer name, address or notes. But what needs lifting is mailed and shown as it was typed, so this rule and rule 11 don't cover anything that a technician puts there.
+19. A technician is mailed when a change to the schedule leaves the colleague whom they're waiting for unable to accept.
 
 ## Other rules
 - Each technician has a shift, with a base district. They set out from there when it starts, and have to be back when it ends. Nobody is offered outside their shift.
@@ -46,7 +47,8 @@ There are none.
 - When accepted help is called off after the lift has begun, for whatever reason, the minutes that have passed stay in the helper's day and on the board, as a stop at that job. They go on from there. The stop shows no customer details, nothing can be booked over it, and it stays whatever happens to the request or the job. If the job moves to another district, the stop doesn't, and there's a drive between them. If no minute has passed, nothing stays.
 - Moving a request withdraws its question. One that has been accepted can't be moved until its helper is released.
 - A request suggests the nearest earlier and later times in its job, in steps of five minutes, at which someone fits if nobody does now, or else at least five minutes of driving are saved. A suggestion allows five minutes for asking and answering, before the helper has to set out. Those who have said no are left out.
-- A colleague is mailed when they're asked, and when help that they accepted is called off. The technician is mailed each answer, and when someone else releases their helper or cancels their request. Nobody is mailed about what they did themselves, unless it has stranded a helper for another lift. Mail that's held up says how things stand when it goes, and is dropped if it has gone stale. A technician's isn't stale until they've acted on the request, there's newer mail about it, or the lift is over.
+- A colleague is mailed when they're asked, and when help that they accepted is called off. The technician is mailed each answer, and when someone else releases their helper or cancels their request. Nobody is mailed about what they did themselves, unless it has stranded a helper for another lift, or stopped a question of theirs from fitting. Mail that's held up says how things stand when it goes, and is dropped if it has gone stale. A technician's isn't stale until they've acted on the request, there's newer mail about it, or the lift is over.
+- When a waiting question stops fitting, its technician gets one mail, which says that the colleague can no longer make it and that they still need a helper. Any change counts, whoever makes it, including a report, staying on or a new time zone. The question and its history stay as they are. Time passing alone sends nothing, and nor does a change once the question already doesn't fit. If the mail is held up, it's dropped once that question fits again or is no longer waiting, or the lift is over.
 - Held-up mail can go some minutes after the relay is back.
 - A helper gets one mail for each lift, on any day, whose time to leave moves earlier before it has begun, or whose address changes before it's over. It says which lift, and gives the time to leave or says that the address has changed. A later time needs no mail, and nor does a new time zone, since the times on the firm's clock stay the same. If it's held up, it gives the time as it then stands, and is dropped if they're no longer booked or the lift is over.
 - A helper whose lift is called off is told not to go, until its time is over or they answer that request again. They aren't told so while they're booked to help the same technician at any of that time.
@@ -68,8 +70,8 @@ There are none.
 - The board and the technician's day show a job's booked times while reports have left it at others. That ends when a dispatcher edits its date, start or end.
 
 ### Staying on
-- From when an accepted lift has begun until it's over, its helper can make it end 10 minutes later, and can do so again. The history says who stayed on, and until when. Nobody is mailed.
+- From when an accepted lift has begun until it's over, its helper can make it end 10 minutes later, and can do so again. The history says who stayed on, and until when. Neither of the two is mailed about it.
 - A press counts for the end that was shown. If the lift no longer ends then, the press is refused, and says when it does end.
 - It's all 10 minutes or none. The longer lift has to be within the technician's job and fit the helper's day, even if their next stop is another lift on that job. The button is still shown when it wouldn't, and a press is refused and says why. It never pushes a job or releases a lift.
-- A question that's waiting for the helper doesn't stop them. It stays as it is, and may no longer fit.
+- A question that's waiting for the helper doesn't stop them. It stays as it is, and its technician is mailed if it no longer fits.
 - The later end is the one that they've agreed to. If the lift is then called off, they're told not to go until that end, and the request keeps its longer time.

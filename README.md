@@ -8,7 +8,7 @@ Heating technicians mostly work alone, but it takes two to lift a furnace. This 
 - **When a lift runs long,** its helper presses "Stay 10 more minutes", as often as their day and the job allow.
 - **When a job overruns or finishes early,** its technician or a dispatcher reports the real end. They see first which jobs and requests would move, and which lifts would be lost. The booked times stay on show, so that someone can ring the customer.
 
-Open pages follow each other's changes, and each side is also told by mail, as is a helper who has to leave earlier or go to another address. NOTES.md has the rules and their limits.
+Open pages follow each other's changes, and each side is also told by mail, as is a helper who has to leave earlier or go to another address, and a technician whose question no longer fits the colleague they asked. NOTES.md has the rules and their limits.
 
 The app can't know where someone is on the road, or whether they turned up. A helper who is let go before a lift begins counts as still being at their previous stop, even if they had set out. One who is let go during it counts as being at that job, even if they never came.
 
@@ -88,7 +88,7 @@ The tests include races, lost replies and crashes. They also generate mornings, 
 
 ## Finding your way
 
-- src/matching.stet is the matcher, and src/schedule.stet feeds it. src/state.stet has the saved data and names its rules, which src/rules.stet spells out. src/access.stet says who may see what. src/visits.stet has what's left of a lift that was cut short. src/long_lifts.stet lets a helper stay on. src/reports.stet previews and saves a report, and src/retiming.stet moves the jobs for it. src/updates.stet sends the mail, and src/trip_changes.stet finds the helpers whose trip has changed. Most other files in src/ are what one screen calls.
+- src/matching.stet is the matcher, and src/schedule.stet feeds it. src/state.stet has the saved data and names its rules, which src/rules.stet spells out. src/access.stet says who may see what. src/visits.stet has what's left of a lift that was cut short. src/long_lifts.stet lets a helper stay on. src/reports.stet previews and saves a report, and src/retiming.stet moves the jobs for it. src/updates.stet sends the mail, src/trip_changes.stet finds the helpers whose trip has changed, and src/misfits.stet the questions that have stopped fitting. Most other files in src/ are what one screen calls.
 - The files in src/ whose names end in _spec state what's proved, and are never built. Those that end in _proofs have the steps that some mutations need.
 - site/ is the page, which starts at site/src/app.stet. share/ is used by both.
 - src/busy_day.tests sets up a realistic day, for screenshots with `stet eval`.

@@ -10,6 +10,7 @@ import ../share/clock { Span, Weekday }
 import ./commitments_spec
 import ./fit_spec
 import ./matching { Stop }
+import ./misfits
 import ./request { Need, Request, RequestIndexes }
 import ./roles { Role }
 import ./rules
@@ -134,6 +135,7 @@ pub State is saved_state.Stored {
 
   fn add_to_change(before: State, edit after: State, edit tx: saved_state.Tx) {
     trip_changes.mail_earlier_starts(before, after, edit tx)
+    misfits.mail_technicians(before, after, edit tx)
   }
 
   // This runs after every change, whichever mutation made it. If a rule is broken, nothing is

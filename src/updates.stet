@@ -17,8 +17,14 @@ import ./visits
 
 pub type TripChange = earlier_start | new_address
 
-// It tells of a change to a helper's trip, or else of the step that gave the request that revision.
-data Update { request_id: Text, recipient_id: Text, revision: Int, trip_change: TripChange? = none }
+// Unless it has other news, it tells of the step that gave the request that revision.
+data Update {
+  request_id: Text,
+  recipient_id: Text,
+  revision: Int,
+  trip_change: TripChange? = none,
+  is_misfit: Bool = false,  // The question that was waiting at that revision has stopped fitting.
+}
 
 Update is Json { is_saved = true }
 
@@ -76,6 +82,21 @@ pub fn tell_helper(edit tx: Tx, id: Str, request: Request, change: TripChange) {
   })
 }
 
+// Mails the request's technician, even if they made the change, since they may not know what it
+// did. It's queued under the request and not under them, so that it can be taken back by itself.
+pub fn tell_of_misfit(edit tx: Tx, id: Str, request: Request) {
+  Updates {}.add(edit tx, id, Update {
+    request_id: id,
+    recipient_id: request.need.requester_id,
+    revision: request.history.size,
+    is_misfit: true,
+  })
+}
+
+// This can't be left until the mail goes. By then the question may have stopped fitting again, by
+// the clock alone or by a change that has its own mail.
+pub fn take_back_misfit(edit tx: Tx, id: Str) { Updates {}.remove_for(edit tx, id) }
+
 // Sends the mail until the server stops.
 pub fn send_all() {
   Updates {}.run_calls(database, :one_peer, job => send(job.value))
@@ -124,14 +145,24 @@ fn letter_for(db: State, update: Update, now: Reading, site_url: Href) -> Letter
     }
   }
 
+  if need.is_over(now) { return none }
+  link: Href = "{site_url}/requests/{update.request_id}"
+  Letter { subject: try news_for_technician(db, request, update), text: "{about}\n\n{link}\n" }
+}
+
+fn news_for_technician(db: State, request: Request, update: Update) -> Text? {
+  if update.is_misfit {
+    if request.history.size != update.revision { return none }
+    helper = account.name_of(db, try request.helper_id())
+    return "{helper} can no longer make it. {standing(db, request)}"
+  }
+
   // A later step only takes this one's place if they took it themselves, or it has its own mail.
   is_superseded = request.history[update.revision..].any(later => {
-    later.actor_id == need.requester_id or is_news_for_technician(later.step)
+    later.actor_id == request.need.requester_id or is_news_for_technician(later.step)
   })
 
-  if is_superseded or need.is_over(now) { return none }
-  link: Href = "{site_url}/requests/{update.request_id}"
-  Letter { subject: standing(db, request), text: "{about}\n\n{link}\n" }
+  if is_superseded { none } else { standing(db, request) }
 }
 
 fn news_for_helper(db: State, request: Request, update: Update, now: Reading) -> Text? {

@@ -1,5 +1,5 @@
 // The small firm that most scenes start from. A scene begins on Monday 2027-03-01, at 9:00 AM.
-import calls { Edit }
+import calls { Edit, Seen }
 import time { Date, TimeOfDay }
 import server/scenarios { TestClient }
 import ./crew { usual_shift }
@@ -84,6 +84,10 @@ pub fn Firm.book(
 pub fn Firm.saved_job(self, id: Str) -> SavedJob {
   copy (@dee.send(Server.board.show(monday)).jobs.first_where(job => job.id == id)
     else panic("no such job"))
+}
+
+pub fn Firm.delete(self, job_id: Str) {
+  @dee.send(Server.jobs.delete(Seen.of(@saved_job(job_id))))
 }
 
 pub fn Technician.post(

@@ -28,10 +28,6 @@ fn ann_asks_bo(firm: Firm) -> Text {
   id
 }
 
-fn delete(firm: Firm, job_id: Str) {
-  firm.dee.send(Server.jobs.delete(Seen.of(firm.saved_job(job_id))))
-}
-
 test "a technician gets one mail when the colleague whom they asked takes another lift"
     with test_tabs {
   play(() => {
@@ -150,9 +146,9 @@ test "it's dropped once the question fits again or is no longer waiting, or the 
     id = ann_asks_bo(firm)
     (in_the_way, since) = hold_up_the_news(firm)
     match each("fits", "fits, and time passes", "withdrawn", "put to Cy", "over") {
-      "fits" => delete(firm, in_the_way)
+      "fits" => firm.delete(in_the_way)
       "fits, and time passes" => {
-        delete(firm, in_the_way)
+        firm.delete(in_the_way)
         wait_until("10:20")
       }
       "withdrawn" =>
@@ -173,7 +169,7 @@ test "a question that stops fitting twice while mail is held up gets one mail" {
     firm = open_firm()
     _ = ann_asks_bo(firm)
     (in_the_way, since) = hold_up_the_news(firm)
-    delete(firm, in_the_way)
+    firm.delete(in_the_way)
     _ = firm.book(firm.bo, firm.harbor, "10:50-12:00")
     expect is_one_saying(mail_once_relay_is_back(since), bo_cannot)
   })
@@ -205,7 +201,7 @@ test "whatever happens while the relay is down, she's mailed once, if the news s
           if can_accept { owed = asked }
         }
         :unblock => {
-          for job_id in in_the_way { delete(firm, job_id) }
+          for job_id in in_the_way { firm.delete(job_id) }
           in_the_way.clear()
           if minute <= 615 { owed = none }
         }

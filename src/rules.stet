@@ -223,6 +223,20 @@ fn is_stranded(db: State, id: Str, now: Reading?) -> Bool {
   schedule.fit(db, helper_id, id, request.need, now) is :blocked(_)
 }
 
+// A change that removes a job leaves each lift that's under way with its helper, unless that lift's
+// own job has gone.
+pub fn do_deletions_spare_lifts(before: State, after: State, now: Reading) -> Bool {
+  after.jobs.all_changes(before.jobs, (_, _, job) => job is not none)
+    or after.requests.all_changes(before.requests, (_, old_row, new_row) => {
+      was = old_row else return true
+      not (was.status is :accepted(_)
+        and was.need.date == now.date
+        and was.need.span.start < now.minute < was.need.span.end)
+        or new_row?.status == was.status
+        or not after.jobs.has(was.need.job_id)
+    })
+}
+
 pub fn is_nobody_sent_to_leavers(before: State, after: State, now: Reading) -> Bool {
   after.shifts.all_changes(
     before.shifts,

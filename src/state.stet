@@ -213,6 +213,12 @@ pub State is saved_state.Stored {
       }
     }
 
+    kept_lifts_under_way = tx.keeps_rule(
+      "deleting a job ends no lift that's under way at another",
+      rules.do_deletions_spare_lifts(before, after, now),
+    )
+    proved require kept_lifts_under_way
+
     kept_from_leavers = tx.keeps_rule(
       "leaving the crew releases one's helpers",
       rules.is_nobody_sent_to_leavers(before, after, now),

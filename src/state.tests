@@ -44,6 +44,11 @@ fn State.book(edit self, id: Str, job: Job) {
   @worksheets.put(id, sheet_for(job.technician_id))
 }
 
+fn State.unbook(edit self, id: Str) {
+  @jobs.remove(id)
+  @worksheets.remove(id)
+}
+
 fn sheet_for(owner: Str) -> Private<Worksheet> {
   Private(owner, Worksheet { title: "Tune-up", address: "", notes: "" })
 }
@@ -349,6 +354,27 @@ test "a new plan leaves a helper time to set out, unless they should have left a
     2 => db.book("more", Job { ..job_for("bo", 480, 540), district_id: "ridge" })
     else => _ = db.shifts.update("bo", shift => { shift.base_id = "ridge" })
   }) == rule
+}
+
+test "deleting a job ends no lift that's under way at another" {
+  rule = "deleting a job ends no lift that's under way at another"
+  var before = with_bo_helping()
+  before.book("early", job_for("bo", 480, 540))
+  (job_id, clock_shows, minute, broken) = each(
+    ("early", "10:01", 601, rule),
+    ("early", "10:14", 614, rule),
+    ("furnace", "10:05", 605, ""),
+  )
+  expect broken_rule("dee", before, clock_shows: clock_shows, db => {
+    db.unbook(job_id)
+    db.cut_short("lift", anns_request(if job_id == "early" { :open } else { :canceled }), minute)
+  }) == broken
+
+  expect broken_rule("dee", before, clock_shows: "10:05", db => db.unbook("early")) == ""
+  expect broken_rule("dee", before, clock_shows: "10:00", db => {
+    db.unbook("early")
+    db.requests.put("lift", anns_request(:open))
+  }) == ""
 }
 
 test "leaving the crew releases one's helpers" {

@@ -29,6 +29,9 @@ There are none.
 18. No mail has a job's customer name, address or notes. But what needs lifting is mailed and shown as it was typed, so this rule and rule 11 don't cover anything that a technician puts there.
 19. A technician is mailed when a change to the schedule leaves the colleague whom they're waiting for unable to accept.
 
+### Lifts that have begun
+20. Deleting a job never ends a lift that's under way at another job.
+
 ## Other rules
 - Each technician has a shift, with a base district. They set out from there when it starts, and have to be back when it ends. Nobody is offered outside their shift.
 - Accepted help wins a clash with a dispatcher's change, unless that's a report. The change is refused and names it, and the dispatcher can release the helper and try again.
@@ -52,8 +55,9 @@ There are none.
 - Held-up mail can go some minutes after the relay is back.
 - A helper gets one mail for each lift, on any day, whose time to leave moves earlier before it has begun, or whose address changes before it's over. It says which lift, and gives the time to leave or says that the address has changed. A later time needs no mail, and nor does a new time zone, since the times on the firm's clock stay the same. If it's held up, it gives the time as it then stands, and is dropped if they're no longer booked or the lift is over.
 - A helper whose lift is called off is told not to go, until its time is over or they answer that request again. They aren't told so while they're booked to help the same technician at any of that time.
-- A dispatcher's edit can't move a job away from its requests. Deleting it cancels them.
-- If a stop is taken out of a helper's day, and they then have no way to reach another lift in time, they're released from that one too. That happens if the direct drive is missing, or slower than the way round by that stop. Such lifts go one at a time, oldest request first, and none is given back, even if the helper could then have come after all.
+- A dispatcher's edit can't move a job away from its requests. Deleting it cancels them, even one that's under way.
+- A deletion that would end a lift under way at another job is refused, and names that lift. The dispatcher can wait, or release the helper first. A deletion can still release a helper from a lift that hasn't begun.
+- If a stop is taken out of a helper's day, and they then have no way to reach another lift in time, they're released from that one too. That happens if the direct drive is missing or takes too long for the gap, or if they couldn't then be back by the end of their shift. It goes for a lift that's under way too, unless the stop was taken out by deleting a job. Such lifts go one at a time, oldest request first, and none is given back, even if the helper could then have come after all.
 - Anyone with a shift is on the crew, even a dispatcher. Taking someone off it, or disabling them, reopens the help that they still owed. It also releases the helpers of their own lifts that aren't over, who are told not to go, and withdraws their waiting questions. Help already given stays. Their jobs stay on the board for a dispatcher to deal with, and so do those requests, which are open.
 - A district can be removed only if no job, request or shift uses it.
 

@@ -43,6 +43,7 @@ The proofs are about what the server saves and sends. These limits apply to all 
 - Help is accepted only if the helper can make it, setting out no earlier than that minute.
 - If a helper can make a lift that isn't over, then after any change they still can, or they've been released.
 - If a helper still has time to set out, no new or changed job, shift or drive time makes them too late to. That doesn't cover a helper who should have left already, or one who has a stop called off. They can stay booked with a time to leave that has passed.
+- Deleting a job never ends a lift that's under way at another job. That the refusal names that lift, and that other deletions go through, are only tested.
 - When a lift is called off partway, just the minutes that have passed stay in the helper's day, as a stop at that job. Nothing else adds such a stop, and nothing changes or removes one.
 - When a technician is taken off the crew or disabled, nobody is left booked for, or asked about, a lift of theirs that isn't over. (If they had no shift, that's proved but not checked.) That those requests stay open, and that other lifts keep their helpers, is only tested.
 - Nobody is asked to help a technician who isn't on the crew.

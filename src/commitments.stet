@@ -1,6 +1,6 @@
 // Keeps accepted help possible while the schedule changes around it. A change to the plan that
 // would strand a helper is refused. Calling something off can't be, so there the helper is
-// released.
+// released. Deleting a job releases them too, but not from a lift that's under way at another.
 import calls
 import server/backend { Tx }
 import ../share/clock { Reading }
@@ -15,6 +15,7 @@ import ./schedule
 import ./schedule_spec { has_no_double_booking, only_frees }
 import ./state { State }
 import ./updates
+import ./visits { Visit }
 import ./visits_spec { only_cuts_short }
 
 data Commitment { id: Text, helper_id: Text, need: Need }
@@ -129,6 +130,27 @@ pub fn release_stranded(before: State, edit db: State, edit tx: Tx) {
       visits_spec.cutting_short_double_books_nobody(before, so_far, now)
       commitments_proofs.releasing_is_needed(before, old db, so_far, db, commitment.id, now)
     }
+  }
+}
+
+// Call this last when deleting a job. Unlike a call-off, that can wait, so it mustn't cost a lift
+// at another job its helper partway through. Its refusal undoes the deletion.
+pub fn check_none_sent_away(before: State, db: State, deleted_id: Str, now: Reading) {
+  claim succeeds == every id: Text {
+    if before.requests.row(id) is some(lift) and visits.so_far(lift, now) is not none {
+      lift.need.job_id == deleted_id or db.requests.row(id)?.status == lift.status
+    }
+  }
+
+  today = before.requests.all_with_key(it => it.day_number, now.date.day_number())
+  for (id, lift) in today.to_list() {
+    Visit { helper_id, need } = visits.so_far(lift, now) else continue
+    if need.job_id == deleted_id or db.requests.get(id)?.status == lift.status { continue }
+    (helper, requester) = (account.name_of(db, helper_id), account.name_of(db, need.requester_id))
+    which = "{requester}'s lift at {clock.time_text(need.span.start)}"
+    fail calls.invalid(
+      "That would send {helper} away from {which}, which is under way. Wait until it's over, or release {helper} first."
+    )
   }
 }
 

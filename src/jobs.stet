@@ -105,6 +105,7 @@ export mutation delete(staff: Staff, edit db: State, edit tx: Tx, seen: Seen<Sav
   prove only_cuts_short(before, db, before.clock(tx.now))
   prove if are_lifts_within_jobs(before) { are_lifts_within_jobs(db) }
   commitments.release_stranded(before, edit db, edit tx)
+  commitments.check_none_sent_away(before, db, id, before.clock(tx.now))
 }
 
 fn save(edit db: State, now: Moment, id: Str, form: JobForm) {

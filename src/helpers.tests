@@ -86,9 +86,7 @@ pub fn Firm.saved_job(self, id: Str) -> SavedJob {
     else panic("no such job"))
 }
 
-pub fn Firm.delete(self, job_id: Str) {
-  @dee.send(Server.jobs.delete(Seen.of(@saved_job(job_id))))
-}
+pub fn Firm.delete(self, job_id: Str) { @dee.send(Server.jobs.delete(Seen.of(@saved_job(job_id)))) }
 
 pub fn Technician.post(
   self,

@@ -230,8 +230,8 @@ pub fn do_deletions_spare_lifts(before: State, after: State, now: Reading) -> Bo
     or after.requests.all_changes(before.requests, (_, old_row, new_row) => {
       was = old_row else return true
       not (was.status is :accepted(_)
-        and was.need.date == now.date
-        and was.need.span.start < now.minute < was.need.span.end)
+          and was.need.date == now.date
+          and was.need.span.start < now.minute < was.need.span.end)
         or new_row?.status == was.status
         or not after.jobs.has(was.need.job_id)
     })

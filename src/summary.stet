@@ -9,6 +9,7 @@ import ./matching_spec
 import ./request { Need, Request, Version }
 import ./schedule
 import ./state { State }
+import ./visits { VisitKey }
 
 // Where a request stands. Unlike its saved status, this also follows the clock and the helper's
 // day.
@@ -30,6 +31,12 @@ pub data Summary {
 pub Summary is fields.Fields
 
 pub fn of(db: State, id: Str, request: Request, now: Reading) -> Summary {
+  // Every screen gets its status from here, so none says that nobody came to a lift that was
+  // worked.
+  claim if result.stage is :missed {
+    request.status is not :accepted(_) and not was_partly_worked(db, id, request.need.span)
+  }
+
   need = request.need
   Summary {
     id,
@@ -62,6 +69,15 @@ fn stage_of(db: State, id: Str, request: Request, now: Reading) -> Stage {
     } else {
       :no_longer_fits
     }
+  }
+}
+
+// A helper who has since been let go was at that request's lift for at least one of those minutes.
+spec fn was_partly_worked(db: State, id: Str, span: Span) -> Bool {
+  any key: VisitKey {
+    key.0 == id
+      and db.visits.row(key) is some(visit)
+      and not matching_spec.are_apart(visit.need.span, span)
   }
 }
 

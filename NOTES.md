@@ -31,6 +31,7 @@ There are none.
 
 ### Lifts that have begun
 20. Deleting a job never ends a lift that's under way at another job.
+21. No screen says that nobody came to a lift that someone worked.
 
 ## Other rules
 - Each technician has a shift, with a base district. They set out from there when it starts, and have to be back when it ends. Nobody is offered outside their shift.
@@ -42,12 +43,13 @@ There are none.
 - Once a helper's time to leave has passed, changes are judged by the schedule alone and not by the clock, since they may be on the road already. So is calling off one of their stops, even by a report, since they may be there already. They can then stay booked for their next, and be mailed a time to leave that has passed. A drive can also grow if their gap is long enough on paper. The helper is mailed the earlier time, and their technician isn't warned.
 - Between stops, a technician is taken to be where the last one was.
 - Times are on the firm's clock, in the time zone that a dispatcher sets. A job or a shift can't run past midnight, and no allowance is made for the hour when clocks change.
-- If the firm's clock is set back past a lift that was over, the lift counts as still to come, and can be called off even if the help was given. If it no longer fits its helper's day, it's left as it is and holds up no other change, and its screen still says that the helper will be there.
+- If the firm's clock is set back past a lift that was over, the lift counts as still to come, and can be called off even if the help was given. One that was cut short needs a helper again until its start comes round. If it no longer fits its helper's day, it's left as it is and holds up no other change, and its screen still says that the helper will be there.
 - If the extra driving or the time to leave has changed since a colleague saw it, accepting takes a second press.
 - One colleague is asked at a time. Someone who has declined can be asked again. There's no limit on asking, and each question is mailed.
 - Asking someone doesn't hold their gap. Two requests can ask for the same one, and the first to be accepted gets it.
 - A helper can back out, or be released, until the lift is over. The request is then open again.
 - When accepted help is called off after the lift has begun, for whatever reason, the minutes that have passed stay in the helper's day and on the board, as a stop at that job. They go on from there. The stop shows no customer details, nothing can be booked over it, and it stays whatever happens to the request or the job. If the job moves to another district, the stop doesn't, and there's a drive between them. If no minute has passed, nothing stays.
+- Such a request says "Cut short" wherever its status is shown, and its own screen says who helped and for which minutes. That lasts, on later days too, until it's moved or canceled. A request that has begun with no helper says "Nobody came" if no minute of its present time was worked. It says that nobody accepted only if nobody ever did.
 - Moving a request withdraws its question. One that has been accepted can't be moved until its helper is released.
 - A request suggests the nearest earlier and later times in its job, in steps of five minutes, at which someone fits if nobody does now, or else at least five minutes of driving are saved. A suggestion allows five minutes for asking and answering, before the helper has to set out. Those who have said no are left out.
 - A colleague is mailed when they're asked, and when help that they accepted is called off. The technician is mailed each answer, and when someone else releases their helper or cancels their request. Nobody is mailed about what they did themselves, unless it has stranded a helper for another lift, or stopped a question of theirs from fitting. Mail that's held up says how things stand when it goes, and is dropped if it has gone stale. A technician's isn't stale until they've acted on the request, there's newer mail about it, or the lift is over.

@@ -71,6 +71,8 @@ These are only tested: that a report goes through whenever it should, which lift
 
 Who is shown the button and when, and that it sends the end on show, are only tested.
 
+**Proved of a request's status:** it's "Nobody came" only if nobody is booked for it and no minute of its present time was worked. It's "Cut short" exactly when it has begun, hasn't been canceled, has nobody booked, and some of those minutes were worked.
+
 **Proved of who sees what:**
 - A customer's details are given only to a dispatcher, the job's technician, or a helper who has accepted, even once the lift is over. Only the board, a person's own day and a dispatcher's changes to a job can read them. That saving a job copies them nowhere else is only tested.
 - A request's screen opens just for its technician and dispatchers.
@@ -79,7 +81,7 @@ Who is shown the button and when, and that it sends the end on show, are only te
 **Checked on every save, but not proved:** only a dispatcher sets someone else's name.
 
 **Only tested:**
-- The names and words that are shown, and the time, helper, status and history that are shown for a request. The status can be wrong: REVIEWS.md has a lift that was partly worked and says "Nobody came".
+- The names and words that are shown, and the time, helper and history that are shown for a request. So is its status, apart from what's proved above, and who it says helped with a lift that was cut short.
 - Who is mailed and what it says, and the notices not to go.
 - That an acceptance is held to the trip that was shown, and the other times that a request suggests.
 - That a stop which was cut short shows no customer details.

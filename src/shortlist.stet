@@ -16,12 +16,15 @@ import ./summary { Summary, Trip }
 pub data Candidate { key id: Text, name: Text, trip: Trip, is_asked: Bool, has_declined: Bool }
 pub data Unavailable { key id: Text, name: Text, obstacle: Obstacle }
 pub data Suggestion { span: Span, name: Text, extra_minutes: Int }
+pub data WorkedPart { name: Text, span: Span }
 pub data HistoryLine { when: Reading, text: Text }
 
 pub data Shortlist {
   request: Summary,
   now: Reading,
-  is_for_the_crew: Bool,             // Otherwise its technician has left, and nobody can be asked.
+  is_for_the_crew: Bool,  // Otherwise its technician has left, and nobody can be asked.
+  was_ever_accepted: Bool,
+  worked: List<WorkedPart> = [],     // Once it has been cut short.
   helper_trip: Trip? = none,         // Once someone has accepted.
   candidates: List<Candidate> = [],  // Best first, while a helper can still be chosen.
   unavailable: List<Unavailable> = [],
@@ -40,6 +43,7 @@ export query show(user: User, db: State, now: Now, id: Text) -> Shortlist {
     request: summary.of(db, id, saved, reading),
     now: reading,
     is_for_the_crew: db.shifts.has(saved.need.requester_id),
+    was_ever_accepted: saved.history.any(event => event.step is :accepted),
     history: saved.history.map(event => HistoryLine {
       when: db.clock(event.at),
       text: tell(db, event),
@@ -51,7 +55,8 @@ export query show(user: User, db: State, now: Now, id: Text) -> Shortlist {
 
   days = colleagues_days(db, saved.need)
   shown.suggestions = suggestions(db, days, saved, reading)
-  if shown.request.stage is not :missed {
+  if shown.request.stage is :cut_short { shown.worked = worked(db, id, saved.need) }
+  if not saved.need.has_begun(reading) {
     shown.candidates = candidates(db, days, id, saved, reading)
     shown.unavailable = unavailable(db, days, id, saved.need, reading)
   }
@@ -139,6 +144,11 @@ fn suggestions(db: State, days: [Workday], saved: Request, now: Reading) -> List
 fn helper_trip(db: State, id: Str, saved: Request) -> Trip? {
   :fits(detour) = schedule.fit(db, try saved.helper_id(), id, saved.need, none) else return none
   summary.trip(db, saved.need, detour)
+}
+
+fn worked(db: State, id: Str, need: Need) -> List<WorkedPart> {
+  summary.worked_parts(db, id, need.span)
+    .map(visit => WorkedPart { name: account.name_of(db, visit.helper_id), span: visit.need.span })
 }
 
 fn tell(db: State, event: Event) -> Text {

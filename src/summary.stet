@@ -9,11 +9,11 @@ import ./matching_spec
 import ./request { Need, Request, Version }
 import ./schedule
 import ./state { State }
-import ./visits { VisitKey }
+import ./visits { Visit, VisitKey }
 
 // Where a request stands. Unlike its saved status, this also follows the clock and the helper's
 // day.
-pub type Stage = needs_helper | waiting | no_longer_fits | covered | done | missed | canceled
+pub type Stage = needs_helper | waiting | no_longer_fits | covered | done | cut_short | missed | canceled
 
 pub data Summary {
   key id: Text,
@@ -36,6 +36,11 @@ pub fn of(db: State, id: Str, request: Request, now: Reading) -> Summary {
   claim if result.stage is :missed {
     request.status is not :accepted(_) and not was_partly_worked(db, id, request.need.span)
   }
+
+  claim (result.stage is :cut_short)
+    == (request.status is :open | :asked(_)
+      and request.need.has_begun(now)
+      and was_partly_worked(db, id, request.need.span))
 
   need = request.need
   Summary {
@@ -62,7 +67,8 @@ fn stage_of(db: State, id: Str, request: Request, now: Reading) -> Stage {
   match request.status {
     :canceled => :canceled
     :accepted(_) => if need.is_over(now) { :done } else { :covered }
-    :open | :asked(_) if need.has_begun(now) => :missed
+    :open | :asked(_) if need.has_begun(now) =>
+      if worked_parts(db, id, need.span).is_empty() { :missed } else { :cut_short }
     :open => :needs_helper
     :asked(helper_id) => if schedule.fit(db, helper_id, id, need, now) is :fits(_) {
       :waiting
@@ -70,6 +76,14 @@ fn stage_of(db: State, id: Str, request: Request, now: Reading) -> Stage {
       :no_longer_fits
     }
   }
+}
+
+// The help that was cut short during that time. Any that the request had before it was moved is
+// left out.
+pub fn worked_parts(db: State, id: Str, span: Span) -> List<Visit> {
+  claim result.is_empty() == not was_partly_worked(db, id, span)
+
+  db.visits.all().under(id).values().filter(visit => visit.need.span.overlaps(span))
 }
 
 // A helper who has since been let go was at that request's lift for at least one of those minutes.

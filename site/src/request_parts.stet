@@ -10,6 +10,7 @@ pub fn stage_text(request: Summary) -> Text {
     :no_longer_fits => "No longer fits {request.helper}"
     :covered => "{request.helper} is coming"
     :done => "{request.helper} helped"
+    :cut_short => "Cut short"
     :missed => "Nobody came"
     :canceled => "Canceled"
   }
@@ -20,7 +21,7 @@ pub table tone(stage: Stage) -> Literal {
   :needs_helper or :no_longer_fits => "danger"
   :waiting                         => "warning"
   :covered or :done                => "success"
-  :missed or :canceled             => "muted"
+  :cut_short or :missed or :canceled             => "muted"
 }
 
 pub view StageBadge(request: Summary) {

@@ -46,6 +46,7 @@ There are none.
 - If the firm's clock is set back past a lift that was over, the lift counts as still to come, and can be called off even if the help was given. One that was cut short needs a helper again until its start comes round. If it no longer fits its helper's day, it's left as it is and holds up no other change, and its screen still says that the helper will be there.
 - If the extra driving or the time to leave has changed since a colleague saw it, accepting takes a second press.
 - One colleague is asked at a time. Someone who has declined can be asked again. There's no limit on asking, and each question is mailed.
+- Someone who has been invited and has a shift, but hasn't chosen a password, keeps their rank and can be asked. Their card says "Hasn't joined yet", and suggestions leave them out until they have.
 - Asking someone doesn't hold their gap. Two requests can ask for the same one, and the first to be accepted gets it.
 - A helper can back out, or be released, until the lift is over. The request is then open again.
 - When accepted help is called off after the lift has begun, for whatever reason, the minutes that have passed stay in the helper's day and on the board, as a stop at that job. They go on from there. The stop shows no customer details, nothing can be booked over it, and it stays whatever happens to the request or the job. If the job moves to another district, the stop doesn't, and there's a drive between them. If no minute has passed, nothing stays.

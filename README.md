@@ -30,6 +30,7 @@ The proofs are about what the server saves and sends. These limits apply to all 
 - They stop short of the page. What it draws, and that a job, shift, drive time or request is saved as it was typed, are only tested.
 - "Can make a lift" means on paper: by the saved appointments and drive times, and not by where someone really is. The clock counts only where a rule says so.
 - "Past", "begun" and "over" go by the firm's clock as it's set at the time. Changing the time zone can make a helper too late, or let help that was given be canceled.
+- What's proved of a request's screen is proved of the function that builds it. That its query hands that the caller and the saved rows is only tested.
 - They take the word of Stet's store and time zone tables. Some also need the saved data to have no overlapping appointments and no lift outside its job. A release checks that as it starts, and every change is proved to keep it so.
 
 **Proved of who can help** (src/matching_spec.stet states the rule):
@@ -83,7 +84,7 @@ Who is shown the button and when, and that it sends the end on show, are only te
 **Only tested:**
 - The names and words that are shown, and the time, helper and history that are shown for a request. So is its status, apart from what's proved above, and who it says helped with a lift that was cut short.
 - Who is mailed and what it says, and the notices not to go.
-- That an acceptance is held to the trip that was shown, and the other times that a request suggests.
+- That an acceptance is held to the trip that was shown, the other times that a request suggests, and who is marked as not having joined.
 - That a stop which was cut short shows no customer details.
 - Invitations and roles, and that only dispatchers can read the board and their other screens.
 

@@ -1,6 +1,7 @@
 // One request in full, with the colleagues who could help and why the others can't.
 import extra/text_order
 import server/backend { Now, User }
+import server/members { Members }
 import ../share/clock { Reading, Span }
 import ./access
 import ./account
@@ -10,10 +11,18 @@ import ./other_times
 import ./request { Event, Need, Request }
 import ./schedule
 import ./shortlist_spec { are_colleagues_days }
-import ./state { State }
+import ./state { database, State }
 import ./summary { Summary, Trip }
 
-pub data Candidate { key id: Text, name: Text, trip: Trip, is_asked: Bool, has_declined: Bool }
+pub data Candidate {
+  key id: Text,
+  name: Text,
+  trip: Trip,
+  is_asked: Bool,
+  has_declined: Bool,
+  has_joined: Bool,
+}
+
 pub data Unavailable { key id: Text, name: Text, obstacle: Obstacle }
 pub data Suggestion { span: Span, name: Text, extra_minutes: Int }
 pub data WorkedPart { name: Text, span: Span }
@@ -32,7 +41,13 @@ pub data Shortlist {
   history: List<HistoryLine>,
 }
 
-export query show(user: User, db: State, now: Now, id: Text) -> Shortlist {
+// A query that takes the State can't read the accounts, so this reads both for itself.
+export query show(call: backend.Request, user: User, now: Now, id: Text) -> Shortlist {
+  accounts = database.members()
+  database.read(call, db => shortlist_for(user, db, accounts, now, id))
+}
+
+fn shortlist_for(user: User, db: State, accounts: Members, now: Moment, id: Text) -> Shortlist {
   claim succeeds
     == (db.requests.row(id) is some(request)
       and (user.role >= 1 or request.need.requester_id == user.id))
@@ -54,10 +69,10 @@ export query show(user: User, db: State, now: Now, id: Text) -> Shortlist {
   if saved.status is :accepted(_) | :canceled { return shown }
 
   days = colleagues_days(db, saved.need)
-  shown.suggestions = suggestions(db, days, saved, reading)
+  shown.suggestions = suggestions(db, accounts, days, saved, reading)
   if shown.request.stage is :cut_short { shown.worked = worked(db, id, saved.need) }
   if not saved.need.has_begun(reading) {
-    shown.candidates = candidates(db, days, id, saved, reading)
+    shown.candidates = candidates(db, accounts, days, id, saved, reading)
     shown.unavailable = unavailable(db, days, id, saved.need, reading)
   }
 
@@ -80,6 +95,7 @@ fn colleagues_days(db: State, need: Need) -> List<Workday> {
 // Here and below, only the proof needs the request's id.
 fn candidates(
   db: State,
+  accounts: Members,
   days: [Workday],
   _id: Str,
   saved: Request,
@@ -106,6 +122,7 @@ fn candidates(
     trip: summary.trip(db, saved.need, found.detour),
     is_asked: saved.helper_id() == found.technician_id,
     has_declined: saved.was_declined_by(found.technician_id),
+    has_joined: account.has_joined(accounts, found.technician_id),
   })
 }
 
@@ -130,9 +147,19 @@ fn unavailable(
   })
 }
 
-// It would be no help to hear that someone who has just said no could come five minutes later.
-fn suggestions(db: State, days: [Workday], saved: Request, now: Reading) -> List<Suggestion> {
-  willing = days.filter(day => not saved.was_declined_by(day.technician_id))
+// It would be no help to hear that someone who has just said no could come five minutes later, or
+// someone who can't sign in to say yes.
+fn suggestions(
+  db: State,
+  accounts: Members,
+  days: [Workday],
+  saved: Request,
+  now: Reading,
+) -> List<Suggestion> {
+  willing = days.filter(day => {
+    account.has_joined(accounts, day.technician_id) and not saved.was_declined_by(day.technician_id)
+  })
+
   found = other_times.find(willing, saved.need.lift(now), db.job_of(saved.need).span, db.travel())
   found.map(other => Suggestion {
     span: other.span,

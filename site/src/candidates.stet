@@ -49,6 +49,7 @@ view CandidateCard(request: Summary, candidate: Candidate, is_best: Bool, can_as
             "Coming from their last stop"
           }
         </small>
+        if not candidate.has_joined { <span class="badge warning">"Hasn't joined yet"</span> }
       </div>
     </div>
     <ExtraDriving trip={candidate.trip}/>

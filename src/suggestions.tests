@@ -2,7 +2,8 @@
 // times with a slow model, which shares no code with the server.
 import calls { Seen }
 import server/scenarios
-import ./answers { asking }
+import ./account { signed_in }
+import ./answers { accepting_trip, asking, declining }
 import ./helpers { Firm, Technician, open_firm }
 import ./main { play }
 import ./newcomers { choose_password, invite_fay }
@@ -21,7 +22,8 @@ table Colleague | label: Str | arrives: Int | leaves: Int | extra: Int {
 const times: List<(Int, Int)> = [(630, 15), (630, 10), (650, 15), (660, 10), (690, 15), (600, 15)]
 
 type TimeIndex = Int where 0 <= it < 6
-type Deed = move(TimeIndex) | ask(Colleague) | fay_joins
+type Outcome = no_answer | declines | backs_out | is_released
+type Deed = move(TimeIndex) | ask(Colleague, Outcome) | fay_joins
 
 type Story {
   firm: Firm,
@@ -29,9 +31,10 @@ type Story {
   invitation: Text?,  // Until Fay has used it.
   id: Text,
   time: (Int, Int) = (630, 15),
+  noes: List<(Colleague, (Int, Int))> = [],
 }
 
-test "a time is suggested just for a colleague who could say yes to it" (deeds: [Deed; 10])
+test "a time is suggested just for a colleague who could say yes to it" (deeds: [Deed; 16])
     with scenarios {
   set_time_limit(10m)
   play(() => {
@@ -71,10 +74,32 @@ fn Story.act(edit self, deed: Deed) {
       @time = times[index]
       @firm.ann.client.send(Server.requests.move(Seen.of(version), clock.time_of(@time.0), @time.1))
     }
-    :ask(who) => if @fits(who, @time.0) {
+    :ask(who, outcome) => if @fits(who, @time.0) {
       @firm.ann.client.send(asking(@id, version.revision, @technician(who)))
+      if @has_joined(who) and outcome is not :no_answer { @answer(who, outcome) }
     }
-    :fay_joins => choose_password(@invitation.take() else return)
+    :fay_joins => {
+      choose_password(@invitation.take() else return)
+      @fay.client = signed_in("fay")
+    }
+  }
+}
+
+fn Story.answer(edit self, who: Colleague, outcome: Outcome) {
+  helper = copy @technician(who).client
+  if outcome is not :declines {
+    shown = @shown()
+    card = shown.candidates.first_where(it => it.is_asked) else never
+    helper.send(accepting_trip(shown.request.version, card.trip))
+    @noes.retain(no => no.0 != who)
+  }
+
+  version = copy @shown().request.version
+  if outcome is :is_released {
+    @firm.ann.client.send(Server.requests.release(Seen.of(version)))
+  } else {
+    helper.send(declining(@id, version.revision))
+    @noes.push((who, @time))
   }
 }
 
@@ -87,7 +112,9 @@ fn Story.fits(self, who: Colleague, start: Int) -> Bool {
 fn Story.has_joined(self, who: Colleague) -> Bool { who is not :fay or @invitation is none }
 
 fn Story.best_at(self, start: Int) -> Colleague? {
-  copy Colleague.all.first_where(who => @fits(who, start) and @has_joined(who))
+  copy Colleague.all.first_where(who => {
+    @fits(who, start) and @has_joined(who) and not @noes.any(no => no.0 == who)
+  })
 }
 
 fn Story.suggestions(self) -> List<(Int, Text)> {
@@ -107,6 +134,6 @@ fn Story.check(self) {
   shown = @shown()
   expect shown.suggestions.map(it => (Int(it.span.start), it.name)) == @suggestions()
   fitting = Colleague.all.filter(who => @fits(who, @time.0))
-  expect shown.candidates.map(it => (it.name, it.trip.extra))
-    == fitting.map(who => (Text(who.label), who.extra))
+  expect shown.candidates.map(it => (it.name, it.trip.extra, it.has_joined, it.has_declined))
+    == fitting.map(who => (Text(who.label), who.extra, @has_joined(who), @noes.has((who, @time))))
 }

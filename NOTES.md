@@ -45,14 +45,16 @@ There are none.
 - Times are on the firm's clock, in the time zone that a dispatcher sets. A job or a shift can't run past midnight, and no allowance is made for the hour when clocks change.
 - If the firm's clock is set back past a lift that was over, the lift counts as still to come, and can be called off even if the help was given. One that was cut short needs a helper again until its start comes round. If it no longer fits its helper's day, it's left as it is and holds up no other change, and its screen still says that the helper will be there.
 - If the extra driving or the time to leave has changed since a colleague saw it, accepting takes a second press.
-- One colleague is asked at a time. Someone who has declined can be asked again. There's no limit on asking, and each question is mailed.
+- One colleague is asked at a time. There's no limit on asking, and each question is mailed.
 - Someone who has been invited and has a shift, but hasn't chosen a password, keeps their rank and can be asked. Their card says "Hasn't joined yet", and suggestions leave them out until they have.
 - Asking someone doesn't hold their gap. Two requests can ask for the same one, and the first to be accepted gets it.
 - A helper can back out, or be released, until the lift is over. The request is then open again.
 - When accepted help is called off after the lift has begun, for whatever reason, the minutes that have passed stay in the helper's day and on the board, as a stop at that job. They go on from there. The stop shows no customer details, nothing can be booked over it, and it stays whatever happens to the request or the job. If the job moves to another district, the stop doesn't, and there's a drive between them. If no minute has passed, nothing stays.
 - Such a request says "Cut short" wherever its status is shown, and its own screen says who helped and for which minutes. That lasts, on later days too, until it's moved or canceled. A request that has begun with no helper says "Nobody came" if no minute of its present time was worked. It says that nobody accepted only if nobody ever did.
 - Moving a request withdraws its question. One that has been accepted can't be moved until its helper is released.
-- A request suggests the nearest earlier and later times in its job, in steps of five minutes, at which someone fits if nobody does now, or else at least five minutes of driving are saved. A suggestion allows five minutes for asking and answering, before the helper has to set out. Those who have said no are left out.
+- A request suggests the nearest earlier and later times in its job, in steps of five minutes, at which someone fits if nobody does now, or else at least five minutes of driving are saved. A suggestion allows five minutes for asking and answering, before the helper has to set out.
+- Whoever has declined or backed out of a request is left out of its suggestions, wherever it's moved. Their card says "Said no to this time" whenever the request has exactly the start and end of a time that they turned down, even while they're being asked again. Accepting it clears their earlier noes. They keep their rank, and can be asked again.
+- Someone who is left out of the suggestions doesn't count as fitting the present time either, so a time can be suggested with more driving than theirs.
 - A colleague is mailed when they're asked, and when help that they accepted is called off. The technician is mailed each answer, and when someone else releases their helper or cancels their request. Nobody is mailed about what they did themselves, unless it has stranded a helper for another lift, or stopped a question of theirs from fitting. Mail that's held up says how things stand when it goes, and is dropped if it has gone stale. A technician's isn't stale until they've acted on the request, there's newer mail about it, or the lift is over.
 - When a waiting question stops fitting, its technician gets one mail, which says that the colleague can no longer make it and that they still need a helper. Any change counts, whoever makes it, including a report, staying on or a new time zone. The question and its history stay as they are. Time passing alone sends nothing, and nor does a change once the question already doesn't fit. If the mail is held up, it's dropped once that question fits again or is no longer waiting, or the lift is over.
 - Held-up mail can go some minutes after the relay is back.

@@ -84,11 +84,11 @@ Who is shown the button and when, and that it sends the end on show, are only te
 **Only tested:**
 - The names and words that are shown, and the time, helper and history that are shown for a request. So is its status, apart from what's proved above, and who it says helped with a lift that was cut short.
 - Who is mailed and what it says, and the notices not to go.
-- That an acceptance is held to the trip that was shown, the other times that a request suggests, and who is marked as not having joined.
+- That an acceptance is held to the trip that was shown, the other times that a request suggests, and who is marked as not having joined or as having said no.
 - That a stop which was cut short shows no customer details.
 - Invitations and roles, and that only dispatchers can read the board and their other screens.
 
-The tests include races, lost replies and crashes. They also generate mornings, reports, presses to stay on and histories of a lift, and check the routes, notices and mail against the board or a slow model.
+The tests include races, lost replies and crashes. They also generate mornings, reports, presses to stay on and histories of a lift, and check the routes, notices, mail and suggested times against the board or a slow model.
 
 ## Finding your way
 

@@ -44,7 +44,7 @@ test "when nobody fits, one press moves the lift to a time at which someone does
   })
 }
 
-test "a lift that was missed can be moved, and a no to the old time is forgotten"
+test "a lift that was missed can be moved, and a no to the old time isn't shown at the new"
     with scenarios, test_tabs {
   play(() => {
     firm = open_firm()

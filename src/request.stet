@@ -64,6 +64,8 @@ pub type Step =
 // By staying on, a helper agrees to the longer time.
 pub fn Step.is_yes(self) -> Bool { self is :accepted | :stayed_on }
 
+fn Step.is_no(self) -> Bool { self is :declined(_) | :backed_out(_) }
+
 // `span` is the lift's time as it was then.
 pub data Event { at: Moment, actor_id: Text, step: Step, span: Span }
 
@@ -87,15 +89,20 @@ pub fn Request.is_done(self, now: Reading) -> Bool {
 pub fn Request.last_answer_by(self, helper_id: Str) -> Event? {
   copy @history.last_where(event => {
     event.actor_id == helper_id
-      and (event.step.is_yes() or event.step is :declined(_) | :backed_out(_))
+      and (event.step.is_yes() or event.step.is_no())
   })
 }
 
-// A no to some other time doesn't count.
-pub fn Request.was_declined_by(self, helper_id: Str) -> Bool {
-  @last_answer_by(helper_id) is some(answer)
-    and not answer.step.is_yes()
-    and answer.span == @need.span
+// The times that they've declined or backed out of, since they last accepted the request.
+pub fn Request.times_turned_down_by(self, helper_id: Str) -> List<Span> {
+  var times = List<Span>()
+  for event in @history {
+    if event.actor_id != helper_id { continue }
+    if event.step.is_yes() { times.clear() }
+    if event.step.is_no() { times.push(event.span) }
+  }
+
+  times
 }
 
 // Every change adds to the history, so its length tells whether a screen is out of date.

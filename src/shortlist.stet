@@ -121,7 +121,7 @@ fn candidates(
     name: account.name_of(db, found.technician_id),
     trip: summary.trip(db, saved.need, found.detour),
     is_asked: saved.helper_id() == found.technician_id,
-    has_declined: saved.was_declined_by(found.technician_id),
+    has_declined: saved.times_turned_down_by(found.technician_id).has(saved.need.span),
     has_joined: account.has_joined(accounts, found.technician_id),
   })
 }
@@ -147,7 +147,7 @@ fn unavailable(
   })
 }
 
-// It would be no help to hear that someone who has just said no could come five minutes later, or
+// It would be no help to hear that someone who has said no could come five minutes later, or
 // someone who can't sign in to say yes.
 fn suggestions(
   db: State,
@@ -157,7 +157,8 @@ fn suggestions(
   now: Reading,
 ) -> List<Suggestion> {
   willing = days.filter(day => {
-    account.has_joined(accounts, day.technician_id) and not saved.was_declined_by(day.technician_id)
+    account.has_joined(accounts, day.technician_id)
+      and saved.times_turned_down_by(day.technician_id).is_empty()
   })
 
   found = other_times.find(willing, saved.need.lift(now), db.job_of(saved.need).span, db.travel())

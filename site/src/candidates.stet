@@ -38,17 +38,7 @@ view CandidateCard(request: Summary, candidate: Candidate, is_best: Bool, can_as
       <Avatar name={candidate.name}/>
       <div>
         <strong class="name">{candidate.name}</strong>
-        <small class="muted note">
-          if candidate.is_asked {
-            "Asked, and hasn't answered yet"
-          } else if candidate.has_declined {
-            "Said no to this time"
-          } else if candidate.trip.starts_at_base {
-            "Coming from their base"
-          } else {
-            "Coming from their last stop"
-          }
-        </small>
+        for note in notes_on(candidate) { <small class="muted note">{note}</small> }
         if not candidate.has_joined { <span class="badge warning">"Hasn't joined yet"</span> }
       </div>
     </div>
@@ -74,6 +64,14 @@ view CandidateCard(request: Summary, candidate: Candidate, is_best: Bool, can_as
     }
     <div class="way"><TripLine trip={candidate.trip} district={request.district}/></div>
   </li>
+}
+
+fn notes_on(candidate: Candidate) -> List<Text> {
+  var notes = List<Text>()
+  if candidate.is_asked { notes.push("Asked, and hasn't answered yet") }
+  if candidate.has_declined { notes.push("Said no to this time") }
+  if not notes.is_empty() { return notes }
+  [if candidate.trip.starts_at_base { "Coming from their base" } else { "Coming from their last stop" }]
 }
 
 pub view OtherTimes(request: Summary, suggestions: List<Suggestion>) {

@@ -1,7 +1,10 @@
 # Notes
 
 ## Open questions
-There are none.
+Each has an answer for now, which the owner may want to change.
+
+- **Should someone who hasn't joined still be highlighted as the one to ask?** They are, if they rank first, with "Hasn't joined yet" on their card. The alternative is to highlight the next colleague, as happens after a no.
+- **Should calling off one lift be able to end another that's under way?** It can, if its helper then has no way on to their next stop. Only a job's deletion is refused for that. The alternative is to keep the helper, and let them be late.
 
 ## Rules that always hold
 ### The schedule

@@ -12,7 +12,9 @@ pub type UserName = state.UserName
 pub fn name_of(db: State, user_id: Str) -> Text { db.names.get(user_id) else "" }
 
 // Someone who has been invited joins by choosing a password.
-pub fn has_joined(accounts: Members, user_id: Str) -> Bool { accounts.get(user_id)?.invited == false }
+pub fn has_joined(accounts: Members, user_id: Str) -> Bool {
+  accounts.get(user_id)?.invited == false
+}
 
 export query my_name(user: User, db: State) -> Text { name_of(db, user.id) }
 

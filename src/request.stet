@@ -88,8 +88,7 @@ pub fn Request.is_done(self, now: Reading) -> Bool {
 
 pub fn Request.last_answer_by(self, helper_id: Str) -> Event? {
   copy @history.last_where(event => {
-    event.actor_id == helper_id
-      and (event.step.is_yes() or event.step.is_no())
+    event.actor_id == helper_id and (event.step.is_yes() or event.step.is_no())
   })
 }
 

@@ -13,7 +13,15 @@ import ./visits { Visit, VisitKey }
 
 // Where a request stands. Unlike its saved status, this also follows the clock and the helper's
 // day.
-pub type Stage = needs_helper | waiting | no_longer_fits | covered | done | cut_short | missed | canceled
+pub type Stage =
+  | needs_helper
+  | waiting
+  | no_longer_fits
+  | covered
+  | done
+  | cut_short
+  | missed
+  | canceled
 
 pub data Summary {
   key id: Text,
@@ -67,8 +75,11 @@ fn stage_of(db: State, id: Str, request: Request, now: Reading) -> Stage {
   match request.status {
     :canceled => :canceled
     :accepted(_) => if need.is_over(now) { :done } else { :covered }
-    :open | :asked(_) if need.has_begun(now) =>
-      if worked_parts(db, id, need.span).is_empty() { :missed } else { :cut_short }
+    :open | :asked(_) if need.has_begun(now) => if worked_parts(db, id, need.span).is_empty() {
+      :missed
+    } else {
+      :cut_short
+    }
     :open => :needs_helper
     :asked(helper_id) => if schedule.fit(db, helper_id, id, need, now) is :fits(_) {
       :waiting

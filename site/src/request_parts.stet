@@ -18,10 +18,10 @@ pub fn stage_text(request: Summary) -> Text {
 
 // The class that colors whatever shows a request.
 pub table tone(stage: Stage) -> Literal {
-  :needs_helper or :no_longer_fits => "danger"
-  :waiting                         => "warning"
-  :covered or :done                => "success"
-  :cut_short or :missed or :canceled             => "muted"
+  :needs_helper or :no_longer_fits   => "danger"
+  :waiting                           => "warning"
+  :covered or :done                  => "success"
+  :cut_short or :missed or :canceled => "muted"
 }
 
 pub view StageBadge(request: Summary) {

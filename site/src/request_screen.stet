@@ -114,7 +114,9 @@ view Standing(shown: Shortlist) {
       "This lift was cut short."
       for i, part in shown.worked key i { " {part.name} helped {part.span.text()}." }
     </p>
-    :missed if shown.was_ever_accepted => <p class="empty">"This lift's time passed without a helper."</p>
+    :missed if shown.was_ever_accepted => <p class="empty">
+      "This lift's time passed without a helper."
+    </p>
     :missed => <p class="empty">"This lift's time passed before anyone accepted."</p>
     :canceled => <p class="empty">"This request has been canceled."</p>
   }

@@ -86,6 +86,20 @@ test "however a lift is called off, and whatever follows, the minutes that were 
   })
 }
 
+test "a helper needs no drive from a lift that was canceled partway to another on that job"
+    with scenarios {
+  play(() => {
+    firm = open_firm()
+    start_with_questions(firm, monday)
+    wait(90m)
+    for action in [Action.cancel(0), :set_drive(1, 1, 30), :cancel(0), :accept(0)] {
+      step(firm, monday, action)
+    }
+
+    expect reports.day_of(firm, firm.bo) == ["10:30–10:31 AM", "11:30–11:40 AM"]
+  })
+}
+
 data Round { minutes_later: Pick, action: Action, job: Pick, end: Pick }
 
 test "whatever is reported on a tight day, it does what the model says" (
@@ -359,7 +373,7 @@ fn has_time_to_stay(firm: Firm, shown: Board, lift: Summary) -> Bool {
     name => rows.find_where(it => it.name == name) else never
   ) else never
 
-  is_same_job = next is some(stop) and job_at(shown, stop) == lift.job_id
+  is_same_job = next is some(stop) and job_at(firm, shown, stop) == lift.job_id
   drive = if is_same_job { 0 } else { rows[from].minutes[to] else never }
   job = shown.jobs.first_where(it => it.id == lift.job_id) else never
   end = lift.span.end + 10
@@ -404,7 +418,7 @@ fn check_routes(firm: Firm, shown: Board) {
 
     var place: Text = base, last_job = "", free_at = hours.start, is_after_lift = false
     stops = lane.entries.map(
-      it => (it.district, it.span.start, it.span.end, it.kind is :lift, job_at(shown, it))
+      it => (it.district, it.span.start, it.span.end, it.kind is :lift, job_at(firm, shown, it))
     )
     for i in 1..stops.size { expect stops[i].1 >= stops[i - 1].2 }
     for (district, start, end, is_help, job) in stops
@@ -415,7 +429,7 @@ fn check_routes(firm: Firm, shown: Board) {
       )
       is_lift = is_help and (shown.date > shown.now.date or end > shown.now.minute)
       if is_lift { expect hours.start <= start and end <= hours.end }
-      if (is_lift or is_after_lift) and job != last_job {
+      if (is_lift or is_after_lift) and (job != last_job or district != place) {
         expect start >= free_at + (rows[from].minutes[to] else never)
       }
 
@@ -427,8 +441,11 @@ fn check_routes(firm: Firm, shown: Board) {
   expect lift_count == shown.requests.count(it => it.stage is :covered | :done)
 }
 
-fn job_at(shown: Board, entry: Entry) -> Text {
-  copy shown.requests.first_where(it => it.id == entry.id)?.job_id else entry.id
+// A stop that was cut short may be of a canceled request, which the board doesn't list.
+fn job_at(firm: Firm, shown: Board, entry: Entry) -> Text {
+  if entry.kind is :job { return entry.id }
+  copy shown.requests.first_where(it => it.id == entry.id)?.job_id
+    else firm.dee.send(Server.shortlist.show(entry.id)).request.job_id
 }
 
 fn lifts_in(shown: Board, name: Str) -> List<Entry> {

@@ -29,7 +29,7 @@ Each has an answer for now, which the owner may want to change.
 
 ### Mail
 17. A helper is mailed whenever someone else's change means that they must leave earlier, go to another address or not go. The exception is someone who is disabled, who gets no mail, not even "Don't go".
-18. No mail has a job's customer name, address or notes. But what needs lifting is mailed and shown as it was typed, so this rule and rule 11 don't cover anything that a technician puts there.
+18. No mail has a customer's name, address or notes. But what needs lifting is mailed and shown as it was typed, so this rule and rule 11 don't cover anything that a technician puts there.
 19. A technician is mailed when a change to the schedule leaves the colleague whom they're waiting for unable to accept.
 
 ### Lifts that have begun

@@ -147,8 +147,8 @@ fn unavailable(
   })
 }
 
-// It would be no help to hear that someone who has said no could come five minutes later, or
-// someone who can't sign in to say yes.
+// It would be no help to hear that someone could come five minutes later if they've said no, or
+// can't sign in to say yes.
 fn suggestions(
   db: State,
   accounts: Members,

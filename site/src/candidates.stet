@@ -70,14 +70,9 @@ fn notes_on(candidate: Candidate) -> List<Text> {
   var notes = List<Text>()
   if candidate.is_asked { notes.push("Asked, and hasn't answered yet") }
   if candidate.has_declined { notes.push("Said no to this time") }
-  if not notes.is_empty() { return notes }
-  [
-    if candidate.trip.starts_at_base {
-      "Coming from their base"
-    } else {
-      "Coming from their last stop"
-    },
-  ]
+  origin = if candidate.trip.starts_at_base { "base" } else { "last stop" }
+  if notes.is_empty() { notes.push("Coming from their {origin}") }
+  notes
 }
 
 pub view OtherTimes(request: Summary, suggestions: List<Suggestion>) {

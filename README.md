@@ -8,7 +8,7 @@ Heating technicians mostly work alone, but it takes two to lift a furnace. This 
 - **When a lift runs long,** its helper presses "Stay 10 more minutes", as often as their day and the job allow.
 - **When a job overruns or finishes early,** its technician or a dispatcher reports the real end. They see first which jobs and requests would move, and which lifts would be lost. The booked times stay on show, so that someone can ring the customer.
 
-Open pages follow each other's changes, and each side is also told by mail, as is a helper who has to leave earlier or go to another address, and a technician whose question no longer fits the colleague they asked. NOTES.md has the rules, their limits, and two questions that are still open.
+Open pages follow each other's changes, and each side is also told by mail, as is a helper who has to leave earlier or go to another address, and a technician whose question no longer fits the colleague they asked. NOTES.md has the rules and their limits.
 
 The app can't know where someone is on the road, or whether they turned up. A helper who is let go before a lift begins counts as still being at their previous stop, even if they had set out. One who is let go during it counts as being at that job, even if they never came.
 

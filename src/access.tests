@@ -4,20 +4,23 @@ import server/scenarios { TestClient, anonymous, wait }
 import server/two_worlds
 import ../share/clock
 import ./account { joined, signed_in }
-import ./answers { accepting, asking, bo_is_asked, declining }
-import ./crew { usual_shift }
-import ./helpers { Technician, at, hire, job_form, monday, open_firm, set_drive }
+import ./answers { bo_is_asked }
+import ./helpers {
+  Technician, accepting, asking, at, declining, hire, job_form, monday, open_firm, report,
+  set_drive, until, usual_shift,
+}
 import ./jobs { JobForm }
 import ./long_lifts { LiftEnd }
 import ./main { play }
 import ./people { id_of, invited }
-import ./reports { report, until }
 import ./request { Version }
 import ./districts
 import ./requests
 import ./board
 import ./inbox
 import ./my_day
+import ./reports
+import ./crew
 
 // This fails if a technician can see or change what's another's, or use what's only for
 // dispatchers. It finds each export by itself, including any that's added later.

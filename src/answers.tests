@@ -1,7 +1,5 @@
 import server/scenarios { wait }
-import ../share/clock
-import ./summary { Trip }
-import ./helpers { Firm, open_firm, refusal }
+import ./helpers { Firm, accepting, asking, declining, open_firm, refusal, set_drive }
 import ./main { play }
 import ./requests
 
@@ -19,35 +17,6 @@ pub fn bo_is_asked(firm: Firm) -> Text {
   )
   firm.ann.client.send(asking(id, 1, firm.bo))
   id
-}
-
-pub fn asking(id: Str, revision: Int, helper: helpers.Technician) -> calls.ExportCall<()> {
-  Server.requests.ask(Seen.of(Version { id, revision }), helper.id)
-}
-
-pub fn accepting(
-  id: Str,
-  revision: Int = 2,
-  extra_minutes: Int = 5,
-  leave_by: Str = "10:15",
-) -> calls.ExportCall<()> {
-  Server.answers.accept(Seen.of(Offer {
-    version: Version { id, revision },
-    extra_minutes,
-    leave_by: clock.minute_of(helpers.at(leave_by)),
-  }))
-}
-
-pub fn accepting_trip(version: Version, trip: Trip) -> calls.ExportCall<()> {
-  Server.answers.accept(Seen.of(Offer {
-    version,
-    extra_minutes: trip.extra,
-    leave_by: trip.leave_by,
-  }))
-}
-
-pub fn declining(id: Str, revision: Int) -> calls.ExportCall<()> {
-  Server.answers.decline(Seen.of(Version { id, revision }), "")
 }
 
 test "only the colleague who was asked can answer" {
@@ -135,7 +104,7 @@ test "a colleague isn't held to a longer detour than the one that they saw" {
   play(() => {
     firm = open_firm()
     id = bo_is_asked(firm)
-    helpers.set_drive(firm.dee, firm.mill, firm.ridge, 20, 40)
+    set_drive(firm.dee, firm.mill, firm.ridge, 20, 40)
     expect firm.bo.client.send(accepting(id)) fails e and e.code == "changed_elsewhere"
     firm.bo.client.send(accepting(id, extra_minutes: 25))
   })

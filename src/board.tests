@@ -2,9 +2,8 @@ import calls { Seen }
 import test_tabs { BrowserTab, css }
 import server/scenarios
 import ./account { signed_in }
-import ./answers { asking }
 import ./commitments { bo_has_accepted }
-import ./helpers { open_firm, tuesday }
+import ./helpers { accepting, asking, open_firm, tuesday }
 import ./main { play }
 import ./people
 import ./request { Version }
@@ -122,7 +121,7 @@ test "help that was given is still counted and drawn after the helper has left" 
     firm = open_firm()
     id = firm.ann.post(firm.book(firm.ann, firm.mill, "08:00-12:00"), "10:30", 15)
     firm.ann.client.send(asking(id, 1, firm.cy))
-    firm.cy.client.send(answers.accepting(id, extra_minutes: 30))
+    firm.cy.client.send(accepting(id, extra_minutes: 30))
     scenarios.wait(2h)
     firm.dee.send(Server.people.set_disabled(firm.cy.id, true))
     tab = firm.dee.open_tab("/board")

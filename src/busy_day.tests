@@ -2,13 +2,11 @@
 import calls { Seen }
 import test_tabs { css }
 import server/scenarios { TestClient }
-import ./answers { asking }
-import ./helpers { Technician, job_form, set_drive }
+import ./helpers { asking, hire, job_form, set_drive }
 import ./jobs { JobForm }
 import ./main { play }
 import ./people { invited }
 import ./districts
-import ./inbox
 
 pub data BusyDay {
   dispatcher: TestClient,
@@ -58,7 +56,7 @@ pub fn busy_day() -> BusyDay {
     }
   }
 
-  crew = crew_names.map(name => helpers.hire(dee, name, districts[0]))
+  crew = crew_names.map(name => hire(dee, name, districts[0]))
   job_ids = bookings.map(((who, district, hours, title)) => {
     form = job_form(crew[who], districts[district], hours, title: title)
     dee.send(Server.jobs.add(JobForm {
@@ -68,7 +66,9 @@ pub fn busy_day() -> BusyDay {
     }))
   })
 
-  accept(crew[0], job_ids[1], "14:00", "Condenser onto its pad", crew[1])
+  accepted = crew[0].post(job_ids[1], "14:00", 20, load: "Condenser onto its pad")
+  crew[0].client.send(asking(accepted, 1, crew[1]))
+  crew[1].accept_any_trip(accepted)
   crew[2].client.send(
     asking(crew[2].post(job_ids[6], "13:30", 20, load: "Compressor up the roof ladder"), 1, crew[3])
   )
@@ -81,14 +81,6 @@ pub fn busy_day() -> BusyDay {
   open_request_id =
     crew[0].post(job_ids[0], "10:30", 15, load: "Old furnace, up the basement stairs")
   BusyDay { dispatcher: dee, maria: copy crew[0].client, tom: copy crew[1].client, open_request_id }
-}
-
-fn accept(requester: Technician, job_id: Str, starts: Str, load: Str, helper: Technician) {
-  id = requester.post(job_id, starts, 20, load: load)
-  requester.client.send(asking(id, 1, helper))
-  question = copy helper.client.send(Server.inbox.show()).questions[0]
-  :fits(trip) = question.prospect else panic("it fits")
-  helper.client.send(answers.accepting_trip(question.request.version, trip))
 }
 
 test "no screen is wider than a phone" with scenarios, test_tabs {

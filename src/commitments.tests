@@ -1,9 +1,12 @@
 import calls { Edit, Seen }
 import time
 import server/scenarios { wait }
-import ./answers { accepting, asking, bo_is_asked, declining }
-import ./crew { ShiftForm, usual_shift }
-import ./helpers { Firm, Technician, at, monday, open_firm, refusal, set_drive, tuesday }
+import ./answers { bo_is_asked }
+import ./crew { ShiftForm }
+import ./helpers {
+  Firm, accepting, asking, at, declining, lifts_of, monday, open_firm, refusal, set_drive, tuesday,
+  usual_shift,
+}
 import ./jobs { JobForm }
 import ./main { play }
 import ./request { Version }
@@ -18,15 +21,6 @@ pub fn bo_has_accepted(firm: Firm) -> Text {
   id = bo_is_asked(firm)
   firm.bo.client.send(accepting(id))
   id
-}
-
-// When each lift that they're booked for today starts.
-pub fn lifts_of(firm: Firm, who: Technician) -> List<Int> {
-  lanes =
-    firm.dee.send(Server.board.show(monday)).lanes.filter(lane => lane.technician_id == who.id)
-  lanes.flat_map(
-    lane => lane.entries.filter(entry => entry.kind is :lift).map(entry => entry.span.start)
-  )
 }
 
 const in_the_way =

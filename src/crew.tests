@@ -1,16 +1,11 @@
 import test_tabs { css }
 import server/scenarios
 import ./account { signed_in }
+import ./helpers { usual_shift }
 import ./main { play }
 import ./people { invited }
 
 with scenarios
-
-// Monday to Friday, from 7 AM to 5 PM.
-pub fn usual_shift(base_id: Str) -> ShiftForm {
-  weekdays: List<Weekday> = [:monday, :tuesday, :wednesday, :thursday, :friday]
-  ShiftForm { base_id, starts: clock.time_of(420), ends: clock.time_of(1020), weekdays }
-}
 
 test "a dispatcher gives someone a shift, changes it and takes it away" with test_tabs {
   play(() => {

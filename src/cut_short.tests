@@ -2,11 +2,8 @@
 import calls { Seen }
 import test_tabs { css }
 import server/scenarios { wait }
-import ./answers { accepting, asking, declining }
-import ./helpers { Firm, at, open_firm }
-import ./long_lifts { staying, wait_until }
+import ./helpers { Firm, accepting, asking, at, declining, open_firm, seen, staying, wait_until }
 import ./main { play }
-import ./request { Version }
 import ./people
 import ./requests
 
@@ -19,8 +16,6 @@ fn bo_is_booked(firm: Firm) -> Text {
   firm.bo.client.send(accepting(id, extra_minutes: 25))
   id
 }
-
-fn seen(id: Str, revision: Int) -> Seen<Version> { Seen.of(Version { id, revision }) }
 
 // The status on the request's screen, and what that says beneath it.
 fn standing(firm: Firm, id: Str) -> List<Text> {

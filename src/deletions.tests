@@ -2,13 +2,12 @@
 import calls { Seen }
 import test_tabs
 import server/scenarios
-import ./helpers { Firm, monday, open_firm, refusal }
-import ./long_lifts { wait_until }
+import ./helpers {
+  Firm, book_helper, day_of, is_one_saying, mail_to, monday, once_mail_has_gone, open_firm, refusal,
+  set_drive, stage_of, wait_until,
+}
 import ./main { play }
-import ./reports { book_helper, day_of, stage_of }
 import ./request { Version }
-import ./trip_changes { once_mail_has_gone }
-import ./updates { is_one_saying, mail_to }
 import ./board
 import ./requests
 
@@ -102,7 +101,7 @@ test "nor can someone else's job, if the helper could only go on by way of a lif
     cys_job = firm.book(firm.cy, firm.harbor, "08:00-12:00")
     _ = book_helper(firm, cys_job, "11:30", 15, firm.bo)
     _ = book_helper(firm, firm.book(firm.ann, firm.ridge, "08:00-12:00"), "10:30", 30, firm.bo)
-    helpers.set_drive(firm.dee, firm.mill, firm.ridge, 20, none)
+    set_drive(firm.dee, firm.mill, firm.ridge, 20, none)
     wait_until("10:40")
     expect refused(firm, cys_job) == under_way("Ann", "10:30 AM")
   })

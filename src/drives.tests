@@ -1,8 +1,8 @@
 import test_tabs { css }
 import server/scenarios
 import ./account { signed_in }
+import ./helpers { open_firm }
 import ./main { play }
-import ./helpers
 
 with scenarios
 
@@ -47,7 +47,7 @@ test "a drive isn't overwritten from a screen that's out of date, and goes with 
 
 test "a time that's refused is explained, and the cell goes back" with test_tabs {
   play(() => {
-    firm = helpers.open_firm()
+    firm = open_firm()
     _ = commitments.bo_has_accepted(firm)
     tab = firm.dee.open_tab("/districts")
     tab.type("Mill to Harbor", "45")

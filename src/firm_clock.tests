@@ -2,8 +2,8 @@ import test_tabs
 import time
 import server/scenarios
 import ./account { signed_in }
+import ./helpers { open_firm, refusal }
 import ./main { play }
-import ./helpers
 
 test "the firm's clock follows its time zone, across midnight too" {
   now = time.parse("2027-03-01T03:30:00Z") else never
@@ -41,11 +41,11 @@ test "the board warns a dispatcher whose device is on another time" with scenari
 
 test "what has passed goes by the firm's time zone" with scenarios {
   play(() => {
-    firm = helpers.open_firm()
+    firm = open_firm()
     job = firm.book(firm.ann, firm.mill, "08:00-12:00")
     _ = firm.dee.send(Server.firm_clock.set_zone(Edit.of("UTC", "America/Chicago")))
     _ = firm.ann.post(job, "08:00", 10)
     _ = firm.dee.send(Server.firm_clock.set_zone(Edit.of("America/Chicago", "Europe/Berlin")))
-    expect helpers.refusal(() => firm.ann.post(job, "09:59", 10)) == "That time has already passed."
+    expect refusal(() => firm.ann.post(job, "09:59", 10)) == "That time has already passed."
   })
 }

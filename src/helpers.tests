@@ -1,17 +1,40 @@
-// The small firm that most scenes start from. A scene begins on Monday 2027-03-01, at 9:00 AM.
-import calls { Edit, Seen }
+// What more than one file of scenes needs: a small firm, and ways to act in it and to read it back.
+// As in Stet's guides, account.tests and people.tests have the ways to get someone signed in.
+import calls { Edit, ExportCall, Seen }
 import time { Date, TimeOfDay }
-import server/scenarios { TestClient }
-import ./crew { usual_shift }
+import server/scenarios { Checkpoint, TestClient, anonymous, checkpoint, wait }
+import ../share/clock { Span, Weekday }
+import ./account { mailed_code }
+import ./answers { Offer }
+import ./crew { ShiftForm }
+import ./inbox { Question }
 import ./jobs { JobForm, SavedJob }
+import ./long_lifts { LiftEnd }
 import ./people { invited }
+import ./reports { Effects, NewEnd }
+import ./request { Version }
+import ./summary { Stage, Trip }
+import ./board
 import ./districts
 import ./drives
-import ./board
 import ./requests
+import ./reset
+import ./shortlist
 
+// ## Time
+
+// A scene begins on this day, at 9:00 AM.
 pub const monday = Date { year: 2027, month: 3, day: 1 }
 pub const tuesday = Date { year: 2027, month: 3, day: 2 }
+
+pub fn at(text: Str) -> TimeOfDay { TimeOfDay.parse(text) else panic("that isn't a time") }
+
+// Waits until a second into that minute of today.
+pub fn wait_until(text: Str) {
+  wait(Duration.from_ms(clock.minute_of(at(text)) * 60_000 + 1_000 - Clock.now().ms() % 86_400_000))
+}
+
+// ## The firm
 
 pub data Technician { id: Text, client: TestClient }
 
@@ -44,13 +67,32 @@ pub fn set_drive(dee: TestClient, from: Str, to: Str, was: Int?, minutes: Int?) 
   _ = dee.send(Server.drives.set(from, to, Edit.of(was, minutes)))
 }
 
+// Monday to Friday, from 7 AM to 5 PM.
+pub fn usual_shift(base_id: Str) -> ShiftForm {
+  weekdays: List<Weekday> = [:monday, :tuesday, :wednesday, :thursday, :friday]
+  ShiftForm { base_id, starts: clock.time_of(420), ends: clock.time_of(1020), weekdays }
+}
+
 pub fn hire(dee: TestClient, name: Str, base_id: Str) -> Technician {
   (client, id) = invited(name)
   _ = dee.send(Server.crew.set_shift(id, Edit.of(none, some(usual_shift(base_id)))))
   Technician { id, client }
 }
 
-pub fn at(text: Str) -> TimeOfDay { TimeOfDay.parse(text) else panic("that isn't a time") }
+// Fay is based in Mill. This also returns the code in her invitation.
+pub fn invite_fay(firm: Firm) -> (Technician, Text) {
+  since = checkpoint()
+  firm.dee.send(Server.people.invite("Fay", "fay@example.com", :technician))
+  id = people.id_of(firm.dee, "fay")
+  _ = firm.dee.send(Server.crew.set_shift(id, Edit.of(none, some(usual_shift(firm.mill)))))
+  (Technician { id, client: anonymous() }, mailed_code("fay", since))
+}
+
+pub fn choose_password(code: Str) {
+  anonymous().send(Server.reset.set_password(code, "a-password"))
+}
+
+// ## Jobs
 
 // The hours are written as "09:00-10:30".
 pub fn job_form(
@@ -88,6 +130,24 @@ pub fn Firm.saved_job(self, id: Str) -> SavedJob {
 
 pub fn Firm.delete(self, job_id: Str) { @dee.send(Server.jobs.delete(Seen.of(@saved_job(job_id)))) }
 
+pub fn until(text: Str) -> NewEnd { :at(at(text)) }
+
+// Confirms whatever is shown.
+pub fn report(who: TestClient, job_id: Str, end: NewEnd) {
+  shown = who.send(Server.reports.preview(job_id, end))
+  who.send(Server.reports.save(Seen.of(shown.effects), end))
+}
+
+// The preview has to give the same reason as a save that skips it.
+pub fn refusal_of_report(who: TestClient, job_id: Str, end: NewEnd) -> Text {
+  reason = refusal(() => who.send(Server.reports.preview(job_id, end)))
+  unseen = Seen.of(Effects { job_id, was: Span { start: 480, end: 600 } })
+  expect refusal(() => who.send(Server.reports.save(unseen, end))) == reason
+  reason
+}
+
+// ## Requests
+
 pub fn Technician.post(
   self,
   job_id: Str,
@@ -104,8 +164,110 @@ pub fn Firm.post_anns_lift(self) -> Text {
   @ann.post(@book(@ann, @mill, "08:00-12:00"), "10:30", 15)
 }
 
+fn Technician.question(self, id: Str) -> Question {
+  questions = @client.send(Server.inbox.show()).questions
+  copy (questions.first_where(it => it.request.id == id)
+    else fail calls.not_found("They aren't being asked."))
+}
+
+pub fn Technician.accept_any_trip(self, id: Str) {
+  question = @question(id)
+  :fits(trip) = question.prospect else fail calls.invalid("It doesn't fit.")
+  @client.send(accepting_trip(question.request.version, trip))
+}
+
+// Dee posts a request and asks the helper, who accepts.
+pub fn book_helper(firm: Firm, job_id: Str, starts: Str, minutes: Int, helper: Technician) -> Text {
+  id = firm.dee.send(Server.requests.post(job_id, "Tank", at(starts), minutes))
+  firm.dee.send(asking(id, 1, helper))
+  helper.accept_any_trip(id)
+  id
+}
+
+// ## Calls, for anyone to send
+
+pub fn asking(id: Str, revision: Int, helper: Technician) -> ExportCall<()> {
+  Server.requests.ask(Seen.of(Version { id, revision }), helper.id)
+}
+
+pub fn accepting(
+  id: Str,
+  revision: Int = 2,
+  extra_minutes: Int = 5,
+  leave_by: Str = "10:15",
+) -> ExportCall<()> {
+  Server.answers.accept(Seen.of(Offer {
+    version: Version { id, revision },
+    extra_minutes,
+    leave_by: clock.minute_of(at(leave_by)),
+  }))
+}
+
+pub fn accepting_trip(version: Version, trip: Trip) -> ExportCall<()> {
+  Server.answers.accept(Seen.of(Offer {
+    version,
+    extra_minutes: trip.extra,
+    leave_by: trip.leave_by,
+  }))
+}
+
+pub fn declining(id: Str, revision: Int) -> ExportCall<()> {
+  Server.answers.decline(Seen.of(Version { id, revision }), "")
+}
+
+pub fn staying(id: Str, shown_end: Str) -> ExportCall<()> {
+  Server.long_lifts.stay_on(Seen.of(LiftEnd { id, minute: clock.minute_of(at(shown_end)) }))
+}
+
+pub fn seen(id: Str, revision: Int) -> Seen<Version> { Seen.of(Version { id, revision }) }
+
 // Returns what the person is told, or "" if the call went through.
 pub fn refusal<T>(call: fn() -> T fails calls.CallError) -> Text {
   _ = call() catch e { return "{e.message}" }
   ""
+}
+
+// ## What the screens are given
+
+// Their appointments today, as the board has them.
+pub fn day_of(firm: Firm, who: Technician) -> List<Text> {
+  lanes = firm.dee.send(Server.board.show(monday)).lanes.filter(it => it.technician_id == who.id)
+  lanes.flat_map(lane => lane.entries.map(entry => match entry.booked {
+    some(booked) => "{entry.span.text()}, booked {booked.text()}"
+    none => entry.span.text()
+  }))
+}
+
+// When each lift that they're booked for today starts.
+pub fn lifts_of(firm: Firm, who: Technician) -> List<Int> {
+  lanes =
+    firm.dee.send(Server.board.show(monday)).lanes.filter(lane => lane.technician_id == who.id)
+  lanes.flat_map(
+    lane => lane.entries.filter(entry => entry.kind is :lift).map(entry => entry.span.start)
+  )
+}
+
+pub fn stage_of(firm: Firm, id: Str) -> Stage {
+  firm.dee.send(Server.shortlist.show(id)).request.stage
+}
+
+pub fn history_of(firm: Firm, id: Str) -> List<Text> {
+  firm.dee.send(Server.shortlist.show(id)).history.map(line => line.text)
+}
+
+// ## Mail
+
+// Waits for the mail that's on its way, so that it isn't taken for news of what comes next.
+pub fn once_mail_has_gone() -> Checkpoint {
+  wait(5s)
+  checkpoint()
+}
+
+pub fn mail_to(name: Str, since: Checkpoint) -> List<Text> {
+  wait(5s)
+  since.outgoing_calls("MAIL {name}@example.com").map(sent => "{sent.text} {sent.body}")
+}
+
+pub fn is_one_saying(letters: [Text], words: Str) -> Bool {
+  letters.size == 1 and letters[0].contains(words)
 }

@@ -1,9 +1,9 @@
 import calls { Seen }
 import test_tabs { css }
 import server/scenarios { wait }
-import ./answers { accepting, asking, bo_is_asked }
+import ./answers { bo_is_asked }
 import ./commitments { bo_has_accepted }
-import ./helpers { at, monday, open_firm, set_drive, tuesday }
+import ./helpers { accepting, asking, at, monday, open_firm, set_drive, tuesday }
 import ./main { play }
 import ./request { Version }
 import ./requests

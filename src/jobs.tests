@@ -1,6 +1,6 @@
 import test_tabs { css }
 import server/scenarios { wait }
-import ./helpers { job_form, open_firm, refusal, tuesday }
+import ./helpers { Technician, job_form, open_firm, refusal, tuesday }
 import ./main { play }
 import ./people { invited }
 
@@ -43,7 +43,7 @@ test "a job needs sensible hours, a district and someone who is on the crew" {
     expect refusal(() => firm.book(firm.ann, "nowhere", "10:00-11:00"))
       == "That district has been removed."
     (client, id) = invited("Ed")
-    expect refusal(() => firm.book(helpers.Technician { id, client }, firm.mill, "10:00-11:00"))
+    expect refusal(() => firm.book(Technician { id, client }, firm.mill, "10:00-11:00"))
       == "That person isn't on the crew. Give them a shift first."
     _ = firm.book(firm.ann, firm.mill, "10:00-11:00")
     expect refusal(() => firm.dee.send(Server.districts.remove(firm.mill)))

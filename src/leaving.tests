@@ -2,17 +2,17 @@
 import calls { Edit }
 import test_tabs { css }
 import server/scenarios { checkpoint, wait }
-import ./answers { accepting, asking }
-import ./commitments { bo_has_accepted, lifts_of }
-import ./crew { usual_shift }
-import ./helpers { Firm, monday, open_firm, refusal, set_drive, tuesday }
+import ./commitments { bo_has_accepted }
+import ./helpers {
+  Firm, accepting, asking, is_one_saying, lifts_of, mail_to, monday, once_mail_has_gone, open_firm,
+  refusal, set_drive, tuesday, usual_shift,
+}
 import ./main { play }
-import ./trip_changes { once_mail_has_gone }
-import ./updates { is_one_saying, mail_to }
 import ./board
 import ./inbox
 import ./my_day
 import ./people
+import ./crew
 
 with scenarios
 

@@ -1,9 +1,9 @@
 // Staying on, as each person's page shows it.
 import test_tabs { css }
 import server/scenarios { kill, start, wait }
-import ./long_lifts { Morning, history_of, usual_morning, wait_until }
+import ./helpers { day_of, history_of, stage_of, wait_until }
+import ./long_lifts { Morning, usual_morning }
 import ./main { play }
-import ./reports { day_of, stage_of }
 
 with scenarios, test_tabs
 

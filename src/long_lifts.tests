@@ -1,13 +1,13 @@
 import calls { Edit }
 import server/scenarios { TestClient, checkpoint, set_peer, wait }
-import ./answers { accepting, asking, declining }
-import ./crew { ShiftForm, usual_shift }
-import ./helpers { Firm, at, monday, open_firm, refusal }
+import ./crew { ShiftForm }
+import ./helpers {
+  Firm, accepting, asking, at, book_helper, day_of, declining, history_of, is_one_saying, mail_to,
+  monday, once_mail_has_gone, open_firm, refusal, report, stage_of, staying, until, usual_shift,
+  wait_until,
+}
 import ./main { play }
-import ./reports { book_helper, day_of, report, stage_of, until }
-import ./trip_changes { once_mail_has_gone }
 import ./request { Version }
-import ./updates { is_one_saying, mail_to }
 import ./board
 import ./inbox
 import ./requests
@@ -27,19 +27,6 @@ pub fn usual_morning() -> Morning {
   firm.ann.client.send(asking(lift, 1, firm.bo))
   firm.bo.client.send(accepting(lift))
   Morning { firm, anns_job, lift }
-}
-
-// Waits until a second into that minute of today.
-pub fn wait_until(text: Str) {
-  wait(Duration.from_ms(clock.minute_of(at(text)) * 60_000 + 1_000 - Clock.now().ms() % 86_400_000))
-}
-
-pub fn staying(id: Str, shown_end: Str) -> calls.ExportCall<()> {
-  Server.long_lifts.stay_on(Seen.of(LiftEnd { id, minute: clock.minute_of(at(shown_end)) }))
-}
-
-pub fn history_of(firm: Firm, id: Str) -> List<Text> {
-  firm.dee.send(Server.shortlist.show(id)).history.map(line => line.text)
 }
 
 // Returns why a press is refused, having checked that it changes nothing.

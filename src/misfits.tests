@@ -3,15 +3,14 @@ import calls { Edit, Seen }
 import tasks
 import test_tabs { css }
 import server/scenarios { Checkpoint, kill, set_peer, start, wait }
-import ./answers { accepting, asking, declining }
-import ./crew { ShiftForm, usual_shift }
-import ./helpers { Firm, at, job_form, monday, open_firm, set_drive }
-import ./long_lifts { history_of, staying, wait_until }
+import ./crew { ShiftForm }
+import ./helpers {
+  Firm, accepting, asking, at, book_helper, history_of, is_one_saying, job_form, mail_to, monday,
+  once_mail_has_gone, open_firm, report, set_drive, stage_of, staying, until, usual_shift,
+  wait_until,
+}
 import ./main { play }
-import ./reports { book_helper, report, stage_of, until }
 import ./request { Version }
-import ./trip_changes { once_mail_has_gone }
-import ./updates { is_one_saying, mail_to }
 import ./board
 import ./firm_clock
 import ./jobs

@@ -1,28 +1,10 @@
 // Someone who has been invited and given a shift, but hasn't chosen a password.
-import calls { Edit }
 import test_tabs { css }
 import server/scenarios { anonymous, checkpoint, wait }
-import ./account { mailed_code }
-import ./crew { usual_shift }
-import ./helpers { Firm, Technician, open_firm }
+import ./helpers { choose_password, invite_fay, open_firm }
 import ./main { play }
-import ./people
-import ./reset
 
 with scenarios
-
-// Fay is based in Mill. This also returns the code in her invitation.
-pub fn invite_fay(firm: Firm) -> (Technician, Text) {
-  since = checkpoint()
-  firm.dee.send(Server.people.invite("Fay", "fay@example.com", :technician))
-  id = people.id_of(firm.dee, "fay")
-  _ = firm.dee.send(Server.crew.set_shift(id, Edit.of(none, some(usual_shift(firm.mill)))))
-  (Technician { id, client: anonymous() }, mailed_code("fay", since))
-}
-
-pub fn choose_password(code: Str) {
-  anonymous().send(Server.reset.set_password(code, "a-password"))
-}
 
 test "she keeps her rank and can be asked, and her card says that she hasn't joined"
     with test_tabs {

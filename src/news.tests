@@ -3,11 +3,9 @@
 import calls { Seen }
 import server/scenarios { Checkpoint, TestClient, checkpoint, set_peer, wait }
 import ../share/clock { Span }
-import ./answers { accepting_trip, asking, declining }
-import ./helpers { Firm, open_firm, set_drive, tuesday }
+import ./helpers { Firm, asking, declining, mail_to, open_firm, set_drive, tuesday }
 import ./main { play }
 import ./summary { Summary }
-import ./updates { mail_to }
 import ./board
 import ./inbox
 import ./requests
@@ -143,25 +141,17 @@ fn Story.act(edit self, deed: Deed, turn: Turn) {
 
   request = copy (@standing().first_where(it => it.id == @sites[at].request_id) else never)
   (id, revision, seen) = (request.id, request.version.revision, Seen.of(request.version))
-  helper = copy if request.helper == "Cy" { @firm.cy.client } else { @firm.bo.client }
+  helper = copy if request.helper == "Cy" { @firm.cy } else { @firm.bo }
   match deed {
     :post => never
     :move => manager.send(Server.requests.move(seen, starts, 10))
     :ask_bo => manager.send(asking(id, revision, @firm.bo))
     :ask_cy => manager.send(asking(id, revision, @firm.cy))
-    :accept => accept(helper, id)
-    :decline => helper.send(declining(id, revision))
+    :accept => helper.accept_any_trip(id)
+    :decline => helper.client.send(declining(id, revision))
     :release => manager.send(Server.requests.release(seen))
     :cancel => manager.send(Server.requests.cancel(seen))
   }
-}
-
-fn accept(helper: TestClient, id: Str) {
-  questions = helper.send(Server.inbox.show()).questions
-  question = questions.first_where(it => it.request.id == id)
-    else fail calls.not_found("They aren't being asked.")
-  :fits(trip) = question.prospect else fail calls.invalid("It doesn't fit.")
-  helper.send(accepting_trip(question.request.version, trip))
 }
 
 fn Story.check(edit self) {

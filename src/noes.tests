@@ -2,8 +2,7 @@
 import calls { Seen }
 import test_tabs { BrowserTab, css }
 import server/scenarios
-import ./answers { accepting, asking, declining }
-import ./helpers { Firm, open_firm }
+import ./helpers { Firm, accepting, asking, declining, open_firm }
 import ./main { play }
 import ./request { Version }
 import ./requests

@@ -1,9 +1,9 @@
 import calls { Seen }
 import test_tabs { css }
 import server/scenarios { wait }
-import ./answers { accepting, bo_is_asked, declining }
+import ./answers { bo_is_asked }
 import ./commitments { bo_has_accepted }
-import ./helpers { at, open_firm, refusal }
+import ./helpers { accepting, at, declining, open_firm, refusal }
 import ./main { play }
 import ./matching { at_mill, chart, stop, workday }
 import ./request { Version }

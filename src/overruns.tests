@@ -2,15 +2,15 @@
 import calls { Edit, Seen }
 import test_tabs { css }
 import server/scenarios { kill, start, wait }
-import ./answers { asking, declining }
-import ./commitments { lifts_of }
-import ./helpers { Firm, at, monday, open_firm, refusal, set_drive, tuesday }
+import ./helpers {
+  Firm, asking, at, book_helper, day_of, declining, history_of, is_one_saying, lifts_of, mail_to,
+  monday, once_mail_has_gone, open_firm, refusal, refusal_of_report, report, set_drive, stage_of,
+  tuesday, until,
+}
 import ./jobs { JobForm }
 import ./main { play }
-import ./reports { Day, book_helper, day_of, refused, report, stage_of, tight_day, until }
+import ./reports { Day, tight_day }
 import ./request { Version }
-import ./trip_changes { once_mail_has_gone }
-import ./updates { is_one_saying, mail_to }
 import ./board
 import ./inbox
 import ./requests
@@ -19,10 +19,6 @@ import ./shortlist
 with scenarios
 
 const ridge_as_booked: List<Text> = ["11:30 AM–1:30 PM", "1:45–3:00 PM"]
-
-fn history(firm: Firm, id: Str) -> List<Text> {
-  firm.dee.send(Server.shortlist.show(id)).history.map(line => line.text)
-}
 
 test "a lift that still fits is kept, and one more minute releases it" with test_tabs {
   play(() => {
@@ -102,7 +98,7 @@ test "a request on a pushed job moves only if it's left outside" {
       (at_the_edge, 835, :needs_helper),
       (asked, 840, :needs_helper),
     ]
-    expect history(firm, first)[3..]
+    expect history_of(firm, first)[3..]
       == ["{name} released Cy.", "{name} moved it to 11:55 AM–12:10 PM."]
     expect firm.ann.client.send(Server.inbox.show()).questions.is_empty()
 
@@ -138,7 +134,7 @@ test "a job's end can be reported after it has passed, until a later job is over
       }
       else => {
         wait(270m)
-        expect refused(firm.bo.client, harbor_job, :finished)
+        expect refusal_of_report(firm.bo.client, harbor_job, :finished)
           == "{too_late} a later job, at 11:30 AM–1:30 PM, is over."
       }
     }
@@ -158,7 +154,7 @@ test "it's too late once a lift after the job has begun, even if it was cut shor
       else => {}
     }
 
-    expect refused(each(firm.bo.client, firm.dee), harbor_job, :finished)
+    expect refusal_of_report(each(firm.bo.client, firm.dee), harbor_job, :finished)
       == "{too_late} Ann's lift at 10:30 AM has begun."
   })
 }
@@ -170,7 +166,7 @@ test "so it is once they've had a hand on a later job, but not on this one" {
     id = book_helper(firm, ridge_jobs[0], "11:35", 15, firm.cy)
     wait(160m)
     if each(true, false) { firm.cy.client.send(declining(id, 3)) }
-    expect refused(firm.bo.client, harbor_job, :finished)
+    expect refusal_of_report(firm.bo.client, harbor_job, :finished)
       == "{too_late} Bo's lift at 11:35 AM has begun."
     report(firm.bo.client, ridge_jobs[0], :more(15))
     expect day_of(firm, firm.bo)[2] == "1:50–3:05 PM, booked 1:45–3:00 PM"
@@ -201,7 +197,8 @@ test "a hand that was cut short counts if it was on a later job, however that ha
       else => firm.dee.send(Server.jobs.delete(Seen.of(firm.saved_job(second))))
     }
 
-    expect refused(firm.bo.client, first, :finished) == "{too_late} Bo's lift at 9:40 AM has begun."
+    expect refusal_of_report(firm.bo.client, first, :finished)
+      == "{too_late} Bo's lift at 9:40 AM has begun."
   })
 }
 
@@ -220,14 +217,17 @@ test "a job can run past the shift, but none past midnight" {
     past_midnight = "That would run a job past midnight. Each has to end by 11:59 PM."
     before = firm.dee.send(Server.board.show(monday))
     for end in ["20:30", "20:10"] {
-      expect refused(firm.bo.client, harbor_job, until(end)) == past_midnight
+      expect refusal_of_report(firm.bo.client, harbor_job, until(end)) == past_midnight
     }
 
     expect firm.dee.send(Server.board.show(monday)) == before
     report(firm.bo.client, harbor_job, until("20:09"))
     expect day_of(firm, firm.bo)[2] == "10:44–11:59 PM, booked 1:45–3:00 PM"
-    expect refused(firm.cy.client, firm.book(firm.cy, firm.mill, "08:00-23:50"), :more(15))
-      == past_midnight
+    expect refusal_of_report(
+      firm.cy.client,
+      firm.book(firm.cy, firm.mill, "08:00-23:50"),
+      :more(15),
+    ) == past_midnight
   })
 }
 

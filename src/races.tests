@@ -3,12 +3,14 @@ import calls { Seen }
 import tasks
 import test_tabs { css }
 import server/scenarios { kill, start, wait }
-import ./answers { accepting, asking, bo_is_asked }
-import ./commitments { lifts_of }
-import ./helpers { Firm, job_form, monday, open_firm, set_drive }
-import ./long_lifts { Morning, history_of, staying, usual_morning, wait_until }
+import ./answers { bo_is_asked }
+import ./helpers {
+  Firm, accepting, asking, day_of, history_of, job_form, lifts_of, monday, open_firm, set_drive,
+  staying, until, wait_until,
+}
+import ./long_lifts { Morning, usual_morning }
 import ./main { play }
-import ./reports { Day, day_of, tight_day, until }
+import ./reports { Day, tight_day }
 import ./request { Version }
 import ./summary { Trip }
 import ./drives

@@ -7,10 +7,12 @@ import calls { Edit, Seen }
 import time { Date }
 import server/scenarios { checkpoint, wait }
 import ../share/clock { Reading }
-import ./answers { accepting, accepting_trip, asking, declining }
 import ./board { Board }
 import ./crew { ShiftForm }
-import ./helpers { Firm, Technician, monday, open_firm, tuesday }
+import ./helpers {
+  Firm, Technician, accepting, accepting_trip, asking, book_helper, day_of, declining, mail_to,
+  monday, open_firm, refusal, refusal_of_report, set_drive, tuesday, usual_shift, wait_until,
+}
 import ./itinerary { Entry }
 import ./jobs { JobForm }
 import ./long_lifts { LiftEnd }
@@ -18,7 +20,6 @@ import ./main { play }
 import ./report_model
 import ./reports { NewEnd }
 import ./summary { Summary }
-import ./updates { mail_to }
 import ./drives
 import ./requests
 import ./inbox
@@ -96,7 +97,7 @@ test "a helper needs no drive from a lift that was canceled partway to another o
       step(firm, monday, action)
     }
 
-    expect reports.day_of(firm, firm.bo) == ["10:30–10:31 AM", "11:30–11:40 AM"]
+    expect day_of(firm, firm.bo) == ["10:30–10:31 AM", "11:30–11:40 AM"]
   })
 }
 
@@ -132,7 +133,7 @@ test "whatever else happens during a lift, its helper can stay on just when that
   play(() => {
     firm = open_firm()
     start_tight(firm)
-    long_lifts.wait_until(lifts_begin[lift])
+    wait_until(lifts_begin[lift])
     for i, action in actions {
       step(firm, monday, :stay_on(i))
       step(firm, monday, action)
@@ -158,7 +159,7 @@ fn start_tight(firm: Firm) {
     (bo[2], "12:50", firm.cy),
     (bo[2], "13:15", firm.ann),
   ] {
-    _ = reports.book_helper(firm, job, starts, 10, helper)
+    _ = book_helper(firm, job, starts, 10, helper)
   }
 }
 
@@ -238,7 +239,7 @@ fn act(firm: Firm, shown: Board, action: Action) {
     }
     :set_shift(who, base, start, end) => {
       shift = ShiftForm {
-        ..crew.usual_shift(districts[base % 3]),
+        ..usual_shift(districts[base % 3]),
         starts: clock.time_of(510 + start * 2),
         ends: clock.time_of(840 - end * 3),
       }
@@ -250,7 +251,7 @@ fn act(firm: Firm, shown: Board, action: Action) {
       firm.dee.send(Server.jobs.delete(Seen.of(choose(shown.jobs, pick) else return)))
     :set_drive(from, to, minutes) => {
       was = firm.dee.send(Server.drives.chart()).rows[from % 3].minutes[to % 3]
-      helpers.set_drive(firm.dee, districts[from % 3], districts[to % 3], was, minutes * 2)
+      set_drive(firm.dee, districts[from % 3], districts[to % 3], was, minutes * 2)
     }
     :post(pick, offset) => {
       job = choose(shown.jobs, pick) else return
@@ -312,7 +313,7 @@ fn report(firm: Firm, shown: Board, job_id: Str, pick: Pick) {
     .map(it => firm.dee.send(Server.shortlist.show(it.id)).request)
   chart = firm.dee.send(Server.drives.chart()).rows
   plan = report_model.plan_after(shown, helped, chart, job_id, end) else {
-    expect reports.refused(firm.dee, job_id, choice) != ""
+    expect refusal_of_report(firm.dee, job_id, choice) != ""
     return
   }
 
@@ -343,7 +344,7 @@ fn report(firm: Firm, shown: Board, job_id: Str, pick: Pick) {
 fn stay_on(firm: Firm, shown: Board, lift: Summary) {
   (can_stay, since) = (has_time_to_stay(firm, shown, lift), checkpoint())
   pressing = Server.long_lifts.stay_on(Seen.of(LiftEnd { id: lift.id, minute: lift.span.end }))
-  expect (helpers.refusal(() => named(firm, lift.helper).client.send(pressing)) == "") == can_stay
+  expect (refusal(() => named(firm, lift.helper).client.send(pressing)) == "") == can_stay
   for name in ["ann", "bo", "cy"] { expect mail_to(name, since).all(is_about_a_misfit) }
 
   after = firm.dee.send(Server.board.show(shown.date))

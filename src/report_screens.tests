@@ -1,9 +1,9 @@
 // Reporting a job's end from the page.
 import test_tabs { css }
 import server/scenarios { wait }
-import ./helpers { open_firm }
+import ./helpers { book_helper, day_of, open_firm }
 import ./main { play }
-import ./reports { Day, book_helper, day_of, tight_day }
+import ./reports { Day, tight_day }
 
 with scenarios, test_tabs
 

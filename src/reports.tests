@@ -2,16 +2,14 @@
 import calls { Edit }
 import test_tabs { css }
 import server/scenarios { TestClient, wait }
-import ./answers { accepting, asking }
-import ./helpers { Firm, Technician, at, monday, open_firm, refusal, set_drive, tuesday }
+import ./helpers {
+  Firm, accepting, asking, at, book_helper, day_of, is_one_saying, mail_to, monday,
+  once_mail_has_gone, open_firm, refusal_of_report, report, set_drive, stage_of, tuesday, until,
+}
 import ./jobs { JobForm }
 import ./main { play }
-import ./trip_changes { once_mail_has_gone }
-import ./updates { is_one_saying, mail_to }
 import ./board
 import ./inbox
-import ./shortlist
-import ./requests
 import ./summary { Stage }
 
 with scenarios
@@ -37,38 +35,6 @@ pub fn tight_day() -> Day {
   firm.ann.client.send(asking(anns_lift, 1, firm.bo))
   firm.bo.client.send(accepting(anns_lift))
   Day { firm, harbor_job, ridge_jobs, anns_job, anns_lift }
-}
-
-pub fn until(text: Str) -> NewEnd { :at(at(text)) }
-
-// Confirms whatever is shown.
-pub fn report(who: TestClient, job_id: Str, end: NewEnd) {
-  shown = who.send(Server.reports.preview(job_id, end))
-  who.send(Server.reports.save(Seen.of(shown.effects), end))
-}
-
-// Their appointments today, as the board has them.
-pub fn day_of(firm: Firm, who: Technician) -> List<Text> {
-  lanes = firm.dee.send(Server.board.show(monday)).lanes.filter(it => it.technician_id == who.id)
-  lanes.flat_map(lane => lane.entries.map(entry => match entry.booked {
-    some(booked) => "{entry.span.text()}, booked {booked.text()}"
-    none => entry.span.text()
-  }))
-}
-
-// Asks the helper, who accepts whatever trip it is.
-pub fn book_helper(firm: Firm, job_id: Str, starts: Str, minutes: Int, helper: Technician) -> Text {
-  id = firm.dee.send(Server.requests.post(job_id, "Tank", at(starts), minutes))
-  firm.dee.send(asking(id, 1, helper))
-  questions = helper.client.send(Server.inbox.show()).questions
-  question = questions.first_where(it => it.request.id == id) else never
-  :fits(trip) = question.prospect else never
-  helper.client.send(answers.accepting_trip(question.request.version, trip))
-  id
-}
-
-pub fn stage_of(firm: Firm, id: Str) -> Stage {
-  firm.dee.send(Server.shortlist.show(id)).request.stage
 }
 
 test "someone who finishes early can help at once" with test_tabs {
@@ -153,22 +119,14 @@ test "a report is only for one's own job that has begun today, and not for a tim
       (firm.bo.client, harbor_job, "08:55", "That time has passed. Choose this minute or later."),
       (firm.bo.client, harbor_job, "08:59", "That time has passed. Choose this minute or later."),
     ] {
-      expect refused(who, id, until(end)) == reason
+      expect refusal_of_report(who, id, until(end)) == reason
     }
 
     expect firm.dee.send(Server.board.show(monday)) == before
     wait(24h)
-    expect refused(firm.bo.client, harbor_job, :finished)
+    expect refusal_of_report(firm.bo.client, harbor_job, :finished)
       == "That day has passed, so it can't be changed."
   })
-}
-
-// The preview has to give the same reason as a save that skips it.
-pub fn refused(who: TestClient, job_id: Str, end: NewEnd) -> Text {
-  reason = refusal(() => who.send(Server.reports.preview(job_id, end)))
-  unseen = Seen.of(Effects { job_id, was: Span { start: 480, end: 600 } })
-  expect refusal(() => who.send(Server.reports.save(unseen, end))) == reason
-  reason
 }
 
 test "a job's booked times last until a dispatcher edits its times" {

@@ -1,10 +1,10 @@
 import calls { Edit }
 import test_tabs { css }
 import server/scenarios { wait }
-import ./answers { accepting, bo_is_asked, declining }
+import ./answers { bo_is_asked }
 import ./commitments { bo_has_accepted }
-import ./crew { ShiftForm, usual_shift }
-import ./helpers { hire, open_firm, set_drive }
+import ./crew { ShiftForm }
+import ./helpers { accepting, declining, hire, open_firm, set_drive, usual_shift }
 import ./main { play }
 
 with scenarios

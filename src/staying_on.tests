@@ -2,12 +2,11 @@
 import calls { Seen }
 import test_tabs { css }
 import server/scenarios
-import ./answers { accepting, asking }
 import ./commitments { bo_has_accepted }
-import ./helpers { Firm, monday, open_firm, set_drive }
+import ./helpers {
+  Firm, accepting, asking, is_one_saying, mail_to, monday, once_mail_has_gone, open_firm, set_drive,
+}
 import ./main { play }
-import ./trip_changes { once_mail_has_gone }
-import ./updates { is_one_saying, mail_to }
 import ./board
 import ./requests
 

@@ -3,10 +3,10 @@
 import calls { Seen }
 import server/scenarios
 import ./account { signed_in }
-import ./answers { accepting_trip, asking, declining }
-import ./helpers { Firm, Technician, open_firm }
+import ./helpers {
+  Firm, Technician, accepting_trip, asking, choose_password, declining, invite_fay, open_firm,
+}
 import ./main { play }
-import ./newcomers { choose_password, invite_fay }
 import ./shortlist { Shortlist }
 import ./requests
 import ../share/clock

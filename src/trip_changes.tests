@@ -2,26 +2,22 @@ import calls { Edit, Seen }
 import test_tabs
 import server/scenarios { Checkpoint, checkpoint, set_peer, wait }
 import ./account { signed_in }
-import ./answers { accepting, asking, bo_is_asked, declining }
+import ./answers { bo_is_asked }
 import ./commitments { bo_has_accepted }
-import ./crew { usual_shift }
-import ./helpers { Firm, monday, open_firm, set_drive, tuesday }
+import ./helpers {
+  Firm, accepting, asking, declining, is_one_saying, mail_to, monday, once_mail_has_gone, open_firm,
+  set_drive, tuesday, usual_shift,
+}
 import ./jobs { JobForm }
 import ./main { play }
 import ./request { Version }
-import ./updates { is_one_saying, mail_to }
 import ./board
 import ./my_day
 import ./people
 import ./requests
+import ./crew
 
 with scenarios
-
-// Waits for the mail that's on its way, so that it isn't taken for news of what comes next.
-pub fn once_mail_has_gone() -> Checkpoint {
-  wait(5s)
-  checkpoint()
-}
 
 fn change_anns_job(firm: Firm, make_edit: fn(edit JobForm)) {
   jobs = firm.dee.send(Server.board.show(monday)).jobs

@@ -1,22 +1,13 @@
 import calls { Seen }
 import server/scenarios { Checkpoint, checkpoint, set_peer, wait }
-import ./answers { accepting, asking, bo_is_asked, declining }
-import ./helpers { open_firm, set_drive }
+import ./answers { bo_is_asked }
+import ./helpers { accepting, asking, declining, is_one_saying, mail_to, open_firm, set_drive }
 import ./main { play }
 import ./request { Version }
 import ./requests
 import ./people
 
 with scenarios
-
-pub fn mail_to(name: Str, since: Checkpoint) -> List<Text> {
-  wait(5s)
-  since.outgoing_calls("MAIL {name}@example.com").map(sent => "{sent.text} {sent.body}")
-}
-
-pub fn is_one_saying(letters: [Text], words: Str) -> Bool {
-  letters.size == 1 and letters[0].contains(words)
-}
 
 test "each side is mailed what the other does, and nobody what they did themselves" {
   play(() => {

@@ -2,18 +2,17 @@
 import calls { Edit, Seen }
 import test_tabs { css }
 import server/scenarios { kill, start, wait }
-import ./answers { accepting, asking, declining }
-import ./crew { usual_shift }
-import ./helpers { Firm, at, job_form, monday, open_firm, refusal, set_drive }
+import ./helpers {
+  Firm, accepting, asking, at, declining, is_one_saying, job_form, mail_to, monday,
+  once_mail_has_gone, open_firm, refusal, seen, set_drive, usual_shift,
+}
 import ./jobs { JobForm }
 import ./main { play }
-import ./request { Version }
-import ./trip_changes { once_mail_has_gone }
-import ./updates { is_one_saying, mail_to }
 import ./board
 import ./people
 import ./requests
 import ./shortlist
+import ./crew
 
 with scenarios
 
@@ -33,8 +32,6 @@ fn bo_is_due_in_ridge() -> Morning {
   cys_lift = firm.cy.post(firm.book(firm.cy, firm.harbor, "08:00-12:00"), "10:50", 15)
   Morning { firm, anns_job, anns_lift, cys_lift }
 }
-
-fn seen(id: Str, revision: Int) -> Seen<Version> { Seen.of(Version { id, revision }) }
 
 const bos_day_with_a_stop: List<Text> = ["8:00–10:00 AM · Harbor", "10:30–10:40 AM · Ridge"]
 

@@ -6,14 +6,12 @@ import ../share/clock
 import ./account { joined, signed_in }
 import ./answers { bo_is_asked }
 import ./helpers {
-  Technician, accepting, asking, at, declining, hire, job_form, monday, open_firm, report,
-  set_drive, until, usual_shift,
+  Technician, hire, job_form, monday, open_firm, report, set_drive, until, usual_shift,
 }
 import ./jobs { JobForm }
 import ./long_lifts { LiftEnd }
 import ./main { play }
 import ./people { id_of, invited }
-import ./request { Version }
 import ./districts
 import ./requests
 import ./board
@@ -90,13 +88,13 @@ fn use_every_request_call(lifter: Technician, mate: Technician, job_id: Str, nam
   [id, accepted, asked] = ["11:00", "12:00", "13:00"].map(
     starts => lifter.post(job_id, starts, 10, load: "{name}'s tank")
   ) else never
-  for each_id in [id, accepted, asked] { lifter.client.send(asking(each_id, 1, mate)) }
-  mate.client.send(accepting(accepted, extra_minutes: 10, leave_by: "11:55"))
-  mate.client.send(declining(id, 2))
-  lifter.client.send(Server.requests.move(Seen.of(Version { id, revision: 3 }), at("11:30"), 10))
-  lifter.client.send(asking(id, 4, mate))
-  lifter.client.send(Server.requests.release(Seen.of(Version { id, revision: 5 })))
-  lifter.client.send(Server.requests.cancel(Seen.of(Version { id, revision: 6 })))
+  for each_id in [id, accepted, asked] { lifter.ask(each_id, mate) }
+  mate.accept(accepted, extra_minutes: 10, leave_by: "11:55")
+  mate.decline(id)
+  lifter.move(id, "11:30", 10)
+  lifter.ask(id, mate)
+  lifter.release(id)
+  lifter.cancel(id)
 }
 
 // It's a third technician's lift, so that the reports which the test copies don't cancel it.
@@ -105,8 +103,8 @@ fn stay_on_for_a_lift(admin: TestClient, mate: Technician, district: Str, name: 
   job_id = admin.send(Server.jobs.add(job_form(lifter, district, "08:00-11:00")))
   start = lifter.client.send(Server.my_day.show(none)).now.minute + 6
   id = lifter.client.send(Server.requests.post(job_id, "{name}'s pump", clock.time_of(start), 10))
-  lifter.client.send(asking(id, 1, mate))
-  mate.client.send(accepting(id, extra_minutes: 5, leave_by: "09:{(start % 60 - 5).zero_pad(2)}"))
+  lifter.ask(id, mate)
+  mate.accept(id, extra_minutes: 5, leave_by: "09:{(start % 60 - 5).zero_pad(2)}")
   wait(7m)
   mate.client.send(Server.long_lifts.stay_on(Seen.of(LiftEnd { id, minute: start + 10 })))
 }
@@ -151,16 +149,16 @@ test "colleagues who haven't accepted learn nothing of a customer" with scenario
     )
 
     // Bo accepts and is released before the secret is saved, and Cy is still being asked.
-    firm.bo.client.send(accepting(id))
-    firm.ann.client.send(Server.requests.release(Seen.of(Version { id, revision: 3 })))
-    firm.ann.client.send(asking(id, 4, firm.cy))
+    firm.bo.accept(id)
+    firm.ann.release(id)
+    firm.ann.ask(id, firm.cy)
     _ = worlds.secretly_either(
       owner: firm.dee,
       outsiders: [firm.bo.client, firm.cy.client, anonymous()],
       () => firm.dee.post_call(Server.jobs.change(job.id, Edit.of(job.form, elm))),
       () => firm.dee.post_call(Server.jobs.change(job.id, Edit.of(job.form, oak))),
     )
-    firm.cy.client.send(declining(id, 5))
+    firm.cy.decline(id)
   })
 }
 
@@ -177,9 +175,9 @@ test "a helper gets the address on accepting, and a reassigned job takes it alon
     expect addresses(firm.ann.client).is_empty() and addresses(firm.cy.client) == ["12 Elm St"]
 
     id = firm.cy.post(job_id, "11:00", 10)
-    firm.cy.client.send(asking(id, 1, firm.bo))
+    firm.cy.ask(id, firm.bo)
     expect not firm.bo.client.post_call(Server.inbox.show()).contains("Elm")
-    firm.bo.client.send(accepting(id, extra_minutes: 30, leave_by: "10:45"))
+    firm.bo.accept(id, extra_minutes: 30, leave_by: "10:45")
     expect addresses(firm.bo.client) == ["12 Elm St"]
   })
 }

@@ -1,7 +1,6 @@
 import server/scenarios { wait }
 import ./helpers { Firm, accepting, asking, declining, open_firm, refusal, set_drive }
 import ./main { play }
-import ./requests
 
 with scenarios
 
@@ -15,7 +14,7 @@ pub fn bo_is_asked(firm: Firm) -> Text {
     "10:30",
     15,
   )
-  firm.ann.client.send(asking(id, 1, firm.bo))
+  firm.ann.ask(id, firm.bo)
   id
 }
 
@@ -23,15 +22,16 @@ test "only the colleague who was asked can answer" {
   play(() => {
     firm = open_firm()
     id = bo_is_asked(firm)
+    asked = firm.version(id)
     for other in [firm.ann.client, firm.cy.client, firm.dee] {
-      expect refusal(() => other.send(accepting(id)))
+      expect refusal(() => other.send(accepting(asked)))
         == "You're no longer being asked about that lift."
-      expect other.send(declining(id, 2)) fails e and e.kind is :not_found
+      expect other.send(declining(asked)) fails e and e.kind is :not_found
     }
 
-    expect firm.bo.client.send(asking(id, 2, firm.cy)) fails e and e.kind is :not_found
-    firm.bo.client.send(accepting(id))
-    expect refusal(() => firm.ann.client.send(asking(id, 2, firm.cy))) == "Bo has already accepted."
+    expect firm.bo.client.send(asking(asked, firm.cy)) fails e and e.kind is :not_found
+    firm.bo.accept(id)
+    expect refusal(() => firm.ann.client.send(asking(asked, firm.cy))) == "Bo has already accepted."
   })
 }
 
@@ -39,14 +39,14 @@ test "a question ends when it's declined, canceled or put to someone else" {
   play(() => {
     firm = open_firm()
     id = bo_is_asked(firm)
+    asked = firm.version(id)
     match each("declined", "canceled", "replaced") {
-      "declined" => firm.bo.client.send(declining(id, 2))
-      "canceled" =>
-        firm.ann.client.send(Server.requests.cancel(Seen.of(Version { id, revision: 2 })))
-      else => firm.dee.send(asking(id, 2, firm.cy))
+      "declined" => firm.bo.decline(id)
+      "canceled" => firm.ann.cancel(id)
+      else => firm.dee.send(asking(firm.version(id), firm.cy))
     }
 
-    expect refusal(() => firm.bo.client.send(accepting(id, revision: each(2, 3))))
+    expect refusal(() => firm.bo.client.send(accepting(each(asked, firm.version(id)))))
       == "You're no longer being asked about that lift."
   })
 }
@@ -56,9 +56,9 @@ test "nobody is asked who doesn't fit" {
     firm = open_firm()
     id = bo_is_asked(firm)
     _ = firm.book(firm.cy, firm.ridge, "08:00-10:11")
-    expect refusal(() => firm.ann.client.send(asking(id, 2, firm.cy)))
+    expect refusal(() => firm.ann.client.send(asking(firm.version(id), firm.cy)))
       == "That no longer fits Cy's day. Choose someone else."
-    expect refusal(() => firm.ann.client.send(asking(id, 2, firm.ann)))
+    expect refusal(() => firm.ann.client.send(asking(firm.version(id), firm.ann)))
       == "That no longer fits Ann's day. Choose someone else."
   })
 }
@@ -73,16 +73,16 @@ test "accepted help is an appointment, so nothing else can claim its gap" {
       firm.cy.post(cys_job, "11:04", 10),
       firm.cy.post(cys_job, "11:05", 10),
     )
-    for id in [same_time, too_soon, just_right] { firm.cy.client.send(asking(id, 1, firm.bo)) }
+    for id in [same_time, too_soon, just_right] { firm.cy.ask(id, firm.bo) }
 
-    firm.bo.client.send(accepting(anns))
-    expect refusal(() => firm.bo.client.send(accepting(same_time)))
+    firm.bo.accept(anns)
+    expect refusal(() => firm.bo.client.send(accepting(firm.version(same_time))))
       == "You now have another appointment at that time."
-    expect refusal(() => firm.bo.client.send(accepting(too_soon)))
+    expect refusal(() => firm.bo.client.send(accepting(firm.version(too_soon))))
       == "You would now get there 1 min late."
     expect refusal(() => firm.book(firm.bo, firm.mill, "10:40-11:00"))
       == "Bo is lending a hand at 10:30–10:45 AM. Release them first, or pick another time."
-    firm.bo.client.send(accepting(just_right, leave_by: "10:45"))
+    firm.bo.accept(just_right, leave_by: "10:45")
   })
 }
 
@@ -91,11 +91,12 @@ test "a lift can't be accepted once it's too late to drive there" {
     firm = open_firm()
     id = bo_is_asked(firm)
     wait(77m)
-    expect refusal(() => firm.bo.client.send(accepting(id)))
+    expect refusal(() => firm.bo.client.send(accepting(firm.version(id))))
       == "You would now get there 2 min late."
     wait(20m)
-    expect refusal(() => firm.bo.client.send(accepting(id))) == "That lift's time has passed."
-    expect refusal(() => firm.ann.client.send(asking(id, 2, firm.cy)))
+    expect refusal(() => firm.bo.client.send(accepting(firm.version(id))))
+      == "That lift's time has passed."
+    expect refusal(() => firm.ann.client.send(asking(firm.version(id), firm.cy)))
       == "That lift's time has passed. Move it to a later one."
   })
 }
@@ -105,8 +106,9 @@ test "a colleague isn't held to a longer detour than the one that they saw" {
     firm = open_firm()
     id = bo_is_asked(firm)
     set_drive(firm.dee, firm.mill, firm.ridge, 20, 40)
-    expect firm.bo.client.send(accepting(id)) fails e and e.code == "changed_elsewhere"
-    firm.bo.client.send(accepting(id, extra_minutes: 25))
+    expect firm.bo.client.send(accepting(firm.version(id))) fails e
+      and e.code == "changed_elsewhere"
+    firm.bo.accept(id, extra_minutes: 25)
   })
 }
 

@@ -3,11 +3,9 @@ import test_tabs { BrowserTab, css }
 import server/scenarios
 import ./account { signed_in }
 import ./commitments { bo_has_accepted }
-import ./helpers { accepting, asking, open_firm, tuesday }
+import ./helpers { open_firm, tuesday }
 import ./main { play }
 import ./people
-import ./request { Version }
-import ./requests
 
 with scenarios
 
@@ -73,14 +71,10 @@ test "the board counts, lists and draws the day's requests" with test_tabs {
     job = firm.book(firm.cy, firm.harbor, "12:00-16:30")
     for starts in ["15:30", "12:30", "13:30"] { _ = firm.cy.post(job, starts, 20, load: "Tank") }
     for starts in ["14:00", "15:00"] {
-      firm.cy.client.send(asking(firm.cy.post(job, starts, 30, load: "Coil"), 1, firm.ann))
+      firm.cy.ask(firm.cy.post(job, starts, 30, load: "Coil"), firm.ann)
     }
 
-    firm.cy.client.send(Server.requests.cancel(Seen.of(Version {
-      id: firm.cy.post(job, "16:00", 10),
-      revision: 1,
-    })))
-
+    firm.cy.cancel(firm.cy.post(job, "16:00", 10))
     _ = firm.cy.post(firm.book(firm.cy, firm.mill, "08:00-12:00", date: tuesday), "10:00", 10)
 
     tab = firm.dee.open_tab("/board")
@@ -120,8 +114,8 @@ test "help that was given is still counted and drawn after the helper has left" 
   play(() => {
     firm = open_firm()
     id = firm.ann.post(firm.book(firm.ann, firm.mill, "08:00-12:00"), "10:30", 15)
-    firm.ann.client.send(asking(id, 1, firm.cy))
-    firm.cy.client.send(accepting(id, extra_minutes: 30))
+    firm.ann.ask(id, firm.cy)
+    firm.cy.accept(id, extra_minutes: 30)
     scenarios.wait(2h)
     firm.dee.send(Server.people.set_disabled(firm.cy.id, true))
     tab = firm.dee.open_tab("/board")

@@ -2,7 +2,7 @@
 import calls { Seen }
 import test_tabs { css }
 import server/scenarios { TestClient }
-import ./helpers { asking, hire, job_form, set_drive }
+import ./helpers { hire, job_form, set_drive }
 import ./jobs { JobForm }
 import ./main { play }
 import ./people { invited }
@@ -67,17 +67,11 @@ pub fn busy_day() -> BusyDay {
   })
 
   accepted = crew[0].post(job_ids[1], "14:00", 20, load: "Condenser onto its pad")
-  crew[0].client.send(asking(accepted, 1, crew[1]))
+  crew[0].ask(accepted, crew[1])
   crew[1].accept_any_trip(accepted)
-  crew[2].client.send(
-    asking(crew[2].post(job_ids[6], "13:30", 20, load: "Compressor up the roof ladder"), 1, crew[3])
-  )
-  crew[4].client.send(
-    asking(crew[4].post(job_ids[10], "09:30", 10, load: "50-gallon tank"), 1, crew[5])
-  )
-  crew[3].client.send(
-    asking(crew[3].post(job_ids[8], "10:40", 15, load: "Compressor out of the van"), 1, crew[1])
-  )
+  crew[2].ask(crew[2].post(job_ids[6], "13:30", 20, load: "Compressor up the roof ladder"), crew[3])
+  crew[4].ask(crew[4].post(job_ids[10], "09:30", 10, load: "50-gallon tank"), crew[5])
+  crew[3].ask(crew[3].post(job_ids[8], "10:40", 15, load: "Compressor out of the van"), crew[1])
   open_request_id =
     crew[0].post(job_ids[0], "10:30", 15, load: "Old furnace, up the basement stairs")
   BusyDay { dispatcher: dee, maria: copy crew[0].client, tom: copy crew[1].client, open_request_id }

@@ -4,12 +4,11 @@ import server/scenarios { wait }
 import ./answers { bo_is_asked }
 import ./crew { ShiftForm }
 import ./helpers {
-  Firm, accepting, asking, at, declining, lifts_of, monday, open_firm, refusal, set_drive, tuesday,
+  Firm, at, declining, lifts_of, monday, open_firm, refusal, releasing, set_drive, tuesday,
   usual_shift,
 }
 import ./jobs { JobForm }
 import ./main { play }
-import ./request { Version }
 import ./board
 import ./requests
 import ./people
@@ -19,7 +18,7 @@ with scenarios
 
 pub fn bo_has_accepted(firm: Firm) -> Text {
   id = bo_is_asked(firm)
-  firm.bo.client.send(accepting(id))
+  firm.bo.accept(id)
   id
 }
 
@@ -53,9 +52,9 @@ test "nor can a longer drive or a shorter shift, until the helper is released" {
     expect refusal(() => set_drive(firm.dee, firm.harbor, firm.mill, 15, 31)) == in_the_way
     expect refusal(() => set_drive(firm.dee, firm.harbor, firm.mill, 15, none)) == in_the_way
 
-    releasing = Server.requests.release(Seen.of(Version { id, revision: 3 }))
-    expect firm.cy.client.send(releasing) fails e and e.kind is :not_found
-    firm.dee.send(releasing)
+    letting_go = releasing(firm.version(id))
+    expect firm.cy.client.send(letting_go) fails e and e.kind is :not_found
+    firm.dee.send(letting_go)
     _ = firm.dee.send(shortening)
     set_drive(firm.dee, firm.harbor, firm.mill, 15, 31)
   })
@@ -88,12 +87,12 @@ test "a helper whose first lift ends early is still booked for the one that they
     firm = open_firm()
     first = bo_has_accepted(firm)
     second = firm.cy.post(firm.book(firm.cy, firm.ridge, "08:00-12:00"), "11:05", 10)
-    firm.cy.client.send(asking(second, 1, firm.bo))
-    firm.bo.client.send(accepting(second, leave_by: "10:45"))
+    firm.cy.ask(second, firm.bo)
+    firm.bo.accept(second, leave_by: "10:45")
 
     // At 10:40 it's too late to leave Harbor for Ridge, but Bo is in Mill.
     wait(100m)
-    firm.ann.client.send(Server.requests.release(Seen.of(Version { id: first, revision: 3 })))
+    firm.ann.release(first)
     expect lifts_of(firm, firm.bo) == [665]
   })
 }
@@ -118,8 +117,8 @@ test "help on a later day is kept possible too, and is reopened if the helper le
     firm = open_firm()
     date = each(tuesday, time.Date { year: 2031, month: 1, day: 6 })
     id = firm.ann.post(firm.book(firm.ann, firm.mill, "07:00-12:00", date: date), "08:00", 15)
-    firm.ann.client.send(asking(id, 1, firm.bo))
-    firm.bo.client.send(accepting(id, extra_minutes: 30, leave_by: "07:45"))
+    firm.ann.ask(id, firm.bo)
+    firm.bo.accept(id, extra_minutes: 30, leave_by: "07:45")
 
     // Today, that time has gone by already.
     why = in_the_way.replace("10:30 AM on March 1", "8:00 AM on {clock.date_text(date)}")
@@ -145,7 +144,7 @@ test "taking someone off the crew reopens the help that they owe" {
     }
 
     expect lifts_of(firm, firm.bo).is_empty()
-    firm.ann.client.send(asking(id, 4, firm.cy))
+    firm.ann.ask(id, firm.cy)
   })
 }
 
@@ -156,7 +155,7 @@ test "withdrawing an invitation takes that person off the crew, and ends any que
     ed_id = people.id_of(firm.dee, "ed")
     _ = firm.dee.send(Server.crew.set_shift(ed_id, Edit.of(none, some(usual_shift(firm.harbor)))))
     id = firm.ann.post(firm.book(firm.ann, firm.mill, "08:00-12:00"), "10:30", 15)
-    firm.ann.client.send(Server.requests.ask(Seen.of(Version { id, revision: 1 }), ed_id))
+    firm.ann.client.send(Server.requests.ask(Seen.of(firm.version(id)), ed_id))
 
     firm.dee.send(Server.people.withdraw(ed_id))
     shown = firm.dee.send(Server.board.show(monday))
@@ -171,15 +170,14 @@ test "a helper who could only reach a lift by way of another is released when th
     first = bo_has_accepted(firm)
     set_drive(firm.dee, firm.harbor, firm.ridge, 30, 90)
     second = firm.cy.post(firm.book(firm.cy, firm.ridge, "08:00-12:00"), "11:05", 10)
-    firm.cy.client.send(asking(second, 1, firm.bo))
-    firm.bo.client.send(accepting(second, leave_by: "10:45"))
+    firm.cy.ask(second, firm.bo)
+    firm.bo.accept(second, leave_by: "10:45")
     expect lifts_of(firm, firm.bo) == [630, 665]
 
-    seen = Seen.of(Version { id: first, revision: 3 })
     match each(1, 2, 3, 4) {
-      1 => firm.bo.client.send(declining(first, 3))
-      2 => firm.ann.client.send(Server.requests.release(seen))
-      3 => firm.ann.client.send(Server.requests.cancel(seen))
+      1 => firm.bo.decline(first)
+      2 => firm.ann.release(first)
+      3 => firm.ann.cancel(first)
       else =>
         firm.dee.send(Server.jobs.delete(Seen.of(firm.dee.send(Server.board.show(monday)).jobs[2])))
     }
@@ -198,11 +196,11 @@ test "one release can lead to another, and spares a lift that's still in reach" 
       ("11:05", 5, "10:45"), ("11:15", 0, "11:15"), ("14:05", 5, "14:00"),
     ] {
       id = firm.cy.post(cys_job, starts, 5)
-      firm.cy.client.send(asking(id, 1, firm.bo))
-      firm.bo.client.send(accepting(id, extra_minutes: extra, leave_by: leave_by))
+      firm.cy.ask(id, firm.bo)
+      firm.bo.accept(id, extra_minutes: extra, leave_by: leave_by)
     }
 
-    firm.ann.client.send(Server.requests.cancel(Seen.of(Version { id: first, revision: 3 })))
+    firm.ann.cancel(first)
     expect lifts_of(firm, firm.bo) == [845]
   })
 }
@@ -212,11 +210,11 @@ test "help that has been given stays, and no longer holds up the chart" {
     firm = open_firm()
     id = bo_has_accepted(firm)
     wait(105m)
-    (seen, stays) =
-      (Seen.of(Version { id, revision: 3 }), "That help has been given, so it stays on the record.")
-    expect refusal(() => firm.ann.client.send(Server.requests.cancel(seen))) == stays
-    expect refusal(() => firm.ann.client.send(Server.requests.release(seen))) == stays
-    expect refusal(() => firm.bo.client.send(declining(id, 3))) == "That lift's time has passed."
+    stays = "That help has been given, so it stays on the record."
+    expect refusal(() => firm.ann.cancel(id)) == stays
+    expect refusal(() => firm.ann.release(id)) == stays
+    expect refusal(() => firm.bo.client.send(declining(firm.version(id))))
+      == "That lift's time has passed."
 
     job = copy firm.dee.send(Server.board.show(monday)).jobs[2]
     job_stays = "This job had a hand at 10:30–10:45 AM, which stays on the record."
@@ -256,7 +254,7 @@ test "nor is it reopened when a stranger cancels a request of their own" {
     firm = open_firm()
     id = firm.cy.post(firm.book(firm.cy, firm.ridge, "13:00-14:00"), "13:30", 10)
     clock_is_set_back(firm)
-    firm.cy.client.send(Server.requests.cancel(Seen.of(Version { id, revision: 1 })))
+    firm.cy.cancel(id)
     expect lifts_of(firm, firm.bo) == [630]
   })
 }

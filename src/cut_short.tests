@@ -2,18 +2,17 @@
 import calls { Seen }
 import test_tabs { css }
 import server/scenarios { wait }
-import ./helpers { Firm, accepting, asking, at, declining, open_firm, seen, staying, wait_until }
+import ./helpers { Firm, open_firm, staying, wait_until }
 import ./main { play }
 import ./people
-import ./requests
 
 with scenarios, test_tabs
 
 // Bo has accepted Ann's lift from 10:30 to 10:45.
 fn bo_is_booked(firm: Firm) -> Text {
   id = firm.post_anns_lift()
-  firm.ann.client.send(asking(id, 1, firm.bo))
-  firm.bo.client.send(accepting(id, extra_minutes: 25))
+  firm.ann.ask(id, firm.bo)
+  firm.bo.accept(id, extra_minutes: 25)
   id
 }
 
@@ -32,11 +31,7 @@ test "a lift that was partly worked is shown as cut short, on that day and the n
     firm = open_firm()
     id = bo_is_booked(firm)
     wait_until("10:40")
-    if each(true, false) {
-      firm.ann.client.send(Server.requests.release(seen(id, 3)))
-    } else {
-      firm.bo.client.send(declining(id, 3))
-    }
+    if each(true, false) { firm.ann.release(id) } else { firm.bo.decline(id) }
 
     wait(each(0h, 24h))
     expect firm.ann.client.open_tab("/?day=2027-03-01").texts(css(".stage")) == ["Cut short"]
@@ -64,7 +59,7 @@ test "it can be moved to a suggested time, and has no colleagues to ask until th
     firm = open_firm()
     id = bo_is_booked(firm)
     wait_until("10:40")
-    firm.ann.client.send(Server.requests.release(seen(id, 3)))
+    firm.ann.release(id)
     tab = firm.ann.client.open_tab("/requests/{id}")
     expect tab.count(css(".candidate, .cannot")) == 0
     tab.click("Move to 10:45–11:00 AM")
@@ -79,12 +74,12 @@ test "that lasts until it's canceled or moved, even to the minute at which the h
     firm = open_firm()
     id = bo_is_booked(firm)
     wait_until("10:40")
-    firm.ann.client.send(Server.requests.release(seen(id, 3)))
-    firm.ann.client.send(Server.requests.move(seen(id, 4), at(each("10:40", "11:00")), 15))
+    firm.ann.release(id)
+    firm.ann.move(id, each("10:40", "11:00"), 15)
     expect standing(firm, id)[0] == "Needs a helper"
     wait_until("11:01")
     expect standing(firm, id) == ["Nobody came", without_a_helper]
-    firm.ann.client.send(Server.requests.cancel(seen(id, 5)))
+    firm.ann.cancel(id)
     expect standing(firm, id) == ["Canceled", "This request has been canceled."]
   })
 }
@@ -94,12 +89,12 @@ test "one that's cut short twice names the help at its present time" {
     firm = open_firm()
     id = bo_is_booked(firm)
     wait_until("10:40")
-    firm.ann.client.send(Server.requests.release(seen(id, 3)))
-    firm.ann.client.send(Server.requests.move(seen(id, 4), at("11:00"), 15))
-    firm.ann.client.send(asking(id, 5, firm.cy))
-    firm.cy.client.send(accepting(id, revision: 6, extra_minutes: 30, leave_by: "10:45"))
+    firm.ann.release(id)
+    firm.ann.move(id, "11:00", 15)
+    firm.ann.ask(id, firm.cy)
+    firm.cy.accept(id, extra_minutes: 30, leave_by: "10:45")
     wait_until("11:01")
-    firm.cy.client.send(declining(id, 7))
+    firm.cy.decline(id)
     expect standing(firm, id) == ["Cut short", "This lift was cut short. Cy helped 11:00–11:01 AM."]
   })
 }
@@ -109,7 +104,7 @@ test "if no minute was worked, nobody came, but it isn't said that nobody accept
     firm = open_firm()
     id = bo_is_booked(firm)
     wait_until(each("10:20", "10:30"))
-    firm.bo.client.send(declining(id, 3))
+    firm.bo.decline(id)
     wait_until("10:31")
     expect standing(firm, id) == ["Nobody came", without_a_helper]
   })
@@ -119,7 +114,7 @@ test "that's still said if nobody did" {
   play(() => {
     firm = open_firm()
     id = firm.post_anns_lift()
-    firm.ann.client.send(asking(id, 1, firm.bo))
+    firm.ann.ask(id, firm.bo)
     wait_until("10:31")
     expect standing(firm, id) == ["Nobody came", "This lift's time passed before anyone accepted."]
   })

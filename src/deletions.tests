@@ -4,12 +4,10 @@ import test_tabs
 import server/scenarios
 import ./helpers {
   Firm, book_helper, day_of, is_one_saying, mail_to, monday, once_mail_has_gone, open_firm, refusal,
-  set_drive, stage_of, wait_until,
+  releasing, set_drive, stage_of, wait_until,
 }
 import ./main { play }
-import ./request { Version }
 import ./board
-import ./requests
 
 with scenarios
 
@@ -60,7 +58,7 @@ test "the dispatcher is shown why, and can release the helper first" with test_t
     dee.click("Delete it")
     expect dee.is_visible(under_way("Ann", "10:20 AM"))
 
-    firm.dee.send(Server.requests.release(Seen.of(Version { id: lift, revision: 3 })))
+    firm.dee.send(releasing(firm.version(lift)))
     firm.delete(bos_ridge_job)
     expect day_of(firm, firm.bo) == ["8:00–10:00 AM", "10:20–10:25 AM"]
   })

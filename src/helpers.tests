@@ -7,7 +7,6 @@ import ../share/clock { Span, Weekday }
 import ./account { mailed_code }
 import ./answers { Offer }
 import ./crew { ShiftForm }
-import ./inbox { Question }
 import ./jobs { JobForm, SavedJob }
 import ./long_lifts { LiftEnd }
 import ./people { invited }
@@ -17,6 +16,8 @@ import ./summary { Stage, Trip }
 import ./board
 import ./districts
 import ./drives
+import ./inbox
+import ./my_day
 import ./requests
 import ./reset
 import ./shortlist
@@ -164,14 +165,36 @@ pub fn Firm.post_anns_lift(self) -> Text {
   @ann.post(@book(@ann, @mill, "08:00-12:00"), "10:30", 15)
 }
 
-fn Technician.question(self, id: Str) -> Question {
-  questions = @client.send(Server.inbox.show()).questions
-  copy (questions.first_where(it => it.request.id == id)
-    else fail calls.not_found("They aren't being asked."))
+// Each of these acts on the request as that technician's own screen now shows it.
+
+pub fn Technician.ask(self, id: Str, helper: Technician) {
+  @client.send(asking(version_for(@client, id), helper))
+}
+
+pub fn Technician.move(self, id: Str, starts: Str, minutes: Int) {
+  @client.send(moving(version_for(@client, id), starts, minutes))
+}
+
+pub fn Technician.release(self, id: Str) { @client.send(releasing(version_for(@client, id))) }
+pub fn Technician.cancel(self, id: Str) { @client.send(canceling(version_for(@client, id))) }
+
+// This is refused unless the trip is just as it says.
+pub fn Technician.accept(self, id: Str, extra_minutes: Int = 5, leave_by: Str = "10:15") {
+  @client.send(accepting(@version_to_answer(id), extra_minutes: extra_minutes, leave_by: leave_by))
+}
+
+pub fn Technician.decline(self, id: Str) { @client.send(declining(@version_to_answer(id))) }
+
+fn Technician.version_to_answer(self, id: Str) -> Version {
+  questions = @client.send(Server.inbox.show()).questions.map(it => copy it.request)
+  shown = questions + @client.send(Server.my_day.show(none)).requests
+  copy (shown.first_where(it => it.id == id) else panic("that isn't on their page")).version
 }
 
 pub fn Technician.accept_any_trip(self, id: Str) {
-  question = @question(id)
+  questions = @client.send(Server.inbox.show()).questions
+  question = questions.first_where(it => it.request.id == id)
+    else fail calls.not_found("They aren't being asked.")
   :fits(trip) = question.prospect else fail calls.invalid("It doesn't fit.")
   @client.send(accepting_trip(question.request.version, trip))
 }
@@ -179,47 +202,48 @@ pub fn Technician.accept_any_trip(self, id: Str) {
 // Dee posts a request and asks the helper, who accepts.
 pub fn book_helper(firm: Firm, job_id: Str, starts: Str, minutes: Int, helper: Technician) -> Text {
   id = firm.dee.send(Server.requests.post(job_id, "Tank", at(starts), minutes))
-  firm.dee.send(asking(id, 1, helper))
+  firm.dee.send(asking(firm.version(id), helper))
   helper.accept_any_trip(id)
   id
 }
 
 // ## Calls, for anyone to send
+// Each takes the version of the request that its sender saw. To play a screen that's out of date,
+// get that earlier.
 
-pub fn asking(id: Str, revision: Int, helper: Technician) -> ExportCall<()> {
-  Server.requests.ask(Seen.of(Version { id, revision }), helper.id)
+pub fn Firm.version(self, id: Str) -> Version { version_for(@dee, id) }
+
+// Only the request's technician and the dispatchers can open it.
+fn version_for(who: TestClient, id: Str) -> Version {
+  who.send(Server.shortlist.show(id)).request.version
 }
 
-pub fn accepting(
-  id: Str,
-  revision: Int = 2,
-  extra_minutes: Int = 5,
-  leave_by: Str = "10:15",
-) -> ExportCall<()> {
-  Server.answers.accept(Seen.of(Offer {
-    version: Version { id, revision },
-    extra_minutes,
-    leave_by: clock.minute_of(at(leave_by)),
-  }))
+pub fn asking(seen: Version, helper: Technician) -> ExportCall<()> {
+  Server.requests.ask(Seen.of(seen), helper.id)
 }
 
-pub fn accepting_trip(version: Version, trip: Trip) -> ExportCall<()> {
-  Server.answers.accept(Seen.of(Offer {
-    version,
-    extra_minutes: trip.extra,
-    leave_by: trip.leave_by,
-  }))
+pub fn moving(seen: Version, starts: Str, minutes: Int) -> ExportCall<()> {
+  Server.requests.move(Seen.of(seen), at(starts), minutes)
 }
 
-pub fn declining(id: Str, revision: Int) -> ExportCall<()> {
-  Server.answers.decline(Seen.of(Version { id, revision }), "")
+pub fn releasing(seen: Version) -> ExportCall<()> { Server.requests.release(Seen.of(seen)) }
+pub fn canceling(seen: Version) -> ExportCall<()> { Server.requests.cancel(Seen.of(seen)) }
+
+pub fn accepting(seen: Version, extra_minutes: Int = 5, leave_by: Str = "10:15") -> ExportCall<()> {
+  offer = Offer { version: seen, extra_minutes, leave_by: clock.minute_of(at(leave_by)) }
+  Server.answers.accept(Seen.of(offer))
 }
+
+pub fn accepting_trip(seen: Version, trip: Trip) -> ExportCall<()> {
+  offer = Offer { version: seen, extra_minutes: trip.extra, leave_by: trip.leave_by }
+  Server.answers.accept(Seen.of(offer))
+}
+
+pub fn declining(seen: Version) -> ExportCall<()> { Server.answers.decline(Seen.of(seen), "") }
 
 pub fn staying(id: Str, shown_end: Str) -> ExportCall<()> {
   Server.long_lifts.stay_on(Seen.of(LiftEnd { id, minute: clock.minute_of(at(shown_end)) }))
 }
-
-pub fn seen(id: Str, revision: Int) -> Seen<Version> { Seen.of(Version { id, revision }) }
 
 // Returns what the person is told, or "" if the call went through.
 pub fn refusal<T>(call: fn() -> T fails calls.CallError) -> Text {

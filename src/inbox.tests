@@ -3,10 +3,8 @@ import test_tabs { css }
 import server/scenarios { wait }
 import ./answers { bo_is_asked }
 import ./commitments { bo_has_accepted }
-import ./helpers { accepting, asking, at, monday, open_firm, set_drive, tuesday }
+import ./helpers { monday, open_firm, set_drive, tuesday }
 import ./main { play }
-import ./request { Version }
-import ./requests
 import ./board
 
 with scenarios
@@ -38,7 +36,7 @@ test "questions about any day are listed, soonest first, until their time has co
       20,
       load: "Compressor",
     )
-    firm.cy.client.send(asking(later, 1, firm.bo))
+    firm.cy.ask(later, firm.bo)
     _ = bo_is_asked(firm)
     tab = firm.bo.client.open_tab("/")
     expect tab.texts(css(".question .load")) == ["Furnace", "Compressor"]
@@ -69,8 +67,8 @@ test "declining, or backing out, tells the technician why" with test_tabs {
 test "a helper whose lift is called off is told not to go, until its time is over" with test_tabs {
   play(() => {
     firm = open_firm()
-    seen = Seen.of(Version { id: bo_has_accepted(firm), revision: 3 })
-    firm.ann.client.send(each(Server.requests.cancel(seen), Server.requests.release(seen)))
+    id = bo_has_accepted(firm)
+    if each(true, false) { firm.ann.cancel(id) } else { firm.ann.release(id) }
     tab = firm.bo.client.open_tab("/")
     expect tab.texts(css(".called-off"))
       == ["Don't go: you're no longer helping Ann in Mill (Today, 10:30–10:45 AM)."]
@@ -83,11 +81,9 @@ test "a helper who is asked about a new time is still told that the old one is o
   play(() => {
     firm = open_firm()
     id = bo_has_accepted(firm)
-    firm.ann.client.send(Server.requests.release(Seen.of(Version { id, revision: 3 })))
-    firm.ann.client.send(
-      Server.requests.move(Seen.of(Version { id, revision: 4 }), at("10:50"), 15)
-    )
-    firm.ann.client.send(asking(id, 5, firm.bo))
+    firm.ann.release(id)
+    firm.ann.move(id, "10:50", 15)
+    firm.ann.ask(id, firm.bo)
     tab = firm.bo.client.open_tab("/")
     expect tab.is_visible("Today, 10:50–11:05 AM · Mill")
     expect tab.texts(css(".called-off"))
@@ -100,10 +96,10 @@ test "a helper who is booked again for the same lift isn't told not to go" with 
     firm = open_firm()
     first = bo_has_accepted(firm)
     job_id = firm.dee.send(Server.board.show(monday)).requests[0].job_id
-    firm.ann.client.send(Server.requests.cancel(Seen.of(Version { id: first, revision: 3 })))
+    firm.ann.cancel(first)
     again = firm.ann.post(job_id, "10:30", 15, load: "Boiler")
-    firm.ann.client.send(asking(again, 1, firm.bo))
-    firm.bo.client.send(accepting(again))
+    firm.ann.ask(again, firm.bo)
+    firm.bo.accept(again)
     tab = firm.bo.client.open_tab("/")
     expect tab.is_visible("Help Ann: Boiler") and tab.texts(css(".called-off")) == []
   })
@@ -112,14 +108,10 @@ test "a helper who is booked again for the same lift isn't told not to go" with 
 test "one who is booked to help someone else then is still told" {
   play(() => {
     firm = open_firm()
-    firm.ann.client.send(Server.requests.cancel(Seen.of(Version {
-      id: bo_has_accepted(firm),
-      revision: 3,
-    })))
-
+    firm.ann.cancel(bo_has_accepted(firm))
     cys = firm.cy.post(firm.book(firm.cy, firm.mill, "08:00-12:00"), "10:30", 15)
-    firm.cy.client.send(asking(cys, 1, firm.bo))
-    firm.bo.client.send(accepting(cys))
+    firm.cy.ask(cys, firm.bo)
+    firm.bo.accept(cys)
     expect firm.bo.client.send(Server.inbox.show()).called_off.map(it => it.requester) == ["Ann"]
   })
 }

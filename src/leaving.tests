@@ -4,8 +4,8 @@ import test_tabs { css }
 import server/scenarios { checkpoint, wait }
 import ./commitments { bo_has_accepted }
 import ./helpers {
-  Firm, accepting, asking, is_one_saying, lifts_of, mail_to, monday, once_mail_has_gone, open_firm,
-  refusal, set_drive, tuesday, usual_shift,
+  Firm, asking, is_one_saying, lifts_of, mail_to, monday, once_mail_has_gone, open_firm, refusal,
+  set_drive, tuesday, usual_shift,
 }
 import ./main { play }
 import ./board
@@ -20,7 +20,7 @@ with scenarios
 fn ann_has_two_lifts(firm: Firm) {
   _ = bo_has_accepted(firm)
   job_id = firm.dee.send(Server.board.show(monday)).requests[0].job_id
-  firm.ann.client.send(asking(firm.ann.post(job_id, "11:30", 15), 1, firm.cy))
+  firm.ann.ask(firm.ann.post(job_id, "11:30", 15), firm.cy)
 }
 
 // This tries both ways of leaving.
@@ -83,10 +83,8 @@ test "their helpers on later days are released too, and nobody else's" {
       (copy firm.cy, "11:00", "10:55"),
     ] {
       id = who.post(firm.book(who, firm.mill, "08:00-12:00", date: tuesday), starts, 15)
-      who.client.send(asking(id, 1, firm.bo))
-      firm.bo.client.send(
-        accepting(id, extra_minutes: if starts == "09:00" { 30 } else { 5 }, leave_by: leave_by)
-      )
+      who.ask(id, firm.bo)
+      firm.bo.accept(id, extra_minutes: if starts == "09:00" { 30 } else { 5 }, leave_by: leave_by)
     }
 
     ann_leaves(firm)
@@ -107,8 +105,8 @@ test "a helper who was to go on from that lift hears what becomes of the next" {
     )
     set_drive(firm.dee, firm.harbor, firm.ridge, 30, direct)
     id = firm.cy.post(firm.book(firm.cy, firm.ridge, "08:00-12:00"), "11:05", 10)
-    firm.cy.client.send(asking(id, 1, firm.bo))
-    firm.bo.client.send(accepting(id, leave_by: "10:45"))
+    firm.cy.ask(id, firm.bo)
+    firm.bo.accept(id, leave_by: "10:45")
 
     wait(80m)
     since = checkpoint()
@@ -127,7 +125,7 @@ test "nobody can be asked to help them until they have a shift again" with test_
 
     (asker, reason) =
       (each(firm.ann.client, firm.dee), "Ann isn't on the crew, so nobody can be asked to help.")
-    expect refusal(() => asker.send(asking(id, 4, firm.cy))) == reason
+    expect refusal(() => asker.send(asking(firm.version(id), firm.cy))) == reason
     tab = asker.open_tab("/requests/{id}")
     expect tab.texts(css(".off-crew")) == [reason] and tab.is_disabled("Ask Cy")
 

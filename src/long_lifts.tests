@@ -2,15 +2,12 @@ import calls { Edit }
 import server/scenarios { TestClient, checkpoint, set_peer, wait }
 import ./crew { ShiftForm }
 import ./helpers {
-  Firm, accepting, asking, at, book_helper, day_of, declining, history_of, is_one_saying, mail_to,
-  monday, once_mail_has_gone, open_firm, refusal, report, stage_of, staying, until, usual_shift,
-  wait_until,
+  Firm, at, book_helper, day_of, history_of, is_one_saying, mail_to, monday, once_mail_has_gone,
+  open_firm, refusal, releasing, report, stage_of, staying, until, usual_shift, wait_until,
 }
 import ./main { play }
-import ./request { Version }
 import ./board
 import ./inbox
-import ./requests
 import ./shortlist
 
 with scenarios
@@ -24,8 +21,8 @@ pub fn usual_morning() -> Morning {
   _ = firm.book(firm.bo, firm.ridge, "11:30-13:30")
   anns_job = firm.book(firm.ann, firm.mill, "08:00-12:00")
   lift = firm.ann.post(anns_job, "10:30", 15)
-  firm.ann.client.send(asking(lift, 1, firm.bo))
-  firm.bo.client.send(accepting(lift))
+  firm.ann.ask(lift, firm.bo)
+  firm.bo.accept(lift)
   Morning { firm, anns_job, lift }
 }
 
@@ -94,7 +91,7 @@ test "someone who has only been asked can't stay on" {
   play(() => {
     Morning { firm, anns_job, .. } = usual_morning()
     id = firm.ann.post(anns_job, "10:30", 15)
-    firm.ann.client.send(asking(id, 1, firm.cy))
+    firm.ann.ask(id, firm.cy)
     wait_until("10:40")
     expect refused(firm, firm.cy.client, id, "10:45") == "You aren't the helper for that lift."
   })
@@ -195,7 +192,7 @@ test "a helper who stayed on and is let go is told so until the new end" {
     firm.bo.client.send(staying(lift, "10:45"))
     wait_until(each("10:41", "10:54"))
     since = checkpoint()
-    firm.dee.send(Server.requests.release(Seen.of(Version { id: lift, revision: 4 })))
+    firm.dee.send(releasing(firm.version(lift)))
     expect is_one_saying(mail_to("bo", since), "no longer helping Ann at 10:30–10:55 AM")
     expect notices(firm) == ["10:30–10:55 AM"]
     expect refused(firm, firm.bo.client, lift, "10:55") == "You aren't the helper for that lift."
@@ -216,9 +213,9 @@ test "staying on isn't taken for a no, but backing out afterward is" {
     firm.bo.client.send(staying(lift, "10:45"))
     has_backed_out = each(false, true)
     if has_backed_out {
-      firm.bo.client.send(declining(lift, 4))
+      firm.bo.decline(lift)
     } else {
-      firm.dee.send(Server.requests.release(Seen.of(Version { id: lift, revision: 4 })))
+      firm.dee.send(releasing(firm.version(lift)))
     }
 
     suggested = firm.ann.client.send(Server.shortlist.show(lift)).suggestions

@@ -5,17 +5,13 @@ import test_tabs { css }
 import server/scenarios { Checkpoint, kill, set_peer, start, wait }
 import ./crew { ShiftForm }
 import ./helpers {
-  Firm, accepting, asking, at, book_helper, history_of, is_one_saying, job_form, mail_to, monday,
-  once_mail_has_gone, open_firm, report, set_drive, stage_of, staying, until, usual_shift,
-  wait_until,
+  Firm, at, book_helper, history_of, is_one_saying, job_form, mail_to, monday, once_mail_has_gone,
+  open_firm, report, set_drive, stage_of, staying, until, usual_shift, wait_until,
 }
 import ./main { play }
-import ./request { Version }
 import ./board
 import ./firm_clock
 import ./jobs
-import ./requests
-import ./shortlist
 
 with scenarios
 
@@ -23,7 +19,7 @@ const bo_cannot = "Bo can no longer make it. You still need a helper at 10:30–
 
 fn ann_asks_bo(firm: Firm) -> Text {
   id = firm.post_anns_lift()
-  firm.ann.client.send(asking(id, 1, firm.bo))
+  firm.ann.ask(id, firm.bo)
   id
 }
 
@@ -86,15 +82,15 @@ test "or when they call off the lift that he would have come from, even though t
     firm = open_firm()
     first = ann_asks_bo(firm)
     job_id = firm.dee.send(Server.board.show(monday)).requests[0].job_id
-    firm.bo.client.send(accepting(first, extra_minutes: 25))
+    firm.bo.accept(first, extra_minutes: 25)
     second = firm.ann.post(job_id, "10:45", 15)
-    firm.ann.client.send(asking(second, 1, firm.bo))
+    firm.ann.ask(second, firm.bo)
 
     // From Harbor, he would have had to leave at 10:15.
     set_drive(firm.dee, firm.harbor, firm.mill, 15, 30)
     wait_until("10:20")
     since = once_mail_has_gone()
-    firm.ann.client.send(Server.requests.cancel(Seen.of(Version { id: first, revision: 3 })))
+    firm.ann.cancel(first)
     expect is_one_saying(mail_to("ann", since), bo_cannot.replace("10:30–10:45", "10:45–11:00"))
   })
 }
@@ -150,10 +146,9 @@ test "it's dropped once the question fits again or is no longer waiting, or the 
         firm.delete(in_the_way)
         wait_until("10:20")
       }
-      "withdrawn" =>
-        firm.ann.client.send(Server.requests.release(Seen.of(Version { id, revision: 2 })))
+      "withdrawn" => firm.ann.release(id)
       "put to Cy" => {
-        firm.ann.client.send(asking(id, 2, firm.cy))
+        firm.ann.ask(id, firm.cy)
         wait_until("10:20")
       }
       else => wait_until("10:45")
@@ -190,10 +185,7 @@ test "whatever happens while the relay is down, she's mailed once, if the news s
     // Either of them has to leave by 10:15. `owed` is whom she has to hear about.
     var in_the_way = List<Text>(), asked: Text? = "Bo", owed: Text? = none, minute = 540
     for deed in deeds {
-      (can_accept, version) = (
-        in_the_way.is_empty() and minute <= 615,
-        firm.dee.send(Server.shortlist.show(id)).request.version,
-      )
+      can_accept = in_the_way.is_empty() and minute <= 615
       match deed {
         :block if in_the_way.is_empty() => {
           in_the_way = [firm.bo, firm.cy].map(who => firm.book(who, firm.harbor, "10:59-12:00"))
@@ -205,13 +197,11 @@ test "whatever happens while the relay is down, she's mailed once, if the news s
           if minute <= 615 { owed = none }
         }
         :ask_bo | :ask_cy if can_accept => {
-          firm.ann.client.send(
-            asking(id, version.revision, if deed is :ask_bo { firm.bo } else { firm.cy })
-          )
+          firm.ann.ask(id, if deed is :ask_bo { firm.bo } else { firm.cy })
           (asked, owed) = (if deed is :ask_bo { "Bo" } else { "Cy" }, none)
         }
         :stop_asking => {
-          firm.ann.client.send(Server.requests.release(Seen.of(version)))
+          firm.ann.release(id)
           (asked, owed) = (none, none)
         }
         :let_time_pass => {

@@ -3,7 +3,9 @@
 import calls { Seen }
 import server/scenarios { Checkpoint, TestClient, checkpoint, set_peer, wait }
 import ../share/clock { Span }
-import ./helpers { Firm, asking, declining, mail_to, open_firm, set_drive, tuesday }
+import ./helpers {
+  Firm, asking, canceling, declining, mail_to, open_firm, releasing, set_drive, tuesday,
+}
 import ./main { play }
 import ./summary { Summary }
 import ./board
@@ -140,17 +142,17 @@ fn Story.act(edit self, deed: Deed, turn: Turn) {
   }
 
   request = copy (@standing().first_where(it => it.id == @sites[at].request_id) else never)
-  (id, revision, seen) = (request.id, request.version.revision, Seen.of(request.version))
+  (id, seen) = (request.id, request.version)
   helper = copy if request.helper == "Cy" { @firm.cy } else { @firm.bo }
   match deed {
     :post => never
-    :move => manager.send(Server.requests.move(seen, starts, 10))
-    :ask_bo => manager.send(asking(id, revision, @firm.bo))
-    :ask_cy => manager.send(asking(id, revision, @firm.cy))
+    :move => manager.send(Server.requests.move(Seen.of(seen), starts, 10))
+    :ask_bo => manager.send(asking(seen, @firm.bo))
+    :ask_cy => manager.send(asking(seen, @firm.cy))
     :accept => helper.accept_any_trip(id)
-    :decline => helper.client.send(declining(id, revision))
-    :release => manager.send(Server.requests.release(seen))
-    :cancel => manager.send(Server.requests.cancel(seen))
+    :decline => helper.client.send(declining(seen))
+    :release => manager.send(releasing(seen))
+    :cancel => manager.send(canceling(seen))
   }
 }
 

@@ -1,11 +1,8 @@
 // A request remembers who has turned it down, and for which times.
-import calls { Seen }
 import test_tabs { BrowserTab, css }
 import server/scenarios
-import ./helpers { Firm, accepting, asking, declining, open_firm }
+import ./helpers { Firm, open_firm }
 import ./main { play }
-import ./request { Version }
-import ./requests
 
 with scenarios, test_tabs
 
@@ -14,7 +11,7 @@ fn bo_is_asked(firm: Firm, due_in_ridge: Str) -> Text {
   _ = firm.book(firm.bo, firm.ridge, "{due_in_ridge}-13:30")
   _ = firm.book(firm.cy, firm.harbor, "08:00-10:45")
   id = firm.post_anns_lift()
-  firm.ann.client.send(asking(id, 1, firm.bo))
+  firm.ann.ask(id, firm.bo)
   id
 }
 
@@ -31,8 +28,8 @@ test "a colleague who declined or backed out isn't suggested once the lift has m
   play(() => {
     firm = open_firm()
     (id, has_accepted) = (bo_is_asked(firm, "11:05"), each(false, true))
-    if has_accepted { firm.bo.client.send(accepting(id)) }
-    firm.bo.client.send(declining(id, if has_accepted { 3 } else { 2 }))
+    if has_accepted { firm.bo.accept(id) }
+    firm.bo.decline(id)
     tab = firm.ann.client.open_tab("/requests/{id}")
     expect tab.texts(css(".other-time small")) == ["Cy could come, with 25 min of extra driving"]
     tab.click("Move to 11:00–11:15 AM")
@@ -45,11 +42,11 @@ test "their card remembers each time that they turned down, until they accept" {
   play(() => {
     firm = open_firm()
     id = bo_is_asked(firm, "11:30")
-    firm.bo.client.send(declining(id, 2))
+    firm.bo.decline(id)
     tab = firm.ann.client.open_tab("/requests/{id}")
     move(tab, "10:50")
     tab.click("Ask Bo")
-    firm.bo.client.send(declining(id, 5))
+    firm.bo.decline(id)
     tab.reload()
     move(tab, "10:30")
     expect tab.texts(css(".note")) == [said_no]
@@ -59,8 +56,8 @@ test "their card remembers each time that they turned down, until they accept" {
     move(tab, "10:40")
     expect tab.texts(css(".note")) == ["Coming from their last stop"]
     tab.click("Ask Bo")
-    firm.bo.client.send(accepting(id, revision: 9, leave_by: "10:25"))
-    firm.ann.client.send(Server.requests.release(Seen.of(Version { id, revision: 10 })))
+    firm.bo.accept(id, leave_by: "10:25")
+    firm.ann.release(id)
     tab.reload()
     move(tab, "10:30")
     expect tab.texts(css(".note")) == ["Coming from their last stop"]
@@ -71,7 +68,7 @@ test "it says so while they're being asked again, but not for another length" {
   play(() => {
     firm = open_firm()
     id = bo_is_asked(firm, "11:30")
-    firm.bo.client.send(declining(id, 2))
+    firm.bo.decline(id)
     tab = firm.ann.client.open_tab("/requests/{id}")
     tab.click("Ask Bo")
     expect tab.texts(css(".note")) == ["Asked, and hasn't answered yet", said_no]

@@ -1,13 +1,9 @@
-import calls { Seen }
 import test_tabs { css }
 import server/scenarios { wait }
 import ./answers { bo_is_asked }
-import ./commitments { bo_has_accepted }
-import ./helpers { accepting, at, declining, open_firm, refusal }
+import ./helpers { accepting, moving, open_firm, refusal }
 import ./main { play }
 import ./matching { at_mill, chart, stop, workday }
-import ./request { Version }
-import ./requests
 
 fn starts(days: [Workday], lift: Lift, job_start: Int, job_end: Int) -> List<Int> {
   find(days, lift, Span { start: job_start, end: job_end }, chart()).map(other => other.span.start)
@@ -49,7 +45,7 @@ test "a lift that was missed can be moved, and a no to the old time isn't shown 
   play(() => {
     firm = open_firm()
     id = bo_is_asked(firm)
-    firm.bo.client.send(declining(id, 2))
+    firm.bo.decline(id)
     wait(91m)
     tab = firm.ann.client.open_tab("/requests/{id}")
     expect tab.texts(css(".other-time small")) == ["Cy could come, with 30 min of extra driving"]
@@ -64,14 +60,16 @@ test "a lift that was missed can be moved, and a no to the old time isn't shown 
 test "nobody is held to a time that they weren't asked about" with scenarios {
   play(() => {
     (firm, has_accepted) = (open_firm(), each(false, true))
-    id = if has_accepted { bo_has_accepted(firm) } else { bo_is_asked(firm) }
-    moving = Server.requests.move(Seen.of(Version { id, revision: 2 }), at("10:40"), 15)
-    expect firm.bo.client.send(moving) fails e and e.kind is :not_found
+    id = bo_is_asked(firm)
+    asked = firm.version(id)
+    if has_accepted { firm.bo.accept(id) }
+    later = moving(asked, "10:40", 15)
+    expect firm.bo.client.send(later) fails e and e.kind is :not_found
     if has_accepted {
-      expect refusal(() => firm.ann.client.send(moving)) == "Bo has already accepted."
+      expect refusal(() => firm.ann.client.send(later)) == "Bo has already accepted."
     } else {
-      firm.ann.client.send(moving)
-      expect firm.bo.client.send(accepting(id)) fails e and e.kind is :not_found
+      firm.ann.client.send(later)
+      expect firm.bo.client.send(accepting(asked)) fails e and e.kind is :not_found
     }
   })
 }

@@ -3,17 +3,15 @@ import calls { Edit, Seen }
 import test_tabs { css }
 import server/scenarios { kill, start, wait }
 import ./helpers {
-  Firm, asking, at, book_helper, day_of, declining, history_of, is_one_saying, lifts_of, mail_to,
-  monday, once_mail_has_gone, open_firm, refusal, refusal_of_report, report, set_drive, stage_of,
-  tuesday, until,
+  Firm, at, book_helper, canceling, day_of, history_of, is_one_saying, lifts_of, mail_to, monday,
+  once_mail_has_gone, open_firm, refusal, refusal_of_report, report, set_drive, stage_of, tuesday,
+  until,
 }
 import ./jobs { JobForm }
 import ./main { play }
 import ./reports { Day, tight_day }
-import ./request { Version }
 import ./board
 import ./inbox
-import ./requests
 import ./shortlist
 
 with scenarios
@@ -82,7 +80,7 @@ test "a request on a pushed job moves only if it's left outside" {
     ) else never
     (asked, at_the_edge) =
       (firm.bo.post(ridge_jobs[1], "13:50", 10), firm.bo.post(ridge_jobs[1], "13:55", 10))
-    firm.bo.client.send(asking(asked, 1, firm.ann))
+    firm.bo.ask(asked, firm.ann)
 
     (since, is_by_bo) = (once_mail_has_gone(), each(true, false))
     (who, name) = if is_by_bo { (firm.bo.client, "Bo") } else { (firm.dee, "Dee") }
@@ -116,7 +114,7 @@ const too_late = "It's too late to change this job's end, because"
 test "a job's end can be reported after it has passed, until a later job is over" {
   play(() => {
     Day { firm, harbor_job, anns_lift, .. } = tight_day()
-    firm.bo.client.send(declining(anns_lift, 3))
+    firm.bo.decline(anns_lift)
     match each("11:45", "1:29", "1:30") {
       "11:45" => {
         wait(165m)
@@ -148,7 +146,7 @@ test "it's too late once a lift after the job has begun, even if it was cut shor
     _ = firm.bo.client.send(Server.reports.preview(harbor_job, :finished))
     wait(5m)
     match each("goes on", "backs out", "job deleted", "is over") {
-      "backs out" => firm.bo.client.send(declining(anns_lift, 3))
+      "backs out" => firm.bo.decline(anns_lift)
       "job deleted" => firm.dee.send(Server.jobs.delete(Seen.of(firm.saved_job(anns_job))))
       "is over" => wait(20m)
       else => {}
@@ -162,10 +160,10 @@ test "it's too late once a lift after the job has begun, even if it was cut shor
 test "so it is once they've had a hand on a later job, but not on this one" {
   play(() => {
     Day { firm, harbor_job, ridge_jobs, anns_lift, .. } = tight_day()
-    firm.bo.client.send(declining(anns_lift, 3))
+    firm.bo.decline(anns_lift)
     id = book_helper(firm, ridge_jobs[0], "11:35", 15, firm.cy)
     wait(160m)
-    if each(true, false) { firm.cy.client.send(declining(id, 3)) }
+    if each(true, false) { firm.cy.decline(id) }
     expect refusal_of_report(firm.bo.client, harbor_job, :finished)
       == "{too_late} Bo's lift at 11:35 AM has begun."
     report(firm.bo.client, ridge_jobs[0], :more(15))
@@ -182,7 +180,7 @@ test "a hand that was cut short counts if it was on a later job, however that ha
     )
     id = book_helper(firm, second, "09:40", 15, firm.cy)
     wait(45m)
-    firm.dee.send(Server.requests.cancel(Seen.of(Version { id, revision: 3 })))
+    firm.dee.send(canceling(firm.version(id)))
 
     // The stop, from 9:40 to 9:45, is then after the second job's end, or before the first's.
     match each("shortened", "put off", "deleted") {

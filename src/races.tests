@@ -5,19 +5,17 @@ import test_tabs { css }
 import server/scenarios { kill, start, wait }
 import ./answers { bo_is_asked }
 import ./helpers {
-  Firm, accepting, asking, day_of, history_of, job_form, lifts_of, monday, open_firm, set_drive,
-  staying, until, wait_until,
+  Firm, accepting, canceling, day_of, history_of, job_form, lifts_of, monday, open_firm, releasing,
+  set_drive, staying, until, wait_until,
 }
 import ./long_lifts { Morning, usual_morning }
 import ./main { play }
 import ./reports { Day, tight_day }
-import ./request { Version }
 import ./summary { Trip }
 import ./drives
 import ./jobs
 import ./inbox
 import ./people
-import ./requests
 import ./board
 import ./shortlist
 
@@ -30,12 +28,12 @@ test "of three requests that are accepted at once for one gap, exactly one gets 
     anns = bo_is_asked(firm)
     cys_job = firm.book(firm.cy, firm.mill, "08:00-12:00")
     ids = [anns, firm.cy.post(cys_job, "10:35", 15), firm.cy.post(cys_job, "10:25", 15)]
-    for id in ids[1..] { firm.cy.client.send(asking(id, 1, firm.bo)) }
-    leave_by = ["10:15", "10:20", "10:10"]
+    for id in ids[1..] { firm.cy.ask(id, firm.bo) }
+    (asked, leave_by) = (ids.map(id => firm.version(id)), ["10:15", "10:20", "10:10"])
     simulate(only: [], () => {
       replies = tasks.map_index(
         ids.size,
-        i => firm.bo.client.post_call(accepting(ids[i], leave_by: leave_by[i])),
+        i => firm.bo.client.post_call(accepting(asked[i], leave_by: leave_by[i])),
       )
       expect replies.count(reply => reply.status() == 200) == 1
       expect replies.count(reply => reply.contains("You now have another appointment")) == 2
@@ -49,13 +47,13 @@ test "a dispatcher booking a gap and a helper accepting it can't both succeed" {
   set_time_limit(3m)
   play(() => {
     firm = open_firm()
-    id = bo_is_asked(firm)
+    asked = firm.version(bo_is_asked(firm))
     booking = Server.jobs.add(job_form(firm.bo, firm.harbor, "10:00-10:20"))
     simulate(only: [], () => {
       replies = tasks.map_index(2, i => if i == 0 {
         firm.dee.post_call(booking)
       } else {
-        firm.bo.client.post_call(accepting(id))
+        firm.bo.client.post_call(accepting(asked))
       })
 
       expect replies.count(reply => reply.status() == 200) == 1
@@ -68,12 +66,12 @@ test "a helper who accepts just as their technician is disabled isn't left booke
   set_time_limit(3m)
   play(() => {
     firm = open_firm()
-    id = bo_is_asked(firm)
+    asked = firm.version(bo_is_asked(firm))
     simulate(only: [], () => {
       replies = tasks.map_index(2, i => if i == 0 {
         firm.dee.post_call(Server.people.set_disabled(firm.ann.id, true))
       } else {
-        firm.bo.client.post_call(accepting(id))
+        firm.bo.client.post_call(accepting(asked))
       })
 
       expect replies[0].status() == 200 and lifts_of(firm, firm.bo).is_empty()
@@ -88,7 +86,8 @@ test "a report that races with an acceptance or another report saves only what w
   play(() => {
     Day { firm, harbor_job, anns_job, .. } = tight_day()
     id = firm.ann.post(anns_job, "10:50", 10)
-    firm.ann.client.send(asking(id, 1, firm.bo))
+    firm.ann.ask(id, firm.bo)
+    asked = firm.version(id)
     shown = firm.bo.client.send(Server.reports.preview(harbor_job, :more(30)))
     reporting = Server.reports.save(Seen.of(shown.effects), :more(30))
     longer = firm.bo.client.send(Server.reports.preview(harbor_job, until("11:00")))
@@ -97,7 +96,7 @@ test "a report that races with an acceptance or another report saves only what w
         0 => firm.bo.client.post_call(reporting)
         1 => firm.dee.post_call(reporting)
         2 => firm.dee.post_call(Server.reports.save(Seen.of(longer.effects), until("11:00")))
-        else => firm.bo.client.post_call(accepting(id, extra_minutes: 0, leave_by: "10:50"))
+        else => firm.bo.client.post_call(accepting(asked, extra_minutes: 0, leave_by: "10:50"))
       })
 
       expect replies[..3].count(reply => reply.status() == 200) == 1
@@ -131,11 +130,12 @@ test "of two presses on the same end and an acceptance for those minutes, exactl
   play(() => {
     Morning { firm, anns_job, lift } = usual_morning()
     next = firm.ann.post(anns_job, "10:50", 10)
-    firm.ann.client.send(asking(next, 1, firm.bo))
+    firm.ann.ask(next, firm.bo)
+    asked = firm.version(next)
     wait_until("10:40")
     simulate(only: [], () => {
       replies = tasks.map_index(3, i => if i == 0 {
-        firm.bo.client.post_call(accepting(next, extra_minutes: 0, leave_by: "10:50"))
+        firm.bo.client.post_call(accepting(asked, extra_minutes: 0, leave_by: "10:50"))
       } else {
         firm.bo.client.post_call(staying(lift, "10:45"))
       })
@@ -196,7 +196,7 @@ test "a technician who gives up on a colleague just as they accept is told so" w
     tab = firm.ann.client.open_tab("/requests/{id}")
     tab.set_network(:late_request(2s))
     tab.click("Ask Cy")
-    firm.bo.client.send(accepting(id))
+    firm.bo.accept(id)
     wait(10s)
     expect tab.has_text(css("body"), "Bo has already accepted.") and tab.is_visible("Bo is coming")
     expect firm.cy.client.send(Server.inbox.show()).questions.is_empty()
@@ -207,11 +207,10 @@ test "a late Stop asking doesn't release a helper who has accepted since" {
   play(() => {
     firm = open_firm()
     id = bo_is_asked(firm)
-    firm.bo.client.send(accepting(id))
-    stale = Seen.of(Version { id, revision: 2 })
-    expect firm.ann.client.send(
-      each(Server.requests.release(stale), Server.requests.cancel(stale))
-    ) fails e and e.code == "changed_elsewhere"
+    stale = firm.version(id)
+    firm.bo.accept(id)
+    expect firm.ann.client.send(each(releasing(stale), canceling(stale))) fails e
+      and e.code == "changed_elsewhere"
     expect lifts_of(firm, firm.bo) == [630]
   })
 }
@@ -236,8 +235,9 @@ test "an acceptance is saved once and lasts, even if the server crashes or its d
   play(() => {
     firm = open_firm()
     id = bo_is_asked(firm)
-    _ = simulate(() => firm.bo.client.post_call(accepting(id)))
-    firm.bo.client.send(accepting(id))
+    asked = firm.version(id)
+    _ = simulate(() => firm.bo.client.post_call(accepting(asked)))
+    firm.bo.client.send(accepting(asked))
     kill()
     start([])
     expect lifts_of(firm, firm.bo) == [630]
@@ -251,7 +251,7 @@ test "a helper isn't told a time to leave that changed as they accepted" with te
     firm = open_firm()
     _ = firm.book(firm.bo, firm.mill, "11:30-14:00")
     id = firm.ann.post(firm.book(firm.ann, firm.mill, "08:00-12:00"), "10:30", 15)
-    firm.ann.client.send(asking(id, 1, firm.bo))
+    firm.ann.ask(id, firm.bo)
     tab = firm.bo.client.open_tab("/")
     tab.set_network(:late_request(2s))
     tab.click("Accept Furnace")
@@ -273,7 +273,7 @@ test "whichever drive changes on the way, an acceptance books the trip that was 
     (next_job, (from, to)) = (each(0..3), each((0, 0), (0, 1), (0, 2), (1, 1), (1, 2), (2, 2)))
     _ = firm.book(firm.bo, districts[next_job], "11:30-14:00")
     id = firm.ann.post(firm.book(firm.ann, firm.mill, "08:00-12:00"), "10:30", 15)
-    firm.ann.client.send(asking(id, 1, firm.bo))
+    firm.ann.ask(id, firm.bo)
     shown = trip_offered(firm, id)
 
     tab = firm.bo.client.open_tab("/")

@@ -10,8 +10,9 @@ import ../share/clock { Reading }
 import ./board { Board }
 import ./crew { ShiftForm }
 import ./helpers {
-  Firm, Technician, accepting, accepting_trip, asking, book_helper, day_of, declining, mail_to,
-  monday, open_firm, refusal, refusal_of_report, set_drive, tuesday, usual_shift, wait_until,
+  Firm, Technician, accepting, accepting_trip, asking, book_helper, canceling, day_of, declining,
+  mail_to, monday, open_firm, refusal, refusal_of_report, releasing, set_drive, tuesday,
+  usual_shift, wait_until,
 }
 import ./itinerary { Entry }
 import ./jobs { JobForm }
@@ -192,7 +193,7 @@ fn start_with_questions(firm: Firm, date: Date) {
     (copy firm.cy, cys, "11:45"),
     (copy firm.ann, anns, "11:30"),
   ] {
-    who.client.send(asking(who.post(job, starts, 10), 1, firm.bo))
+    who.ask(who.post(job, starts, 10), firm.bo)
   }
 
   for pick in [0, 1] {
@@ -260,22 +261,17 @@ fn act(firm: Firm, shown: Board, action: Action) {
     }
     :ask(pick, helper) => {
       request = choose(shown.requests, pick) else return
-      firm.dee.send(asking(request.id, request.version.revision, staff[helper % 3]))
+      firm.dee.send(asking(request.version, staff[helper % 3]))
     }
     :accept(pick) => accept(firm, choose(shown.requests, pick) else return)
     :decline(pick) => {
       request = choose(shown.requests, pick) else return
-      named(firm, request.helper).client.send(declining(request.id, request.version.revision))
+      named(firm, request.helper).client.send(declining(request.version))
     }
     :release(pick) | :cancel(pick) => {
       request = choose(shown.requests, pick) else return
-      seen = Seen.of(request.version)
       named(firm, request.requester).client.send(
-        if action is :cancel(_) {
-          Server.requests.cancel(seen)
-        } else {
-          Server.requests.release(seen)
-        }
+        if action is :cancel(_) { canceling(request.version) } else { releasing(request.version) }
       )
     }
     :report(pick, end) => {
@@ -403,7 +399,7 @@ fn accept(firm: Firm, request: Summary) {
   question = questions.first_where(it => it.request.id == request.id) else return
   reply = helper.post_call(match question.prospect {
     :fits(trip) => accepting_trip(request.version, trip)
-    :blocked(_) => accepting(request.id, revision: request.version.revision)
+    :blocked(_) => accepting(request.version)
   })
 
   expect reply.status() == if question.prospect is :fits(_) { 200 } else { 400 }

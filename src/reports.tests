@@ -3,8 +3,8 @@ import calls { Edit }
 import test_tabs { css }
 import server/scenarios { TestClient, wait }
 import ./helpers {
-  Firm, accepting, asking, at, book_helper, day_of, is_one_saying, mail_to, monday,
-  once_mail_has_gone, open_firm, refusal_of_report, report, set_drive, stage_of, tuesday, until,
+  Firm, at, book_helper, day_of, is_one_saying, mail_to, monday, once_mail_has_gone, open_firm,
+  refusal_of_report, report, set_drive, stage_of, tuesday, until,
 }
 import ./jobs { JobForm }
 import ./main { play }
@@ -32,8 +32,8 @@ pub fn tight_day() -> Day {
   ]
   anns_job = firm.book(firm.ann, firm.mill, "08:00-12:00", title: "Furnace swap")
   anns_lift = firm.ann.post(anns_job, "10:30", 15)
-  firm.ann.client.send(asking(anns_lift, 1, firm.bo))
-  firm.bo.client.send(accepting(anns_lift))
+  firm.ann.ask(anns_lift, firm.bo)
+  firm.bo.accept(anns_lift)
   Day { firm, harbor_job, ridge_jobs, anns_job, anns_lift }
 }
 
@@ -62,7 +62,7 @@ test "finishing cancels each request that would run past the end, and keeps the 
   play(() => {
     Day { firm, anns_job, anns_lift, .. } = tight_day()
     later = firm.ann.post(anns_job, "11:30", 15)
-    firm.ann.client.send(asking(later, 1, firm.cy))
+    firm.ann.ask(later, firm.cy)
     (since_nine, job, stage, bos_stop) = each<(Duration, Text, Stage, Text)>(
       (100m, "8:00–10:40 AM", :canceled, "10:30–10:40 AM"),
       (105m, "8:00–10:45 AM", :done, "10:30–10:45 AM"),

@@ -1,8 +1,9 @@
 import server/scenarios { wait }
-import ./helpers { at, job_form, open_firm, refusal, tuesday }
+import ./helpers { at, canceling, job_form, open_firm, refusal, tuesday }
 import ./jobs { JobForm, SavedJob }
 import ./main { play }
 import ./districts
+import ./people
 
 with scenarios
 
@@ -33,14 +34,13 @@ test "a job can't be moved away from its request until that's canceled" {
       JobForm { ..form, district_id: firm.ridge },
       JobForm { ..form, technician_id: firm.bo.id },
     )
-    moving = Server.jobs.change(job, calls.Edit.of(form, moved))
-    expect refusal(() => firm.dee.send(moving))
+    editing = Server.jobs.change(job, calls.Edit.of(form, moved))
+    expect refusal(() => firm.dee.send(editing))
       == "Ann has asked for a hand on this job at 10:30–10:45 AM. Cancel that request first."
 
-    canceling = Server.requests.cancel(Seen.of(Version { id, revision: 1 }))
-    expect firm.bo.client.send(canceling) fails e and e.kind is :not_found
-    firm.ann.client.send(canceling)
-    expect firm.dee.send(moving) == moved
+    expect firm.bo.client.send(canceling(firm.version(id))) fails e and e.kind is :not_found
+    firm.ann.cancel(id)
+    expect firm.dee.send(editing) == moved
   })
 }
 
@@ -65,9 +65,28 @@ test "yesterday's request can't be canceled" {
     firm = open_firm()
     id = firm.ann.post(firm.book(firm.ann, firm.mill, "08:00-12:00"), "10:30", 15)
     wait(15h)
-    expect refusal(() => firm.ann.client.send(Server.requests.cancel(Seen.of(Version {
-      id,
-      revision: 1,
-    })))) == "That day has passed, so it can't be changed."
+    expect refusal(() => firm.ann.cancel(id)) == "That day has passed, so it can't be changed."
+  })
+}
+
+test "each step makes the screens that showed the request out of date, by one revision" {
+  play(() => {
+    firm = open_firm()
+    id = firm.post_anns_lift()
+    steps = ["move", "ask", "decline", "ask", "accept", "release", "ask", "leave", "cancel"]
+    for i, step in steps {
+      expect firm.version(id).revision == i + 1
+      match step {
+        "move" => firm.ann.move(id, "10:30", 20)
+        "ask" => firm.ann.ask(id, firm.bo)
+        "decline" => firm.bo.decline(id)
+        "accept" => firm.bo.accept(id, extra_minutes: 25)
+        "release" => firm.ann.release(id)
+        "leave" => firm.dee.send(Server.people.set_disabled(firm.bo.id, true))
+        else => firm.ann.cancel(id)
+      }
+    }
+
+    expect firm.version(id).revision == steps.size + 1
   })
 }

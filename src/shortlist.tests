@@ -4,7 +4,7 @@ import server/scenarios { wait }
 import ./answers { bo_is_asked }
 import ./commitments { bo_has_accepted }
 import ./crew { ShiftForm }
-import ./helpers { accepting, declining, hire, open_firm, set_drive, usual_shift }
+import ./helpers { hire, open_firm, set_drive, usual_shift }
 import ./main { play }
 
 with scenarios
@@ -64,13 +64,13 @@ test "when one colleague declines, the next is put forward" with test_tabs {
     id = bo_is_asked(firm)
     tab = firm.ann.client.open_tab("/requests/{id}")
     expect tab.is_visible("Waiting for Bo") and not tab.is_visible("Ask Bo")
-    firm.bo.client.send(declining(id, 2))
+    firm.bo.decline(id)
     wait(5s)
     expect tab.texts(css(".note")) == ["Said no to this time", "Coming from their base"]
     expect tab.texts(css(".best .name")) == ["Cy"]
 
     tab.click("Ask Cy")
-    firm.cy.client.send(accepting(id, revision: 4, extra_minutes: 30))
+    firm.cy.accept(id, extra_minutes: 30)
     wait(5s)
     expect tab.is_visible("Cy will be there at 10:30 AM") and tab.is_visible("+30 min")
     expect tab.texts(css(".history span")) == [

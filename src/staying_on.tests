@@ -3,12 +3,9 @@ import calls { Seen }
 import test_tabs { css }
 import server/scenarios
 import ./commitments { bo_has_accepted }
-import ./helpers {
-  Firm, accepting, asking, is_one_saying, mail_to, monday, once_mail_has_gone, open_firm, set_drive,
-}
+import ./helpers { Firm, is_one_saying, mail_to, monday, once_mail_has_gone, open_firm, set_drive }
 import ./main { play }
 import ./board
-import ./requests
 
 with scenarios, test_tabs
 
@@ -80,12 +77,11 @@ test "a helper who was to stay on is mailed when to leave if the first lift is c
     firm = open_firm()
     set_drive(firm.dee, firm.mill, firm.mill, 5, none)
     id = firm.ann.post(bos_first_lift(firm), "10:45", 15)
-    firm.ann.client.send(asking(id, 1, firm.bo))
-    firm.bo.client.send(accepting(id, extra_minutes: 0, leave_by: "10:45"))
+    firm.ann.ask(id, firm.bo)
+    firm.bo.accept(id, extra_minutes: 0, leave_by: "10:45")
 
     since = once_mail_has_gone()
-    first = copy firm.dee.send(Server.board.show(monday)).requests[0]
-    firm.ann.client.send(Server.requests.cancel(Seen.of(first.version)))
+    firm.ann.cancel(firm.dee.send(Server.board.show(monday)).requests[0].id)
     letters = mail_to("bo", since).filter(letter => not letter.contains("Don't go"))
     expect is_one_saying(letters, "leave by 10:30 AM to help Ann at 10:45–11:00 AM")
   })

@@ -3,9 +3,7 @@
 import calls { Seen }
 import server/scenarios
 import ./account { signed_in }
-import ./helpers {
-  Firm, Technician, accepting_trip, asking, choose_password, declining, invite_fay, open_firm,
-}
+import ./helpers { Firm, Technician, accepting_trip, choose_password, invite_fay, open_firm }
 import ./main { play }
 import ./shortlist { Shortlist }
 import ./requests
@@ -68,14 +66,15 @@ fn Story.technician(self, who: Colleague) -> Technician {
 }
 
 fn Story.act(edit self, deed: Deed) {
-  version = copy @shown().request.version
   match deed {
     :move(index) => {
       @time = times[index]
-      @firm.ann.client.send(Server.requests.move(Seen.of(version), clock.time_of(@time.0), @time.1))
+      @firm.ann.client.send(
+        Server.requests.move(Seen.of(@firm.version(@id)), clock.time_of(@time.0), @time.1)
+      )
     }
     :ask(who, outcome) => if @fits(who, @time.0) {
-      @firm.ann.client.send(asking(@id, version.revision, @technician(who)))
+      @firm.ann.ask(@id, @technician(who))
       if @has_joined(who) and outcome is not :no_answer { @answer(who, outcome) }
     }
     :fay_joins => {
@@ -86,19 +85,18 @@ fn Story.act(edit self, deed: Deed) {
 }
 
 fn Story.answer(edit self, who: Colleague, outcome: Outcome) {
-  helper = copy @technician(who).client
+  helper = @technician(who)
   if outcome is not :declines {
     shown = @shown()
     card = shown.candidates.first_where(it => it.is_asked) else never
-    helper.send(accepting_trip(shown.request.version, card.trip))
+    helper.client.send(accepting_trip(shown.request.version, card.trip))
     @noes.retain(no => no.0 != who)
   }
 
-  version = copy @shown().request.version
   if outcome is :is_released {
-    @firm.ann.client.send(Server.requests.release(Seen.of(version)))
+    @firm.ann.release(@id)
   } else {
-    helper.send(declining(@id, version.revision))
+    helper.decline(@id)
     @noes.push((who, @time))
   }
 }

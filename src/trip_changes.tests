@@ -5,16 +5,14 @@ import ./account { signed_in }
 import ./answers { bo_is_asked }
 import ./commitments { bo_has_accepted }
 import ./helpers {
-  Firm, accepting, asking, declining, is_one_saying, mail_to, monday, once_mail_has_gone, open_firm,
-  set_drive, tuesday, usual_shift,
+  Firm, is_one_saying, mail_to, monday, once_mail_has_gone, open_firm, set_drive, tuesday,
+  usual_shift,
 }
 import ./jobs { JobForm }
 import ./main { play }
-import ./request { Version }
 import ./board
 import ./my_day
 import ./people
-import ./requests
 import ./crew
 
 with scenarios
@@ -47,7 +45,7 @@ test "a helper is mailed that the address has changed, and finds it only on thei
     firm = open_firm()
     id = bo_is_asked(firm)
     change_anns_job(firm, form => { form.address = "12 Elm St" })
-    firm.bo.client.send(accepting(id))
+    firm.bo.accept(id)
     var since = once_mail_has_gone()
     change_anns_job(firm, form => { form.address = "98 Oak St" })
     letters = mail_to("bo", since)
@@ -68,8 +66,8 @@ test "whatever makes a later day's start earlier, the mail gives it and leads to
     firm = open_firm()
     nearby = firm.book(firm.bo, firm.mill, "07:30-08:00", date: tuesday)
     id = firm.ann.post(firm.book(firm.ann, firm.mill, "08:00-12:00", date: tuesday), "08:45", 15)
-    firm.ann.client.send(asking(id, 1, firm.bo))
-    firm.bo.client.send(accepting(id, leave_by: "08:40"))
+    firm.ann.ask(id, firm.bo)
+    firm.bo.accept(id, leave_by: "08:40")
 
     var since = once_mail_has_gone()
     jobs = firm.dee.send(Server.board.show(tuesday)).jobs
@@ -78,8 +76,8 @@ test "whatever makes a later day's start earlier, the mail gives it and leads to
 
     since = checkpoint()
     if each(true, false) {
-      moving = Edit.of(some(usual_shift(firm.harbor)), some(usual_shift(firm.ridge)))
-      _ = firm.dee.send(Server.crew.set_shift(firm.bo.id, moving))
+      rebasing = Edit.of(some(usual_shift(firm.harbor)), some(usual_shift(firm.ridge)))
+      _ = firm.dee.send(Server.crew.set_shift(firm.bo.id, rebasing))
     } else {
       _ = firm.book(firm.bo, firm.ridge, "07:30-08:00", date: tuesday)
     }
@@ -111,7 +109,7 @@ test "nobody is mailed about a trip that they changed themselves, or have only b
     firm = open_firm()
     id = bo_is_asked(firm)
     has_accepted = each(false, true)
-    if has_accepted { firm.bo.client.send(accepting(id)) }
+    if has_accepted { firm.bo.accept(id) }
     signed_in("admin").send(Server.people.set_role(firm.bo.id, :dispatcher))
     office = Firm { ..firm, dee: if has_accepted { signed_in("bo") } else { firm.dee } }
     since = once_mail_has_gone()
@@ -132,9 +130,8 @@ test "held-up mail gives the time to leave as it stands, and is dropped once it'
     set_drive(firm.dee, firm.harbor, firm.mill, 28, 20)
     meanwhile = each("nothing", "backs out", "is released", "helps")
     match meanwhile {
-      "backs out" => firm.bo.client.send(declining(id, 3))
-      "is released" =>
-        firm.ann.client.send(Server.requests.release(Seen.of(Version { id, revision: 3 })))
+      "backs out" => firm.bo.decline(id)
+      "is released" => firm.ann.release(id)
       "helps" => wait(105m)
       else => {}
     }

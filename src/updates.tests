@@ -1,10 +1,8 @@
 import calls { Seen }
 import server/scenarios { Checkpoint, checkpoint, set_peer, wait }
 import ./answers { bo_is_asked }
-import ./helpers { accepting, asking, declining, is_one_saying, mail_to, open_firm, set_drive }
+import ./helpers { asking, canceling, is_one_saying, mail_to, open_firm, set_drive }
 import ./main { play }
-import ./request { Version }
-import ./requests
 import ./people
 
 with scenarios
@@ -17,18 +15,18 @@ test "each side is mailed what the other does, and nobody what they did themselv
     expect is_one_saying(mail_to("bo", since), "Ann needs a hand at 10:30–10:45 AM")
     expect mail_to("bo", since)[0].contains("March 1, in Mill") and mail_to("ann", since).is_empty()
 
-    firm.bo.client.send(declining(id, 2))
+    firm.bo.decline(id)
     expect is_one_saying(mail_to("ann", since), "You still need a helper at 10:30–10:45 AM")
 
-    firm.ann.client.send(asking(id, 3, firm.bo))
+    firm.ann.ask(id, firm.bo)
     wait(5s)
     since = checkpoint()
-    firm.bo.client.send(accepting(id, revision: 4))
+    firm.bo.accept(id)
     expect is_one_saying(mail_to("ann", since), "Bo is coming at 10:30–10:45 AM")
     expect mail_to("bo", since).is_empty()
 
     since = checkpoint()
-    firm.dee.send(Server.requests.cancel(Seen.of(Version { id, revision: 5 })))
+    firm.dee.send(canceling(firm.version(id)))
     expect is_one_saying(
       mail_to("bo", since),
       "Don't go: you're no longer helping Ann at 10:30–10:45 AM",
@@ -42,9 +40,9 @@ test "mail that's held up is dropped if it's stale, but a helper still hears not
     firm = open_firm()
     set_peer("smtp", :down)
     id = bo_is_asked(firm)
-    firm.bo.client.send(accepting(id))
-    firm.ann.client.send(Server.requests.release(Seen.of(Version { id, revision: 3 })))
-    firm.ann.client.send(asking(id, 4, firm.cy))
+    firm.bo.accept(id)
+    firm.ann.release(id)
+    firm.ann.ask(id, firm.cy)
     wait(5s)
 
     since = checkpoint()
@@ -62,7 +60,7 @@ test "mail that's held up until it's too late to act on is dropped" {
     set_peer("smtp", :down)
     id = bo_is_asked(firm)
     has_declined = each(false, true)
-    if has_declined { firm.bo.client.send(declining(id, 2)) }
+    if has_declined { firm.bo.decline(id) }
 
     // A question is stale once the lift has begun, and an answer once it's over.
     wait(if has_declined { 106m } else { 91m })
@@ -77,11 +75,11 @@ test "a technician hears that their helper backed out, even if a dispatcher has 
   play(() => {
     firm = open_firm()
     id = bo_is_asked(firm)
-    firm.bo.client.send(accepting(id))
+    firm.bo.accept(id)
     wait(5s)
     set_peer("smtp", :down)
-    firm.bo.client.send(declining(id, 3))
-    firm.dee.send(asking(id, 4, firm.cy))
+    firm.bo.decline(id)
+    firm.dee.send(asking(firm.version(id), firm.cy))
     wait(5s)
 
     since = checkpoint()
@@ -95,15 +93,15 @@ test "a helper who backs out of one lift is mailed if that costs them another" {
   play(() => {
     firm = open_firm()
     first = bo_is_asked(firm)
-    firm.bo.client.send(accepting(first))
+    firm.bo.accept(first)
     set_drive(firm.dee, firm.harbor, firm.ridge, 30, 90)
     second = firm.cy.post(firm.book(firm.cy, firm.ridge, "08:00-12:00"), "11:05", 10)
-    firm.cy.client.send(asking(second, 1, firm.bo))
-    firm.bo.client.send(accepting(second, leave_by: "10:45"))
+    firm.cy.ask(second, firm.bo)
+    firm.bo.accept(second, leave_by: "10:45")
     wait(5s)
 
     since = checkpoint()
-    firm.bo.client.send(declining(first, 3))
+    firm.bo.decline(first)
     expect is_one_saying(mail_to("bo", since), "Don't go: you're no longer helping Cy at 11:05")
   })
 }
@@ -111,7 +109,7 @@ test "a helper who backs out of one lift is mailed if that costs them another" {
 test "someone who has been disabled gets no more mail" {
   play(() => {
     firm = open_firm()
-    firm.bo.client.send(accepting(bo_is_asked(firm)))
+    firm.bo.accept(bo_is_asked(firm))
     wait(5s)
     since = checkpoint()
     firm.dee.send(Server.people.set_disabled(firm.bo.id, true))

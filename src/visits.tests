@@ -3,14 +3,13 @@ import calls { Edit, Seen }
 import test_tabs { css }
 import server/scenarios { kill, start, wait }
 import ./helpers {
-  Firm, accepting, asking, at, declining, is_one_saying, job_form, mail_to, monday,
-  once_mail_has_gone, open_firm, refusal, seen, set_drive, usual_shift,
+  Firm, canceling, is_one_saying, job_form, mail_to, monday, once_mail_has_gone, open_firm, refusal,
+  set_drive, usual_shift,
 }
 import ./jobs { JobForm }
 import ./main { play }
 import ./board
 import ./people
-import ./requests
 import ./shortlist
 import ./crew
 
@@ -27,8 +26,8 @@ fn bo_is_due_in_ridge() -> Morning {
   anns_job =
     firm.dee.send(Server.jobs.add(JobForm { ..form, address: "12 Elm St", notes: "Gate 4417" }))
   anns_lift = firm.ann.post(anns_job, "10:30", 30)
-  firm.ann.client.send(asking(anns_lift, 1, firm.bo))
-  firm.bo.client.send(accepting(anns_lift, extra_minutes: 55, leave_by: "10:00"))
+  firm.ann.ask(anns_lift, firm.bo)
+  firm.bo.accept(anns_lift, extra_minutes: 55, leave_by: "10:00")
   cys_lift = firm.cy.post(firm.book(firm.cy, firm.harbor, "08:00-12:00"), "10:50", 15)
   Morning { firm, anns_job, anns_lift, cys_lift }
 }
@@ -40,13 +39,13 @@ test "a helper who is released during a lift goes on from there" with test_tabs 
     Morning { firm, anns_lift, cys_lift, .. } = bo_is_due_in_ridge()
     wait(100m)
     since = once_mail_has_gone()
-    firm.ann.client.send(Server.requests.release(seen(anns_lift, 3)))
+    firm.ann.release(anns_lift)
     expect is_one_saying(mail_to("bo", since), "no longer helping Ann at 10:30–11:00 AM")
 
     cy = firm.cy.client.open_tab("/requests/{cys_lift}")
     expect cy.texts(css(".cannot small"))
       == ["Has an appointment then", "Would get there 20 min late"]
-    firm.cy.client.send(Server.requests.move(seen(cys_lift, 1), at("11:10"), 15))
+    firm.cy.move(cys_lift, "11:10", 15)
     cy.reload()
     expect cy.texts(css(".best .name")) == ["Bo"] and cy.texts(css(".extra strong")) == ["+5 min"]
     expect cy.texts(css(".place:first-child strong")) == ["Ridge"]
@@ -66,14 +65,14 @@ test "that stop outlasts its request, and a restart" with test_tabs {
   play(() => {
     Morning { firm, anns_lift, .. } = bo_is_due_in_ridge()
     wait(100m)
-    firm.ann.client.send(Server.requests.release(seen(anns_lift, 3)))
-    firm.ann.client.send(Server.requests.move(seen(anns_lift, 4), at("10:45"), 15))
+    firm.ann.release(anns_lift)
+    firm.ann.move(anns_lift, "10:45", 15)
     ann = firm.ann.client.open_tab("/requests/{anns_lift}")
     expect ann.texts(css(".best .name")) == ["Bo"] and ann.texts(css(".extra strong")) == ["+0 min"]
     expect ann.texts(css(".leg")) == ["no drive", "30 min"]
     ann.close()
 
-    firm.ann.client.send(Server.requests.cancel(seen(anns_lift, 5)))
+    firm.ann.cancel(anns_lift)
     kill()
     start([])
     expect firm.bo.client.open_tab("/").texts(css(".when")) == bos_day_with_a_stop
@@ -85,7 +84,7 @@ test "a helper who is released before a minute of the lift has passed has no suc
   play(() => {
     Morning { firm, anns_lift, cys_lift, .. } = bo_is_due_in_ridge()
     wait(each(80m, 90m))
-    firm.ann.client.send(Server.requests.release(seen(anns_lift, 3)))
+    firm.ann.release(anns_lift)
     expect firm.bo.client.open_tab("/").texts(css(".when")) == ["8:00–10:00 AM · Harbor"]
     cy = firm.cy.client.open_tab("/requests/{cys_lift}")
     expect cy.texts(css(".best .name")) == ["Bo"] and cy.texts(css(".extra strong")) == ["+5 min"]
@@ -105,8 +104,8 @@ test "the stop stays on the board, whatever ended the lift" with test_tabs {
     Morning { firm, anns_job, anns_lift, .. } = bo_is_due_in_ridge()
     wait(100m)
     match each("backed out", "canceled", "job deleted", "disabled", "off the crew") {
-      "backed out" => firm.bo.client.send(declining(anns_lift, 3))
-      "canceled" => firm.dee.send(Server.requests.cancel(seen(anns_lift, 3)))
+      "backed out" => firm.bo.decline(anns_lift)
+      "canceled" => firm.dee.send(canceling(firm.version(anns_lift)))
       "job deleted" => firm.dee.send(Server.jobs.delete(Seen.of(firm.saved_job(anns_job))))
       "disabled" => {
         firm.dee.send(Server.people.set_disabled(firm.bo.id, true))
@@ -129,13 +128,13 @@ test "it stays when the helper is released because they could no longer go on" {
   play(() => {
     Morning { firm, cys_lift, .. } = bo_is_due_in_ridge()
     _ = firm.book(firm.bo, firm.mill, "12:00-13:00")
-    firm.cy.client.send(Server.requests.move(seen(cys_lift, 1), at("11:30"), 15))
-    firm.cy.client.send(asking(cys_lift, 2, firm.bo))
-    firm.bo.client.send(accepting(cys_lift, revision: 3, extra_minutes: 25, leave_by: "11:00"))
+    firm.cy.move(cys_lift, "11:30", 15)
+    firm.cy.ask(cys_lift, firm.bo)
+    firm.bo.accept(cys_lift, extra_minutes: 25, leave_by: "11:00")
     set_drive(firm.dee, firm.mill, firm.ridge, 20, none)
 
     wait(100m)
-    firm.cy.client.send(Server.requests.cancel(seen(cys_lift, 4)))
+    firm.cy.cancel(cys_lift)
     expect bos_visits(firm) == ["10:30–10:40 AM in Ridge"]
   })
 }
@@ -145,10 +144,10 @@ test "one request can be cut short twice, and its stops show no customer even wh
   play(() => {
     Morning { firm, anns_lift, .. } = bo_is_due_in_ridge()
     wait(100m)
-    firm.ann.client.send(Server.requests.release(seen(anns_lift, 3)))
-    firm.ann.client.send(Server.requests.move(seen(anns_lift, 4), at("10:45"), 15))
-    firm.ann.client.send(asking(anns_lift, 5, firm.bo))
-    firm.bo.client.send(accepting(anns_lift, revision: 6, extra_minutes: 0, leave_by: "10:45"))
+    firm.ann.release(anns_lift)
+    firm.ann.move(anns_lift, "10:45", 15)
+    firm.ann.ask(anns_lift, firm.bo)
+    firm.bo.accept(anns_lift, extra_minutes: 0, leave_by: "10:45")
     bo = firm.bo.client.open_tab("/")
     expect bo.texts(css(".detail")) == ["12 Elm St", "Gate 4417"]
     expect bo.texts(css(".appointment button")) == ["Report the end", "I can't make it"]
@@ -156,7 +155,7 @@ test "one request can be cut short twice, and its stops show no customer even wh
     bo.close()
 
     wait(7m)
-    firm.bo.client.send(declining(anns_lift, 7))
+    firm.bo.decline(anns_lift)
     expect bos_visits(firm) == ["10:30–10:40 AM in Ridge", "10:45–10:47 AM in Ridge"]
   })
 }
@@ -165,13 +164,13 @@ test "no job is booked over the stop, and it doesn't follow its job to another d
   play(() => {
     Morning { firm, anns_job, anns_lift, .. } = bo_is_due_in_ridge()
     wait(100m)
-    firm.ann.client.send(Server.requests.cancel(seen(anns_lift, 3)))
+    firm.ann.cancel(anns_lift)
     expect refusal(() => firm.book(firm.bo, firm.ridge, "10:39-11:00"))
       == "Bo lent a hand at 10:30–10:40 AM, which stays on the record. Pick another time."
 
     form = copy firm.saved_job(anns_job).form
-    moving = Edit.of(form, JobForm { ..form, district_id: firm.mill })
-    _ = firm.dee.send(Server.jobs.change(anns_job, moving))
+    to_mill = Edit.of(form, JobForm { ..form, district_id: firm.mill })
+    _ = firm.dee.send(Server.jobs.change(anns_job, to_mill))
     expect bos_visits(firm) == ["10:30–10:40 AM in Ridge"]
     shown = firm.ann.client.send(Server.shortlist.show(firm.ann.post(anns_job, "10:45", 15)))
     expect shown.unavailable[0].obstacle == :arrives_late(15)

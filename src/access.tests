@@ -4,7 +4,6 @@ import server/scenarios { TestClient, anonymous, wait }
 import server/two_worlds
 import ../share/clock
 import ./account { joined, signed_in }
-import ./answers { bo_is_asked }
 import ./helpers {
   Technician, hire, job_form, monday, open_firm, report, set_drive, until, usual_shift,
 }
@@ -141,7 +140,7 @@ test "colleagues who haven't accepted learn nothing of a customer" with scenario
   set_time_limit(5m)
   two_worlds.run(play, worlds => {
     firm = open_firm()
-    id = bo_is_asked(firm)
+    id = firm.morning(:asked).lift
     job = copy firm.dee.send(Server.board.show(monday)).jobs[2]
     (elm, oak) = (
       JobForm { ..job.form, title: "Elm job", address: "12 Elm St", notes: "Gate 4417" },

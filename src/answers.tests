@@ -1,27 +1,13 @@
 import server/scenarios { wait }
-import ./helpers { Firm, accepting, asking, declining, open_firm, refusal, set_drive }
+import ./helpers { accepting, asking, declining, open_firm, refusal, set_drive }
 import ./main { play }
 
 with scenarios
 
-// Ann needs a hand in Mill from 10:30 to 10:45, and has asked Bo. He's in Harbor until 10:00, and
-// due in Ridge at 11:30, so it's 15 + 20 - 30 = 5 extra minutes of driving.
-pub fn bo_is_asked(firm: Firm) -> Text {
-  _ = firm.book(firm.bo, firm.harbor, "08:00-10:00")
-  _ = firm.book(firm.bo, firm.ridge, "11:30-14:00")
-  id = firm.ann.post(
-    firm.book(firm.ann, firm.mill, "08:00-12:00", title: "Furnace swap"),
-    "10:30",
-    15,
-  )
-  firm.ann.ask(id, firm.bo)
-  id
-}
-
 test "only the colleague who was asked can answer" {
   play(() => {
     firm = open_firm()
-    id = bo_is_asked(firm)
+    id = firm.morning(:asked).lift
     asked = firm.version(id)
     for other in [firm.ann.client, firm.cy.client, firm.dee] {
       expect refusal(() => other.send(accepting(asked)))
@@ -38,7 +24,7 @@ test "only the colleague who was asked can answer" {
 test "a question ends when it's declined, canceled or put to someone else" {
   play(() => {
     firm = open_firm()
-    id = bo_is_asked(firm)
+    id = firm.morning(:asked).lift
     asked = firm.version(id)
     match each("declined", "canceled", "replaced") {
       "declined" => firm.bo.decline(id)
@@ -54,7 +40,7 @@ test "a question ends when it's declined, canceled or put to someone else" {
 test "nobody is asked who doesn't fit" {
   play(() => {
     firm = open_firm()
-    id = bo_is_asked(firm)
+    id = firm.morning(:asked).lift
     _ = firm.book(firm.cy, firm.ridge, "08:00-10:11")
     expect refusal(() => firm.ann.client.send(asking(firm.version(id), firm.cy)))
       == "That no longer fits Cy's day. Choose someone else."
@@ -66,7 +52,7 @@ test "nobody is asked who doesn't fit" {
 test "accepted help is an appointment, so nothing else can claim its gap" {
   play(() => {
     firm = open_firm()
-    anns = bo_is_asked(firm)
+    anns = firm.morning(:asked).lift
     cys_job = firm.book(firm.cy, firm.ridge, "08:00-12:00")
     (same_time, too_soon, just_right) = (
       firm.cy.post(cys_job, "10:40", 10),
@@ -89,7 +75,7 @@ test "accepted help is an appointment, so nothing else can claim its gap" {
 test "a lift can't be accepted once it's too late to drive there" {
   play(() => {
     firm = open_firm()
-    id = bo_is_asked(firm)
+    id = firm.morning(:asked).lift
     wait(77m)
     expect refusal(() => firm.bo.client.send(accepting(firm.version(id))))
       == "You would now get there 2 min late."
@@ -104,7 +90,7 @@ test "a lift can't be accepted once it's too late to drive there" {
 test "a colleague isn't held to a longer detour than the one that they saw" {
   play(() => {
     firm = open_firm()
-    id = bo_is_asked(firm)
+    id = firm.morning(:asked).lift
     set_drive(firm.dee, firm.mill, firm.ridge, 20, 40)
     expect firm.bo.client.send(accepting(firm.version(id))) fails e
       and e.code == "changed_elsewhere"

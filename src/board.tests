@@ -2,7 +2,6 @@ import calls { Seen }
 import test_tabs { BrowserTab, css }
 import server/scenarios
 import ./account { signed_in }
-import ./commitments { bo_has_accepted }
 import ./helpers { open_firm, tuesday }
 import ./main { play }
 import ./people
@@ -67,7 +66,7 @@ test "the board says who is off duty, and keeps the jobs of someone who has left
 test "the board counts, lists and draws the day's requests" with test_tabs {
   play(() => {
     firm = open_firm()
-    _ = bo_has_accepted(firm)
+    _ = firm.morning(:accepted)
     job = firm.book(firm.cy, firm.harbor, "12:00-16:30")
     for starts in ["15:30", "12:30", "13:30"] { _ = firm.cy.post(job, starts, 20, load: "Tank") }
     for starts in ["14:00", "15:00"] {

@@ -1,7 +1,6 @@
 import calls { Edit, Seen }
 import time
 import server/scenarios { wait }
-import ./answers { bo_is_asked }
 import ./crew { ShiftForm }
 import ./helpers {
   Firm, at, declining, lifts_of, monday, open_firm, refusal, releasing, set_drive, tuesday,
@@ -16,19 +15,13 @@ import ./firm_clock
 
 with scenarios
 
-pub fn bo_has_accepted(firm: Firm) -> Text {
-  id = bo_is_asked(firm)
-  firm.bo.accept(id)
-  id
-}
-
 const in_the_way =
   "That wouldn't leave Bo time to help Ann at 10:30 AM on March 1. Release Bo from that lift first."
 
 test "no job can take the time that a helper needs for driving" {
   play(() => {
     firm = open_firm()
-    _ = bo_has_accepted(firm)
+    _ = firm.morning(:accepted)
     expect refusal(() => firm.book(firm.bo, firm.harbor, each("10:00-10:16", "10:59-11:10")))
       == in_the_way
 
@@ -43,7 +36,7 @@ test "no job can take the time that a helper needs for driving" {
 test "nor can a longer drive or a shorter shift, until the helper is released" {
   play(() => {
     firm = open_firm()
-    id = bo_has_accepted(firm)
+    id = firm.morning(:accepted).lift
     usual = usual_shift(firm.harbor)
     shorter =
       each(ShiftForm { ..usual, ends: at("10:40") }, ShiftForm { ..usual, weekdays: [:friday] })
@@ -63,7 +56,7 @@ test "nor can a longer drive or a shorter shift, until the helper is released" {
 test "a helper who hasn't left yet can't be given a drive that they should have begun already" {
   play(() => {
     firm = open_firm()
-    _ = bo_has_accepted(firm)
+    _ = firm.morning(:accepted)
 
     // It's 10:10. Bo has been free since 10:00, and is to leave at 10:15.
     wait(70m)
@@ -75,7 +68,7 @@ test "a helper who hasn't left yet can't be given a drive that they should have 
 test "a helper who is on the road or lifting doesn't hold up other changes" {
   play(() => {
     firm = open_firm()
-    _ = bo_has_accepted(firm)
+    _ = firm.morning(:accepted)
     wait(each(85m, 95m))
     _ = firm.book(firm.bo, firm.harbor, "15:00-16:00")
     expect lifts_of(firm, firm.bo) == [630]
@@ -85,7 +78,7 @@ test "a helper who is on the road or lifting doesn't hold up other changes" {
 test "a helper whose first lift ends early is still booked for the one that they go on to" {
   play(() => {
     firm = open_firm()
-    first = bo_has_accepted(firm)
+    first = firm.morning(:accepted).lift
     second = firm.cy.post(firm.book(firm.cy, firm.ridge, "08:00-12:00"), "11:05", 10)
     firm.cy.ask(second, firm.bo)
     firm.bo.accept(second, leave_by: "10:45")
@@ -100,7 +93,7 @@ test "a helper whose first lift ends early is still booked for the one that they
 test "during a lift, the helper's next job can't be moved out of their reach" {
   play(() => {
     firm = open_firm()
-    _ = bo_has_accepted(firm)
+    _ = firm.morning(:accepted)
     wait(each(91m, 104m))
     next = copy firm.dee.send(Server.board.show(monday)).jobs[1]
     [too_early, just_right] = ["11:04", "11:05"].map(starts => {
@@ -134,7 +127,7 @@ test "help on a later day is kept possible too, and is reopened if the helper le
 test "taking someone off the crew reopens the help that they owe" {
   play(() => {
     firm = open_firm()
-    id = bo_has_accepted(firm)
+    id = firm.morning(:accepted).lift
     if each(true, false) {
       firm.dee.send(Server.people.set_disabled(firm.bo.id, true))
     } else {
@@ -167,7 +160,7 @@ test "withdrawing an invitation takes that person off the crew, and ends any que
 test "a helper who could only reach a lift by way of another is released when that one goes" {
   play(() => {
     firm = open_firm()
-    first = bo_has_accepted(firm)
+    first = firm.morning(:accepted).lift
     set_drive(firm.dee, firm.harbor, firm.ridge, 30, 90)
     second = firm.cy.post(firm.book(firm.cy, firm.ridge, "08:00-12:00"), "11:05", 10)
     firm.cy.ask(second, firm.bo)
@@ -189,7 +182,7 @@ test "a helper who could only reach a lift by way of another is released when th
 test "one release can lead to another, and spares a lift that's still in reach" {
   play(() => {
     firm = open_firm()
-    first = bo_has_accepted(firm)
+    first = firm.morning(:accepted, ridge: ["11:30-14:00"]).lift
     set_drive(firm.dee, firm.harbor, firm.ridge, 30, 90)
     cys_job = firm.book(firm.cy, firm.ridge, "08:00-16:00")
     for (starts, extra, leave_by) in [
@@ -208,7 +201,7 @@ test "one release can lead to another, and spares a lift that's still in reach" 
 test "help that has been given stays, and no longer holds up the chart" {
   play(() => {
     firm = open_firm()
-    id = bo_has_accepted(firm)
+    id = firm.morning(:accepted).lift
     wait(105m)
     stays = "That help has been given, so it stays on the record."
     expect refusal(() => firm.ann.cancel(id)) == stays
@@ -231,7 +224,7 @@ test "help that has been given stays, and no longer holds up the chart" {
 // Bo helped Ann at 10:30, and the drive there has since become too long for that gap. The firm then
 // finds that its clock was six hours fast.
 fn clock_is_set_back(firm: Firm) {
-  _ = bo_has_accepted(firm)
+  _ = firm.morning(:accepted)
   wait(105m)
   set_drive(firm.dee, firm.harbor, firm.mill, 15, 60)
   _ = firm.dee.send(Server.firm_clock.set_zone(Edit.of("UTC", "America/Chicago")))

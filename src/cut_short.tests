@@ -8,14 +8,6 @@ import ./people
 
 with scenarios, test_tabs
 
-// Bo has accepted Ann's lift from 10:30 to 10:45.
-fn bo_is_booked(firm: Firm) -> Text {
-  id = firm.post_anns_lift()
-  firm.ann.ask(id, firm.bo)
-  firm.bo.accept(id, extra_minutes: 25)
-  id
-}
-
 // The status on the request's screen, and what that says beneath it.
 fn standing(firm: Firm, id: Str) -> List<Text> {
   tab = firm.dee.open_tab("/requests/{id}")
@@ -29,7 +21,7 @@ const bo_helped = "This lift was cut short. Bo helped 10:30–10:40 AM."
 test "a lift that was partly worked is shown as cut short, on that day and the next" {
   play(() => {
     firm = open_firm()
-    id = bo_is_booked(firm)
+    id = firm.morning(:accepted, ridge: []).lift
     wait_until("10:40")
     if each(true, false) { firm.ann.release(id) } else { firm.bo.decline(id) }
 
@@ -45,7 +37,7 @@ test "a lift that was partly worked is shown as cut short, on that day and the n
 test "so it is after the helper has stayed on, or if its technician is disabled" {
   play(() => {
     firm = open_firm()
-    id = bo_is_booked(firm)
+    id = firm.morning(:accepted, ridge: []).lift
     wait_until("10:40")
     firm.bo.client.send(staying(id, "10:45"))
     wait_until("10:52")
@@ -57,7 +49,7 @@ test "so it is after the helper has stayed on, or if its technician is disabled"
 test "it can be moved to a suggested time, and has no colleagues to ask until then" {
   play(() => {
     firm = open_firm()
-    id = bo_is_booked(firm)
+    id = firm.morning(:accepted, ridge: []).lift
     wait_until("10:40")
     firm.ann.release(id)
     tab = firm.ann.client.open_tab("/requests/{id}")
@@ -72,7 +64,7 @@ const without_a_helper = "This lift's time passed without a helper."
 test "that lasts until it's canceled or moved, even to the minute at which the help ended" {
   play(() => {
     firm = open_firm()
-    id = bo_is_booked(firm)
+    id = firm.morning(:accepted, ridge: []).lift
     wait_until("10:40")
     firm.ann.release(id)
     firm.ann.move(id, each("10:40", "11:00"), 15)
@@ -87,7 +79,7 @@ test "that lasts until it's canceled or moved, even to the minute at which the h
 test "one that's cut short twice names the help at its present time" {
   play(() => {
     firm = open_firm()
-    id = bo_is_booked(firm)
+    id = firm.morning(:accepted, ridge: []).lift
     wait_until("10:40")
     firm.ann.release(id)
     firm.ann.move(id, "11:00", 15)
@@ -102,7 +94,7 @@ test "one that's cut short twice names the help at its present time" {
 test "if no minute was worked, nobody came, but it isn't said that nobody accepted" {
   play(() => {
     firm = open_firm()
-    id = bo_is_booked(firm)
+    id = firm.morning(:accepted, ridge: []).lift
     wait_until(each("10:20", "10:30"))
     firm.bo.decline(id)
     wait_until("10:31")
@@ -113,8 +105,7 @@ test "if no minute was worked, nobody came, but it isn't said that nobody accept
 test "that's still said if nobody did" {
   play(() => {
     firm = open_firm()
-    id = firm.post_anns_lift()
-    firm.ann.ask(id, firm.bo)
+    id = firm.morning(:asked, ridge: []).lift
     wait_until("10:31")
     expect standing(firm, id) == ["Nobody came", "This lift's time passed before anyone accepted."]
   })

@@ -11,15 +11,15 @@ import ./board
 
 with scenarios
 
-data Morning { firm: Firm, bos_ridge_job: Text, lift: Text }
+data NextDoor { firm: Firm, bos_ridge_job: Text, lift: Text }
 
 // Bo has accepted Ann's lift in Ridge from 10:20 to 10:40, and couldn't get there from Harbor.
-fn bo_comes_from_next_door() -> Morning {
+fn bo_comes_from_next_door() -> NextDoor {
   firm = open_firm()
   _ = firm.book(firm.bo, firm.harbor, "08:00-10:00")
   bos_ridge_job = firm.book(firm.bo, firm.ridge, "10:00-10:15", title: "Filter")
   lift = book_helper(firm, firm.book(firm.ann, firm.ridge, "08:00-12:00"), "10:20", 20, firm.bo)
-  Morning { firm, bos_ridge_job, lift }
+  NextDoor { firm, bos_ridge_job, lift }
 }
 
 fn under_way(whose: Str, starts: Str) -> Text {
@@ -37,7 +37,7 @@ fn refused(firm: Firm, job_id: Str) -> Text {
 
 test "the job that a helper came from can't be deleted until their lift is over" {
   play(() => {
-    Morning { firm, bos_ridge_job, lift } = bo_comes_from_next_door()
+    NextDoor { firm, bos_ridge_job, lift } = bo_comes_from_next_door()
     wait_until(each("10:21", "10:25", "10:39"))
     expect refused(firm, bos_ridge_job) == under_way("Ann", "10:20 AM")
 
@@ -50,7 +50,7 @@ test "the job that a helper came from can't be deleted until their lift is over"
 
 test "the dispatcher is shown why, and can release the helper first" with test_tabs {
   play(() => {
-    Morning { firm, bos_ridge_job, lift } = bo_comes_from_next_door()
+    NextDoor { firm, bos_ridge_job, lift } = bo_comes_from_next_door()
     wait_until("10:25")
     dee = firm.dee.open_tab("/board")
     dee.click("Filter, 10:00–10:15 AM, Ridge. The drive here is 30 min too long")
@@ -66,7 +66,7 @@ test "the dispatcher is shown why, and can release the helper first" with test_t
 
 test "before the lift has begun, deleting that job releases the helper" {
   play(() => {
-    Morning { firm, bos_ridge_job, lift } = bo_comes_from_next_door()
+    NextDoor { firm, bos_ridge_job, lift } = bo_comes_from_next_door()
     wait_until(each("10:10", "10:20"))
     since = once_mail_has_gone()
     firm.delete(bos_ridge_job)
@@ -107,7 +107,7 @@ test "nor can someone else's job, if the helper could only go on by way of a lif
 
 test "a deletion that leaves the lift as it is goes through while that's under way" {
   play(() => {
-    Morning { firm, .. } = bo_comes_from_next_door()
+    NextDoor { firm, .. } = bo_comes_from_next_door()
     wait_until("10:25")
     firm.delete(firm.dee.send(Server.board.show(monday)).jobs[0].id)
     expect day_of(firm, firm.bo) == ["10:00–10:15 AM", "10:20–10:40 AM"]

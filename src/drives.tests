@@ -48,7 +48,7 @@ test "a drive isn't overwritten from a screen that's out of date, and goes with 
 test "a time that's refused is explained, and the cell goes back" with test_tabs {
   play(() => {
     firm = open_firm()
-    _ = commitments.bo_has_accepted(firm)
+    _ = firm.morning(:accepted)
     tab = firm.dee.open_tab("/districts")
     tab.type("Mill to Harbor", "45")
     tab.press("tab")

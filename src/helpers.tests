@@ -159,12 +159,6 @@ pub fn Technician.post(
   @client.send(Server.requests.post(job_id, load, at(starts), minutes))
 }
 
-// Ann needs a hand in Mill from 10:30 to 10:45, and has asked nobody. Bo is in Harbor until 10:00.
-pub fn Firm.post_anns_lift(self) -> Text {
-  _ = @book(@bo, @harbor, "08:00-10:00")
-  @ann.post(@book(@ann, @mill, "08:00-12:00"), "10:30", 15)
-}
-
 // Each of these acts on the request as that technician's own screen now shows it.
 
 pub fn Technician.ask(self, id: Str, helper: Technician) {
@@ -205,6 +199,41 @@ pub fn book_helper(firm: Firm, job_id: Str, starts: Str, minutes: Int, helper: T
   firm.dee.send(asking(firm.version(id), helper))
   helper.accept_any_trip(id)
   id
+}
+
+// ## The morning that most scenes start from
+
+pub data Morning {
+  firm: Firm,
+  harbor_job: Text,
+  ridge_jobs: List<Text>,
+  anns_job: Text,
+  lift: Text,
+}
+
+// How far Ann's request has got with Bo.
+pub type Progress = posted | asked | accepted
+
+// The second leaves 10 minutes to spare, so a long overrun pushes both.
+pub const two_jobs: List<Text> = ["11:30-13:30", "13:45-15:00"]
+
+// Ann has a job in Mill until noon, and needs a hand from 10:30 to 10:45. Bo is in Harbor until
+// 10:00, and `ridge` has the hours of his jobs after that. Going to those by way of Mill is
+// 15 + 20 - 30 = 5 minutes of extra driving. With none, it's 15 + 15 - 5 = 25.
+pub fn Firm.morning(self, progress: Progress, ridge: List<Text> = ["11:30-13:30"]) -> Morning {
+  harbor_job = @book(@bo, @harbor, "08:00-10:00", title: "Boiler")
+  ridge_jobs = ridge.map(hours => {
+    @book(@bo, @ridge, hours, title: if hours == ridge[0] { "Heat pump" } else { "Ducts" })
+  })
+
+  anns_job = @book(@ann, @mill, "08:00-12:00", title: "Furnace swap")
+  lift = @ann.post(anns_job, "10:30", 15)
+  if progress is not :posted { @ann.ask(lift, @bo) }
+  if progress is :accepted {
+    @bo.accept(lift, extra_minutes: if ridge.is_empty() { 25 } else { 5 })
+  }
+
+  Morning { firm: self, harbor_job, ridge_jobs, anns_job, lift }
 }
 
 // ## Calls, for anyone to send

@@ -1,11 +1,8 @@
 import calls { Seen }
 import test_tabs { css }
 import server/scenarios { wait }
-import ./answers { bo_is_asked }
-import ./commitments { bo_has_accepted }
-import ./helpers { monday, open_firm, set_drive, tuesday }
+import ./helpers { Morning, open_firm, set_drive, tuesday }
 import ./main { play }
-import ./board
 
 with scenarios
 
@@ -13,7 +10,7 @@ test "a question reaches an open page with its detour, and is accepted there" wi
   play(() => {
     firm = open_firm()
     (bo, cy) = (firm.bo.client.open_tab("/"), firm.cy.client.open_tab("/"))
-    _ = bo_is_asked(firm)
+    _ = firm.morning(:asked)
     wait(5s)
     expect bo.is_visible("Ann needs a hand") and bo.is_visible("Today, 10:30–10:45 AM · Mill")
     expect bo.texts(css(".trip strong")) == ["Harbor", "Mill", "Ridge"] and bo.is_visible("+5 min")
@@ -37,7 +34,7 @@ test "questions about any day are listed, soonest first, until their time has co
       load: "Compressor",
     )
     firm.cy.ask(later, firm.bo)
-    _ = bo_is_asked(firm)
+    _ = firm.morning(:asked)
     tab = firm.bo.client.open_tab("/")
     expect tab.texts(css(".question .load")) == ["Furnace", "Compressor"]
     wait(80m)
@@ -51,7 +48,7 @@ test "questions about any day are listed, soonest first, until their time has co
 test "declining, or backing out, tells the technician why" with test_tabs {
   play(() => {
     (firm, has_accepted) = (open_firm(), each(false, true))
-    id = if has_accepted { bo_has_accepted(firm) } else { bo_is_asked(firm) }
+    id = firm.morning(if has_accepted { :accepted } else { :asked }).lift
     bo = firm.bo.client.open_tab("/")
     bo.click(if has_accepted { "Back out of Furnace" } else { "Decline Furnace" })
     bo.type("Reason (optional)", "Bad back")
@@ -67,7 +64,7 @@ test "declining, or backing out, tells the technician why" with test_tabs {
 test "a helper whose lift is called off is told not to go, until its time is over" with test_tabs {
   play(() => {
     firm = open_firm()
-    id = bo_has_accepted(firm)
+    id = firm.morning(:accepted).lift
     if each(true, false) { firm.ann.cancel(id) } else { firm.ann.release(id) }
     tab = firm.bo.client.open_tab("/")
     expect tab.texts(css(".called-off"))
@@ -80,7 +77,7 @@ test "a helper whose lift is called off is told not to go, until its time is ove
 test "a helper who is asked about a new time is still told that the old one is off" with test_tabs {
   play(() => {
     firm = open_firm()
-    id = bo_has_accepted(firm)
+    id = firm.morning(:accepted).lift
     firm.ann.release(id)
     firm.ann.move(id, "10:50", 15)
     firm.ann.ask(id, firm.bo)
@@ -93,11 +90,9 @@ test "a helper who is asked about a new time is still told that the old one is o
 
 test "a helper who is booked again for the same lift isn't told not to go" with test_tabs {
   play(() => {
-    firm = open_firm()
-    first = bo_has_accepted(firm)
-    job_id = firm.dee.send(Server.board.show(monday)).requests[0].job_id
-    firm.ann.cancel(first)
-    again = firm.ann.post(job_id, "10:30", 15, load: "Boiler")
+    Morning { firm, anns_job, lift, .. } = open_firm().morning(:accepted)
+    firm.ann.cancel(lift)
+    again = firm.ann.post(anns_job, "10:30", 15, load: "Boiler")
     firm.ann.ask(again, firm.bo)
     firm.bo.accept(again)
     tab = firm.bo.client.open_tab("/")
@@ -108,7 +103,7 @@ test "a helper who is booked again for the same lift isn't told not to go" with 
 test "one who is booked to help someone else then is still told" {
   play(() => {
     firm = open_firm()
-    firm.ann.cancel(bo_has_accepted(firm))
+    firm.ann.cancel(firm.morning(:accepted).lift)
     cys = firm.cy.post(firm.book(firm.cy, firm.mill, "08:00-12:00"), "10:30", 15)
     firm.cy.ask(cys, firm.bo)
     firm.bo.accept(cys)
@@ -119,7 +114,7 @@ test "one who is booked to help someone else then is still told" {
 test "a detour that grows while it's on the screen takes a second press" with test_tabs {
   play(() => {
     firm = open_firm()
-    _ = bo_is_asked(firm)
+    _ = firm.morning(:asked)
     tab = firm.bo.client.open_tab("/")
     set_drive(firm.dee, firm.mill, firm.ridge, 20, 40)
     wait(5s)

@@ -2,7 +2,6 @@
 import calls { Edit }
 import test_tabs { css }
 import server/scenarios { checkpoint, wait }
-import ./commitments { bo_has_accepted }
 import ./helpers {
   Firm, asking, is_one_saying, lifts_of, mail_to, monday, once_mail_has_gone, open_firm, refusal,
   set_drive, tuesday, usual_shift,
@@ -18,9 +17,7 @@ with scenarios
 
 // Bo has accepted Ann's lift at 10:30, and Cy is being asked about another at 11:30.
 fn ann_has_two_lifts(firm: Firm) {
-  _ = bo_has_accepted(firm)
-  job_id = firm.dee.send(Server.board.show(monday)).requests[0].job_id
-  firm.ann.ask(firm.ann.post(job_id, "11:30", 15), firm.cy)
+  firm.ann.ask(firm.ann.post(firm.morning(:accepted).anns_job, "11:30", 15), firm.cy)
 }
 
 // This tries both ways of leaving.
@@ -71,7 +68,7 @@ test "a helper who is let go that way keeps the minutes that they've worked" {
     ann_leaves(firm)
     entries = firm.bo.client.send(Server.my_day.show(none)).itinerary.entries
     expect entries.map(it => it.span.text())
-      == ["8:00–10:00 AM", "10:30–10:40 AM", "11:30 AM–2:00 PM"]
+      == ["8:00–10:00 AM", "10:30–10:40 AM", "11:30 AM–1:30 PM"]
   })
 }
 
@@ -96,7 +93,7 @@ test "their helpers on later days are released too, and nobody else's" {
 test "a helper who was to go on from that lift hears what becomes of the next" {
   play(() => {
     firm = open_firm()
-    _ = bo_has_accepted(firm)
+    _ = firm.morning(:accepted)
 
     // From Harbor, the first of these is a drive that Bo should have begun by now, at 10:20.
     (direct, lifts, news) = each(
@@ -119,7 +116,7 @@ test "a helper who was to go on from that lift hears what becomes of the next" {
 test "nobody can be asked to help them until they have a shift again" with test_tabs {
   play(() => {
     firm = open_firm()
-    (id, shift) = (bo_has_accepted(firm), some(usual_shift(firm.harbor)))
+    (id, shift) = (firm.morning(:accepted).lift, some(usual_shift(firm.harbor)))
     _ = firm.dee.send(Server.crew.set_shift(firm.ann.id, Edit.of(shift, none)))
     expect lifts_of(firm, firm.bo).is_empty()
 

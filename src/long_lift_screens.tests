@@ -1,8 +1,7 @@
 // Staying on, as each person's page shows it.
 import test_tabs { css }
 import server/scenarios { kill, start, wait }
-import ./helpers { day_of, history_of, stage_of, wait_until }
-import ./long_lifts { Morning, usual_morning }
+import ./helpers { Morning, day_of, history_of, open_firm, stage_of, wait_until }
 import ./main { play }
 
 with scenarios, test_tabs
@@ -12,7 +11,7 @@ const stay = "Stay 10 more minutes"
 test "one press shows the new end on every open page, and it lasts" {
   set_time_limit(3m)
   play(() => {
-    Morning { firm, lift, .. } = usual_morning()
+    Morning { firm, lift, .. } = open_firm().morning(:accepted)
     wait_until("10:40")
     (bo, ann) = (firm.bo.client.open_tab("/"), firm.ann.client.open_tab("/"))
     (request, board) = (firm.ann.client.open_tab("/requests/{lift}"), firm.dee.open_tab("/board"))
@@ -40,7 +39,7 @@ test "one press shows the new end on every open page, and it lasts" {
 
 test "a press on a second phone counts for the end that it shows" {
   play(() => {
-    Morning { firm, lift, .. } = usual_morning()
+    Morning { firm, lift, .. } = open_firm().morning(:accepted)
     wait_until("10:40")
     (first, second) = (firm.bo.client.open_tab("/"), firm.bo.client.open_tab("/"))
     second.set_network(:late_request(2s))
@@ -58,7 +57,7 @@ test "a press on a second phone counts for the end that it shows" {
 
 test "a phone that has heard of the change adds another 10 minutes with one press" {
   play(() => {
-    Morning { firm, .. } = usual_morning()
+    Morning { firm, .. } = open_firm().morning(:accepted)
     wait_until("10:40")
     (first, second) = (firm.bo.client.open_tab("/"), firm.bo.client.open_tab("/"))
     first.click(stay)
@@ -78,7 +77,7 @@ test "a phone that has heard of the change adds another 10 minutes with one pres
 
 test "a press adds 10 minutes once, whatever the network does" {
   play(() => {
-    Morning { firm, .. } = usual_morning()
+    Morning { firm, .. } = open_firm().morning(:accepted)
     wait_until("10:40")
     bo = firm.bo.client.open_tab("/")
     bo.set_network(each(:lost_request(1), :lost_reply(1), :repeat(5s)))
@@ -92,7 +91,7 @@ test "a press adds 10 minutes once, whatever the network does" {
 test "only the helper is shown the button, from when the lift has begun until it's over" {
   set_time_limit(3m)
   play(() => {
-    Morning { firm, lift, .. } = usual_morning()
+    Morning { firm, lift, .. } = open_firm().morning(:accepted)
     wait_until("10:30")
     bo = firm.bo.client.open_tab("/")
     expect not bo.is_visible(stay) and bo.is_visible("Back out of Furnace")
@@ -122,7 +121,7 @@ test "only the helper is shown the button, from when the lift has begun until it
 
 test "other requests go by the new end, and a question that's waiting is left as it is" {
   play(() => {
-    Morning { firm, .. } = usual_morning()
+    Morning { firm, .. } = open_firm().morning(:accepted)
     cys_job = firm.book(firm.cy, firm.mill, "10:00-12:00")
     wait_until("10:35")
     id = firm.cy.post(cys_job, "10:55", 10)

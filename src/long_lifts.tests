@@ -2,8 +2,9 @@ import calls { Edit }
 import server/scenarios { TestClient, checkpoint, set_peer, wait }
 import ./crew { ShiftForm }
 import ./helpers {
-  Firm, at, book_helper, day_of, history_of, is_one_saying, mail_to, monday, once_mail_has_gone,
-  open_firm, refusal, releasing, report, stage_of, staying, until, usual_shift, wait_until,
+  Firm, Morning, at, book_helper, day_of, history_of, is_one_saying, mail_to, monday,
+  once_mail_has_gone, open_firm, refusal, releasing, report, stage_of, staying, until, usual_shift,
+  wait_until,
 }
 import ./main { play }
 import ./board
@@ -11,20 +12,6 @@ import ./inbox
 import ./shortlist
 
 with scenarios
-
-pub data Morning { firm: Firm, anns_job: Text, lift: Text }
-
-// Bo has accepted Ann's lift in Mill from 10:30 to 10:45. He has to leave by 11:10 for Ridge.
-pub fn usual_morning() -> Morning {
-  firm = open_firm()
-  _ = firm.book(firm.bo, firm.harbor, "08:00-10:00")
-  _ = firm.book(firm.bo, firm.ridge, "11:30-13:30")
-  anns_job = firm.book(firm.ann, firm.mill, "08:00-12:00")
-  lift = firm.ann.post(anns_job, "10:30", 15)
-  firm.ann.ask(lift, firm.bo)
-  firm.bo.accept(lift)
-  Morning { firm, anns_job, lift }
-}
 
 // Returns why a press is refused, having checked that it changes nothing.
 fn refused(firm: Firm, who: TestClient, id: Str, shown_end: Str) -> Text {
@@ -36,7 +23,7 @@ fn refused(firm: Firm, who: TestClient, id: Str, shown_end: Str) -> Text {
 
 test "staying on makes the lift end 10 minutes later, moves no job and mails nobody" {
   play(() => {
-    Morning { firm, lift, .. } = usual_morning()
+    Morning { firm, lift, .. } = open_firm().morning(:accepted)
     wait_until("10:40")
     since = once_mail_has_gone()
     firm.bo.client.send(staying(lift, "10:45"))
@@ -49,7 +36,7 @@ test "staying on makes the lift end 10 minutes later, moves no job and mails nob
 
 test "a helper can stay on again, and the lift is over at its new end" {
   play(() => {
-    Morning { firm, lift, .. } = usual_morning()
+    Morning { firm, lift, .. } = open_firm().morning(:accepted)
     wait_until("10:31")
     firm.bo.client.send(staying(lift, "10:45"))
     wait_until("10:54")
@@ -67,7 +54,7 @@ test "a helper can stay on again, and the lift is over at its new end" {
 
 test "only its helper can stay on, during the lift, and for the end that they were shown" {
   play(() => {
-    Morning { firm, lift, .. } = usual_morning()
+    Morning { firm, lift, .. } = open_firm().morning(:accepted)
     wait_until("10:30")
     expect refused(firm, firm.bo.client, lift, "10:45") == "That lift hasn't begun."
     wait_until("10:40")
@@ -89,7 +76,7 @@ test "only its helper can stay on, during the lift, and for the end that they we
 
 test "someone who has only been asked can't stay on" {
   play(() => {
-    Morning { firm, anns_job, .. } = usual_morning()
+    Morning { firm, anns_job, .. } = open_firm().morning(:accepted)
     id = firm.ann.post(anns_job, "10:30", 15)
     firm.ann.ask(id, firm.cy)
     wait_until("10:40")
@@ -101,7 +88,7 @@ const not_until_five_to = "You can't stay until 10:55 AM."
 
 test "a helper can't stay so long that they'd be late for their next job" {
   play(() => {
-    Morning { firm, lift, .. } = usual_morning()
+    Morning { firm, lift, .. } = open_firm().morning(:accepted)
     (hours, reason) = each<(Text, Text)>(
       ("11:15-11:25", ""),
       ("11:14-11:25", "{not_until_five_to} It would now make you 1 min late for your next stop."),
@@ -116,7 +103,7 @@ test "a helper can't stay so long that they'd be late for their next job" {
 
 test "another lift that the helper has accepted never gives way" {
   play(() => {
-    Morning { firm, anns_job, lift } = usual_morning()
+    Morning { firm, anns_job, lift, .. } = open_firm().morning(:accepted)
     cys_job = firm.book(firm.cy, firm.mill, "10:00-12:00")
     (job, starts, reason) = each<(Text, Text, Text)>(
       (cys_job, "10:55", "It would now make you 5 min late for your next stop."),
@@ -130,7 +117,7 @@ test "another lift that the helper has accepted never gives way" {
 
 test "a lift can't outlast its job, until a later end has been reported" {
   play(() => {
-    Morning { firm, anns_job, lift } = usual_morning()
+    Morning { firm, anns_job, lift, .. } = open_firm().morning(:accepted)
     report(firm.ann.client, anns_job, until("10:54"))
     wait_until("10:40")
     expect refused(firm, firm.bo.client, lift, "10:45")
@@ -169,7 +156,7 @@ test "a helper can't stay past their shift, or past midnight" {
 
 test "a report that cuts a longer lift short keeps the minutes that were worked" {
   play(() => {
-    Morning { firm, anns_job, lift } = usual_morning()
+    Morning { firm, anns_job, lift, .. } = open_firm().morning(:accepted)
     wait_until("10:40")
     firm.bo.client.send(staying(lift, "10:45"))
     wait_until("10:50")
@@ -187,7 +174,7 @@ test "a report that cuts a longer lift short keeps the minutes that were worked"
 
 test "a helper who stayed on and is let go is told so until the new end" {
   play(() => {
-    Morning { firm, lift, .. } = usual_morning()
+    Morning { firm, lift, .. } = open_firm().morning(:accepted)
     wait_until("10:40")
     firm.bo.client.send(staying(lift, "10:45"))
     wait_until(each("10:41", "10:54"))
@@ -207,7 +194,7 @@ fn notices(firm: Firm) -> List<Text> {
 
 test "staying on isn't taken for a no, but backing out afterward is" {
   play(() => {
-    Morning { firm, lift, .. } = usual_morning()
+    Morning { firm, lift, .. } = open_firm().morning(:accepted)
     _ = firm.book(firm.cy, firm.ridge, "08:00-13:00")
     wait_until("10:31")
     firm.bo.client.send(staying(lift, "10:45"))
@@ -226,7 +213,7 @@ test "staying on isn't taken for a no, but backing out afterward is" {
 
 test "mail that was held up still goes once the helper has stayed on, with the new end" {
   play(() => {
-    Morning { firm, anns_job, .. } = usual_morning()
+    Morning { firm, anns_job, .. } = open_firm().morning(:accepted)
     wait_until("10:05")
     set_peer("smtp", :down)
     id = book_helper(firm, anns_job, "10:21", 30, firm.cy)

@@ -5,8 +5,9 @@ import test_tabs { css }
 import server/scenarios { Checkpoint, kill, set_peer, start, wait }
 import ./crew { ShiftForm }
 import ./helpers {
-  Firm, at, book_helper, history_of, is_one_saying, job_form, mail_to, monday, once_mail_has_gone,
-  open_firm, report, set_drive, stage_of, staying, until, usual_shift, wait_until,
+  Firm, Morning, at, book_helper, history_of, is_one_saying, job_form, mail_to, monday,
+  once_mail_has_gone, open_firm, report, set_drive, stage_of, staying, until, usual_shift,
+  wait_until,
 }
 import ./main { play }
 import ./board
@@ -17,17 +18,11 @@ with scenarios
 
 const bo_cannot = "Bo can no longer make it. You still need a helper at 10:30–10:45 AM"
 
-fn ann_asks_bo(firm: Firm) -> Text {
-  id = firm.post_anns_lift()
-  firm.ann.ask(id, firm.bo)
-  id
-}
-
 test "a technician gets one mail when the colleague whom they asked takes another lift"
     with test_tabs {
   play(() => {
     firm = open_firm()
-    id = ann_asks_bo(firm)
+    id = firm.morning(:asked, ridge: []).lift
     since = once_mail_has_gone()
     _ = book_helper(firm, firm.book(firm.cy, firm.ridge, "08:00-12:00"), "10:35", 15, firm.bo)
     letters = mail_to("ann", since)
@@ -44,7 +39,7 @@ test "a technician gets one mail when the colleague whom they asked takes anothe
 test "so they do when a dispatcher's change leaves no time for their lift" {
   play(() => {
     firm = open_firm()
-    _ = ann_asks_bo(firm)
+    _ = firm.morning(:asked, ridge: [])
     (since, usual) = (once_mail_has_gone(), usual_shift(firm.harbor))
     match each("job", "drive", "shift", "report", "time zone") {
       "job" => _ = firm.book(firm.bo, firm.harbor, "10:59-12:00")
@@ -68,7 +63,7 @@ test "so they do when a dispatcher's change leaves no time for their lift" {
 test "or when that colleague stays on at another lift" {
   play(() => {
     firm = open_firm()
-    _ = ann_asks_bo(firm)
+    _ = firm.morning(:asked, ridge: [])
     cys = book_helper(firm, firm.book(firm.cy, firm.harbor, "08:00-12:00"), "10:05", 5, firm.bo)
     wait_until("10:06")
     since = once_mail_has_gone()
@@ -79,18 +74,14 @@ test "or when that colleague stays on at another lift" {
 
 test "or when they call off the lift that he would have come from, even though they did it" {
   play(() => {
-    firm = open_firm()
-    first = ann_asks_bo(firm)
-    job_id = firm.dee.send(Server.board.show(monday)).requests[0].job_id
-    firm.bo.accept(first, extra_minutes: 25)
-    second = firm.ann.post(job_id, "10:45", 15)
-    firm.ann.ask(second, firm.bo)
+    Morning { firm, anns_job, lift, .. } = open_firm().morning(:accepted, ridge: [])
+    firm.ann.ask(firm.ann.post(anns_job, "10:45", 15), firm.bo)
 
     // From Harbor, he would have had to leave at 10:15.
     set_drive(firm.dee, firm.harbor, firm.mill, 15, 30)
     wait_until("10:20")
     since = once_mail_has_gone()
-    firm.ann.cancel(first)
+    firm.ann.cancel(lift)
     expect is_one_saying(mail_to("ann", since), bo_cannot.replace("10:30–10:45", "10:45–11:00"))
   })
 }
@@ -98,7 +89,7 @@ test "or when they call off the lift that he would have come from, even though t
 test "a change that still leaves time sends nothing, and nor does time passing" {
   play(() => {
     firm = open_firm()
-    id = ann_asks_bo(firm)
+    id = firm.morning(:asked, ridge: []).lift
     since = once_mail_has_gone()
     _ = firm.book(firm.bo, firm.harbor, "11:00-12:00")
     wait_until("10:20")
@@ -126,7 +117,7 @@ fn mail_once_relay_is_back(since: Checkpoint) -> List<Text> {
 test "held-up mail goes after a restart, and even once the lift has begun" {
   play(() => {
     firm = open_firm()
-    _ = ann_asks_bo(firm)
+    _ = firm.morning(:asked, ridge: [])
     (_, since) = hold_up_the_news(firm)
     kill()
     start([])
@@ -138,7 +129,7 @@ test "held-up mail goes after a restart, and even once the lift has begun" {
 test "it's dropped once the question fits again or is no longer waiting, or the lift is over" {
   play(() => {
     firm = open_firm()
-    id = ann_asks_bo(firm)
+    id = firm.morning(:asked, ridge: []).lift
     (in_the_way, since) = hold_up_the_news(firm)
     match each("fits", "fits, and time passes", "withdrawn", "put to Cy", "over") {
       "fits" => firm.delete(in_the_way)
@@ -161,7 +152,7 @@ test "it's dropped once the question fits again or is no longer waiting, or the 
 test "a question that stops fitting twice while mail is held up gets one mail" {
   play(() => {
     firm = open_firm()
-    _ = ann_asks_bo(firm)
+    _ = firm.morning(:asked, ridge: [])
     (in_the_way, since) = hold_up_the_news(firm)
     firm.delete(in_the_way)
     _ = firm.book(firm.bo, firm.harbor, "10:50-12:00")
@@ -178,7 +169,7 @@ test "whatever happens while the relay is down, she's mailed once, if the news s
   set_time_limit(10m)
   play(() => {
     firm = open_firm()
-    id = ann_asks_bo(firm)
+    id = firm.morning(:asked, ridge: []).lift
     since = once_mail_has_gone()
     set_peer("smtp", :down, optional: true)
 
@@ -224,7 +215,7 @@ test "two changes at once that each take the gap send one mail" {
   set_time_limit(3m)
   play(() => {
     firm = open_firm()
-    _ = ann_asks_bo(firm)
+    _ = firm.morning(:asked, ridge: [])
     since = once_mail_has_gone()
     forms = ["10:00-10:20", "10:50-12:00"].map(hours => job_form(firm.bo, firm.harbor, hours))
     simulate(only: [], () => {

@@ -1,6 +1,5 @@
 import test_tabs { css }
 import server/scenarios { wait }
-import ./commitments { bo_has_accepted }
 import ./helpers { job_form, open_firm, tuesday }
 import ./jobs { JobForm }
 import ./main { play }
@@ -74,9 +73,9 @@ test "a technician posts a request from a job that isn't over" with test_tabs {
 test "accepted help takes its place in the helper's day" with test_tabs {
   play(() => {
     firm = open_firm()
-    _ = bo_has_accepted(firm)
+    _ = firm.morning(:accepted)
     (bo, ann) = (firm.bo.client.open_tab("/"), firm.ann.client.open_tab("/"))
-    expect bo.texts(css(".appointment h2")) == ["Tune-up", "Help Ann: Furnace", "Tune-up"]
+    expect bo.texts(css(".appointment h2")) == ["Boiler", "Help Ann: Furnace", "Heat pump"]
     expect bo.texts(css(".drive"))[1..]
       == ["15 min drive, so leave by 10:15 AM", "20 min drive, so leave by 11:10 AM"]
     expect ann.texts(css(".stage")) == ["Bo is coming"]

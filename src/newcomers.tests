@@ -11,7 +11,8 @@ test "she keeps her rank and can be asked, and her card says that she hasn't joi
   play(() => {
     firm = open_firm()
     _ = invite_fay(firm)
-    tab = firm.ann.client.open_tab("/requests/{firm.post_anns_lift()}")
+    id = firm.morning(:posted, ridge: []).lift
+    tab = firm.ann.client.open_tab("/requests/{id}")
     expect tab.texts(css(".candidate .name")) == ["Fay", "Bo", "Cy"]
     expect tab.texts(css(".extra strong")) == ["+10 min", "+25 min", "+30 min"]
     expect tab.texts(css(".candidate:first-child .badge")) == ["Hasn't joined yet"]

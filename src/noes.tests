@@ -6,13 +6,11 @@ import ./main { play }
 
 with scenarios, test_tabs
 
-// Cy can't be at Ann's lift before 11:00, and Bo is due in Ridge at that time.
-fn bo_is_asked(firm: Firm, due_in_ridge: Str) -> Text {
-  _ = firm.book(firm.bo, firm.ridge, "{due_in_ridge}-13:30")
+// Cy can't be at Ann's lift before 11:00.
+fn firm_with_cy_busy() -> Firm {
+  firm = open_firm()
   _ = firm.book(firm.cy, firm.harbor, "08:00-10:45")
-  id = firm.post_anns_lift()
-  firm.ann.ask(id, firm.bo)
-  id
+  firm
 }
 
 fn move(tab: BrowserTab, starts: Str, minutes: Int = 15) {
@@ -26,8 +24,8 @@ const said_no = "Said no to this time"
 
 test "a colleague who declined or backed out isn't suggested once the lift has moved" {
   play(() => {
-    firm = open_firm()
-    (id, has_accepted) = (bo_is_asked(firm, "11:05"), each(false, true))
+    firm = firm_with_cy_busy()
+    (id, has_accepted) = (firm.morning(:asked, ridge: ["11:05-13:30"]).lift, each(false, true))
     if has_accepted { firm.bo.accept(id) }
     firm.bo.decline(id)
     tab = firm.ann.client.open_tab("/requests/{id}")
@@ -40,8 +38,8 @@ test "a colleague who declined or backed out isn't suggested once the lift has m
 
 test "their card remembers each time that they turned down, until they accept" {
   play(() => {
-    firm = open_firm()
-    id = bo_is_asked(firm, "11:30")
+    firm = firm_with_cy_busy()
+    id = firm.morning(:asked).lift
     firm.bo.decline(id)
     tab = firm.ann.client.open_tab("/requests/{id}")
     move(tab, "10:50")
@@ -66,8 +64,8 @@ test "their card remembers each time that they turned down, until they accept" {
 
 test "it says so while they're being asked again, but not for another length" {
   play(() => {
-    firm = open_firm()
-    id = bo_is_asked(firm, "11:30")
+    firm = firm_with_cy_busy()
+    id = firm.morning(:asked).lift
     firm.bo.decline(id)
     tab = firm.ann.client.open_tab("/requests/{id}")
     tab.click("Ask Bo")

@@ -1,6 +1,5 @@
 import test_tabs { css }
 import server/scenarios { wait }
-import ./answers { bo_is_asked }
 import ./helpers { accepting, moving, open_firm, refusal }
 import ./main { play }
 import ./matching { at_mill, chart, stop, workday }
@@ -44,7 +43,7 @@ test "a lift that was missed can be moved, and a no to the old time isn't shown 
     with scenarios, test_tabs {
   play(() => {
     firm = open_firm()
-    id = bo_is_asked(firm)
+    id = firm.morning(:asked).lift
     firm.bo.decline(id)
     wait(91m)
     tab = firm.ann.client.open_tab("/requests/{id}")
@@ -60,7 +59,7 @@ test "a lift that was missed can be moved, and a no to the old time isn't shown 
 test "nobody is held to a time that they weren't asked about" with scenarios {
   play(() => {
     (firm, has_accepted) = (open_firm(), each(false, true))
-    id = bo_is_asked(firm)
+    id = firm.morning(:asked).lift
     asked = firm.version(id)
     if has_accepted { firm.bo.accept(id) }
     later = moving(asked, "10:40", 15)

@@ -3,16 +3,16 @@ import calls { Edit, Seen }
 import test_tabs { css }
 import server/scenarios { kill, start, wait }
 import ./helpers {
-  Firm, at, book_helper, canceling, day_of, history_of, is_one_saying, lifts_of, mail_to, monday,
-  once_mail_has_gone, open_firm, refusal, refusal_of_report, report, set_drive, stage_of, tuesday,
-  until,
+  Firm, Morning, at, book_helper, canceling, day_of, history_of, is_one_saying, lifts_of, mail_to,
+  monday, once_mail_has_gone, open_firm, refusal, refusal_of_report, report, set_drive, stage_of,
+  tuesday, two_jobs, until,
 }
 import ./jobs { JobForm }
 import ./main { play }
-import ./reports { Day, tight_day }
 import ./board
 import ./inbox
 import ./shortlist
+import ./reports
 
 with scenarios
 
@@ -20,7 +20,7 @@ const ridge_as_booked: List<Text> = ["11:30 AM–1:30 PM", "1:45–3:00 PM"]
 
 test "a lift that still fits is kept, and one more minute releases it" with test_tabs {
   play(() => {
-    Day { firm, harbor_job, anns_lift, .. } = tight_day()
+    Morning { firm, harbor_job, lift, .. } = open_firm().morning(:accepted, ridge: two_jobs)
     since = once_mail_has_gone()
     report(firm.bo.client, harbor_job, :more(15))
     expect day_of(firm, firm.bo)
@@ -28,14 +28,14 @@ test "a lift that still fits is kept, and one more minute releases it" with test
     for name in ["ann", "bo", "cy", "dee"] { expect mail_to(name, since).is_empty() }
 
     shown = firm.bo.client.send(Server.reports.preview(harbor_job, until("10:16"))).effects
-    expect shown.lifts.map(it => it.id) == [anns_lift] and shown.jobs.is_empty()
-    expect stage_of(firm, anns_lift) is :covered
+    expect shown.lifts.map(it => it.id) == [lift] and shown.jobs.is_empty()
+    expect stage_of(firm, lift) is :covered
     report(firm.bo.client, harbor_job, until("10:16"))
     expect day_of(firm, firm.bo) == ["8:00–10:16 AM, booked 8:00–10:00 AM"] + ridge_as_booked
     expect is_one_saying(mail_to("ann", since), "You still need a helper at 10:30–10:45 AM")
     expect mail_to("bo", since).is_empty()
 
-    ann = firm.ann.client.open_tab("/requests/{anns_lift}")
+    ann = firm.ann.client.open_tab("/requests/{lift}")
     expect ann.texts(css(".history li:last-child span")) == ["Bo is running late, and can't come."]
     expect ann.texts(css(".best .name")) == ["Cy"]
       and ann.texts(css(".extra strong")) == ["+30 min"]
@@ -45,7 +45,7 @@ test "a lift that still fits is kept, and one more minute releases it" with test
 
 test "a dispatcher's report goes through where her edit is refused, and nothing moves back" {
   play(() => {
-    Day { firm, harbor_job, anns_lift, .. } = tight_day()
+    Morning { firm, harbor_job, lift, .. } = open_firm().morning(:accepted, ridge: two_jobs)
     form = copy firm.saved_job(harbor_job).form
     longer = Server.jobs.change(harbor_job, Edit.of(form, JobForm { ..form, ends: at("11:20") }))
     expect refusal(() => firm.dee.send(longer))
@@ -55,7 +55,7 @@ test "a dispatcher's report goes through where her edit is refused, and nothing 
     report(firm.dee, harbor_job, until("11:20"))
     expect is_one_saying(mail_to("bo", since), "Don't go: you're no longer helping Ann at 10:30")
     expect is_one_saying(mail_to("ann", since), "You still need a helper at 10:30–10:45 AM")
-    expect firm.bo.client.send(Server.inbox.show()).called_off.map(it => it.id) == [anns_lift]
+    expect firm.bo.client.send(Server.inbox.show()).called_off.map(it => it.id) == [lift]
     kill()
     start([])
     pushed: List<Text> = [
@@ -66,7 +66,7 @@ test "a dispatcher's report goes through where her edit is refused, and nothing 
 
     report(firm.bo.client, harbor_job, until("10:00"))
     expect day_of(firm, firm.bo) == ["8:00–10:00 AM"] + pushed
-    shown = firm.ann.client.send(Server.shortlist.show(anns_lift))
+    shown = firm.ann.client.send(Server.shortlist.show(lift))
     expect shown.request.stage is :needs_helper
     expect (shown.candidates[0].name, shown.candidates[0].trip.extra) == ("Bo", 5)
   })
@@ -74,7 +74,7 @@ test "a dispatcher's report goes through where her edit is refused, and nothing 
 
 test "a request on a pushed job moves only if it's left outside" {
   play(() => {
-    Day { firm, harbor_job, ridge_jobs, .. } = tight_day()
+    Morning { firm, harbor_job, ridge_jobs, .. } = open_firm().morning(:accepted, ridge: two_jobs)
     [first, second] = ["11:35", "13:00"].map(
       starts => book_helper(firm, ridge_jobs[0], starts, 15, firm.cy)
     ) else never
@@ -113,8 +113,8 @@ const too_late = "It's too late to change this job's end, because"
 
 test "a job's end can be reported after it has passed, until a later job is over" {
   play(() => {
-    Day { firm, harbor_job, anns_lift, .. } = tight_day()
-    firm.bo.decline(anns_lift)
+    Morning { firm, harbor_job, lift, .. } = open_firm().morning(:accepted, ridge: two_jobs)
+    firm.bo.decline(lift)
     match each("11:45", "1:29", "1:30") {
       "11:45" => {
         wait(165m)
@@ -141,12 +141,13 @@ test "a job's end can be reported after it has passed, until a later job is over
 
 test "it's too late once a lift after the job has begun, even if it was cut short" {
   play(() => {
-    Day { firm, harbor_job, anns_job, anns_lift, .. } = tight_day()
+    Morning { firm, harbor_job, anns_job, lift, .. } =
+      open_firm().morning(:accepted, ridge: two_jobs)
     wait(90m)
     _ = firm.bo.client.send(Server.reports.preview(harbor_job, :finished))
     wait(5m)
     match each("goes on", "backs out", "job deleted", "is over") {
-      "backs out" => firm.bo.decline(anns_lift)
+      "backs out" => firm.bo.decline(lift)
       "job deleted" => firm.dee.send(Server.jobs.delete(Seen.of(firm.saved_job(anns_job))))
       "is over" => wait(20m)
       else => {}
@@ -159,8 +160,9 @@ test "it's too late once a lift after the job has begun, even if it was cut shor
 
 test "so it is once they've had a hand on a later job, but not on this one" {
   play(() => {
-    Day { firm, harbor_job, ridge_jobs, anns_lift, .. } = tight_day()
-    firm.bo.decline(anns_lift)
+    Morning { firm, harbor_job, ridge_jobs, lift, .. } =
+      open_firm().morning(:accepted, ridge: two_jobs)
+    firm.bo.decline(lift)
     id = book_helper(firm, ridge_jobs[0], "11:35", 15, firm.cy)
     wait(160m)
     if each(true, false) { firm.cy.decline(id) }
@@ -211,7 +213,7 @@ fn edit_hours(firm: Firm, id: Str, starts: Str, ends: Str) {
 
 test "a job can run past the shift, but none past midnight" {
   play(() => {
-    Day { firm, harbor_job, .. } = tight_day()
+    Morning { firm, harbor_job, .. } = open_firm().morning(:accepted, ridge: two_jobs)
     past_midnight = "That would run a job past midnight. Each has to end by 11:59 PM."
     before = firm.dee.send(Server.board.show(monday))
     for end in ["20:30", "20:10"] {

@@ -3,14 +3,11 @@ import calls { Seen }
 import tasks
 import test_tabs { css }
 import server/scenarios { kill, start, wait }
-import ./answers { bo_is_asked }
 import ./helpers {
-  Firm, accepting, canceling, day_of, history_of, job_form, lifts_of, monday, open_firm, releasing,
-  set_drive, staying, until, wait_until,
+  Firm, Morning, accepting, canceling, day_of, history_of, job_form, lifts_of, monday, open_firm,
+  releasing, set_drive, staying, two_jobs, until, wait_until,
 }
-import ./long_lifts { Morning, usual_morning }
 import ./main { play }
-import ./reports { Day, tight_day }
 import ./summary { Trip }
 import ./drives
 import ./jobs
@@ -18,6 +15,7 @@ import ./inbox
 import ./people
 import ./board
 import ./shortlist
+import ./reports
 
 with scenarios
 
@@ -25,7 +23,7 @@ test "of three requests that are accepted at once for one gap, exactly one gets 
   set_time_limit(3m)
   play(() => {
     firm = open_firm()
-    anns = bo_is_asked(firm)
+    anns = firm.morning(:asked).lift
     cys_job = firm.book(firm.cy, firm.mill, "08:00-12:00")
     ids = [anns, firm.cy.post(cys_job, "10:35", 15), firm.cy.post(cys_job, "10:25", 15)]
     for id in ids[1..] { firm.cy.ask(id, firm.bo) }
@@ -47,7 +45,7 @@ test "a dispatcher booking a gap and a helper accepting it can't both succeed" {
   set_time_limit(3m)
   play(() => {
     firm = open_firm()
-    asked = firm.version(bo_is_asked(firm))
+    asked = firm.version(firm.morning(:asked).lift)
     booking = Server.jobs.add(job_form(firm.bo, firm.harbor, "10:00-10:20"))
     simulate(only: [], () => {
       replies = tasks.map_index(2, i => if i == 0 {
@@ -66,7 +64,7 @@ test "a helper who accepts just as their technician is disabled isn't left booke
   set_time_limit(3m)
   play(() => {
     firm = open_firm()
-    asked = firm.version(bo_is_asked(firm))
+    asked = firm.version(firm.morning(:asked).lift)
     simulate(only: [], () => {
       replies = tasks.map_index(2, i => if i == 0 {
         firm.dee.post_call(Server.people.set_disabled(firm.ann.id, true))
@@ -84,7 +82,7 @@ test "a helper who accepts just as their technician is disabled isn't left booke
 test "a report that races with an acceptance or another report saves only what was shown" {
   set_time_limit(3m)
   play(() => {
-    Day { firm, harbor_job, anns_job, .. } = tight_day()
+    Morning { firm, harbor_job, anns_job, .. } = open_firm().morning(:accepted, ridge: two_jobs)
     id = firm.ann.post(anns_job, "10:50", 10)
     firm.ann.ask(id, firm.bo)
     asked = firm.version(id)
@@ -112,7 +110,7 @@ test "a report that races with an acceptance or another report saves only what w
 test "a report is saved whole or not at all, even if the server crashes or its disk fails" {
   set_time_limit(5m)
   play(() => {
-    Day { firm, harbor_job, .. } = tight_day()
+    Morning { firm, harbor_job, .. } = open_firm().morning(:accepted, ridge: two_jobs)
     before = day_of(firm, firm.bo)
     shown = firm.bo.client.send(Server.reports.preview(harbor_job, until("11:20")))
     reporting = Server.reports.save(Seen.of(shown.effects), until("11:20"))
@@ -128,7 +126,7 @@ test "a report is saved whole or not at all, even if the server crashes or its d
 test "of two presses on the same end and an acceptance for those minutes, exactly one is saved" {
   set_time_limit(3m)
   play(() => {
-    Morning { firm, anns_job, lift } = usual_morning()
+    Morning { firm, anns_job, lift, .. } = open_firm().morning(:accepted)
     next = firm.ann.post(anns_job, "10:50", 10)
     firm.ann.ask(next, firm.bo)
     asked = firm.version(next)
@@ -154,7 +152,7 @@ test "of two presses on the same end and an acceptance for those minutes, exactl
 test "a helper can't stay on into a job that's booked, or an end that's reported, just then" {
   set_time_limit(3m)
   play(() => {
-    Morning { firm, anns_job, lift } = usual_morning()
+    Morning { firm, anns_job, lift, .. } = open_firm().morning(:accepted)
     wait_until("10:40")
     is_report = each(false, true)
     booking = Server.jobs.add(job_form(firm.bo, firm.mill, "10:55-11:05"))
@@ -177,7 +175,7 @@ test "a helper can't stay on into a job that's booked, or an end that's reported
 test "pressing again adds 10 minutes once, even if the server crashed or its disk failed" {
   set_time_limit(5m)
   play(() => {
-    Morning { firm, lift, .. } = usual_morning()
+    Morning { firm, lift, .. } = open_firm().morning(:accepted)
     wait_until("10:31")
     first = simulate(() => firm.bo.client.post_call(staying(lift, "10:45")))
     second = firm.bo.client.post_call(staying(lift, "10:45"))
@@ -192,7 +190,7 @@ test "pressing again adds 10 minutes once, even if the server crashed or its dis
 test "a technician who gives up on a colleague just as they accept is told so" with test_tabs {
   play(() => {
     firm = open_firm()
-    id = bo_is_asked(firm)
+    id = firm.morning(:asked).lift
     tab = firm.ann.client.open_tab("/requests/{id}")
     tab.set_network(:late_request(2s))
     tab.click("Ask Cy")
@@ -206,7 +204,7 @@ test "a technician who gives up on a colleague just as they accept is told so" w
 test "a late Stop asking doesn't release a helper who has accepted since" {
   play(() => {
     firm = open_firm()
-    id = bo_is_asked(firm)
+    id = firm.morning(:asked).lift
     stale = firm.version(id)
     firm.bo.accept(id)
     expect firm.ann.client.send(each(releasing(stale), canceling(stale))) fails e
@@ -234,7 +232,7 @@ test "an acceptance is saved once and lasts, even if the server crashes or its d
   set_time_limit(5m)
   play(() => {
     firm = open_firm()
-    id = bo_is_asked(firm)
+    id = firm.morning(:asked).lift
     asked = firm.version(id)
     _ = simulate(() => firm.bo.client.post_call(accepting(asked)))
     firm.bo.client.send(accepting(asked))

@@ -1,15 +1,14 @@
 // Reporting a job's end from the page.
 import test_tabs { css }
 import server/scenarios { wait }
-import ./helpers { book_helper, day_of, open_firm }
+import ./helpers { Morning, book_helper, day_of, open_firm, two_jobs }
 import ./main { play }
-import ./reports { Day, tight_day }
 
 with scenarios, test_tabs
 
 test "a technician adds 15 minutes, and then sees what one more would cost" {
   play(() => {
-    Day { firm, .. } = tight_day()
+    Morning { firm, .. } = open_firm().morning(:accepted, ridge: two_jobs)
     bo = firm.bo.client.open_tab("/")
     expect not bo.is_visible("Report the end of Heat pump") and bo.count(css(".booked")) == 0
     bo.click("Report the end of Boiler")
@@ -37,7 +36,7 @@ test "a technician adds 15 minutes, and then sees what one more would cost" {
 
 test "the requests that would move or be canceled are shown first" {
   play(() => {
-    Day { firm, ridge_jobs, .. } = tight_day()
+    Morning { firm, ridge_jobs, .. } = open_firm().morning(:accepted, ridge: two_jobs)
     _ = book_helper(firm, ridge_jobs[0], "11:35", 15, firm.cy)
     (bo, ann) = (firm.bo.client.open_tab("/"), firm.ann.client.open_tab("/"))
     bo.click("Report the end of Boiler")
@@ -60,7 +59,7 @@ test "the requests that would move or be canceled are shown first" {
 
 test "if what was shown has changed, it takes a second press" {
   play(() => {
-    Day { firm, .. } = tight_day()
+    Morning { firm, .. } = open_firm().morning(:accepted, ridge: two_jobs)
     bo = firm.bo.client.open_tab("/")
     bo.click("Report the end of Boiler")
     bo.type("Or at", "11:20")
@@ -105,7 +104,7 @@ test "Finished is the minute in which it's confirmed, and is saved once whatever
 
 test "a dispatcher reports from the board, which shows the booked times until she edits them" {
   play(() => {
-    Day { firm, .. } = tight_day()
+    Morning { firm, .. } = open_firm().morning(:accepted, ridge: two_jobs)
     dee = firm.dee.open_tab("/board")
     dee.click("Boiler, 8:00–10:00 AM, Harbor")
     dee.click("Report the end")
@@ -133,7 +132,7 @@ test "a dispatcher reports from the board, which shows the booked times until sh
 
 test "the dialog fits a phone" {
   play(() => {
-    Day { firm, .. } = tight_day()
+    Morning { firm, .. } = open_firm().morning(:accepted, ridge: two_jobs)
     bo = firm.bo.client.open_tab("/")
     bo.resize(360, 740)
     bo.click("Report the end of Boiler")

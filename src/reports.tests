@@ -3,8 +3,8 @@ import calls { Edit }
 import test_tabs { css }
 import server/scenarios { TestClient, wait }
 import ./helpers {
-  Firm, at, book_helper, day_of, is_one_saying, mail_to, monday, once_mail_has_gone, open_firm,
-  refusal_of_report, report, set_drive, stage_of, tuesday, until,
+  Morning, at, book_helper, day_of, is_one_saying, mail_to, monday, once_mail_has_gone, open_firm,
+  refusal_of_report, report, set_drive, stage_of, tuesday, two_jobs, until,
 }
 import ./jobs { JobForm }
 import ./main { play }
@@ -14,32 +14,9 @@ import ./summary { Stage }
 
 with scenarios
 
-pub data Day {
-  firm: Firm,
-  harbor_job: Text,
-  ridge_jobs: List<Text>,
-  anns_job: Text,
-  anns_lift: Text,
-}
-
-// Bo has a job in Harbor and two in Ridge, and has accepted Ann's lift in Mill at 10:30.
-pub fn tight_day() -> Day {
-  firm = open_firm()
-  harbor_job = firm.book(firm.bo, firm.harbor, "08:00-10:00", title: "Boiler")
-  ridge_jobs: List<Text> = [
-    firm.book(firm.bo, firm.ridge, "11:30-13:30", title: "Heat pump"),
-    firm.book(firm.bo, firm.ridge, "13:45-15:00", title: "Ducts"),
-  ]
-  anns_job = firm.book(firm.ann, firm.mill, "08:00-12:00", title: "Furnace swap")
-  anns_lift = firm.ann.post(anns_job, "10:30", 15)
-  firm.ann.ask(anns_lift, firm.bo)
-  firm.bo.accept(anns_lift)
-  Day { firm, harbor_job, ridge_jobs, anns_job, anns_lift }
-}
-
 test "someone who finishes early can help at once" with test_tabs {
   play(() => {
-    Day { firm, harbor_job, anns_job, .. } = tight_day()
+    Morning { firm, harbor_job, anns_job, .. } = open_firm().morning(:accepted, ridge: two_jobs)
     wait(20m)
     ann = firm.ann.client.open_tab("/requests/{firm.ann.post(anns_job, "09:35", 15)}")
     expect ann.texts(css(".cannot li")) == ["Bo Has an appointment then"]
@@ -60,7 +37,7 @@ test "someone who finishes early can help at once" with test_tabs {
 
 test "finishing cancels each request that would run past the end, and keeps the help that was given" {
   play(() => {
-    Day { firm, anns_job, anns_lift, .. } = tight_day()
+    Morning { firm, anns_job, lift, .. } = open_firm().morning(:accepted, ridge: two_jobs)
     later = firm.ann.post(anns_job, "11:30", 15)
     firm.ann.ask(later, firm.cy)
     (since_nine, job, stage, bos_stop) = each<(Duration, Text, Stage, Text)>(
@@ -72,11 +49,11 @@ test "finishing cancels each request that would run past the end, and keeps the 
     since = once_mail_has_gone()
     shown = firm.ann.client.send(Server.reports.preview(anns_job, :finished))
     expect shown.effects.requests.map(it => it.id)
-      == if stage is :done { [later] } else { [anns_lift, later] }
+      == if stage is :done { [later] } else { [lift, later] }
 
     report(firm.ann.client, anns_job, :finished)
     expect day_of(firm, firm.ann) == ["{job}, booked 8:00 AM–12:00 PM"]
-    expect stage_of(firm, anns_lift) == stage and stage_of(firm, later) is :canceled
+    expect stage_of(firm, lift) == stage and stage_of(firm, later) is :canceled
     expect firm.cy.client.send(Server.inbox.show()).questions.is_empty()
     expect day_of(firm, firm.bo)[1] == bos_stop
     expect is_one_saying(mail_to("bo", since), "Don't go") == (stage is :canceled)
@@ -86,7 +63,7 @@ test "finishing cancels each request that would run past the end, and keeps the 
 
 test "a helper who was to go on from a canceled lift hears what becomes of the next" {
   play(() => {
-    Day { firm, anns_job, .. } = tight_day()
+    Morning { firm, anns_job, .. } = open_firm().morning(:accepted, ridge: two_jobs)
 
     // From Harbor, the first of these is a drive that Bo should have begun by now, at 10:20.
     (direct, stage, news) = each<(Int, Stage, Text)>(
@@ -105,7 +82,7 @@ test "a helper who was to go on from a canceled lift hears what becomes of the n
 
 test "a report is only for one's own job that has begun today, and not for a time that has passed" {
   play(() => {
-    Day { firm, harbor_job, ridge_jobs, .. } = tight_day()
+    Morning { firm, harbor_job, ridge_jobs, .. } = open_firm().morning(:accepted, ridge: two_jobs)
     (tomorrows, cys) = (
       firm.book(firm.bo, firm.harbor, "08:00-10:00", date: tuesday),
       firm.book(firm.cy, firm.harbor, "09:00-10:00"),

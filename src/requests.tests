@@ -72,7 +72,7 @@ test "yesterday's request can't be canceled" {
 test "each step makes the screens that showed the request out of date, by one revision" {
   play(() => {
     firm = open_firm()
-    id = firm.post_anns_lift()
+    id = firm.morning(:posted, ridge: []).lift
     steps = ["move", "ask", "decline", "ask", "accept", "release", "ask", "leave", "cancel"]
     for i, step in steps {
       expect firm.version(id).revision == i + 1

@@ -1,8 +1,6 @@
 import calls { Edit }
 import test_tabs { css }
 import server/scenarios { wait }
-import ./answers { bo_is_asked }
-import ./commitments { bo_has_accepted }
 import ./crew { ShiftForm }
 import ./helpers { hire, open_firm, set_drive, usual_shift }
 import ./main { play }
@@ -61,7 +59,7 @@ test "a colleague who is off that day is said to be, and one who has no shift is
 test "when one colleague declines, the next is put forward" with test_tabs {
   play(() => {
     firm = open_firm()
-    id = bo_is_asked(firm)
+    id = firm.morning(:asked).lift
     tab = firm.ann.client.open_tab("/requests/{id}")
     expect tab.is_visible("Waiting for Bo") and not tab.is_visible("Ask Bo")
     firm.bo.decline(id)
@@ -87,7 +85,7 @@ test "a request shows when the colleague who was asked stops fitting, and when i
     with test_tabs {
   play(() => {
     firm = open_firm()
-    tab = firm.dee.open_tab("/requests/{bo_is_asked(firm)}")
+    tab = firm.dee.open_tab("/requests/{firm.morning(:asked).lift}")
     set_drive(firm.dee, firm.mill, firm.ridge, 20, none)
     wait(5s)
     expect tab.is_visible("No longer fits Bo") and tab.is_visible("Their drive isn't on the chart")
@@ -101,7 +99,7 @@ test "a request shows when the colleague who was asked stops fitting, and when i
 test "a helper is released, and then the request is canceled" with test_tabs {
   play(() => {
     firm = open_firm()
-    tab = firm.ann.client.open_tab("/requests/{bo_has_accepted(firm)}")
+    tab = firm.ann.client.open_tab("/requests/{firm.morning(:accepted).lift}")
     tab.click("Release Bo")
     tab.click("Release them")
     tab.click("Ask Bo")

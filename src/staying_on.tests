@@ -2,23 +2,16 @@
 import calls { Seen }
 import test_tabs { css }
 import server/scenarios
-import ./commitments { bo_has_accepted }
-import ./helpers { Firm, is_one_saying, mail_to, monday, once_mail_has_gone, open_firm, set_drive }
+import ./helpers { is_one_saying, mail_to, monday, once_mail_has_gone, open_firm, set_drive }
 import ./main { play }
 import ./board
 
 with scenarios, test_tabs
 
-// Returns Ann's job, where Bo has accepted a lift from 10:30 to 10:45.
-fn bos_first_lift(firm: Firm) -> Text {
-  _ = bo_has_accepted(firm)
-  firm.dee.send(Server.board.show(monday)).requests[0].job_id
-}
-
 test "a helper can stay on for a second lift, with no drive" {
   play(() => {
     firm = open_firm()
-    id = firm.ann.post(bos_first_lift(firm), "10:45", 15, load: "Boiler")
+    id = firm.ann.post(firm.morning(:accepted).anns_job, "10:45", 15, load: "Boiler")
     ann = firm.ann.client.open_tab("/requests/{id}")
     expect ann.texts(css(".candidate .name")) == ["Bo", "Cy"]
     expect ann.texts(css(".extra strong")) == ["+0 min", "+30 min"]
@@ -42,7 +35,7 @@ test "a helper can stay on for a second lift, with no drive" {
 test "a helper can come early for another lift on the same job" {
   play(() => {
     firm = open_firm()
-    id = firm.ann.post(bos_first_lift(firm), "10:15", 15)
+    id = firm.ann.post(firm.morning(:accepted).anns_job, "10:15", 15)
     ann = firm.ann.client.open_tab("/requests/{id}")
     expect ann.texts(css(".best .name")) == ["Bo"]
     expect ann.texts(css(".best .extra strong")) == ["+0 min"]
@@ -54,7 +47,7 @@ test "a helper can come early for another lift on the same job" {
 test "a time that's suggested can follow straight on from a lift on the same job" {
   play(() => {
     firm = open_firm()
-    id = firm.ann.post(bos_first_lift(firm), "10:35", 15)
+    id = firm.ann.post(firm.morning(:accepted).anns_job, "10:35", 15)
     ann = firm.ann.client.open_tab("/requests/{id}")
     expect ann.texts(css(".other-time strong")) == ["10:15–10:30 AM", "10:45–11:00 AM"]
     expect ann.texts(css(".other-time small"))[1] == "Bo could come, with 0 min of extra driving"
@@ -64,7 +57,7 @@ test "a time that's suggested can follow straight on from a lift on the same job
 test "another job in the same district still takes its drive" {
   play(() => {
     firm = open_firm()
-    _ = bo_has_accepted(firm)
+    _ = firm.morning(:accepted)
     id = firm.cy.post(firm.book(firm.cy, firm.mill, "08:00-12:00"), "10:45", 15)
     cy = firm.cy.client.open_tab("/requests/{id}")
     expect cy.texts(css(".cannot small"))
@@ -76,7 +69,7 @@ test "a helper who was to stay on is mailed when to leave if the first lift is c
   play(() => {
     firm = open_firm()
     set_drive(firm.dee, firm.mill, firm.mill, 5, none)
-    id = firm.ann.post(bos_first_lift(firm), "10:45", 15)
+    id = firm.ann.post(firm.morning(:accepted).anns_job, "10:45", 15)
     firm.ann.ask(id, firm.bo)
     firm.bo.accept(id, extra_minutes: 0, leave_by: "10:45")
 

@@ -51,7 +51,7 @@ fn start_story() -> Story {
   _ = firm.book(fay, firm.mill, "08:00-10:45")
   _ = firm.book(firm.bo, firm.harbor, "11:25-13:30")
   for hours in ["08:00-10:40", "12:20-13:00"] { _ = firm.book(firm.cy, firm.ridge, hours) }
-  id = firm.post_anns_lift()
+  id = firm.morning(:posted, ridge: []).lift
   Story { firm, fay, invitation: code, id }
 }
 

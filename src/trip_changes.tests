@@ -2,8 +2,6 @@ import calls { Edit, Seen }
 import test_tabs
 import server/scenarios { Checkpoint, checkpoint, set_peer, wait }
 import ./account { signed_in }
-import ./answers { bo_is_asked }
-import ./commitments { bo_has_accepted }
 import ./helpers {
   Firm, is_one_saying, mail_to, monday, once_mail_has_gone, open_firm, set_drive, tuesday,
   usual_shift,
@@ -28,7 +26,7 @@ fn change_anns_job(firm: Firm, make_edit: fn(edit JobForm)) {
 test "a helper is mailed an earlier time to leave, but not a later one" {
   play(() => {
     firm = open_firm()
-    _ = bo_has_accepted(firm)
+    _ = firm.morning(:accepted)
     var since = once_mail_has_gone()
     set_drive(firm.dee, firm.harbor, firm.mill, 15, 28)
     expect is_one_saying(mail_to("bo", since), "leave by 10:02 AM to help Ann at 10:30–10:45 AM")
@@ -43,7 +41,7 @@ test "a helper is mailed an earlier time to leave, but not a later one" {
 test "a helper is mailed that the address has changed, and finds it only on their page" {
   play(() => {
     firm = open_firm()
-    id = bo_is_asked(firm)
+    id = firm.morning(:asked).lift
     change_anns_job(firm, form => { form.address = "12 Elm St" })
     firm.bo.accept(id)
     var since = once_mail_has_gone()
@@ -92,7 +90,7 @@ test "whatever makes a later day's start earlier, the mail gives it and leads to
 test "a time to leave is mailed until the lift begins, and an address until it's over" {
   play(() => {
     firm = open_firm()
-    _ = bo_has_accepted(firm)
+    _ = firm.morning(:accepted)
     (since_nine, times, addresses) = each((90m, 1, 1), (91m, 0, 1), (104m, 0, 1), (105m, 0, 0))
     wait(since_nine)
     since = checkpoint()
@@ -107,7 +105,7 @@ test "a time to leave is mailed until the lift begins, and an address until it's
 test "nobody is mailed about a trip that they changed themselves, or have only been asked to make" {
   play(() => {
     firm = open_firm()
-    id = bo_is_asked(firm)
+    id = firm.morning(:asked).lift
     has_accepted = each(false, true)
     if has_accepted { firm.bo.accept(id) }
     signed_in("admin").send(Server.people.set_role(firm.bo.id, :dispatcher))
@@ -122,7 +120,7 @@ test "nobody is mailed about a trip that they changed themselves, or have only b
 test "held-up mail gives the time to leave as it stands, and is dropped once it's no use" {
   play(() => {
     firm = open_firm()
-    id = bo_has_accepted(firm)
+    id = firm.morning(:accepted).lift
     since = once_mail_has_gone()
     set_peer("smtp", :down)
     set_drive(firm.dee, firm.harbor, firm.mill, 15, 28)

@@ -1,6 +1,5 @@
 import calls { Seen }
 import server/scenarios { Checkpoint, checkpoint, set_peer, wait }
-import ./answers { bo_is_asked }
 import ./helpers { asking, canceling, is_one_saying, mail_to, open_firm, set_drive }
 import ./main { play }
 import ./people
@@ -11,7 +10,7 @@ test "each side is mailed what the other does, and nobody what they did themselv
   play(() => {
     firm = open_firm()
     var since = checkpoint()
-    id = bo_is_asked(firm)
+    id = firm.morning(:asked).lift
     expect is_one_saying(mail_to("bo", since), "Ann needs a hand at 10:30–10:45 AM")
     expect mail_to("bo", since)[0].contains("March 1, in Mill") and mail_to("ann", since).is_empty()
 
@@ -39,7 +38,7 @@ test "mail that's held up is dropped if it's stale, but a helper still hears not
   play(() => {
     firm = open_firm()
     set_peer("smtp", :down)
-    id = bo_is_asked(firm)
+    id = firm.morning(:asked).lift
     firm.bo.accept(id)
     firm.ann.release(id)
     firm.ann.ask(id, firm.cy)
@@ -58,7 +57,7 @@ test "mail that's held up until it's too late to act on is dropped" {
   play(() => {
     firm = open_firm()
     set_peer("smtp", :down)
-    id = bo_is_asked(firm)
+    id = firm.morning(:asked).lift
     has_declined = each(false, true)
     if has_declined { firm.bo.decline(id) }
 
@@ -74,7 +73,7 @@ test "mail that's held up until it's too late to act on is dropped" {
 test "a technician hears that their helper backed out, even if a dispatcher has moved on since" {
   play(() => {
     firm = open_firm()
-    id = bo_is_asked(firm)
+    id = firm.morning(:asked).lift
     firm.bo.accept(id)
     wait(5s)
     set_peer("smtp", :down)
@@ -92,7 +91,7 @@ test "a technician hears that their helper backed out, even if a dispatcher has 
 test "a helper who backs out of one lift is mailed if that costs them another" {
   play(() => {
     firm = open_firm()
-    first = bo_is_asked(firm)
+    first = firm.morning(:asked).lift
     firm.bo.accept(first)
     set_drive(firm.dee, firm.harbor, firm.ridge, 30, 90)
     second = firm.cy.post(firm.book(firm.cy, firm.ridge, "08:00-12:00"), "11:05", 10)
@@ -109,7 +108,7 @@ test "a helper who backs out of one lift is mailed if that costs them another" {
 test "someone who has been disabled gets no more mail" {
   play(() => {
     firm = open_firm()
-    firm.bo.accept(bo_is_asked(firm))
+    firm.bo.accept(firm.morning(:asked).lift)
     wait(5s)
     since = checkpoint()
     firm.dee.send(Server.people.set_disabled(firm.bo.id, true))

@@ -15,11 +15,11 @@ import ./crew
 
 with scenarios
 
-data Morning { firm: Firm, anns_job: Text, anns_lift: Text, cys_lift: Text }
+data DueInRidge { firm: Firm, anns_job: Text, anns_lift: Text, cys_lift: Text }
 
 // Bo is in Harbor until 10:00, and has accepted Ann's lift in Ridge from 10:30 to 11:00. Cy needs a
 // hand in Harbor from 10:50 to 11:05.
-fn bo_is_due_in_ridge() -> Morning {
+fn bo_is_due_in_ridge() -> DueInRidge {
   firm = open_firm()
   _ = firm.book(firm.bo, firm.harbor, "08:00-10:00")
   form = job_form(firm.ann, firm.ridge, "08:00-12:00", title: "Hale's furnace")
@@ -29,14 +29,14 @@ fn bo_is_due_in_ridge() -> Morning {
   firm.ann.ask(anns_lift, firm.bo)
   firm.bo.accept(anns_lift, extra_minutes: 55, leave_by: "10:00")
   cys_lift = firm.cy.post(firm.book(firm.cy, firm.harbor, "08:00-12:00"), "10:50", 15)
-  Morning { firm, anns_job, anns_lift, cys_lift }
+  DueInRidge { firm, anns_job, anns_lift, cys_lift }
 }
 
 const bos_day_with_a_stop: List<Text> = ["8:00–10:00 AM · Harbor", "10:30–10:40 AM · Ridge"]
 
 test "a helper who is released during a lift goes on from there" with test_tabs {
   play(() => {
-    Morning { firm, anns_lift, cys_lift, .. } = bo_is_due_in_ridge()
+    DueInRidge { firm, anns_lift, cys_lift, .. } = bo_is_due_in_ridge()
     wait(100m)
     since = once_mail_has_gone()
     firm.ann.release(anns_lift)
@@ -63,7 +63,7 @@ test "a helper who is released during a lift goes on from there" with test_tabs 
 
 test "that stop outlasts its request, and a restart" with test_tabs {
   play(() => {
-    Morning { firm, anns_lift, .. } = bo_is_due_in_ridge()
+    DueInRidge { firm, anns_lift, .. } = bo_is_due_in_ridge()
     wait(100m)
     firm.ann.release(anns_lift)
     firm.ann.move(anns_lift, "10:45", 15)
@@ -82,7 +82,7 @@ test "that stop outlasts its request, and a restart" with test_tabs {
 test "a helper who is released before a minute of the lift has passed has no such stop"
     with test_tabs {
   play(() => {
-    Morning { firm, anns_lift, cys_lift, .. } = bo_is_due_in_ridge()
+    DueInRidge { firm, anns_lift, cys_lift, .. } = bo_is_due_in_ridge()
     wait(each(80m, 90m))
     firm.ann.release(anns_lift)
     expect firm.bo.client.open_tab("/").texts(css(".when")) == ["8:00–10:00 AM · Harbor"]
@@ -101,7 +101,7 @@ fn bos_visits(firm: Firm) -> List<Text> {
 
 test "the stop stays on the board, whatever ended the lift" with test_tabs {
   play(() => {
-    Morning { firm, anns_job, anns_lift, .. } = bo_is_due_in_ridge()
+    DueInRidge { firm, anns_job, anns_lift, .. } = bo_is_due_in_ridge()
     wait(100m)
     match each("backed out", "canceled", "job deleted", "disabled", "off the crew") {
       "backed out" => firm.bo.decline(anns_lift)
@@ -126,7 +126,7 @@ test "the stop stays on the board, whatever ended the lift" with test_tabs {
 
 test "it stays when the helper is released because they could no longer go on" {
   play(() => {
-    Morning { firm, cys_lift, .. } = bo_is_due_in_ridge()
+    DueInRidge { firm, cys_lift, .. } = bo_is_due_in_ridge()
     _ = firm.book(firm.bo, firm.mill, "12:00-13:00")
     firm.cy.move(cys_lift, "11:30", 15)
     firm.cy.ask(cys_lift, firm.bo)
@@ -142,7 +142,7 @@ test "it stays when the helper is released because they could no longer go on" {
 test "one request can be cut short twice, and its stops show no customer even while he's booked"
     with test_tabs {
   play(() => {
-    Morning { firm, anns_lift, .. } = bo_is_due_in_ridge()
+    DueInRidge { firm, anns_lift, .. } = bo_is_due_in_ridge()
     wait(100m)
     firm.ann.release(anns_lift)
     firm.ann.move(anns_lift, "10:45", 15)
@@ -162,7 +162,7 @@ test "one request can be cut short twice, and its stops show no customer even wh
 
 test "no job is booked over the stop, and it doesn't follow its job to another district" {
   play(() => {
-    Morning { firm, anns_job, anns_lift, .. } = bo_is_due_in_ridge()
+    DueInRidge { firm, anns_job, anns_lift, .. } = bo_is_due_in_ridge()
     wait(100m)
     firm.ann.cancel(anns_lift)
     expect refusal(() => firm.book(firm.bo, firm.ridge, "10:39-11:00"))

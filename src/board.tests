@@ -2,7 +2,7 @@ import calls { Seen }
 import test_tabs { BrowserTab, css }
 import server/scenarios
 import ./account { signed_in }
-import ./helpers { open_firm, tuesday }
+import ./helpers { Morning, open_firm, tuesday, wait_until }
 import ./main { play }
 import ./people
 
@@ -120,5 +120,22 @@ test "help that was given is still counted and drawn after the helper has left" 
     tab = firm.dee.open_tab("/board")
     expect tab.texts(css(".stats dd")) == ["1", "0", "0", "1"] and tab.is_visible("Cy helped")
     expect drawn(tab, "Cy", ".help") == [(630, 645)]
+  })
+}
+
+test "a lift that was cut short or missed is listed, but no longer counted" with test_tabs {
+  play(() => {
+    Morning { firm, lift, .. } = open_firm().morning(:accepted, ridge: [])
+    _ = firm.cy.post(firm.book(firm.cy, firm.harbor, "08:00-12:00"), "10:35", 15)
+    wait_until("10:35")
+    before = firm.dee.open_tab("/board")
+    expect before.texts(css(".stats dd")) == ["3", "1", "0", "1"]
+    before.close()
+
+    wait_until("10:40")
+    firm.ann.release(lift)
+    after = firm.dee.open_tab("/board")
+    expect after.texts(css(".stats dd")) == ["3", "0", "0", "0"]
+    expect after.texts(css(".stage")) == ["Cut short", "Nobody came"]
   })
 }

@@ -2,7 +2,7 @@
 import calls { Edit, Seen }
 import tasks
 import test_tabs { css }
-import server/scenarios { Checkpoint, kill, set_peer, start, wait }
+import server/scenarios { Checkpoint, checkpoint, kill, set_peer, start, wait }
 import ./crew { ShiftForm }
 import ./helpers {
   Firm, Morning, at, book_helper, history_of, is_one_saying, job_form, mail_to, monday,
@@ -98,6 +98,52 @@ test "a change that still leaves time sends nothing, and nor does time passing" 
     // It's too late for him by now, so this isn't what stops him.
     _ = firm.book(firm.bo, firm.harbor, "10:25-10:50")
     expect mail_to("ann", since).is_empty()
+  })
+}
+
+test "a question that fits again sends nothing, and is mailed afresh if it stops again"
+    with test_tabs {
+  play(() => {
+    Morning { firm, lift, .. } = open_firm().morning(:asked, ridge: [])
+    since = once_mail_has_gone()
+    in_the_way = firm.book(firm.bo, firm.harbor, "10:59-12:00")
+    first = mail_to("ann", since)
+    expect is_one_saying(first, bo_cannot)
+
+    firm.delete(in_the_way)
+    expect firm.ann.client.open_tab("/requests/{lift}").texts(css(".stage")) == ["Waiting for Bo"]
+    expect mail_to("ann", since) == first
+
+    again = checkpoint()
+    _ = firm.book(firm.bo, firm.harbor, "10:59-12:00")
+    expect is_one_saying(mail_to("ann", again), bo_cannot) and mail_to("bo", since).is_empty()
+  })
+}
+
+test "a drive that's taken off the chart stops a question from fitting" with test_tabs {
+  play(() => {
+    Morning { firm, lift, .. } = open_firm().morning(:asked, ridge: [])
+    since = once_mail_has_gone()
+    set_drive(firm.dee, firm.harbor, firm.mill, 15, none)
+    expect is_one_saying(mail_to("ann", since), bo_cannot)
+    expect firm.ann.client.open_tab("/requests/{lift}").texts(css(".stage"))
+      == ["No longer fits Bo"]
+    expect firm.bo.client.open_tab("/")
+      .has_text(css(".question"), "One of the drives that you'd make has no time on the chart.")
+  })
+}
+
+test "a question to someone who leaves the crew is withdrawn, and has only the mail for that"
+    with test_tabs {
+  play(() => {
+    Morning { firm, lift, .. } = open_firm().morning(:asked, ridge: [])
+    since = once_mail_has_gone()
+    leaving = Edit.of(some(usual_shift(firm.harbor)), none)
+    _ = firm.dee.send(Server.crew.set_shift(firm.bo.id, leaving))
+    letters = mail_to("ann", since)
+    expect is_one_saying(letters, "You still need a helper at 10:30–10:45 AM")
+    expect not letters[0].contains("can no longer make it")
+    expect firm.ann.client.open_tab("/requests/{lift}").texts(css(".stage")) == ["Needs a helper"]
   })
 }
 

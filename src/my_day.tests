@@ -1,6 +1,6 @@
 import test_tabs { css }
 import server/scenarios { wait }
-import ./helpers { job_form, open_firm, tuesday }
+import ./helpers { Morning, job_form, open_firm, tuesday, wait_until }
 import ./jobs { JobForm }
 import ./main { play }
 import ./people { invited }
@@ -67,6 +67,17 @@ test "a technician posts a request from a job that isn't over" with test_tabs {
     tab.click("Cancel it")
     tab.click("My day")
     expect tab.count(css(".request-link")) == 0
+  })
+}
+
+test "the form offers a time with half an hour's notice, as far as the job allows" with test_tabs {
+  play(() => {
+    Morning { firm, .. } = open_firm().morning(:posted, ridge: [])
+    (now, offered) = each(("09:01", "09:45"), ("11:20", "11:45"))
+    wait_until(now)
+    tab = firm.ann.client.open_tab("/")
+    tab.click("Ask for a hand with Furnace swap")
+    expect tab.value("When") == offered and tab.value("Minutes needed") == "15"
   })
 }
 

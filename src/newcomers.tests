@@ -6,7 +6,7 @@ import ./main { play }
 
 with scenarios
 
-test "she keeps her rank and can be asked, and her card says that she hasn't joined"
+test "she keeps her rank and is put forward, and her card says that she hasn't joined"
     with test_tabs {
   play(() => {
     firm = open_firm()
@@ -16,7 +16,7 @@ test "she keeps her rank and can be asked, and her card says that she hasn't joi
     expect tab.texts(css(".candidate .name")) == ["Fay", "Bo", "Cy"]
     expect tab.texts(css(".extra strong")) == ["+10 min", "+25 min", "+30 min"]
     expect tab.texts(css(".candidate:first-child .badge")) == ["Hasn't joined yet"]
-    expect tab.count(css(".candidate .badge")) == 1
+    expect tab.count(css(".candidate .badge")) == 1 and tab.texts(css(".best .name")) == ["Fay"]
 
     tab.click("Ask Fay")
     expect tab.is_visible("Waiting for Fay")

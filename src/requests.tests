@@ -1,5 +1,9 @@
+import test_tabs { css }
 import server/scenarios { wait }
-import ./helpers { at, canceling, job_form, open_firm, refusal, tuesday }
+import ./helpers {
+  Morning, at, canceling, history_of, job_form, mail_to, once_mail_has_gone, open_firm, refusal,
+  tuesday,
+}
 import ./jobs { JobForm, SavedJob }
 import ./main { play }
 import ./districts
@@ -88,5 +92,21 @@ test "each step makes the screens that showed the request out of date, by one re
     }
 
     expect firm.version(id).revision == steps.size + 1
+  })
+}
+
+test "a move withdraws the question, unless it's to the time that the request has" with test_tabs {
+  play(() => {
+    Morning { firm, lift, .. } = open_firm().morning(:asked, ridge: [])
+    (since, history) = (once_mail_has_gone(), history_of(firm, lift))
+    firm.ann.move(lift, "10:30", 15)
+    ann = firm.ann.client.open_tab("/requests/{lift}")
+    expect ann.texts(css(".stage")) == ["Waiting for Bo"] and history_of(firm, lift) == history
+
+    firm.ann.move(lift, "10:30", 20)
+    ann.reload()
+    expect ann.texts(css(".stage")) == ["Needs a helper"]
+    expect firm.bo.client.open_tab("/").count(css(".question")) == 0
+    expect mail_to("bo", since).is_empty()
   })
 }

@@ -146,3 +146,20 @@ test "held-up mail gives the time to leave as it stands, and is dropped once it'
     }
   })
 }
+
+test "an earlier time to leave and a new address that are both held up each get their mail" {
+  play(() => {
+    firm = open_firm()
+    _ = firm.morning(:accepted, ridge: [])
+    since = once_mail_has_gone()
+    set_peer("smtp", :down)
+    set_drive(firm.dee, firm.harbor, firm.mill, 15, 25)
+    change_anns_job(firm, form => { form.address = "98 Oak St" })
+    set_peer("smtp", :ok)
+    wait(15m)
+    letters = mail_to("bo", since)
+    expect letters.size == 2
+    expect letters.count(letter => letter.contains("leave by 10:05 AM")) == 1
+    expect letters.count(letter => letter.contains("The address has changed")) == 1
+  })
+}

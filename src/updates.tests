@@ -1,8 +1,13 @@
 import calls { Seen }
+import calls { Edit }
+import test_tabs { css }
 import server/scenarios { Checkpoint, checkpoint, set_peer, wait }
-import ./helpers { asking, canceling, is_one_saying, mail_to, open_firm, set_drive }
+import ./helpers {
+  Morning, asking, canceling, is_one_saying, mail_to, once_mail_has_gone, open_firm, set_drive,
+}
 import ./main { play }
 import ./people
+import ./districts
 
 with scenarios
 
@@ -114,5 +119,29 @@ test "someone who has been disabled gets no more mail" {
     firm.dee.send(Server.people.set_disabled(firm.bo.id, true))
     expect mail_to("bo", since).is_empty()
     expect is_one_saying(mail_to("ann", since), "You still need a helper")
+  })
+}
+
+test "when someone else is asked instead, only they are told" with test_tabs {
+  play(() => {
+    Morning { firm, lift, .. } = open_firm().morning(:asked, ridge: [])
+    since = once_mail_has_gone()
+    firm.ann.ask(lift, firm.cy)
+    expect is_one_saying(mail_to("cy", since), "Ann needs a hand at 10:30–10:45 AM")
+    expect mail_to("bo", since).is_empty()
+    expect firm.bo.client.open_tab("/").count(css(".question, .called-off")) == 0
+  })
+}
+
+test "mail that's held up gives the district's name as it is when the mail goes" {
+  play(() => {
+    firm = open_firm()
+    set_peer("smtp", :down)
+    _ = firm.morning(:asked, ridge: [])
+    _ = firm.dee.send(Server.districts.rename(firm.mill, Edit.of("Mill", "Millbrook")))
+    since = once_mail_has_gone()
+    set_peer("smtp", :ok)
+    wait(5m)
+    expect is_one_saying(mail_to("bo", since), "March 1, in Millbrook")
   })
 }

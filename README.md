@@ -92,7 +92,7 @@ The tests include races, lost replies and crashes. They also generate mornings, 
 
 ## Finding your way
 
-- src/matching.stet is the matcher, and src/schedule.stet feeds it. src/state.stet has the saved data and names its rules, which src/rules.stet spells out. src/access.stet says who may see what. src/visits.stet has what's left of a lift that was cut short. src/long_lifts.stet lets a helper stay on. src/reports.stet previews and saves a report, and src/retiming.stet moves the jobs for it. src/updates.stet sends the mail, src/trip_changes.stet finds the helpers whose trip has changed, and src/misfits.stet the questions that have stopped fitting. Most other files in src/ are what one screen calls.
+- src/matching.stet is the matcher, and src/schedule.stet feeds it. src/state.stet has the saved data and names its rules, which src/rules.stet spells out. src/access.stet says who may see what. src/visits.stet has what's left of a lift that was cut short. src/long_lifts.stet lets a helper stay on. src/reports.stet previews and saves a report, and src/retiming.stet moves the jobs for it. src/updates.stet queues the mail, src/trip_changes.stet finds the helpers whose trip has changed, and src/misfits.stet the questions that have stopped fitting. Most other files in src/ are what one screen calls.
 - The files in src/ whose names end in _spec state what's proved, and are never built. Those that end in _proofs have the steps that some mutations need.
 - site/ is the page, which starts at site/src/app.stet. share/ is used by both.
 - src/busy_day.tests sets up a realistic day, for screenshots with `stet eval`.

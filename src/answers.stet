@@ -9,8 +9,8 @@ import ./matching { Detour, Obstacle }
 import ./request { Version }
 import ./schedule
 import ./state { State }
+import ./steps
 import ./summary
-import ./updates
 
 pub type Reason = request.Reason
 
@@ -37,7 +37,7 @@ export mutation accept(user: User, edit db: State, edit tx: Tx, seen: Seen<Offer
     leave_by: trip.leave_by,
   })
 
-  updates.record(edit db, edit tx, id, saved, :accepted)
+  steps.record(edit db, edit tx, id, saved, :accepted)
   proof commitments_proofs.accepting_strands_nobody(old db, db, id, now)
 }
 
@@ -60,7 +60,7 @@ export mutation decline(
   }
 
   before = copy db
-  updates.record(edit db, edit tx, id, saved, step)
+  steps.record(edit db, edit tx, id, saved, step)
   prove only_calls_off(before, db, db.clock(tx.now))
   commitments.release_stranded(before, edit db, edit tx)
 }

@@ -14,7 +14,7 @@ import ./request { Need, Request }
 import ./schedule
 import ./schedule_spec { has_no_double_booking, only_frees }
 import ./state { State }
-import ./updates
+import ./steps
 import ./visits { Visit }
 import ./visits_spec { only_cuts_short }
 
@@ -123,7 +123,7 @@ pub fn release_stranded(before: State, edit db: State, edit tx: Tx) {
     spec so_far = db
     saved = db.requests.get(commitment.id) else panic("it has just been found")
     :accepted(helper_id) = saved.status else panic("only accepted help can be stranded")
-    updates.record(edit db, edit tx, commitment.id, saved, :stranded(helper_id))
+    steps.record(edit db, edit tx, commitment.id, saved, :stranded(helper_id))
     proof visits_spec.call_offs_add_up(old db, so_far, db, now)
     prove if is_call_off { are_releases_needed(before, old db, db) } by {
       visits_spec.call_offs_add_up(before, old db, so_far, now)
@@ -175,6 +175,6 @@ pub fn release_all_of(edit db: State, edit tx: Tx, person_id: Str) {
     invariant every i in 0..done { db.requests.row(theirs[i].0)?.status == some(:open) }
 
     helper_id = request.helper_id() else panic("only those with a helper were kept")
-    updates.record(edit db, edit tx, id, request, :released(helper_id))
+    steps.record(edit db, edit tx, id, request, :released(helper_id))
   }
 }

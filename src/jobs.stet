@@ -14,8 +14,8 @@ import ./request { Request, Version }
 import ./schedule
 import ./schedule_spec { are_lifts_within_jobs, has_no_double_booking }
 import ./state { Address, Job, JobNotes, JobTitle, State, Worksheet }
+import ./steps
 import ./trip_changes
-import ./updates
 import ./visits_spec { only_cuts_short }
 
 pub data JobForm {
@@ -97,7 +97,7 @@ export mutation delete(staff: Staff, edit db: State, edit tx: Tx, seen: Seen<Sav
     invariant every i in 0..done { db.requests.row(standing[i].0)?.status == some(:canceled) }
 
     check_not_done(db, tx.now, request)
-    updates.record(edit db, edit tx, request_id, request, :canceled)
+    steps.record(edit db, edit tx, request_id, request, :canceled)
   }
 
   db.jobs.remove(id)

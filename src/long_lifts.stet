@@ -10,7 +10,7 @@ import ./long_lifts_spec { can_stay_on, has_stayed_on }
 import ./schedule
 import ./schedule_spec { are_lifts_within_jobs, has_no_double_booking }
 import ./state { State }
-import ./updates
+import ./steps
 
 const added_minutes = 10
 
@@ -57,7 +57,7 @@ export mutation stay_on(user: User, edit db: State, edit tx: Tx, seen: Seen<Lift
     )
   }
 
-  updates.record(edit db, edit tx, id, saved, :stayed_on)
+  steps.record(edit db, edit tx, id, saved, :stayed_on)
   proof commitments_proofs.staying_on_strands_nobody(old db, db, id, now)
 }
 

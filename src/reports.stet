@@ -13,6 +13,7 @@ import ./request { Need, Request }
 import ./retiming
 import ./schedule_spec { has_no_double_booking }
 import ./state { Job, State }
+import ./steps
 import ./updates
 import ./visits_spec { only_cuts_short }
 
@@ -129,14 +130,14 @@ fn move_or_cancel(edit db: State, edit tx: Tx, id: Str, saved: Request, new_time
     and request.status == (if new_time is none { :canceled } else { :open })
     and request.need == Need { ..saved.need, span: new_time else saved.need.span }
 
-  span = new_time else return updates.record(edit db, edit tx, id, saved, :canceled)
+  span = new_time else return steps.record(edit db, edit tx, id, saved, :canceled)
   if saved.helper_id() is some(helper_id) {
-    updates.record(edit db, edit tx, id, saved, :released(helper_id))
+    steps.record(edit db, edit tx, id, saved, :released(helper_id))
   }
 
   var open = db.requests.get(id) else panic("no request is ever removed")
   open.need.span = span
-  updates.record(edit db, edit tx, id, open, :moved)
+  steps.record(edit db, edit tx, id, open, :moved)
 }
 
 // Each list is in order of time.

@@ -10,7 +10,7 @@ import ./commitments_spec { only_calls_off }
 import ./request { Need, Request, Version }
 import ./schedule
 import ./state { Job, State }
-import ./updates
+import ./steps
 
 pub type Load = request.Load
 pub type LiftMinutes = Int where 1 <= it < 1440, "Say how many minutes it will take."
@@ -70,7 +70,7 @@ export mutation move(
   span = span_in(db.job_of(saved.need), now, starts, minutes)
   if span == saved.need.span { return }
   saved.need.span = span
-  updates.record(edit db, edit tx, id, saved, :moved)
+  steps.record(edit db, edit tx, id, saved, :moved)
 }
 
 // This takes the place of any question that's still waiting for an answer.
@@ -94,7 +94,7 @@ export mutation ask(user: User, edit db: State, edit tx: Tx, seen: Seen<Version>
     )
   }
 
-  updates.record(edit db, edit tx, id, saved, :asked(helper_id))
+  steps.record(edit db, edit tx, id, saved, :asked(helper_id))
 }
 
 // Takes back a question, or lets a helper go. The request is then open again.
@@ -105,7 +105,7 @@ export mutation release(user: User, edit db: State, edit tx: Tx, seen: Seen<Vers
   helper_id = saved.helper_id() else return
   seen.check_unchanged(saved.version(id))
   before = copy db
-  updates.record(edit db, edit tx, id, saved, :released(helper_id))
+  steps.record(edit db, edit tx, id, saved, :released(helper_id))
   prove only_calls_off(before, db, db.clock(tx.now))
   commitments.release_stranded(before, edit db, edit tx)
 }
@@ -117,7 +117,7 @@ export mutation cancel(user: User, edit db: State, edit tx: Tx, seen: Seen<Versi
   check_can_change(saved, db.clock(tx.now))
   seen.check_unchanged(saved.version(id))
   before = copy db
-  updates.record(edit db, edit tx, id, saved, :canceled)
+  steps.record(edit db, edit tx, id, saved, :canceled)
   prove only_calls_off(before, db, db.clock(tx.now))
   commitments.release_stranded(before, edit db, edit tx)
 }

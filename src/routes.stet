@@ -19,7 +19,7 @@ import ./requests
 import ./reset
 import ./shortlist
 import ./state { database }
-import ./updates
+import ./update_mail
 
 // To keep one user from filling the server, add `calls_per_tenant` (`stet doc OVERLOAD`).
 pub fn config() -> http.Config {
@@ -49,7 +49,7 @@ pub fn add(edit router: backend.Router) {
   backend.add_sign_out(edit router, database)
   router.background(() => account_mail.send_codes(database))
   router.background(() => account_mail.send_links(database))
-  router.background(() => updates.send_all())
+  router.background(() => update_mail.send_all())
 }
 
 // Says who sent each request.

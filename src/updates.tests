@@ -2,10 +2,13 @@ import calls { Seen }
 import calls { Edit }
 import test_tabs { css }
 import server/scenarios { Checkpoint, checkpoint, set_peer, wait }
+import ../share/clock { Span }
 import ./helpers {
-  Morning, asking, canceling, is_one_saying, mail_to, once_mail_has_gone, open_firm, set_drive,
+  monday, Morning, asking, canceling, is_one_saying, mail_to, once_mail_has_gone, open_firm,
+  set_drive,
 }
 import ./main { play }
+import ./request { Need }
 import ./people
 import ./districts
 
@@ -144,4 +147,43 @@ test "mail that's held up gives the district's name as it is when the mail goes"
     wait(5m)
     expect is_one_saying(mail_to("bo", since), "March 1, in Millbrook")
   })
+}
+
+test "mail that an earlier release queued is read as the news that it was" {
+  span = Span { start: 630, end: 645 }
+  need = Need {
+    job_id: "job",
+    requester_id: "ann",
+    date: monday,
+    span,
+    district_id: "mill",
+    load: "Tank",
+  }
+
+  var request = Request { need }
+  for (step, actor_id) in [
+    (Step.posted, "ann"),
+    (:asked("bo"), "ann"),
+    (:accepted, "bo"),
+    (:released("bo"), "dee"),
+  ] {
+    request = request.after(step, actor_id, Clock.now())
+  }
+
+  (recipient_id, revision, more, news) = each<(Text, Int, Text, News)>(
+    ("bo", 2, "", :question),
+    ("bo", 2, `,"is_misfit":false`, :question),
+    ("ann", 2, `,"is_misfit":true`, :misfit),
+    ("ann", 3, `,"is_misfit":false`, :standing),
+    ("bo", 3, `,"trip_change":"earlier_start"`, :earlier_start),
+    ("bo", 3, `,"trip_change":"new_address","is_misfit":false`, :new_address),
+    ("bo", 4, `,"is_misfit":false`, :call_off),
+    ("ann", 4, "", :standing),
+  )
+  saved =
+    "\{\"request_id\":\"lift\",\"recipient_id\":\"{recipient_id}\",\"revision\":{revision}{more}}"
+  update = json.decode_saved<Update>(saved)
+  expect (update.request_id, update.recipient_id, update.revision)
+    == ("lift", recipient_id, revision)
+  expect update.news_about(request) == news
 }

@@ -1,5 +1,6 @@
 // Finds the helpers who have to hear that their trip has changed, though they're still booked.
 import server/backend { Tx }
+import ./changes
 import ./commitments
 import ./schedule
 import ./state { State }
@@ -8,7 +9,7 @@ import ./updates
 // This runs after every change, since so many can move a time to leave: a drive, a base, a job,
 // or another lift that's called off.
 pub fn mail_earlier_starts(before: State, after: State, edit tx: Tx) {
-  if not could_move_a_trip(before, after) { return }
+  if not changes.could_move_a_trip(before, after) { return }
 
   now = after.clock(tx.now)
   for (id, request) in commitments.upcoming(after, now) {
@@ -19,14 +20,6 @@ pub fn mail_earlier_starts(before: State, after: State, edit tx: Tx) {
       updates.tell_helper(edit tx, id, request, :earlier_start)
     }
   }
-}
-
-// Accepting a lift only moves the trips of whoever accepts it, so it's no news to anyone.
-fn could_move_a_trip(before: State, after: State) -> Bool {
-  not (after.drives.all_changes(before.drives, (_, _, _) => false)
-    and after.shifts.all_changes(before.shifts, (_, _, _) => false)
-    and after.jobs.all_changes(before.jobs, (_, _, _) => false)
-    and after.requests.all_old_rows(before.requests, was => was.status is not :accepted(_)))
 }
 
 pub fn mail_new_address(db: State, edit tx: Tx, job_id: Str) {

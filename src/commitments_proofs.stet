@@ -2,8 +2,8 @@
 import time { Date }
 import ../share/clock { Reading }
 import ./commitments_spec {
-  are_releases_needed, has_ended, has_lost_a_misfit, has_lost_a_stop, is_stranded, only_calls_off,
-  same_day_fits_the_same, same_stops_fit_the_same, strands_nobody,
+  are_releases_needed, has_ended, has_lost_an_unreachable_lift, has_lost_a_stop, is_stranded,
+  only_calls_off, same_day_fits_the_same, same_stops_fit_the_same, strands_nobody,
 }
 import ./fit_spec { can_help, chart, day_around, day_without_start, lift, would_have_fitted }
 import ./matching { Stop }
@@ -231,7 +231,7 @@ spec fn is_release(db: State, next: State, id: Text, now: Reading) -> Bool {
 }
 
 // Leaving out what starts with the lift, the day that's left is the day that was around it.
-proof fn released_lift_is_a_misfit(
+proof fn released_lift_is_unreachable(
   db: State,
   next: State,
   id: Text,
@@ -332,9 +332,9 @@ pub proof fn releasing_is_needed(
   :accepted(helper_id) = was.status else return
   date = was.need.date
   stranded_day_had_lost_a_stop(before, start, db, id, now, helper_id, date)
-  released_lift_is_a_misfit(db, next, id, now, helper_id, was.need)
+  released_lift_is_unreachable(db, next, id, now, helper_id, was.need)
   prove has_ended(start, next, id, helper_id, date)
-  prove has_lost_a_misfit(start, next, helper_id, date)
+  prove has_lost_an_unreachable_lift(start, next, helper_id, date)
   prove every other_id: Text {
     if start.requests.row(other_id) is some(other)
         and other.status is :accepted(other_helper)

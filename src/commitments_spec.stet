@@ -93,7 +93,12 @@ pub spec fn has_ended(before: State, after: State, id: Text, helper_id: Str, dat
 }
 
 // One of the lifts that have ended doesn't fit the helper's day as it's left.
-pub spec fn has_lost_a_misfit(before: State, after: State, helper_id: Str, date: Date) -> Bool {
+pub spec fn has_lost_an_unreachable_lift(
+  before: State,
+  after: State,
+  helper_id: Str,
+  date: Date,
+) -> Bool {
   any id: Text {
     has_ended(before, after, id, helper_id, date)
       and before.requests.row(id) is some(was)
@@ -106,7 +111,7 @@ pub spec fn is_knock_on(before: State, after: State, id: Text, user_id: Str) -> 
   before.requests.row(id) is some(was)
     and was.status is :accepted(helper_id)
     and after.requests.row(id)?.status == some(:open)
-    and has_lost_a_misfit(before, after, helper_id, was.need.date)
+    and has_lost_an_unreachable_lift(before, after, helper_id, was.need.date)
     and any own_id: Text {
       has_ended(before, after, own_id, helper_id, was.need.date)
         and before.requests.row(own_id)?.need.requester_id == user_id
@@ -124,7 +129,7 @@ pub spec fn are_releases_needed(before: State, start: State, db: State) -> Bool 
         and request.status is :open
         and request.need == was.need
         and has_lost_a_stop(before, start, helper_id, was.need.date)
-        and has_lost_a_misfit(start, db, helper_id, was.need.date))
+        and has_lost_an_unreachable_lift(start, db, helper_id, was.need.date))
   }
 }
 

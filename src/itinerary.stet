@@ -18,7 +18,7 @@ pub data Entry {
   title: Text,
   address: Text,
   notes: Text,
-  stays_on: Bool,  // The stop before was at the same job, so the drive is 0.
+  is_from_same_job: Bool,  // The stop before was at the same job, so the drive is 0.
   drive: Int?,  // From the stop before, or else from their base. It's none if that isn't known.
   leave_by: Int,  // When to set out on that drive.
   minutes_short: Int,  // How much longer that drive is than the gap before this.
@@ -77,7 +77,7 @@ fn entry_for(db: State, viewer: Viewer, stop: Stop, previous: Stop?, base_id: St
     title,
     address,
     notes,
-    stays_on: from is some(place) and place.is_same_job(stop.place),
+    is_from_same_job: from is some(place) and place.is_same_job(stop.place),
     drive,
     leave_by: max(0, stop.span.start - (drive else 0)),
     minutes_short: max(0, arrival - stop.span.start),
@@ -113,8 +113,8 @@ spec fn is_entry_for(entry: Entry, db: State, stop: Stop, previous: Stop?, base_
   (entry.id == stop.id and entry.kind == stop.kind and entry.span == stop.span)
     and entry.booked == (if stop.kind is :job { db.jobs.row(stop.id)?.booked } else { none })
     and db.districts.row(stop.place.district_id) == entry.district
-    and entry.stays_on
-      == (previous is some(last) and matching_spec.stays_at_job(last.place, stop.place))
+    and entry.is_from_same_job
+      == (previous is some(last) and matching_spec.are_at_same_job(last.place, stop.place))
     and (if previous is some(last) {
       entry.drive == matching_spec.drive_time(last.place, stop.place, db.travel())
     } else if base_id is some(base) {

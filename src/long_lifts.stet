@@ -1,4 +1,4 @@
-// A helper stays on when a lift runs long.
+// Staying on, which is the helper's press of "Stay 10 more minutes" when a lift runs long.
 import calls { Seen }
 import server/backend { Tx, User }
 import ../share/clock

@@ -64,14 +64,14 @@ spec fn reaches(to: Place, due_at: Int, lift: Lift, travel: Travel) -> Bool {
   drive_time(lift.place, to, travel) is some(drive) and due_at - drive >= lift.span.end
 }
 
-// Someone who stays at a job has no drive. Any other move takes the chart's time, even within a
-// district.
+// There's no drive between two stops at the same job. Any other move takes the chart's time, even
+// within a district.
 pub spec fn drive_time(from: Place, to: Place, travel: Travel) -> Int? {
-  if stays_at_job(from, to) { return 0 }
+  if are_at_same_job(from, to) { return 0 }
   travel.between(from.district_id, to.district_id)
 }
 
-pub spec fn stays_at_job(from: Place, to: Place) -> Bool {
+pub spec fn are_at_same_job(from: Place, to: Place) -> Bool {
   from.job_id is some(id) and to.job_id == id and to.district_id == from.district_id
 }
 

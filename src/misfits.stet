@@ -1,5 +1,5 @@
-// Finds the technicians who have to hear that the colleague whom they're waiting for can no longer
-// accept. The question itself stays as it is.
+// A misfit is a waiting question that has stopped fitting the day of the colleague who was asked.
+// This finds the technicians who have to hear of one. The question itself stays as it is.
 import server/backend { Tx }
 import ./changes
 import ./commitments

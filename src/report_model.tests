@@ -1,5 +1,5 @@
-// A slow model of a report, written from the ticket's words. It works from what the board shows,
-// and shares no code with the server.
+// A slow model of a report, written from "Reporting a job's end" in NOTES.md. It works from what
+// the board shows, and shares no code with the server.
 import ./board { Board }
 import ./drives { ChartRow }
 import ./itinerary { Entry, Itinerary }

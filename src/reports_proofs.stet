@@ -2,8 +2,8 @@
 import time { Date }
 import ../share/clock { Reading }
 import ./commitments_spec {
-  are_releases_needed, has_ended, has_lost_a_misfit, is_knock_on, is_stranded, is_to_come,
-  new_plans_leave_time, only_reopens, same_day_fits_the_same, strands_nobody,
+  are_releases_needed, has_ended, has_lost_an_unreachable_lift, is_knock_on, is_stranded,
+  is_to_come, new_plans_leave_time, only_reopens, same_day_fits_the_same, strands_nobody,
 }
 import ./fit_spec { can_help }
 import ./matching { Stop }
@@ -442,7 +442,7 @@ proof fn release_is_a_knock_on(
     }
   }
 
-  prove has_lost_a_misfit(before, after, helper_id, date)
+  prove has_lost_an_unreachable_lift(before, after, helper_id, date)
   prove every stop: Stop {
     if is_booked(retimed, helper_id, date, stop) and not is_booked(settled, helper_id, date, stop) {
       has_ended(before, after, stop.id, helper_id, date)

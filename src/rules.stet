@@ -97,10 +97,10 @@ fn is_knock_on(before: State, after: State, id: Str, user_id: Str) -> Bool {
   ended = ended_lifts(before, after, helper_id, was.need.date)
   after.requests.get(id)?.status == some(:open)
     and ended.any(((_, lift)) => lift.need.requester_id == user_id)
-    and has_a_misfit(after, helper_id, ended)
+    and has_an_unreachable_lift(after, helper_id, ended)
 }
 
-fn has_a_misfit(db: State, helper_id: Str, lifts: [(Text, Request)]) -> Bool {
+fn has_an_unreachable_lift(db: State, helper_id: Str, lifts: [(Text, Request)]) -> Bool {
   claim result or every lift in lifts { fit_spec.would_have_fitted(db, helper_id, lift.1.need) }
 
   lifts.any(((_, lift)) => not schedule.would_have_fitted(db, helper_id, lift.need))

@@ -19,7 +19,7 @@ pub data Candidate {
   name: Text,
   trip: Trip,
   is_asked: Bool,
-  has_declined: Bool,
+  said_no_to_this_time: Bool,
   has_joined: Bool,
 }
 
@@ -121,7 +121,7 @@ fn candidates(
     name: account.name_of(db, found.technician_id),
     trip: summary.trip(db, saved.need, found.detour),
     is_asked: saved.helper_id() == found.technician_id,
-    has_declined: saved.times_turned_down_by(found.technician_id).has(saved.need.span),
+    said_no_to_this_time: saved.times_turned_down_by(found.technician_id).has(saved.need.span),
     has_joined: account.has_joined(accounts, found.technician_id),
   })
 }

@@ -132,6 +132,7 @@ fn Story.check(self) {
   shown = @shown()
   expect shown.suggestions.map(it => (Int(it.span.start), it.name)) == @suggestions()
   fitting = Colleague.all.filter(who => @fits(who, @time.0))
-  expect shown.candidates.map(it => (it.name, it.trip.extra, it.has_joined, it.has_declined))
-    == fitting.map(who => (Text(who.label), who.extra, @has_joined(who), @noes.has((who, @time))))
+  expect shown.candidates.map(
+    it => (it.name, it.trip.extra, it.has_joined, it.said_no_to_this_time)
+  ) == fitting.map(who => (Text(who.label), who.extra, @has_joined(who), @noes.has((who, @time))))
 }

@@ -112,8 +112,8 @@ pub data Trip {
   to: Text,
   starts_at_base: Bool,
   ends_at_base: Bool,
-  is_already_there: Bool,  // Their stop before is at the same job.
-  stays_after: Bool,       // So is their next.
+  is_from_same_job: Bool,  // Their stop before is at the same job.
+  is_to_same_job: Bool,    // So is their next.
   there: Int,
   onward: Int,
   direct: Int,
@@ -130,8 +130,8 @@ pub fn trip(db: State, need: Need, detour: Detour) -> Trip {
     to: db.district_name(detour.to.place.district_id),
     starts_at_base: detour.from.is_base,
     ends_at_base: detour.to.is_base,
-    is_already_there: detour.from.place.is_same_job(need.place()),
-    stays_after: need.place().is_same_job(detour.to.place),
+    is_from_same_job: detour.from.place.is_same_job(need.place()),
+    is_to_same_job: need.place().is_same_job(detour.to.place),
     there: detour.there,
     onward: detour.onward,
     direct: detour.direct,
@@ -151,8 +151,8 @@ pub spec fn is_trip_for(trip: Trip, db: State, need: Need, detour: Detour) -> Bo
     and db.districts.row(detour.from.place.district_id) == trip.from
     and db.districts.row(detour.to.place.district_id) == trip.to
     and (trip.starts_at_base, trip.ends_at_base) == (detour.from.is_base, detour.to.is_base)
-    and trip.is_already_there == matching_spec.stays_at_job(detour.from.place, need.place())
-    and trip.stays_after == matching_spec.stays_at_job(need.place(), detour.to.place)
+    and trip.is_from_same_job == matching_spec.are_at_same_job(detour.from.place, need.place())
+    and trip.is_to_same_job == matching_spec.are_at_same_job(need.place(), detour.to.place)
 }
 
 // They can make the lift, and the trip is the one that the saved rows give them.

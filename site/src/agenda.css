@@ -1,6 +1,6 @@
 .agenda { margin: 0; padding: 0; list-style: none }
 .agenda > li { margin: 0 }
-.agenda > .stays-on { margin-top: .35rem }
+.agenda > .same-job { margin-top: .35rem }
 .over { opacity: .65 }
 
 .drive {

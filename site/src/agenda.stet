@@ -14,8 +14,8 @@ import ./request_parts { RequestLink }
 pub view Agenda(day: MyDay) {
   <ol class="agenda">
     for entry in day.itinerary.entries key (entry.id, entry.kind) {
-      <li class.over={is_over(day, entry)} class.stays-on={entry.stays_on}>
-        if not entry.stays_on {
+      <li class.over={is_over(day, entry)} class.same-job={entry.is_from_same_job}>
+        if not entry.is_from_same_job {
           <p class="drive" class.tight={entry.minutes_short > 0}>
             <Icon name={icons.truck}/>{drive_text(entry)}
           </p>

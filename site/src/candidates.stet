@@ -13,7 +13,7 @@ pub view Candidates(request: Summary, candidates: List<Candidate>, can_ask: Bool
   live next_to_ask = if request.stage is :waiting {
     none
   } else {
-    copy candidates.first_where(it => not it.has_declined)?.id
+    copy candidates.first_where(it => not it.said_no_to_this_time)?.id
   }
 
   <h2>"Who can help"</h2>
@@ -55,7 +55,7 @@ view CandidateCard(request: Summary, candidate: Candidate, is_best: Bool, can_as
       >
         if request.stage is :waiting {
           "Ask instead"
-        } else if candidate.has_declined {
+        } else if candidate.said_no_to_this_time {
           "Ask again"
         } else {
           "Ask"
@@ -69,7 +69,7 @@ view CandidateCard(request: Summary, candidate: Candidate, is_best: Bool, can_as
 fn notes_on(candidate: Candidate) -> List<Text> {
   var notes = List<Text>()
   if candidate.is_asked { notes.push("Asked, and hasn't answered yet") }
-  if candidate.has_declined { notes.push("Said no to this time") }
+  if candidate.said_no_to_this_time { notes.push("Said no to this time") }
   origin = if candidate.trip.starts_at_base { "base" } else { "last stop" }
   if notes.is_empty() { notes.push("Coming from their {origin}") }
   notes

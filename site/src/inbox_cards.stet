@@ -76,7 +76,7 @@ view AcceptButton(request: Summary, trip: Trip) {
 }
 
 fn how_to_get_there(trip: Trip) -> Text {
-  if trip.is_already_there { return "Stay on at that job." }
+  if trip.is_from_same_job { return "Stay on at that job." }
   "Leave by {clock.time_text(trip.leave_by)}."
 }
 

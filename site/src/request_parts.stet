@@ -49,7 +49,7 @@ pub view TripLine(trip: Trip, district: Str) {
     <p class="place">
       <strong>{trip.from}</strong>
       <small>
-        if trip.is_already_there {
+        if trip.is_from_same_job {
           "already there"
         } else {
           "leave by {clock.time_text(trip.leave_by)}"
@@ -57,13 +57,13 @@ pub view TripLine(trip: Trip, district: Str) {
       </small>
     </p>
     <p class="leg">
-      if trip.is_already_there { "no drive" } else { "{trip.there} min" }
+      if trip.is_from_same_job { "no drive" } else { "{trip.there} min" }
     </p>
     <p class="place lift">
       <strong><Icon name={icons.handshake}/>{district}</strong><small>"the lift"</small>
     </p>
     <p class="leg">
-      if trip.stays_after { "no drive" } else { "{trip.onward} min" }
+      if trip.is_to_same_job { "no drive" } else { "{trip.onward} min" }
     </p>
     <p class="place">
       <strong>{trip.to}</strong>

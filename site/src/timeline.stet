@@ -87,7 +87,7 @@ view Lane(board: Board, lane: Itinerary, scale: Scale, on.book, on.open: Text) {
         <Stretch class="on-duty" scale={scale} start={hours.start} end={hours.end}/>
       }
       for entry in lane.entries key (entry.id, entry.kind) {
-        if entry.drive is some(drive) and not entry.stays_on {
+        if entry.drive is some(drive) and not entry.is_from_same_job {
           <Stretch
             class="drive"
             scale={scale}

@@ -1,4 +1,4 @@
-// A helper who stays at a job for a second lift has no drive to make.
+// There's no drive between two stops at the same job.
 import calls { Seen }
 import test_tabs { css }
 import server/scenarios
@@ -8,7 +8,7 @@ import ./board
 
 with scenarios, test_tabs
 
-test "a helper can stay on for a second lift, with no drive" {
+test "a helper can take a second lift on the same job, with no drive" {
   play(() => {
     firm = open_firm()
     id = firm.ann.post(firm.morning(:accepted).anns_job, "10:45", 15, load: "Boiler")
@@ -65,7 +65,7 @@ test "another job in the same district still takes its drive" {
   })
 }
 
-test "a helper who was to stay on is mailed when to leave if the first lift is called off" {
+test "a helper with two lifts on one job is mailed when to leave if the first is called off" {
   play(() => {
     firm = open_firm()
     set_drive(firm.dee, firm.mill, firm.mill, 5, none)

@@ -5,7 +5,7 @@ import ./access { Viewer }
 import ./account
 import ./matching { Stop, StopKind }
 import ./matching_spec
-import ./schedule
+import ./schedule { Approach }
 import ./state { State }
 import ./travel { Place }
 
@@ -59,13 +59,8 @@ pub fn of(db: State, viewer: Viewer, technician_id: Str, date: Date) -> Itinerar
 fn entry_for(db: State, viewer: Viewer, stop: Stop, previous: Stop?, base_id: Str?) -> Entry {
   claim is_entry_for(result, db, stop, previous, base_id)
 
-  from = if previous is some(earlier) {
-    some(copy earlier.place)
-  } else {
-    base_id.map(id => Place { district_id: id })
-  }
-
-  drive = if from is some(place) { db.travel().drive(place, stop.place) } else { none }
+  Approach { is_from_same_job, drive, leave_by } =
+    schedule.approach(db, previous, base_id, stop.place, stop.span.start)
   arrival = if previous is some(earlier) { earlier.span.end + (drive else 0) } else { 0 }
   Description { title, address, notes } = describe(db, viewer, stop)
   Entry {
@@ -77,9 +72,9 @@ fn entry_for(db: State, viewer: Viewer, stop: Stop, previous: Stop?, base_id: St
     title,
     address,
     notes,
-    is_from_same_job: from is some(place) and place.is_same_job(stop.place),
+    is_from_same_job,
     drive,
-    leave_by: max(0, stop.span.start - (drive else 0)),
+    leave_by: leave_by else stop.span.start,
     minutes_short: max(0, arrival - stop.span.start),
   }
 }

@@ -1,6 +1,6 @@
 // Reads each technician's day out of the store, in the form that matching.stet takes.
 import time { Date }
-import ../share/clock { Reading }
+import ../share/clock { Minute, Reading }
 import ./fit_spec
 import ./matching { Duty, Fit, Stop, Workday }
 import ./matching_spec
@@ -143,12 +143,32 @@ pub fn would_have_fitted(db: State, helper_id: Str, need: Need) -> Bool {
   answer is :fits(_)
 }
 
-// When they have to set out for a lift, as their day shows it. It's none if the drive isn't known.
+// The drive that leads to a stop, and when to set out on it. Each is none if the drive isn't known.
+pub data Approach { is_from_same_job: Bool = false, drive: Int? = none, leave_by: Int? = none }
+
+// It's from the stop before, or else from their base. Both their day and their mail go by this.
+pub fn approach(db: State, previous: Stop?, base_id: Str?, to: Place, starts: Minute) -> Approach {
+  from = copy previous?.place else Place { district_id: base_id else return Approach {} }
+  drive = db.travel().drive(from, to) else return Approach {}
+  Approach { is_from_same_job: from.is_same_job(to), drive, leave_by: max(0, starts - drive) }
+}
+
+// When they have to set out for a lift. It's none if the drive isn't known.
 pub fn leave_by(db: State, helper_id: Str, need: Need) -> Int? {
+  spec booked = stops(db, helper_id, need.date)
+
+  // For a lift that they're booked for, it's the time that their day shows.
+  claim every i, stop in booked {
+    if schedule_spec.has_no_double_booking(db)
+        and (stop.span, stop.place) == (need.span, need.place()) {
+      base = db.shifts.row(helper_id)?.base_id
+      result == approach(db, booked.get(i - 1), base, stop.place, stop.span.start).leave_by
+    }
+  }
+
   day = stops(db, helper_id, need.date)
   previous = day.last_where(stop => stop.span.end <= need.span.start)
-  from = copy previous?.place else Place { district_id: try db.shifts.get(helper_id)?.base_id }
-  max(0, need.span.start - try db.travel().drive(from, need.place()))
+  approach(db, previous, db.shifts.get(helper_id)?.base_id, need.place(), need.span.start).leave_by
 }
 
 // Finds another of their appointments that takes up any of that one's time.

@@ -3,7 +3,6 @@ import calls { Seen }
 import server/backend { Tx, User }
 import ./access
 import ./commitments
-import ./commitments_spec { only_calls_off }
 import ./commitments_proofs
 import ./matching { Detour, Obstacle }
 import ./request { Version }
@@ -59,10 +58,7 @@ export mutation decline(
     request.Step.declined(reason)
   }
 
-  before = copy db
-  steps.record(edit db, edit tx, id, saved, step)
-  prove only_calls_off(before, db, db.clock(tx.now))
-  commitments.release_stranded(before, edit db, edit tx)
+  commitments.call_off(edit db, edit tx, id, saved, step)
 }
 
 // Tells a colleague why a lift doesn't fit their own day.

@@ -10,7 +10,7 @@ import ./commitments_spec {
   are_releases_needed, is_stranded, is_to_come, leaves_time_to_set_out, only_calls_off,
   only_reopens, strands_nobody,
 }
-import ./request { Need, Request }
+import ./request { Need, Request, Step }
 import ./schedule
 import ./schedule_spec { has_no_double_booking, only_frees }
 import ./state { State }
@@ -92,6 +92,20 @@ pub fn check_kept(before: State, db: State, now: Moment) {
   fail calls.invalid(
     "That wouldn't leave {helper} time to help {requester} at {when}. Release {helper} from that lift first."
   )
+}
+
+// Saves a step that ends a question or accepted help, and then releases its helper from any other
+// lift that they can no longer reach.
+pub fn call_off(edit db: State, edit tx: Tx, id: Str, saved: Request, step: Step) {
+  proved require db.requests.row(id) == some(saved) and not saved.is_done(db.clock(tx.now))
+  proved require saved.status is not :canceled
+  proved require step is :canceled
+    or (step is :declined(_) | :backed_out(_) | :released(_) and saved.helper_id() is not none)
+
+  before = copy db
+  steps.record(edit db, edit tx, id, saved, step)
+  prove only_calls_off(before, db, db.clock(tx.now))
+  release_stranded(before, edit db, edit tx)
 }
 
 // Call this after taking a stop out of someone's day. The way round by that stop may have been

@@ -6,7 +6,6 @@ import ../share/clock { Reading, Span }
 import ./access
 import ./account
 import ./commitments
-import ./commitments_spec { only_calls_off }
 import ./request { Need, Request, Version }
 import ./schedule
 import ./state { Job, State }
@@ -104,10 +103,7 @@ export mutation release(user: User, edit db: State, edit tx: Tx, seen: Seen<Vers
   check_can_change(saved, db.clock(tx.now))
   helper_id = saved.helper_id() else return
   seen.check_unchanged(saved.version(id))
-  before = copy db
-  steps.record(edit db, edit tx, id, saved, :released(helper_id))
-  prove only_calls_off(before, db, db.clock(tx.now))
-  commitments.release_stranded(before, edit db, edit tx)
+  commitments.call_off(edit db, edit tx, id, saved, :released(helper_id))
 }
 
 export mutation cancel(user: User, edit db: State, edit tx: Tx, seen: Seen<Version>) {
@@ -116,10 +112,7 @@ export mutation cancel(user: User, edit db: State, edit tx: Tx, seen: Seen<Versi
   if saved.status is :canceled { return }
   check_can_change(saved, db.clock(tx.now))
   seen.check_unchanged(saved.version(id))
-  before = copy db
-  steps.record(edit db, edit tx, id, saved, :canceled)
-  prove only_calls_off(before, db, db.clock(tx.now))
-  commitments.release_stranded(before, edit db, edit tx)
+  commitments.call_off(edit db, edit tx, id, saved, :canceled)
 }
 
 fn check_can_change(saved: Request, now: Reading) {

@@ -31,6 +31,10 @@ pub fn Reading.minutes_gone(self, date: Date) -> Int {
   if date < @date { minutes_per_day } else if date == @date { @minute } else { 0 }
 }
 
+// A job or a lift has begun once its first minute has gone by, and is over once its last has.
+pub fn Reading.has_begun(self, date: Date, span: Span) -> Bool { span.start < @minutes_gone(date) }
+pub fn Reading.is_over(self, date: Date, span: Span) -> Bool { span.end <= @minutes_gone(date) }
+
 pub table Weekday | label: Str {
   monday          | "Mon"
   tuesday         | "Tue"

@@ -19,3 +19,17 @@ test "a date has its weekday" {
   expect weekday_of(Date { year: 2027, month: 3, day: 1 }) is :monday
   expect weekday_of(Date { year: 2027, month: 3, day: 7 }) is :sunday
 }
+
+test "a span has begun once its first minute has gone by, and is over once its last has" {
+  (day, minute, has_begun, is_over) = each(
+    (1, 1439, false, false),
+    (2, 630, false, false),
+    (2, 631, true, false),
+    (2, 644, true, false),
+    (2, 645, true, true),
+    (3, 0, true, true),
+  )
+  now = Reading { date: Date { year: 2027, month: 3, day }, minute }
+  (date, lift) = (Date { year: 2027, month: 3, day: 2 }, Span { start: 630, end: 645 })
+  expect now.has_begun(date, lift) == has_begun and now.is_over(date, lift) == is_over
+}

@@ -6,9 +6,7 @@ import ./state { State }
 // The time that they had agreed to, if someone else has called that off and it isn't over yet.
 pub fn time_for(db: State, request: Request, helper_id: Str, now: Reading) -> Span? {
   answer = try request.last_answer_by(helper_id)
-  if not answer.step.is_yes() or answer.span.end <= now.minutes_gone(request.need.date) {
-    return none
-  }
+  if not answer.step.is_yes() or now.is_over(request.need.date, answer.span) { return none }
 
   if is_expected(db, helper_id, request.need, answer.span) { none } else { answer.span }
 }

@@ -15,7 +15,6 @@ import ./schedule
 import ./schedule_spec { has_no_double_booking, only_frees }
 import ./state { State }
 import ./steps
-import ./visits { Visit }
 import ./visits_spec { only_cuts_short }
 
 data Commitment { id: Text, helper_id: Text, need: Need }
@@ -151,15 +150,19 @@ pub fn release_stranded(before: State, edit db: State, edit tx: Tx) {
 // at another job its helper partway through. Its refusal undoes the deletion.
 pub fn check_none_sent_away(before: State, db: State, deleted_id: Str, now: Reading) {
   claim succeeds == every id: Text {
-    if before.requests.row(id) is some(lift) and visits.so_far(lift, now) is not none {
+    if before.requests.row(id) is some(lift)
+        and lift.status is :accepted(_)
+        and lift.need.date == now.date
+        and lift.need.span.start < now.minute < lift.need.span.end {
       lift.need.job_id == deleted_id or db.requests.row(id)?.status == lift.status
     }
   }
 
   today = before.requests.all_with_key(it => it.day_number, now.date.day_number())
   for (id, lift) in today.to_list() {
-    Visit { helper_id, need } = visits.so_far(lift, now) else continue
-    if need.job_id == deleted_id or db.requests.get(id)?.status == lift.status { continue }
+    (:accepted(helper_id), need) = (lift.status, lift.need) else continue
+    if not need.is_under_way(now) or need.job_id == deleted_id { continue }
+    if db.requests.get(id)?.status == lift.status { continue }
     (helper, requester) = (account.name_of(db, helper_id), account.name_of(db, need.requester_id))
     which = "{requester}'s lift at {clock.time_text(need.span.start)}"
     fail calls.invalid(

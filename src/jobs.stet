@@ -10,6 +10,7 @@ import ./commitments
 import ./commitments_spec { leaves_time_to_set_out, strands_nobody }
 import ./crew
 import ./districts
+import ./firm_clock
 import ./request { Request, Version }
 import ./schedule
 import ./schedule_spec { are_lifts_within_jobs, has_no_double_booking }
@@ -66,7 +67,7 @@ export mutation change(
 ) -> JobForm {
   viewer = access.dispatcher(staff)
   saved = saved_job(db, viewer, id)
-  check_not_past(db, tx.now, saved.form.date)
+  firm_clock.check_not_past(saved.form.date, db.clock(tx.now))
   form = typed.over(saved.form)
   save(edit db, tx.now, id, form)
   if form.address != saved.form.address { trip_changes.mail_new_address(db, edit tx, id) }
@@ -78,7 +79,7 @@ export mutation delete(staff: Staff, edit db: State, edit tx: Tx, seen: Seen<Sav
   if not db.jobs.has(id) { return }
   saved = saved_job(db, access.dispatcher(staff), id)
   seen.check_unchanged(saved)
-  check_not_past(db, tx.now, saved.form.date)
+  firm_clock.check_not_past(saved.form.date, db.clock(tx.now))
   before = copy db
   standing = db.requests.all_with_key(it => it.job, id).to_list()
   for done, (request_id, request) in standing {
@@ -125,7 +126,7 @@ fn save(edit db: State, now: Moment, id: Str, form: JobForm) {
   }
 
   job = Job { technician_id, date, span, district_id, booked }
-  check_not_past(db, now, date)
+  firm_clock.check_not_past(date, db.clock(now))
   _ = districts.name_of(db, district_id)
   check_is_on_crew(db, id, technician_id)
   check_keeps_requests(db, now, id, job)
@@ -134,12 +135,6 @@ fn save(edit db: State, now: Moment, id: Str, form: JobForm) {
   db.jobs.put(id, job)
   db.worksheets.put(id, Private(technician_id, Worksheet { title, address, notes }))
   commitments.check_kept(before, db, now)
-}
-
-fn check_not_past(db: State, now: Moment, date: Date) {
-  if date < db.clock(now).date {
-    fail calls.invalid("That day has passed, so it can't be changed.")
-  }
 }
 
 // Someone who has left the crew keeps the jobs that they have, but gets no more.

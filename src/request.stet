@@ -25,14 +25,16 @@ pub data Need {
 pub fn Need.has_begun(self, now: Reading) -> Bool {
   claim result == (@date < now.date or (@date == now.date and @span.start < now.minute))
 
-  @span.start < now.minutes_gone(@date)
+  now.has_begun(@date, @span)
 }
 
 pub fn Need.is_over(self, now: Reading) -> Bool {
   claim result == (@date < now.date or (@date == now.date and @span.end <= now.minute))
 
-  @span.end <= now.minutes_gone(@date)
+  now.is_over(@date, @span)
 }
+
+pub fn Need.is_under_way(self, now: Reading) -> Bool { @has_begun(now) and not @is_over(now) }
 
 pub fn Need.place(self) -> Place { Place { district_id: @district_id, job_id: @job_id } }
 

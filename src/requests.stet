@@ -6,6 +6,7 @@ import ../share/clock { Reading, Span }
 import ./access
 import ./account
 import ./commitments
+import ./firm_clock
 import ./request { Need, Request, Version }
 import ./schedule
 import ./state { Job, State }
@@ -117,10 +118,7 @@ export mutation cancel(user: User, edit db: State, edit tx: Tx, seen: Seen<Versi
 
 fn check_can_change(saved: Request, now: Reading) {
   if saved.status is :canceled { fail calls.invalid("That request has been canceled.") }
-  if saved.need.date < now.date {
-    fail calls.invalid("That day has passed, so it can't be changed.")
-  }
-
+  firm_clock.check_not_past(saved.need.date, now)
   if saved.is_done(now) {
     fail calls.invalid("That help has been given, so it stays on the record.")
   }

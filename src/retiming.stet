@@ -5,6 +5,7 @@ import ../share/clock { Reading, Span }
 import ./account
 import ./commitments
 import ./commitments_spec { strands_nobody }
+import ./firm_clock
 import ./reports_proofs { are_jobs_apart, are_lifts_clear, can_make_lifts, is_pushed_through }
 import ./reports_spec {
   is_ahead, is_later, is_left_outside, is_next, is_open_to_report, keeps_order, only_drops_lifts,
@@ -195,16 +196,11 @@ pub fn dropped_lifts(before: State, after: State, job: Job, now: Reading) -> Lis
 fn check_can_report(db: State, id: Str, job: Job, now: Reading) {
   claim succeeds == is_open_to_report(db, id, job, now)
 
-  if job.date < now.date {
-    fail calls.invalid("That day has passed, so it can't be changed.")
-  }
-
-  if job.date > now.date or job.span.start >= now.minute {
-    fail calls.invalid("That job hasn't begun.")
-  }
+  firm_clock.check_not_past(job.date, now)
+  if not now.has_begun(job.date, job.span) { fail calls.invalid("That job hasn't begun.") }
 
   later = later_jobs(db, job)
-  if later.first_where(((_, other)) => other.span.end <= now.minute) is some((_, over)) {
+  if later.first_where(((_, other)) => now.is_over(other.date, other.span)) is some((_, over)) {
     fail too_late("a later job, at {over.span.text()}, is over")
   }
 

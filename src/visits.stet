@@ -27,7 +27,7 @@ pub fn so_far(request: Request, now: Reading) -> Visit? {
   }
 
   :accepted(helper_id) = request.status else return none
-  if not request.need.has_begun(now) or request.need.is_over(now) { return none }
+  if not request.need.is_under_way(now) { return none }
   worked = Span { start: request.need.span.start, end: now.minute }
   Visit { helper_id, need: Need { ..request.need, span: worked } }
 }

@@ -14,7 +14,10 @@ import ./request_parts { RequestLink }
 pub view Agenda(day: MyDay) {
   <ol class="agenda">
     for entry in day.itinerary.entries key (entry.id, entry.kind) {
-      <li class.over={is_over(day, entry)} class.same-job={entry.is_from_same_job}>
+      <li
+        class.over={day.now.is_over(day.date, entry.span)}
+        class.same-job={entry.is_from_same_job}
+      >
         if not entry.is_from_same_job {
           <p class="drive" class.tight={entry.minutes_short > 0}>
             <Icon name={icons.truck}/>{drive_text(entry)}
@@ -25,8 +28,6 @@ pub view Agenda(day: MyDay) {
     }
   </ol>
 }
-
-fn is_over(day: MyDay, entry: Entry) -> Bool { entry.span.end <= day.now.minutes_gone(day.date) }
 
 fn drive_text(entry: Entry) -> Text {
   drive = entry.drive else return "The drive to {entry.district} isn't on the chart"
@@ -57,7 +58,7 @@ view Appointment(day: MyDay, entry: Entry) {
     if entry.kind is :lift {
       for request in day.requests if request.id == entry.id and request.stage is :covered {
         <div class="row actions">
-          if request.span.start < day.now.minutes_gone(day.date) {
+          if day.now.has_begun(day.date, request.span) {
             <StayOnButton request={request}/>
           }
           <BackOutButton request={request}/>
@@ -66,7 +67,7 @@ view Appointment(day: MyDay, entry: Entry) {
     }
     if entry.kind is :job {
       <div class="row actions">
-        if not is_over(day, entry) {
+        if not day.now.is_over(day.date, entry.span) {
           <button aria-label="Ask for a hand with {entry.title}" on.click={@is_posting = true}>
             <Icon name={icons.hand}/>"Ask for a hand"
           </button>

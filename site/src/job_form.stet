@@ -42,7 +42,6 @@ pub view JobDialog(board: Board, job: SavedJob, on.close) {
   live is_past = board.date < board.now.date
   live entries = board.lanes.flat_map(lane => lane.entries)
   live entry = copy @entries.first_where(it => it.id == job.id)
-  live minutes_gone = board.now.minutes_gone(board.date)
   var draft = Draft.of(job.form)
   var is_posting = false
   var is_reporting = false
@@ -84,7 +83,7 @@ pub view JobDialog(board: Board, job: SavedJob, on.close) {
       for request in board.requests if request.job_id == job.id { <RequestLink request={request}/> }
       if @entry is some(it) and not @is_past {
         <div class="row">
-          if it.span.end > @minutes_gone {
+          if not board.now.is_over(board.date, it.span) {
             <button type="button" on.click={@is_posting = true}>
               <Icon name={icons.hand}/>"Ask for a hand"
             </button>
@@ -108,7 +107,12 @@ pub view JobDialog(board: Board, job: SavedJob, on.close) {
     </form>
   </dialog.Dialog>
   if @is_posting and @entry is some(it) {
-    <PostDialog key={it.id} job={it} minutes_gone={@minutes_gone} on.close={@is_posting = false}/>
+    <PostDialog
+      key={it.id}
+      job={it}
+      minutes_gone={board.now.minutes_gone(board.date)}
+      on.close={@is_posting = false}
+    />
   }
   if @is_reporting and @entry is some(it) {
     <ReportDialog key={it.id} job={it} day={@entries} on.close={@is_reporting = false}/>

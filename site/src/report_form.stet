@@ -17,7 +17,7 @@ table Shortcut | label: Str        | end: NewEnd {
 
 // The server says why, if it's too late by now.
 pub fn can_report(job: Entry, date: Date, now: Reading) -> Bool {
-  date == now.date and job.span.start < now.minute
+  date == now.date and now.has_begun(date, job.span)
 }
 
 // `day` has the technician's other appointments, for the titles of those that would move.

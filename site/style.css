@@ -23,7 +23,6 @@ fieldset.bare { display: contents }
 .sign-in-again[open] { display: grid; gap: 1rem }
 .sign-in-again > .row { order: -1 }
 .sign-in-again::backdrop { background: var(--background) }
-fieldset[name=code] { display: contents }
 
 .person { display: flex; align-items: center; gap: .75rem; min-width: 0 }
 .person small { display: block }

@@ -3,7 +3,7 @@ import server/access_test { Customer }
 import server/scenarios { TestClient, anonymous, wait }
 import server/two_worlds
 import ../share/clock
-import ./account { joined, signed_in }
+import ./account { signed_in }
 import ./helpers {
   Technician, hire, job_form, monday, open_firm, report, set_drive, until, usual_shift,
 }
@@ -46,7 +46,7 @@ const only_for_admins = """
 
 // This is called twice on one server. Each time it adds two technicians who help each other.
 fn set_up_technicians(name: Str) -> Customer {
-  (signed_out, admin) = (joined("old-{name}"), signed_in("admin"))
+  (signed_out, admin) = (invited("old-{name}").0, signed_in("admin"))
   expect signed_out.post("/_calls/sign_out", "").status() == 204
   ((clerk, clerk_id), (leaver, leaver_id)) =
     (invited("clerk-{name}", :dispatcher), invited("left-{name}", :dispatcher))

@@ -30,7 +30,6 @@ The proofs are about what the server saves and sends. These limits apply to all 
 - They stop short of the page. What it draws, and that a job, shift, drive time or request is saved as it was typed, are only tested.
 - "Can make a lift" means on paper: by the saved appointments and drive times, and not by where someone really is. The clock counts only where a rule says so.
 - "Past", "begun" and "over" go by the firm's clock as it's set at the time. Changing the time zone can make a helper too late, or let help that was given be canceled.
-- What's proved of a request's screen is proved of the function that builds it. That its query hands that the caller and the saved rows is only tested.
 - They take the word of Stet's store and time zone tables. Some also need the saved data to have no overlapping appointments and no lift outside its job. A release checks that as it starts, and every change is proved to keep it so.
 
 **Proved of who can help** (src/matching_spec.stet states the rule):

@@ -1,7 +1,9 @@
 // One request in full, with the colleagues who could help and why the others can't.
+import calls
 import extra/text_order
 import server/backend { Now, User }
 import server/members { Members }
+import server/saved_state { Database }
 import ../share/clock { Reading, Span }
 import ./access
 import ./account
@@ -10,7 +12,7 @@ import ./matching { Obstacle, Workday }
 import ./other_times
 import ./request { Event, Need, Request }
 import ./schedule
-import ./shortlist_spec { are_colleagues_days }
+import ./shortlist_spec { are_colleagues_days, may_open }
 import ./state { database, State }
 import ./summary { Summary, Trip }
 
@@ -41,16 +43,31 @@ pub data Shortlist {
   history: List<HistoryLine>,
 }
 
-// A query that takes the State can't read the accounts, so this reads both for itself.
+// A query that takes the State can't read the accounts, so this reads both for itself. Its
+// claims find the State in its call of `shortlist_for`.
 export query show(call: backend.Request, user: User, now: Now, id: Text) -> Shortlist {
+  claim if succeeds {
+    any shortlist_for(_, db) returned _ {
+      may_open(user, db, id) and shortlist_spec.is_right(result, db, id, db.clock(now))
+    }
+  }
+
+  // It's refused to nobody else. A read can still fail otherwise, as when the server is too busy.
+  claim if fails calls.CallError(_) {
+    any shortlist_for(_, db) failed _ { not may_open(user, db, id) }
+  }
+
+  // Both are about the saved rows.
+  claim before shortlist_for(_, db) {
+    last Database<State>.state returned saved and identical(saved.value, db)
+  }
+
   accounts = database.members()
   database.read(call, db => shortlist_for(user, db, accounts, now, id))
 }
 
 fn shortlist_for(user: User, db: State, accounts: Members, now: Moment, id: Text) -> Shortlist {
-  claim succeeds
-    == (db.requests.row(id) is some(request)
-      and (user.role >= 1 or request.need.requester_id == user.id))
+  claim succeeds == may_open(user, db, id)
   claim if succeeds { shortlist_spec.is_right(result, db, id, db.clock(now)) }
 
   (saved, reading) = (access.own_request(db, access.viewer(user), id), db.clock(now))

@@ -1,4 +1,6 @@
-// What a request's screen has to say about colleagues, given the saved rows. This is never built.
+// Who may open a request's screen, and what it has to say about colleagues, given the saved rows.
+// This is never built.
+import server/backend { User }
 import ../share/clock { Reading }
 import ./fit_spec
 import ./matching { Workday }
@@ -8,6 +10,11 @@ import ./schedule_spec { has_no_double_booking }
 import ./shortlist { Candidate, Shortlist, Unavailable }
 import ./state { State }
 import ./summary { Trip }
+
+// The request is the user's own, or they're a dispatcher.
+pub spec fn may_open(user: User, db: State, id: Text) -> Bool {
+  db.requests.row(id) is some(request) and (user.role >= 1 or request.need.requester_id == user.id)
+}
 
 pub spec fn is_right(shown: Shortlist, db: State, id: Text, now: Reading) -> Bool {
   request = db.requests.row(id) else return false

@@ -1,5 +1,5 @@
-// Rule 4, that no change strands a helper, stated about the saved rows. This is never built, and
-// shares nothing with commitments.stet.
+// Rule 4 in NOTES.md, that no change strands a helper, stated about the saved rows. This is never
+// built, and shares nothing with commitments.stet.
 import time { Date }
 import ../share/clock { Reading }
 import ./fit_spec { can_help, chart, day_around, lift }

@@ -13,8 +13,9 @@ import ./visits_spec
 
 // ## Who may change what
 
-// `are_jobs_only_reported` says how a job's times may change.
-pub fn is_plan_unchanged(before: State, after: State) -> Bool {
+// The plan is the districts, drives, shifts, jobs and time zone. Nothing in it has changed but the
+// times of jobs, and `are_jobs_only_reported` says how those may.
+pub fn is_plan_at_most_retimed(before: State, after: State) -> Bool {
   // A new table won't compile until it's listed here, so that it gets a rule.
   State { districts, drives, shifts, jobs, worksheets, zone, names: _, requests: _, visits: _ } =
     after
@@ -264,6 +265,8 @@ pub fn are_questions_for_the_crew(before: State, after: State) -> Bool {
     request.status is not :asked(_) or after.shifts.has(request.need.requester_id)
   })
 }
+
+// ## What stays on the record
 
 pub fn is_given_help_kept(before: State, after: State, now: Reading) -> Bool {
   after.requests.all_old_rows(before.requests, request => not request.is_done(now))

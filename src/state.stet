@@ -139,17 +139,42 @@ pub State is saved_state.Stored {
   }
 
   // This runs after every change, whichever mutation made it. If a rule is broken, nothing is
-  // saved. state.tests breaks each one on purpose.
+  // saved. rules.stet has the tests themselves, and state.tests breaks each one on purpose.
+  //
+  // The numbers are those in NOTES.md. `invariants` has rules 2 and 6. These are checked elsewhere,
+  // since they aren't about how the rows change:
+  // - Rule 5, the ranking: the claims on `shortlist.show`.
+  // - Rule 11, a customer's details: the claims on `access.worksheet` and in main.stet.
+  // - Rule 12, what a technician sees: the claims on `my_day.show` and `inbox.show`, and
+  //   access.tests.
+  // - Rule 13, invitations and roles: account.tests and people.tests.
+  // - Rule 17, "Nobody came": the claims on `summary.of`.
+  // - Rule 18, no customer in a mail: the claims in main.stet, and random_day.tests.
+  // - Rule 19, a helper's mail: updates.tests and trip_changes.tests.
+  // - Rule 20, a technician's mail: misfits.tests.
+  //
+  // A rule is both tested as a change is saved and proved of every mutation, in one of two shapes:
+  // - `keeps_rule`, where what's proved is just what's tested.
+  // - `guard_rule` and a `proved require` of its own, where the proof has to assume that the rows
+  //   were sound before the change, as `invariants` shows that they are.
+  //
+  // package.stet stops the server from skipping a proof, but state.tests has to skip them, since it
+  // breaks the rules. `keeps_rule` allows for that itself, and any other `proved require` needs
+  // `if not tx.skips_proof`.
   fn rules(before: State, after: State, edit tx: saved_state.Tx) {
     is_dispatcher = tx.role >= Role.dispatcher.rank()
+    now = before.clock(tx.now)
 
+    // ## Who may change what
+
+    // Rule 13. Of the checks here, only this one isn't proved.
     only_own_name = after.names.all_changes(before.names, (id, _, _) => id == tx.user_id)
     tx.guard_rule("only a dispatcher can set someone else's name", only_own_name or is_dispatcher)
 
-    now = before.clock(tx.now)
+    // Rule 10. The first lets a job's times change, and the second says how.
     kept_plan = tx.keeps_rule(
       "only a dispatcher changes the plan",
-      is_dispatcher or rules.is_plan_unchanged(before, after),
+      is_dispatcher or rules.is_plan_at_most_retimed(before, after),
     )
     proved require kept_plan
 
@@ -159,45 +184,54 @@ pub State is saved_state.Stored {
       proved require if has_no_double_booking(before) { only_reports }
     }
 
+    // Rule 9
     kept_own_requests = tx.keeps_rule(
       "only its technician or a dispatcher manages a request",
       is_dispatcher or rules.are_requests_own(before, after, tx.user_id),
     )
     proved require kept_own_requests
 
+    // Rule 8
     kept_consent = tx.keeps_rule(
       "only the colleague who was asked can accept",
       rules.is_help_willing(before, after, tx.user_id),
     )
     proved require kept_consent
 
+    // Rule 15
     kept_to_staying_on = tx.keeps_rule(
       "accepted help changes only by its helper staying on",
       rules.is_help_only_stayed_on(before, after, tx.user_id, now),
     )
     proved require kept_to_staying_on
 
+    // Rule 8
     kept_question = tx.keeps_rule(
       "a question isn't changed while it waits",
       rules.are_questions_unchanged(before, after),
     )
     proved require kept_question
 
+    // Rule 9
     keeps_strangers_out = is_dispatcher or rules.are_strangers_kept_out(before, after, tx.user_id)
     tx.guard_rule("a stranger can't reopen a request", keeps_strangers_out)
     if not tx.skips_proof {
       proved require if has_no_double_booking(before) { keeps_strangers_out }
     }
 
+    // ## What a helper can be relied on for
+
+    // Rules 1 and 3
     kept_fit =
       tx.keeps_rule("help is accepted only if it fits", rules.does_new_help_fit(before, after, now))
     proved require kept_fit
 
-    // That rule asks the matcher. This asks the brief.
+    // That test asks the matcher. This asks the words of SPEC.md.
     if not tx.skips_proof {
       proved require fit_spec.can_new_helpers_come(before, after, now)
     }
 
+    // Rule 4
     tx.guard_rule("no change strands a helper", rules.is_nobody_stranded(before, after, now))
     if not tx.skips_proof {
       proved require if has_no_double_booking(before) {
@@ -205,6 +239,7 @@ pub State is saved_state.Stored {
       }
     }
 
+    // Rule 4
     leaves_time = rules.is_time_left_to_set_out(before, after, now)
     tx.guard_rule("a new plan leaves a helper time to set out", leaves_time)
     if not tx.skips_proof {
@@ -213,41 +248,51 @@ pub State is saved_state.Stored {
       }
     }
 
+    // Rule 16
     kept_lifts_under_way = tx.keeps_rule(
       "deleting a job ends no lift that's under way at another",
       rules.do_deletions_spare_lifts(before, after, now),
     )
     proved require kept_lifts_under_way
 
+    // Rule 14
     kept_from_leavers = tx.keeps_rule(
       "leaving the crew releases one's helpers",
       rules.is_nobody_sent_to_leavers(before, after, now),
     )
     proved require kept_from_leavers
 
+    // Rule 14
     kept_to_crew = tx.keeps_rule(
       "nobody is asked to help someone who isn't on the crew",
       rules.are_questions_for_the_crew(before, after),
     )
     proved require kept_to_crew
 
+    // ## What stays on the record
+
+    // Rule 7
     kept_given_help =
       tx.keeps_rule("help that was given stays", rules.is_given_help_kept(before, after, now))
     proved require kept_given_help
 
+    // Rule 7
     kept_minutes = tx.keeps_rule(
       "the minutes that a helper has worked stay in their day",
       rules.are_worked_minutes_kept(before, after, now),
     )
     proved require kept_minutes
 
+    // Rule 7
     leaves_past = rules.is_past_unchanged(before, after, now)
     tx.guard_rule("a day that has passed isn't changed", leaves_past)
     if not tx.skips_proof {
       proved require if are_lifts_within_jobs(before) { leaves_past }
     }
 
-    // `invariants` tests this. A visit is only clear of other stops because its lift was.
+    // ## How the rows agree
+
+    // Rule 2, which `invariants` tests. A visit is only clear of other stops because its lift was.
     if not tx.skips_proof {
       proved require if has_no_double_booking(before) { has_no_double_booking(after) }
     }
@@ -255,13 +300,16 @@ pub State is saved_state.Stored {
 
   // These are true of all the rows, so a new release tests them on the rows that it starts with.
   fn invariants(before: State, after: State, edit checks: saved_state.Checks) {
+    // Rule 2
     checks.guard_rule(
       "nobody is booked in two places at once",
       rules.is_nobody_double_booked(before, after),
     )
 
+    // Rule 6
     checks.guard_rule("a lift is part of its job", rules.are_requests_within_jobs(before, after))
 
+    // Rule 11 rests on this.
     kept_owners = checks.keeps_rule(
       "a customer's details are saved under the job's technician",
       rules.do_worksheets_follow_jobs(before, after),

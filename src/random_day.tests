@@ -277,7 +277,7 @@ fn act(firm: Firm, shown: Board, action: Action) {
     :report(pick, end) => {
       // Most jobs haven't begun, and few reports would go through if those were chosen as often.
       begun = shown.jobs.filter(job => clock.minute_of(job.form.starts) < shown.now.minute)
-      report(
+      report_and_check(
         firm,
         shown,
         (choose(if pick < 50 { begun } else { shown.jobs }, pick) else return).id,
@@ -293,7 +293,7 @@ fn act(firm: Firm, shown: Board, action: Action) {
 }
 
 // What's shown and what's saved both have to be as the model says.
-fn report(firm: Firm, shown: Board, job_id: Str, pick: Pick) {
+fn report_and_check(firm: Firm, shown: Board, job_id: Str, pick: Pick) {
   (was, now) = (report_model.plan_on(shown, job_id), shown.now.minute)
   job = was.jobs.first_where(it => it.id == job_id) else never
   typed = if pick < 58 { now + (pick - 10) * 4 } else { 1320 + (pick - 58) * 119 }
